@@ -1,0 +1,3 @@
+// Turns edges that state relative facts into node values, or finds a loop that contradicts itself.
+
+pub module
