@@ -1,0 +1,3 @@
+expect Side.opposite.then(:opposite) == :same
+expect Side.same.then(:opposite) == :opposite
+expect Side.opposite.inverse() == :opposite
