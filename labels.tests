@@ -1,0 +1,36 @@
+import ./side { Side }
+import ./turn { Turn }
+
+fn sides(from: Str, to: Str, relation: Side) -> Edge<Text, Side> { Edge { from, to, relation } }
+
+fn quarters(from: Int, to: Int, steps: Int) -> Edge<Int, Turn<4>> {
+  Edge { from, to, relation: Turn.new(steps) }
+}
+
+fn accepted<Node: Key + Owned + Copy, R: Relation>(edges: [Edge<Node, R>]) -> Labels<Node, R> {
+  :consistent(labels) = solve(edges) else panic("the edges were refused")
+  labels
+}
+
+test "the enemy of an enemy is on the same side" {
+  labels = accepted([sides("ann", "bo", :opposite), sides("bo", "cy", :opposite)])
+  expect labels.value("ann") == :same and labels.value("bo") == :opposite
+  expect labels.value("cy") == :same
+  expect labels.value("nobody") is none
+}
+
+test "an edge is undone when it's crossed backward" {
+  labels = accepted([quarters(0, 1, 1), quarters(2, 1, 3), quarters(0, 2, 2)])
+  expect labels.value(2) == Turn<4>.new(2)
+  expect accepted([quarters(0, 1, 0), quarters(2, 1, 1)]).value(2) == Turn<4>.new(3)
+}
+
+test "three nodes can't all be opposite each other" {
+  edges = [sides("a", "b", :opposite), sides("b", "c", :opposite), sides("c", "a", :opposite)]
+  expect solve(edges) is :contradiction
+}
+
+test "no edges are consistent, and so is an edge that's repeated" {
+  expect accepted(List<Edge<Text, Side>>()).value("a") is none
+  expect accepted([quarters(0, 1, 1), quarters(0, 1, 1), quarters(1, 0, 3)]).value(1) is not none
+}

@@ -1,0 +1,67 @@
+// Gives each node a value, by spreading values along the edges of a spanning forest.
+
+import ../relation { Relation }
+import ./graph { Graph, Move }
+
+// Where a node is in the forest. `arrival` is the move from its parent, which a root doesn't have.
+pub data Place<R: Relation> { root: Size, depth: Size, arrival: Move?, value: R }
+
+pub type Forest<R: Relation> { pub readonly places: List<Place<R>>, is_reached: List<Bool> }
+
+// Grows one tree in each piece of the graph, from the piece's first node.
+pub fn Forest.new(graph: Graph<R>) -> Forest<R> {
+  var forest = Forest<R> {
+    places: List.filled_by(graph.node_count(), root => Place {
+      root,
+      depth: 0,
+      arrival: none,
+      value: R.identity(),
+    }),
+    is_reached: List.filled(graph.node_count(), false),
+  }
+
+  for node in 0..graph.node_count() {
+    if not forest.is_reached[node] { forest.spread(graph, [node]) }
+  }
+
+  forest
+}
+
+// The search is breadth first, so each node joins the nearest root by a shortest path.
+fn Forest.spread(edit self, graph: Graph<R>, roots: [Size]) {
+  var queue = Deque<Size>()
+  for root in roots {
+    @is_reached[root] = true
+    queue.push_back(root)
+  }
+
+  while queue.pop_front() is some(node) {
+    for move in graph.exits[node] {
+      child = graph.end(move)
+      if @is_reached[child] { continue }
+      @is_reached[child] = true
+      @places[child] = Place {
+        root: @places[node].root,
+        depth: @places[node].depth + 1,
+        arrival: move,
+        value: graph.carry(@places[node].value, move),
+      }
+
+      queue.push_back(child)
+    }
+  }
+}
+
+// Whether the values at an edge's two ends agree with it.
+pub fn Forest.satisfies(self, graph: Graph<R>, index: Size) -> Bool {
+  edge = graph.edges[index]
+  @places[edge.from].value.then(edge.relation) == @places[edge.to].value
+}
+
+pub fn Forest.first_violated(self, graph: Graph<R>) -> Size? {
+  for index in 0..graph.edges.size {
+    if not @satisfies(graph, index) { return index }
+  }
+
+  none
+}
