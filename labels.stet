@@ -18,14 +18,63 @@ pub fn solve<Node: Key + Owned + Copy, R: Relation>(edges: [Edge<Node, R>]) -> O
   (numbering, graph) = numbered(edges)
   forest = Forest.new(graph)
   if forest.first_violated(graph) is not none { return :contradiction }
-  :consistent(Labels { numbering, places: forest.places })
+  :consistent(Labels.new(numbering, forest.places))
 }
 
-// A value for each node that the edges mention.
+// A value for each node that the edges mention. A piece is a set of nodes that chains of edges
+// join. Each has one anchor, which at first is its node that the edges mention first.
 pub type Labels<Node: Key + Owned + Copy, R: Relation> {
   numbering: Numbering<Node>,
+  // These values are relative to each piece's root, and stay as they are when its anchor moves.
   places: List<Place<R>>,
+  // The anchor of each piece, at the position of its root.
+  anchors: List<Size>,
 }
 
-// Returns the node's value, or none if no edge mentions it.
-pub fn Labels.value(self, node: Node) -> R? { @places[try @numbering.numbers.get(node)].value }
+pub data UnknownNode {}
+
+UnknownNode is Shown {
+  fn text(self) -> Text { "no edge mentions that node" }
+}
+
+fn Labels.new(take numbering: Numbering<Node>, take places: List<Place<R>>) -> Labels<Node, R> {
+  anchors = places.map(place => place.root)
+  Labels { numbering, places, anchors }
+}
+
+// Returns the relation that the edges imply from one node to another, or none if they're unrelated.
+pub fn Labels.relation(self, from: Node, to: Node) -> R? {
+  if from == to { return R.identity() }
+  start = @places[try @numbering.numbers.get(from)]
+  end = @places[try @numbering.numbers.get(to)]
+  if start.root != end.root { return none }
+  start.value.inverse().then(end.value)
+}
+
+// Returns the relation from the node's anchor to the node, or none if no edge mentions it.
+pub fn Labels.value(self, node: Node) -> R? {
+  place = @places[try @numbering.numbers.get(node)]
+  @places[@anchors[place.root]].value.inverse().then(place.value)
+}
+
+// Returns the anchor of the node's piece, or none if no edge mentions the node.
+pub fn Labels.anchor(self, node: Node) -> Node? {
+  place = @places[try @numbering.numbers.get(node)]
+  @numbering.nodes[@anchors[place.root]]
+}
+
+// Makes a node the anchor of its piece, so that the piece's values are relative to it.
+pub fn Labels.set_anchor(edit self, node: Node) fails UnknownNode {
+  number = @numbering.numbers.get(node) else fail UnknownNode {}
+  @anchors[@places[number].root] = number
+}
+
+// Returns the nodes of each piece, all in the order in which the edges first mention them.
+pub fn Labels.pieces(self) -> List<List<Node>> {
+  var by_root = Map<Size, List<Node>>()
+  for number, node in @numbering.nodes {
+    by_root.get_or_insert(@places[number].root, []).push(node)
+  }
+
+  by_root.values()
+}

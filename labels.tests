@@ -34,3 +34,31 @@ test "no edges are consistent, and so is an edge that's repeated" {
   expect accepted(List<Edge<Text, Side>>()).value("a") is none
   expect accepted([quarters(0, 1, 1), quarters(0, 1, 1), quarters(1, 0, 3)]).value(1) is not none
 }
+
+fn two_pieces() -> Labels<Int, Turn<4>> {
+  accepted([quarters(1, 2, 1), quarters(8, 7, 1), quarters(2, 3, 2)])
+}
+
+test "relations are implied within a piece, and not between pieces" {
+  labels = two_pieces()
+  expect labels.relation(1, 3) == Turn<4>.new(3) and labels.relation(3, 1) == Turn<4>.new(1)
+  expect labels.relation(1, 8) is none
+  expect labels.pieces() == [[1, 2, 3].list(), [8, 7].list()]
+}
+
+test "a node that no edge mentions is related only to itself" {
+  var labels = two_pieces()
+  expect labels.relation(1, 99) is none and labels.relation(99, 1) is none
+  expect labels.relation(99, 99) == Turn<4>.new(0)
+  expect labels.anchor(99) is none
+  expect labels.set_anchor(99) fails UnknownNode {}
+}
+
+test "a new anchor changes the values in its own piece, and no relation" {
+  var labels = two_pieces()
+  expect labels.anchor(3) == 1
+  labels.set_anchor(2)
+  expect [1, 2, 3, 7].map(node => labels.anchor(node) else 0) == [2, 2, 2, 8]
+  expect [1, 2, 3, 7].filter_map(node => labels.value(node)?.steps) == [3, 0, 2, 1]
+  expect labels.relation(1, 3) == Turn<4>.new(3)
+}
