@@ -2,23 +2,46 @@
 
 pub module
 
-import ./edge
+import ./edge { compose, step_across }
 import ./relation { Relation }
 import ./search/forest { Forest, Place }
-import ./search/graph { Numbering, numbered }
+import ./search/graph { Move, Numbering, numbered }
+import ./search/loops
 
 pub type Edge<Node: Owned, R: Owned> = edge.Edge<Node, R>
+pub type Step<Node: Owned, R: Owned> = edge.Step<Node, R>
 
 pub type Outcome<Node: Key + Owned + Copy, R: Relation> =
   | consistent(Labels<Node, R>)
-  | contradiction
+  | contradiction(Contradiction<Node, R>)
 
-// Gives each node a value that satisfies every edge, if that can be done.
+// Gives each node a value that satisfies every edge, or shows why that can't be done.
 pub fn solve<Node: Key + Owned + Copy, R: Relation>(edges: [Edge<Node, R>]) -> Outcome<Node, R> {
   (numbering, graph) = numbered(edges)
   forest = Forest.new(graph)
-  if forest.first_violated(graph) is not none { return :contradiction }
-  :consistent(Labels.new(numbering, forest.places))
+  violated =
+    forest.first_violated(graph) else return :consistent(Labels.new(numbering, forest.places))
+
+  moves = loops.loop_in_tree(graph, forest, violated)
+  :contradiction(Contradiction.new(edges, loops.from_earliest_edge(moves)))
+}
+
+// Shows that no values can satisfy all of the edges.
+pub type Contradiction<Node: Owned + Copy, R: Relation> {
+  // A loop that visits no node twice.
+  pub readonly steps: List<Step<Node, R>>,
+  // What the loop composes to, which is never the identity.
+  pub readonly net: R,
+}
+
+fn Contradiction.new(edges: [Edge<Node, R>], moves: [Move]) -> Contradiction<Node, R> {
+  steps = moves.map(move => step_across(edges, move.edge, move.is_backward))
+  net = compose(steps)
+  if net == R.identity() {
+    panic("the relation breaks one of its laws: try relation.broken_law")
+  }
+
+  Contradiction { steps, net }
 }
 
 // A value for each node that the edges mention. A piece is a set of nodes that chains of edges

@@ -12,6 +12,13 @@ fn accepted<Node: Key + Owned + Copy, R: Relation>(edges: [Edge<Node, R>]) -> La
   labels
 }
 
+fn refused<Node: Key + Owned + Copy, R: Relation>(
+  edges: [Edge<Node, R>],
+) -> Contradiction<Node, R> {
+  :contradiction(found) = solve(edges) else panic("the edges were accepted")
+  found
+}
+
 test "the enemy of an enemy is on the same side" {
   labels = accepted([sides("ann", "bo", :opposite), sides("bo", "cy", :opposite)])
   expect labels.value("ann") == :same and labels.value("bo") == :opposite
@@ -27,7 +34,8 @@ test "an edge is undone when it's crossed backward" {
 
 test "three nodes can't all be opposite each other" {
   edges = [sides("a", "b", :opposite), sides("b", "c", :opposite), sides("c", "a", :opposite)]
-  expect solve(edges) is :contradiction
+  found = refused(edges)
+  expect found.steps.map(step => step.from) == ["a", "b", "c"] and found.net == :opposite
 }
 
 test "no edges are consistent, and so is an edge that's repeated" {
@@ -61,4 +69,18 @@ test "a new anchor changes the values in its own piece, and no relation" {
   expect [1, 2, 3, 7].map(node => labels.anchor(node) else 0) == [2, 2, 2, 8]
   expect [1, 2, 3, 7].filter_map(node => labels.value(node)?.steps) == [3, 0, 2, 1]
   expect labels.relation(1, 3) == Turn<4>.new(3)
+}
+
+test "a loop leaves out the path that leads to it, and inverts the edges that it goes against" {
+  found = refused([quarters(0, 1, 1), quarters(1, 2, 1), quarters(1, 3, 1), quarters(2, 3, 2)])
+  expect found.steps.map(step => (step.edge, step.from, step.to, step.relation.steps))
+    == [(1, 1, 2, 1), (3, 2, 3, 2), (2, 3, 1, 3)]
+
+  expect found.steps.map(step => step.is_backward) == [false, false, true]
+  expect found.net == Turn<4>.new(2)
+}
+
+test "a loop may have just one edge, or two" {
+  expect refused([quarters(0, 1, 1), quarters(1, 1, 2)]).steps.map(step => step.edge) == [1]
+  expect refused([quarters(0, 1, 1), quarters(1, 0, 1)]).steps.map(step => step.edge) == [0, 1]
 }

@@ -65,3 +65,24 @@ pub fn Forest.first_violated(self, graph: Graph<R>) -> Size? {
 
   none
 }
+
+// Returns the moves that lead from the root of a move's start, across the move, and on to the root
+// of its end.
+pub fn Forest.route_across(self, graph: Graph<R>, move: Move) -> List<Move> {
+  way_out = reversed_walk(@climb(graph, graph.start(move)))
+  way_out + [move] + @climb(graph, graph.end(move))
+}
+
+// Returns the moves that lead from a node up to its root.
+fn Forest.climb(self, graph: Graph<R>, start: Size) -> List<Move> {
+  var moves = List<Move>(), node = start
+  for _ in 0..@places[start].depth {
+    arrival = @places[node].arrival else panic("only a root has no parent")
+    moves.push(arrival.reversed())
+    node = graph.start(arrival)
+  }
+
+  moves
+}
+
+pub fn reversed_walk(moves: [Move]) -> List<Move> { moves.reversed().map(move => move.reversed()) }
