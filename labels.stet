@@ -22,13 +22,13 @@ pub fn solve<Node: Key + Owned + Copy, R: Relation>(edges: [Edge<Node, R>]) -> O
   violated =
     forest.first_violated(graph) else return :consistent(Labels.new(numbering, forest.places))
 
-  moves = loops.loop_in_tree(graph, forest, violated)
-  :contradiction(Contradiction.new(edges, loops.from_earliest_edge(moves)))
+  survey = loops.short_loop(graph, forest, violated)
+  :contradiction(Contradiction.new(edges, loops.from_earliest_edge(survey.moves)))
 }
 
 // Shows that no values can satisfy all of the edges.
 pub type Contradiction<Node: Owned + Copy, R: Relation> {
-  // A loop that visits no node twice.
+  // A loop that visits no node twice, and has no shortcut between any two of its nodes.
   pub readonly steps: List<Step<Node, R>>,
   // What the loop composes to, which is never the identity.
   pub readonly net: R,

@@ -84,3 +84,23 @@ test "a loop may have just one edge, or two" {
   expect refused([quarters(0, 1, 1), quarters(1, 1, 2)]).steps.map(step => step.edge) == [1]
   expect refused([quarters(0, 1, 1), quarters(1, 0, 1)]).steps.map(step => step.edge) == [0, 1]
 }
+
+// Returns the edges of a square of cells that all face the same way.
+fn grid(width: Int) -> List<Edge<Int, Turn<4>>> {
+  var edges = List<Edge<Int, Turn<4>>>()
+  for cell in 0..width * width {
+    if cell % width < width - 1 { edges.push(quarters(cell, cell + 1, 0)) }
+    if cell / width < width - 1 { edges.push(quarters(cell, cell + width, 0)) }
+  }
+
+  edges
+}
+
+test "wherever a grid has a wrong edge, the loop is one square" {
+  for wrong in 0..grid(9).size {
+    var edges = grid(9)
+    edges[wrong].relation = Turn.new(1)
+    found = refused(edges)
+    expect found.steps.size == 4 and found.steps.any(step => step.edge == wrong)
+  }
+}

@@ -8,18 +8,18 @@ pub data Place<R: Relation> { root: Size, depth: Size, arrival: Move?, value: R 
 
 pub type Forest<R: Relation> { pub readonly places: List<Place<R>>, is_reached: List<Bool> }
 
-// Grows one tree in each piece of the graph, from the piece's first node.
-pub fn Forest.new(graph: Graph<R>) -> Forest<R> {
-  var forest = Forest<R> {
-    places: List.filled_by(graph.node_count(), root => Place {
-      root,
-      depth: 0,
-      arrival: none,
-      value: R.identity(),
-    }),
-    is_reached: List.filled(graph.node_count(), false),
+// Grows a tree from each of the given roots, which start with the given values. Then it grows one
+// in each piece of the graph that's left, from the piece's first node.
+pub fn Forest.new(graph: Graph<R>, roots: [(Size, R)] = []) -> Forest<R> {
+  var places = List<Place<R>>()
+  for root in 0..graph.node_count() {
+    places.push(Place { root, depth: 0, arrival: none, value: R.identity() })
   }
 
+  for (root, value) in roots { places[root].value = value }
+
+  var forest = Forest { places, is_reached: List.filled(graph.node_count(), false) }
+  forest.spread(graph, roots.map(((root, _)) => root))
   for node in 0..graph.node_count() {
     if not forest.is_reached[node] { forest.spread(graph, [node]) }
   }
@@ -71,6 +71,10 @@ pub fn Forest.first_violated(self, graph: Graph<R>) -> Size? {
 pub fn Forest.route_across(self, graph: Graph<R>, move: Move) -> List<Move> {
   way_out = reversed_walk(@climb(graph, graph.start(move)))
   way_out + [move] + @climb(graph, graph.end(move))
+}
+
+pub fn Forest.route_size(self, graph: Graph<R>, move: Move) -> Int {
+  @places[graph.start(move)].depth + 1 + @places[graph.end(move)].depth
 }
 
 // Returns the moves that lead from a node up to its root.

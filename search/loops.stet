@@ -5,9 +5,91 @@ import ../relation { Relation }
 import ./forest { Forest, reversed_walk }
 import ./graph { Graph, Move }
 
-// Returns the loop that an edge makes with the tree that both of its ends are in. It contradicts
-// itself if the forest's values don't satisfy that edge.
-pub fn loop_in_tree<R: Relation>(graph: Graph<R>, forest: Forest<R>, edge: Size) -> List<Move> {
+// A contradictory loop, and the rest of the graph as it's seen from there. The loop's nodes are its
+// stops, counted from 0, and each other node of that piece is in the tree of its nearest stop.
+// Values are carried along the loop, so of its own edges, they violate only the last.
+pub type Survey<R: Relation> {
+  pub readonly moves: List<Move>,
+  forest: Forest<R>,
+  // Each root's stop. The other pieces have just one root each, and it counts as stop 0.
+  stops: List<Size>,
+}
+
+// An edge, as a way from the tree of one stop to the tree of the same stop or a later one.
+pub data Crossing { move: Move, first_stop: Size, last_stop: Size, is_satisfied: Bool }
+
+// Starts with the loop that a violated edge closes, and takes shortcuts until it has none.
+pub fn short_loop<R: Relation>(graph: Graph<R>, forest: Forest<R>, violated: Size) -> Survey<R> {
+  var survey = Survey.new(graph, loop_in_tree(graph, forest, violated))
+  while survey.best_shortcut(graph) is some(crossing) {
+    survey = Survey.new(graph, survey.loop_through(graph, crossing))
+  }
+
+  survey
+}
+
+fn Survey.new(graph: Graph<R>, take moves: List<Move>) -> Survey<R> {
+  var roots = List<(Size, R)>(), stops = List.filled(graph.node_count(), Size(0))
+  var value = R.identity()
+  for stop, move in moves {
+    roots.push((graph.start(move), value))
+    stops[graph.start(move)] = stop
+    value = graph.carry(value, move)
+  }
+
+  Survey { moves, forest: Forest.new(graph, roots), stops }
+}
+
+pub fn Survey.crossing(self, graph: Graph<R>, edge: Size) -> Crossing {
+  from_stop = @stops[@forest.places[graph.edges[edge].from].root]
+  to_stop = @stops[@forest.places[graph.edges[edge].to].root]
+  Crossing {
+    move: Move { edge, is_backward: from_stop > to_stop },
+    first_stop: min(from_stop, to_stop),
+    last_stop: max(from_stop, to_stop),
+    is_satisfied: @forest.satisfies(graph, edge),
+  }
+}
+
+// Returns the crossing that shortens the loop most, if any does. It's enough to look at crossings,
+// since a shortcut that passes through several trees has a part between two that's one as well.
+fn Survey.best_shortcut(self, graph: Graph<R>) -> Crossing? {
+  var best: Crossing? = none, shortest: Int = @moves.size
+  for edge in 0..graph.edges.size {
+    crossing = @crossing(graph, edge)
+    size = @size_through(graph, crossing)
+    if size < shortest {
+      best = crossing
+      shortest = size
+    }
+  }
+
+  best
+}
+
+// A route between two stops splits the loop in two. If the route agrees with the part of the loop
+// between them, it can take that part's place. If not, it contradicts that part.
+fn Survey.loop_through(self, graph: Graph<R>, crossing: Crossing) -> List<Move> {
+  Crossing { move, first_stop, last_stop, is_satisfied } = crossing
+  if first_stop == last_stop { return loop_in_tree(graph, @forest, move.edge) }
+
+  route = @forest.route_across(graph, move)
+  if is_satisfied {
+    @moves[..first_stop] + route + @moves[last_stop..]
+  } else {
+    route + reversed_walk(@moves[first_stop..last_stop])
+  }
+}
+
+// Returns the most moves that loop_through's answer can have, without building it.
+fn Survey.size_through(self, graph: Graph<R>, crossing: Crossing) -> Int {
+  route = @forest.route_size(graph, crossing.move)
+  between = crossing.last_stop - crossing.first_stop
+  if crossing.is_satisfied { @moves.size - between + route } else { between + route }
+}
+
+// Returns the loop that an edge makes with the tree that both of its ends are in.
+fn loop_in_tree<R: Relation>(graph: Graph<R>, forest: Forest<R>, edge: Size) -> List<Move> {
   route = forest.route_across(graph, Move { edge, is_backward: false })
 
   // The way out from the root and the way back to it may share their upper part.

@@ -80,6 +80,17 @@ fn check_loop(facts: [Fact], found: Contradiction<Int, Permutation>) {
   expect not steps[0].is_backward and steps.all(step => step.edge >= steps[0].edge)
 }
 
+fn check_no_shortcut(facts: [Fact], found: Contradiction<Int, Permutation>) {
+  stops = found.steps.map(step => step.from)
+  for first, start in stops {
+    for (end, _), length in walks_from(facts, start) {
+      last = stops.find(end) else continue
+      between = (last - first).abs()
+      expect length >= min(between, stops.size - between)
+    }
+  }
+}
+
 fn check(facts: [Fact]) {
   match solve(facts) {
     :consistent(labels) => {
@@ -93,7 +104,10 @@ fn check(facts: [Fact]) {
         check_labels(facts, moved)
       }
     }
-    :contradiction(found) => check_loop(facts, found)
+    :contradiction(found) => {
+      check_loop(facts, found)
+      check_no_shortcut(facts, found)
+    }
   }
 }
 
