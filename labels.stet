@@ -4,6 +4,7 @@ pub module
 
 import ./edge { compose, step_across }
 import ./relation { Relation }
+import ./search/culprits { find_culprits }
 import ./search/forest { Forest, Place }
 import ./search/graph { Move, Numbering, numbered }
 import ./search/loops
@@ -23,7 +24,8 @@ pub fn solve<Node: Key + Owned + Copy, R: Relation>(edges: [Edge<Node, R>]) -> O
     forest.first_violated(graph) else return :consistent(Labels.new(numbering, forest.places))
 
   survey = loops.short_loop(graph, forest, violated)
-  :contradiction(Contradiction.new(edges, loops.from_earliest_edge(survey.moves)))
+  moves = loops.from_earliest_edge(survey.moves)
+  :contradiction(Contradiction.new(edges, moves, find_culprits(graph, survey)))
 }
 
 // Shows that no values can satisfy all of the edges.
@@ -32,16 +34,23 @@ pub type Contradiction<Node: Owned + Copy, R: Relation> {
   pub readonly steps: List<Step<Node, R>>,
   // What the loop composes to, which is never the identity.
   pub readonly net: R,
+  // The positions, in order, of the edges whose removal alone would make the rest consistent. If
+  // it's empty, then at least two have to go.
+  pub readonly culprits: List<Size>,
 }
 
-fn Contradiction.new(edges: [Edge<Node, R>], moves: [Move]) -> Contradiction<Node, R> {
+fn Contradiction.new(
+  edges: [Edge<Node, R>],
+  moves: [Move],
+  take culprits: List<Size>,
+) -> Contradiction<Node, R> {
   steps = moves.map(move => step_across(edges, move.edge, move.is_backward))
   net = compose(steps)
   if net == R.identity() {
     panic("the relation breaks one of its laws: try relation.broken_law")
   }
 
-  Contradiction { steps, net }
+  Contradiction { steps, net, culprits }
 }
 
 // A value for each node that the edges mention. A piece is a set of nodes that chains of edges

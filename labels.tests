@@ -96,11 +96,23 @@ fn grid(width: Int) -> List<Edge<Int, Turn<4>>> {
   edges
 }
 
-test "wherever a grid has a wrong edge, the loop is one square" {
+test "wherever a grid has a wrong edge, the loop is one square, and the edge is a culprit" {
   for wrong in 0..grid(9).size {
     var edges = grid(9)
     edges[wrong].relation = Turn.new(1)
     found = refused(edges)
     expect found.steps.size == 4 and found.steps.any(step => step.edge == wrong)
+    expect found.culprits.has(wrong)
   }
+}
+
+test "any edge of a lone loop is a culprit, until another edge backs it up" {
+  ring = [quarters(0, 1, 1), quarters(1, 2, 1), quarters(2, 0, 1), quarters(2, 3, 1)].list()
+  expect refused(ring).culprits == [0, 1, 2]
+  expect refused(ring + [quarters(1, 0, 3)]).culprits == [1, 2]
+}
+
+test "no single edge is a culprit if two have to go" {
+  expect refused([quarters(0, 1, 0), quarters(0, 1, 1), quarters(0, 1, 2)]).culprits.is_empty()
+  expect refused([quarters(0, 0, 1), quarters(5, 5, 1)]).culprits.is_empty()
 }

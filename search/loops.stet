@@ -51,6 +51,12 @@ pub fn Survey.crossing(self, graph: Graph<R>, edge: Size) -> Crossing {
   }
 }
 
+// Returns the relation that would satisfy a crossing, if it came before the value at its end.
+pub fn Survey.shift_to_mend(self, graph: Graph<R>, crossing: Crossing) -> R {
+  implied = graph.carry(@forest.places[graph.start(crossing.move)].value, crossing.move)
+  implied.then(@forest.places[graph.end(crossing.move)].value.inverse())
+}
+
 // Returns the crossing that shortens the loop most, if any does. It's enough to look at crossings,
 // since a shortcut that passes through several trees has a part between two that's one as well.
 fn Survey.best_shortcut(self, graph: Graph<R>) -> Crossing? {

@@ -91,6 +91,16 @@ fn check_no_shortcut(facts: [Fact], found: Contradiction<Int, Permutation>) {
   }
 }
 
+fn check_culprits(facts: [Fact], found: Contradiction<Int, Permutation>) {
+  var culprits = List<Size>()
+  for at in 0..facts.size {
+    if shortest_contradiction(facts[..at] + facts[at + 1..]) is none { culprits.push(at) }
+  }
+
+  expect found.culprits == culprits
+  if not culprits.is_empty() { expect found.steps.size == shortest_contradiction(facts) }
+}
+
 fn check(facts: [Fact]) {
   match solve(facts) {
     :consistent(labels) => {
@@ -107,6 +117,7 @@ fn check(facts: [Fact]) {
     :contradiction(found) => {
       check_loop(facts, found)
       check_no_shortcut(facts, found)
+      check_culprits(facts, found)
     }
   }
 }
