@@ -1,0 +1,91 @@
+// Solves graphs of a million edges, in the shapes that are hardest on each part of the search.
+
+import labels { Contradiction, Edge, Labels, Outcome }
+import random
+import labels/offset { Offset }
+
+type Fact = Edge<Int, Offset>
+
+const edge_count = 1_000_000
+
+// Each node's true value is its own number.
+fn true_fact(from: Int, to: Int) -> Fact { Fact { from, to, relation: Offset(to - from) } }
+
+fn spoiled(take facts: List<Fact>, at: Int) -> List<Fact> {
+  facts[at].relation = facts[at].relation.then(Offset(1))
+  facts
+}
+
+fn ring() -> List<Fact> {
+  List.filled_by(edge_count, at => true_fact(at, (at + 1) % edge_count))
+}
+
+fn pairs() -> List<Fact> {
+  List.filled_by(edge_count, at => true_fact(2 * at, 2 * at + 1))
+}
+
+fn grid(width: Int) -> List<Fact> {
+  var facts = List<Fact>()
+  for cell in 0..width * width {
+    if cell % width < width - 1 { facts.push(true_fact(cell, cell + 1)) }
+    if cell / width < width - 1 { facts.push(true_fact(cell, cell + width)) }
+  }
+
+  facts
+}
+
+// Joins a grid's left side to its right, so that every row is a contradiction and none is short.
+fn twisted_tube(width: Int) -> List<Fact> {
+  grid(width) + List.filled_by(width, row => Fact {
+    from: row * width + width - 1,
+    to: row * width,
+    relation: Offset(1),
+  })
+}
+
+fn tangle() -> List<Fact> {
+  var rng = random.new(1), facts = List<Fact>()
+  for _ in 0..edge_count {
+    facts.push(true_fact(rng.below(100_000), rng.below(100_000)))
+  }
+
+  facts
+}
+
+fn timed_solve(name: Str, facts: [Fact]) -> Outcome<Int, Offset> {
+  started = Clock.monotonic()
+  outcome = labels.solve(facts)
+  Console.print("{name}: {facts.size} edges in {(Clock.monotonic() - started).ms()} ms")
+  outcome
+}
+
+fn accepted(name: Str, facts: [Fact]) -> Labels<Int, Offset> {
+  :consistent(found) = timed_solve(name, facts) else panic("the edges were refused")
+  found
+}
+
+fn refused(name: Str, facts: [Fact]) -> Contradiction<Int, Offset> {
+  :contradiction(found) = timed_solve(name, facts) else panic("the edges were accepted")
+  found
+}
+
+fn confirm(is_right: Bool) {
+  if not is_right { panic("that answer is wrong") }
+}
+
+fn main() {
+  confirm(accepted("ring", ring()).relation(9, 500_009) == Offset(500_000))
+  confirm(accepted("pairs", pairs()).pieces().size == edge_count)
+
+  in_ring = refused("spoiled ring", spoiled(ring(), 123))
+  confirm(in_ring.steps.size == edge_count and in_ring.culprits.size == edge_count)
+
+  in_grid = refused("spoiled grid", spoiled(grid(708), 600_001))
+  confirm(in_grid.steps.size == 4 and in_grid.culprits == [600_001])
+
+  in_tube = refused("twisted tube", twisted_tube(708))
+  confirm(in_tube.steps.size == 708 and in_tube.culprits.is_empty())
+
+  in_tangle = refused("spoiled tangle", spoiled(tangle(), 0))
+  confirm(in_tangle.steps.size <= 6 and in_tangle.culprits == [0])
+}
