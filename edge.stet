@@ -1,6 +1,6 @@
 // Edges, and walks along them.
 
-import ./relation { Relation }
+import ./relation { Relation, is_lawful }
 
 // The fact that the value of `from`, followed by `relation`, is the value of `to`.
 pub data Edge<Node: Owned, R: Owned> { from: Node, to: Node, relation: R }
@@ -16,11 +16,13 @@ pub data Step<Node: Owned, R: Owned> {
 }
 
 // Returns the step that crosses one of the edges.
-pub fn step_across<Node: Owned + Copy, R: Relation>(
+pub fn step_across<Node: Owned + Copy + Equal, R: Relation>(
   edges: [Edge<Node, R>],
   index: Size,
   is_backward: Bool,
 ) -> Step<Node, R> {
+  claim is_step(edges, result)
+
   edge = edges[index]
   if is_backward {
     Step {
@@ -37,7 +39,108 @@ pub fn step_across<Node: Owned + Copy, R: Relation>(
 
 // Returns what a walk's relations compose to.
 pub fn compose<Node: Owned, R: Relation>(steps: [Step<Node, R>]) -> R {
+  claim result == composition(steps)
+
   var net = R.identity()
-  for step in steps { net = net.then(step.relation) }
+  for at, step in steps {
+    invariant net == composition(steps[..at])
+
+    net = net.then(step.relation)
+  }
+
   net
+}
+
+// Whether each step starts where the one before it ended, and the first where the last one did.
+pub fn is_closed_chain<Node: Owned + Equal, R: Owned>(steps: [Step<Node, R>]) -> Bool {
+  last = steps.last() else return false
+  for at in 1..steps.size {
+    if steps[at - 1].to != steps[at].from { return false }
+  }
+
+  last.to == steps[0].from
+}
+
+// Whether a step crosses the edge that it names, in the direction that it says.
+pub spec fn is_step<Node: Owned + Equal, R: Relation>(
+  edges: [Edge<Node, R>],
+  step: Step<Node, R>,
+) -> Bool {
+  edge = edges.get(step.edge) else return false
+  if step.is_backward {
+    step.from == edge.to and step.to == edge.from and step.relation == edge.relation.inverse()
+  } else {
+    step.from == edge.from and step.to == edge.to and step.relation == edge.relation
+  }
+}
+
+// Whether there's at least one step, each crosses an edge, and each starts where the last one
+// ended.
+pub spec fn is_walk<Node: Owned + Equal, R: Relation>(
+  edges: [Edge<Node, R>],
+  steps: [Step<Node, R>],
+) -> Bool {
+  steps.size > 0
+    and (every step in steps { is_step(edges, step) })
+    and every at in 1..steps.size { steps[at - 1].to == steps[at].from }
+}
+
+pub spec fn composition<Node: Owned, R: Relation>(steps: [Step<Node, R>]) -> R {
+  last = steps.last() else return R.identity()
+  composition(steps[..steps.size - 1]).then(last.relation)
+}
+
+// Whether a walk ends where it starts, and yet changes something.
+pub spec fn is_contradictory_loop<Node: Owned + Equal, R: Relation>(
+  edges: [Edge<Node, R>],
+  steps: [Step<Node, R>],
+) -> Bool {
+  is_walk(edges, steps)
+    and steps[steps.size - 1].to == steps[0].from
+    and composition(steps) != R.identity()
+}
+
+pub spec fn satisfies_all<Node: Owned + Key, R: Relation>(
+  values: Map<Node, R>,
+  edges: [Edge<Node, R>],
+) -> Bool {
+  every edge in edges {
+    values.get(edge.from) is some(start)
+      and values.get(edge.to) is some(end)
+      and start.then(edge.relation) == end
+  }
+}
+
+// Edges that have a contradictory loop can't all be true, whatever the values are.
+pub proof fn loop_rules_out_values<Node: Owned + Key, R: Relation>(
+  edges: [Edge<Node, R>],
+  steps: [Step<Node, R>],
+  values: Map<Node, R>,
+) {
+  require is_lawful<R>(), is_contradictory_loop(edges, steps)
+  claim not satisfies_all(values, edges)
+
+  if satisfies_all(values, edges) {
+    walk_carries_values(edges, steps, values)
+    start = values[steps[0].from]
+    prove start.inverse().then(start.then(composition(steps))) == R.identity()
+  }
+}
+
+proof fn walk_carries_values<Node: Owned + Key, R: Relation>(
+  edges: [Edge<Node, R>],
+  steps: [Step<Node, R>],
+  values: Map<Node, R>,
+) {
+  require is_lawful<R>(), is_walk(edges, steps), satisfies_all(values, edges)
+  claim values.get(steps[0].from) is some(start)
+    and values.get(steps[steps.size - 1].to) is some(end)
+    and start.then(composition(steps)) == end
+
+  last = steps[steps.size - 1]
+  prove is_step(edges, last)
+  prove values.get(last.from) is some(start)
+    and values.get(last.to) is some(end)
+    and start.then(last.relation) == end
+  if steps.size > 1 { walk_carries_values(edges, steps[..steps.size - 1], values) }
 }

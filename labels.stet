@@ -2,7 +2,7 @@
 
 pub module
 
-import ./edge { compose, step_across }
+import ./edge { compose, composition, is_closed_chain, is_contradictory_loop, step_across }
 import ./relation { Relation }
 import ./search/culprits { find_culprits }
 import ./search/forest { Forest, Place }
@@ -18,6 +18,10 @@ pub type Outcome<Node: Key + Owned + Copy, R: Relation> =
 
 // Gives each node a value that satisfies every edge, or shows why that can't be done.
 pub fn solve<Node: Key + Owned + Copy, R: Relation>(edges: [Edge<Node, R>]) -> Outcome<Node, R> {
+  claim if result is :contradiction(found) {
+    is_contradictory_loop(edges, found.steps) and found.net == composition(found.steps)
+  }
+
   (numbering, graph) = numbered(edges)
   forest = Forest.new(graph)
   violated =
@@ -29,7 +33,7 @@ pub fn solve<Node: Key + Owned + Copy, R: Relation>(edges: [Edge<Node, R>]) -> O
 }
 
 // Shows that no values can satisfy all of the edges.
-pub type Contradiction<Node: Owned + Copy, R: Relation> {
+pub type Contradiction<Node: Owned + Copy + Equal, R: Relation> {
   // A loop that visits no node twice, and has no shortcut between any two of its nodes.
   pub readonly steps: List<Step<Node, R>>,
   // What the loop composes to, which is never the identity.
@@ -39,12 +43,16 @@ pub type Contradiction<Node: Owned + Copy, R: Relation> {
   pub readonly culprits: List<Size>,
 }
 
+// The search isn't proved, so its loop is checked here against the caller's own edges.
 fn Contradiction.new(
   edges: [Edge<Node, R>],
   moves: [Move],
   take culprits: List<Size>,
 ) -> Contradiction<Node, R> {
+  claim is_contradictory_loop(edges, result.steps) and result.net == composition(result.steps)
+
   steps = moves.map(move => step_across(edges, move.edge, move.is_backward))
+  if not is_closed_chain(steps) { panic("the search returned moves that aren't a loop") }
   net = compose(steps)
   if net == R.identity() {
     panic("the relation breaks one of its laws: try relation.broken_law")
