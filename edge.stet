@@ -144,3 +144,11 @@ proof fn walk_carries_values<Node: Owned + Key, R: Relation>(
     and start.then(last.relation) == end
   if steps.size > 1 { walk_carries_values(edges, steps[..steps.size - 1], values) }
 }
+
+// Whether no edge joins any of these nodes to a node that isn't one of them.
+pub spec fn is_cut_off<Node: Owned + Key, R: Relation>(
+  edges: [Edge<Node, R>],
+  nodes: Set<Node>,
+) -> Bool {
+  every edge in edges { nodes.has(edge.from) == nodes.has(edge.to) }
+}

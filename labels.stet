@@ -2,11 +2,15 @@
 
 pub module
 
-import ./edge { compose, composition, is_closed_chain, is_contradictory_loop, step_across }
+part proofs/pieces
+
+import ./edge {
+  compose, composition, is_closed_chain, is_contradictory_loop, is_cut_off, step_across,
+}
 import ./relation { Relation }
 import ./search/culprits { find_culprits }
-import ./search/forest { Forest, Place }
-import ./search/graph { Move, Numbering, numbered }
+import ./search/forest { Forest, Place, tree_stays_inside }
+import ./search/graph { Graph, Move, Numbering, numbered }
 import ./search/loops
 
 pub type Edge<Node: Owned, R: Owned> = edge.Edge<Node, R>
@@ -18,12 +22,25 @@ pub type Outcome<Node: Key + Owned + Copy, R: Relation> =
 
 // Gives each node a value that satisfies every edge, or shows why that can't be done.
 pub fn solve<Node: Key + Owned + Copy, R: Relation>(edges: [Edge<Node, R>]) -> Outcome<Node, R> {
+  // Nodes in unconnected pieces are unrelated.
+  claim if result is :consistent(labels) {
+    every nodes: Set<Node> {
+      if is_cut_off(edges, nodes) { labels.separates(nodes) }
+    }
+  }
+
   claim if result is :contradiction(found) {
     is_contradictory_loop(edges, found.steps) and found.net == composition(found.steps)
   }
 
   (numbering, graph) = numbered(edges)
   forest = Forest.new(graph)
+  prove every nodes: Set<Node> {
+    if is_cut_off(edges, nodes) { roots_agree(numbering.nodes, forest.places, nodes) }
+  } by {
+    trees_stay_inside(edges, numbering, graph, forest, nodes)
+  }
+
   violated =
     forest.first_violated(graph) else return :consistent(Labels.new(numbering, forest.places))
 
@@ -70,6 +87,7 @@ pub type Labels<Node: Key + Owned + Copy, R: Relation> {
   // The anchor of each piece, at the position of its root.
   anchors: List<Size>,
 }
+  claim @places.size == @numbering.nodes.size
 
 pub data UnknownNode {}
 
@@ -78,6 +96,8 @@ UnknownNode is Shown {
 }
 
 fn Labels.new(take numbering: Numbering<Node>, take places: List<Place<R>>) -> Labels<Node, R> {
+  proved require places.size == numbering.nodes.size
+
   anchors = places.map(place => place.root)
   Labels { numbering, places, anchors }
 }
@@ -117,4 +137,13 @@ pub fn Labels.pieces(self) -> List<List<Node>> {
   }
 
   by_root.values()
+}
+
+// Whether each of these nodes is reported as unrelated to every node that isn't one of them.
+pub spec fn Labels.separates(self, nodes: Set<Node>) -> Bool {
+  every from: Node {
+    every to: Node {
+      if nodes.has(from) != nodes.has(to) { @relation(from, to) is none }
+    }
+  }
 }

@@ -8,19 +8,77 @@ pub data Place<R: Relation> { root: Size, depth: Size, arrival: Move?, value: R 
 
 pub type Forest<R: Relation> { pub readonly places: List<Place<R>>, is_reached: List<Bool> }
 
+// Whether each node is a root, or hangs by an edge from a node that's higher in the same tree.
+pub spec fn Forest.spans(self, graph: Graph<R>) -> Bool {
+  @places.size == graph.node_count()
+    and @is_reached.size == @places.size
+    and every node in 0..@places.size { is_attached(graph, @places, @is_reached, node) }
+}
+
+spec fn is_attached<R: Relation>(
+  graph: Graph<R>,
+  places: [Place<R>],
+  is_reached: [Bool],
+  node: Size,
+) -> Bool {
+  require node < places.size, places.size == graph.node_count(), is_reached.size == places.size
+
+  place = places[node]
+  move = place.arrival else return place.root == node
+  if move.edge >= graph.edges.size { return false }
+  parent = graph.start(move)
+  graph.end(move) == node
+    and is_reached[node]
+    and is_reached[parent]
+    and places[parent].root == place.root
+    and places[parent].depth < place.depth
+}
+
+// A tree never reaches across a border that no edge crosses.
+pub proof fn tree_stays_inside<R: Relation>(
+  graph: Graph<R>,
+  forest: Forest<R>,
+  is_inside: [Bool],
+  node: Size,
+) {
+  require forest.spans(graph), is_inside.size == graph.node_count(), node < is_inside.size
+  require every edge in graph.edges { is_inside[edge.from] == is_inside[edge.to] }
+  decreases forest.places[node].depth
+  claim forest.places[node].root < is_inside.size
+    and is_inside[forest.places[node].root] == is_inside[node]
+
+  prove is_attached(graph, forest.places, forest.is_reached, node)
+
+  if forest.places[node].arrival is some(move) {
+    tree_stays_inside(graph, forest, is_inside, graph.start(move))
+  }
+}
+
 // Grows a tree from each of the given roots, which start with the given values. Then it grows one
 // in each piece of the graph that's left, from the piece's first node.
 pub fn Forest.new(graph: Graph<R>, roots: [(Size, R)] = []) -> Forest<R> {
+  claim result.spans(graph)
+
   var places = List<Place<R>>()
   for root in 0..graph.node_count() {
+    invariant places.size == root
+      and every node, place in places { place.root == node and place.arrival is none }
+
     places.push(Place { root, depth: 0, arrival: none, value: R.identity() })
   }
 
-  for (root, value) in roots { places[root].value = value }
+  for (root, value) in roots {
+    invariant places.size == graph.node_count()
+      and every node, place in places { place.root == node and place.arrival is none }
+
+    places[root].value = value
+  }
 
   var forest = Forest { places, is_reached: List.filled(graph.node_count(), false) }
   forest.spread(graph, roots.map(((root, _)) => root))
   for node in 0..graph.node_count() {
+    invariant forest.spans(graph)
+
     if not forest.is_reached[node] { forest.spread(graph, [node]) }
   }
 
@@ -29,14 +87,28 @@ pub fn Forest.new(graph: Graph<R>, roots: [(Size, R)] = []) -> Forest<R> {
 
 // The search is breadth first, so each node joins the nearest root by a shortest path.
 fn Forest.spread(edit self, graph: Graph<R>, roots: [Size]) {
+  proved require @spans(graph)
+  claim @spans(graph)
+
   var queue = Deque<Size>()
   for root in roots {
+    invariant @spans(graph)
+    invariant every at in 0..queue.size { queue[at] < @is_reached.size and @is_reached[queue[at]] }
+
     @is_reached[root] = true
     queue.push_back(root)
   }
 
   while queue.pop_front() is some(node) {
+    invariant @spans(graph)
+    invariant every at in 0..queue.size { queue[at] < @is_reached.size and @is_reached[queue[at]] }
+
     for move in graph.exits[node] {
+      invariant @spans(graph) and node < @is_reached.size and @is_reached[node]
+      invariant every at in 0..queue.size {
+        queue[at] < @is_reached.size and @is_reached[queue[at]]
+      }
+
       child = graph.end(move)
       if @is_reached[child] { continue }
       @is_reached[child] = true

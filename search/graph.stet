@@ -8,11 +8,16 @@ pub type Numbering<Node: Key + Owned + Copy> {
   pub readonly nodes: List<Node> = [],
   pub readonly numbers: Map<Node, Size> = Map(),
 }
+  claim every node, number in @numbers { number < @nodes.size and @nodes[number] == node }
+  claim every number, node in @nodes { @numbers.get(node) == number }
 
 pub fn Numbering.new() -> Numbering<Node> { Numbering {} }
 
 // Returns the node's number, and gives it the next one if it's new.
 fn Numbering.add(edit self, node: Node) -> Size {
+  claim @numbers.get(node) == result
+  claim every other, number in old @numbers { @numbers.get(other) == number }
+
   if @numbers.get(node) is some(number) { return number }
   number = @nodes.size
   @numbers[node] = number
@@ -29,12 +34,39 @@ pub type Graph<R: Relation> {
   pub readonly edges: List<Edge<Size, R>>,
   pub readonly exits: List<List<Move>>,
 }
+  claim every edge in @edges { edge.from < @exits.size and edge.to < @exits.size }
+  claim every node in 0..@exits.size {
+    every move in @exits[node] { move.edge < @edges.size and start_of(@edges, move) == node }
+  }
+
+spec fn start_of<R: Relation>(edges: [Edge<Size, R>], move: Move) -> Size {
+  require move.edge < edges.size
+
+  if move.is_backward { edges[move.edge].to } else { edges[move.edge].from }
+}
+
+// Whether `renamed` is the same edges, with each node's number in its place.
+pub spec fn Numbering.renames<Node: Key + Owned + Copy, R: Relation>(
+  self,
+  edges: [Edge<Node, R>],
+  renamed: [Edge<Size, R>],
+) -> Bool {
+  renamed.size == edges.size and every at, edge in edges {
+    @numbers.get(edge.from) == renamed[at].from
+      and @numbers.get(edge.to) == renamed[at].to
+      and edge.relation == renamed[at].relation
+  }
+}
 
 pub fn numbered<Node: Key + Owned + Copy, R: Relation>(
   edges: [Edge<Node, R>],
 ) -> (Numbering<Node>, Graph<R>) {
+  claim result.0.renames(edges, result.1.edges) and result.0.nodes.size == result.1.node_count()
+
   var numbering = Numbering<Node>.new(), renamed = List<Edge<Size, R>>()
-  for edge in edges {
+  for at, edge in edges {
+    invariant numbering.renames(edges[..at], renamed)
+
     from = numbering.add(edge.from)
     to = numbering.add(edge.to)
     renamed.push(Edge { from, to, relation: edge.relation })
@@ -45,8 +77,16 @@ pub fn numbered<Node: Key + Owned + Copy, R: Relation>(
 }
 
 fn Graph.new(node_count: Size, take edges: List<Edge<Size, R>>) -> Graph<R> {
+  proved require every edge in edges { edge.from < node_count and edge.to < node_count }
+  claim identical(result.edges, old edges) and result.node_count() == node_count
+
   var exits = List.filled(node_count, List<Move>())
   for index, edge in edges {
+    invariant exits.size == node_count
+    invariant every node in 0..exits.size {
+      every move in exits[node] { move.edge < edges.size and start_of(edges, move) == node }
+    }
+
     exits[edge.from].push(Move { edge: index, is_backward: false })
     exits[edge.to].push(Move { edge: index, is_backward: true })
   }
