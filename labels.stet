@@ -9,7 +9,7 @@ import ./edge {
 }
 import ./relation { Relation }
 import ./search/culprits { find_culprits }
-import ./search/forest { Forest, Place, tree_stays_inside }
+import ./search/forest { Forest, Place, agrees, tree_stays_inside }
 import ./search/graph { Graph, Move, Numbering, numbered }
 import ./search/loops
 
@@ -22,6 +22,8 @@ pub type Outcome<Node: Key + Owned + Copy, R: Relation> =
 
 // Gives each node a value that satisfies every edge, or shows why that can't be done.
 pub fn solve<Node: Key + Owned + Copy, R: Relation>(edges: [Edge<Node, R>]) -> Outcome<Node, R> {
+  claim if result is :consistent(labels) { labels.fits(edges) }
+
   // Nodes in unconnected pieces are unrelated.
   claim if result is :consistent(labels) {
     every nodes: Set<Node> {
@@ -87,7 +89,12 @@ pub type Labels<Node: Key + Owned + Copy, R: Relation> {
   // The anchor of each piece, at the position of its root.
   anchors: List<Size>,
 }
-  claim @places.size == @numbering.nodes.size
+  claim @places.size == @numbering.nodes.size and @anchors.size == @places.size
+  claim every place in @places {
+    place.root < @places.size
+      and @anchors[place.root] < @places.size
+      and @places[@anchors[place.root]].root == place.root
+  }
 
 pub data UnknownNode {}
 
@@ -97,6 +104,9 @@ UnknownNode is Shown {
 
 fn Labels.new(take numbering: Numbering<Node>, take places: List<Place<R>>) -> Labels<Node, R> {
   proved require places.size == numbering.nodes.size
+  proved require every place in places {
+    place.root < places.size and places[place.root].root == place.root
+  }
 
   anchors = places.map(place => place.root)
   Labels { numbering, places, anchors }
@@ -125,6 +135,26 @@ pub fn Labels.anchor(self, node: Node) -> Node? {
 
 // Makes a node the anchor of its piece, so that the piece's values are relative to it.
 pub fn Labels.set_anchor(edit self, node: Node) fails UnknownNode {
+  claim fails == ((old self).value(node) is none)
+  claim if succeeds { @anchor(node) == node } else { identical(self, old self) }
+
+  // No implied relation changes.
+  claim every from: Node {
+    every to: Node { @relation(from, to) == (old self).relation(from, to) }
+  }
+
+  // The values still satisfy all the edges that they did.
+  claim every edges: List<Edge<Node, R>> {
+    if (old self).fits(edges) { @fits(edges) }
+  }
+
+  // The other pieces keep their anchors and their values.
+  claim every other: Node {
+    if @relation(node, other) is none {
+      @anchor(other) == (old self).anchor(other) and @value(other) == (old self).value(other)
+    }
+  }
+
   number = @numbering.numbers.get(node) else fail UnknownNode {}
   @anchors[@places[number].root] = number
 }
@@ -137,6 +167,15 @@ pub fn Labels.pieces(self) -> List<List<Node>> {
   }
 
   by_root.values()
+}
+
+// Whether the stored values satisfy every edge. proved.stet shows what that means for a caller.
+pub spec fn Labels.fits(self, edges: [Edge<Node, R>]) -> Bool {
+  every edge in edges {
+    @numbering.numbers.get(edge.from) is some(from)
+      and @numbering.numbers.get(edge.to) is some(to)
+      and agrees(@places, from, edge.relation, to)
+  }
 }
 
 // Whether each of these nodes is reported as unrelated to every node that isn't one of them.

@@ -24,12 +24,14 @@ spec fn is_attached<R: Relation>(
   require node < places.size, places.size == graph.node_count(), is_reached.size == places.size
 
   place = places[node]
+  if place.root >= places.size or places[place.root].root != place.root { return false }
   move = place.arrival else return place.root == node
   if move.edge >= graph.edges.size { return false }
   parent = graph.start(move)
   graph.end(move) == node
     and is_reached[node]
     and is_reached[parent]
+    and is_reached[place.root]
     and places[parent].root == place.root
     and places[parent].depth < place.depth
 }
@@ -130,8 +132,27 @@ pub fn Forest.satisfies(self, graph: Graph<R>, index: Size) -> Bool {
   @places[edge.from].value.then(edge.relation) == @places[edge.to].value
 }
 
+// Whether an edge's ends are in one tree, and have values that satisfy it.
+pub spec fn agrees<R: Relation>(places: [Place<R>], from: Size, relation: R, to: Size) -> Bool {
+  places.get(from) is some(start)
+    and places.get(to) is some(end)
+    and start.root == end.root
+    and start.value.then(relation) == end.value
+}
+
+// Checks every edge, even those that the trees are made of. The forest must have one root in each
+// piece.
 pub fn Forest.first_violated(self, graph: Graph<R>) -> Size? {
-  for index in 0..graph.edges.size {
+  claim if result is none {
+    every edge in graph.edges { agrees(@places, edge.from, edge.relation, edge.to) }
+  }
+
+  for index, edge in graph.edges {
+    invariant every earlier in graph.edges[..index] {
+      agrees(@places, earlier.from, earlier.relation, earlier.to)
+    }
+
+    if @places[edge.from].root != @places[edge.to].root { panic("an edge joins two pieces") }
     if not @satisfies(graph, index) { return index }
   }
 

@@ -1,0 +1,67 @@
+// What the claims of `solve` and `set_anchor` come to, for any relation that keeps the laws. Both
+// leave labels that fit the edges. This file is only here for its proofs.
+
+import ./edge { Edge, Step, composition, is_step, is_walk }
+import ./labels { Labels }
+import ./relation { Relation, is_lawful }
+
+// The values satisfy every edge exactly, wherever the anchors are.
+pub proof fn values_satisfy_every_edge<Node: Key + Owned + Copy, R: Relation>(
+  labels: Labels<Node, R>,
+  edges: [Edge<Node, R>],
+  at: Size,
+) {
+  require is_lawful<R>(), labels.fits(edges), at < edges.size
+  claim labels.value(edges[at].from) is some(start)
+    and labels.value(edges[at].to) is some(end)
+    and start.then(edges[at].relation) == end
+}
+
+// A node's value is the relation from its anchor, so an anchor's own value is no change.
+pub proof fn values_start_from_the_anchor<Node: Key + Owned + Copy, R: Relation>(
+  labels: Labels<Node, R>,
+  node: Node,
+) {
+  require is_lawful<R>()
+  claim if labels.anchor(node) is some(anchor) {
+    labels.value(node) == labels.relation(anchor, node) and labels.value(anchor) == R.identity()
+  }
+}
+
+// The two ends of any walk are related, by just what the walk composes to.
+pub proof fn every_walk_gives_the_implied_relation<Node: Key + Owned + Copy, R: Relation>(
+  labels: Labels<Node, R>,
+  edges: [Edge<Node, R>],
+  steps: [Step<Node, R>],
+) {
+  require is_lawful<R>(), labels.fits(edges), is_walk(edges, steps)
+  claim labels.relation(steps[0].from, steps[steps.size - 1].to) == composition(steps)
+
+  last = steps[steps.size - 1]
+  step_gives_the_implied_relation(labels, edges, last)
+  if steps.size > 1 {
+    every_walk_gives_the_implied_relation(labels, edges, steps[..steps.size - 1])
+    implied_relations_compose(labels, steps[0].from, last.from, last.to)
+  }
+}
+
+proof fn step_gives_the_implied_relation<Node: Key + Owned + Copy, R: Relation>(
+  labels: Labels<Node, R>,
+  edges: [Edge<Node, R>],
+  step: Step<Node, R>,
+) {
+  require is_lawful<R>(), labels.fits(edges), is_step(edges, step)
+  claim labels.relation(step.from, step.to) == step.relation
+}
+
+proof fn implied_relations_compose<Node: Key + Owned + Copy, R: Relation>(
+  labels: Labels<Node, R>,
+  a: Node,
+  b: Node,
+  c: Node,
+) {
+  require is_lawful<R>()
+  claim if labels.relation(a, b) is some(first) and labels.relation(b, c) is some(second) {
+    labels.relation(a, c) == first.then(second)
+  }
+}
