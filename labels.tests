@@ -1,3 +1,5 @@
+import sim
+import tasks
 import ./side { Side }
 import ./turn { Turn }
 
@@ -115,4 +117,23 @@ test "any edge of a lone loop is a culprit, until another edge backs it up" {
 test "no single edge is a culprit if two have to go" {
   expect refused([quarters(0, 1, 0), quarters(0, 1, 1), quarters(0, 1, 2)]).culprits.is_empty()
   expect refused([quarters(0, 0, 1), quarters(5, 5, 1)]).culprits.is_empty()
+}
+
+// Floats round, so they don't keep the laws.
+data Drift { seconds: F64 }
+
+Drift is Relation {
+  fn identity() -> Drift { Drift { seconds: 0.0 } }
+  fn then(self, next: Drift) -> Drift { Drift { seconds: @seconds + next.seconds } }
+  fn inverse(self) -> Drift { Drift { seconds: -@seconds } }
+}
+
+test "a relation that breaks the laws causes a panic, and not a false loop" {
+  edges = [
+    Edge { from: 0, to: 1, relation: Drift { seconds: 1.0 } },
+    Edge { from: 2, to: 1, relation: Drift { seconds: 1e20 } },
+  ]
+
+  sim.allow_panics(1)
+  expect tasks.isolated(() => solve(edges) is :contradiction(..)) fails tasks.StopReport { .. }
 }
