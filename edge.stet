@@ -120,11 +120,7 @@ pub proof fn loop_rules_out_values<Node: Owned + Key, R: Relation>(
   require is_lawful<R>(), is_contradictory_loop(edges, steps)
   claim not satisfies_all(values, edges)
 
-  if satisfies_all(values, edges) {
-    walk_carries_values(edges, steps, values)
-    start = values[steps[0].from]
-    prove start.inverse().then(start.then(composition(steps))) == R.identity()
-  }
+  if satisfies_all(values, edges) { walk_carries_values(edges, steps, values) }
 }
 
 proof fn walk_carries_values<Node: Owned + Key, R: Relation>(

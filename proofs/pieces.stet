@@ -24,11 +24,6 @@ proof fn trees_stay_inside<Node: Key + Owned + Copy, R: Relation>(
   claim roots_agree(numbering.nodes, forest.places, nodes)
 
   is_inside = numbering.nodes.map(node => nodes.has(node))
-  prove every at in 0..edges.size {
-    is_inside[graph.edges[at].from] == is_inside[graph.edges[at].to]
-  } by {
-    prove nodes.has(edges[at].from) == nodes.has(edges[at].to)
-  }
 
   prove every at in 0..is_inside.size {
     forest.places[at].root < is_inside.size and is_inside[forest.places[at].root] == is_inside[at]

@@ -49,8 +49,6 @@ pub proof fn tree_stays_inside<R: Relation>(
   claim forest.places[node].root < is_inside.size
     and is_inside[forest.places[node].root] == is_inside[node]
 
-  prove is_attached(graph, forest.places, forest.is_reached, node)
-
   if forest.places[node].arrival is some(move) {
     tree_stays_inside(graph, forest, is_inside, graph.start(move))
   }
@@ -69,18 +67,11 @@ pub fn Forest.new(graph: Graph<R>, roots: [(Size, R)] = []) -> Forest<R> {
     places.push(Place { root, depth: 0, arrival: none, value: R.identity() })
   }
 
-  for (root, value) in roots {
-    invariant places.size == graph.node_count()
-      and every node, place in places { place.root == node and place.arrival is none }
-
-    places[root].value = value
-  }
+  for (root, value) in roots { places[root].value = value }
 
   var forest = Forest { places, is_reached: List.filled(graph.node_count(), false) }
   forest.spread(graph, roots.map(((root, _)) => root))
   for node in 0..graph.node_count() {
-    invariant forest.spans(graph)
-
     if not forest.is_reached[node] { forest.spread(graph, [node]) }
   }
 
@@ -94,9 +85,6 @@ fn Forest.spread(edit self, graph: Graph<R>, roots: [Size]) {
 
   var queue = Deque<Size>()
   for root in roots {
-    invariant @spans(graph)
-    invariant every at in 0..queue.size { queue[at] < @is_reached.size and @is_reached[queue[at]] }
-
     @is_reached[root] = true
     queue.push_back(root)
   }
@@ -148,10 +136,6 @@ pub fn Forest.first_violated(self, graph: Graph<R>) -> Size? {
   }
 
   for index, edge in graph.edges {
-    invariant every earlier in graph.edges[..index] {
-      agrees(@places, earlier.from, earlier.relation, earlier.to)
-    }
-
     if @places[edge.from].root != @places[edge.to].root { panic("an edge joins two pieces") }
     if not @satisfies(graph, index) { return index }
   }

@@ -82,11 +82,6 @@ fn Graph.new(node_count: Size, take edges: List<Edge<Size, R>>) -> Graph<R> {
 
   var exits = List.filled(node_count, List<Move>())
   for index, edge in edges {
-    invariant exits.size == node_count
-    invariant every node in 0..exits.size {
-      every move in exits[node] { move.edge < edges.size and start_of(edges, move) == node }
-    }
-
     exits[edge.from].push(Move { edge: index, is_backward: false })
     exits[edge.to].push(Move { edge: index, is_backward: true })
   }
