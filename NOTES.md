@@ -15,3 +15,13 @@
    such chain composes to.
 4. Changing an anchor never alters an implied relation.
 5. An edge is named as a culprit exactly when removing it alone makes the rest consistent.
+
+## Other rules
+- A node exists only if an edge mentions it. Any other node has no value and no anchor, is in no
+  piece, and is related only to itself. `set_anchor` fails on it with `UnknownNode`.
+- An edge may be repeated, and may join a node to itself. A loop may have just one edge, or two.
+- A loop starts with its earliest edge, and crosses that one forward.
+- Culprits are in the order of the edges. Pieces, and the nodes in each, are in the order in which the
+  edges first mention them.
+- A ratio may be negative. A permutation leaves the positions past the end of its list alone, so
+  permutations of different sizes can be mixed.

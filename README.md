@@ -1,3 +1,96 @@
 # labels
-Turns edges that state relative facts, such as same or opposite, offsets or ratios, into node
-values, or returns a short loop that contradicts itself.
+Turns edges that state relative facts, such as same or opposite, offsets or ratios, into node values,
+or returns a short loop that contradicts itself.
+
+Add it to a program with `stet add DIR acme/labels`, where DIR is this folder and `acme` is any scope
+that you like.
+
+```stet
+import acme/labels { Edge }
+import acme/labels/offset { Offset }
+
+fn main() {
+  // The tower's clock runs five seconds ahead of the station's, and the school's two behind that.
+  var edges: List<Edge<Text, Offset>> = [
+    Edge { from: "station", to: "tower", relation: Offset(5) },
+    Edge { from: "tower", to: "school", relation: Offset(-2) },
+  ]
+
+  report(edges)  // the school is +3 from the station
+  edges.push(Edge { from: "station", to: "school", relation: Offset(4) })
+  report(edges)  // a loop of 3 edges comes to -1, so remove one of [0, 1, 2]
+}
+
+fn report(edges: [Edge<Text, Offset>]) {
+  match labels.solve(edges) {
+    :consistent(clocks) => if clocks.relation("station", "school") is some(offset) {
+      Console.print("the school is {offset} from the station")
+    }
+    :contradiction(found) => Console.print(
+      "a loop of {found.steps.size} edges comes to {found.net}, so remove one of {found.culprits}",
+    )
+  }
+}
+```
+
+An edge says that the value of `from`, followed by `relation`, is the value of `to`. A node can be
+anything that can be a Map's key. An edge is known by its position in your list. demo/main.stet is a
+longer example.
+
+## What `solve` returns
+If the edges agree, it returns `:consistent(labels)`. A *piece* is a set of nodes that chains of edges
+join, and each piece has one *anchor*, which at first is the node that's mentioned first.
+
+| Call | What it does |
+|-|-|
+| `relation(from, to)` | Returns the relation that the edges imply, or none if the nodes are unrelated. |
+| `value(node)` | Returns the relation from the node's anchor to the node. |
+| `anchor(node)` | Returns the anchor of the node's piece. |
+| `set_anchor(node)` | Makes the node the anchor of its piece. |
+| `pieces()` | Lists the nodes of each piece. |
+
+If they don't, it returns `:contradiction(found)`.
+
+| Field | What it holds |
+|-|-|
+| `steps` | A loop. Each step has its `edge`, whether it `is_backward`, and the `from`, `to` and `relation` of that edge as the loop crosses it. |
+| `net` | What the loop composes to. |
+| `culprits` | Every edge whose removal alone would restore consistency. If it's empty, at least two have to go. |
+
+The loop visits no node twice, and has no shortcut: no route between two of its nodes is shorter than
+the way along it. If there's a culprit, no contradictory loop is shorter.
+
+## Relations
+| Module | Relation | For example |
+|-|-|-|
+| labels/side | Same or opposite | `Side.opposite` |
+| labels/offset | A whole number of any size that's added | `Offset(-5)` |
+| labels/ratio | An exact fraction that multiplies | `Ratio.of(3, 2)`, which is none if either is 0 |
+| labels/turn | Steps around a circle of n | `Turn<4>.new(1)` |
+| labels/permutation | A rearrangement, where order matters | `Permutation.of([1, 2, 0])` |
+
+For one of your own, give a type the `identity`, `then` and `inverse` of the trait `Relation`, in
+labels/relation, as the demo does for tiles that turn and flip. It has to keep three laws exactly: the
+identity changes nothing, an inverse undoes, and grouping makes no difference. `broken_law(samples)`
+tests them. Floats round, so they don't qualify. With a relation that breaks a law, `solve` may panic
+or give wrong answers.
+
+## Speed
+Edges that agree take linear time. A contradiction takes another pass or two, and one more for each
+shortcut that's taken. A million offsets take about half a second at most in the shapes that
+test/large.stet tries. The calls that look up or anchor a node don't search the graph. Ratios never
+round, so along a long chain their digits can pile up, and cost time and memory.
+
+## What's proved
+These hold for any type of node, and any relation that keeps the laws.
+
+- **Checked on every call.** Values are only accepted once every edge has been checked against them. A
+  loop is only reported once it's been checked to close, and to compose to something other than no
+  change. It's proved that no answer skips these checks, and that the loop is made of your edges.
+- **Proved.** Accepted values satisfy every edge, wherever the anchors are moved. Two nodes that a
+  chain of edges joins are related by just what that chain composes to. Nodes in unconnected pieces
+  are unrelated. Changing an anchor alters no implied relation, and no value in another piece. No
+  values could satisfy edges that have such a loop. `Side` and `Turn<4>` keep the laws.
+- **Only tested,** against a slow model that tries every walk: that `solve` always reaches an answer
+  without a panic, that the loop is short, the culprits, and `pieces`. The arithmetic of the relations
+  is only tested too, as are the laws for all but those two.
