@@ -1,0 +1,56 @@
+// Small graphs in which the first loop that a search meets isn't short enough.
+
+import ../labels { Contradiction, Edge, solve }
+import ../offset { Offset }
+import ../permutation { Permutation }
+import ../relation { Relation }
+
+// Each edge is written as the letters of its two nodes, such as "ab" for one from a to b.
+fn refused<R: Relation>(names: Str, relations: [R]) -> Contradiction<u8, R> {
+  pairs = names.words().list()
+  edges = List.filled_by(pairs.size, at => Edge {
+    from: pairs[at][0],
+    to: pairs[at][1],
+    relation: relations[at],
+  })
+
+  :contradiction(found) = solve(edges) else panic("the edges were accepted")
+  found
+}
+
+fn offsets(amounts: [Int]) -> List<Offset> { amounts.map(amount => Offset(amount)) }
+
+fn sending(images: [Int]) -> Permutation { Permutation.of(images) else panic("not a permutation") }
+
+fn crossed<R: Relation>(found: Contradiction<u8, R>) -> Text {
+  found.steps
+    .map(step => if step.is_backward { "{step.edge} back" } else { "{step.edge}" })
+    .join(", ")
+}
+
+test "with one culprit, a loop of three edges is shown and not one of four" {
+  found = refused("ce bc ac ad de bd be", offsets([0, 0, 0, 0, 1, 0, 0]))
+  expect crossed(found) == "4, 6 back, 5"
+  expect found.net == Offset(1) and found.culprits == [4]
+}
+
+test "with two culprits, a loop of four edges is shown and not one of five" {
+  found = refused("cf cd ae ab bc de bd af", offsets([0, 0, 0, 0, 0, 1, 0, 0]))
+  expect crossed(found) == "2, 5 back, 6 back, 3 back"
+  expect found.net == Offset(-1) and found.culprits == [2, 5]
+}
+
+test "the shortest loop is shown when the order of composition matters" {
+  found = refused("ce bc ac ad de bd be", [
+    sending([1, 0]),
+    sending([0, 2, 1]),
+    sending([]),
+    sending([]),
+    sending([0, 2, 1]),
+    sending([0, 2, 1]),
+    sending([1, 2, 0]),
+  ])
+
+  expect crossed(found) == "4, 6 back, 5"
+  expect found.net == sending([1, 2, 0]) and found.culprits == [4]
+}
