@@ -32,16 +32,19 @@ fn nodes_of(facts: [Fact]) -> List<Int> {
   Set.of(facts.flat_map(fact => [fact.from, fact.to].list())).keys()
 }
 
-// Returns the length of the shortest loop that changes something, or none if the facts agree.
-fn shortest_contradiction(facts: [Fact]) -> Int? {
+// Returns the length of the shortest loop from start that changes something, if there is one.
+fn shortest_contradiction_at(facts: [Fact], start: Int) -> Int? {
   var lengths = List<Int>()
-  for start in nodes_of(facts) {
-    for (end, net), length in walks_from(facts, start) {
-      if end == start and net != Permutation.identity() { lengths.push(length) }
-    }
+  for (end, net), length in walks_from(facts, start) {
+    if end == start and net != Permutation.identity() { lengths.push(length) }
   }
 
   lengths.min()
+}
+
+// Returns the length of the shortest loop that changes something, or none if the facts agree.
+fn shortest_contradiction(facts: [Fact]) -> Int? {
+  nodes_of(facts).filter_map(start => shortest_contradiction_at(facts, start)).min()
 }
 
 fn check_labels(facts: [Fact], labels: Labels<Int, Permutation>) {
@@ -146,13 +149,25 @@ fn any_permutation(edit rng: random.Rng) -> Permutation {
   sending(images)
 }
 
+// Returns a true fact about hidden values for each pair of nodes, in any order and direction.
+fn true_facts(edit rng: random.Rng, node_count: Int, take pairs: List<(Int, Int)>) -> List<Fact> {
+  var hidden = List<Permutation>(), facts = List<Fact>()
+  for _ in 0..node_count { hidden.push(any_permutation(edit rng)) }
+
+  rng.shuffle(edit pairs)
+  for (a, b) in pairs {
+    (from, to) = if rng.below(2) == 0 { (a, b) } else { (b, a) }
+    facts.push(Fact { from, to, relation: hidden[from].inverse().then(hidden[to]) })
+  }
+
+  facts
+}
+
 // Returns facts about hidden values, of which up to three are then spoiled. Half of the graphs are
 // mostly one ring, since edges at random seldom make a long loop.
 fn planted_facts(edit rng: random.Rng) -> List<Fact> {
   node_count = 1 + rng.below(14)
-  var hidden = List<Permutation>(), pairs = List<(Int, Int)>()
-  for _ in 0..node_count { hidden.push(any_permutation(edit rng)) }
-
+  var pairs = List<(Int, Int)>()
   is_ring = rng.below(2) == 0
   if is_ring {
     for node in 0..node_count { pairs.push((node, (node + 1) % node_count)) }
@@ -162,13 +177,7 @@ fn planted_facts(edit rng: random.Rng) -> List<Fact> {
     pairs.push((rng.below(node_count), rng.below(node_count)))
   }
 
-  rng.shuffle(edit pairs)
-  var facts = List<Fact>()
-  for (a, b) in pairs {
-    (from, to) = if rng.below(2) == 0 { (a, b) } else { (b, a) }
-    facts.push(Fact { from, to, relation: hidden[from].inverse().then(hidden[to]) })
-  }
-
+  var facts = true_facts(edit rng, node_count, pairs)
   for _ in 0..min(rng.below(4), facts.size) {
     at = rng.below(facts.size)
     facts[at].relation = any_permutation(edit rng)
@@ -181,4 +190,55 @@ test "larger graphs with a few wrong edges agree with the model" (seed: u64) {
   set_time_limit(120s)
   var rng = random.new(seed)
   for _ in 0..10 { check(planted_facts(edit rng)) }
+}
+
+// Returns true facts with many routes of nearly the same length. Each link joins two hubs, by a
+// chain of up to `longest_link` edges.
+fn web(edit rng: random.Rng, hub_count: Int, link_count: Int, longest_link: Int) -> List<Fact> {
+  var pairs = List<(Int, Int)>(), node_count = hub_count
+  for _ in 0..link_count {
+    var node = rng.below(hub_count)
+    last = (node + 1 + rng.below(hub_count - 1)) % hub_count
+    for _ in 0..rng.below(longest_link) {
+      pairs.push((node, node_count))
+      node = node_count
+      node_count += 1
+    }
+
+    pairs.push((node, last))
+  }
+
+  true_facts(edit rng, node_count, pairs)
+}
+
+// Makes one of the facts wrong, and returns its position.
+fn spoil_one(edit rng: random.Rng, edit facts: List<Fact>) -> Int {
+  at = rng.below(facts.size)
+  error = if rng.below(2) == 0 { sending([1, 0]) } else { sending([1, 2, 0]) }
+  facts[at].relation = facts[at].relation.then(error)
+  at
+}
+
+test "with one wrong edge, no contradictory loop is shorter, at any length" (seed: u64) {
+  set_time_limit(120s)
+  var rng = random.new(seed)
+  for (hubs, links, longest_link) in [
+    (8, 14, 1),
+    (30, 45, 1),
+    (30, 90, 1),
+    (8, 12, 5),
+    (8, 12, 20),
+  ] {
+    var facts = web(edit rng, hubs, links, longest_link)
+    wrong = spoil_one(edit rng, edit facts)
+
+    // The other facts are true, so every contradictory loop passes through this one.
+    shortest = shortest_contradiction_at(facts, facts[wrong].from)
+    if solve(facts) is :contradiction(found) {
+      check_loop(facts, found)
+      expect found.steps.size == shortest and found.culprits.has(wrong)
+    } else {
+      expect shortest is none
+    }
+  }
 }
