@@ -15,6 +15,7 @@
    such chain composes to.
 4. Changing an anchor never alters an implied relation.
 5. An edge is named as a culprit exactly when removing it alone makes the rest consistent.
+6. If there's a culprit, no contradictory loop in the whole list is shorter than the reported one.
 
 ## Other rules
 - A node exists only if an edge mentions it. Any other node has no value and no anchor, is in no

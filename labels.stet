@@ -46,9 +46,15 @@ pub fn solve<Node: Key + Owned + Copy, R: Relation>(edges: [Edge<Node, R>]) -> O
   violated =
     forest.first_violated(graph) else return :consistent(Labels.new(numbering, forest.places))
 
-  survey = loops.short_loop(graph, forest, violated)
-  moves = loops.from_earliest_edge(survey.moves)
-  :contradiction(Contradiction.new(edges, moves, find_culprits(graph, survey)))
+  survey = loops.first_survey(graph, forest, violated)
+  culprits = find_culprits(graph, survey)
+  moves = if culprits.first() is some(culprit) {
+    loops.shortest_loop(graph, culprit)
+  } else {
+    loops.shortened(graph, survey)
+  }
+
+  :contradiction(Contradiction.new(edges, loops.from_earliest_edge(moves), culprits))
 }
 
 // Shows that no values can satisfy all of the edges.

@@ -18,14 +18,41 @@ pub type Survey<R: Relation> {
 // An edge, as a way from the tree of one stop to the tree of the same stop or a later one.
 pub data Crossing { move: Move, first_stop: Size, last_stop: Size, is_satisfied: Bool }
 
-// Starts with the loop that a violated edge closes, and takes shortcuts until it has none.
-pub fn short_loop<R: Relation>(graph: Graph<R>, forest: Forest<R>, violated: Size) -> Survey<R> {
-  var survey = Survey.new(graph, loop_in_tree(graph, forest, violated))
+// Surveys the loop that a violated edge closes, however long that is.
+pub fn first_survey<R: Relation>(graph: Graph<R>, forest: Forest<R>, violated: Size) -> Survey<R> {
+  Survey.new(graph, loop_in_tree(graph, forest, violated))
+}
+
+// Returns a shortest contradictory loop of the whole graph. The other edges agree, so a loop is
+// contradictory exactly when it crosses the culprit, and the rest of it can be any way back.
+pub fn shortest_loop<R: Relation>(graph: Graph<R>, culprit: Size) -> List<Move> {
+  across = Move { edge: culprit, is_backward: false }
+  (start, end) = (graph.start(across), graph.end(across))
+  if start == end { return [across] }
+
+  // With a tree at each end, a shortest way back has a move that leaves one for the other, and the
+  // route across that move is no longer.
+  forest = Forest.new(graph, [(start, R.identity()), (end, R.identity())])
+  var bridges = List<Move>()
+  for index, edge in graph.edges {
+    root = forest.places[edge.from].root
+    if index != culprit and root != forest.places[edge.to].root {
+      bridges.push(Move { edge: index, is_backward: root == start })
+    }
+  }
+
+  best = bridges.min_by(move => forest.route_size(graph, move)) else panic("a culprit is on a loop")
+  [across] + forest.route_across(graph, best)
+}
+
+// Takes shortcuts until the loop has none.
+pub fn shortened<R: Relation>(graph: Graph<R>, take first: Survey<R>) -> List<Move> {
+  var survey = first
   while survey.best_shortcut(graph) is some(crossing) {
     survey = Survey.new(graph, survey.loop_through(graph, crossing))
   }
 
-  survey
+  survey.moves
 }
 
 fn Survey.new(graph: Graph<R>, take moves: List<Move>) -> Survey<R> {
