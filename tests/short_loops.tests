@@ -54,3 +54,15 @@ test "the shortest loop is shown when the order of composition matters" {
   expect crossed(found) == "4, 6 back, 5"
   expect found.net == sending([1, 2, 0]) and found.culprits == [4]
 }
+
+test "with no culprit, the loop doesn't go the long way from b to e" {
+  found = refused("ab cb de ef ga af cd fb eg", offsets([0, 0, 0, 0, 0, 0, 1, 0, 1]))
+  expect crossed(found) is "3, 5 back, 4 back, 8 back" | "1, 7 back, 3 back, 2 back, 6 back"
+  expect found.net == Offset(-1) and found.culprits.is_empty()
+}
+
+test "with no culprit, the loop doesn't go the long way from g to f" {
+  found = refused("ab ca de af cg gb eg cf cb df", offsets([0, 0, 0, 0, 0, 1, 1, 0, 0, 0]))
+  expect crossed(found) is "4, 5, 8 back" | "2, 6, 4 back, 7, 9 back"
+  expect found.net == Offset(1) and found.culprits.is_empty()
+}
