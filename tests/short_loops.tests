@@ -66,3 +66,28 @@ test "with no culprit, the loop doesn't go the long way from g to f" {
   expect crossed(found) is "4, 5, 8 back" | "2, 6, 4 back, 7, 9 back"
   expect found.net == Offset(1) and found.culprits.is_empty()
 }
+
+// Returns a contradictory ring, and a bypass that saves one edge on the way from `start` to the far
+// side. A rung ties the middle of the bypass to the ring. Every edge is given twice, so that none
+// is a culprit.
+fn ring_with_bypass(size: Int, start: Int) -> List<Edge<Int, Offset>> {
+  // The ring's own nodes are counted from `start`, and the bypass's from `size`.
+  var pairs =
+    List.filled_by(size, at => ((at + size - start) % size, (at + size - start + 1) % size))
+  bypass = [0] + List.filled_by(size / 2 - 2, at => size + at) + [size / 2]
+  for at in 1..bypass.size { pairs.push((bypass[at - 1], bypass[at])) }
+  pairs.push((bypass[size / 4], size / 4))
+
+  edges =
+    pairs.map(((from, to)) => Edge { from, to, relation: Offset(if to == 0 { 1 } else { 0 }) })
+  edges + edges
+}
+
+test "a bypass that saves one edge is taken, wherever it is on a ring of up to 32" {
+  for size in 8..=32 {
+    for start in 0..size {
+      :contradiction(found) = solve(ring_with_bypass(size, start)) else panic("it was accepted")
+      expect found.steps.size == size - 1 and found.culprits.is_empty()
+    }
+  }
+}
