@@ -57,8 +57,14 @@ If they don't, it returns `:contradiction(found)`.
 | `net` | What the loop composes to. |
 | `culprits` | Every edge whose removal alone would restore consistency. If it's empty, at least two have to go. |
 
-The loop visits no node twice, and has no shortcut: no route between two of its nodes is shorter than
-the way along it. If there's a culprit, no contradictory loop is shorter.
+The loop visits no node twice, and the same list always gives the same loop. A *shortcut* is a route
+between two of its nodes that's shorter than the way along it.
+
+| If there is | And the loop has | Then |
+|-|-|-|
+| a culprit | any number of edges | No contradictory loop in the whole list is shorter, so it has no shortcut. |
+| no culprit | up to 32 edges | It has no shortcut. A shorter contradictory loop may lie elsewhere. |
+| no culprit | more than 32 edges | No single edge is a shortcut, but a route of two or more may be, since ruling those out would take a search from each of its nodes. A shorter contradictory loop may lie elsewhere. |
 
 ## Relations
 | Module | Relation | For example |

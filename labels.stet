@@ -12,6 +12,7 @@ import ./search/culprits { find_culprits }
 import ./search/forest { Forest, Place, agrees, tree_stays_inside }
 import ./search/graph { Graph, Move, Numbering, numbered }
 import ./search/loops
+import ./search/shortcuts { without_shortcuts }
 
 pub type Edge<Node: Owned, R: Owned> = edge.Edge<Node, R>
 pub type Step<Node: Owned, R: Owned> = edge.Step<Node, R>
@@ -51,7 +52,7 @@ pub fn solve<Node: Key + Owned + Copy, R: Relation>(edges: [Edge<Node, R>]) -> O
   moves = if culprits.first() is some(culprit) {
     loops.shortest_loop(graph, culprit)
   } else {
-    loops.shortened(graph, survey)
+    without_shortcuts(graph, loops.shortened(graph, survey))
   }
 
   :contradiction(Contradiction.new(edges, loops.from_earliest_edge(moves), culprits))
@@ -59,7 +60,8 @@ pub fn solve<Node: Key + Owned + Copy, R: Relation>(edges: [Edge<Node, R>]) -> O
 
 // Shows that no values can satisfy all of the edges.
 pub type Contradiction<Node: Owned + Copy + Equal, R: Relation> {
-  // A loop that visits no node twice, and has no shortcut between any two of its nodes.
+  // A loop that visits no node twice. If there's a culprit, no contradictory loop is shorter. If
+  // there's none, it has no shortcut, or with more than 32 steps, none that's a single edge.
   pub readonly steps: List<Step<Node, R>>,
   // What the loop composes to, which is never the identity.
   pub readonly net: R,

@@ -45,7 +45,8 @@ pub fn shortest_loop<R: Relation>(graph: Graph<R>, culprit: Size) -> List<Move> 
   [across] + forest.route_across(graph, best)
 }
 
-// Takes shortcuts until the loop has none.
+// Takes the shortcuts that a survey shows, until it shows none. Those include every shortcut of one
+// edge, but a longer one can be missed if it passes through the tree of a third stop.
 pub fn shortened<R: Relation>(graph: Graph<R>, take first: Survey<R>) -> List<Move> {
   var survey = first
   while survey.best_shortcut(graph) is some(crossing) {
@@ -84,8 +85,7 @@ pub fn Survey.shift_to_mend(self, graph: Graph<R>, crossing: Crossing) -> R {
   implied.then(@forest.places[graph.end(crossing.move)].value.inverse())
 }
 
-// Returns the crossing that shortens the loop most, if any does. It's enough to look at crossings,
-// since a shortcut that passes through several trees has a part between two that's one as well.
+// Returns the crossing that shortens the loop most, if any does.
 fn Survey.best_shortcut(self, graph: Graph<R>) -> Crossing? {
   var best: Crossing? = none, shortest: Int = @moves.size
   for edge in 0..graph.edges.size {
