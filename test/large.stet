@@ -52,6 +52,32 @@ fn tangle() -> List<Fact> {
   facts
 }
 
+// Returns a contradictory ring of 32 edges, and bypasses that narrow it to 8, one edge at a time.
+// Each starts in the middle of the one before, where a rung to the ring hides it from a survey.
+// Every edge is given twice, so that none is a culprit, and every node is negative.
+fn funnel() -> List<Fact> {
+  var rim =
+    List.filled_by(32, at => Fact { from: -1 - at, to: -1 - (at + 1) % 32, relation: Offset(1) })
+  var facts = copy rim
+  while rim.size > 8 {
+    half = rim.size / 2
+    var bypass = copy rim[1..half]
+    bypass[0].from = rim[0].from
+    bypass[0].relation = rim[0].relation.then(rim[1].relation)
+    for at in 1..bypass.size {
+      bypass[at].from = -100 * rim.size - at
+      bypass[at - 1].to = bypass[at].from
+    }
+
+    middle = half / 2
+    facts.extend(bypass)
+    facts.push(Fact { from: bypass[middle].from, to: rim[middle + 1].from, relation: Offset(0) })
+    rim = bypass[middle..] + rim[half..] + bypass[..middle]
+  }
+
+  facts + facts
+}
+
 fn timed_solve(name: Str, facts: [Fact]) -> Outcome<Int, Offset> {
   started = Clock.monotonic()
   outcome = labels.solve(facts)
@@ -88,4 +114,7 @@ fn main() {
 
   in_tangle = refused("spoiled tangle", spoiled(tangle(), 0))
   confirm(in_tangle.steps.size <= 6 and in_tangle.culprits == [0])
+
+  in_funnel = refused("funnel on a tangle", funnel() + [true_fact(-1, 0)] + tangle())
+  confirm(in_funnel.steps.size == 8 and in_funnel.culprits.is_empty())
 }
