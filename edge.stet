@@ -100,6 +100,27 @@ pub spec fn is_contradictory_loop<Node: Owned + Equal, R: Relation>(
     and composition(steps) != R.identity()
 }
 
+pub spec fn visits_no_node_twice<Node: Owned + Equal, R: Owned>(steps: [Step<Node, R>]) -> Bool {
+  every last in 0..steps.size {
+    every first in 0..last { steps[first].from != steps[last].from }
+  }
+}
+
+// Whether a walk joins the starts of two of a loop's steps, and is shorter than both ways along it.
+pub spec fn is_shortcut<Node: Owned + Equal, R: Relation>(
+  edges: [Edge<Node, R>],
+  steps: [Step<Node, R>],
+  walk: [Step<Node, R>],
+) -> Bool {
+  is_walk(edges, walk) and any first in 0..steps.size {
+    any last in 0..steps.size {
+      walk[0].from == steps[first].from
+        and walk[walk.size - 1].to == steps[last].from
+        and walk.size < min((last - first).abs(), steps.size - (last - first).abs())
+    }
+  }
+}
+
 pub spec fn satisfies_all<Node: Owned + Key, R: Relation>(
   values: Map<Node, R>,
   edges: [Edge<Node, R>],

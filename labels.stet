@@ -2,10 +2,11 @@
 
 pub module
 
-part proofs/pieces
+part proofs/pieces, proofs/no_shortcut
 
 import ./edge {
-  compose, composition, is_closed_chain, is_contradictory_loop, is_cut_off, step_across,
+  compose, composition, is_closed_chain, is_contradictory_loop, is_cut_off, is_shortcut,
+  step_across, visits_no_node_twice,
 }
 import ./relation { Relation }
 import ./search/culprits { find_culprits }
@@ -36,6 +37,11 @@ pub fn solve<Node: Key + Owned + Copy, R: Relation>(edges: [Edge<Node, R>]) -> O
     is_contradictory_loop(edges, found.steps) and found.net == composition(found.steps)
   }
 
+  claim if result is :contradiction(found) and found.steps.size <= 32 {
+    visits_no_node_twice(found.steps)
+      and every walk: List<Step<Node, R>> { not is_shortcut(edges, found.steps, walk) }
+  }
+
   (numbering, graph) = numbered(edges)
   forest = Forest.new(graph)
   prove every nodes: Set<Node> {
@@ -49,13 +55,16 @@ pub fn solve<Node: Key + Owned + Copy, R: Relation>(edges: [Edge<Node, R>]) -> O
 
   survey = loops.first_survey(graph, forest, violated)
   culprits = find_culprits(graph, survey)
-  moves = if culprits.first() is some(culprit) {
+  short = if culprits.first() is some(culprit) {
     loops.shortest_loop(graph, culprit)
   } else {
-    without_shortcuts(graph, loops.shortened(graph, survey))
+    loops.shortened(graph, survey)
   }
 
-  :contradiction(Contradiction.new(edges, loops.from_earliest_edge(moves), culprits))
+  moves = without_shortcuts(graph, short)
+  contradiction = Contradiction.new(edges, moves, culprits)
+  proof loop_has_no_shortcut(edges, numbering, graph, moves, contradiction.steps)
+  :contradiction(contradiction)
 }
 
 // Shows that no values can satisfy all of the edges.
@@ -77,6 +86,7 @@ fn Contradiction.new(
   take culprits: List<Size>,
 ) -> Contradiction<Node, R> {
   claim is_contradictory_loop(edges, result.steps) and result.net == composition(result.steps)
+  claim follows_moves(result.steps, moves)
 
   steps = moves.map(move => step_across(edges, move.edge, move.is_backward))
   if not is_closed_chain(steps) { panic("the search returned moves that aren't a loop") }

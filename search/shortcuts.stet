@@ -5,9 +5,12 @@
 // this searches a quarter of the loop's length from each stop, and sees whether the searches from
 // two opposite stops meet. They all run at once, with a bit for each, in at most 8 passes.
 
+part searches_meet
+
 import ../relation { Relation }
 import ./forest { reversed_walk }
 import ./graph { Graph, Move }
+import ./loops { from_earliest_edge }
 
 // A set of stops, with a bit for each.
 type Stops = u32
@@ -19,52 +22,95 @@ fn only(stop: Size) -> Stops { Stops(1) << stop }
 // A route from a stop to the one that's `size / 2` moves further on, in fewer moves than that.
 data Shortcut { stop: Size, route: List<Move> }
 
-// Returns a contradictory loop that has no shortcut, unless the given one is too long to search.
-pub fn without_shortcuts<R: Relation>(graph: Graph<R>, take given: List<Move>) -> List<Move> {
-  if given.size > most_stops { return given }
+// Returns a contradictory loop that starts with its earliest edge. It has no shortcut, unless the
+// given one is too long to search.
+pub fn without_shortcuts<R: Relation>(graph: Graph<R>, given: [Move]) -> List<Move> {
+  claim if result.size <= 32 { is_tight(links_of(graph), stops_of(graph, result)) }
+
+  var moves = from_earliest_edge(given)
+  if moves.size > most_stops { return moves }
 
   // The passes are faster if they needn't read past the relations.
   links = graph.edges.map(edge => (edge.from, edge.to))
 
   // Taking a shortcut may make the moves visit a node twice, but that's a shortcut too, of no
   // moves.
-  var moves = given
-  while find_shortcut(graph, links, moves) is some(shortcut) {
-    moves = contradictory_half(graph, moves, shortcut)
+  while find_shortcut(graph, links, moves.map(move => graph.start(move))) is some(shortcut) {
+    moves = from_earliest_edge(contradictory_half(graph, moves, shortcut))
   }
 
   moves
 }
 
-fn find_shortcut<R: Relation>(graph: Graph<R>, links: [(Size, Size)], moves: [Move]) -> Shortcut? {
-  half = moves.size / 2
+fn find_shortcut<R: Relation>(graph: Graph<R>, links: [(Size, Size)], stops: [Size]) -> Shortcut? {
+  require stops.size <= most_stops
+  claim if result is none { is_tight(links, stops) }
+
+  half = stops.size / 2
   if half == 0 { return none }
 
   // The longest shortcut has half - 1 moves, which the searches from its ends share between them.
   (way_out, way_in) = (half / 2, (half - 1) / 2)
-
-  // within[length][node] holds the stops that are no more than that many edges from the node.
-  var within: List<List<Stops>> = [List.filled(graph.node_count(), Stops(0))]
-  for stop, move in moves { within[0][graph.start(move)] |= only(stop) }
-  for length in 0..way_out { within.push(one_edge_further(links, within[length])) }
-
+  within = search(graph.node_count(), links, stops, way_out)
   for node, near in within[way_in] {
-    met = within[way_out][node] & ((near >> half) | (near <<% (moves.size - half)))
+    met = within[way_out][node] & opposites(near, stops.size)
     if met != 0 {
       stop = met.trailing_zeros()
       route = reversed_walk(route_to(graph, within, node, stop))
-        + route_to(graph, within, node, (stop + half) % moves.size)
+        + route_to(graph, within, node, (stop + half) % stops.size)
 
       return Shortcut { stop, route }
     }
   }
 
+  prove every path: [Size] {
+    every stop in 0..stops.size { not cuts_across(links, stops, stop, path) }
+  } by {
+    searches_meet(graph.node_count(), links, stops, within, stop, path)
+  }
+
   none
 }
 
+// Returns the stops that are half of the loop before these.
+fn opposites(near: Stops, size: Size) -> Stops {
+  (near >> (size / 2)) | (near <<% (size - size / 2))
+}
+
+// In the result, [length][node] holds the stops that are no more than that many edges from the
+// node.
+fn search(
+  node_count: Size,
+  links: [(Size, Size)],
+  stops: [Size],
+  radius: Size,
+) -> List<List<Stops>> {
+  claim result.size == radius + 1 and is_search(node_count, links, stops, result)
+
+  var start = List.filled(node_count, Stops(0))
+  for stop, node in stops {
+    invariant start.size == node_count and are_marked(stops[..stop], start)
+
+    start[node] |= only(stop)
+  }
+
+  var within: List<List<Stops>> = [start]
+  for length in 0..radius {
+    invariant within.size == length + 1 and is_search(node_count, links, stops, within)
+
+    within.push(one_edge_further(links, within[length]))
+  }
+
+  within
+}
+
 fn one_edge_further(links: [(Size, Size)], near: [Stops]) -> List<Stops> {
+  claim has_spread(links, near, result)
+
   var further = copy near
-  for (from, to) in links {
+  for at, (from, to) in links {
+    invariant has_spread(links[..at], near, further)
+
     // Most edges have nothing to carry, and it's the writes that take the time.
     if near[from] == near[to] { continue }
     further[from] |= near[to]
