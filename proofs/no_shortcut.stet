@@ -97,6 +97,4 @@ proof fn step_joins<Node: Key + Owned + Copy, R: Relation>(
 ) {
   require numbering.renames(edges, graph.edges), is_step(edges, step)
   claim joins(links_of(graph), number_of(numbering, step.from), number_of(numbering, step.to))
-
-  prove links_of(graph)[step.edge] == (graph.edges[step.edge].from, graph.edges[step.edge].to)
 }

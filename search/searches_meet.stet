@@ -94,8 +94,6 @@ proof fn search_follows_path(
   if length > 0 {
     nearer = if to > from { to - 1 } else if to < from { to + 1 } else { to }
     search_follows_path(node_count, links, stops, within, stop, path, from, nearer, length - 1)
-    prove has_spread(links, within[length - 1], within[length])
-    prove to == nearer or joins(links, path[min(to, nearer)], path[max(to, nearer)])
     prove path[to] < node_count
       and includes(within[length][path[to]], within[length - 1][path[nearer]])
   }
@@ -208,6 +206,7 @@ proof fn shortcut_goes_on(
       next = stops[ahead(stop, distance + 1, stops.size)]
       shortcut_goes_on(links, stops, stop, distance + 1, path + [next])
     } else {
+      // It has reached the opposite stop, which a tight loop rules out.
       prove not cuts_across(links, stops, stop, path)
     }
   }

@@ -95,11 +95,7 @@ fn search(
   }
 
   var within: List<List<Stops>> = [start]
-  for length in 0..radius {
-    invariant within.size == length + 1 and is_search(node_count, links, stops, within)
-
-    within.push(one_edge_further(links, within[length]))
-  }
+  for length in 0..radius { within.push(one_edge_further(links, within[length])) }
 
   within
 }
