@@ -82,10 +82,11 @@ tests them. Floats round, so they don't qualify. With a relation that breaks a l
 or give wrong answers.
 
 ## Speed
-Edges that agree take linear time. A contradiction takes another pass or two, and one more for each
-shortcut that's taken. A million offsets take about half a second at most in the shapes that
-test/large.stet tries. The calls that look up or anchor a node don't search the graph. Ratios never
-round, so along a long chain their digits can pile up, and cost time and memory.
+Edges that agree take linear time, and so does a contradiction that has a culprit. One that has none
+takes a few more passes over the edges for each shortcut that's taken. A million offsets take up to
+about a second in the shapes that test/large.stet tries, and a second and a half in the one that's
+built to need the most shortcuts. The calls that look up or anchor a node don't search the graph.
+Ratios never round, so along a long chain their digits can pile up, and cost time and memory.
 
 ## What's proved
 These hold for any type of node, and any relation that keeps the laws.
@@ -96,7 +97,9 @@ These hold for any type of node, and any relation that keeps the laws.
 - **Proved.** Accepted values satisfy every edge, wherever the anchors are moved. Two nodes that a
   chain of edges joins are related by just what that chain composes to. Nodes in unconnected pieces
   are unrelated. Changing an anchor alters no implied relation, and no value in another piece. No
-  values could satisfy edges that have such a loop. `Side` and `Turn<4>` keep the laws.
+  values could satisfy edges that have such a loop. A loop of up to 32 edges has no shortcut, and
+  visits no node twice. `Side` and `Turn<4>` keep the laws.
 - **Only tested,** against a slow model that tries every walk: that `solve` always reaches an answer
-  without a panic, that the loop is short, the culprits, and `pieces`. The arithmetic of the relations
-  is only tested too, as are the laws for all but those two.
+  without a panic, the culprits, that no contradictory loop is shorter if there's a culprit, that a
+  loop of more than 32 edges visits no node twice and has no shortcut of one edge, and `pieces`. The
+  arithmetic of the relations is only tested too, as are the laws for all but those two.

@@ -37,6 +37,7 @@ pub fn solve<Node: Key + Owned + Copy, R: Relation>(edges: [Edge<Node, R>]) -> O
     is_contradictory_loop(edges, found.steps) and found.net == composition(found.steps)
   }
 
+  // A loop of up to 32 edges never has a shortcut.
   claim if result is :contradiction(found) and found.steps.size <= 32 {
     visits_no_node_twice(found.steps)
       and every walk: List<Step<Node, R>> { not is_shortcut(edges, found.steps, walk) }
