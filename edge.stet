@@ -1,6 +1,6 @@
 // Edges, and walks along them.
 
-import ./relation { Relation, is_lawful }
+import ./relation { Relation, is_lawful, laws_hold }
 
 // The fact that the value of `from`, followed by `relation`, is the value of `to`.
 pub data Edge<Node: Owned, R: Owned> { from: Node, to: Node, relation: R }
@@ -141,6 +141,7 @@ pub proof fn loop_rules_out_values<Node: Owned + Key, R: Relation>(
   require is_lawful<R>(), is_contradictory_loop(edges, steps)
   claim not satisfies_all(values, edges)
 
+  laws_hold<R>()
   if satisfies_all(values, edges) { walk_carries_values(edges, steps, values) }
 }
 
@@ -154,6 +155,7 @@ proof fn walk_carries_values<Node: Owned + Key, R: Relation>(
     and values.get(steps[steps.size - 1].to) is some(end)
     and start.then(composition(steps)) == end
 
+  laws_hold<R>()
   last = steps[steps.size - 1]
   prove is_step(edges, last)
   prove values.get(last.from) is some(start)

@@ -3,7 +3,9 @@
 pub module
 
 import big { Integer }
-import ./relation { Relation }
+import ./relation {
+  Relation, grouping_is_irrelevant, identity_changes_nothing, inverse_undoes, keeps_laws,
+}
 
 // A whole number that's added. It can have any size, so a long chain of offsets never overflows.
 pub data Offset { amount: Integer }
@@ -15,12 +17,41 @@ pub fn Offset.to_int(self) -> Int? { @amount.to_int() }
 
 pub Offset is Relation {
   fn identity() -> Offset { Offset.new(0) }
-  fn then(self, next: Offset) -> Offset { Offset { amount: @amount.add(next.amount) } }
+
+  fn then(self, next: Offset) -> Offset {
+    claim result.amount.value() == @amount.value() + next.amount.value()
+
+    Offset { amount: @amount.add(next.amount) }
+  }
+
   fn inverse(self) -> Offset { Offset { amount: @amount.neg() } }
 }
 
 Offset is Shown {
   fn text(self) -> Text {
     if @amount.negative { "{@amount}" } else { "+{@amount}" }
+  }
+}
+
+pub proof fn offsets_keep_the_laws() {
+  claim keeps_laws<Offset>()
+
+  unit = Offset.identity()
+  prove every a: Offset { identity_changes_nothing(a) } by {
+    a.then(unit).amount.equals_by_value(a.amount)
+    unit.then(a).amount.equals_by_value(a.amount)
+  }
+
+  prove every a: Offset { inverse_undoes(a) } by {
+    a.then(a.inverse()).amount.equals_by_value(unit.amount)
+    a.inverse().then(a).amount.equals_by_value(unit.amount)
+  }
+
+  prove every a: Offset {
+    every b: Offset {
+      every c: Offset { grouping_is_irrelevant(a, b, c) }
+    }
+  } by {
+    a.then(b).then(c).amount.equals_by_value(a.then(b.then(c)).amount)
   }
 }

@@ -3,7 +3,7 @@
 
 import ./edge { Edge, Step, composition, is_step, is_walk }
 import ./labels { Labels }
-import ./relation { Relation, is_lawful }
+import ./relation { Relation, is_lawful, laws_hold }
 
 // The values satisfy every edge exactly, wherever the anchors are.
 pub proof fn values_satisfy_every_edge<Node: Key + Owned + Copy, R: Relation>(
@@ -15,6 +15,8 @@ pub proof fn values_satisfy_every_edge<Node: Key + Owned + Copy, R: Relation>(
   claim labels.value(edges[at].from) is some(start)
     and labels.value(edges[at].to) is some(end)
     and start.then(edges[at].relation) == end
+
+  laws_hold<R>()
 }
 
 // A node's value is the relation from its anchor, so an anchor's own value is no change.
@@ -26,6 +28,8 @@ pub proof fn values_start_from_the_anchor<Node: Key + Owned + Copy, R: Relation>
   claim if labels.anchor(node) is some(anchor) {
     labels.value(node) == labels.relation(anchor, node) and labels.value(anchor) == R.identity()
   }
+
+  laws_hold<R>()
 }
 
 // The two ends of any walk are related, by just what the walk composes to.
@@ -37,6 +41,7 @@ pub proof fn every_walk_gives_the_implied_relation<Node: Key + Owned + Copy, R: 
   require is_lawful<R>(), labels.fits(edges), is_walk(edges, steps)
   claim labels.relation(steps[0].from, steps[steps.size - 1].to) == composition(steps)
 
+  laws_hold<R>()
   last = steps[steps.size - 1]
   step_gives_the_implied_relation(labels, edges, last)
   if steps.size > 1 {
@@ -52,6 +57,8 @@ proof fn step_gives_the_implied_relation<Node: Key + Owned + Copy, R: Relation>(
 ) {
   require is_lawful<R>(), labels.fits(edges), is_step(edges, step)
   claim labels.relation(step.from, step.to) == step.relation
+
+  laws_hold<R>()
 }
 
 proof fn implied_relations_compose<Node: Key + Owned + Copy, R: Relation>(
@@ -64,4 +71,6 @@ proof fn implied_relations_compose<Node: Key + Owned + Copy, R: Relation>(
   claim if labels.relation(a, b) is some(first) and labels.relation(b, c) is some(second) {
     labels.relation(a, c) == first.then(second)
   }
+
+  laws_hold<R>()
 }

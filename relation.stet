@@ -19,17 +19,71 @@ pub trait Relation: Owned + Copy + Equal {
 // What the package takes for granted about a relation.
 pub type Law = identity_changes_nothing | inverse_undoes | grouping_is_irrelevant
 
-// Whether every value of R keeps every law.
-pub spec fn is_lawful<R: Relation>() -> Bool {
-  (every a: R { a.then(R.identity()) == a and R.identity().then(a) == a })
-    and (every a: R {
-      a.then(a.inverse()) == R.identity() and a.inverse().then(a) == R.identity()
-    })
-    and every a: R {
-      every b: R {
-        every c: R { a.then(b).then(c) == a.then(b.then(c)) }
-      }
+// What the package's proofs ask of a relation.
+pub spec fn is_lawful<R: Relation>() -> Bool { always_returns<R>() and keeps_laws<R>() }
+
+// This can't be proved of numbers of any size, since some are too large for any memory.
+pub spec fn always_returns<R: Relation>() -> Bool {
+  R.identity() returns _ and (every a: R { a.inverse() returns _ }) and every a: R {
+    every b: R { a.then(b) returns _ }
+  }
+}
+
+// Whether every value of R keeps every law, wherever the calls return.
+pub spec fn keeps_laws<R: Relation>() -> Bool {
+  opaque
+
+  (every a: R { identity_changes_nothing(a) and inverse_undoes(a) }) and every a: R {
+    every b: R {
+      every c: R { grouping_is_irrelevant(a, b, c) }
     }
+  }
+}
+
+pub spec fn identity_changes_nothing<R: Relation>(a: R) -> Bool {
+  if R.identity() returns unit and a.then(unit) returns right and unit.then(a) returns left {
+    right == a and left == a
+  }
+}
+
+pub spec fn inverse_undoes<R: Relation>(a: R) -> Bool {
+  if R.identity() returns unit
+      and a.inverse() returns back
+      and a.then(back) returns right
+      and back.then(a) returns left {
+    right == unit and left == unit
+  }
+}
+
+pub spec fn grouping_is_irrelevant<R: Relation>(a: R, b: R, c: R) -> Bool {
+  if a.then(b) returns ab
+      and b.then(c) returns bc
+      and ab.then(c) returns left
+      and a.then(bc) returns right {
+    left == right
+  }
+}
+
+// The laws as plain equations, for a proof to use.
+pub proof fn laws_hold<R: Relation>() {
+  require is_lawful<R>()
+  claim every a: R { a.then(R.identity()) == a and R.identity().then(a) == a } by {
+    prove identity_changes_nothing(a)
+  }
+
+  claim every a: R {
+    a.then(a.inverse()) == R.identity() and a.inverse().then(a) == R.identity()
+  } by {
+    prove inverse_undoes(a)
+  }
+
+  claim every a: R {
+    every b: R {
+      every c: R { a.then(b).then(c) == a.then(b.then(c)) }
+    }
+  } by {
+    prove grouping_is_irrelevant(a, b, c)
+  }
 }
 
 // Returns a law that the samples break, if there is one. It's for testing a relation of your own,

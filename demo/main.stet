@@ -2,7 +2,7 @@
 
 import labels { Contradiction, Edge }
 import labels/offset { Offset }
-import labels/relation { Relation }
+import labels/relation { Relation, is_lawful }
 
 fn runs_ahead(clock: Str, of: Str, seconds: Int) -> Edge<Text, Offset> {
   Edge { from: of, to: clock, relation: Offset(seconds) }
@@ -43,7 +43,7 @@ fn compare_clocks() {
 
 // How a square tile lies: perhaps flipped, and then turned clockwise. A flip reverses the turns
 // that came before it, so the order of composition matters.
-data Pose { is_flipped: Bool, quarters: Int }
+data Pose { is_flipped: Bool, quarters: Int } where 0 <= quarters < 4
 
 Pose is Relation {
   fn identity() -> Pose { Pose { is_flipped: false, quarters: 0 } }
@@ -64,6 +64,8 @@ Pose is Relation {
     }
   }
 }
+
+pub proof fn poses_are_lawful() { claim is_lawful<Pose>() }
 
 Pose is Shown {
   fn text(self) -> Text {
