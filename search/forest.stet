@@ -1,14 +1,19 @@
 // Gives each node a value, by spreading values along the edges of a spanning forest.
 
-import ../relation { Relation }
+import ../relation { Relation, is_lawful }
 import ./graph { Graph, Move }
 
 // Where a node is in the forest. `arrival` is the move from its parent, which a root doesn't have.
 pub data Place<R: Relation> { root: Size, depth: Size, arrival: Move?, value: R }
 
-pub type Forest<R: Relation> { pub readonly places: List<Place<R>>, is_reached: List<Bool> }
+pub type Forest<R: Relation> {
+  pub readonly places: List<Place<R>>,
+  is_reached: List<Bool>,
+  // The roots that the forest was given. Only their trees can be joined by an edge.
+  pub readonly given: ProofOnly<List<Size>>,
+}
 
-// Whether each node is a root, or hangs by an edge from a node that's higher in the same tree.
+// Whether each node is a root, or hangs by an edge from a node that's just above it in its tree.
 pub spec fn Forest.spans(self, graph: Graph<R>) -> Bool {
   @places.size == graph.node_count()
     and @is_reached.size == @places.size
@@ -25,15 +30,75 @@ spec fn is_attached<R: Relation>(
 
   place = places[node]
   if place.root >= places.size or places[place.root].root != place.root { return false }
-  move = place.arrival else return place.root == node
+  move = place.arrival else return place.root == node and place.depth == 0
   if move.edge >= graph.edges.size { return false }
   parent = graph.start(move)
   graph.end(move) == node
+    and place.root != node
     and is_reached[node]
     and is_reached[parent]
     and is_reached[place.root]
     and places[parent].root == place.root
-    and places[parent].depth < place.depth
+    and places[parent].depth + 1 == place.depth
+    and if is_lawful<R>() { graph.carry(places[parent].value, move) == place.value }
+}
+
+// Whether the forest spans the graph, and is as a breadth-first search would leave it.
+pub spec fn Forest.is_grown(self, graph: Graph<R>) -> Bool {
+  @spans(graph)
+    and every edge in graph.edges { are_level(@places[edge.from], @places[edge.to], @given) }
+}
+
+// Whether two places are fit to be the ends of an edge.
+pub spec fn are_level<R: Relation>(a: Place<R>, b: Place<R>, given: [Size]) -> Bool {
+  (a.depth - b.depth).abs() <= 1 and (a.root == b.root or (given.has(a.root) and given.has(b.root)))
+}
+
+// Whether the reached nodes are level, and only those that are waiting have other neighbors.
+spec fn Forest.is_growing(self, graph: Graph<R>, waiting: [Size]) -> Bool {
+  @spans(graph) and every edge in graph.edges {
+    if @is_reached[edge.from] and @is_reached[edge.to] {
+      are_level(@places[edge.from], @places[edge.to], @given)
+    } else if @is_reached[edge.from] {
+      waiting.has(edge.from)
+    } else {
+      not @is_reached[edge.to] or waiting.has(edge.to)
+    }
+  }
+}
+
+// Whether the waiting nodes are in the trees of these roots, and in order of their depths.
+spec fn Forest.is_frontier(self, roots: [Size], waiting: [Size]) -> Bool {
+  @is_reached.size == @places.size
+    and (every node in waiting {
+      node < @places.size
+        and @is_reached[node]
+        and roots.has(@places[node].root)
+        and @places[node].depth + @unreached() <= @places.size
+    })
+    and every last in 0..waiting.size {
+      every first in 0..last {
+        0 <= @places[waiting[last]].depth - @places[waiting[first]].depth <= 1
+      }
+    }
+}
+
+spec fn Forest.unreached(self) -> Int { @is_reached.count(is_reached => not is_reached) }
+
+// Whether all that has changed is that these roots have been reached, and new nodes hung under
+// them.
+spec fn Forest.has_spread_from(self, earlier: Forest<R>, roots: [Size]) -> Bool {
+  @given == earlier.given
+    and @places.size == earlier.places.size
+    and @is_reached.size == @places.size
+    and earlier.is_reached.size == @places.size
+    and every node in 0..@places.size {
+      if earlier.is_reached[node] or roots.has(node) {
+        @is_reached[node] and identical(@places[node], earlier.places[node])
+      } else {
+        @places[node].root == node or roots.has(@places[node].root)
+      }
+    }
 }
 
 // A tree never reaches across a border that no edge crosses.
@@ -57,60 +122,131 @@ pub proof fn tree_stays_inside<R: Relation>(
 // Grows a tree from each of the given roots, which start with the given values. Then it grows one
 // in each piece of the graph that's left, from the piece's first node.
 pub fn Forest.new(graph: Graph<R>, roots: [(Size, R)] = []) -> Forest<R> {
-  claim result.spans(graph)
+  claim result.is_grown(graph) and result.given == roots.map(((root, _)) => root)
+  claim every (root, value) in roots {
+    root < graph.node_count()
+      and result.places[root].root == root
+      and if roots.all_distinct(((each, _)) => each) { identical(result.places[root].value, value) }
+  }
+
+  claim if roots.is_empty() {
+    every node, place in result.places { place.root <= node }
+  }
 
   var places = List<Place<R>>()
   for root in 0..graph.node_count() {
-    invariant places.size == root
-      and every node, place in places { place.root == node and place.arrival is none }
+    invariant places.size == root and are_all_roots(places)
 
     places.push(Place { root, depth: 0, arrival: none, value: R.identity() })
   }
 
-  for (root, value) in roots { places[root].value = value }
+  spec are_distinct = roots.all_distinct(((root, _)) => root)
+  for at, (root, value) in roots {
+    invariant places.size == graph.node_count() and are_all_roots(places)
+    invariant every done in 0..at {
+      roots[done].0 < places.size
+        and if are_distinct { identical(places[roots[done].0].value, roots[done].1) }
+    }
 
-  var forest = Forest { places, is_reached: List.filled(graph.node_count(), false) }
-  forest.spread(graph, roots.map(((root, _)) => root))
+    places[root].value = value
+  }
+
+  given = roots.map(((root, _)) => root)
+  var forest = Forest {
+    places,
+    is_reached: List.filled(graph.node_count(), false),
+    given: proof_only(given),
+  }
+
+  forest.spread(graph, given)
+  prove every at in 0..roots.size { given.has(roots[at].0) } by { prove given[at] == roots[at].0 }
   for node in 0..graph.node_count() {
+    invariant forest.is_growing(graph, []) and forest.given == given
+    invariant every earlier in 0..node { forest.is_reached[earlier] }
+    invariant every (root, value) in roots {
+      forest.is_reached[root]
+        and forest.places[root].root == root
+        and if are_distinct { identical(forest.places[root].value, value) }
+    }
+
+    invariant if roots.is_empty() {
+      every at, place in forest.places { place.root <= at }
+    }
+
     if not forest.is_reached[node] { forest.spread(graph, [node]) }
   }
 
   forest
 }
 
+spec fn are_all_roots<R: Relation>(places: [Place<R>]) -> Bool {
+  every node, place in places {
+    place.root == node and place.depth == 0 and place.arrival is none
+  }
+}
+
 // The search is breadth first, so each node joins the nearest root by a shortest path.
 fn Forest.spread(edit self, graph: Graph<R>, roots: [Size]) {
-  proved require @spans(graph)
-  claim @spans(graph)
+  proved require @is_growing(graph, []), roots == @given or roots.size == 1
+  proved require every root in roots { root < @is_reached.size and not @is_reached[root] }
+  claim @is_growing(graph, []) and @has_spread_from(old self, roots)
 
   var queue = Deque<Size>()
-  for root in roots {
+  for at, root in roots {
+    invariant queue.items() == roots[..at]
+      and identical(@places, old @places)
+      and @given == old @given
+    invariant @is_reached.size == @places.size
+    invariant every node in 0..@places.size {
+      @is_reached[node] == ((old @is_reached)[node] or roots[..at].has(node))
+    }
+
     @is_reached[root] = true
     queue.push_back(root)
   }
 
   while queue.pop_front() is some(node) {
-    invariant @spans(graph)
-    invariant every at in 0..queue.size { queue[at] < @is_reached.size and @is_reached[queue[at]] }
+    invariant @is_growing(graph, queue.items()) and @is_frontier(roots, queue.items())
+    invariant @has_spread_from(old self, roots)
+    decreases @unreached() + queue.size
 
-    for move in graph.exits[node] {
-      invariant @spans(graph) and node < @is_reached.size and @is_reached[node]
-      invariant every at in 0..queue.size {
-        queue[at] < @is_reached.size and @is_reached[queue[at]]
-      }
+    @reach_neighbors(graph, node, edit queue, proof_only(roots))
+  }
+}
 
-      child = graph.end(move)
-      if @is_reached[child] { continue }
-      @is_reached[child] = true
-      @places[child] = Place {
-        root: @places[node].root,
-        depth: @places[node].depth + 1,
-        arrival: move,
-        value: graph.carry(@places[node].value, move),
-      }
+inline fn Forest.reach_neighbors(
+  edit self,
+  graph: Graph<R>,
+  node: Size,
+  edit queue: Deque<Size>,
+  roots: ProofOnly<List<Size>>,
+) {
+  proved require @is_growing(graph, [node] + queue.items()),
+    @is_frontier(roots, [node] + queue.items())
+  proved require roots == @given or roots.size == 1
+  proved require every root in roots { root < @is_reached.size and @is_reached[root] }
+  claim @is_growing(graph, queue.items()) and @is_frontier(roots, queue.items())
+  claim @has_spread_from(old self, roots)
+  claim @unreached() + queue.size == (old self).unreached() + old queue.size
 
-      queue.push_back(child)
+  for at, move in graph.exits[node] {
+    invariant @is_growing(graph, [node] + queue.items())
+      and @is_frontier(roots, [node] + queue.items())
+    invariant @has_spread_from(old self, roots)
+    invariant @unreached() + queue.size == (old self).unreached() + old queue.size
+    invariant every done in 0..at { @is_reached[graph.end(graph.exits[node][done])] }
+
+    child = graph.end(move)
+    if @is_reached[child] { continue }
+    @is_reached[child] = true
+    @places[child] = Place {
+      root: @places[node].root,
+      depth: @places[node].depth + 1,
+      arrival: move,
+      value: graph.carry(@places[node].value, move),
     }
+
+    queue.push_back(child)
   }
 }
 

@@ -38,6 +38,10 @@ pub type Graph<R: Relation> {
   claim every node in 0..@exits.size {
     every move in @exits[node] { move.edge < @edges.size and start_of(@edges, move) == node }
   }
+  claim every index, edge in @edges {
+    @exits[edge.from].has(Move { edge: index, is_backward: false })
+      and @exits[edge.to].has(Move { edge: index, is_backward: true })
+  }
 
 spec fn start_of<R: Relation>(edges: [Edge<Size, R>], move: Move) -> Size {
   require move.edge < edges.size
@@ -82,6 +86,12 @@ fn Graph.new(node_count: Size, take edges: List<Edge<Size, R>>) -> Graph<R> {
 
   var exits = List.filled(node_count, List<Move>())
   for index, edge in edges {
+    invariant exits.size == node_count
+    invariant every done in 0..index {
+      exits[edges[done].from].has(Move { edge: done, is_backward: false })
+        and exits[edges[done].to].has(Move { edge: done, is_backward: true })
+    }
+
     exits[edge.from].push(Move { edge: index, is_backward: false })
     exits[edge.to].push(Move { edge: index, is_backward: true })
   }
