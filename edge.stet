@@ -171,3 +171,13 @@ pub spec fn is_cut_off<Node: Owned + Key, R: Relation>(
 ) -> Bool {
   every edge in edges { nodes.has(edge.from) == nodes.has(edge.to) }
 }
+
+// Returns the nodes that the edges mention, each once, in the order in which they first do.
+pub spec fn mentioned_nodes<Node: Owned + Equal, R: Owned>(edges: [Edge<Node, R>]) -> [Node] {
+  last = edges.last() else return []
+  with_node(with_node(mentioned_nodes(edges[..edges.size - 1]), last.from), last.to)
+}
+
+pub spec fn with_node<Node: Owned + Equal>(nodes: [Node], node: Node) -> [Node] {
+  if nodes.has(node) { nodes } else { nodes + [node] }
+}

@@ -6,7 +6,7 @@ part proofs/pieces, proofs/no_shortcut
 
 import ./edge {
   compose, composition, is_closed_chain, is_contradictory_loop, is_cut_off, is_shortcut,
-  step_across, visits_no_node_twice,
+  mentioned_nodes, step_across, visits_no_node_twice,
 }
 import ./relation { Relation }
 import ./search/culprits { find_culprits }
@@ -25,6 +25,11 @@ pub type Outcome<Node: Key + Owned + Copy, R: Relation> =
 // Gives each node a value that satisfies every edge, or shows why that can't be done.
 pub fn solve<Node: Key + Owned + Copy, R: Relation>(edges: [Edge<Node, R>]) -> Outcome<Node, R> {
   claim if result is :consistent(labels) { labels.fits(edges) }
+
+  // The nodes are in the order in which they're first mentioned, and a piece's first is its anchor.
+  claim if result is :consistent(labels) {
+    labels.nodes() == mentioned_nodes(edges) and labels.has_first_anchors()
+  }
 
   // Nodes in unconnected pieces are unrelated.
   claim if result is :consistent(labels) {
@@ -109,8 +114,9 @@ pub type Labels<Node: Key + Owned + Copy, R: Relation> {
   anchors: List<Size>,
 }
   claim @places.size == @numbering.nodes.size and @anchors.size == @places.size
-  claim every place in @places {
-    place.root < @places.size
+  claim every number, place in @places {
+    place.root <= number
+      and @places[place.root].root == place.root
       and @anchors[place.root] < @places.size
       and @places[@anchors[place.root]].root == place.root
   }
@@ -123,16 +129,26 @@ UnknownNode is Shown {
 
 fn Labels.new(take numbering: Numbering<Node>, take places: List<Place<R>>) -> Labels<Node, R> {
   proved require places.size == numbering.nodes.size
-  proved require every place in places {
-    place.root < places.size and places[place.root].root == place.root
+  proved require every number, place in places {
+    place.root <= number and places[place.root].root == place.root
   }
 
+  claim identical(result.numbering, numbering) and identical(result.places, places)
+  claim result.has_first_anchors()
+
   anchors = places.map(place => place.root)
-  Labels { numbering, places, anchors }
+  labels = Labels { numbering, places, anchors }
+  prove every node in labels.nodes() { labels.piece_of(node).first() == labels.anchor(node) } by {
+    piece_starts_at_its_root(labels, node)
+  }
+
+  labels
 }
 
 // Returns the relation that the edges imply from one node to another, or none if they're unrelated.
 pub fn Labels.relation(self, from: Node, to: Node) -> R? {
+  claim (result is not none) == (from == to or @share_a_piece(from, to))
+
   if from == to { return R.identity() }
   start = @places[try @numbering.numbers.get(from)]
   end = @places[try @numbering.numbers.get(to)]
@@ -142,12 +158,16 @@ pub fn Labels.relation(self, from: Node, to: Node) -> R? {
 
 // Returns the relation from the node's anchor to the node, or none if no edge mentions it.
 pub fn Labels.value(self, node: Node) -> R? {
+  claim (result is not none) == @nodes().has(node)
+
   place = @places[try @numbering.numbers.get(node)]
   @places[@anchors[place.root]].value.inverse().then(place.value)
 }
 
 // Returns the anchor of the node's piece, or none if no edge mentions the node.
 pub fn Labels.anchor(self, node: Node) -> Node? {
+  claim if result is some(anchor) { @share_a_piece(anchor, node) } else { not @nodes().has(node) }
+
   place = @places[try @numbering.numbers.get(node)]
   @numbering.nodes[@anchors[place.root]]
 }
@@ -160,6 +180,14 @@ pub fn Labels.set_anchor(edit self, node: Node) fails UnknownNode {
   // No implied relation changes.
   claim every from: Node {
     every to: Node { @relation(from, to) == (old self).relation(from, to) }
+  }
+
+  // Nor does any piece.
+  claim @nodes() == (old self).nodes()
+  claim every from: Node {
+    every to: Node {
+      @share_a_piece(from, to) == (old self).share_a_piece(from, to)
+    }
   }
 
   // The values still satisfy all the edges that they did.
@@ -180,12 +208,64 @@ pub fn Labels.set_anchor(edit self, node: Node) fails UnknownNode {
 
 // Returns the nodes of each piece, all in the order in which the edges first mention them.
 pub fn Labels.pieces(self) -> List<List<Node>> {
+  // Each list is one whole piece, no node is left out, and the lists are in order.
+  claim every piece in result { piece.size > 0 and piece == @piece_of(piece[0]) }
+  claim every node in @nodes() {
+    any piece in result { piece.has(node) }
+  }
+
+  claim every last in 0..result.size {
+    every first in 0..last { @comes_before(result[first][0], result[last][0]) }
+  }
+
   var by_root = Map<Size, List<Node>>()
   for number, node in @numbering.nodes {
+    invariant every root, members in by_root {
+      root < number
+        and @places[root].root == root
+        and members.first() == @numbering.nodes[root]
+        and members == @numbering.nodes[..number].filter(other => @root_of(other) == root)
+    }
+
+    invariant every done in 0..number {
+      by_root.get(@places[done].root) is some(members) and members.has(@numbering.nodes[done])
+    }
+
+    invariant every last in 0..by_root.size {
+      every first in 0..last {
+        by_root.entry_list()[first].key < by_root.entry_list()[last].key
+      }
+    }
+
     by_root.get_or_insert(@places[number].root, []).push(node)
   }
 
   by_root.values()
+}
+
+// The nodes that have values. No node is listed twice.
+pub spec fn Labels.nodes(self) -> [Node] { @numbering.nodes }
+
+pub spec fn Labels.comes_before(self, first: Node, last: Node) -> Bool {
+  any at in 0..@nodes().size { @nodes()[at] == first and @nodes()[at + 1..].has(last) }
+}
+
+// Whether both nodes have values, and `relation` relates them.
+pub spec fn Labels.share_a_piece(self, from: Node, to: Node) -> Bool {
+  @root_of(from) is some(root) and @root_of(to) == root
+}
+
+pub spec fn Labels.piece_of(self, node: Node) -> [Node] {
+  @nodes().filter(other => @share_a_piece(node, other))
+}
+
+// Whether each piece is anchored at its first node.
+pub spec fn Labels.has_first_anchors(self) -> Bool {
+  every node in @nodes() { @piece_of(node).first() == @anchor(node) }
+}
+
+spec fn Labels.root_of(self, node: Node) -> Size? {
+  @places.get(try @numbering.numbers.get(node))?.root
 }
 
 // Whether the stored values satisfy every edge. proved.stet shows what that means for a caller.

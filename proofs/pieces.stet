@@ -1,4 +1,5 @@
-// Shows that nodes in unconnected pieces are in different trees.
+// Shows that nodes in unconnected pieces are in different trees, and that a piece's root is its
+// first node.
 
 part of labels
 
@@ -29,5 +30,21 @@ proof fn trees_stay_inside<Node: Key + Owned + Copy, R: Relation>(
     forest.places[at].root < is_inside.size and is_inside[forest.places[at].root] == is_inside[at]
   } by {
     tree_stays_inside(graph, forest, is_inside, at)
+  }
+}
+
+proof fn piece_starts_at_its_root<Node: Key + Owned + Copy, R: Relation>(
+  labels: Labels<Node, R>,
+  node: Node,
+) {
+  require labels.nodes().has(node)
+  claim labels.root_of(node) is some(root)
+    and root < labels.nodes().size
+    and labels.piece_of(node).first() == labels.nodes()[root]
+
+  nodes = labels.nodes()
+  if labels.root_of(node) is some(root) {
+    prove nodes[..root].filter(other => labels.share_a_piece(node, other)) == []
+    prove nodes == nodes[..root] + [nodes[root]] + nodes[root + 1..]
   }
 }

@@ -1,6 +1,6 @@
 // The edges with their nodes numbered, and the ways out of each node.
 
-import ../edge { Edge }
+import ../edge { Edge, mentioned_nodes, with_node }
 import ../relation { Relation }
 
 // Numbers the nodes from 0, in the order in which the edges first mention them.
@@ -15,7 +15,7 @@ pub fn Numbering.new() -> Numbering<Node> { Numbering {} }
 
 // Returns the node's number, and gives it the next one if it's new.
 fn Numbering.add(edit self, node: Node) -> Size {
-  claim @numbers.get(node) == result
+  claim @numbers.get(node) == result and @nodes == with_node(old @nodes, node)
   claim every other, number in old @numbers { @numbers.get(other) == number }
 
   if @numbers.get(node) is some(number) { return number }
@@ -66,10 +66,12 @@ pub fn numbered<Node: Key + Owned + Copy, R: Relation>(
   edges: [Edge<Node, R>],
 ) -> (Numbering<Node>, Graph<R>) {
   claim result.0.renames(edges, result.1.edges) and result.0.nodes.size == result.1.node_count()
+  claim result.0.nodes == mentioned_nodes(edges)
 
   var numbering = Numbering<Node>.new(), renamed = List<Edge<Size, R>>()
   for at, edge in edges {
     invariant numbering.renames(edges[..at], renamed)
+    invariant numbering.nodes == mentioned_nodes(edges[..at])
 
     from = numbering.add(edge.from)
     to = numbering.add(edge.to)
