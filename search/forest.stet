@@ -1,7 +1,12 @@
 // Gives each node a value, by spreading values along the edges of a spanning forest.
 
+part proofs/climbs
+
 import ../relation { Relation, is_lawful }
 import ./graph { Graph, Move }
+import ./routes {
+  backward, effect, is_route, is_satisfied, is_simple, is_twisted, leads_to, reversed_walk,
+}
 
 // Where a node is in the forest. `arrival` is the move from its parent, which a root doesn't have.
 pub data Place<R: Relation> { root: Size, depth: Size, arrival: Move?, value: R }
@@ -250,8 +255,12 @@ inline fn Forest.reach_neighbors(
   }
 }
 
+pub spec fn Forest.values(self) -> [R] { @places.map(place => place.value) }
+
 // Whether the values at an edge's two ends agree with it.
 pub fn Forest.satisfies(self, graph: Graph<R>, index: Size) -> Bool {
+  claim result == is_satisfied(graph, @values(), index)
+
   edge = graph.edges[index]
   @places[edge.from].value.then(edge.relation) == @places[edge.to].value
 }
@@ -267,6 +276,10 @@ pub spec fn agrees<R: Relation>(places: [Place<R>], from: Size, relation: R, to:
 // Checks every edge, even those that the trees are made of. The forest must have one root in each
 // piece.
 pub fn Forest.first_violated(self, graph: Graph<R>) -> Size? {
+  claim if result is some(index) {
+    index < graph.edges.size and not is_satisfied(graph, @values(), index)
+  }
+
   claim if result is none {
     every edge in graph.edges { agrees(@places, edge.from, edge.relation, edge.to) }
   }
@@ -282,8 +295,62 @@ pub fn Forest.first_violated(self, graph: Graph<R>) -> Size? {
 // Returns the moves that lead from the root of a move's start, across the move, and on to the root
 // of its end.
 pub fn Forest.route_across(self, graph: Graph<R>, move: Move) -> List<Move> {
-  way_out = reversed_walk(@climb(graph, graph.start(move)))
-  way_out + [move] + @climb(graph, graph.end(move))
+  proved require @spans(graph), move.edge < graph.edges.size
+  spec first = @places[graph.start(move)].root
+  spec last = @places[graph.end(move)].root
+
+  claim is_route(graph, first, result, last) and result.size == @route_size(graph, move)
+  claim if first != last { is_simple(graph, result) }
+  claim every at in 1..result.size { not @is_root(graph.start(result[at])) }
+  claim every each in result {
+    each == move or not (@is_root(graph.start(each)) and @is_root(graph.end(each)))
+  }
+
+  claim if is_lawful<R>() {
+    leads_to(@values(), first, effect(graph, result), last)
+      == is_satisfied(graph, @values(), move.edge)
+  }
+
+  up = @climb(graph, graph.start(move))
+  down = @climb(graph, graph.end(move))
+  proof climbs_join(graph, self, first, up, move, down, last)
+  reversed_walk(up) + [move] + down
+}
+
+// Returns the loop that a violated edge makes with the tree that both of its ends are in.
+pub fn Forest.loop_across(self, graph: Graph<R>, move: Move) -> List<Move> {
+  proved require @spans(graph), move.edge < graph.edges.size
+  proved require @places[graph.start(move)].root == @places[graph.end(move)].root
+  proved require not is_satisfied(graph, @values(), move.edge)
+  claim is_twisted(graph, result)
+    and is_simple(graph, result)
+    and result.size <= @route_size(graph, move)
+
+  var up = @climb(graph, graph.start(move)), down = @climb(graph, graph.end(move))
+  spec var top = @places[graph.start(move)].root
+
+  // The two ways to the root may share their upper part.
+  while up.last() is some(shared) and down.last() == shared {
+    invariant @is_climb(graph, graph.start(move), up, top)
+      and @is_climb(graph, graph.end(move), down, top)
+
+    spec top = graph.start(shared)
+    _ = up.pop()
+    _ = down.pop()
+  }
+
+  proof {
+    climbs_join(graph, self, top, up, move, down, top)
+    if is_lawful<R>() {
+      changes_nothing(@places[top].value, effect(graph, backward(up) + [move] + down))
+    }
+  }
+
+  reversed_walk(up) + [move] + down
+}
+
+pub spec fn Forest.is_root(self, node: Int) -> Bool {
+  @places.get(node) is some(place) and place.root == node
 }
 
 pub fn Forest.route_size(self, graph: Graph<R>, move: Move) -> Int {
@@ -292,8 +359,13 @@ pub fn Forest.route_size(self, graph: Graph<R>, move: Move) -> Int {
 
 // Returns the moves that lead from a node up to its root.
 fn Forest.climb(self, graph: Graph<R>, start: Size) -> List<Move> {
+  proved require @spans(graph), start < graph.node_count()
+  claim @is_climb(graph, start, result, @places[start].root)
+
   var moves = List<Move>(), node = start
-  for _ in 0..@places[start].depth {
+  for done in 0..@places[start].depth {
+    invariant @is_climb(graph, start, moves, node) and moves.size == done
+
     arrival = @places[node].arrival else panic("only a root has no parent")
     moves.push(arrival.reversed())
     node = graph.start(arrival)
@@ -301,5 +373,3 @@ fn Forest.climb(self, graph: Graph<R>, start: Size) -> List<Move> {
 
   moves
 }
-
-pub fn reversed_walk(moves: [Move]) -> List<Move> { moves.reversed().map(move => move.reversed()) }

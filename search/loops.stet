@@ -2,8 +2,9 @@
 // visits no node twice.
 
 import ../relation { Relation }
-import ./forest { Forest, reversed_walk }
+import ./forest { Forest }
 import ./graph { Graph, Move }
+import ./routes { reversed_walk }
 
 // A contradictory loop, and the rest of the graph as it's seen from there. The loop's nodes are its
 // stops, counted from 0, and each other node of that piece is in the tree of its nearest stop.
@@ -20,7 +21,7 @@ pub data Crossing { move: Move, first_stop: Size, last_stop: Size, is_satisfied:
 
 // Surveys the loop that a violated edge closes, however long that is.
 pub fn first_survey<R: Relation>(graph: Graph<R>, forest: Forest<R>, violated: Size) -> Survey<R> {
-  Survey.new(graph, loop_in_tree(graph, forest, violated))
+  Survey.new(graph, forest.loop_across(graph, Move { edge: violated, is_backward: false }))
 }
 
 // Returns a shortest contradictory loop of the whole graph. The other edges agree, so a loop is
@@ -104,7 +105,7 @@ fn Survey.best_shortcut(self, graph: Graph<R>) -> Crossing? {
 // between them, it can take that part's place. If not, it contradicts that part.
 fn Survey.loop_through(self, graph: Graph<R>, crossing: Crossing) -> List<Move> {
   Crossing { move, first_stop, last_stop, is_satisfied } = crossing
-  if first_stop == last_stop { return loop_in_tree(graph, @forest, move.edge) }
+  if first_stop == last_stop { return @forest.loop_across(graph, move) }
 
   route = @forest.route_across(graph, move)
   if is_satisfied {
@@ -119,19 +120,6 @@ fn Survey.size_through(self, graph: Graph<R>, crossing: Crossing) -> Int {
   route = @forest.route_size(graph, crossing.move)
   between = crossing.last_stop - crossing.first_stop
   if crossing.is_satisfied { @moves.size - between + route } else { between + route }
-}
-
-// Returns the loop that an edge makes with the tree that both of its ends are in.
-fn loop_in_tree<R: Relation>(graph: Graph<R>, forest: Forest<R>, edge: Size) -> List<Move> {
-  route = forest.route_across(graph, Move { edge, is_backward: false })
-
-  // The way out from the root and the way back to it may share their upper part.
-  var shared = 0
-  while 2 * shared + 2 < route.size and route[shared].edge == route[route.size - 1 - shared].edge {
-    shared += 1
-  }
-
-  copy route[shared..route.size - shared]
 }
 
 // Returns the same loop, starting with its earliest edge and crossing that one forward.

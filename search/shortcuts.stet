@@ -8,9 +8,9 @@
 part searches_meet
 
 import ../relation { Relation }
-import ./forest { reversed_walk }
 import ./graph { Graph, Move }
 import ./loops { from_earliest_edge }
+import ./routes { reversed_walk }
 
 // A set of stops, with a bit for each.
 type Stops = u32

@@ -1,0 +1,229 @@
+// What the proofs say about lists of moves, and how those are joined, cut and reversed.
+
+import ../algebra { cancels, inverse_of_both, inverts, regroups, undoes }
+import ../relation { Relation, is_lawful, laws_hold }
+import ./graph { Graph, Move }
+
+pub fn reversed_walk(moves: [Move]) -> List<Move> {
+  claim result == backward(moves)
+
+  moves.reversed().map(move => move.reversed())
+}
+
+pub spec fn backward(moves: [Move]) -> [Move] {
+  claim result.size == moves.size
+  claim every at, move in result { move == moves[moves.size - 1 - at].reversed() }
+
+  moves.reversed().map(move => Move { edge: move.edge, is_backward: not move.is_backward })
+}
+
+// Whether the moves lead from one node to the other. No moves lead from a node to itself.
+pub spec fn is_route<R: Relation>(graph: Graph<R>, from: Int, moves: [Move], to: Int) -> Bool {
+  if moves.size == 0 { return from == to and 0 <= from < graph.node_count() }
+  (every move in moves { move.edge < graph.edges.size })
+    and graph.start(moves[0]) == from
+    and graph.end(moves[moves.size - 1]) == to
+    and every at in 1..moves.size { graph.end(moves[at - 1]) == graph.start(moves[at]) }
+}
+
+pub spec fn is_loop<R: Relation>(graph: Graph<R>, moves: [Move]) -> Bool {
+  moves.size > 0
+    and moves[0].edge < graph.edges.size
+    and is_route(graph, graph.start(moves[0]), moves, graph.start(moves[0]))
+}
+
+// Whether no two of the moves start at the same node.
+pub spec fn is_simple<R: Relation>(graph: Graph<R>, moves: [Move]) -> Bool {
+  (every move in moves { move.edge < graph.edges.size }) and every last in 0..moves.size {
+    every first in 0..last { graph.start(moves[first]) != graph.start(moves[last]) }
+  }
+}
+
+// Whether the moves are a loop, which changes something unless the relation breaks a law.
+pub spec fn is_twisted<R: Relation>(graph: Graph<R>, moves: [Move]) -> Bool {
+  is_loop(graph, moves) and if is_lawful<R>() { effect(graph, moves) != R.identity() }
+}
+
+pub spec fn relation_of<R: Relation>(graph: Graph<R>, move: Move) -> R {
+  edge = graph.edges.get(move.edge) else return R.identity()
+  if move.is_backward { edge.relation.inverse() } else { edge.relation }
+}
+
+// Returns what the moves compose to.
+pub spec fn effect<R: Relation>(graph: Graph<R>, moves: [Move]) -> R {
+  last = moves.last() else return R.identity()
+  effect(graph, moves[..moves.size - 1]).then(relation_of(graph, last))
+}
+
+// Whether the value of one node, followed by a relation, is the value of another.
+pub spec fn leads_to<R: Relation>(values: [R], from: Int, relation: R, to: Int) -> Bool {
+  values.get(from) is some(start) and values.get(to) is some(end) and start.then(relation) == end
+}
+
+pub spec fn is_satisfied<R: Relation>(graph: Graph<R>, values: [R], index: Int) -> Bool {
+  graph.edges.get(index) is some(edge) and leads_to(values, edge.from, edge.relation, edge.to)
+}
+
+pub spec fn are_satisfied<R: Relation>(graph: Graph<R>, values: [R], moves: [Move]) -> Bool {
+  every move in moves { is_satisfied(graph, values, move.edge) }
+}
+
+pub proof fn routes_join<R: Relation>(
+  graph: Graph<R>,
+  from: Int,
+  first: [Move],
+  middle: Int,
+  second: [Move],
+  to: Int,
+) {
+  require is_route(graph, from, first, middle), is_route(graph, middle, second, to)
+  claim is_route(graph, from, first + second, to)
+  claim if is_lawful<R>() {
+    effect(graph, first + second) == effect(graph, first).then(effect(graph, second))
+  } by {
+    effects_join(graph, first, second)
+  }
+}
+
+pub proof fn route_splits<R: Relation>(
+  graph: Graph<R>,
+  from: Int,
+  moves: [Move],
+  to: Int,
+  at: Int,
+) {
+  require is_route(graph, from, moves, to), 0 <= at <= moves.size
+
+  spec middle = if at < moves.size { Int(graph.start(moves[at])) } else { to }
+
+  claim is_route(graph, from, moves[..at], middle) and is_route(graph, middle, moves[at..], to)
+  claim if is_lawful<R>() {
+    effect(graph, moves) == effect(graph, moves[..at]).then(effect(graph, moves[at..]))
+  } by {
+    effects_join(graph, moves[..at], moves[at..])
+    prove moves[..at] + moves[at..] == moves
+  }
+}
+
+pub proof fn route_reverses<R: Relation>(graph: Graph<R>, from: Int, moves: [Move], to: Int) {
+  require is_route(graph, from, moves, to)
+  claim is_route(graph, to, backward(moves), from)
+  claim if is_lawful<R>() {
+    effect(graph, backward(moves)) == effect(graph, moves).inverse()
+  } by {
+    effect_reverses(graph, moves)
+  }
+}
+
+pub proof fn one_move<R: Relation>(graph: Graph<R>, move: Move) {
+  require move.edge < graph.edges.size
+  claim is_route(graph, graph.start(move), [move], graph.end(move))
+  claim if is_lawful<R>() { effect(graph, [move]) == relation_of(graph, move) } by {
+    laws_hold<R>()
+  }
+}
+
+proof fn effects_join<R: Relation>(graph: Graph<R>, first: [Move], second: [Move]) {
+  require is_lawful<R>()
+  decreases second.size
+  claim effect(graph, first + second) == effect(graph, first).then(effect(graph, second))
+
+  laws_hold<R>()
+  if second.size > 0 {
+    effects_join(graph, first, second[..second.size - 1])
+    prove (first + second)[..first.size + second.size - 1] == first + second[..second.size - 1]
+  }
+}
+
+proof fn effect_reverses<R: Relation>(graph: Graph<R>, moves: [Move]) {
+  require is_lawful<R>(), every move in moves { move.edge < graph.edges.size }
+  decreases moves.size
+  claim effect(graph, backward(moves)) == effect(graph, moves).inverse()
+
+  if moves.last() is some(last) {
+    rest = moves[..moves.size - 1]
+    effect_reverses(graph, rest)
+    prove backward(moves) == [last.reversed()] + backward(rest)
+    effects_join(graph, [last.reversed()], backward(rest))
+    one_move(graph, last.reversed())
+    inverse_of_both(effect(graph, rest), relation_of(graph, last))
+    inverts(graph.edges[last.edge].relation)
+  } else {
+    inverts(R.identity())
+  }
+}
+
+// It makes no difference which way an edge is crossed.
+pub proof fn move_is_satisfied<R: Relation>(graph: Graph<R>, values: [R], move: Move) {
+  require is_lawful<R>(), move.edge < graph.edges.size
+  claim is_satisfied(graph, values, move.edge)
+    == leads_to(values, graph.start(move), relation_of(graph, move), graph.end(move))
+
+  edge = graph.edges[move.edge]
+  if values.get(edge.from) is some(start) and values.get(edge.to) is some(end) {
+    undoes(start, edge.relation)
+    undoes(end, edge.relation)
+  }
+}
+
+pub proof fn route_carries_values<R: Relation>(
+  graph: Graph<R>,
+  values: [R],
+  from: Int,
+  moves: [Move],
+  to: Int,
+) {
+  require is_lawful<R>(), values.size == graph.node_count()
+  require is_route(graph, from, moves, to), are_satisfied(graph, values, moves)
+  decreases moves.size
+  claim leads_to(values, from, effect(graph, moves), to)
+
+  if moves.last() is some(last) {
+    rest = moves[..moves.size - 1]
+    route_carries_values(graph, values, from, rest, graph.start(last))
+    move_is_satisfied(graph, values, last)
+    regroups(values[from], effect(graph, rest), relation_of(graph, last))
+  } else {
+    undoes(values[from], values[from])
+  }
+}
+
+// If all but one of a route's moves are satisfied, that one decides whether the whole route is.
+pub proof fn one_move_decides<R: Relation>(
+  graph: Graph<R>,
+  values: [R],
+  from: Int,
+  way_in: [Move],
+  move: Move,
+  way_out: [Move],
+  to: Int,
+) {
+  require move.edge < graph.edges.size, values.size == graph.node_count()
+  require is_route(graph, from, way_in, graph.start(move)),
+    is_route(graph, graph.end(move), way_out, to)
+  require if is_lawful<R>() {
+    are_satisfied(graph, values, way_in) and are_satisfied(graph, values, way_out)
+  }
+
+  claim is_route(graph, from, way_in + [move] + way_out, to)
+  claim if is_lawful<R>() {
+    leads_to(values, from, effect(graph, way_in + [move] + way_out), to)
+      == is_satisfied(graph, values, move.edge)
+  }
+
+  one_move(graph, move)
+  routes_join(graph, from, way_in, graph.start(move), [move], graph.end(move))
+  routes_join(graph, from, way_in + [move], graph.end(move), way_out, to)
+  if is_lawful<R>() {
+    route_carries_values(graph, values, from, way_in, graph.start(move))
+    route_carries_values(graph, values, graph.end(move), way_out, to)
+    move_is_satisfied(graph, values, move)
+    regroups(values[from], effect(graph, way_in), relation_of(graph, move))
+    regroups(values[from], effect(graph, way_in + [move]), effect(graph, way_out))
+    cancels(
+      values[graph.start(move)].then(relation_of(graph, move)),
+      values[graph.end(move)],
+      effect(graph, way_out),
+    )
+  }
+}
