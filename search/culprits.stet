@@ -11,6 +11,9 @@ import ./loops { Crossing, Survey }
 
 // Returns their positions, in order.
 pub fn find_culprits<R: Relation>(graph: Graph<R>, survey: Survey<R>) -> List<Size> {
+  proved require survey.is_of(graph)
+  claim every culprit in result { culprit < graph.edges.size }
+
   moves = survey.moves
 
   // At each stop, the number of satisfied crossings that start there, less those that end there.

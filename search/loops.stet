@@ -1,19 +1,56 @@
 // Finds a loop that contradicts itself. A loop is a list of moves that ends where it starts, and
 // visits no node twice.
 
-import ../relation { Relation }
+part proofs/surveys
+
+import ../relation { Relation, is_lawful }
 import ./forest { Forest }
 import ./graph { Graph, Move }
-import ./routes { reversed_walk }
+import ./routes {
+  are_satisfied, backward, effect, has_no_chord, is_chord, is_loop, is_route, is_satisfied,
+  is_simple, is_twisted, reversed_walk, routes_join, move_is_satisfied,
+}
 
 // A contradictory loop, and the rest of the graph as it's seen from there. The loop's nodes are its
 // stops, counted from 0, and each other node of that piece is in the tree of its nearest stop.
 // Values are carried along the loop, so of its own edges, they violate only the last.
 pub type Survey<R: Relation> {
   pub readonly moves: List<Move>,
-  forest: Forest<R>,
+  pub readonly forest: Forest<R>,
   // Each root's stop. The other pieces have just one root each, and it counts as stop 0.
   stops: List<Size>,
+}
+
+// Whether this is a survey of that graph, as the comments above describe.
+pub spec fn Survey.is_of(self, graph: Graph<R>) -> Bool {
+  is_twisted(graph, @moves)
+    and is_simple(graph, @moves)
+    and @forest.is_grown(graph)
+    and @stops.size == graph.node_count()
+    and (every stop in @stops { stop < @moves.size })
+    and (every stop, move in @moves {
+      @forest.is_root(graph.start(move)) and @stops[graph.start(move)] == stop
+    })
+    and (every root in 0..@stops.size {
+      if @forest.given.has(root) or @stops[root] > 0 { graph.start(@moves[@stops[root]]) == root }
+    })
+    and if is_lawful<R>() {
+      are_satisfied(graph, @forest.values(), @moves[..@moves.size - 1])
+    }
+}
+
+// Returns the stop whose tree a node is in.
+pub spec fn Survey.stop_of(self, node: Int) -> Int {
+  place = @forest.places.get(node) else return 0
+  @stops.get(place.root) else 0
+}
+
+pub spec fn Survey.is_crossing(self, graph: Graph<R>, crossing: Crossing) -> Bool {
+  crossing.move.edge < graph.edges.size
+    and crossing.first_stop == @stop_of(graph.start(crossing.move))
+    and crossing.last_stop == @stop_of(graph.end(crossing.move))
+    and crossing.first_stop <= crossing.last_stop < @moves.size
+    and crossing.is_satisfied == is_satisfied(graph, @forest.values(), crossing.move.edge)
 }
 
 // An edge, as a way from the tree of one stop to the tree of the same stop or a later one.
@@ -21,12 +58,19 @@ pub data Crossing { move: Move, first_stop: Size, last_stop: Size, is_satisfied:
 
 // Surveys the loop that a violated edge closes, however long that is.
 pub fn first_survey<R: Relation>(graph: Graph<R>, forest: Forest<R>, violated: Size) -> Survey<R> {
+  proved require forest.is_grown(graph), forest.given == [], violated < graph.edges.size
+  proved require not is_satisfied(graph, forest.values(), violated)
+  claim result.is_of(graph)
+
   Survey.new(graph, forest.loop_across(graph, Move { edge: violated, is_backward: false }))
 }
 
 // Returns a shortest contradictory loop of the whole graph. The other edges agree, so a loop is
 // contradictory exactly when it crosses the culprit, and the rest of it can be any way back.
 pub fn shortest_loop<R: Relation>(graph: Graph<R>, culprit: Size) -> List<Move> {
+  proved require culprit < graph.edges.size
+  claim is_loop(graph, result) and is_simple(graph, result)
+
   across = Move { edge: culprit, is_backward: false }
   (start, end) = (graph.start(across), graph.end(across))
   if start == end { return [across] }
@@ -36,6 +80,13 @@ pub fn shortest_loop<R: Relation>(graph: Graph<R>, culprit: Size) -> List<Move> 
   forest = Forest.new(graph, [(start, R.identity()), (end, R.identity())])
   var bridges = List<Move>()
   for index, edge in graph.edges {
+    invariant every move in bridges {
+      move.edge < graph.edges.size
+        and move.edge != culprit
+        and forest.places[graph.start(move)].root == end
+        and forest.places[graph.end(move)].root == start
+    }
+
     root = forest.places[edge.from].root
     if index != culprit and root != forest.places[edge.to].root {
       bridges.push(Move { edge: index, is_backward: root == start })
@@ -43,14 +94,22 @@ pub fn shortest_loop<R: Relation>(graph: Graph<R>, culprit: Size) -> List<Move> 
   }
 
   best = bridges.min_by(move => forest.route_size(graph, move)) else panic("a culprit is on a loop")
-  [across] + forest.route_across(graph, best)
+  way_back = forest.route_across(graph, best)
+  proof routes_join(graph, start, [across], end, way_back, start)
+  [across] + way_back
 }
 
 // Takes the shortcuts that a survey shows, until it shows none. Those include every shortcut of one
 // edge, but a longer one can be missed if it passes through the tree of a third stop.
 pub fn shortened<R: Relation>(graph: Graph<R>, take first: Survey<R>) -> List<Move> {
+  proved require first.is_of(graph)
+  claim is_twisted(graph, result) and is_simple(graph, result) and has_no_chord(graph, result)
+
   var survey = first
   while survey.best_shortcut(graph) is some(crossing) {
+    invariant survey.is_of(graph)
+    decreases survey.moves.size
+
     survey = Survey.new(graph, survey.loop_through(graph, crossing))
   }
 
@@ -58,18 +117,49 @@ pub fn shortened<R: Relation>(graph: Graph<R>, take first: Survey<R>) -> List<Mo
 }
 
 fn Survey.new(graph: Graph<R>, take moves: List<Move>) -> Survey<R> {
+  proved require is_twisted(graph, moves), is_simple(graph, moves)
+  claim result.is_of(graph) and result.moves == moves
+
   var roots = List<(Size, R)>(), stops = List.filled(graph.node_count(), Size(0))
   var value = R.identity()
   for stop, move in moves {
+    invariant roots.size == stop and stops.size == graph.node_count()
+    invariant every done in 0..stop {
+      roots[done].0 == graph.start(moves[done]) and stops[roots[done].0] == done
+    }
+
+    invariant every node, each in stops {
+      each == 0 or (each < stop and graph.start(moves[each]) == node)
+    }
+
+    invariant if is_lawful<R>() {
+      every done in 0..stop {
+        graph.carry(roots[done].1, moves[done])
+          == if done + 1 < stop { roots[done + 1].1 } else { value }
+      }
+    }
+
     roots.push((graph.start(move), value))
     stops[graph.start(move)] = stop
     value = graph.carry(value, move)
   }
 
-  Survey { moves, forest: Forest.new(graph, roots), stops }
+  forest = Forest.new(graph, roots)
+  prove every stop in 0..moves.size - 1 {
+    if is_lawful<R>() { is_satisfied(graph, forest.values(), moves[stop].edge) }
+  } by {
+    move_is_satisfied(graph, forest.values(), moves[stop])
+    prove forest.places[roots[stop].0].value == roots[stop].1
+      and forest.places[roots[stop + 1].0].value == roots[stop + 1].1
+  }
+
+  Survey { moves, forest, stops }
 }
 
 pub fn Survey.crossing(self, graph: Graph<R>, edge: Size) -> Crossing {
+  proved require @is_of(graph), edge < graph.edges.size
+  claim @is_crossing(graph, result) and result.move.edge == edge
+
   from_stop = @stops[@forest.places[graph.edges[edge].from].root]
   to_stop = @stops[@forest.places[graph.edges[edge].to].root]
   Crossing {
@@ -88,8 +178,23 @@ pub fn Survey.shift_to_mend(self, graph: Graph<R>, crossing: Crossing) -> R {
 
 // Returns the crossing that shortens the loop most, if any does.
 fn Survey.best_shortcut(self, graph: Graph<R>) -> Crossing? {
+  proved require @is_of(graph)
+  claim if result is some(crossing) {
+    @is_crossing(graph, crossing) and @size_through(graph, crossing) < @moves.size
+  } else {
+    has_no_chord(graph, @moves)
+  }
+
   var best: Crossing? = none, shortest: Int = @moves.size
   for edge in 0..graph.edges.size {
+    invariant if best is some(found) {
+      @is_crossing(graph, found)
+        and @size_through(graph, found) == shortest
+        and shortest < @moves.size
+    } else {
+      shortest == @moves.size and every done in 0..edge { not is_chord(graph, @moves, done) }
+    }
+
     crossing = @crossing(graph, edge)
     size = @size_through(graph, crossing)
     if size < shortest {
@@ -104,13 +209,20 @@ fn Survey.best_shortcut(self, graph: Graph<R>) -> Crossing? {
 // A route between two stops splits the loop in two. If the route agrees with the part of the loop
 // between them, it can take that part's place. If not, it contradicts that part.
 fn Survey.loop_through(self, graph: Graph<R>, crossing: Crossing) -> List<Move> {
-  Crossing { move, first_stop, last_stop, is_satisfied } = crossing
+  proved require @is_of(graph),
+    @is_crossing(graph, crossing),
+    @size_through(graph, crossing) < @moves.size
+  claim is_twisted(graph, result) and is_simple(graph, result) and result.size < @moves.size
+
+  Crossing { move, first_stop, last_stop, .. } = crossing
   if first_stop == last_stop { return @forest.loop_across(graph, move) }
 
   route = @forest.route_across(graph, move)
-  if is_satisfied {
+  if crossing.is_satisfied {
+    proof route_replaces_part(graph, self, first_stop, last_stop, route)
     @moves[..first_stop] + route + @moves[last_stop..]
   } else {
+    proof route_contradicts_part(graph, self, first_stop, last_stop, route)
     route + reversed_walk(@moves[first_stop..last_stop])
   }
 }

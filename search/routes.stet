@@ -1,6 +1,6 @@
 // What the proofs say about lists of moves, and how those are joined, cut and reversed.
 
-import ../algebra { cancels, inverse_of_both, inverts, regroups, undoes }
+import ../algebra { cancels, come_to_nothing, inverse_of_both, inverts, regroups, undoes }
 import ../relation { Relation, is_lawful, laws_hold }
 import ./graph { Graph, Move }
 
@@ -42,6 +42,21 @@ pub spec fn is_simple<R: Relation>(graph: Graph<R>, moves: [Move]) -> Bool {
 // Whether the moves are a loop, which changes something unless the relation breaks a law.
 pub spec fn is_twisted<R: Relation>(graph: Graph<R>, moves: [Move]) -> Bool {
   is_loop(graph, moves) and if is_lawful<R>() { effect(graph, moves) != R.identity() }
+}
+
+// Whether an edge joins two of a loop's nodes that aren't next to each other on it.
+pub spec fn is_chord<R: Relation>(graph: Graph<R>, moves: [Move], index: Int) -> Bool {
+  is_loop(graph, moves) and graph.edges.get(index) is some(edge) and any first in 0..moves.size {
+    any last in 0..moves.size {
+      edge.from == graph.start(moves[first])
+        and edge.to == graph.start(moves[last])
+        and 1 < (last - first).abs() < moves.size - 1
+    }
+  }
+}
+
+pub spec fn has_no_chord<R: Relation>(graph: Graph<R>, moves: [Move]) -> Bool {
+  every index in 0..graph.edges.size { not is_chord(graph, moves, index) }
 }
 
 pub spec fn relation_of<R: Relation>(graph: Graph<R>, move: Move) -> R {
@@ -226,4 +241,54 @@ pub proof fn one_move_decides<R: Relation>(
       effect(graph, way_out),
     )
   }
+}
+
+// Two routes between the same nodes make a loop, which changes nothing exactly when they agree.
+pub proof fn out_and_back<R: Relation>(
+  graph: Graph<R>,
+  from: Int,
+  out: [Move],
+  back: [Move],
+  to: Int,
+) {
+  require is_route(graph, from, out, to), is_route(graph, from, back, to), out.size + back.size > 0
+  claim is_loop(graph, out + backward(back))
+  claim if is_lawful<R>() {
+    (effect(graph, out + backward(back)) == R.identity())
+      == (effect(graph, out) == effect(graph, back))
+  }
+
+  route_reverses(graph, from, back, to)
+  routes_join(graph, from, out, to, backward(back), from)
+  if is_lawful<R>() {
+    come_to_nothing(effect(graph, out), effect(graph, back).inverse())
+    inverts(effect(graph, back))
+  }
+}
+
+pub proof fn part_is_route<R: Relation>(graph: Graph<R>, moves: [Move], first: Int, last: Int) {
+  require is_loop(graph, moves), 0 <= first <= last < moves.size
+  claim is_route(graph, graph.start(moves[first]), moves[first..last], graph.start(moves[last]))
+}
+
+// A route can take the place of a part of a loop that it agrees with.
+pub proof fn part_is_replaced<R: Relation>(
+  graph: Graph<R>,
+  moves: [Move],
+  first: Int,
+  last: Int,
+  route: [Move],
+) {
+  require is_twisted(graph, moves), 0 <= first <= last < moves.size
+  require is_route(graph, graph.start(moves[first]), route, graph.start(moves[last]))
+  require if is_lawful<R>() { effect(graph, route) == effect(graph, moves[first..last]) }
+  claim is_twisted(graph, moves[..first] + route + moves[last..])
+
+  home = graph.start(moves[0])
+  (from, to) = (graph.start(moves[first]), graph.start(moves[last]))
+  route_splits(graph, home, moves, home, last)
+  route_splits(graph, home, moves[..last], to, first)
+  prove moves[..last][..first] == moves[..first] and moves[..last][first..] == moves[first..last]
+  routes_join(graph, home, moves[..first], from, route, to)
+  routes_join(graph, home, moves[..first] + route, to, moves[last..], home)
 }
