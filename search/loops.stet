@@ -1,7 +1,7 @@
 // Finds a loop that contradicts itself. A loop is a list of moves that ends where it starts, and
 // visits no node twice.
 
-part proofs/surveys
+part proofs/surveys, proofs/turning
 
 import ../relation { Relation, is_lawful }
 import ./forest { Forest }
@@ -236,10 +236,23 @@ fn Survey.size_through(self, graph: Graph<R>, crossing: Crossing) -> Int {
 
 // Returns the same loop, starting with its earliest edge and crossing that one forward.
 pub fn from_earliest_edge(moves: [Move]) -> List<Move> {
+  proved require moves.size > 0
+  claim any at in 0..moves.size { result == from_edge(moves, at) }
+  claim starts_at_earliest_edge(result)
+
   at = moves.find_min_by(move => move.edge) else panic("a loop has at least one move")
-  if moves[at].is_backward {
+  turned = if moves[at].is_backward {
     reversed_walk(moves[at + 1..] + moves[..=at])
   } else {
     moves[at..] + moves[..at]
   }
+
+  prove turned == from_edge(moves, at)
+  turned
+}
+
+pub spec fn starts_at_earliest_edge(moves: [Move]) -> Bool {
+  moves.first() is some(first)
+    and not first.is_backward
+    and every move in moves { first.edge <= move.edge }
 }

@@ -5,12 +5,15 @@
 // this searches a quarter of the loop's length from each stop, and sees whether the searches from
 // two opposite stops meet. They all run at once, with a bit for each, in at most 8 passes.
 
-part searches_meet
+part proofs/searches_meet, proofs/search_is_exact
 
-import ../relation { Relation }
+import ../relation { Relation, is_lawful }
 import ./graph { Graph, Move }
-import ./loops { from_earliest_edge }
-import ./routes { reversed_walk }
+import ./loops { from_earliest_edge, is_as_good, loop_rotates, loop_turns, starts_at_earliest_edge }
+import ./routes {
+  backward, effect, is_loop, is_route, is_twisted, out_and_back, part_is_replaced, part_is_route,
+  reversed_walk, route_reverses, routes_join,
+}
 
 // A set of stops, with a bit for each.
 type Stops = u32
@@ -22,12 +25,30 @@ fn only(stop: Size) -> Stops { Stops(1) << stop }
 // A route from a stop to the one that's `size / 2` moves further on, in fewer moves than that.
 data Shortcut { stop: Size, route: List<Move> }
 
+spec fn is_shortcut<R: Relation>(graph: Graph<R>, stops: [Size], shortcut: Shortcut) -> Bool {
+  shortcut.stop < stops.size
+    and shortcut.route.size < stops.size / 2
+    and is_route(
+      graph,
+      stops[shortcut.stop],
+      shortcut.route,
+      stops[ahead(shortcut.stop, stops.size / 2, stops.size)],
+    )
+}
+
 // Returns a contradictory loop that starts with its earliest edge. It has no shortcut, unless the
 // given one is too long to search.
 pub fn without_shortcuts<R: Relation>(graph: Graph<R>, given: [Move]) -> List<Move> {
-  claim if result.size <= 32 { is_tight(links_of(graph), stops_of(graph, result)) }
+  proved require is_twisted(graph, given)
+  claim is_twisted(graph, result) and result.size <= given.size and starts_at_earliest_edge(result)
+  claim if result.size <= 32 {
+    is_tight(links_of(graph), stops_of(graph, result))
+  } else {
+    is_as_good(graph, result, given)
+  }
 
   var moves = from_earliest_edge(given)
+  proof loop_turns(graph, given, moves)
   if moves.size > most_stops { return moves }
 
   // The passes are faster if they needn't read past the relations.
@@ -36,7 +57,13 @@ pub fn without_shortcuts<R: Relation>(graph: Graph<R>, given: [Move]) -> List<Mo
   // Taking a shortcut may make the moves visit a node twice, but that's a shortcut too, of no
   // moves.
   while find_shortcut(graph, links, moves.map(move => graph.start(move))) is some(shortcut) {
-    moves = from_earliest_edge(contradictory_half(graph, moves, shortcut))
+    invariant is_twisted(graph, moves) and starts_at_earliest_edge(moves)
+    invariant moves.size <= min(given.size, most_stops)
+    decreases moves.size
+
+    half = contradictory_half(graph, moves, shortcut)
+    moves = from_earliest_edge(half)
+    proof loop_turns(graph, half, moves)
   }
 
   moves
@@ -44,7 +71,12 @@ pub fn without_shortcuts<R: Relation>(graph: Graph<R>, given: [Move]) -> List<Mo
 
 fn find_shortcut<R: Relation>(graph: Graph<R>, links: [(Size, Size)], stops: [Size]) -> Shortcut? {
   require stops.size <= most_stops
-  claim if result is none { is_tight(links, stops) }
+  proved require links == links_of(graph), every node in stops { node < graph.node_count() }
+  claim if result is some(shortcut) {
+    is_shortcut(graph, stops, shortcut)
+  } else {
+    is_tight(links, stops)
+  }
 
   half = stops.size / 2
   if half == 0 { return none }
@@ -56,10 +88,17 @@ fn find_shortcut<R: Relation>(graph: Graph<R>, links: [(Size, Size)], stops: [Si
     met = within[way_out][node] & opposites(near, stops.size)
     if met != 0 {
       stop = met.trailing_zeros()
-      route = reversed_walk(route_to(graph, within, node, stop))
-        + route_to(graph, within, node, (stop + half) % stops.size)
+      proof meeting_has_two_stops(graph, stops, within, way_out, way_in, node, stop)
+      opposite = (stop + half) % stops.size
+      prove opposite == ahead(stop, half, stops.size)
+      out = route_to(graph, within, node, stop, proof_only(stops))
+      onward = route_to(graph, within, node, opposite, proof_only(stops))
+      proof {
+        route_reverses(graph, node, out, stops[stop])
+        routes_join(graph, stops[stop], backward(out), node, onward, stops[opposite])
+      }
 
-      return Shortcut { stop, route }
+      return Shortcut { stop, route: reversed_walk(out) + onward }
     }
   }
 
@@ -85,27 +124,38 @@ fn search(
   stops: [Size],
   radius: Size,
 ) -> List<List<Stops>> {
+  proved require stops.size <= most_stops, every node in stops { node < node_count }
+  proved require every link in links { link.0 < node_count and link.1 < node_count }
   claim result.size == radius + 1 and is_search(node_count, links, stops, result)
+  claim is_exact(links, stops, result)
 
   var start = List.filled(node_count, Stops(0))
   for stop, node in stops {
     invariant start.size == node_count and are_marked(stops[..stop], start)
+    invariant are_the_only_marks(stops[..stop], start)
 
     start[node] |= only(stop)
   }
 
   var within: List<List<Stops>> = [start]
-  for length in 0..radius { within.push(one_edge_further(links, within[length])) }
+  for length in 0..radius {
+    invariant within.size == length + 1
+    invariant is_search(node_count, links, stops, within) and is_exact(links, stops, within)
+
+    within.push(one_edge_further(links, within[length]))
+  }
 
   within
 }
 
 fn one_edge_further(links: [(Size, Size)], near: [Stops]) -> List<Stops> {
-  claim has_spread(links, near, result)
+  proved require every link in links { link.0 < near.size and link.1 < near.size }
+  claim has_spread(links, near, result) and has_only_spread(links, near, result)
 
   var further = copy near
   for at, (from, to) in links {
     invariant has_spread(links[..at], near, further)
+    invariant has_only_spread(links, near, further)
 
     // Most edges have nothing to carry, and it's the writes that take the time.
     if near[from] == near[to] { continue }
@@ -122,10 +172,34 @@ fn route_to<R: Relation>(
   within: [List<Stops>],
   start: Size,
   stop: Size,
+  stops: ProofOnly<List<Size>>,
 ) -> List<Move> {
+  proved require is_search(graph.node_count(), links_of(graph), stops, within),
+    is_exact(links_of(graph), stops, within)
+  proved require start < graph.node_count(),
+    stop < stops.size,
+    holds(within[within.size - 1][start], stop)
+  claim is_route(graph, start, result, stops[stop])
+  claim every length, near in within {
+    if holds(near[start], stop) { result.size <= length }
+  }
+
   var route = List<Move>(), node = start
-  for near in reverse within {
+  for at, near in reverse within {
+    invariant node < graph.node_count() and is_route(graph, start, route, node)
+    invariant holds(within[min(at, within.size - 1)][node], stop)
+    invariant every length in 0..within.size {
+      if holds(within[length][start], stop) { route.size <= max(length - at, 0) }
+    }
+
+    prove every length in 0..at + 1 {
+      if holds(within[length][start], stop) { holds(near[start], stop) }
+    } by {
+      marks_stay(graph.node_count(), links_of(graph), stops, within, start, stop, length, at)
+    }
+
     if (near[node] & only(stop)) != 0 { continue }
+    proof some_exit_is_nearer(graph, near, within[at + 1], node, stop)
     move = graph.exits[node].first_where(exit => (near[graph.end(exit)] & only(stop)) != 0)
       else panic("some neighbor is nearer to the stop")
 
@@ -142,11 +216,33 @@ fn contradictory_half<R: Relation>(
   moves: [Move],
   shortcut: Shortcut,
 ) -> List<Move> {
+  proved require is_twisted(graph, moves), is_shortcut(graph, stops_of(graph, moves), shortcut)
+  claim is_twisted(graph, result) and result.size < moves.size
+
   around = moves[shortcut.stop..] + moves[..shortcut.stop]
   half = moves.size / 2
   first = around[..half] + reversed_walk(shortcut.route)
+  proof {
+    loop_rotates(graph, moves, shortcut.stop)
+    part_is_route(graph, around, 0, half)
+    out_and_back(
+      graph,
+      graph.start(around[0]),
+      around[..half],
+      shortcut.route,
+      graph.start(around[half]),
+    )
+  }
 
   var net = R.identity()
-  for move in first { net = graph.carry(net, move) }
-  if net != R.identity() { first } else { shortcut.route + around[half..] }
+  for at, move in first {
+    invariant if is_lawful<R>() { net == effect(graph, first[..at]) }
+
+    net = graph.carry(net, move)
+  }
+
+  if net != R.identity() { return first }
+  proof part_is_replaced(graph, around, 0, half, shortcut.route)
+  prove around[..0] + shortcut.route == shortcut.route
+  shortcut.route + around[half..]
 }
