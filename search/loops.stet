@@ -8,7 +8,7 @@ import ./forest { Forest }
 import ./graph { Graph, Move }
 import ./routes {
   are_satisfied, backward, effect, has_no_chord, is_chord, is_loop, is_route, is_satisfied,
-  is_simple, is_twisted, reversed_walk, routes_join, move_is_satisfied,
+  is_simple, is_twisted, reversed_walk, routes_join, mending_shift, move_is_satisfied,
 }
 
 // A contradictory loop, and the rest of the graph as it's seen from there. The loop's nodes are its
@@ -45,8 +45,15 @@ pub spec fn Survey.stop_of(self, node: Int) -> Int {
   @stops.get(place.root) else 0
 }
 
+// Returns the move across an edge that doesn't lead to an earlier stop's tree.
+pub spec fn Survey.onward(self, graph: Graph<R>, index: Size) -> Move {
+  is_backward = graph.edges.get(index) is some(edge) and @stop_of(edge.from) > @stop_of(edge.to)
+  Move { edge: index, is_backward }
+}
+
 pub spec fn Survey.is_crossing(self, graph: Graph<R>, crossing: Crossing) -> Bool {
   crossing.move.edge < graph.edges.size
+    and crossing.move == @onward(graph, crossing.move.edge)
     and crossing.first_stop == @stop_of(graph.start(crossing.move))
     and crossing.last_stop == @stop_of(graph.end(crossing.move))
     and crossing.first_stop <= crossing.last_stop < @moves.size
@@ -172,6 +179,11 @@ pub fn Survey.crossing(self, graph: Graph<R>, edge: Size) -> Crossing {
 
 // Returns the relation that would satisfy a crossing, if it came before the value at its end.
 pub fn Survey.shift_to_mend(self, graph: Graph<R>, crossing: Crossing) -> R {
+  proved require @is_of(graph), @is_crossing(graph, crossing)
+  claim if is_lawful<R>() {
+    result == mending_shift(graph, @forest.values(), crossing.move)
+  }
+
   implied = graph.carry(@forest.places[graph.start(crossing.move)].value, crossing.move)
   implied.then(@forest.places[graph.end(crossing.move)].value.inverse())
 }

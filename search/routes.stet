@@ -1,6 +1,8 @@
 // What the proofs say about lists of moves, and how those are joined, cut and reversed.
 
-import ../algebra { cancels, come_to_nothing, inverse_of_both, inverts, regroups, undoes }
+import ../algebra {
+  cancels, changes_nothing, come_to_nothing, inverse_of_both, inverts, regroups, undoes,
+}
 import ../relation { Relation, is_lawful, laws_hold }
 import ./graph { Graph, Move }
 
@@ -81,6 +83,23 @@ pub spec fn is_satisfied<R: Relation>(graph: Graph<R>, values: [R], index: Int) 
 
 pub spec fn are_satisfied<R: Relation>(graph: Graph<R>, values: [R], moves: [Move]) -> Bool {
   every move in moves { is_satisfied(graph, values, move.edge) }
+}
+
+// Whether the values satisfy every edge, except perhaps that one.
+pub spec fn satisfy_the_rest<R: Relation>(graph: Graph<R>, values: [R], spared: Int) -> Bool {
+  values.size == graph.node_count()
+    and every index in 0..graph.edges.size { index == spared or is_satisfied(graph, values, index) }
+}
+
+// Whether some values satisfy all of the other edges.
+pub spec fn is_culprit<R: Relation>(graph: Graph<R>, index: Int) -> Bool {
+  0 <= index < graph.edges.size and any values: [R] { satisfy_the_rest(graph, values, index) }
+}
+
+// Returns the relation that would satisfy a move, if it came before the value at the move's end.
+pub spec fn mending_shift<R: Relation>(graph: Graph<R>, values: [R], move: Move) -> R {
+  if move.edge >= graph.edges.size or values.size != graph.node_count() { return R.identity() }
+  values[graph.start(move)].then(relation_of(graph, move)).then(values[graph.end(move)].inverse())
 }
 
 pub proof fn routes_join<R: Relation>(
@@ -291,4 +310,28 @@ pub proof fn part_is_replaced<R: Relation>(
   prove moves[..last][..first] == moves[..first] and moves[..last][first..] == moves[first..last]
   routes_join(graph, home, moves[..first], from, route, to)
   routes_join(graph, home, moves[..first] + route, to, moves[last..], home)
+}
+
+pub proof fn twisted_loop_is_violated<R: Relation>(graph: Graph<R>, values: [R], moves: [Move]) {
+  require is_lawful<R>(), is_twisted(graph, moves), values.size == graph.node_count()
+  claim not are_satisfied(graph, values, moves)
+
+  home = graph.start(moves[0])
+  if are_satisfied(graph, values, moves) {
+    route_carries_values(graph, values, home, moves, home)
+    changes_nothing(values[home], effect(graph, moves))
+  }
+}
+
+pub proof fn culprit_is_on_loop<R: Relation>(graph: Graph<R>, moves: [Move], culprit: Int) {
+  require is_lawful<R>(), is_twisted(graph, moves), is_culprit(graph, culprit)
+  claim any move in moves { move.edge == culprit }
+
+  prove every values: [R] {
+    if satisfy_the_rest(graph, values, culprit) {
+      any move in moves { move.edge == culprit }
+    }
+  } by {
+    twisted_loop_is_violated(graph, values, moves)
+  }
 }
