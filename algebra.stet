@@ -3,28 +3,58 @@
 
 import ./relation { Relation, is_lawful, laws_hold }
 
-pub proof fn regroups<R: Relation>(a: R, b: R, c: R) {
+// In a lawful relation, the proofs' two operations are the real ones.
+pub proof fn calls_return<R: Relation>(a: R, b: R) {
   require is_lawful<R>()
-  claim a.then(b).then(c) == a.then(b.then(c))
+  claim a.followed_by(b) == a.then(b) and a.undone() == a.inverse()
+
+  unfold a.followed_by(b)
+  unfold a.undone()
+}
+
+proof fn keeps_identity<R: Relation>(a: R) {
+  require is_lawful<R>()
+  claim a.followed_by(R.identity()) == a and R.identity().followed_by(a) == a
+  claim a.followed_by(a.undone()) == R.identity() and a.undone().followed_by(a) == R.identity()
 
   laws_hold<R>()
+  calls_return(a, R.identity())
+  calls_return(R.identity(), a)
+  calls_return(a, a.inverse())
+  calls_return(a.inverse(), a)
+}
+
+pub proof fn regroups<R: Relation>(a: R, b: R, c: R) {
+  require is_lawful<R>()
+  claim a.followed_by(b).followed_by(c) == a.followed_by(b.followed_by(c))
+
+  laws_hold<R>()
+  calls_return(a, b)
+  calls_return(b, c)
+  calls_return(a.then(b), c)
+  calls_return(a, b.then(c))
 }
 
 pub proof fn undoes<R: Relation>(a: R, b: R) {
   require is_lawful<R>()
-  claim a.then(R.identity()) == a and R.identity().then(a) == a
-  claim a.then(b).then(b.inverse()) == a and a.then(b.inverse()).then(b) == a
-  claim b.inverse().then(b.then(a)) == a and b.then(b.inverse().then(a)) == a
+  claim a.followed_by(R.identity()) == a and R.identity().followed_by(a) == a
+  claim a.followed_by(b).followed_by(b.undone()) == a
+    and a.followed_by(b.undone()).followed_by(b) == a
+  claim b.undone().followed_by(b.followed_by(a)) == a
+    and b.followed_by(b.undone().followed_by(a)) == a
 
-  laws_hold<R>()
-  regroups(b.inverse(), b, a)
-  regroups(b, b.inverse(), a)
+  keeps_identity(a)
+  keeps_identity(b)
+  regroups(a, b, b.undone())
+  regroups(a, b.undone(), b)
+  regroups(b.undone(), b, a)
+  regroups(b, b.undone(), a)
 }
 
 pub proof fn cancels<R: Relation>(a: R, b: R, common: R) {
   require is_lawful<R>()
-  claim (a.then(common) == b.then(common)) == (a == b)
-  claim (common.then(a) == common.then(b)) == (a == b)
+  claim (a.followed_by(common) == b.followed_by(common)) == (a == b)
+  claim (common.followed_by(a) == common.followed_by(b)) == (a == b)
 
   undoes(a, common)
   undoes(b, common)
@@ -32,7 +62,7 @@ pub proof fn cancels<R: Relation>(a: R, b: R, common: R) {
 
 pub proof fn changes_nothing<R: Relation>(value: R, change: R) {
   require is_lawful<R>()
-  claim (value.then(change) == value) == (change == R.identity())
+  claim (value.followed_by(change) == value) == (change == R.identity())
 
   undoes(value, value)
   cancels(change, R.identity(), value)
@@ -40,30 +70,31 @@ pub proof fn changes_nothing<R: Relation>(value: R, change: R) {
 
 pub proof fn inverts<R: Relation>(a: R) {
   require is_lawful<R>()
-  claim a.then(a.inverse()) == R.identity() and a.inverse().then(a) == R.identity()
-  claim a.inverse().inverse() == a and (a.inverse() == R.identity()) == (a == R.identity())
+  claim a.followed_by(a.undone()) == R.identity() and a.undone().followed_by(a) == R.identity()
+  claim a.undone().undone() == a and (a.undone() == R.identity()) == (a == R.identity())
 
-  laws_hold<R>()
-  cancels(a.inverse().inverse(), a, a.inverse())
+  keeps_identity(a)
+  keeps_identity(a.undone())
+  cancels(a.undone().undone(), a, a.undone())
 }
 
 pub proof fn inverse_of_both<R: Relation>(a: R, b: R) {
   require is_lawful<R>()
-  claim a.then(b).inverse() == b.inverse().then(a.inverse())
+  claim a.followed_by(b).undone() == b.undone().followed_by(a.undone())
 
   inverts(a)
-  inverts(a.then(b))
+  inverts(a.followed_by(b))
   undoes(a, b)
-  regroups(a.then(b), b.inverse(), a.inverse())
-  cancels(a.then(b).inverse(), b.inverse().then(a.inverse()), a.then(b))
+  regroups(a.followed_by(b), b.undone(), a.undone())
+  cancels(a.followed_by(b).undone(), b.undone().followed_by(a.undone()), a.followed_by(b))
 }
 
 // Two changes come to nothing exactly when one undoes the other, whichever comes first.
 pub proof fn come_to_nothing<R: Relation>(a: R, b: R) {
   require is_lawful<R>()
-  claim (a.then(b) == R.identity()) == (a == b.inverse())
-  claim (b.then(a) == R.identity()) == (a == b.inverse())
+  claim (a.followed_by(b) == R.identity()) == (a == b.undone())
+  claim (b.followed_by(a) == R.identity()) == (a == b.undone())
 
   inverts(b)
-  cancels(a, b.inverse(), b)
+  cancels(a, b.undone(), b)
 }

@@ -13,6 +13,7 @@ import ./search/culprits { find_culprits }
 import ./search/forest { Forest, Place, agrees, tree_stays_inside }
 import ./search/graph { Graph, Move, Numbering, numbered }
 import ./search/loops
+import ./search/routes { is_twisted }
 import ./search/shortcuts { without_shortcuts }
 
 pub type Edge<Node: Owned, R: Owned> = edge.Edge<Node, R>
@@ -62,6 +63,7 @@ pub fn solve<Node: Key + Owned + Copy, R: Relation>(edges: [Edge<Node, R>]) -> O
   survey = loops.first_survey(graph, forest, violated)
   culprits = find_culprits(graph, survey)
   short = if culprits.first() is some(culprit) {
+    prove is_twisted(graph, survey.moves)
     loops.shortest_loop(graph, culprit)
   } else {
     loops.shortened(graph, survey)

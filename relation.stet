@@ -86,6 +86,20 @@ pub proof fn laws_hold<R: Relation>() {
   }
 }
 
+// These are `then` and `inverse`, for the proofs of the search. They always have a value and hide
+// what's inside, so a proof that holds for one relation holds as readily for any other.
+internal spec fn Relation.followed_by(self, next: Self) -> Self {
+  opaque
+
+  if @then(next) returns _ { @then(next) } else { self }
+}
+
+internal spec fn Relation.undone(self) -> Self {
+  opaque
+
+  if @inverse() returns _ { @inverse() } else { self }
+}
+
 // Returns a law that the samples break, if there is one. It's for testing a relation of your own,
 // and tries every triple of samples.
 pub fn broken_law<R: Relation>(samples: [R]) -> Law? {

@@ -3,7 +3,7 @@
 part proofs/climbs
 
 import ../relation { Relation, is_lawful }
-import ./graph { Graph, Move }
+import ./graph { Graph, Move, relation_of }
 import ./routes {
   backward, effect, is_route, is_satisfied, is_simple, is_twisted, leads_to, reversed_walk,
 }
@@ -45,7 +45,7 @@ spec fn is_attached<R: Relation>(
     and is_reached[place.root]
     and places[parent].root == place.root
     and places[parent].depth + 1 == place.depth
-    and if is_lawful<R>() { graph.carry(places[parent].value, move) == place.value }
+    and places[parent].value.followed_by(relation_of(graph, move)) == place.value
 }
 
 // Whether the forest spans the graph, and is as a breadth-first search would leave it.

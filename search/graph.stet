@@ -109,8 +109,15 @@ pub fn Graph.start(self, move: Move) -> Size {
 
 pub fn Graph.end(self, move: Move) -> Size { @start(move.reversed()) }
 
+pub spec fn relation_of<R: Relation>(graph: Graph<R>, move: Move) -> R {
+  edge = graph.edges.get(move.edge) else return R.identity()
+  if move.is_backward { edge.relation.undone() } else { edge.relation }
+}
+
 // Returns the value that a move implies at its end, given the one at its start.
 pub fn Graph.carry(self, value: R, move: Move) -> R {
+  claim result == value.followed_by(relation_of(self, move))
+
   relation = @edges[move.edge].relation
   if move.is_backward { value.then(relation.inverse()) } else { value.then(relation) }
 }

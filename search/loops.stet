@@ -1,14 +1,15 @@
 // Finds a loop that contradicts itself. A loop is a list of moves that ends where it starts, and
 // visits no node twice.
 
-part proofs/surveys, proofs/turning
+part proofs/heights, proofs/surveys, proofs/turning
 
 import ../relation { Relation, is_lawful }
 import ./forest { Forest }
-import ./graph { Graph, Move }
+import ./graph { Graph, Move, relation_of }
 import ./routes {
-  are_satisfied, backward, effect, has_no_chord, is_chord, is_loop, is_route, is_satisfied,
-  is_simple, is_twisted, reversed_walk, routes_join, mending_shift, move_is_satisfied,
+  are_satisfied, backward, effect, has_no_chord, is_chord, is_culprit, is_inconsistent, is_shortest,
+  is_loop, is_route, is_satisfied, is_simple, is_twisted, reversed_walk, routes_join, mending_shift,
+  move_is_satisfied,
 }
 
 // A contradictory loop, and the rest of the graph as it's seen from there. The loop's nodes are its
@@ -76,11 +77,16 @@ pub fn first_survey<R: Relation>(graph: Graph<R>, forest: Forest<R>, violated: S
 // contradictory exactly when it crosses the culprit, and the rest of it can be any way back.
 pub fn shortest_loop<R: Relation>(graph: Graph<R>, culprit: Size) -> List<Move> {
   proved require culprit < graph.edges.size
-  claim is_loop(graph, result) and is_simple(graph, result)
+  proved require is_inconsistent(graph), if is_lawful<R>() { is_culprit(graph, culprit) }
+  claim is_twisted(graph, result) and is_simple(graph, result)
+  claim if is_lawful<R>() { is_shortest(graph, result) }
 
   across = Move { edge: culprit, is_backward: false }
   (start, end) = (graph.start(across), graph.end(across))
-  if start == end { return [across] }
+  if start == end {
+    proof way_back_closes_a_twist(graph, across, [])
+    return [across]
+  }
 
   // With a tree at each end, a shortest way back has a move that leaves one for the other, and the
   // route across that move is no longer.
@@ -94,6 +100,12 @@ pub fn shortest_loop<R: Relation>(graph: Graph<R>, culprit: Size) -> List<Move> 
         and forest.places[graph.end(move)].root == start
     }
 
+    invariant every done in 0..index {
+      if is_bridge(graph, forest, culprit, done) {
+        any move in bridges { move.edge == done }
+      }
+    }
+
     root = forest.places[edge.from].root
     if index != culprit and root != forest.places[edge.to].root {
       bridges.push(Move { edge: index, is_backward: root == start })
@@ -102,7 +114,11 @@ pub fn shortest_loop<R: Relation>(graph: Graph<R>, culprit: Size) -> List<Move> 
 
   best = bridges.min_by(move => forest.route_size(graph, move)) else panic("a culprit is on a loop")
   way_back = forest.route_across(graph, best)
-  proof routes_join(graph, start, [across], end, way_back, start)
+  proof {
+    way_back_closes_a_twist(graph, across, way_back)
+    if is_lawful<R>() { no_twist_is_shorter(graph, forest, culprit, way_back.size) }
+  }
+
   [across] + way_back
 }
 
@@ -141,7 +157,7 @@ fn Survey.new(graph: Graph<R>, take moves: List<Move>) -> Survey<R> {
 
     invariant if is_lawful<R>() {
       every done in 0..stop {
-        graph.carry(roots[done].1, moves[done])
+        roots[done].1.followed_by(relation_of(graph, moves[done]))
           == if done + 1 < stop { roots[done + 1].1 } else { value }
       }
     }

@@ -3,8 +3,8 @@
 import ../algebra {
   cancels, changes_nothing, come_to_nothing, inverse_of_both, inverts, regroups, undoes,
 }
-import ../relation { Relation, is_lawful, laws_hold }
-import ./graph { Graph, Move }
+import ../relation { Relation, is_lawful }
+import ./graph { Graph, Move, relation_of }
 
 pub fn reversed_walk(moves: [Move]) -> List<Move> {
   claim result == backward(moves)
@@ -46,6 +46,17 @@ pub spec fn is_twisted<R: Relation>(graph: Graph<R>, moves: [Move]) -> Bool {
   is_loop(graph, moves) and if is_lawful<R>() { effect(graph, moves) != R.identity() }
 }
 
+pub spec fn is_inconsistent<R: Relation>(graph: Graph<R>) -> Bool {
+  any moves: [Move] { is_twisted(graph, moves) }
+}
+
+// Whether no contradictory loop has fewer moves.
+pub spec fn is_shortest<R: Relation>(graph: Graph<R>, moves: [Move]) -> Bool {
+  every other: [Move] {
+    if is_twisted(graph, other) { moves.size <= other.size }
+  }
+}
+
 // Whether an edge joins two of a loop's nodes that aren't next to each other on it.
 pub spec fn is_chord<R: Relation>(graph: Graph<R>, moves: [Move], index: Int) -> Bool {
   is_loop(graph, moves) and graph.edges.get(index) is some(edge) and any first in 0..moves.size {
@@ -61,20 +72,17 @@ pub spec fn has_no_chord<R: Relation>(graph: Graph<R>, moves: [Move]) -> Bool {
   every index in 0..graph.edges.size { not is_chord(graph, moves, index) }
 }
 
-pub spec fn relation_of<R: Relation>(graph: Graph<R>, move: Move) -> R {
-  edge = graph.edges.get(move.edge) else return R.identity()
-  if move.is_backward { edge.relation.inverse() } else { edge.relation }
-}
-
 // Returns what the moves compose to.
 pub spec fn effect<R: Relation>(graph: Graph<R>, moves: [Move]) -> R {
   last = moves.last() else return R.identity()
-  effect(graph, moves[..moves.size - 1]).then(relation_of(graph, last))
+  effect(graph, moves[..moves.size - 1]).followed_by(relation_of(graph, last))
 }
 
 // Whether the value of one node, followed by a relation, is the value of another.
 pub spec fn leads_to<R: Relation>(values: [R], from: Int, relation: R, to: Int) -> Bool {
-  values.get(from) is some(start) and values.get(to) is some(end) and start.then(relation) == end
+  values.get(from) is some(start)
+    and values.get(to) is some(end)
+    and start.followed_by(relation) == end
 }
 
 pub spec fn is_satisfied<R: Relation>(graph: Graph<R>, values: [R], index: Int) -> Bool {
@@ -99,7 +107,9 @@ pub spec fn is_culprit<R: Relation>(graph: Graph<R>, index: Int) -> Bool {
 // Returns the relation that would satisfy a move, if it came before the value at the move's end.
 pub spec fn mending_shift<R: Relation>(graph: Graph<R>, values: [R], move: Move) -> R {
   if move.edge >= graph.edges.size or values.size != graph.node_count() { return R.identity() }
-  values[graph.start(move)].then(relation_of(graph, move)).then(values[graph.end(move)].inverse())
+  values[graph.start(move)]
+    .followed_by(relation_of(graph, move))
+    .followed_by(values[graph.end(move)].undone())
 }
 
 pub proof fn routes_join<R: Relation>(
@@ -113,7 +123,7 @@ pub proof fn routes_join<R: Relation>(
   require is_route(graph, from, first, middle), is_route(graph, middle, second, to)
   claim is_route(graph, from, first + second, to)
   claim if is_lawful<R>() {
-    effect(graph, first + second) == effect(graph, first).then(effect(graph, second))
+    effect(graph, first + second) == effect(graph, first).followed_by(effect(graph, second))
   } by {
     effects_join(graph, first, second)
   }
@@ -132,7 +142,7 @@ pub proof fn route_splits<R: Relation>(
 
   claim is_route(graph, from, moves[..at], middle) and is_route(graph, middle, moves[at..], to)
   claim if is_lawful<R>() {
-    effect(graph, moves) == effect(graph, moves[..at]).then(effect(graph, moves[at..]))
+    effect(graph, moves) == effect(graph, moves[..at]).followed_by(effect(graph, moves[at..]))
   } by {
     effects_join(graph, moves[..at], moves[at..])
     prove moves[..at] + moves[at..] == moves
@@ -143,7 +153,7 @@ pub proof fn route_reverses<R: Relation>(graph: Graph<R>, from: Int, moves: [Mov
   require is_route(graph, from, moves, to)
   claim is_route(graph, to, backward(moves), from)
   claim if is_lawful<R>() {
-    effect(graph, backward(moves)) == effect(graph, moves).inverse()
+    effect(graph, backward(moves)) == effect(graph, moves).undone()
   } by {
     effect_reverses(graph, moves)
   }
@@ -153,17 +163,22 @@ pub proof fn one_move<R: Relation>(graph: Graph<R>, move: Move) {
   require move.edge < graph.edges.size
   claim is_route(graph, graph.start(move), [move], graph.end(move))
   claim if is_lawful<R>() { effect(graph, [move]) == relation_of(graph, move) } by {
-    laws_hold<R>()
+    undoes(relation_of(graph, move), R.identity())
   }
 }
 
 proof fn effects_join<R: Relation>(graph: Graph<R>, first: [Move], second: [Move]) {
   require is_lawful<R>()
   decreases second.size
-  claim effect(graph, first + second) == effect(graph, first).then(effect(graph, second))
+  claim effect(graph, first + second) == effect(graph, first).followed_by(effect(graph, second))
 
-  laws_hold<R>()
-  if second.size > 0 {
+  undoes(effect(graph, first), R.identity())
+  if second.last() is some(last) {
+    regroups(
+      effect(graph, first),
+      effect(graph, second[..second.size - 1]),
+      relation_of(graph, last),
+    )
     effects_join(graph, first, second[..second.size - 1])
     prove (first + second)[..first.size + second.size - 1] == first + second[..second.size - 1]
   }
@@ -172,7 +187,7 @@ proof fn effects_join<R: Relation>(graph: Graph<R>, first: [Move], second: [Move
 proof fn effect_reverses<R: Relation>(graph: Graph<R>, moves: [Move]) {
   require is_lawful<R>(), every move in moves { move.edge < graph.edges.size }
   decreases moves.size
-  claim effect(graph, backward(moves)) == effect(graph, moves).inverse()
+  claim effect(graph, backward(moves)) == effect(graph, moves).undone()
 
   if moves.last() is some(last) {
     rest = moves[..moves.size - 1]
@@ -255,7 +270,7 @@ pub proof fn one_move_decides<R: Relation>(
     regroups(values[from], effect(graph, way_in), relation_of(graph, move))
     regroups(values[from], effect(graph, way_in + [move]), effect(graph, way_out))
     cancels(
-      values[graph.start(move)].then(relation_of(graph, move)),
+      values[graph.start(move)].followed_by(relation_of(graph, move)),
       values[graph.end(move)],
       effect(graph, way_out),
     )
@@ -280,7 +295,7 @@ pub proof fn out_and_back<R: Relation>(
   route_reverses(graph, from, back, to)
   routes_join(graph, from, out, to, backward(back), from)
   if is_lawful<R>() {
-    come_to_nothing(effect(graph, out), effect(graph, back).inverse())
+    come_to_nothing(effect(graph, out), effect(graph, back).undone())
     inverts(effect(graph, back))
   }
 }

@@ -4,9 +4,9 @@ part of culprits
 
 import ../../algebra { cancels, regroups, undoes }
 import ../forest { arrival_is_satisfied }
-import ../graph { Move }
+import ../graph { Move, relation_of }
 import ../routes {
-  culprit_is_on_loop, move_is_satisfied, relation_of, satisfy_the_rest, twisted_loop_is_violated,
+  culprit_is_on_loop, move_is_satisfied, satisfy_the_rest, twisted_loop_is_violated,
 }
 
 // Whether an edge joins the trees up to a stop to those after it.
@@ -69,8 +69,12 @@ proof fn shift_satisfies_the_rest<R: Relation>(graph: Graph<R>, survey: Survey<R
 
   values = survey.forest.values()
   shift = loop_shift(graph, survey)
-  shifted = range_list(0, values.size)
-    .map(node => if survey.stop_of(node) > stop { shift.then(values[node]) } else { values[node] })
+  shifted = range_list(0, values.size).map(node => if survey.stop_of(node) > stop {
+    shift.followed_by(values[node])
+  } else {
+    values[node]
+  })
+
   prove every index in 0..graph.edges.size {
     if survives_shift(graph, survey, index, stop) { is_satisfied(graph, shifted, index) }
   } by {
@@ -79,7 +83,7 @@ proof fn shift_satisfies_the_rest<R: Relation>(graph: Graph<R>, survey: Survey<R
     move_is_satisfied(graph, values, move)
     move_is_satisfied(graph, shifted, move)
     regroups(shift, start, relation_of(graph, move))
-    undoes(start.then(relation_of(graph, move)), end)
+    undoes(start.followed_by(relation_of(graph, move)), end)
   }
 
   prove satisfy_the_rest(graph, shifted, survey.moves[stop].edge)
@@ -90,7 +94,7 @@ spec fn drift<R: Relation>(survey: Survey<R>, others: [R], node: Int) -> R {
   opaque
 
   if others.get(node) is some(other) and survey.forest.values().get(node) is some(value) {
-    other.then(value.inverse())
+    other.followed_by(value.undone())
   } else {
     R.identity()
   }
@@ -106,7 +110,7 @@ proof fn drift_crosses<R: Relation>(graph: Graph<R>, survey: Survey<R>, others: 
   spec near = drift(survey, others, graph.start(move))
   spec far = drift(survey, others, graph.end(move))
 
-  claim near.inverse().then(far) == mending_shift(graph, survey.forest.values(), move)
+  claim near.undone().followed_by(far) == mending_shift(graph, survey.forest.values(), move)
   claim (near == far) == is_satisfied(graph, survey.forest.values(), move.edge)
 
   values = survey.forest.values()
@@ -119,20 +123,21 @@ proof fn drift_crosses<R: Relation>(graph: Graph<R>, survey: Survey<R>, others: 
 }
 
 proof fn drifts_differ<R: Relation>(start: R, end: R, other_start: R, other_end: R, relation: R) {
-  require is_lawful<R>(), other_start.then(relation) == other_end
+  require is_lawful<R>(), other_start.followed_by(relation) == other_end
 
-  spec near = other_start.then(start.inverse())
-  spec far = other_end.then(end.inverse())
+  spec near = other_start.followed_by(start.undone())
+  spec far = other_end.followed_by(end.undone())
 
-  claim near.inverse().then(far) == start.then(relation).then(end.inverse())
-  claim (near == far) == (start.then(relation) == end)
+  claim near.undone().followed_by(far) == start.followed_by(relation).followed_by(end.undone())
+  claim (near == far) == (start.followed_by(relation) == end)
 
   undoes(other_start, start)
   undoes(other_end, end)
+  cancels(near, far, end)
   regroups(near, start, relation)
-  regroups(near, start.then(relation), end.inverse())
-  undoes(start.then(relation).then(end.inverse()), near)
-  cancels(start.then(relation), end, near)
+  regroups(near, start.followed_by(relation), end.undone())
+  undoes(start.followed_by(relation).followed_by(end.undone()), near)
+  cancels(start.followed_by(relation), end, near)
 }
 
 // Whether other values satisfy every edge but the one after a stop.
@@ -218,7 +223,7 @@ proof fn gap_decides<R: Relation>(
     == (not spans_gap(graph, survey, index, stop) or near == far)
   claim if spans_gap(graph, survey, index, stop) {
     mending_shift(graph, survey.forest.values(), survey.onward(graph, index))
-      == near.inverse().then(far)
+      == near.undone().followed_by(far)
   }
 
   move = survey.onward(graph, index)
