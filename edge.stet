@@ -1,5 +1,6 @@
 // Edges, and walks along them.
 
+import ./algebra { calls_return }
 import ./relation { Relation, is_lawful, laws_hold }
 
 // The fact that the value of `from`, followed by `relation`, is the value of `to`.
@@ -122,21 +123,26 @@ pub spec fn is_shortcut<Node: Owned + Equal, R: Relation>(
 }
 
 pub spec fn satisfies_all<Node: Owned + Key, R: Relation>(
-  values: Map<Node, R>,
+  values: SpecMap<Node, R>,
   edges: [Edge<Node, R>],
 ) -> Bool {
   every edge in edges {
     values.get(edge.from) is some(start)
       and values.get(edge.to) is some(end)
-      and start.then(edge.relation) == end
+      and start.followed_by(edge.relation) == end
   }
+}
+
+// Whether the nodes could be given values that satisfy every edge.
+pub spec fn can_all_be_true<Node: Owned + Key, R: Relation>(edges: [Edge<Node, R>]) -> Bool {
+  any values: SpecMap<Node, R> { satisfies_all(values, edges) }
 }
 
 // Edges that have a contradictory loop can't all be true, whatever the values are.
 pub proof fn loop_rules_out_values<Node: Owned + Key, R: Relation>(
   edges: [Edge<Node, R>],
   steps: [Step<Node, R>],
-  values: Map<Node, R>,
+  values: SpecMap<Node, R>,
 ) {
   require is_lawful<R>(), is_contradictory_loop(edges, steps)
   claim not satisfies_all(values, edges)
@@ -148,7 +154,7 @@ pub proof fn loop_rules_out_values<Node: Owned + Key, R: Relation>(
 proof fn walk_carries_values<Node: Owned + Key, R: Relation>(
   edges: [Edge<Node, R>],
   steps: [Step<Node, R>],
-  values: Map<Node, R>,
+  values: SpecMap<Node, R>,
 ) {
   require is_lawful<R>(), is_walk(edges, steps), satisfies_all(values, edges)
   claim values.get(steps[0].from) is some(start)
@@ -158,6 +164,10 @@ proof fn walk_carries_values<Node: Owned + Key, R: Relation>(
   laws_hold<R>()
   last = steps[steps.size - 1]
   prove is_step(edges, last)
+  if values.get(edges[last.edge].from) is some(start) {
+    calls_return(start, edges[last.edge].relation)
+  }
+
   prove values.get(last.from) is some(start)
     and values.get(last.to) is some(end)
     and start.then(last.relation) == end

@@ -2,13 +2,13 @@
 
 pub module
 
-part proofs/pieces, proofs/no_shortcut
+part proofs/pieces, proofs/renamed_values, proofs/no_shortcut
 
 import ./edge {
-  compose, composition, is_closed_chain, is_contradictory_loop, is_cut_off, is_shortcut,
-  mentioned_nodes, step_across, visits_no_node_twice,
+  can_all_be_true, compose, composition, is_closed_chain, is_contradictory_loop, is_cut_off,
+  is_shortcut, mentioned_nodes, step_across, visits_no_node_twice,
 }
-import ./relation { Relation }
+import ./relation { Relation, is_lawful }
 import ./search/culprits { find_culprits }
 import ./search/forest { Forest, Place, agrees, tree_stays_inside }
 import ./search/graph { Graph, Move, Numbering, numbered }
@@ -25,6 +25,8 @@ pub type Outcome<Node: Key + Owned + Copy, R: Relation> =
 
 // Gives each node a value that satisfies every edge, or shows why that can't be done.
 pub fn solve<Node: Key + Owned + Copy, R: Relation>(edges: [Edge<Node, R>]) -> Outcome<Node, R> {
+  // Edges are accepted exactly when they could all be true.
+  claim if is_lawful<R>() { (result is :consistent(..)) == can_all_be_true(edges) }
   claim if result is :consistent(labels) { labels.fits(edges) }
 
   // The nodes are in the order in which they're first mentioned, and a piece's first is its anchor.
@@ -43,6 +45,13 @@ pub fn solve<Node: Key + Owned + Copy, R: Relation>(edges: [Edge<Node, R>]) -> O
     is_contradictory_loop(edges, found.steps) and found.net == composition(found.steps)
   }
 
+  // An edge is a culprit exactly when the rest could all be true. Each is named once, in order.
+  claim if is_lawful<R>() and result is :contradiction(found) {
+    (every at in 0..edges.size { found.culprits.has(at) == can_all_be_true(edges.without(at)) })
+      and (every culprit in found.culprits { culprit < edges.size })
+      and every at in 1..found.culprits.size { found.culprits[at - 1] < found.culprits[at] }
+  }
+
   // A loop of up to 32 edges never has a shortcut.
   claim if result is :contradiction(found) and found.steps.size <= 32 {
     visits_no_node_twice(found.steps)
@@ -57,11 +66,14 @@ pub fn solve<Node: Key + Owned + Copy, R: Relation>(edges: [Edge<Node, R>]) -> O
     trees_stay_inside(edges, numbering, graph, forest, nodes)
   }
 
-  violated =
-    forest.first_violated(graph) else return :consistent(Labels.new(numbering, forest.places))
+  violated = forest.first_violated(graph) else {
+    proof if is_lawful<R>() { accepted_edges_can_be_true(edges, numbering, graph, forest) }
+    return :consistent(Labels.new(numbering, forest.places))
+  }
 
   survey = loops.first_survey(graph, forest, violated)
   culprits = find_culprits(graph, survey)
+  proof if is_lawful<R>() { culprits_carry_over(edges, numbering, graph, survey.moves) }
   short = if culprits.first() is some(culprit) {
     prove is_twisted(graph, survey.moves)
     loops.shortest_loop(graph, culprit)
@@ -94,7 +106,7 @@ fn Contradiction.new(
   take culprits: List<Size>,
 ) -> Contradiction<Node, R> {
   claim is_contradictory_loop(edges, result.steps) and result.net == composition(result.steps)
-  claim follows_moves(result.steps, moves)
+  claim follows_moves(result.steps, moves) and result.culprits == culprits
 
   steps = moves.map(move => step_across(edges, move.edge, move.is_backward))
   if not is_closed_chain(steps) { panic("the search returned moves that aren't a loop") }

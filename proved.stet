@@ -2,7 +2,7 @@
 // leave labels that fit the edges. This file is only here for its proofs.
 
 import ./edge { Edge, Step, composition, is_step, is_walk }
-import ./labels { Labels }
+import ./labels { Labels, solve }
 import ./relation { Relation, is_lawful, laws_hold }
 
 // The values satisfy every edge exactly, wherever the anchors are.
@@ -73,4 +73,15 @@ proof fn implied_relations_compose<Node: Key + Owned + Copy, R: Relation>(
   }
 
   laws_hold<R>()
+}
+
+// What a user relies on before deleting an edge: the rest are accepted exactly if it's a culprit.
+pub proof fn removing_a_culprit_is_what_works<Node: Key + Owned + Copy, R: Relation>(
+  edges: [Edge<Node, R>],
+  at: Size,
+) {
+  require is_lawful<R>(), at < edges.size
+  claim if solve(edges) returns :contradiction(found) and solve(edges.without(at)) returns outcome {
+    found.culprits.has(at) == (outcome is :consistent(..))
+  }
 }

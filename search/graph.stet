@@ -62,10 +62,18 @@ pub spec fn Numbering.renames<Node: Key + Owned + Copy, R: Relation>(
   }
 }
 
+pub spec fn Numbering.stands_for<Node: Key + Owned + Copy, R: Relation>(
+  self,
+  edges: [Edge<Node, R>],
+  graph: Graph<R>,
+) -> Bool {
+  @renames(edges, graph.edges) and @nodes.size == graph.node_count()
+}
+
 pub fn numbered<Node: Key + Owned + Copy, R: Relation>(
   edges: [Edge<Node, R>],
 ) -> (Numbering<Node>, Graph<R>) {
-  claim result.0.renames(edges, result.1.edges) and result.0.nodes.size == result.1.node_count()
+  claim result.0.stands_for(edges, result.1)
   claim result.0.nodes == mentioned_nodes(edges)
 
   var numbering = Numbering<Node>.new(), renamed = List<Edge<Size, R>>()
