@@ -122,6 +122,30 @@ pub spec fn is_shortcut<Node: Owned + Equal, R: Relation>(
   }
 }
 
+pub spec fn has_no_shortcut<Node: Owned + Equal, R: Relation>(
+  edges: [Edge<Node, R>],
+  steps: [Step<Node, R>],
+) -> Bool {
+  every walk: List<Step<Node, R>> { not is_shortcut(edges, steps, walk) }
+}
+
+// Whether no contradictory loop has fewer steps, even one that visits a node twice.
+pub spec fn is_shortest_contradiction<Node: Owned + Equal, R: Relation>(
+  edges: [Edge<Node, R>],
+  steps: [Step<Node, R>],
+) -> Bool {
+  every other: List<Step<Node, R>> {
+    if is_contradictory_loop(edges, other) { steps.size <= other.size }
+  }
+}
+
+// Whether the first step crosses the earliest of the steps' edges, and does so forward.
+pub spec fn starts_with_earliest_edge<Node: Owned, R: Owned>(steps: [Step<Node, R>]) -> Bool {
+  steps.first() is some(first)
+    and not first.is_backward
+    and every step in steps { first.edge <= step.edge }
+}
+
 pub spec fn satisfies_all<Node: Owned + Key, R: Relation>(
   values: SpecMap<Node, R>,
   edges: [Edge<Node, R>],

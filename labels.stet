@@ -2,11 +2,12 @@
 
 pub module
 
-part proofs/pieces, proofs/renamed_values, proofs/no_shortcut
+part proofs/pieces, proofs/renamed_values, proofs/renamed_walks, proofs/no_shortcut
 
 import ./edge {
   can_all_be_true, compose, composition, is_closed_chain, is_contradictory_loop, is_cut_off,
-  is_shortcut, mentioned_nodes, step_across, visits_no_node_twice,
+  is_shortcut, mentioned_nodes, has_no_shortcut, is_shortest_contradiction,
+  starts_with_earliest_edge, step_across, visits_no_node_twice,
 }
 import ./relation { Relation, is_lawful }
 import ./search/culprits { find_culprits }
@@ -45,6 +46,10 @@ pub fn solve<Node: Key + Owned + Copy, R: Relation>(edges: [Edge<Node, R>]) -> O
     is_contradictory_loop(edges, found.steps) and found.net == composition(found.steps)
   }
 
+  claim if result is :contradiction(found) {
+    visits_no_node_twice(found.steps) and starts_with_earliest_edge(found.steps)
+  }
+
   // An edge is a culprit exactly when the rest could all be true. Each is named once, in order.
   claim if is_lawful<R>() and result is :contradiction(found) {
     (every at in 0..edges.size { found.culprits.has(at) == can_all_be_true(edges.without(at)) })
@@ -52,10 +57,19 @@ pub fn solve<Node: Key + Owned + Copy, R: Relation>(edges: [Edge<Node, R>]) -> O
       and every at in 1..found.culprits.size { found.culprits[at - 1] < found.culprits[at] }
   }
 
+  // If there's a culprit, no contradictory loop is shorter, and so this one has no shortcut.
+  claim if is_lawful<R>() and result is :contradiction(found) and found.culprits.size > 0 {
+    is_shortest_contradiction(edges, found.steps) and has_no_shortcut(edges, found.steps)
+  }
+
   // A loop of up to 32 edges never has a shortcut.
   claim if result is :contradiction(found) and found.steps.size <= 32 {
-    visits_no_node_twice(found.steps)
-      and every walk: List<Step<Node, R>> { not is_shortcut(edges, found.steps, walk) }
+    has_no_shortcut(edges, found.steps)
+  }
+
+  // In a loop of any size, no single edge is a shortcut.
+  claim if is_lawful<R>() and result is :contradiction(found) {
+    every step: Step<Node, R> { not is_shortcut(edges, found.steps, [step]) }
   }
 
   (numbering, graph) = numbered(edges)
@@ -83,7 +97,15 @@ pub fn solve<Node: Key + Owned + Copy, R: Relation>(edges: [Edge<Node, R>]) -> O
 
   moves = without_shortcuts(graph, short)
   contradiction = Contradiction.new(edges, moves, culprits)
-  proof loop_has_no_shortcut(edges, numbering, graph, moves, contradiction.steps)
+  proof {
+    steps = contradiction.steps
+    loop_has_no_shortcut(edges, numbering, graph, moves, steps)
+    loop_carries_over(edges, numbering, graph, moves, steps)
+    if is_lawful<R>() and contradiction.culprits.size > 0 {
+      shortest_carries_over(edges, numbering, graph, moves, steps)
+    }
+  }
+
   :contradiction(contradiction)
 }
 

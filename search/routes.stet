@@ -350,3 +350,36 @@ pub proof fn culprit_is_on_loop<R: Relation>(graph: Graph<R>, moves: [Move], cul
     twisted_loop_is_violated(graph, values, moves)
   }
 }
+
+// A shortcut would split a contradictory loop into two shorter ones, of which one is contradictory.
+pub proof fn shortest_has_no_shortcut<R: Relation>(
+  graph: Graph<R>,
+  moves: [Move],
+  first: Int,
+  last: Int,
+  route: [Move],
+) {
+  require is_lawful<R>(),
+    is_twisted(graph, moves),
+    is_shortest(graph, moves),
+    moves.size <= Size.max_items()
+  require 0 <= first < moves.size, 0 <= last < moves.size
+  require is_route(graph, graph.start(moves[first]), route, graph.start(moves[last]))
+  decreases if first <= last { 0 } else { 1 }
+  claim route.size >= min((last - first).abs(), moves.size - (last - first).abs())
+
+  (from, to) = (graph.start(moves[first]), graph.start(moves[last]))
+  if first > last {
+    route_reverses(graph, from, route, to)
+    shortest_has_no_shortcut(graph, moves, last, first, backward(route))
+  } else if route.size < min(last - first, moves.size - (last - first)) {
+    part = moves[first..last]
+    if effect(graph, route) == effect(graph, part) {
+      part_is_replaced(graph, moves, first, last, route)
+    } else {
+      part_is_route(graph, moves, first, last)
+      out_and_back(graph, from, route, part, to)
+      prove is_twisted(graph, route + backward(part))
+    }
+  }
+}
