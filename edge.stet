@@ -22,6 +22,7 @@ pub fn step_across<Node: Owned + Copy + Equal, R: Relation>(
   index: Size,
   is_backward: Bool,
 ) -> Step<Node, R> {
+  proved require index < edges.size
   claim is_step(edges, result)
 
   edge = edges[index]
@@ -54,6 +55,11 @@ pub fn compose<Node: Owned, R: Relation>(steps: [Step<Node, R>]) -> R {
 
 // Whether each step starts where the one before it ended, and the first where the last one did.
 pub fn is_closed_chain<Node: Owned + Equal, R: Owned>(steps: [Step<Node, R>]) -> Bool {
+  claim result
+    == (steps.size > 0
+      and steps[steps.size - 1].to == steps[0].from
+      and every at in 1..steps.size { steps[at - 1].to == steps[at].from })
+
   last = steps.last() else return false
   for at in 1..steps.size {
     if steps[at - 1].to != steps[at].from { return false }

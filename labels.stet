@@ -9,7 +9,7 @@ import ./edge {
   is_shortcut, mentioned_nodes, has_no_shortcut, is_shortest_contradiction,
   starts_with_earliest_edge, step_across, visits_no_node_twice,
 }
-import ./relation { Relation, is_lawful }
+import ./relation { Relation, is_lawful, law_is_broken }
 import ./search/culprits { find_culprits }
 import ./search/forest { Forest, Place, agrees, tree_stays_inside }
 import ./search/graph { Graph, Move, Numbering, numbered }
@@ -26,6 +26,10 @@ pub type Outcome<Node: Key + Owned + Copy, R: Relation> =
 
 // Gives each node a value that satisfies every edge, or shows why that can't be done.
 pub fn solve<Node: Key + Owned + Copy, R: Relation>(edges: [Edge<Node, R>]) -> Outcome<Node, R> {
+  // It always ends, and its only panic is one that a lawful relation is proved never to reach.
+  claim never panics except [law_is_broken]
+  claim terminates
+
   // Edges are accepted exactly when they could all be true.
   claim if is_lawful<R>() { (result is :consistent(..)) == can_all_be_true(edges) }
   claim if result is :consistent(labels) { labels.fits(edges) }
@@ -96,7 +100,8 @@ pub fn solve<Node: Key + Owned + Copy, R: Relation>(edges: [Edge<Node, R>]) -> O
   }
 
   moves = without_shortcuts(graph, short)
-  contradiction = Contradiction.new(edges, moves, culprits)
+  contradiction =
+    Contradiction.new(edges, moves, culprits, proof_only(numbering), proof_only(graph))
   proof {
     steps = contradiction.steps
     loop_has_no_shortcut(edges, numbering, graph, moves, steps)
@@ -121,22 +126,28 @@ pub type Contradiction<Node: Owned + Copy + Equal, R: Relation> {
   pub readonly culprits: List<Size>,
 }
 
-// The search isn't proved, so its loop is checked here against the caller's own edges.
-fn Contradiction.new(
+// A relation that breaks a law could mislead the search, so its loop is checked here against the
+// caller's own edges.
+fn Contradiction.new<Node: Key + Owned + Copy, R: Relation>(
   edges: [Edge<Node, R>],
   moves: [Move],
   take culprits: List<Size>,
+  numbering: ProofOnly<Numbering<Node>>,
+  graph: ProofOnly<Graph<R>>,
 ) -> Contradiction<Node, R> {
+  proved require is_twisted(graph, moves), numbering.stands_for(edges, graph)
   claim is_contradictory_loop(edges, result.steps) and result.net == composition(result.steps)
   claim follows_moves(result.steps, moves) and result.culprits == culprits
 
   steps = moves.map(move => step_across(edges, move.edge, move.is_backward))
-  if not is_closed_chain(steps) { panic("the search returned moves that aren't a loop") }
-  net = compose(steps)
-  if net == R.identity() {
-    panic("the relation breaks one of its laws: try relation.broken_law")
+  proof {
+    ends_are_renamed(edges, numbering, graph, moves, steps)
+    if is_lawful<R>() { effect_is_composition(edges, numbering, graph, moves, steps) }
   }
 
+  if not is_closed_chain(steps) { panic("the search returned moves that aren't a loop") }
+  net = compose(steps)
+  if net == R.identity() { law_is_broken<R>() }
   Contradiction { steps, net, culprits }
 }
 
@@ -183,6 +194,7 @@ fn Labels.new(take numbering: Numbering<Node>, take places: List<Place<R>>) -> L
 
 // Returns the relation that the edges imply from one node to another, or none if they're unrelated.
 pub fn Labels.relation(self, from: Node, to: Node) -> R? {
+  claim never panics
   claim (result is not none) == (from == to or @share_a_piece(from, to))
 
   if from == to { return R.identity() }
@@ -194,6 +206,7 @@ pub fn Labels.relation(self, from: Node, to: Node) -> R? {
 
 // Returns the relation from the node's anchor to the node, or none if no edge mentions it.
 pub fn Labels.value(self, node: Node) -> R? {
+  claim never panics
   claim (result is not none) == @nodes().has(node)
 
   place = @places[try @numbering.numbers.get(node)]
@@ -202,6 +215,7 @@ pub fn Labels.value(self, node: Node) -> R? {
 
 // Returns the anchor of the node's piece, or none if no edge mentions the node.
 pub fn Labels.anchor(self, node: Node) -> Node? {
+  claim never panics
   claim if result is some(anchor) { @share_a_piece(anchor, node) } else { not @nodes().has(node) }
 
   place = @places[try @numbering.numbers.get(node)]
@@ -210,6 +224,7 @@ pub fn Labels.anchor(self, node: Node) -> Node? {
 
 // Makes a node the anchor of its piece, so that the piece's values are relative to it.
 pub fn Labels.set_anchor(edit self, node: Node) fails UnknownNode {
+  claim never panics
   claim fails == ((old self).value(node) is none)
   claim if succeeds { @anchor(node) == node } else { identical(self, old self) }
 
@@ -244,6 +259,8 @@ pub fn Labels.set_anchor(edit self, node: Node) fails UnknownNode {
 
 // Returns the nodes of each piece, all in the order in which the edges first mention them.
 pub fn Labels.pieces(self) -> List<List<Node>> {
+  claim never panics
+
   // Each list is one whole piece, no node is left out, and the lists are in order.
   claim every piece in result { piece.size > 0 and piece == @piece_of(piece[0]) }
   claim every node in @nodes() {

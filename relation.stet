@@ -100,6 +100,13 @@ internal spec fn Relation.undone(self) -> Self {
   if @inverse() returns _ { @inverse() } else { self }
 }
 
+// Stops a search that has met what the laws rule out. Each caller has to prove that they do.
+internal fn law_is_broken<R: Relation>() -> never {
+  proved require not is_lawful<R>()
+
+  panic("the relation breaks one of its laws: try relation.broken_law")
+}
+
 // Returns a law that the samples break, if there is one. It's for testing a relation of your own,
 // and tries every triple of samples.
 pub fn broken_law<R: Relation>(samples: [R]) -> Law? {

@@ -127,11 +127,11 @@ pub proof fn tree_stays_inside<R: Relation>(
 // Grows a tree from each of the given roots, which start with the given values. Then it grows one
 // in each piece of the graph that's left, from the piece's first node.
 pub fn Forest.new(graph: Graph<R>, roots: [(Size, R)] = []) -> Forest<R> {
+  proved require every (root, _) in roots { root < graph.node_count() }
+  proved require roots.all_distinct(((root, _)) => root)
   claim result.is_grown(graph) and result.given == roots.map(((root, _)) => root)
   claim every (root, value) in roots {
-    root < graph.node_count()
-      and result.places[root].root == root
-      and if roots.all_distinct(((each, _)) => each) { identical(result.places[root].value, value) }
+    result.places[root].root == root and identical(result.places[root].value, value)
   }
 
   claim if roots.is_empty() {
@@ -145,13 +145,9 @@ pub fn Forest.new(graph: Graph<R>, roots: [(Size, R)] = []) -> Forest<R> {
     places.push(Place { root, depth: 0, arrival: none, value: R.identity() })
   }
 
-  spec are_distinct = roots.all_distinct(((root, _)) => root)
   for at, (root, value) in roots {
     invariant places.size == graph.node_count() and are_all_roots(places)
-    invariant every done in 0..at {
-      roots[done].0 < places.size
-        and if are_distinct { identical(places[roots[done].0].value, roots[done].1) }
-    }
+    invariant every done in 0..at { identical(places[roots[done].0].value, roots[done].1) }
 
     places[root].value = value
   }
@@ -171,7 +167,7 @@ pub fn Forest.new(graph: Graph<R>, roots: [(Size, R)] = []) -> Forest<R> {
     invariant every (root, value) in roots {
       forest.is_reached[root]
         and forest.places[root].root == root
-        and if are_distinct { identical(forest.places[root].value, value) }
+        and identical(forest.places[root].value, value)
     }
 
     invariant if roots.is_empty() {
@@ -276,6 +272,7 @@ pub spec fn agrees<R: Relation>(places: [Place<R>], from: Size, relation: R, to:
 // Checks every edge, even those that the trees are made of. The forest must have one root in each
 // piece.
 pub fn Forest.first_violated(self, graph: Graph<R>) -> Size? {
+  proved require @is_grown(graph), @given == []
   claim if result is some(index) {
     index < graph.edges.size and not is_satisfied(graph, @values(), index)
   }

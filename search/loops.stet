@@ -3,7 +3,7 @@
 
 part proofs/heights, proofs/surveys, proofs/turning
 
-import ../relation { Relation, is_lawful }
+import ../relation { Relation, is_lawful, law_is_broken }
 import ./forest { Forest }
 import ./graph { Graph, Move, relation_of }
 import ./routes {
@@ -112,7 +112,8 @@ pub fn shortest_loop<R: Relation>(graph: Graph<R>, culprit: Size) -> List<Move> 
     }
   }
 
-  best = bridges.min_by(move => forest.route_size(graph, move)) else panic("a culprit is on a loop")
+  proof if is_lawful<R>() and bridges.is_empty() { culprit_has_a_bridge(graph, forest, culprit) }
+  best = bridges.min_by(move => forest.route_size(graph, move)) else law_is_broken<R>()
   way_back = forest.route_across(graph, best)
   proof {
     way_back_closes_a_twist(graph, across, way_back)

@@ -227,6 +227,19 @@ proof fn no_twist_is_shorter<R: Relation>(
   }
 }
 
+// With no bridge, no contradictory loop would be long enough.
+proof fn culprit_has_a_bridge<R: Relation>(graph: Graph<R>, forest: Forest<R>, culprit: Size) {
+  require is_lawful<R>(),
+    is_inconsistent(graph),
+    is_culprit(graph, culprit),
+    is_far_around(graph, forest, culprit, 1)
+  claim any index in 0..graph.edges.size { is_bridge(graph, forest, culprit, index) }
+
+  if every index in 0..graph.edges.size { not is_bridge(graph, forest, culprit, index) } {
+    no_twist_is_shorter(graph, forest, culprit, Size.max_items())
+  }
+}
+
 // The other edges agree, so any way back that avoids the culprit contradicts it.
 proof fn way_back_closes_a_twist<R: Relation>(graph: Graph<R>, across: Move, way_back: [Move]) {
   require across.edge < graph.edges.size,
