@@ -41,11 +41,11 @@ pub fn step_across<Node: Owned + Copy + Equal, R: Relation>(
 
 // Returns what a walk's relations compose to.
 pub fn compose<Node: Owned, R: Relation>(steps: [Step<Node, R>]) -> R {
-  claim result == composition(steps)
+  claim identical(result, composition(steps))
 
   var net = R.identity()
   for at, step in steps {
-    invariant net == composition(steps[..at])
+    invariant identical(net, composition(steps[..at]))
 
     net = net.then(step.relation)
   }
@@ -75,9 +75,11 @@ pub spec fn is_step<Node: Owned + Equal, R: Relation>(
 ) -> Bool {
   edge = edges.get(step.edge) else return false
   if step.is_backward {
-    step.from == edge.to and step.to == edge.from and step.relation == edge.relation.inverse()
+    step.from == edge.to
+      and step.to == edge.from
+      and identical(step.relation, edge.relation.inverse())
   } else {
-    step.from == edge.from and step.to == edge.to and step.relation == edge.relation
+    step.from == edge.from and step.to == edge.to and identical(step.relation, edge.relation)
   }
 }
 

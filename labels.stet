@@ -47,7 +47,7 @@ pub fn solve<Node: Key + Owned + Copy, R: Relation>(edges: [Edge<Node, R>]) -> O
   }
 
   claim if result is :contradiction(found) {
-    is_contradictory_loop(edges, found.steps) and found.net == composition(found.steps)
+    is_contradictory_loop(edges, found.steps) and identical(found.net, composition(found.steps))
   }
 
   claim if result is :contradiction(found) {
@@ -136,7 +136,8 @@ fn Contradiction.new<Node: Key + Owned + Copy, R: Relation>(
   graph: ProofOnly<Graph<R>>,
 ) -> Contradiction<Node, R> {
   proved require is_twisted(graph, moves), numbering.stands_for(edges, graph)
-  claim is_contradictory_loop(edges, result.steps) and result.net == composition(result.steps)
+  claim is_contradictory_loop(edges, result.steps)
+    and identical(result.net, composition(result.steps))
   claim follows_moves(result.steps, moves) and result.culprits == culprits
 
   steps = moves.map(move => step_across(edges, move.edge, move.is_backward))

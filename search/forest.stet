@@ -45,7 +45,7 @@ spec fn is_attached<R: Relation>(
     and is_reached[place.root]
     and places[parent].root == place.root
     and places[parent].depth + 1 == place.depth
-    and places[parent].value.followed_by(relation_of(graph, move)) == place.value
+    and identical(places[parent].value.followed_by(relation_of(graph, move)), place.value)
 }
 
 // Whether the forest spans the graph, and is as a breadth-first search would leave it.

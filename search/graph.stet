@@ -58,7 +58,7 @@ pub spec fn Numbering.renames<Node: Key + Owned + Copy, R: Relation>(
   renamed.size == edges.size and every at, edge in edges {
     @numbers.get(edge.from) == renamed[at].from
       and @numbers.get(edge.to) == renamed[at].to
-      and edge.relation == renamed[at].relation
+      and identical(edge.relation, renamed[at].relation)
   }
 }
 
@@ -124,7 +124,7 @@ pub spec fn relation_of<R: Relation>(graph: Graph<R>, move: Move) -> R {
 
 // Returns the value that a move implies at its end, given the one at its start.
 pub fn Graph.carry(self, value: R, move: Move) -> R {
-  claim result == value.followed_by(relation_of(self, move))
+  claim identical(result, value.followed_by(relation_of(self, move)))
 
   relation = @edges[move.edge].relation
   if move.is_backward { value.then(relation.inverse()) } else { value.then(relation) }
