@@ -16,6 +16,7 @@ pub Permutation is Equal
 
 // Sends position i to images[i]. Returns none unless that has each of its own positions once.
 pub fn Permutation.of(images: [Int]) -> Permutation? {
+  claim never panics
   claim (result is not none) == is_rearrangement(images)
   claim if result is some(made) {
     every position, image in images { made.apply(position) == image }

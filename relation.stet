@@ -110,6 +110,17 @@ internal fn law_is_broken<R: Relation>() -> never {
 // Returns a law that the samples break, if there is one. It's for testing a relation of your own,
 // and tries every triple of samples.
 pub fn broken_law<R: Relation>(samples: [R]) -> Law? {
+  claim match result {
+    none => every a in samples { keeps_laws_among(a, samples) }
+    some(:identity_changes_nothing) => any a in samples { not identity_changes_nothing(a) }
+    some(:inverse_undoes) => any a in samples { not inverse_undoes(a) }
+    some(:grouping_is_irrelevant) => any a in samples {
+      any b in samples {
+        any c in samples { not grouping_is_irrelevant(a, b, c) }
+      }
+    }
+  }
+
   identity = R.identity()
   for a in samples {
     if a.then(identity) != a or identity.then(a) != a { return :identity_changes_nothing }
@@ -120,4 +131,10 @@ pub fn broken_law<R: Relation>(samples: [R]) -> Law? {
   }
 
   none
+}
+
+pub spec fn keeps_laws_among<R: Relation>(a: R, samples: [R]) -> Bool {
+  identity_changes_nothing(a) and inverse_undoes(a) and every b in samples {
+    every c in samples { grouping_is_irrelevant(a, b, c) }
+  }
 }
