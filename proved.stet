@@ -1,5 +1,8 @@
 // What the claims of `solve` and `set_anchor` come to, for any relation that keeps the laws. Both
 // leave labels that fit the edges. This file is only here for its proofs.
+//
+// Keep them all generic. If one names a relation, then what it calls is proved for just that one,
+// and no longer for any. test/proofs_are_generic.sh checks for that.
 
 import ./edge { Edge, Step, composition, is_step, is_walk }
 import ./labels { Labels, solve }
