@@ -1,5 +1,7 @@
+import runtime
 import sim
 import tasks
+import ./ratio { Ratio }
 import ./side { Side }
 import ./turn { Turn }
 
@@ -62,6 +64,7 @@ test "a node that no edge mentions is related only to itself" {
   expect labels.relation(99, 99) == Turn<4>.new(0)
   expect labels.anchor(99) is none
   expect labels.set_anchor(99) fails UnknownNode {}
+  expect "{UnknownNode {}}" == "no edge mentions that node"
 }
 
 test "a new anchor changes the values in its own piece, and no relation" {
@@ -119,6 +122,19 @@ test "no single edge is a culprit if two have to go" {
   expect refused([quarters(0, 0, 1), quarters(5, 5, 1)]).culprits.is_empty()
 }
 
+fn rate(from: Str, to: Str, top: Int, bottom: Int) -> Edge<Text, Ratio> {
+  Edge { from, to, relation: Ratio.of(top, bottom) else panic("a rate isn't zero") }
+}
+
+test "rates that differ by one part in 2^124 contradict each other" {
+  large = 1 << 62
+  rates = [rate("a", "b", large + 1, large), rate("b", "c", large - 1, large)].list()
+  expect refused(rates + [rate("c", "a", 1, 1)]).culprits == [0, 1, 2]
+
+  undone = [rate("c", "d", -large, large + 1), rate("d", "a", large, 1 - large)].list()
+  expect accepted(rates + undone).relation("a", "d") == Ratio.of(1 - large, large)
+}
+
 // Floats round, so they don't keep the laws.
 data Drift { seconds: F64 }
 
@@ -136,4 +152,21 @@ test "a relation that breaks the laws causes a panic, and not a false loop" {
 
   sim.allow_panics(1)
   expect tasks.isolated(() => solve(edges) is :contradiction(..)) fails tasks.StopReport { .. }
+  expect runtime.last_stop()?.message == broken_law_message
+}
+
+const broken_law_message = "the relation breaks one of its laws: try relation.broken_law"
+
+// The proofs leave floats out, since a NaN isn't equal to itself.
+test "with floats, there's an answer or that one panic" (drawn: List<(u8, u8, F64)>) {
+  edges = drawn.map(((from, to, seconds)) => Edge {
+    from: from % 8,
+    to: to % 8,
+    relation: Drift { seconds },
+  })
+
+  sim.allow_panics(1)
+  _ = tasks.isolated(() => solve(edges) is :contradiction(..)) catch _ {
+    expect runtime.last_stop()?.message == broken_law_message
+  }
 }

@@ -63,6 +63,17 @@ fn check_labels(facts: [Fact], labels: Labels<Int, Permutation>) {
   }
 }
 
+// Returns the nodes that a walk from each node can reach, all in the order of first mention.
+fn pieces_of(facts: [Fact]) -> List<List<Int>> {
+  var pieces = List<List<Int>>()
+  for start in nodes_of(facts) {
+    reached = Map.of_pairs(walks_from(facts, start).keys())
+    pieces.push_unique(nodes_of(facts).filter(node => reached.has(node)))
+  }
+
+  pieces
+}
+
 fn check_loop(facts: [Fact], found: Contradiction<Int, Permutation>) {
   steps = found.steps
   var net = Permutation.identity()
@@ -112,11 +123,15 @@ fn check(facts: [Fact]) {
     :consistent(labels) => {
       expect shortest_contradiction(facts) is none
       check_labels(facts, labels)
+      pieces = pieces_of(facts)
+      expect labels.pieces() == pieces
+      expect pieces.all(piece => piece.all(node => labels.anchor(node) == piece[0]))
 
       var moved = copy labels
       for node in reverse nodes_of(facts).first_items(3) {
         moved.set_anchor(node)
         expect moved.anchor(node) == node
+        expect moved.pieces() == pieces
         check_labels(facts, moved)
       }
     }
@@ -222,6 +237,14 @@ fn spoil_one(edit rng: random.Rng, edit facts: List<Fact>) -> Int {
   at
 }
 
+// Does what a user would. The model is too slow to name every culprit of a large graph, but an edge
+// that isn't on the loop can't be one.
+fn check_removals(facts: [Fact], found: Contradiction<Int, Permutation>) {
+  on_loop = found.steps.map(step => step.edge).sorted()
+  expect found.culprits
+    == on_loop.filter(at => solve(facts[..at] + facts[at + 1..]) is :consistent(..))
+}
+
 test "with one wrong edge, no contradictory loop is shorter, at any length" (seed: u64) {
   set_time_limit(120s)
   var rng = random.new(seed)
@@ -240,6 +263,7 @@ test "with one wrong edge, no contradictory loop is shorter, at any length" (see
     if solve(facts) is :contradiction(found) {
       check_loop(facts, found)
       expect found.steps.size == shortest and found.culprits.has(wrong)
+      check_removals(facts, found)
     } else {
       expect shortest is none
     }
@@ -273,6 +297,7 @@ test "a loop around a twisted band has no shortcut" (seed: u64) {
     if solve(facts) is :contradiction(found) {
       check_loop(facts, found)
       check_no_shortcut(facts, found)
+      check_removals(facts, found)
     } else {
       expect shortest_contradiction(facts) is none
     }
