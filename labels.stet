@@ -229,6 +229,10 @@ pub fn Labels.set_anchor(edit self, node: Node) fails UnknownNode {
   claim fails == ((old self).value(node) is none)
   claim if succeeds { @anchor(node) == node } else { identical(self, old self) }
 
+  claim every other: Node {
+    if @share_a_piece(node, other) { @anchor(other) == node }
+  }
+
   // No implied relation changes.
   claim every from: Node {
     every to: Node { @relation(from, to) == (old self).relation(from, to) }
