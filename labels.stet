@@ -2,7 +2,7 @@
 
 pub module
 
-part proofs/pieces, proofs/renamed_values, proofs/renamed_walks, proofs/no_shortcut
+part proofs/pieces, proofs/renamed_values, proofs/renamed_walks
 
 import ./edge {
   can_all_be_true, compose, composition, is_closed_chain, is_contradictory_loop, is_cut_off,
@@ -104,7 +104,7 @@ pub fn solve<Node: Key + Owned + Copy, R: Relation>(edges: [Edge<Node, R>]) -> O
     Contradiction.new(edges, moves, culprits, proof_only(numbering), proof_only(graph))
   proof {
     steps = contradiction.steps
-    loop_has_no_shortcut(edges, numbering, graph, moves, steps)
+    if moves.size <= 32 { tautness_carries_over(edges, numbering, graph, moves, steps) }
     loop_carries_over(edges, numbering, graph, moves, steps)
     if is_lawful<R>() and contradiction.culprits.size > 0 {
       shortest_carries_over(edges, numbering, graph, moves, steps)

@@ -4,8 +4,20 @@ part of labels
 
 import ../search/graph { relation_of }
 import ../search/loops { starts_at_earliest_edge }
+import ../edge { is_step, is_walk }
 import ../search/routes {
-  effect, has_no_chord, is_chord, is_route, is_shortest, is_simple, shortest_has_no_shortcut,
+  effect, has_no_chord, is_chord, is_route, is_shortest, is_simple, is_taut, shortest_loop_is_taut,
+  taut_loop_is_simple,
+}
+
+spec fn follows_moves<Node: Owned, R: Owned>(steps: [Step<Node, R>], moves: [Move]) -> Bool {
+  steps.size == moves.size and every at, step in steps {
+    step.edge == moves[at].edge and step.is_backward == moves[at].is_backward
+  }
+}
+
+spec fn number_of<Node: Key + Owned + Copy>(numbering: Numbering<Node>, node: Node) -> Size {
+  numbering.numbers.get(node) else 0
 }
 
 spec fn moves_of<Node: Owned, R: Owned>(steps: [Step<Node, R>]) -> [Move] {
@@ -127,6 +139,21 @@ proof fn shortest_carries_over<Node: Key + Owned + Copy, R: Relation>(
     prove is_twisted(graph, moves_of(other))
   }
 
+  shortest_loop_is_taut(graph, moves)
+  tautness_carries_over(edges, numbering, graph, moves, steps)
+}
+
+proof fn tautness_carries_over<Node: Key + Owned + Copy, R: Relation>(
+  edges: [Edge<Node, R>],
+  numbering: Numbering<Node>,
+  graph: Graph<R>,
+  moves: [Move],
+  steps: [Step<Node, R>],
+) {
+  require are_renamed(edges, numbering, graph, moves, steps), is_taut(graph, moves)
+  claim has_no_shortcut(edges, steps) and is_simple(graph, moves)
+
+  taut_loop_is_simple(graph, moves)
   ends_are_renamed(edges, numbering, graph, moves, steps)
   prove every walk: List<Step<Node, R>> {
     every first in 0..steps.size {
@@ -140,6 +167,5 @@ proof fn shortest_carries_over<Node: Key + Owned + Copy, R: Relation>(
     }
   } by {
     walk_is_route(edges, numbering, graph, walk)
-    shortest_has_no_shortcut(graph, moves, first, last, moves_of(walk))
   }
 }

@@ -57,6 +57,19 @@ pub spec fn is_shortest<R: Relation>(graph: Graph<R>, moves: [Move]) -> Bool {
   }
 }
 
+// Whether the moves are a loop, and no route between two of its nodes is a shortcut.
+pub spec fn is_taut<R: Relation>(graph: Graph<R>, moves: [Move]) -> Bool {
+  is_loop(graph, moves) and every route: [Move] {
+    every first in 0..moves.size {
+      every last in 0..moves.size {
+        if is_route(graph, graph.start(moves[first]), route, graph.start(moves[last])) {
+          route.size >= min((last - first).abs(), moves.size - (last - first).abs())
+        }
+      }
+    }
+  }
+}
+
 // Whether an edge joins two of a loop's nodes that aren't next to each other on it.
 pub spec fn is_chord<R: Relation>(graph: Graph<R>, moves: [Move], index: Int) -> Bool {
   is_loop(graph, moves) and graph.edges.get(index) is some(edge) and any first in 0..moves.size {
@@ -351,8 +364,40 @@ pub proof fn culprit_is_on_loop<R: Relation>(graph: Graph<R>, moves: [Move], cul
   }
 }
 
+// Visiting a node twice would be a shortcut of no moves.
+pub proof fn taut_loop_is_simple<R: Relation>(graph: Graph<R>, moves: [Move]) {
+  require is_taut(graph, moves)
+  claim is_simple(graph, moves)
+
+  prove every last in 0..moves.size {
+    every first in 0..last {
+      not is_route(graph, graph.start(moves[first]), [], graph.start(moves[last]))
+    }
+  }
+}
+
+pub proof fn shortest_loop_is_taut<R: Relation>(graph: Graph<R>, moves: [Move]) {
+  require is_lawful<R>(),
+    is_twisted(graph, moves),
+    is_shortest(graph, moves),
+    moves.size <= Size.max_items()
+  claim is_taut(graph, moves)
+
+  prove every route: [Move] {
+    every first in 0..moves.size {
+      every last in 0..moves.size {
+        if is_route(graph, graph.start(moves[first]), route, graph.start(moves[last])) {
+          route.size >= min((last - first).abs(), moves.size - (last - first).abs())
+        }
+      }
+    }
+  } by {
+    shortest_has_no_shortcut(graph, moves, first, last, route)
+  }
+}
+
 // A shortcut would split a contradictory loop into two shorter ones, of which one is contradictory.
-pub proof fn shortest_has_no_shortcut<R: Relation>(
+proof fn shortest_has_no_shortcut<R: Relation>(
   graph: Graph<R>,
   moves: [Move],
   first: Int,

@@ -11,8 +11,8 @@ import ../relation { Relation, is_lawful }
 import ./graph { Graph, Move }
 import ./loops { from_earliest_edge, is_as_good, loop_rotates, loop_turns, starts_at_earliest_edge }
 import ./routes {
-  backward, effect, is_loop, is_route, is_twisted, out_and_back, part_is_replaced, part_is_route,
-  reversed_walk, route_reverses, routes_join,
+  backward, effect, is_loop, is_route, is_taut, is_twisted, out_and_back, part_is_replaced,
+  part_is_route, reversed_walk, route_reverses, routes_join,
 }
 
 // A set of stops, with a bit for each.
@@ -41,11 +41,7 @@ spec fn is_shortcut<R: Relation>(graph: Graph<R>, stops: [Size], shortcut: Short
 pub fn without_shortcuts<R: Relation>(graph: Graph<R>, given: [Move]) -> List<Move> {
   proved require is_twisted(graph, given)
   claim is_twisted(graph, result) and result.size <= given.size and starts_at_earliest_edge(result)
-  claim if result.size <= 32 {
-    is_tight(links_of(graph), stops_of(graph, result))
-  } else {
-    is_as_good(graph, result, given)
-  }
+  claim if result.size <= 32 { is_taut(graph, result) } else { is_as_good(graph, result, given) }
 
   var moves = from_earliest_edge(given)
   proof loop_turns(graph, given, moves)
@@ -66,6 +62,7 @@ pub fn without_shortcuts<R: Relation>(graph: Graph<R>, given: [Move]) -> List<Mo
     proof loop_turns(graph, half, moves)
   }
 
+  proof tight_loop_is_taut(graph, moves)
   moves
 }
 
@@ -159,8 +156,12 @@ fn one_edge_further(links: [(Size, Size)], near: [Stops]) -> List<Stops> {
 
     // Most edges have nothing to carry, and it's the writes that take the time.
     if near[from] == near[to] { continue }
+    spec before = further
     further[from] |= near[to]
     further[to] |= near[from]
+
+    // The prover can do without this, but only by a search that sometimes gives up.
+    proof marks_are_added(links[..at], near, before, further)
   }
 
   further

@@ -2,27 +2,27 @@
 
 part of shortcuts
 
-pub spec fn links_of<R: Relation>(graph: Graph<R>) -> [(Size, Size)] {
+spec fn links_of<R: Relation>(graph: Graph<R>) -> [(Size, Size)] {
   graph.edges.map(edge => (edge.from, edge.to))
 }
 
-pub spec fn stops_of<R: Relation>(graph: Graph<R>, moves: [Move]) -> [Size] {
+spec fn stops_of<R: Relation>(graph: Graph<R>, moves: [Move]) -> [Size] {
   moves.map(move => if move.edge < graph.edges.size { graph.start(move) } else { 0 })
 }
 
 // Whether a link joins two nodes, in either direction.
-pub spec fn joins(links: [(Size, Size)], a: Size, b: Size) -> Bool {
+spec fn joins(links: [(Size, Size)], a: Size, b: Size) -> Bool {
   any link in links {
     (link.0 == a and link.1 == b) or (link.0 == b and link.1 == a)
   }
 }
 
-pub spec fn is_path(links: [(Size, Size)], nodes: [Size]) -> Bool {
+spec fn is_path(links: [(Size, Size)], nodes: [Size]) -> Bool {
   nodes.size > 0 and every at in 1..nodes.size { joins(links, nodes[at - 1], nodes[at]) }
 }
 
 // Returns the stop that's a distance further around a loop of that size.
-pub spec fn ahead(stop: Int, distance: Int, size: Int) -> Int {
+spec fn ahead(stop: Int, distance: Int, size: Int) -> Int {
   if stop + distance < size { stop + distance } else { stop + distance - size }
 }
 
@@ -35,7 +35,7 @@ spec fn cuts_across(links: [(Size, Size)], stops: [Size], stop: Int, path: [Size
 }
 
 // Whether nothing cuts across a loop. no_path_is_shorter shows that it then has no shortcut at all.
-pub spec fn is_tight(links: [(Size, Size)], stops: [Size]) -> Bool {
+spec fn is_tight(links: [(Size, Size)], stops: [Size]) -> Bool {
   every path: [Size] {
     every stop in 0..stops.size { not cuts_across(links, stops, stop, path) }
   }
@@ -58,6 +58,29 @@ spec fn has_spread(links: [(Size, Size)], near: [Stops], further: [Stops]) -> Bo
         and includes(further[link.0], near[link.1])
         and includes(further[link.1], near[link.0])
     }
+}
+
+// More marks undo nothing that a pass has done.
+proof fn marks_are_added(links: [(Size, Size)], near: [Stops], before: [Stops], after: [Stops]) {
+  require has_spread(links, near, before), after.size == before.size
+  require every node in 0..before.size { includes(after[node], before[node]) }
+  claim has_spread(links, near, after)
+
+  prove every node in 0..near.size { includes(after[node], near[node]) } by {
+    includes_parts(after[node], before[node], near[node])
+  }
+
+  prove every link in links {
+    includes(after[link.0], near[link.1]) and includes(after[link.1], near[link.0])
+  } by {
+    includes_parts(after[link.0], before[link.0], near[link.1])
+    includes_parts(after[link.1], before[link.1], near[link.0])
+  }
+}
+
+proof fn includes_parts(set: Stops, part: Stops, piece: Stops) {
+  require includes(set, part), includes(part, piece)
+  claim includes(set, piece)
 }
 
 // Whether each stop starts out marked, and each pass has carried every mark across every link.
@@ -149,13 +172,13 @@ proof fn opposites_meet(out: Stops, back: Stops, stop: Size, size: Size) {
   claim (out & opposites(back, size)) != 0
 }
 
-pub spec fn is_ring(links: [(Size, Size)], stops: [Size]) -> Bool {
+spec fn is_ring(links: [(Size, Size)], stops: [Size]) -> Bool {
   every stop in 0..stops.size { joins(links, stops[stop], stops[ahead(stop, 1, stops.size)]) }
 }
 
 // If no path cuts across a loop, then none between any two stops is shorter than both ways along
 // it.
-pub proof fn no_path_is_shorter(
+proof fn no_path_is_shorter(
   links: [(Size, Size)],
   stops: [Size],
   first: Size,
@@ -177,14 +200,46 @@ pub proof fn no_path_is_shorter(
   }
 }
 
-// Visiting a node twice would be a shortcut of no edges.
-pub proof fn stops_differ(links: [(Size, Size)], stops: [Size]) {
-  require is_tight(links, stops), is_ring(links, stops)
-  claim every last in 0..stops.size {
-    every first in 0..last { stops[first] != stops[last] }
+proof fn tight_loop_is_taut<R: Relation>(graph: Graph<R>, moves: [Move]) {
+  require is_loop(graph, moves), is_tight(links_of(graph), stops_of(graph, moves))
+  claim is_taut(graph, moves)
+
+  (links, stops) = (links_of(graph), stops_of(graph, moves))
+  prove every stop in 0..stops.size {
+    joins(links, stops[stop], stops[ahead(stop, 1, stops.size)])
   } by {
-    no_path_is_shorter(links, stops, first, last, [stops[first]])
+    move_joins(graph, moves[stop])
   }
+
+  prove every route: [Move] {
+    every first in 0..moves.size {
+      every last in 0..moves.size {
+        if is_route(graph, graph.start(moves[first]), route, graph.start(moves[last])) {
+          route.size >= min((last - first).abs(), moves.size - (last - first).abs())
+        }
+      }
+    }
+  } by {
+    route_is_path(graph, stops[first], route, stops[last])
+    no_path_is_shorter(links, stops, first, last, stops_of(graph, route) + [stops[last]])
+  }
+}
+
+proof fn route_is_path<R: Relation>(graph: Graph<R>, from: Size, route: [Move], to: Size) {
+  require is_route(graph, from, route, to)
+
+  spec path = stops_of(graph, route) + [to]
+
+  claim is_path(links_of(graph), path) and path[0] == from
+
+  prove every at in 1..path.size { joins(links_of(graph), path[at - 1], path[at]) } by {
+    move_joins(graph, route[at - 1])
+  }
+}
+
+proof fn move_joins<R: Relation>(graph: Graph<R>, move: Move) {
+  require move.edge < graph.edges.size
+  claim joins(links_of(graph), graph.start(move), graph.end(move))
 }
 
 // A shortcut to a stop that's less than halfway around would go on along the loop to the next one.
