@@ -44,11 +44,7 @@ pub fn compose<Node: Owned, R: Relation>(steps: [Step<Node, R>]) -> R {
   claim identical(result, composition(steps))
 
   var net = R.identity()
-  for at, step in steps {
-    invariant identical(net, composition(steps[..at]))
-
-    net = net.then(step.relation)
-  }
+  for step in steps { net = net.then(step.relation) }
 
   net
 }
@@ -195,7 +191,6 @@ proof fn walk_carries_values<Node: Owned + Key, R: Relation>(
 
   laws_hold<R>()
   last = steps[steps.size - 1]
-  prove is_step(edges, last)
   if values.get(edges[last.edge].from) is some(start) {
     calls_return(start, edges[last.edge].relation)
   }

@@ -5,9 +5,9 @@ pub module
 part proofs/pieces, proofs/renamed_values, proofs/renamed_walks
 
 import ./edge {
-  can_all_be_true, compose, composition, is_closed_chain, is_contradictory_loop, is_cut_off,
-  is_shortcut, mentioned_nodes, has_no_shortcut, is_shortest_contradiction,
-  starts_with_earliest_edge, step_across, visits_no_node_twice,
+  can_all_be_true, compose, composition, has_no_shortcut, is_closed_chain, is_contradictory_loop,
+  is_cut_off, is_shortcut, is_shortest_contradiction, mentioned_nodes, starts_with_earliest_edge,
+  step_across, visits_no_node_twice,
 }
 import ./relation { Relation, is_lawful, law_is_broken }
 import ./search/culprits { find_culprits }

@@ -24,13 +24,8 @@ pub fn Permutation.of(images: [Int]) -> Permutation? {
 
   var is_taken = List.filled(images.size, false)
   for at, image in images {
-    invariant is_taken.size == images.size
     invariant every earlier in 0..at {
       0 <= images[earlier] < images.size and is_taken[images[earlier]]
-    }
-
-    invariant every taken in 0..images.size {
-      if is_taken[taken] { images[..at].has(taken) }
     }
 
     invariant every last in 0..at {
@@ -58,16 +53,7 @@ fn trimmed(take images: List<Size>) -> Permutation {
   }
 
   var size = images.size
-  while size > 0 and images[size - 1] == size - 1 {
-    invariant size <= images.size
-      and every position in size..images.size { images[position] == position }
-
-    size -= 1
-  }
-
-  prove every position in 0..size { images[position] < size } by {
-    prove if images[position] >= size { images[images[position]] == images[position] }
-  }
+  while size > 0 and images[size - 1] == size - 1 { size -= 1 }
 
   images.truncate(size)
   Permutation { images }
@@ -99,12 +85,7 @@ pub Permutation is Relation {
     claim terminates
 
     var sources = List.filled(@images.size, Size(0))
-    for position, image in @images {
-      invariant sources.size == @images.size
-      invariant every done in 0..position { sources[@images[done]] == done }
-
-      sources[image] = position
-    }
+    for position, image in @images { sources[image] = position }
 
     proof sources_rearrange(@images, sources)
     Permutation { images: sources }

@@ -31,8 +31,6 @@ pub proof fn values_start_from_the_anchor<Node: Key + Owned + Copy, R: Relation>
   claim if labels.anchor(node) is some(anchor) {
     labels.value(node) == labels.relation(anchor, node) and labels.value(anchor) == R.identity()
   }
-
-  laws_hold<R>()
 }
 
 // The two ends of any walk are related, by just what the walk composes to.
@@ -44,7 +42,6 @@ pub proof fn every_walk_gives_the_implied_relation<Node: Key + Owned + Copy, R: 
   require is_lawful<R>(), labels.fits(edges), is_walk(edges, steps)
   claim labels.relation(steps[0].from, steps[steps.size - 1].to) == composition(steps)
 
-  laws_hold<R>()
   last = steps[steps.size - 1]
   step_gives_the_implied_relation(labels, edges, last)
   if steps.size > 1 {

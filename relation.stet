@@ -133,6 +133,7 @@ pub fn broken_law<R: Relation>(samples: [R]) -> Law? {
   none
 }
 
+// Whether `a` keeps every law, with the samples as the other values.
 pub spec fn keeps_laws_among<R: Relation>(a: R, samples: [R]) -> Bool {
   identity_changes_nothing(a) and inverse_undoes(a) and every b in samples {
     every c in samples { grouping_is_irrelevant(a, b, c) }

@@ -41,10 +41,4 @@ proof fn piece_starts_at_its_root<Node: Key + Owned + Copy, R: Relation>(
   claim labels.root_of(node) is some(root)
     and root < labels.nodes().size
     and labels.piece_of(node).first() == labels.nodes()[root]
-
-  nodes = labels.nodes()
-  if labels.root_of(node) is some(root) {
-    prove nodes[..root].filter(other => labels.share_a_piece(node, other)) == []
-    prove nodes == nodes[..root] + [nodes[root]] + nodes[root + 1..]
-  }
 }

@@ -2,7 +2,6 @@
 
 part of labels
 
-import ../algebra { calls_return }
 import ../edge { satisfies_all }
 import ../search/routes { is_culprit, is_satisfied, satisfy_the_rest, twisted_loop_is_violated }
 
@@ -55,13 +54,8 @@ proof fn values_get_names<Node: Key + Owned + Copy, R: Relation>(
       and start.followed_by(kept[at].relation) == end
   } by {
     index = if 0 <= spared <= at { at + 1 } else { at }
-    edge = graph.edges[index]
     prove identical(kept[at], edges[index]) and is_satisfied(graph, values, index)
-    prove numbering.nodes[edge.from] == edges[index].from
-      and numbering.nodes[edge.to] == edges[index].to
   }
-
-  prove satisfies_all(named, kept)
 }
 
 proof fn values_get_numbers<Node: Key + Owned + Copy, R: Relation>(
@@ -75,16 +69,6 @@ proof fn values_get_numbers<Node: Key + Owned + Copy, R: Relation>(
   require is_lawful<R>(), numbering.stands_for(edges, graph), is_rest(edges, spared, kept)
   require satisfies_all(named, kept)
   claim satisfy_the_rest(graph, by_number(numbering, named), spared)
-
-  values = by_number(numbering, named)
-  prove every index in 0..graph.edges.size {
-    if index != spared { is_satisfied(graph, values, index) }
-  } by {
-    edge = graph.edges[index]
-    prove identical(kept[if 0 <= spared < index { index - 1 } else { index }], edges[index])
-    prove numbering.nodes[edge.from] == edges[index].from
-      and numbering.nodes[edge.to] == edges[index].to
-  }
 }
 
 proof fn accepted_edges_can_be_true<Node: Key + Owned + Copy, R: Relation>(
@@ -98,9 +82,6 @@ proof fn accepted_edges_can_be_true<Node: Key + Owned + Copy, R: Relation>(
   claim can_all_be_true(edges)
 
   values = forest.values()
-  prove every index in 0..graph.edges.size { is_satisfied(graph, values, index) } by {
-    calls_return(values[graph.edges[index].from], graph.edges[index].relation)
-  }
 
   values_get_names(edges, numbering, graph, -1, edges, values)
 }

@@ -2,7 +2,6 @@
 
 part of labels
 
-import ../search/graph { relation_of }
 import ../search/loops { starts_at_earliest_edge }
 import ../edge { is_step, is_walk }
 import ../search/routes {
@@ -53,8 +52,6 @@ proof fn ends_are_renamed<Node: Key + Owned + Copy, R: Relation>(
       and numbering.numbers.get(steps[at].to) == graph.end(move)
       and numbering.nodes[graph.start(move)] == steps[at].from
       and numbering.nodes[graph.end(move)] == steps[at].to
-  } by {
-    prove is_step(edges, steps[at])
   }
 }
 
@@ -72,10 +69,6 @@ proof fn effect_is_composition<Node: Key + Owned + Copy, R: Relation>(
   if steps.last() is some(last) {
     rest = steps.size - 1
     effect_is_composition(edges, numbering, graph, moves[..rest], steps[..rest])
-    prove is_step(edges, last)
-    calls_return(edges[last.edge].relation, last.relation)
-    prove relation_of(graph, moves[rest]) == last.relation
-    calls_return(effect(graph, moves[..rest]), last.relation)
   }
 }
 
@@ -136,7 +129,6 @@ proof fn shortest_carries_over<Node: Key + Owned + Copy, R: Relation>(
   } by {
     walk_is_route(edges, numbering, graph, other)
     effect_is_composition(edges, numbering, graph, moves_of(other), other)
-    prove is_twisted(graph, moves_of(other))
   }
 
   shortest_loop_is_taut(graph, moves)
@@ -154,7 +146,6 @@ proof fn tautness_carries_over<Node: Key + Owned + Copy, R: Relation>(
   claim has_no_shortcut(edges, steps) and is_simple(graph, moves)
 
   taut_loop_is_simple(graph, moves)
-  ends_are_renamed(edges, numbering, graph, moves, steps)
   prove every walk: List<Step<Node, R>> {
     every first in 0..steps.size {
       every last in 0..steps.size {

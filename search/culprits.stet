@@ -34,7 +34,6 @@ pub fn find_culprits<R: Relation>(graph: Graph<R>, survey: Survey<R>) -> List<Si
   var spanning = 0
   for stop, move in moves {
     invariant spanning == spanning_count(graph, survey, graph.edges.size, stop - 1)
-    invariant every culprit in culprits { culprit < graph.edges.size }
     invariant if is_lawful<R>() { are_culprits_before(graph, survey, stop, culprits) }
 
     spanning += opened[stop]

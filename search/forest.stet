@@ -146,7 +146,6 @@ pub fn Forest.new(graph: Graph<R>, roots: [(Size, R)] = []) -> Forest<R> {
   }
 
   for at, (root, value) in roots {
-    invariant places.size == graph.node_count() and are_all_roots(places)
     invariant every done in 0..at { identical(places[roots[done].0].value, roots[done].1) }
 
     places[root].value = value
@@ -160,18 +159,12 @@ pub fn Forest.new(graph: Graph<R>, roots: [(Size, R)] = []) -> Forest<R> {
   }
 
   forest.spread(graph, given)
-  prove every at in 0..roots.size { given.has(roots[at].0) } by { prove given[at] == roots[at].0 }
   for node in 0..graph.node_count() {
-    invariant forest.is_growing(graph, []) and forest.given == given
     invariant every earlier in 0..node { forest.is_reached[earlier] }
     invariant every (root, value) in roots {
       forest.is_reached[root]
         and forest.places[root].root == root
         and identical(forest.places[root].value, value)
-    }
-
-    invariant if roots.is_empty() {
-      every at, place in forest.places { place.root <= at }
     }
 
     if not forest.is_reached[node] { forest.spread(graph, [node]) }
@@ -197,7 +190,6 @@ fn Forest.spread(edit self, graph: Graph<R>, roots: [Size]) {
     invariant queue.items() == roots[..at]
       and identical(@places, old @places)
       and @given == old @given
-    invariant @is_reached.size == @places.size
     invariant every node in 0..@places.size {
       @is_reached[node] == ((old @is_reached)[node] or roots[..at].has(node))
     }
@@ -208,13 +200,13 @@ fn Forest.spread(edit self, graph: Graph<R>, roots: [Size]) {
 
   while queue.pop_front() is some(node) {
     invariant @is_growing(graph, queue.items()) and @is_frontier(roots, queue.items())
-    invariant @has_spread_from(old self, roots)
     decreases @unreached() + queue.size
 
     @reach_neighbors(graph, node, edit queue, proof_only(roots))
   }
 }
 
+// Hangs each neighbor that's new under a node, which has just left the queue.
 inline fn Forest.reach_neighbors(
   edit self,
   graph: Graph<R>,
@@ -328,6 +320,7 @@ pub fn Forest.loop_across(self, graph: Graph<R>, move: Move) -> List<Move> {
 
   // The two ways to the root may share their upper part.
   while up.last() is some(shared) and down.last() == shared {
+    // Both climbs end at `top`, which comes down to the node where they meet.
     invariant @is_climb(graph, graph.start(move), up, top)
       and @is_climb(graph, graph.end(move), down, top)
 

@@ -79,7 +79,6 @@ pub fn numbered<Node: Key + Owned + Copy, R: Relation>(
   var numbering = Numbering<Node>.new(), renamed = List<Edge<Size, R>>()
   for at, edge in edges {
     invariant numbering.renames(edges[..at], renamed)
-    invariant numbering.nodes == mentioned_nodes(edges[..at])
 
     from = numbering.add(edge.from)
     to = numbering.add(edge.to)
@@ -96,12 +95,6 @@ fn Graph.new(node_count: Size, take edges: List<Edge<Size, R>>) -> Graph<R> {
 
   var exits = List.filled(node_count, List<Move>())
   for index, edge in edges {
-    invariant exits.size == node_count
-    invariant every done in 0..index {
-      exits[edges[done].from].has(Move { edge: done, is_backward: false })
-        and exits[edges[done].to].has(Move { edge: done, is_backward: true })
-    }
-
     exits[edge.from].push(Move { edge: index, is_backward: false })
     exits[edge.to].push(Move { edge: index, is_backward: true })
   }

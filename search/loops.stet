@@ -7,9 +7,9 @@ import ../relation { Relation, is_lawful, law_is_broken }
 import ./forest { Forest }
 import ./graph { Graph, Move, relation_of }
 import ./routes {
-  are_satisfied, backward, effect, has_no_chord, is_chord, is_culprit, is_inconsistent, is_shortest,
-  is_loop, is_route, is_satisfied, is_simple, is_twisted, reversed_walk, routes_join, mending_shift,
-  move_is_satisfied,
+  are_satisfied, backward, effect, has_no_chord, is_chord, is_culprit, is_inconsistent, is_loop,
+  is_route, is_satisfied, is_shortest, is_simple, is_twisted, mending_shift, move_is_satisfied,
+  reversed_walk, routes_join,
 }
 
 // A contradictory loop, and the rest of the graph as it's seen from there. The loop's nodes are its
@@ -131,6 +131,7 @@ pub fn shortened<R: Relation>(graph: Graph<R>, take first: Survey<R>) -> List<Mo
 
   var survey = first
   while survey.best_shortcut(graph) is some(crossing) {
+    // Each loop is again contradictory, and visits no node twice.
     invariant survey.is_of(graph)
     decreases survey.moves.size
 
@@ -152,10 +153,6 @@ fn Survey.new(graph: Graph<R>, take moves: List<Move>) -> Survey<R> {
       roots[done].0 == graph.start(moves[done]) and stops[roots[done].0] == done
     }
 
-    invariant every node, each in stops {
-      each == 0 or (each < stop and graph.start(moves[each]) == node)
-    }
-
     invariant if is_lawful<R>() {
       every done in 0..stop {
         roots[done].1.followed_by(relation_of(graph, moves[done]))
@@ -173,8 +170,6 @@ fn Survey.new(graph: Graph<R>, take moves: List<Move>) -> Survey<R> {
     if is_lawful<R>() { is_satisfied(graph, forest.values(), moves[stop].edge) }
   } by {
     move_is_satisfied(graph, forest.values(), moves[stop])
-    prove forest.places[roots[stop].0].value == roots[stop].1
-      and forest.places[roots[stop + 1].0].value == roots[stop + 1].1
   }
 
   Survey { moves, forest, stops }
@@ -276,7 +271,6 @@ pub fn from_earliest_edge(moves: [Move]) -> List<Move> {
     moves[at..] + moves[..at]
   }
 
-  prove turned == from_edge(moves, at)
   turned
 }
 

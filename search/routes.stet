@@ -1,4 +1,5 @@
-// What the proofs say about lists of moves, and how those are joined, cut and reversed.
+// Routes, which are lists of moves: the words that the search's claims use for them, and lemmas on
+// joining, cutting and reversing them.
 
 import ../algebra {
   cancels, changes_nothing, come_to_nothing, inverse_of_both, inverts, regroups, undoes,
@@ -158,7 +159,6 @@ pub proof fn route_splits<R: Relation>(
     effect(graph, moves) == effect(graph, moves[..at]).followed_by(effect(graph, moves[at..]))
   } by {
     effects_join(graph, moves[..at], moves[at..])
-    prove moves[..at] + moves[at..] == moves
   }
 }
 
@@ -175,9 +175,7 @@ pub proof fn route_reverses<R: Relation>(graph: Graph<R>, from: Int, moves: [Mov
 pub proof fn one_move<R: Relation>(graph: Graph<R>, move: Move) {
   require move.edge < graph.edges.size
   claim is_route(graph, graph.start(move), [move], graph.end(move))
-  claim if is_lawful<R>() { effect(graph, [move]) == relation_of(graph, move) } by {
-    undoes(relation_of(graph, move), R.identity())
-  }
+  claim if is_lawful<R>() { effect(graph, [move]) == relation_of(graph, move) }
 }
 
 proof fn effects_join<R: Relation>(graph: Graph<R>, first: [Move], second: [Move]) {
@@ -185,7 +183,6 @@ proof fn effects_join<R: Relation>(graph: Graph<R>, first: [Move], second: [Move
   decreases second.size
   claim effect(graph, first + second) == effect(graph, first).followed_by(effect(graph, second))
 
-  undoes(effect(graph, first), R.identity())
   if second.last() is some(last) {
     regroups(
       effect(graph, first),
@@ -193,7 +190,6 @@ proof fn effects_join<R: Relation>(graph: Graph<R>, first: [Move], second: [Move
       relation_of(graph, last),
     )
     effects_join(graph, first, second[..second.size - 1])
-    prove (first + second)[..first.size + second.size - 1] == first + second[..second.size - 1]
   }
 }
 
@@ -210,8 +206,6 @@ proof fn effect_reverses<R: Relation>(graph: Graph<R>, moves: [Move]) {
     one_move(graph, last.reversed())
     inverse_of_both(effect(graph, rest), relation_of(graph, last))
     inverts(graph.edges[last.edge].relation)
-  } else {
-    inverts(R.identity())
   }
 }
 
@@ -245,8 +239,6 @@ pub proof fn route_carries_values<R: Relation>(
     route_carries_values(graph, values, from, rest, graph.start(last))
     move_is_satisfied(graph, values, last)
     regroups(values[from], effect(graph, rest), relation_of(graph, last))
-  } else {
-    undoes(values[from], values[from])
   }
 }
 
@@ -273,9 +265,7 @@ pub proof fn one_move_decides<R: Relation>(
       == is_satisfied(graph, values, move.edge)
   }
 
-  one_move(graph, move)
   routes_join(graph, from, way_in, graph.start(move), [move], graph.end(move))
-  routes_join(graph, from, way_in + [move], graph.end(move), way_out, to)
   if is_lawful<R>() {
     route_carries_values(graph, values, from, way_in, graph.start(move))
     route_carries_values(graph, values, graph.end(move), way_out, to)
@@ -306,7 +296,6 @@ pub proof fn out_and_back<R: Relation>(
   }
 
   route_reverses(graph, from, back, to)
-  routes_join(graph, from, out, to, backward(back), from)
   if is_lawful<R>() {
     come_to_nothing(effect(graph, out), effect(graph, back).undone())
     inverts(effect(graph, back))
@@ -335,9 +324,7 @@ pub proof fn part_is_replaced<R: Relation>(
   (from, to) = (graph.start(moves[first]), graph.start(moves[last]))
   route_splits(graph, home, moves, home, last)
   route_splits(graph, home, moves[..last], to, first)
-  prove moves[..last][..first] == moves[..first] and moves[..last][first..] == moves[first..last]
   routes_join(graph, home, moves[..first], from, route, to)
-  routes_join(graph, home, moves[..first] + route, to, moves[last..], home)
 }
 
 pub proof fn twisted_loop_is_violated<R: Relation>(graph: Graph<R>, values: [R], moves: [Move]) {
@@ -415,16 +402,13 @@ proof fn shortest_has_no_shortcut<R: Relation>(
 
   (from, to) = (graph.start(moves[first]), graph.start(moves[last]))
   if first > last {
-    route_reverses(graph, from, route, to)
     shortest_has_no_shortcut(graph, moves, last, first, backward(route))
   } else if route.size < min(last - first, moves.size - (last - first)) {
     part = moves[first..last]
     if effect(graph, route) == effect(graph, part) {
       part_is_replaced(graph, moves, first, last, route)
     } else {
-      part_is_route(graph, moves, first, last)
       out_and_back(graph, from, route, part, to)
-      prove is_twisted(graph, route + backward(part))
     }
   }
 }

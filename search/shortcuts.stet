@@ -11,8 +11,7 @@ import ../relation { Relation, is_lawful }
 import ./graph { Graph, Move }
 import ./loops { from_earliest_edge, is_as_good, loop_rotates, loop_turns, starts_at_earliest_edge }
 import ./routes {
-  backward, effect, is_loop, is_route, is_taut, is_twisted, out_and_back, part_is_replaced,
-  part_is_route, reversed_walk, route_reverses, routes_join,
+  effect, is_loop, is_route, is_taut, is_twisted, out_and_back, part_is_replaced, reversed_walk,
 }
 
 // A set of stops, with a bit for each.
@@ -53,7 +52,6 @@ pub fn without_shortcuts<R: Relation>(graph: Graph<R>, given: [Move]) -> List<Mo
   // Taking a shortcut may make the moves visit a node twice, but that's a shortcut too, of no
   // moves.
   while find_shortcut(graph, links, moves.map(move => graph.start(move))) is some(shortcut) {
-    invariant is_twisted(graph, moves) and starts_at_earliest_edge(moves)
     invariant moves.size <= min(given.size, most_stops)
     decreases moves.size
 
@@ -90,10 +88,6 @@ fn find_shortcut<R: Relation>(graph: Graph<R>, links: [(Size, Size)], stops: [Si
       prove opposite == ahead(stop, half, stops.size)
       out = route_to(graph, within, node, stop, proof_only(stops))
       onward = route_to(graph, within, node, opposite, proof_only(stops))
-      proof {
-        route_reverses(graph, node, out, stops[stop])
-        routes_join(graph, stops[stop], backward(out), node, onward, stops[opposite])
-      }
 
       return Shortcut { stop, route: reversed_walk(out) + onward }
     }
@@ -137,7 +131,6 @@ fn search(
   var within: List<List<Stops>> = [start]
   for length in 0..radius {
     invariant within.size == length + 1
-    invariant is_search(node_count, links, stops, within) and is_exact(links, stops, within)
 
     within.push(one_edge_further(links, within[length]))
   }
@@ -152,7 +145,6 @@ fn one_edge_further(links: [(Size, Size)], near: [Stops]) -> List<Stops> {
   var further = copy near
   for at, (from, to) in links {
     invariant has_spread(links[..at], near, further)
-    invariant has_only_spread(links, near, further)
 
     // Most edges have nothing to carry, and it's the writes that take the time.
     if near[from] == near[to] { continue }
@@ -225,7 +217,6 @@ fn contradictory_half<R: Relation>(
   first = around[..half] + reversed_walk(shortcut.route)
   proof {
     loop_rotates(graph, moves, shortcut.stop)
-    part_is_route(graph, around, 0, half)
     out_and_back(
       graph,
       graph.start(around[0]),
@@ -244,6 +235,5 @@ fn contradictory_half<R: Relation>(
 
   if net != R.identity() { return first }
   proof part_is_replaced(graph, around, 0, half, shortcut.route)
-  prove around[..0] + shortcut.route == shortcut.route
   shortcut.route + around[half..]
 }

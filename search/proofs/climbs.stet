@@ -3,7 +3,7 @@
 part of forest
 
 import ../../algebra { changes_nothing }
-import ../routes { are_satisfied, move_is_satisfied, one_move_decides, route_reverses }
+import ../routes { move_is_satisfied, one_move_decides }
 
 // Whether the moves lead from a node to one that's above it, from each child to its parent.
 spec fn Forest.is_climb(self, graph: Graph<R>, from: Size, moves: [Move], to: Size) -> Bool {
@@ -52,7 +52,6 @@ proof fn climbs_join<R: Relation>(
     is_simple(graph, route)
   }
 
-  route_reverses(graph, graph.start(move), up, first)
   if is_lawful<R>() {
     prove every each in up { is_satisfied(graph, forest.values(), each.edge) } by {
       arrival_is_satisfied(graph, forest, graph.start(each))
@@ -66,7 +65,6 @@ proof fn climbs_join<R: Relation>(
   one_move_decides(graph, forest.values(), first, backward(up), move, down, last)
   prove graph.start(route[0]) == first
   prove every at in 1..up.size + 1 { graph.start(route[at]) == graph.start(up[up.size - at]) }
-  prove every at in up.size + 1..route.size { route[at] == down[at - up.size - 1] }
   prove every i in 0..up.size {
     every j in 0..down.size {
       if graph.start(up[i]) == graph.start(down[j]) and first == last { up.last() == down.last() }
@@ -92,8 +90,6 @@ proof fn climbs_merge<R: Relation>(
   require 0 <= i < up.size, 0 <= j < down.size, graph.start(up[i]) == graph.start(down[j])
   decreases up.size - i
   claim up.last() == down.last()
-
-  prove up[i] == down[j] and up.size - i == down.size - j
 
   if i + 1 < up.size {
     climbs_merge(graph, forest, a, up, i + 1, b, down, j + 1, top)

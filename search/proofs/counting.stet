@@ -97,16 +97,8 @@ proof fn lone_violation_is_a_culprit<R: Relation>(
     if violated.size == 1 { [violated[0].move.edge] } else { [] },
   )
 
-  last = survey.moves[survey.moves.size - 1].edge
   loop_edges_differ(graph, survey)
   last_edge_is_a_culprit(graph, survey)
-  if violated.size > 1 {
-    prove violated[0].move.edge != violated[1].move.edge
-    prove not satisfy_the_rest(graph, survey.forest.values(), last)
-  } else {
-    prove violated.size == 1 and violated[0].move.edge == last
-    prove satisfy_the_rest(graph, survey.forest.values(), last)
-  }
 }
 
 proof fn one_more_stop<R: Relation>(
@@ -159,13 +151,34 @@ proof fn counts_decide<R: Relation>(
   loop_edges_differ(graph, survey)
   prove holds_gap(graph, survey, own, stop)
   count_is_one(graph, survey, graph.edges.size, stop, own)
-  prove every crossing in violated {
-    spans_gap(graph, survey, crossing.move.edge, stop)
-      == (crossing.first_stop <= stop < crossing.last_stop)
+  shift_decides(graph, survey, violated, stop)
+}
+
+// The shift decides for the violated edges, as the count does for the satisfied ones.
+proof fn shift_decides<R: Relation>(
+  graph: Graph<R>,
+  survey: Survey<R>,
+  violated: [Crossing],
+  stop: Int,
+) {
+  require is_lawful<R>(),
+    survey.is_of(graph),
+    are_violated(graph, survey, graph.edges.size, violated)
+  claim one_shift_mends(graph, survey, violated, stop) == every index in 0..graph.edges.size {
+    is_satisfied(graph, survey.forest.values(), index) or survives_shift(graph, survey, index, stop)
   }
 
-  prove any crossing in violated {
-    crossing.move.edge == survey.moves[survey.moves.size - 1].edge
+  last = survey.moves[survey.moves.size - 1].edge
+  prove not is_satisfied(graph, survey.forest.values(), last) by {
+    loop_edges_differ(graph, survey)
+  }
+
+  prove any crossing in violated { crossing.move.edge == last }
+  prove every crossing in violated {
+    survives_shift(graph, survey, crossing.move.edge, stop)
+      == (crossing.first_stop <= stop < crossing.last_stop
+        and mending_shift(graph, survey.forest.values(), crossing.move)
+          == loop_shift(graph, survey))
   }
 }
 

@@ -262,7 +262,5 @@ proof fn way_back_closes_a_twist<R: Relation>(graph: Graph<R>, across: Move, way
   } by {
     twisted_loop_is_violated(graph, values, known)
     one_move_decides(graph, values, home, [], across, way_back, home)
-    prove [] + [across] + way_back == [across] + way_back
-    changes_nothing(values[home], effect(graph, [across] + way_back))
   }
 }

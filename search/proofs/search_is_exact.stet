@@ -53,7 +53,6 @@ proof fn marks_stay(
 
   if first < last {
     marks_stay(node_count, links, stops, within, node, stop, first, last - 1)
-    prove includes(within[last][node], within[last - 1][node])
   }
 }
 
@@ -111,12 +110,5 @@ proof fn meeting_has_two_stops<R: Relation>(
     marks_are_stops(links_of(graph), stops, within, way_in, stop + stops.size / 2)
   }
 
-  opposite_is_held(within[way_in][node], stop, stops.size)
   marks_stay(graph.node_count(), links_of(graph), stops, within, node, opposite, way_in, way_out)
-}
-
-proof fn opposite_is_held(near: Stops, stop: Size, size: Size) {
-  require 2 <= size <= 32, stop < size, holds(opposites(near, size), stop)
-  require stop + size / 2 < size or not holds(near, stop + size / 2)
-  claim holds(near, ahead(stop, size / 2, size))
 }

@@ -65,22 +65,6 @@ proof fn marks_are_added(links: [(Size, Size)], near: [Stops], before: [Stops], 
   require has_spread(links, near, before), after.size == before.size
   require every node in 0..before.size { includes(after[node], before[node]) }
   claim has_spread(links, near, after)
-
-  prove every node in 0..near.size { includes(after[node], near[node]) } by {
-    includes_parts(after[node], before[node], near[node])
-  }
-
-  prove every link in links {
-    includes(after[link.0], near[link.1]) and includes(after[link.1], near[link.0])
-  } by {
-    includes_parts(after[link.0], before[link.0], near[link.1])
-    includes_parts(after[link.1], before[link.1], near[link.0])
-  }
-}
-
-proof fn includes_parts(set: Stops, part: Stops, piece: Stops) {
-  require includes(set, part), includes(part, piece)
-  claim includes(set, piece)
 }
 
 // Whether each stop starts out marked, and each pass has carried every mark across every link.
@@ -205,11 +189,6 @@ proof fn tight_loop_is_taut<R: Relation>(graph: Graph<R>, moves: [Move]) {
   claim is_taut(graph, moves)
 
   (links, stops) = (links_of(graph), stops_of(graph, moves))
-  prove every stop in 0..stops.size {
-    joins(links, stops[stop], stops[ahead(stop, 1, stops.size)])
-  } by {
-    move_joins(graph, moves[stop])
-  }
 
   prove every route: [Move] {
     every first in 0..moves.size {
@@ -232,14 +211,7 @@ proof fn route_is_path<R: Relation>(graph: Graph<R>, from: Size, route: [Move], 
 
   claim is_path(links_of(graph), path) and path[0] == from
 
-  prove every at in 1..path.size { joins(links_of(graph), path[at - 1], path[at]) } by {
-    move_joins(graph, route[at - 1])
-  }
-}
-
-proof fn move_joins<R: Relation>(graph: Graph<R>, move: Move) {
-  require move.edge < graph.edges.size
-  claim joins(links_of(graph), graph.start(move), graph.end(move))
+  prove every at in 1..path.size { joins(links_of(graph), path[at - 1], path[at]) }
 }
 
 // A shortcut to a stop that's less than halfway around would go on along the loop to the next one.

@@ -52,12 +52,6 @@ proof fn loop_edges_differ<R: Relation>(graph: Graph<R>, survey: Survey<R>) {
 
   moves = survey.moves
   twisted_loop_is_violated(graph, survey.forest.values(), moves)
-  prove every at in 0..moves.size - 1 {
-    is_satisfied(graph, survey.forest.values(), moves[at].edge)
-      and graph.end(moves[at]) == graph.start(moves[at + 1])
-  } by {
-    prove moves[..moves.size - 1][at] == moves[at]
-  }
 }
 
 proof fn shift_satisfies_the_rest<R: Relation>(graph: Graph<R>, survey: Survey<R>, stop: Int) {
@@ -116,9 +110,6 @@ proof fn drift_crosses<R: Relation>(graph: Graph<R>, survey: Survey<R>, others: 
   values = survey.forest.values()
   (start, end) = (graph.start(move), graph.end(move))
   move_is_satisfied(graph, values, move)
-  move_is_satisfied(graph, others, move)
-  unfold drift(survey, others, start)
-  unfold drift(survey, others, end)
   drifts_differ(values[start], values[end], others[start], others[end], relation_of(graph, move))
 }
 
@@ -167,6 +158,8 @@ proof fn tree_drifts_together<R: Relation>(
   if survey.forest.places[node].arrival is some(move) {
     next = if stop + 1 < survey.moves.size { stop + 1 } else { 0 }
     prove graph.end(survey.moves[stop]) == graph.start(survey.moves[next])
+
+    // The edge that's left out joins two roots, so it isn't part of any tree.
     prove move.edge != survey.moves[stop].edge
     arrival_is_satisfied(graph, survey.forest, node)
     drift_crosses(graph, survey, others, move)

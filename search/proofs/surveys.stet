@@ -90,7 +90,6 @@ proof fn agreeing_is_having_one_effect<R: Relation>(
     == (effect(graph, route) == effect(graph, survey.moves[first..last]))
 
   (moves, values) = (survey.moves, survey.forest.values())
-  part_is_route(graph, moves, first, last)
   route_carries_values(
     graph,
     values,
