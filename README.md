@@ -89,17 +89,50 @@ built to need the most shortcuts. The calls that look up or anchor a node don't 
 Ratios never round, so along a long chain their digits can pile up, and cost time and memory.
 
 ## What's proved
-These hold for any type of node, and any relation that keeps the laws.
+These hold for any type of node, and any relation that keeps the laws. The claims are at the top of
+each function in labels.stet, and proved.stet draws the conclusions from them.
 
-- **Checked on every call.** Values are only accepted once every edge has been checked against them. A
-  loop is only reported once it's been checked to close, and to compose to something other than no
-  change. It's proved that no answer skips these checks, and that the loop is made of your edges.
-- **Proved.** Accepted values satisfy every edge, wherever the anchors are moved. Two nodes that a
-  chain of edges joins are related by just what that chain composes to. Nodes in unconnected pieces
-  are unrelated. Changing an anchor alters no implied relation, and no value in another piece. No
-  values could satisfy edges that have such a loop. A loop of up to 32 edges has no shortcut, and
-  visits no node twice. `Side` and `Turn<4>` keep the laws.
-- **Only tested,** against a slow model that tries every walk: that `solve` always reaches an answer
-  without a panic, the culprits, that no contradictory loop is shorter if there's a culprit, that a
-  loop of more than 32 edges visits no node twice and has no shortcut of one edge, and `pieces`. The
-  arithmetic of the relations is only tested too, as are the laws for all but those two.
+- **An answer.** `solve` always ends, and never panics. It accepts exactly the edges that could all be
+  true. The calls in the first table never panic either.
+- **Values.** Accepted values satisfy every edge, wherever the anchors are moved. Two nodes that a chain
+  of edges joins are related by just what that chain composes to. Nodes in unconnected pieces are
+  unrelated.
+- **Anchors and pieces.** A piece's first anchor is its node that's mentioned first. Changing an anchor
+  alters no implied relation, no piece, and no value in another piece. `pieces` lists each piece once
+  and whole, and the pieces and their nodes are in the order of first mention.
+- **The loop.** It's made of your edges, ends where it starts, and composes to `net`, which is never
+  no change. At any length it visits no node twice, and starts by crossing its earliest edge forward.
+  Every row of the table on its length is proved too.
+- **Culprits.** An edge is named exactly when the rest could all be true, and so exactly when `solve`
+  would accept the rest. Each is named once, in order.
+
+If a relation breaks a law, `solve` still ends, and its only panic is the one that says so. Every call
+checks that accepted values satisfy each edge, and that a loop closes and composes to something other
+than no change. It's proved that no answer skips those checks, but the culprits may then be wrong.
+`broken_law` is proved to name a law only if the samples break it, and to miss none that they do.
+
+| Relation | What's proved of it |
+|-|-|
+| `Side` | It keeps the laws. |
+| `Permutation` | It keeps the laws. `then` applies one and then the other, and `of` accepts just the lists that have each position once. |
+| `Offset` | It keeps the laws, and `then` adds exactly. |
+| `Ratio` | If big's `gcd` is right, it keeps the laws, multiplies exactly and stays in lowest terms. |
+| `Turn<n>` | `Turn<4>` keeps the laws, and so does the arithmetic that every `Turn<n>` calls, on a circle of any size. |
+
+### Where the proofs stop
+- They take it that memory doesn't run out, and that a relation's own calls return. That they return is
+  proved for `Side`, `Permutation` and `Turn<4>`. An `Offset` or a `Ratio` can grow too large for any
+  memory, so their laws are proved for the calls that do return.
+- They take it that `==` is true of just the values that are the same. That leaves out floats, and a
+  type with an `equals` of its own.
+- They rely on the claims of std and big.
+
+### What's only tested
+- That big's `gcd` is right, against Euclid's, and so that a ratio's calls never panic.
+- That `Turn.new` and a turn's `then` and `inverse` give the right number of steps, and the laws of a
+  whole `Turn<n>` for sizes other than 4. Also `Offset.to_int`, and how each relation is printed.
+- That with floats, `solve` gives an answer or that one panic.
+- The speed, which is only measured. test/large.stet checks the answers on a million edges.
+
+tests/model.tests also compares `solve` with a slow model that tries every walk, in case a claim says
+the wrong thing.
