@@ -125,7 +125,8 @@ than no change. It's proved that no answer skips those checks, but the culprits 
   memory, so their laws are proved for the calls that do return.
 - They take it that `==` is true of just the values that are the same. That leaves out floats, and a
   type with an `equals` of its own.
-- They rely on the claims of std and big.
+- They rely on the claims of std and big. If a claim of your own relies on one of this package's, your
+  release proves that again for your types, which can take minutes. Otherwise it proves none of them.
 
 ### What's only tested
 - That big's `gcd` is right, against Euclid's, and so that a ratio's calls never panic.

@@ -17,7 +17,7 @@ pub data Step<Node: Owned, R: Owned> {
 }
 
 // Returns the step that crosses one of the edges.
-pub fn step_across<Node: Owned + Copy + Equal, R: Relation>(
+internal fn step_across<Node: Owned + Copy + Equal, R: Relation>(
   edges: [Edge<Node, R>],
   index: Size,
   is_backward: Bool,

@@ -10,12 +10,10 @@ import ./edge {
   step_across, visits_no_node_twice,
 }
 import ./relation { Relation, is_lawful, law_is_broken }
-import ./search/culprits { find_culprits }
+import ./search/findings { Conflict, examine }
 import ./search/forest { Forest, Place, agrees, tree_stays_inside }
 import ./search/graph { Graph, Move, Numbering, numbered }
-import ./search/loops
-import ./search/routes { is_twisted }
-import ./search/shortcuts { without_shortcuts }
+import ./search/routes { is_shortest, is_taut, is_twisted }
 
 pub type Edge<Node: Owned, R: Owned> = edge.Edge<Node, R>
 pub type Step<Node: Owned, R: Owned> = edge.Step<Node, R>
@@ -77,41 +75,36 @@ pub fn solve<Node: Key + Owned + Copy, R: Relation>(edges: [Edge<Node, R>]) -> O
   }
 
   (numbering, graph) = numbered(edges)
-  forest = Forest.new(graph)
-  prove every nodes: Set<Node> {
-    if is_cut_off(edges, nodes) { roots_agree(numbering.nodes, forest.places, nodes) }
-  } by {
-    trees_stay_inside(edges, numbering, graph, forest, nodes)
-  }
+  match take examine(graph) {
+    :agreement(forest) => {
+      prove every nodes: Set<Node> {
+        if is_cut_off(edges, nodes) { roots_agree(numbering.nodes, forest.places, nodes) }
+      } by {
+        trees_stay_inside(edges, numbering, graph, forest, nodes)
+      }
 
-  violated = forest.first_violated(graph) else {
-    proof if is_lawful<R>() { accepted_edges_can_be_true(edges, numbering, graph, forest) }
-    return :consistent(Labels.new(numbering, forest.places))
-  }
+      proof if is_lawful<R>() { accepted_edges_can_be_true(edges, numbering, graph, forest) }
+      :consistent(Labels.new(numbering, forest.places))
+    }
+    :conflict(Conflict { moves, culprits }) => {
+      found = Contradiction.new(edges, moves, culprits, proof_only(numbering), proof_only(graph))
+      proof {
+        loop_carries_over(edges, numbering, graph, moves, found.steps)
+        if is_taut(graph, moves) {
+          tautness_carries_over(edges, numbering, graph, moves, found.steps)
+        }
 
-  survey = loops.first_survey(graph, forest, violated)
-  culprits = find_culprits(graph, survey)
-  proof if is_lawful<R>() { culprits_carry_over(edges, numbering, graph, survey.moves) }
-  short = if culprits.first() is some(culprit) {
-    prove is_twisted(graph, survey.moves)
-    loops.shortest_loop(graph, culprit)
-  } else {
-    loops.shortened(graph, survey)
-  }
+        if is_lawful<R>() {
+          culprits_carry_over(edges, numbering, graph, moves)
+          if is_shortest(graph, moves) {
+            shortest_carries_over(edges, numbering, graph, moves, found.steps)
+          }
+        }
+      }
 
-  moves = without_shortcuts(graph, short)
-  contradiction =
-    Contradiction.new(edges, moves, culprits, proof_only(numbering), proof_only(graph))
-  proof {
-    steps = contradiction.steps
-    if moves.size <= 32 { tautness_carries_over(edges, numbering, graph, moves, steps) }
-    loop_carries_over(edges, numbering, graph, moves, steps)
-    if is_lawful<R>() and contradiction.culprits.size > 0 {
-      shortest_carries_over(edges, numbering, graph, moves, steps)
+      :contradiction(found)
     }
   }
-
-  :contradiction(contradiction)
 }
 
 // Shows that no values can satisfy all of the edges.

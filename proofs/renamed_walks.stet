@@ -4,10 +4,7 @@ part of labels
 
 import ../search/loops { starts_at_earliest_edge }
 import ../edge { is_step, is_walk }
-import ../search/routes {
-  effect, has_no_chord, is_chord, is_route, is_shortest, is_simple, is_taut, shortest_loop_is_taut,
-  taut_loop_is_simple,
-}
+import ../search/routes { effect, has_no_chord, is_chord, is_route, is_simple }
 
 spec fn follows_moves<Node: Owned, R: Owned>(steps: [Step<Node, R>], moves: [Move]) -> Bool {
   steps.size == moves.size and every at, step in steps {
@@ -121,8 +118,8 @@ proof fn shortest_carries_over<Node: Key + Owned + Copy, R: Relation>(
   steps: [Step<Node, R>],
 ) {
   require is_lawful<R>(), are_renamed(edges, numbering, graph, moves, steps)
-  require is_twisted(graph, moves), is_shortest(graph, moves), moves.size <= Size.max_items()
-  claim is_shortest_contradiction(edges, steps) and has_no_shortcut(edges, steps)
+  require is_shortest(graph, moves)
+  claim is_shortest_contradiction(edges, steps)
 
   prove every other: List<Step<Node, R>> {
     if is_contradictory_loop(edges, other) { steps.size <= other.size }
@@ -130,9 +127,6 @@ proof fn shortest_carries_over<Node: Key + Owned + Copy, R: Relation>(
     walk_is_route(edges, numbering, graph, other)
     effect_is_composition(edges, numbering, graph, moves_of(other), other)
   }
-
-  shortest_loop_is_taut(graph, moves)
-  tautness_carries_over(edges, numbering, graph, moves, steps)
 }
 
 proof fn tautness_carries_over<Node: Key + Owned + Copy, R: Relation>(
@@ -143,9 +137,8 @@ proof fn tautness_carries_over<Node: Key + Owned + Copy, R: Relation>(
   steps: [Step<Node, R>],
 ) {
   require are_renamed(edges, numbering, graph, moves, steps), is_taut(graph, moves)
-  claim has_no_shortcut(edges, steps) and is_simple(graph, moves)
+  claim has_no_shortcut(edges, steps)
 
-  taut_loop_is_simple(graph, moves)
   prove every walk: List<Step<Node, R>> {
     every first in 0..steps.size {
       every last in 0..steps.size {

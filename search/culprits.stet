@@ -13,7 +13,7 @@ import ./loops { Crossing, Survey }
 import ./routes { is_culprit, is_satisfied, mending_shift }
 
 // Returns their positions, in order.
-pub fn find_culprits<R: Relation>(graph: Graph<R>, survey: Survey<R>) -> List<Size> {
+internal fn find_culprits<R: Relation>(graph: Graph<R>, survey: Survey<R>) -> List<Size> {
   proved require survey.is_of(graph)
   claim every culprit in result { culprit < graph.edges.size }
   claim if is_lawful<R>() {

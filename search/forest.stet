@@ -126,7 +126,7 @@ pub proof fn tree_stays_inside<R: Relation>(
 
 // Grows a tree from each of the given roots, which start with the given values. Then it grows one
 // in each piece of the graph that's left, from the piece's first node.
-pub fn Forest.new(graph: Graph<R>, roots: [(Size, R)] = []) -> Forest<R> {
+internal fn Forest.new(graph: Graph<R>, roots: [(Size, R)] = []) -> Forest<R> {
   proved require every (root, _) in roots { root < graph.node_count() }
   proved require roots.all_distinct(((root, _)) => root)
   claim result.is_grown(graph) and result.given == roots.map(((root, _)) => root)
@@ -263,7 +263,7 @@ pub spec fn agrees<R: Relation>(places: [Place<R>], from: Size, relation: R, to:
 
 // Checks every edge, even those that the trees are made of. The forest must have one root in each
 // piece.
-pub fn Forest.first_violated(self, graph: Graph<R>) -> Size? {
+internal fn Forest.first_violated(self, graph: Graph<R>) -> Size? {
   proved require @is_grown(graph), @given == []
   claim if result is some(index) {
     index < graph.edges.size and not is_satisfied(graph, @values(), index)
@@ -283,7 +283,7 @@ pub fn Forest.first_violated(self, graph: Graph<R>) -> Size? {
 
 // Returns the moves that lead from the root of a move's start, across the move, and on to the root
 // of its end.
-pub fn Forest.route_across(self, graph: Graph<R>, move: Move) -> List<Move> {
+internal fn Forest.route_across(self, graph: Graph<R>, move: Move) -> List<Move> {
   proved require @spans(graph), move.edge < graph.edges.size
   spec first = @places[graph.start(move)].root
   spec last = @places[graph.end(move)].root
@@ -307,7 +307,7 @@ pub fn Forest.route_across(self, graph: Graph<R>, move: Move) -> List<Move> {
 }
 
 // Returns the loop that a violated edge makes with the tree that both of its ends are in.
-pub fn Forest.loop_across(self, graph: Graph<R>, move: Move) -> List<Move> {
+internal fn Forest.loop_across(self, graph: Graph<R>, move: Move) -> List<Move> {
   proved require @spans(graph), move.edge < graph.edges.size
   proved require @places[graph.start(move)].root == @places[graph.end(move)].root
   proved require not is_satisfied(graph, @values(), move.edge)

@@ -65,7 +65,11 @@ pub spec fn Survey.is_crossing(self, graph: Graph<R>, crossing: Crossing) -> Boo
 pub data Crossing { move: Move, first_stop: Size, last_stop: Size, is_satisfied: Bool }
 
 // Surveys the loop that a violated edge closes, however long that is.
-pub fn first_survey<R: Relation>(graph: Graph<R>, forest: Forest<R>, violated: Size) -> Survey<R> {
+internal fn first_survey<R: Relation>(
+  graph: Graph<R>,
+  forest: Forest<R>,
+  violated: Size,
+) -> Survey<R> {
   proved require forest.is_grown(graph), forest.given == [], violated < graph.edges.size
   proved require not is_satisfied(graph, forest.values(), violated)
   claim result.is_of(graph)
@@ -75,7 +79,7 @@ pub fn first_survey<R: Relation>(graph: Graph<R>, forest: Forest<R>, violated: S
 
 // Returns a shortest contradictory loop of the whole graph. The other edges agree, so a loop is
 // contradictory exactly when it crosses the culprit, and the rest of it can be any way back.
-pub fn shortest_loop<R: Relation>(graph: Graph<R>, culprit: Size) -> List<Move> {
+internal fn shortest_loop<R: Relation>(graph: Graph<R>, culprit: Size) -> List<Move> {
   proved require culprit < graph.edges.size
   proved require is_inconsistent(graph), if is_lawful<R>() { is_culprit(graph, culprit) }
   claim is_twisted(graph, result) and is_simple(graph, result)
@@ -125,7 +129,7 @@ pub fn shortest_loop<R: Relation>(graph: Graph<R>, culprit: Size) -> List<Move> 
 
 // Takes the shortcuts that a survey shows, until it shows none. Those include every shortcut of one
 // edge, but a longer one can be missed if it passes through the tree of a third stop.
-pub fn shortened<R: Relation>(graph: Graph<R>, take first: Survey<R>) -> List<Move> {
+internal fn shortened<R: Relation>(graph: Graph<R>, take first: Survey<R>) -> List<Move> {
   proved require first.is_of(graph)
   claim is_twisted(graph, result) and is_simple(graph, result) and has_no_chord(graph, result)
 
@@ -175,7 +179,7 @@ fn Survey.new(graph: Graph<R>, take moves: List<Move>) -> Survey<R> {
   Survey { moves, forest, stops }
 }
 
-pub fn Survey.crossing(self, graph: Graph<R>, edge: Size) -> Crossing {
+internal fn Survey.crossing(self, graph: Graph<R>, edge: Size) -> Crossing {
   proved require @is_of(graph), edge < graph.edges.size
   claim @is_crossing(graph, result) and result.move.edge == edge
 
@@ -190,7 +194,7 @@ pub fn Survey.crossing(self, graph: Graph<R>, edge: Size) -> Crossing {
 }
 
 // Returns the relation that would satisfy a crossing, if it came before the value at its end.
-pub fn Survey.shift_to_mend(self, graph: Graph<R>, crossing: Crossing) -> R {
+internal fn Survey.shift_to_mend(self, graph: Graph<R>, crossing: Crossing) -> R {
   proved require @is_of(graph), @is_crossing(graph, crossing)
   claim if is_lawful<R>() {
     result == mending_shift(graph, @forest.values(), crossing.move)
@@ -259,7 +263,7 @@ fn Survey.size_through(self, graph: Graph<R>, crossing: Crossing) -> Int {
 }
 
 // Returns the same loop, starting with its earliest edge and crossing that one forward.
-pub fn from_earliest_edge(moves: [Move]) -> List<Move> {
+internal fn from_earliest_edge(moves: [Move]) -> List<Move> {
   proved require moves.size > 0
   claim any at in 0..moves.size { result == from_edge(moves, at) }
   claim starts_at_earliest_edge(result)

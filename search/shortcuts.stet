@@ -37,7 +37,7 @@ spec fn is_shortcut<R: Relation>(graph: Graph<R>, stops: [Size], shortcut: Short
 
 // Returns a contradictory loop that starts with its earliest edge. It has no shortcut, unless the
 // given one is too long to search.
-pub fn without_shortcuts<R: Relation>(graph: Graph<R>, given: [Move]) -> List<Move> {
+internal fn without_shortcuts<R: Relation>(graph: Graph<R>, given: [Move]) -> List<Move> {
   proved require is_twisted(graph, given)
   claim is_twisted(graph, result) and result.size <= given.size and starts_at_earliest_edge(result)
   claim if result.size <= 32 { is_taut(graph, result) } else { is_as_good(graph, result, given) }

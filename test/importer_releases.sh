@@ -1,0 +1,52 @@
+#!/bin/sh
+# A program that imports the package can be released without proving the search again. Its relation
+# here holds a float, for which those proofs would fail, and it names every bundled relation too.
+set -e
+
+package=$PWD
+folder=$(mktemp -d)
+trap 'rm -rf "$folder"' EXIT
+cd "$folder"
+stet new app tool empty
+cd app
+rm -f src/*.tests
+stet add "$package" acme/labels
+
+cat > src/main.stet <<'END'
+import acme/labels { Edge }
+import acme/labels/offset { Offset }
+import acme/labels/permutation { Permutation }
+import acme/labels/ratio { Ratio }
+import acme/labels/relation { Relation }
+import acme/labels/side { Side }
+import acme/labels/turn { Turn }
+
+data Drift { seconds: F64 }
+
+Drift is Relation {
+  fn identity() -> Drift { Drift { seconds: 0.0 } }
+  fn then(self, next: Drift) -> Drift { Drift { seconds: @seconds + next.seconds } }
+  fn inverse(self) -> Drift { Drift { seconds: -@seconds } }
+}
+
+fn is_refused<R: Relation>(take relation: R?) -> Bool {
+  edge = Edge { from: 0, to: 0, relation: relation else panic("that isn't a relation") }
+  labels.solve([edge]) is :contradiction(..)
+}
+
+fn main() -> u8 {
+  refusals = [
+    is_refused<Drift>(Drift { seconds: 1.0 }),
+    is_refused<Offset>(Offset(1)),
+    is_refused<Permutation>(Permutation.of([1, 0])),
+    is_refused<Ratio>(Ratio.of(3, 2)),
+    is_refused<Side>(Side.opposite),
+    is_refused<Turn<7>>(Turn<7>.new(1)),
+  ]
+
+  if refusals.has(false) { 1 } else { 0 }
+}
+END
+
+stet release
+out/main
