@@ -54,8 +54,6 @@ pub proof fn inverts<R: Relation>(a: R) {
   require is_lawful<R>()
   claim a.followed_by(a.undone()) == R.identity() and a.undone().followed_by(a) == R.identity()
   claim a.undone().undone() == a and (a.undone() == R.identity()) == (a == R.identity())
-
-  keeps_identity(a)
 }
 
 pub proof fn inverse_of_both<R: Relation>(a: R, b: R) {

@@ -178,12 +178,7 @@ fn Labels.new(take numbering: Numbering<Node>, take places: List<Place<R>>) -> L
   claim result.has_first_anchors()
 
   anchors = places.map(place => place.root)
-  labels = Labels { numbering, places, anchors }
-  prove every node in labels.nodes() { labels.piece_of(node).first() == labels.anchor(node) } by {
-    piece_starts_at_its_root(labels, node)
-  }
-
-  labels
+  Labels { numbering, places, anchors }
 }
 
 // Returns the relation that the edges imply from one node to another, or none if they're unrelated.

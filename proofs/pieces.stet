@@ -1,5 +1,4 @@
-// Shows that nodes in unconnected pieces are in different trees, and that a piece's root is its
-// first node.
+// Shows that nodes in unconnected pieces are in different trees.
 
 part of labels
 
@@ -31,14 +30,4 @@ proof fn trees_stay_inside<Node: Key + Owned + Copy, R: Relation>(
   } by {
     tree_stays_inside(graph, forest, is_inside, at)
   }
-}
-
-proof fn piece_starts_at_its_root<Node: Key + Owned + Copy, R: Relation>(
-  labels: Labels<Node, R>,
-  node: Node,
-) {
-  require labels.nodes().has(node)
-  claim labels.root_of(node) is some(root)
-    and root < labels.nodes().size
-    and labels.piece_of(node).first() == labels.nodes()[root]
 }

@@ -51,7 +51,6 @@ pub fn examine<R: Relation>(graph: Graph<R>) -> Finding<R> {
   survey = loops.first_survey(graph, forest, violated)
   culprits = find_culprits(graph, survey)
   short = if culprits.first() is some(culprit) {
-    prove is_twisted(graph, survey.moves)
     loops.shortest_loop(graph, culprit)
   } else {
     loops.shortened(graph, survey)

@@ -128,8 +128,6 @@ proof fn one_more_stop<R: Relation>(
     counts_decide(graph, survey, violated, stop)
     if can_shift_after(graph, survey, stop) { shift_satisfies_the_rest(graph, survey, stop) }
     if is_culprit(graph, survey.moves[stop].edge) { culprit_allows_a_shift(graph, survey, stop) }
-  } else {
-    prove violated.size > 0 and violated[0].last_stop <= stop
   }
 }
 
@@ -149,7 +147,6 @@ proof fn counts_decide<R: Relation>(
 
   own = survey.moves[stop].edge
   loop_edges_differ(graph, survey)
-  prove holds_gap(graph, survey, own, stop)
   count_is_one(graph, survey, graph.edges.size, stop, own)
   shift_decides(graph, survey, violated, stop)
 }

@@ -124,8 +124,6 @@ proof fn short_route_stays_within_reach<R: Relation>(
       rest.size,
       last,
     )
-  } else {
-    undoes(values[from], values[from])
   }
 }
 
@@ -250,7 +248,6 @@ proof fn way_back_closes_a_twist<R: Relation>(graph: Graph<R>, across: Move, way
   claim is_twisted(graph, [across] + way_back)
 
   home = graph.start(across)
-  routes_join(graph, home, [across], graph.end(across), way_back, home)
   prove every values: [R] {
     every known: [Move] {
       if is_lawful<R>()
