@@ -78,6 +78,35 @@ fn funnel() -> List<Fact> {
   facts + facts
 }
 
+// Returns a contradictory ring, with a shortcut that saves one edge across its first node. Taking
+// it leaves two corners, each with a shortcut of half the reach, and so on: about `reach` in all.
+// The ring is given twice, so that no edge is a culprit.
+fn beveled_ring(reach: Int) -> List<Fact> {
+  size = 4 * reach + 1
+  rim = List.filled_by(size, at => true_fact(at, (at + 1) % size))
+  var facts = spoiled(rim, size / 2) + spoiled(rim, size / 2), corners = Deque<Corner>()
+  corners.push_back(Corner {
+    left: List.filled_by(2 * reach, at => Int(at)),
+    right: List.filled_by(2 * reach, at => (size - at) % size),
+  })
+
+  while corners.pop_front() is some(Corner { left, right }) {
+    half = left.size / 2
+    bevel = [left[half]] + List.filled_by(2 * half - 2, at => facts.size + at) + [right[half]]
+    for at in 1..bevel.size { facts.push(true_fact(bevel[at - 1], bevel[at])) }
+
+    if half > 2 {
+      corners.push_back(Corner { left: left[half..], right: bevel[..half] })
+      corners.push_back(Corner { left: right[half..], right: bevel[half..].reversed() })
+    }
+  }
+
+  facts
+}
+
+// The nodes of two paths that lead away from the same node.
+data Corner { left: List<Int>, right: List<Int> }
+
 fn timed_solve(name: Str, facts: [Fact]) -> Outcome<Int, Offset> {
   started = Clock.monotonic()
   outcome = labels.solve(facts)
@@ -117,4 +146,7 @@ fn main() {
 
   in_funnel = refused("funnel on a tangle", funnel() + [true_fact(-1, 0)] + tangle())
   confirm(in_funnel.steps.size == 8 and in_funnel.culprits.is_empty())
+
+  in_bevels = refused("beveled ring", beveled_ring(1 << 15))
+  confirm(in_bevels.steps.size < 1 << 17 and in_bevels.culprits.is_empty())
 }
