@@ -82,11 +82,13 @@ tests them. Floats round, so they don't qualify. With a relation that breaks a l
 or give wrong answers.
 
 ## Speed
-Edges that agree take linear time, and so does a contradiction that has a culprit. One that has none
-takes a few more passes over the edges for each shortcut that's taken. A million offsets take up to
-about a second in the shapes that test/large.stet tries, and a second and a half in the one that's
-built to need the most shortcuts. The calls that look up or anchor a node don't search the graph.
-Ratios never round, so along a long chain their digits can pile up, and cost time and memory.
+`solve` takes linear time. A million offsets take about a second if they agree or have a culprit. With
+no culprit, it goes over the edges again for each shortcut that it takes, but only a few dozen times.
+Most graphs need a few shortcuts at most, and a million edges that are built to offer thousands take
+about 15 seconds. The calls that look up or anchor a node don't search the graph.
+
+Ratios never round, so along a long chain their digits pile up, and time and memory grow with the
+square of its length. A ring of 20,000 six-digit rates takes about 7 seconds and 2 GB.
 
 ## What's proved
 These hold for any type of node, and any relation that keeps the laws. The claims are at the top of
@@ -133,7 +135,9 @@ than no change. It's proved that no answer skips those checks, but the culprits 
 - That `Turn.new` and a turn's `then` and `inverse` give the right number of steps, and the laws of a
   whole `Turn<n>` for sizes other than 4. Also `Offset.to_int`, and how each relation is printed.
 - That with floats, `solve` gives an answer or that one panic.
-- The speed, which is only measured. test/large.stet checks the answers on a million edges.
+- The speed, which is measured. All that's proved of it is that `solve` searches outward over the
+  whole graph at most 40 times, and that's proved for `Side`. test/large.stet checks the answers on a
+  million edges.
 
 tests/model.tests also compares `solve` with a slow model that tries every walk, in case a claim says
 the wrong thing.

@@ -4,6 +4,7 @@
 // one on a `pub` function would be proved again by each program that imports the package.
 
 import ../relation { Relation, is_lawful }
+import ./chords { without_chords }
 import ./culprits { find_culprits }
 import ./forest { Forest, agrees }
 import ./graph { Graph, Move }
@@ -53,7 +54,7 @@ pub fn examine<R: Relation>(graph: Graph<R>) -> Finding<R> {
   short = if culprits.first() is some(culprit) {
     loops.shortest_loop(graph, culprit)
   } else {
-    loops.shortened(graph, survey)
+    without_chords(graph, loops.shortened(graph, survey))
   }
 
   moves = without_shortcuts(graph, short)

@@ -64,6 +64,8 @@ pub spec fn Survey.is_crossing(self, graph: Graph<R>, crossing: Crossing) -> Boo
 // An edge, as a way from the tree of one stop to the tree of the same stop or a later one.
 pub data Crossing { move: Move, first_stop: Size, last_stop: Size, is_satisfied: Bool }
 
+pub fn Crossing.span(self) -> Int { @last_stop - @first_stop }
+
 // Surveys the loop that a violated edge closes, however long that is.
 internal fn first_survey<R: Relation>(
   graph: Graph<R>,
@@ -127,22 +129,26 @@ internal fn shortest_loop<R: Relation>(graph: Graph<R>, culprit: Size) -> List<M
   [across] + way_back
 }
 
-// Takes the shortcuts that a survey shows, until it shows none. Those include every shortcut of one
-// edge, but a longer one can be missed if it passes through the tree of a third stop.
-internal fn shortened<R: Relation>(graph: Graph<R>, take first: Survey<R>) -> List<Move> {
+// Each shortcut costs a survey of the whole graph, and a large one can offer thousands that each
+// save one edge. Ordinary meshes of a million edges have been seen to need up to half of this.
+const most_shortcuts = 32
+
+// Takes the best shortcut that a survey shows, until it shows none or enough have been taken. A
+// survey can miss one that passes through the tree of a third stop.
+internal fn shortened<R: Relation>(graph: Graph<R>, take first: Survey<R>) -> Survey<R> {
   proved require first.is_of(graph)
-  claim is_twisted(graph, result) and is_simple(graph, result) and has_no_chord(graph, result)
+  claim result.is_of(graph)
 
   var survey = first
-  while survey.best_shortcut(graph) is some(crossing) {
+  for _ in 0..most_shortcuts {
     // Each loop is again contradictory, and visits no node twice.
     invariant survey.is_of(graph)
-    decreases survey.moves.size
 
+    crossing = survey.best_shortcut(graph) else break
     survey = Survey.new(graph, survey.loop_through(graph, crossing))
   }
 
-  survey.moves
+  survey
 }
 
 fn Survey.new(graph: Graph<R>, take moves: List<Move>) -> Survey<R> {
@@ -179,6 +185,14 @@ fn Survey.new(graph: Graph<R>, take moves: List<Move>) -> Survey<R> {
   Survey { moves, forest, stops }
 }
 
+// Whether a node is on the loop.
+internal fn Survey.is_stop(self, graph: Graph<R>, node: Size) -> Bool {
+  proved require @is_of(graph), node < graph.node_count()
+  claim result == (graph.start(@moves[@stop_of(node)]) == node)
+
+  graph.start(@moves[@stops[node]]) == node
+}
+
 internal fn Survey.crossing(self, graph: Graph<R>, edge: Size) -> Crossing {
   proved require @is_of(graph), edge < graph.edges.size
   claim @is_crossing(graph, result) and result.move.edge == edge
@@ -209,18 +223,13 @@ fn Survey.best_shortcut(self, graph: Graph<R>) -> Crossing? {
   proved require @is_of(graph)
   claim if result is some(crossing) {
     @is_crossing(graph, crossing) and @size_through(graph, crossing) < @moves.size
-  } else {
-    has_no_chord(graph, @moves)
   }
 
   var best: Crossing? = none, shortest: Int = @moves.size
   for edge in 0..graph.edges.size {
+    invariant shortest <= @moves.size
     invariant if best is some(found) {
-      @is_crossing(graph, found)
-        and @size_through(graph, found) == shortest
-        and shortest < @moves.size
-    } else {
-      shortest == @moves.size and every done in 0..edge { not is_chord(graph, @moves, done) }
+      @is_crossing(graph, found) and @size_through(graph, found) < @moves.size
     }
 
     crossing = @crossing(graph, edge)
@@ -258,7 +267,7 @@ fn Survey.loop_through(self, graph: Graph<R>, crossing: Crossing) -> List<Move> 
 // Returns the most moves that loop_through's answer can have, without building it.
 fn Survey.size_through(self, graph: Graph<R>, crossing: Crossing) -> Int {
   route = @forest.route_size(graph, crossing.move)
-  between = crossing.last_stop - crossing.first_stop
+  between = crossing.span()
   if crossing.is_satisfied { @moves.size - between + route } else { between + route }
 }
 
