@@ -115,10 +115,10 @@ than no change. It's proved that no answer skips those checks, but the culprits 
 
 | Relation | What's proved of it |
 |-|-|
-| `Side` | It keeps the laws. |
+| `Side` | It keeps the laws, and `then` gives `opposite` when just one of the two is. |
 | `Permutation` | It keeps the laws. `then` applies one and then the other, and `of` accepts just the lists that have each position once. |
-| `Offset` | It keeps the laws, and `then` adds exactly. |
-| `Ratio` | If big's `gcd` is right, it keeps the laws, multiplies exactly and stays in lowest terms. |
+| `Offset` | It keeps the laws, holds the number that you give it, and adds exactly. |
+| `Ratio` | If big's `gcd` is right, it keeps the laws, holds the fraction that you give it, multiplies exactly and stays in lowest terms. |
 | `Turn<n>` | `Turn<4>` keeps the laws, and so does the arithmetic that every `Turn<n>` calls, on a circle of any size. |
 
 ### Where the proofs stop

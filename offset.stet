@@ -10,7 +10,11 @@ import ./relation {
 // A whole number that's added. It can have any size, so a long chain of offsets never overflows.
 pub data Offset { amount: Integer }
 
-pub fn Offset.new(amount: Int) -> Offset { Offset { amount: Integer.from_int(amount) } }
+pub fn Offset.new(amount: Int) -> Offset {
+  claim result.amount.value() == amount
+
+  Offset { amount: Integer.from_int(amount) }
+}
 
 // Returns none if the amount doesn't fit in an Int.
 pub fn Offset.to_int(self) -> Int? { @amount.to_int() }

@@ -53,6 +53,15 @@ pub spec fn is_product(product: Ratio, a: Ratio, b: Ratio) -> Bool {
 
 // Returns none if either number is zero.
 pub fn Ratio.of(numerator: Int, denominator: Int) -> Ratio? {
+  claim (result is none) == (numerator == 0 or denominator == 0)
+  claim if gcd_is_right() and result is some(made) {
+    made.is_worth(
+      (numerator < 0) != (denominator < 0),
+      max(numerator, -numerator),
+      max(denominator, -denominator),
+    )
+  }
+
   Ratio.of_integers(Integer.from_int(numerator), Integer.from_int(denominator))
 }
 

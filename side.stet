@@ -11,6 +11,9 @@ pub Side is Relation {
   fn identity() -> Side { :same }
 
   fn then(self, next: Side) -> Side {
+    // The laws would hold just as well if the two names were swapped.
+    claim (result == :opposite) == ((self == :opposite) != (next == :opposite))
+
     if self == next { :same } else { :opposite }
   }
 
