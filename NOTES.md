@@ -1,7 +1,13 @@
 # Notes
 
 ## Open questions
-None.
+1. How short must the loop be when no single edge is to blame? The spec says "a short loop". Today it
+   can be far from the shortest: a contradictory ring of 1,000 edges is reported whole, even if an
+   edge 600 steps away from it contradicts itself. Always finding the shortest would take a search
+   from every node, which is hours for a million edges. It could be a separate call.
+2. Do long chains of ratios have to be cheap? Every node's exact value is worked out at once, so a
+   ring of 20,000 six-digit rates takes 7 seconds and 2 GB, and one of 100,000 would need some 50 GB.
+   The alternative is to work values out on demand, which would make each lookup walk the chain.
 
 ## Rules that must always hold
 1. Values that are accepted satisfy every edge exactly, even when the order of composition matters.

@@ -109,8 +109,9 @@ each function in labels.stet, and proved.stet draws the conclusions from them.
   would accept the rest. Each is named once, in order.
 
 If a relation breaks a law, `solve` still ends, and its only panic is the one that says so. Every call
-checks that accepted values satisfy each edge, and that a loop closes and composes to something other
-than no change. It's proved that no answer skips those checks, but the culprits may then be wrong.
+checks the values that it stores against each edge, and checks that a loop closes and composes to
+something other than no change. It's proved that no answer skips those checks. But the culprits may
+then be wrong, and so may what `value` and `relation` work out from the stored values.
 `broken_law` is proved to name a law only if the samples break it, and to miss none that they do.
 
 | Relation | What's proved of it |
@@ -129,11 +130,13 @@ than no change. It's proved that no answer skips those checks, but the culprits 
   type with an `equals` of its own.
 - They rely on the claims of std and big. If a claim of your own relies on one of this package's, your
   release proves that again for your types, which can take minutes. Otherwise it proves none of them.
+- They don't let you call `solve` under `must not panic`, which sees its checks and refuses it.
 
 ### What's only tested
 - That big's `gcd` is right, against Euclid's, and so that a ratio's calls never panic.
 - That `Turn.new` and a turn's `then` and `inverse` give the right number of steps, and the laws of a
   whole `Turn<n>` for sizes other than 4. Also `Offset.to_int`, and how each relation is printed.
+- That a node which no edge mentions is related to itself by no change.
 - That with floats, `solve` gives an answer or that one panic.
 - The speed, which is measured. All that's proved of it is that `solve` searches outward over the
   whole graph at most 40 times, and that's proved for `Side`. test/large.stet checks the answers on a
