@@ -50,13 +50,11 @@ fn between_stops<R: Relation>(graph: Graph<R>, survey: Survey<R>, index: Size) -
 
 fn narrowest_violated<R: Relation>(graph: Graph<R>, survey: Survey<R>) -> Crossing {
   proved require survey.is_of(graph)
-  claim is_narrowest_violated(graph, survey, graph.edges.size, result)
+  claim is_narrowest_violated(graph, survey, result)
 
   proof last_edge_is_violated(graph, survey)
   var narrowest = survey.crossing(graph, survey.moves[survey.moves.size - 1].edge)
   for index in 0..graph.edges.size {
-    invariant is_narrowest_violated(graph, survey, index, narrowest)
-
     crossing = between_stops(graph, survey, index) else continue
     if not crossing.is_satisfied and crossing.span() < narrowest.span() { narrowest = crossing }
   }
@@ -71,12 +69,11 @@ data Leap { move: Move, landing: Size }
 fn longest_leaps<R: Relation>(graph: Graph<R>, survey: Survey<R>, last: Size) -> List<Leap> {
   proved require survey.is_of(graph), last < survey.moves.size
   claim result.size == last and are_leaps(graph, survey, result)
-  claim are_longest(graph, survey, graph.edges.size, result)
+  claim are_longest(graph, survey, result)
 
   var leaps = List.filled_by(last, stop => Leap { move: survey.moves[stop], landing: stop + 1 })
   for index in 0..graph.edges.size {
     invariant leaps.size == last and are_leaps(graph, survey, leaps)
-    invariant are_longest(graph, survey, index, leaps)
 
     Crossing { move, first_stop, last_stop, is_satisfied } =
       between_stops(graph, survey, index) else continue

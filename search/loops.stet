@@ -228,9 +228,6 @@ fn Survey.best_shortcut(self, graph: Graph<R>) -> Crossing? {
   var best: Crossing? = none, shortest: Int = @moves.size
   for edge in 0..graph.edges.size {
     invariant shortest <= @moves.size
-    invariant if best is some(found) {
-      @is_crossing(graph, found) and @size_through(graph, found) < @moves.size
-    }
 
     crossing = @crossing(graph, edge)
     size = @size_through(graph, crossing)

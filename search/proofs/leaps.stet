@@ -31,17 +31,16 @@ spec fn last_stop_of<R: Relation>(graph: Graph<R>, survey: Survey<R>, index: Int
   max(survey.stop_of(edge.from), survey.stop_of(edge.to))
 }
 
-// Whether a crossing is violated, and no violated edge among the first `count` spans fewer stops.
+// Whether a crossing is violated, and no violated edge between stops spans fewer stops.
 spec fn is_narrowest_violated<R: Relation>(
   graph: Graph<R>,
   survey: Survey<R>,
-  count: Int,
   crossing: Crossing,
 ) -> Bool {
   survey.is_crossing(graph, crossing)
     and joins_stops(graph, survey, crossing.move.edge)
     and (if is_lawful<R>() { not crossing.is_satisfied })
-    and every index in 0..count {
+    and every index in 0..graph.edges.size {
       if joins_stops(graph, survey, index)
           and not is_satisfied(graph, survey.forest.values(), index) {
         last_stop_of(graph, survey, index) - first_stop_of(graph, survey, index)
@@ -60,14 +59,9 @@ spec fn are_leaps<R: Relation>(graph: Graph<R>, survey: Survey<R>, leaps: [Leap]
   }
 }
 
-// Whether no satisfied edge among the first `count` would be a longer leap.
-spec fn are_longest<R: Relation>(
-  graph: Graph<R>,
-  survey: Survey<R>,
-  count: Int,
-  leaps: [Leap],
-) -> Bool {
-  every index in 0..count {
+// Whether no satisfied edge between stops would be a longer leap.
+spec fn are_longest<R: Relation>(graph: Graph<R>, survey: Survey<R>, leaps: [Leap]) -> Bool {
+  every index in 0..graph.edges.size {
     if joins_stops(graph, survey, index)
         and is_satisfied(graph, survey.forest.values(), index)
         and last_stop_of(graph, survey, index) <= leaps.size
@@ -136,7 +130,7 @@ proof fn leaps_close_a_twist<R: Relation>(
 ) {
   require is_leaping(graph, survey, leaps, closing.first_stop, route, closing.last_stop)
   require are_leaps(graph, survey, leaps)
-  require is_narrowest_violated(graph, survey, graph.edges.size, closing)
+  require is_narrowest_violated(graph, survey, closing)
 
   spec moves = route + [closing.move.reversed()]
 
@@ -156,8 +150,8 @@ proof fn leaps_leave_no_chord<R: Relation>(
 ) {
   require is_leaping(graph, survey, leaps, closing.first_stop, route, closing.last_stop)
   require are_leaps(graph, survey, leaps), leaps.size == closing.last_stop
-  require are_longest(graph, survey, graph.edges.size, leaps)
-  require is_narrowest_violated(graph, survey, graph.edges.size, closing)
+  require are_longest(graph, survey, leaps)
+  require is_narrowest_violated(graph, survey, closing)
 
   spec moves = route + [closing.move.reversed()]
 
