@@ -1,13 +1,7 @@
 # Notes
 
 ## Open questions
-1. How short must the loop be when no single edge is to blame? The spec says "a short loop". Today it
-   can be far from the shortest: a contradictory ring of 1,000 edges is reported whole, even if an
-   edge 600 steps away from it contradicts itself. Always finding the shortest would take a search
-   from every node, which is hours for a million edges. It could be a separate call.
-2. Do long chains of ratios have to be cheap? Every node's exact value is worked out at once, so a
-   ring of 20,000 six-digit rates takes 7 seconds and 2 GB, and one of 100,000 would need some 50 GB.
-   The alternative is to work values out on demand, which would make each lookup walk the chain.
+None.
 
 ## Rules that must always hold
 1. Values that are accepted satisfy every edge exactly, even when the order of composition matters.
@@ -20,12 +14,19 @@
 6. If there's a culprit, no contradictory loop in the whole list is shorter than the reported one.
 7. A loop of 32 edges or fewer never has a shortcut: no route between two of its nodes is shorter
    than the way along it.
+8. `sift`'s values satisfy every kept edge exactly, and every trusted edge is kept.
+9. `sift` sets no edge aside needlessly: each contradicts the kept edges, as its loop shows.
+10. No edge that `sift` keeps is outvoted, unless I trust it: removing it wouldn't let two set-aside
+    edges be put back together.
+
+Rules 1 and 5 to 7 are about `solve`. In `sift`'s labels, the chains of rule 3 are of kept edges.
 
 ## Other rules
 - If there's no culprit, a shorter contradictory loop may lie elsewhere. If the loop also has more
   than 32 edges, all that's promised of its length is that no single edge is a shortcut.
 - Where several loops qualify, any may be reported, but the same list always gives the same one.
-- A contradiction in one piece refuses the whole list.
+- In `solve`, a contradiction in one piece refuses the whole list. So does one among `sift`'s trusted
+  edges, which gets the answer that `solve` gives for just those, with positions in the whole list.
 - A node exists only if an edge mentions it. Any other node has no value and no anchor, is in no
   piece, and is related only to itself. `set_anchor` fails on it with `UnknownNode`.
 - An edge may be repeated, and may join a node to itself. A loop may have just one edge, or two.
@@ -34,3 +35,10 @@
   edges first mention them.
 - A ratio may be negative. A permutation leaves the positions past the end of its list alone, so
   permutations of different sizes can be mixed.
+- `sift` may give any answer that meets rules 8 to 10, but the same edges and the same trusted edges
+  always give the same one, however the trusted positions are ordered or repeated.
+- A trusted position past the end of the list fails before anything else, with the first one listed.
+- `sift`'s nodes, pieces and first anchors come from the whole list, set-aside edges included.
+- A set-aside edge's loop is a shortest contradictory one of that edge and kept edges. Its rivals are
+  the untrusted kept edges that could have gone in its place. No other position has either, and
+  neither is worked out until I ask.
