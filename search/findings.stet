@@ -1,6 +1,6 @@
 // The whole search, from a graph to either its values or a contradictory loop.
 //
-// This is the only way in. Its steps have `proved require` lines, so they have to stay `internal`:
+// This is `solve`'s way in. Its steps have `proved require` lines, so they have to stay `internal`:
 // one on a `pub` function would be proved again by each program that imports the package.
 
 import ../relation { Relation, is_lawful }

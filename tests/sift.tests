@@ -1,0 +1,70 @@
+// Cases of `sift` whose answers were worked out by hand.
+
+import ../labels { Edge, Sifted, Step, UnknownEdge, sift }
+import ../offset { Offset }
+
+type Reading = Edge<Text, Offset>
+
+// Reads edges such as "ab+5", which goes from a to b.
+fn readings(text: Str) -> List<Reading> {
+  text.words().map(word => Reading {
+    from: word[..1],
+    to: word[1..2],
+    relation: Offset(word[2..].to_int() else panic("not an offset")),
+  })
+}
+
+fn sifted(text: Str, trusted: [Size] = []) -> Sifted<Text, Offset> {
+  :sifted(found) = sift(readings(text), trusted) else panic("the trusted edges were refused")
+  found
+}
+
+fn values(found: Sifted<Text, Offset>, nodes: Str) -> List<Int> {
+  nodes.words().map(node => found.labels.value(node)?.to_int() else panic("a node has no value"))
+}
+
+fn pieces(found: Sifted<Text, Offset>) -> List<Text> {
+  found.labels.pieces().map(piece => piece.join(" "))
+}
+
+// Writes a loop as "1> 2> 3<", where the last edge is crossed backward.
+fn crossings<R: Owned>(steps: [Step<Text, R>]) -> Text {
+  steps.map(step => "{step.edge}{if step.is_backward { "<" } else { ">" }}").join(" ")
+}
+
+test "edges that agree are all kept" {
+  found = sifted("ab+5 bc-2 ac+3")
+  expect found.set_aside.is_empty() and pieces(found) == ["a b c"]
+  expect values(found, "a b c") == [0, 5, 3]
+  expect sifted("").set_aside.is_empty() and pieces(sifted("")).is_empty()
+}
+
+const one_blunder = "ab+9 ac+1 cb+1 ad+5 db-3"
+
+test "a trusted edge is kept, however many are against it" {
+  found = sifted(one_blunder, [0])
+  expect found.set_aside is [1 | 2, 3 | 4]
+  expect found.labels.relation("a", "b") == Offset(9)
+}
+
+test "a node that only a set-aside edge mentions is still there" {
+  found = sifted("zz+1 ab+1 bc+1 ac+3", [3])
+  expect found.set_aside is [0, 1 | 2] and pieces(found) == ["z", "a b c"]
+  expect values(found, "z c") == [0, 3] and found.labels.relation("z", "a") is none
+}
+
+const bad_triangle = "ab+7 ab+1 bc+1 ac+3"
+
+test "trusted edges that contradict each other are reported by their positions in the whole list" {
+  :contradiction(found) =
+    sift(readings(bad_triangle), [3, 1, 2, 1]) else panic("they were accepted")
+  expect crossings(found.steps) == "1> 2> 3<"
+  expect found.net == Offset(-1) and found.culprits == [1, 2, 3]
+}
+
+test "the first trusted position that's past the end fails, before anything else" {
+  expect sift(readings(bad_triangle), [1, 2, 3, 6, 4]) fails UnknownEdge { position: 6 }
+  expect sift(readings("ab+1"), [1]) fails UnknownEdge { position: 1 }
+  expect sift(readings(""), [0]) fails UnknownEdge { position: 0 }
+  expect "{UnknownEdge { position: 6 }}" == "there's no edge at position 6"
+}
