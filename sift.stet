@@ -13,6 +13,20 @@ pub type Sifted<Node: Key + Owned + Copy, R: Relation> {
   pub labels: Labels<Node, R>,
   // The positions, in order, of the edges that weren't kept.
   pub readonly set_aside: List<Size>,
+  // What `explain` works from. If no edge was set aside, it needs none, so they aren't copied.
+  edges: List<Edge<Node, R>>,
+  is_kept: List<Bool>,
+  is_trusted: List<Bool>,
+}
+
+// Shows why an edge was set aside.
+pub type Reason<Node: Owned + Copy + Equal, R: Relation> {
+  // A shortest contradictory loop that's made of this edge and kept ones.
+  pub readonly steps: List<Step<Node, R>>,
+  // What the loop composes to, which is never the identity.
+  pub readonly net: R,
+  // The positions, in order, of the untrusted kept edges that could have gone in its place.
+  pub readonly rivals: List<Size>,
 }
 
 pub data UnknownEdge { position: Size }
@@ -37,7 +51,26 @@ pub fn sift<Node: Key + Owned + Copy, R: Relation>(
   Choice { places, is_kept } = choose(graph, is_trusted)
     else return :contradiction(contradiction_among(edges, is_trusted) else give_up())
 
-  :sifted(Sifted { labels: Labels.new(numbering, places), set_aside: positions_of(false, is_kept) })
+  set_aside = positions_of(false, is_kept)
+  :sifted(Sifted {
+    labels: Labels.new(numbering, places),
+    edges: if set_aside.is_empty() { [] } else { copy edges },
+    set_aside,
+    is_kept,
+    is_trusted,
+  })
+}
+
+// Returns none unless the edge at that position was set aside. It takes about as long as `solve`.
+pub fn Sifted.explain(self, position: Int) -> Reason<Node, R>? {
+  if try @is_kept.get(position) { return none }
+
+  // The kept edges agree, so with this one back it's a culprit, and its rivals are the others.
+  var is_chosen = copy @is_kept
+  is_chosen[position] = true
+  found = contradiction_among(@edges, is_chosen) else give_up()
+  rivals = found.culprits.filter(culprit => culprit != position and not @is_trusted[culprit])
+  Reason { steps: found.steps, net: found.net, rivals }
 }
 
 // Returns what `solve` has against just the chosen edges, with positions in the whole list.

@@ -1,7 +1,8 @@
 // Cases of `sift` whose answers were worked out by hand.
 
-import ../labels { Edge, Sifted, Step, UnknownEdge, sift }
+import ../labels { Edge, Reason, Sifted, Step, UnknownEdge, sift }
 import ../offset { Offset }
+import ../relation { Relation }
 
 type Reading = Edge<Text, Offset>
 
@@ -27,6 +28,10 @@ fn pieces(found: Sifted<Text, Offset>) -> List<Text> {
   found.labels.pieces().map(piece => piece.join(" "))
 }
 
+fn reason<R: Relation>(found: Sifted<Text, R>, position: Int) -> Reason<Text, R> {
+  found.explain(position) else panic("that edge wasn't set aside")
+}
+
 // Writes a loop as "1> 2> 3<", where the last edge is crossed backward.
 fn crossings<R: Owned>(steps: [Step<Text, R>]) -> Text {
   steps.map(step => "{step.edge}{if step.is_backward { "<" } else { ">" }}").join(" ")
@@ -36,6 +41,7 @@ test "edges that agree are all kept" {
   found = sifted("ab+5 bc-2 ac+3")
   expect found.set_aside.is_empty() and pieces(found) == ["a b c"]
   expect values(found, "a b c") == [0, 5, 3]
+  expect found.explain(1) is none and found.explain(9) is none
   expect sifted("").set_aside.is_empty() and pieces(sifted("")).is_empty()
 }
 
@@ -45,12 +51,23 @@ test "a trusted edge is kept, however many are against it" {
   found = sifted(one_blunder, [0])
   expect found.set_aside is [1 | 2, 3 | 4]
   expect found.labels.relation("a", "b") == Offset(9)
+
+  (first, second) = (found.set_aside[0], found.set_aside[1])
+  expect reason(found, first).rivals == [3 - first] and reason(found, second).rivals == [7 - second]
+  expect [-1, 0, 3 - first, 5].all(position => found.explain(position) is none)
 }
 
 test "a node that only a set-aside edge mentions is still there" {
   found = sifted("zz+1 ab+1 bc+1 ac+3", [3])
   expect found.set_aside is [0, 1 | 2] and pieces(found) == ["z", "a b c"]
   expect values(found, "z c") == [0, 3] and found.labels.relation("z", "a") is none
+
+  alone = reason(found, 0)
+  expect crossings(alone.steps) == "0>" and alone.net == Offset(1) and alone.rivals.is_empty()
+
+  triangle = reason(found, found.set_aside[1])
+  expect crossings(triangle.steps) == "1> 2> 3<" and triangle.net == Offset(-1)
+  expect triangle.rivals == [3 - found.set_aside[1]]
 }
 
 const bad_triangle = "ab+7 ab+1 bc+1 ac+3"
