@@ -19,6 +19,13 @@ internal fn Guess.keeps_all(self, is_trusted: [Bool]) -> Bool {
   true
 }
 
+internal fn Guess.aside_count(self) -> Size { @is_kept.count(is_kept => not is_kept) }
+
+// Returns the relation that would satisfy a move, if it came before the value at its end.
+internal fn Guess.shift_to_mend(self, graph: Graph<R>, move: Move) -> R {
+  graph.carry(@values[graph.start(move)], move).then(@values[graph.end(move)].inverse())
+}
+
 // Keeps a spanning tree of each piece. It takes trusted edges first, so if they agree, it keeps
 // them all.
 internal fn first_guess<R: Relation>(graph: Graph<R>, is_trusted: [Bool]) -> Guess<R> {

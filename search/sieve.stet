@@ -6,7 +6,10 @@
 import ../relation { Relation }
 import ./forest { Forest, Place }
 import ./graph { Graph }
-import ./guess { first_guess }
+import ./guess { Guess, first_guess }
+import ./swaps { swapped }
+import ./tour { Tour }
+import ./votes { cast_votes, find_blocs }
 
 pub data Choice<R: Relation> { places: List<Place<R>>, is_kept: List<Bool> }
 
@@ -19,8 +22,9 @@ pub fn choose<R: Relation>(graph: Graph<R>, is_trusted: [Bool]) -> Choice<R>? {
     return Choice { places: forest.places, is_kept: List.filled(graph.edges.size, true) }
   }
 
-  guess = first_guess(graph, is_trusted)
-  if not guess.keeps_all(is_trusted) { return none }
+  first = first_guess(graph, is_trusted)
+  if not first.keeps_all(is_trusted) { return none }
+  guess = settled(graph, is_trusted, first)
 
   // The kept edges join all that the whole graph does, so each node stays in the same piece.
   places = List.filled_by(graph.node_count(), node => Place {
@@ -29,6 +33,21 @@ pub fn choose<R: Relation>(graph: Graph<R>, is_trusted: [Bool]) -> Choice<R>? {
   })
 
   Choice { places, is_kept: guess.is_kept }
+}
+
+// Swaps outvoted edges for their voters, until there are none.
+fn settled<R: Relation>(graph: Graph<R>, is_trusted: [Bool], take first: Guess<R>) -> Guess<R> {
+  var guess = first
+  loop {
+    tour = Tour.new(graph, guess.is_kept)
+    votes = cast_votes(graph, is_trusted, guess, tour)
+    blocs = find_blocs(tour, votes)
+    if blocs.is_empty() { return guess }
+
+    next = swapped(graph, is_trusted, guess, tour, votes, blocs)
+    if next.aside_count() >= guess.aside_count() or not next.keeps_all(is_trusted) { give_up() }
+    guess = next
+  }
 }
 
 // Stops a search that has met what the laws rule out.

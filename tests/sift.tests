@@ -2,6 +2,7 @@
 
 import ../labels { Edge, Reason, Sifted, Step, UnknownEdge, sift }
 import ../offset { Offset }
+import ../permutation { Permutation }
 import ../relation { Relation }
 
 type Reading = Edge<Text, Offset>
@@ -47,6 +48,16 @@ test "edges that agree are all kept" {
 
 const one_blunder = "ab+9 ac+1 cb+1 ad+5 db-3"
 
+test "an early blunder is outvoted" {
+  found = sifted(one_blunder)
+  expect found.set_aside == [0] and found.labels.relation("a", "b") == Offset(2)
+  expect pieces(found) == ["a b c d"] and found.labels.anchor("d") == "a"
+
+  why = reason(found, 0)
+  expect crossings(why.steps) is "0> 2< 1<" | "0> 4< 3<"
+  expect why.net == Offset(7) and why.rivals.is_empty()
+}
+
 test "a trusted edge is kept, however many are against it" {
   found = sifted(one_blunder, [0])
   expect found.set_aside is [1 | 2, 3 | 4]
@@ -55,6 +66,21 @@ test "a trusted edge is kept, however many are against it" {
   (first, second) = (found.set_aside[0], found.set_aside[1])
   expect reason(found, first).rivals == [3 - first] and reason(found, second).rivals == [7 - second]
   expect [-1, 0, 3 - first, 5].all(position => found.explain(position) is none)
+}
+
+test "each of two blunders has a loop without the other, wherever the anchor is" {
+  var found = sifted("ab+17 ac+20 ad+30 ae+40 bc+10 bd+20 be+30 cd+13 ce+20 de+10")
+  expect found.set_aside == [0, 7] and values(found, "a b c d e") == [0, 10, 20, 30, 40]
+
+  before = found.set_aside.map(position => reason(found, position))
+  found.labels.set_anchor("c")
+  expect values(found, "a") == [-20]
+  for at, position in found.set_aside {
+    why = reason(found, position)
+    expect why.steps == before[at].steps and why.net == before[at].net and why.rivals.is_empty()
+    expect why.steps.size == 3
+    expect why.steps.map(step => step.edge).filter(edge => edge is 0 | 7) == [position]
+  }
 }
 
 test "a node that only a set-aside edge mentions is still there" {
@@ -84,4 +110,24 @@ test "the first trusted position that's past the end fails, before anything else
   expect sift(readings("ab+1"), [1]) fails UnknownEdge { position: 1 }
   expect sift(readings(""), [0]) fails UnknownEdge { position: 0 }
   expect "{UnknownEdge { position: 6 }}" == "there's no edge at position 6"
+}
+
+fn shuffles(from: Str, to: Str, images: [Int]) -> Edge<Text, Permutation> {
+  Edge { from, to, relation: Permutation.of(images) else panic("not a permutation") }
+}
+
+test "the order of composition decides which edge is outvoted" {
+  edges = [
+    shuffles("a", "c", [1, 2, 0]),
+    shuffles("a", "b", [1, 0, 2]),
+    shuffles("b", "c", [0, 2, 1]),
+    shuffles("c", "a", [1, 2, 0]),
+  ]
+
+  :sifted(found) = sift(edges) else panic("the edges were refused")
+  expect found.set_aside == [0] and found.labels.relation("a", "c") == Permutation.of([2, 0, 1])
+
+  why = reason(found, 0)
+  expect crossings(why.steps) == "0> 3>" and why.net == Permutation.of([2, 0, 1])
+  expect why.rivals.is_empty()
 }
