@@ -2,10 +2,10 @@
 // The relations are permutations, so the order of composition matters.
 
 import random
-import ../labels { Contradiction, Edge, Labels, solve }
+import ../labels { Contradiction, Edge, Labels, Step, solve }
 import ../permutation { Permutation }
 
-type Fact = Edge<Int, Permutation>
+pub type Fact = Edge<Int, Permutation>
 
 // Maps each place that a walk from start can end, with what it composes to, to its fewest steps.
 fn walks_from(facts: [Fact], start: Int) -> Map<(Int, Permutation), Int> {
@@ -28,12 +28,12 @@ fn walks_from(facts: [Fact], start: Int) -> Map<(Int, Permutation), Int> {
   lengths
 }
 
-fn nodes_of(facts: [Fact]) -> List<Int> {
+pub fn nodes_of(facts: [Fact]) -> List<Int> {
   Set.of(facts.flat_map(fact => [fact.from, fact.to].list())).keys()
 }
 
 // Returns the length of the shortest loop from start that changes something, if there is one.
-fn shortest_contradiction_at(facts: [Fact], start: Int) -> Int? {
+pub fn shortest_contradiction_at(facts: [Fact], start: Int) -> Int? {
   var lengths = List<Int>()
   for (end, net), length in walks_from(facts, start) {
     if end == start and net != Permutation.identity() { lengths.push(length) }
@@ -43,11 +43,11 @@ fn shortest_contradiction_at(facts: [Fact], start: Int) -> Int? {
 }
 
 // Returns the length of the shortest loop that changes something, or none if the facts agree.
-fn shortest_contradiction(facts: [Fact]) -> Int? {
+pub fn shortest_contradiction(facts: [Fact]) -> Int? {
   nodes_of(facts).filter_map(start => shortest_contradiction_at(facts, start)).min()
 }
 
-fn check_labels(facts: [Fact], labels: Labels<Int, Permutation>) {
+pub fn check_labels(facts: [Fact], labels: Labels<Int, Permutation>) {
   for fact in facts {
     expect labels.value(fact.from)?.then(fact.relation) == labels.value(fact.to)
   }
@@ -64,7 +64,7 @@ fn check_labels(facts: [Fact], labels: Labels<Int, Permutation>) {
 }
 
 // Returns the nodes that a walk from each node can reach, all in the order of first mention.
-fn pieces_of(facts: [Fact]) -> List<List<Int>> {
+pub fn pieces_of(facts: [Fact]) -> List<List<Int>> {
   var pieces = List<List<Int>>()
   for start in nodes_of(facts) {
     reached = Map.of_pairs(walks_from(facts, start).keys())
@@ -74,8 +74,7 @@ fn pieces_of(facts: [Fact]) -> List<List<Int>> {
   pieces
 }
 
-fn check_loop(facts: [Fact], found: Contradiction<Int, Permutation>) {
-  steps = found.steps
+pub fn check_loop(facts: [Fact], steps: [Step<Int, Permutation>], reported: Permutation) {
   var net = Permutation.identity()
   for at, step in steps {
     crossed = if step.is_backward {
@@ -89,7 +88,7 @@ fn check_loop(facts: [Fact], found: Contradiction<Int, Permutation>) {
     net = net.then(step.relation)
   }
 
-  expect net == found.net and net != Permutation.identity()
+  expect net == reported and net != Permutation.identity()
   expect Set.of(steps.map(step => step.from)).size == steps.size
   expect not steps[0].is_backward and steps.all(step => step.edge >= steps[0].edge)
 }
@@ -136,14 +135,16 @@ fn check(facts: [Fact]) {
       }
     }
     :contradiction(found) => {
-      check_loop(facts, found)
+      check_loop(facts, found.steps, found.net)
       check_no_shortcut(facts, found)
       check_culprits(facts, found)
     }
   }
 }
 
-fn sending(images: [Int]) -> Permutation { Permutation.of(images) else panic("not a permutation") }
+pub fn sending(images: [Int]) -> Permutation {
+  Permutation.of(images) else panic("not a permutation")
+}
 
 test "every list of three edges among three nodes agrees with the model" {
   set_time_limit(120s)
@@ -161,7 +162,7 @@ test "every list of three edges among three nodes agrees with the model" {
   }
 }
 
-fn any_permutation(edit rng: random.Rng) -> Permutation {
+pub fn any_permutation(edit rng: random.Rng) -> Permutation {
   var images = [0, 1, 2]
   rng.shuffle(edit images)
   sending(images)
@@ -183,7 +184,7 @@ fn true_facts(edit rng: random.Rng, node_count: Int, take pairs: List<(Int, Int)
 
 // Returns facts about hidden values, of which up to three are then spoiled. Half of the graphs are
 // mostly one ring, since edges at random seldom make a long loop.
-fn planted_facts(edit rng: random.Rng) -> List<Fact> {
+pub fn planted_facts(edit rng: random.Rng) -> List<Fact> {
   node_count = 1 + rng.below(14)
   var pairs = List<(Int, Int)>()
   is_ring = rng.below(2) == 0
@@ -212,7 +213,7 @@ test "larger graphs with a few wrong edges agree with the model" (seed: u64) {
 
 // Returns true facts with many routes of nearly the same length. Each link joins two hubs, by a
 // chain of up to `longest_link` edges.
-fn web(edit rng: random.Rng, hub_count: Int, link_count: Int, longest_link: Int) -> List<Fact> {
+pub fn web(edit rng: random.Rng, hub_count: Int, link_count: Int, longest_link: Int) -> List<Fact> {
   var pairs = List<(Int, Int)>(), node_count = hub_count
   for _ in 0..link_count {
     var node = rng.below(hub_count)
@@ -230,7 +231,7 @@ fn web(edit rng: random.Rng, hub_count: Int, link_count: Int, longest_link: Int)
 }
 
 // Makes one of the facts wrong, and returns its position.
-fn spoil_one(edit rng: random.Rng, edit facts: List<Fact>) -> Int {
+pub fn spoil_one(edit rng: random.Rng, edit facts: List<Fact>) -> Int {
   at = rng.below(facts.size)
   error = if rng.below(2) == 0 { sending([1, 0]) } else { sending([1, 2, 0]) }
   facts[at].relation = facts[at].relation.then(error)
@@ -261,7 +262,7 @@ test "with one wrong edge, no contradictory loop is shorter, at any length" (see
     // The other facts are true, so every contradictory loop passes through this one.
     shortest = shortest_contradiction_at(facts, facts[wrong].from)
     if solve(facts) is :contradiction(found) {
-      check_loop(facts, found)
+      check_loop(facts, found.steps, found.net)
       expect found.steps.size == shortest and found.culprits.has(wrong)
       check_removals(facts, found)
     } else {
@@ -295,7 +296,7 @@ test "a loop around a twisted band has no shortcut" (seed: u64) {
   for node_count in [14 + rng.below(16), 30 + rng.below(110)] {
     facts = twisted_band(edit rng, node_count, 3 + rng.below(4))
     if solve(facts) is :contradiction(found) {
-      check_loop(facts, found)
+      check_loop(facts, found.steps, found.net)
       check_no_shortcut(facts, found)
       check_removals(facts, found)
     } else {
