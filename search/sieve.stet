@@ -22,7 +22,7 @@ pub fn choose<R: Relation>(graph: Graph<R>, is_trusted: [Bool]) -> Choice<R>? {
     return Choice { places: forest.places, is_kept: List.filled(graph.edges.size, true) }
   }
 
-  first = first_guess(graph, is_trusted)
+  first = first_guess(graph, is_trusted, forest)
   if not first.keeps_all(is_trusted) { return none }
   guess = settled(graph, is_trusted, first)
 

@@ -131,3 +131,16 @@ test "the order of composition decides which edge is outvoted" {
   expect crossings(why.steps) == "0> 3>" and why.net == Permutation.of([2, 0, 1])
   expect why.rivals.is_empty()
 }
+
+// Together these can't be outvoted, so a tree that starts with both would keep them.
+test "two early blunders that agree don't cost a hundred good readings" {
+  var edges = List.filled(2, Edge { from: 0, to: 1, relation: Offset(9) })
+  for mark in 2..102 {
+    edges.push(Edge { from: 0, to: mark, relation: Offset(0) })
+    edges.push(Edge { from: mark, to: 1, relation: Offset(0) })
+    edges.push(Edge { from: mark, to: 1, relation: Offset(0) })
+  }
+
+  :sifted(found) = sift(edges) else panic("the edges were refused")
+  expect found.set_aside == [0, 1]
+}
