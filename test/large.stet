@@ -1,6 +1,7 @@
-// Solves graphs of a million edges, in the shapes that are hardest on each part of the search.
+// Solves and sifts graphs of up to a million edges, in the shapes that are hardest on each part of
+// the search.
 
-import labels { Contradiction, Edge, Labels, Outcome }
+import labels { Contradiction, Edge, Labels, Outcome, Sifted }
 import random
 import labels/offset { Offset }
 
@@ -107,6 +108,27 @@ fn beveled_ring(reach: Int) -> List<Fact> {
 // The nodes of two paths that lead away from the same node.
 data Corner { left: List<Int>, right: List<Int> }
 
+// Spoils about that many edges at random, each by a different amount.
+fn scattered(take facts: List<Fact>, count: Int) -> List<Fact> {
+  var rng = random.new(2)
+  for _ in 0..count {
+    at = rng.below(facts.size)
+    facts[at].relation = facts[at].relation.then(Offset(1 + rng.below(1 << 40)))
+  }
+
+  facts
+}
+
+// Returns a chain with each link given three times, and wrong the first time. A third of its
+// branches have to be swapped, and each is inside the one before.
+fn tripled_chain(length: Int) -> List<Fact> {
+  List.filled_by(3 * length, at => Fact {
+    from: at / 3,
+    to: at / 3 + 1,
+    relation: Offset(if at % 3 == 0 { 2 + at } else { 1 }),
+  })
+}
+
 fn timed_solve(name: Str, facts: [Fact]) -> Outcome<Int, Offset> {
   started = Clock.monotonic()
   outcome = labels.solve(facts)
@@ -121,6 +143,24 @@ fn accepted(name: Str, facts: [Fact]) -> Labels<Int, Offset> {
 
 fn refused(name: Str, facts: [Fact]) -> Contradiction<Int, Offset> {
   :contradiction(found) = timed_solve(name, facts) else panic("the edges were accepted")
+  found
+}
+
+// Checks too that the values satisfy just the kept edges.
+fn sifted(name: Str, facts: [Fact]) -> Sifted<Int, Offset> {
+  started = Clock.monotonic()
+  :sifted(found) = labels.sift(facts) else panic("the edges were refused")
+  took = (Clock.monotonic() - started).ms()
+  Console.print("{name}: {found.set_aside.size} of {facts.size} edges set aside in {took} ms")
+
+  aside = Set.of(found.set_aside)
+  for at, fact in facts {
+    confirm(
+      (found.labels.value(fact.from)?.then(fact.relation) != found.labels.value(fact.to))
+        == aside.has(at)
+    )
+  }
+
   found
 }
 
@@ -149,4 +189,17 @@ fn main() {
 
   in_bevels = refused("beveled ring", beveled_ring(1 << 15))
   confirm(in_bevels.steps.size < 1 << 17 and in_bevels.culprits.is_empty())
+
+  confirm(sifted("ring", ring()).set_aside.is_empty())
+  confirm(sifted("spoiled ring", scattered(ring(), 50)).set_aside.size == 1)
+  confirm(sifted("grid with 50 wrong", scattered(grid(708), 50)).set_aside.size == 50)
+  confirm(sifted("tangle with 50 wrong", scattered(tangle(), 50)).set_aside.size == 50)
+  confirm(
+    sifted("tangle with a tenth wrong", scattered(tangle()[..300_000], 30_000)).set_aside.size
+      <= 30_000
+  )
+  confirm(
+    sifted("tripled chain", tripled_chain(100_000)).set_aside
+      == List.filled_by(100_000, at => Size(3 * at))
+  )
 }

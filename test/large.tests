@@ -6,3 +6,29 @@ test "a loop that has thousands of small shortcuts is reported promptly" {
   // The ring has one more edge than this, and some of its shortcuts are still taken.
   expect found.steps.size < 4 * 4096
 }
+
+// Returns a grid of 300 by 300 nodes that are all level, and the 50 edges on its diagonal that say
+// otherwise.
+fn grid_with_blunders() -> (List<Fact>, List<Size>) {
+  var facts = grid(300).map(fact => Fact { ..fact, relation: Offset(0) }), wrong = List<Size>()
+  for k in 0..50 {
+    line = 5 * k + 10
+    at = 599 * line + 2 * line
+    expect facts[at].from == 301 * line and facts[at].to == 301 * line + 1
+    facts[at].relation = Offset(1 << k)
+    wrong.push(at)
+  }
+
+  (facts, wrong)
+}
+
+test "just the 50 wrong edges of a large grid are set aside" {
+  set_time_limit(120s)
+  (facts, wrong) = grid_with_blunders()
+  :sifted(found) = labels.sift(facts) else panic("the edges were refused")
+  expect facts.size == 179_400 and found.set_aside == wrong
+  for node in 0..300 * 300 { expect found.labels.value(node) == Offset(0) }
+
+  why = found.explain(wrong[0]) else panic("that edge was kept")
+  expect why.steps.size == 4 and why.rivals.is_empty()
+}

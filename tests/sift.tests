@@ -1,5 +1,8 @@
 // Cases of `sift` whose answers were worked out by hand.
 
+import runtime
+import sim
+import tasks
 import ../labels { Edge, Reason, Sifted, Step, UnknownEdge, sift }
 import ../offset { Offset }
 import ../permutation { Permutation }
@@ -143,4 +146,59 @@ test "two early blunders that agree don't cost a hundred good readings" {
 
   :sifted(found) = sift(edges) else panic("the edges were refused")
   expect found.set_aside == [0, 1]
+}
+
+// Floats round, so they don't keep the laws.
+data Drift { seconds: F64 }
+
+Drift is Relation {
+  fn identity() -> Drift { Drift { seconds: 0.0 } }
+  fn then(self, next: Drift) -> Drift { Drift { seconds: @seconds + next.seconds } }
+  fn inverse(self) -> Drift { Drift { seconds: -@seconds } }
+}
+
+// An inverse here undoes nothing, and grouping matters.
+data Muddle { code: u8 }
+
+Muddle is Relation {
+  fn identity() -> Muddle { Muddle { code: 0 } }
+  fn then(self, next: Muddle) -> Muddle { Muddle { code: (2 * @code + next.code) % 3 } }
+  fn inverse(self) -> Muddle { Muddle { code: (@code + 1) % 3 } }
+}
+
+fn ends_somehow<R: Relation>(edges: [Edge<u8, R>], trusted: [Size]) {
+  sim.allow_panics(1)
+  _ = tasks.isolated(
+    () => sift(edges, trusted) is :sifted(found)
+      and found.set_aside.all(at => found.explain(at) is not none)
+  ) catch _ {
+    expect runtime.last_stop()?.message
+      == "the relation breaks one of its laws: try relation.broken_law"
+  }
+}
+
+test "a relation that breaks the laws gets an answer, or the panic that says so" (
+  drawn: List<(u8, u8, F64, u8)>,
+  has_floats: Bool,
+) {
+  trusted = List.filled_by(drawn.size / 4, at => Size(at))
+  if has_floats {
+    ends_somehow(
+      drawn.map(((from, to, seconds, _)) => Edge {
+        from: from % 6,
+        to: to % 6,
+        relation: Drift { seconds },
+      }),
+      trusted,
+    )
+  } else {
+    ends_somehow(
+      drawn.map(((from, to, _, code)) => Edge {
+        from: from % 6,
+        to: to % 6,
+        relation: Muddle { code: code % 3 },
+      }),
+      trusted,
+    )
+  }
 }
