@@ -3,6 +3,8 @@
 // A node's time is the number of nodes that were visited before it. Its branch is the node and all
 // that were reached through it, and these have consecutive times. A branch is known by its first.
 
+part proofs/branches
+
 import ../relation { Relation }
 import ./graph { Graph, Move }
 
@@ -18,8 +20,19 @@ pub type Tour {
   pub readonly times: List<Size>,
   branches: List<Branch>,
 }
+  claim @branches.size == @visits.size
+
+// Whether this is a tour of those edges, as the comments above describe.
+pub spec fn Tour.is_of<R: Relation>(self, graph: Graph<R>, is_kept: [Bool]) -> Bool {
+  is_walk(graph, is_kept, @visits, @times) and every time, branch in @branches {
+    is_measured(graph, is_kept, @visits, @times, time, branch)
+  }
+}
 
 internal fn Tour.new<R: Relation>(graph: Graph<R>, is_kept: [Bool]) -> Tour {
+  proved require is_kept.size == graph.edges.size
+  claim result.is_of(graph, is_kept)
+
   (visits, times) = walk(graph, is_kept)
   branches = measure(graph, is_kept, visits, times)
   Tour { visits, times, branches }
@@ -30,6 +43,19 @@ internal fn Tour.end(self, branch: Size) -> Size { @branches[branch].end }
 
 internal fn Tour.holds(self, branch: Size, time: Size) -> Bool { branch <= time < @end(branch) }
 
+// Whether a branch holds just one of two times.
+pub spec fn Tour.separates(self, branch: Int, a: Int, b: Int) -> Bool {
+  @branches.get(branch) is some(span) and (branch <= a < span.end) != (branch <= b < span.end)
+}
+
+// Whether a branch holds just one of an edge's ends.
+pub spec fn Tour.is_crossed<R: Relation>(self, graph: Graph<R>, branch: Int, index: Int) -> Bool {
+  graph.edges.get(index) is some(edge)
+    and @times.get(edge.from) is some(from)
+    and @times.get(edge.to) is some(to)
+    and @separates(branch, from, to)
+}
+
 // Whether a branch hangs by just one kept edge, and that one isn't trusted.
 internal fn Tour.is_loose(self, is_trusted: [Bool], branch: Size) -> Bool {
   @visits[branch].arrival is some(move)
@@ -38,17 +64,42 @@ internal fn Tour.is_loose(self, is_trusted: [Bool], branch: Size) -> Bool {
 }
 
 fn walk<R: Relation>(graph: Graph<R>, is_kept: [Bool]) -> (List<Visit>, List<Size>) {
+  proved require is_kept.size == graph.edges.size
+  claim is_walk(graph, is_kept, result.0, result.1)
+
   var visits = List<Visit>(), times = List.filled(graph.node_count(), Size(0))
   var is_seen = List.filled(graph.node_count(), false), pending = List<Visit>()
   for first in 0..graph.node_count() {
+    invariant is_walk_so_far(graph, is_kept, visits, times, is_seen) and pending.is_empty()
+    invariant every earlier in 0..first { is_seen[earlier] }
+    invariant every move: Move {
+      is_followed(graph, is_kept, visits, times, is_seen, pending, move)
+    }
+
     pending.push(Visit { node: first, root: visits.size, parent: none, arrival: none })
     while pending.pop() is some(visit) {
+      invariant is_walk_so_far(graph, is_kept, visits, times, is_seen)
+      invariant are_pending(graph, is_kept, visits, pending)
+      invariant every earlier in 0..first { is_seen[earlier] }
+      invariant is_seen[first] or (pending.size == 1 and pending[0].node == first)
+      invariant every move: Move {
+        is_followed(graph, is_kept, visits, times, is_seen, pending, move)
+      }
+
+      decreases (is_seen.count(seen => not seen), pending.size)
+
       if is_seen[visit.node] { continue }
       time = visits.size
       is_seen[visit.node] = true
       times[visit.node] = time
       visits.push(visit)
-      for move in graph.exits[visit.node] {
+      for at, move in graph.exits[visit.node] {
+        invariant are_pending(graph, is_kept, visits, pending)
+        invariant every other: Move {
+          graph.exits[visit.node][at..].has(other)
+            or is_followed(graph, is_kept, visits, times, is_seen, pending, other)
+        }
+
         node = graph.end(move)
         if is_kept[move.edge] and not is_seen[node] {
           pending.push(Visit { node, root: visit.root, parent: time, arrival: move })
@@ -66,22 +117,41 @@ fn measure<R: Relation>(
   visits: [Visit],
   times: [Size],
 ) -> List<Branch> {
+  proved require is_walk(graph, is_kept, visits, times)
+  claim result.size == visits.size
+  claim every time, branch in result { is_measured(graph, is_kept, visits, times, time, branch) }
+
   var branches = List.filled(visits.size, Branch { end: 0, earliest: 0 })
   for time, visit in reverse visits {
-    var end: Size = time + 1, earliest: Size = time
-    for move in graph.exits[visit.node] {
+    invariant branches.size == visits.size
+    invariant every done in time..visits.size {
+      is_measured(graph, is_kept, visits, times, done, branches[done])
+    }
+
+    var branch = Branch { end: time + 1, earliest: time }
+    for at, move in graph.exits[visit.node] {
+      invariant branch.end == time + 1 and has_way_out(graph, is_kept, visits, times, time, branch)
+      invariant every done in 0..at {
+        if leaves(graph, is_kept, visits, times, time, branch.end, graph.exits[visit.node][done]) {
+          branch.earliest <= times[graph.end(graph.exits[visit.node][done])]
+        }
+      }
+
       if is_kept[move.edge] and visit.arrival?.edge != move.edge {
-        earliest = min(earliest, times[graph.end(move)])
+        branch.earliest = min(branch.earliest, times[graph.end(move)])
       }
     }
 
     // Each child's branch starts where the one before it ends.
-    while visits.get(end)?.parent is some(parent) and parent >= time {
-      earliest = min(earliest, branches[end].earliest)
-      end = branches[end].end
+    while visits.get(branch.end)?.parent is some(parent) and parent >= time {
+      invariant is_measured_so_far(graph, is_kept, visits, times, time, branch)
+      decreases visits.size - branch.end
+
+      child = branches[branch.end]
+      branch = Branch { end: child.end, earliest: min(branch.earliest, child.earliest) }
     }
 
-    branches[time] = Branch { end, earliest }
+    branches[time] = branch
   }
 
   branches
