@@ -75,3 +75,29 @@ pub proof fn come_to_nothing<R: Relation>(a: R, b: R) {
 
   cancels(a, b.undone(), b)
 }
+
+// A node's drift is the shift that takes one of its values to another. Across an edge that the
+// other values satisfy, it changes by the shift that would mend the edge.
+pub proof fn drifts_differ<R: Relation>(
+  start: R,
+  end: R,
+  other_start: R,
+  other_end: R,
+  relation: R,
+) {
+  require is_lawful<R>(), other_start.followed_by(relation) == other_end
+
+  spec near = other_start.followed_by(start.undone())
+  spec far = other_end.followed_by(end.undone())
+
+  claim near.undone().followed_by(far) == start.followed_by(relation).followed_by(end.undone())
+  claim (near == far) == (start.followed_by(relation) == end)
+
+  undoes(other_start, start)
+  undoes(other_end, end)
+  cancels(near, far, end)
+  regroups(near, start, relation)
+  regroups(near, start.followed_by(relation), end.undone())
+  undoes(start.followed_by(relation).followed_by(end.undone()), near)
+  cancels(start.followed_by(relation), end, near)
+}

@@ -42,6 +42,15 @@ pub type Graph<R: Relation> {
     @exits[edge.from].has(Move { edge: index, is_backward: false })
       and @exits[edge.to].has(Move { edge: index, is_backward: true })
   }
+  claim every moves in @exits { has_no_repeats(moves) }
+
+pub spec fn has_no_repeats(moves: [Move]) -> Bool {
+  opaque
+
+  every last in 0..moves.size {
+    every first in 0..last { moves[first] != moves[last] }
+  }
+}
 
 spec fn start_of<R: Relation>(edges: [Edge<Size, R>], move: Move) -> Size {
   require move.edge < edges.size
@@ -95,6 +104,10 @@ fn Graph.new(node_count: Size, take edges: List<Edge<Size, R>>) -> Graph<R> {
 
   var exits = List.filled(node_count, List<Move>())
   for index, edge in edges {
+    invariant every moves in exits {
+      has_no_repeats(moves) and every move in moves { move.edge < index }
+    }
+
     exits[edge.from].push(Move { edge: index, is_backward: false })
     exits[edge.to].push(Move { edge: index, is_backward: true })
   }

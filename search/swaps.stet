@@ -1,10 +1,12 @@
 // Swaps outvoted edges for their voters, as many at once as don't disturb each other.
 
-import ../relation { Relation }
-import ./graph { Graph }
-import ./guess { Guess }
-import ./tour { Tour }
-import ./votes { Bloc, Vote }
+part proofs/gains
+
+import ../relation { Relation, is_lawful }
+import ./graph { Graph, Move }
+import ./guess { Guess, includes, joins_pieces }
+import ./tour { Tour, branch_follows_parents }
+import ./votes { Bloc, is_bloc, is_round }
 
 // Returns a guess that keeps more edges, since each swap loses one and wins at least two.
 internal fn swapped<R: Relation>(
@@ -12,69 +14,224 @@ internal fn swapped<R: Relation>(
   is_trusted: [Bool],
   guess: Guess<R>,
   tour: Tour,
-  votes: [Vote<R>],
-  blocs: [Bloc],
+  blocs: [Bloc<R>],
 ) -> Guess<R> {
-  var shifts = List.filled(tour.visits.size, R.identity()), turf = Turf.new(tour, is_trusted)
-
-  // A wrong edge tends to have more votes against it than the good ones that hang from it do.
-  for number, bloc in blocs.sorted_by(bloc => -bloc.voters.size) {
-    (first, second) = (votes[bloc.voters[0]], votes[bloc.voters[1]])
-    if turf.take_loop(tour, first, number) and turf.take_loop(tour, second, number) {
-      shifts[bloc.branch] = first.shift
-    }
+  proved require blocs.size > 0, is_round(graph, is_trusted, guess, tour)
+  proved require every bloc in blocs { is_bloc(graph, is_trusted, guess, tour, bloc) }
+  claim result.is_of(graph)
+  claim if is_lawful<R>()
+      and joins_pieces(graph, guess.is_kept)
+      and includes(guess.is_kept, is_trusted) {
+    joins_pieces(graph, result.is_kept)
+      and includes(result.is_kept, is_trusted)
+      and result.aside_count() < guess.aside_count()
   }
 
-  // A branch also moves with each one that it's inside.
-  var values = copy guess.values
-  for time, visit in tour.visits {
-    parent = visit.parent else continue
-    shifts[time] = shifts[parent].then(shifts[time])
-    values[visit.node] = shifts[time].then(values[visit.node])
+  winners = winning_blocs(graph, is_trusted, proof_only(guess), tour, blocs)
+  shifts = shifts_by_time(graph, proof_only(guess.is_kept), tour, winners)
+  next = Guess.new(
+    graph,
+    List.filled_by(graph.node_count(), node => shifts[tour.times[node]].then(guess.values[node])),
+  )
+  proof if is_lawful<R>() and joins_pieces(graph, guess.is_kept) {
+    swaps_gain(Round { graph, is_trusted, guess, tour, winners, shifts, next })
   }
 
-  Guess.new(graph, values)
+  next
 }
 
 // A vote holds only while no other branch that it enters or leaves is shifted. So each loose branch
 // belongs to the first bloc that crosses its border, and any other that does waits for a later
 // round.
+fn winning_blocs<R: Relation>(
+  graph: Graph<R>,
+  is_trusted: [Bool],
+  guess: ProofOnly<Guess<R>>,
+  tour: Tour,
+  blocs: [Bloc<R>],
+) -> List<Bloc<R>> {
+  proved require blocs.size > 0, is_round(graph, is_trusted, guess, tour)
+  proved require every bloc in blocs { is_bloc(graph, is_trusted, guess, tour, bloc) }
+  claim result.size > 0 and are_apart(graph, tour, result)
+  claim every bloc in result { is_bloc(graph, is_trusted, guess, tour, bloc) }
+
+  var turf = Turf.new(graph, proof_only(guess.is_kept), is_trusted, tour), winners = List<Bloc<R>>()
+  spec var numbers = List<Size>()
+
+  // A wrong edge tends to have more votes against it than the good ones that hang from it do.
+  by_size = blocs.sorted_by(bloc => -bloc.size)
+  prove every bloc in by_size { is_bloc(graph, is_trusted, guess, tour, bloc) }
+  for number, bloc in by_size {
+    invariant turf.is_of(tour) and every branch in 0..tour.visits.size {
+      turf.is_loose(branch) == tour.is_loose(is_trusted, branch)
+    }
+
+    invariant numbers.size == winners.size and (number == 0 or winners.size > 0)
+    invariant number > 0 or every owner in turf.owners { owner is none }
+    invariant are_apart(graph, tour, winners)
+    invariant every at, winner in winners {
+      is_bloc(graph, is_trusted, guess, tour, winner)
+        and numbers[at] < number
+        and turf.has_loop(graph, tour, winner.first, numbers[at])
+        and turf.has_loop(graph, tour, winner.second, numbers[at])
+    }
+
+    if turf.take_loop(graph, tour, bloc.first, number)
+        and turf.take_loop(graph, tour, bloc.second, number) {
+      prove turf.owners[bloc.branch] == number
+      prove every at, winner in winners { turf.owners[winner.branch] == numbers[at] }
+      prove every winner in winners {
+        leaves_alone(graph, tour, winner, bloc) and leaves_alone(graph, tour, bloc, winner)
+      }
+
+      winners.push(bloc)
+      spec numbers = numbers + [number]
+    }
+  }
+
+  winners
+}
+
+// Each list is by time.
 type Turf {
-  // The smallest loose branch that holds each time.
+  // The smallest loose branch that holds the time.
   nearest: List<Size?>,
+  // The number of the bloc that has the branch.
   owners: List<Size?>,
 }
 
-fn Turf.new(tour: Tour, is_trusted: [Bool]) -> Turf {
-  var nearest = List<Size?>()
-  for time, visit in tour.visits {
-    nearest.push(
-      if tour.is_loose(is_trusted, time) {
-        time
-      } else if visit.parent is some(parent) {
-        nearest[parent]
-      } else {
-        none
-      }
-    )
+fn Turf.new<R: Relation>(
+  graph: Graph<R>,
+  is_kept: ProofOnly<List<Bool>>,
+  is_trusted: [Bool],
+  tour: Tour,
+) -> Turf {
+  proved require tour.is_of(graph, is_kept), is_trusted.size == graph.edges.size
+  claim result.is_of(tour) and every owner in result.owners { owner is none }
+  claim every branch in 0..tour.visits.size {
+    result.is_loose(branch) == tour.is_loose(is_trusted, branch)
   }
 
-  Turf { nearest, owners: List.filled(tour.visits.size, none) }
+  var turf = Turf { nearest: [], owners: List.filled(tour.visits.size, none) }
+  for time, visit in tour.visits {
+    invariant turf.nearest.size == time
+      and turf.owners.size == tour.visits.size
+      and every owner in turf.owners { owner is none }
+    invariant every done in 0..time {
+      turf.is_nearest(tour, done) and turf.is_loose(done) == tour.is_loose(is_trusted, done)
+    }
+
+    prove every branch in 0..tour.visits.size {
+      tour.holds(branch, time)
+        == (branch == time or (visit.parent is some(parent) and tour.holds(branch, parent)))
+    } by {
+      branch_follows_parents(graph, is_kept, tour, branch, time)
+    }
+
+    inherited = if visit.parent is some(parent) { turf.nearest[parent] } else { none }
+    turf.nearest.push(if tour.is_loose(is_trusted, time) { time } else { inherited })
+  }
+
+  prove every inner in 0..tour.visits.size {
+    every outer in 0..inner {
+      if tour.holds(outer, inner) {
+        tour.end(inner) <= tour.end(outer)
+          and tour.visits[inner].parent is some(parent)
+          and outer <= parent
+      }
+    }
+  }
+
+  turf
 }
 
 // Returns false if it meets a branch that another bloc has.
-fn Turf.take_loop<R: Relation>(edit self, tour: Tour, vote: Vote<R>, bloc: Size) -> Bool {
-  @take_climb(tour, vote.to, vote.from, bloc) and @take_climb(tour, vote.from, vote.to, bloc)
+fn Turf.take_loop<R: Relation>(
+  edit self,
+  graph: Graph<R>,
+  tour: Tour,
+  voter: Move,
+  bloc: Size,
+) -> Bool {
+  proved require @is_of(tour), voter.edge < graph.edges.size, tour.times.size == graph.node_count()
+  proved require every time in tour.times { time < tour.visits.size }
+  claim @is_of(tour) and @has_given_only_to(old self, bloc)
+  claim if result {
+    @has_loop(graph, tour, voter, bloc)
+  } else {
+    (old self).has_another_owner(bloc)
+  }
+
+  (from, to) = (tour.times[graph.start(voter)], tour.times[graph.end(voter)])
+  @take_climb(tour, to, from, bloc) and @take_climb(tour, from, to, bloc)
 }
 
 // Takes the loose branches that hold one time and not the other.
 fn Turf.take_climb(edit self, tour: Tour, inside: Size, outside: Size, bloc: Size) -> Bool {
+  proved require @is_of(tour), inside < tour.visits.size
+  claim @is_of(tour) and @has_given_only_to(old self, bloc)
+  claim if result {
+    every branch in 0..tour.visits.size {
+      if @is_loose(branch) and tour.holds(branch, inside) and not tour.holds(branch, outside) {
+        @owners[branch] == bloc
+      }
+    }
+  } else {
+    (old self).has_another_owner(bloc)
+  }
+
   var time = inside
   while @nearest[time] is some(branch) and not tour.holds(branch, outside) {
+    invariant @is_of(tour) and @has_given_only_to(old self, bloc) and time <= inside
+    invariant every other in 0..tour.visits.size {
+      if @is_loose(other) and tour.holds(other, inside) {
+        tour.holds(other, time) or @owners[other] == bloc
+      }
+    }
+
+    decreases time
+
     if @owners[branch] is some(owner) and owner != bloc { return false }
     @owners[branch] = bloc
     time = tour.visits[branch].parent else panic("a loose branch has a parent")
   }
 
   true
+}
+
+// Returns the shift of the node at each time. A branch also moves with each one that it's inside.
+fn shifts_by_time<R: Relation>(
+  graph: Graph<R>,
+  is_kept: ProofOnly<List<Bool>>,
+  tour: Tour,
+  winners: [Bloc<R>],
+) -> List<R> {
+  proved require tour.is_of(graph, is_kept),
+    every winner in winners { winner.branch < tour.visits.size }
+  claim result.size == tour.visits.size
+  claim if is_lawful<R>() {
+    every time in 0..result.size { is_shifted(tour, winners, result, time) }
+  }
+
+  var shifts = List.filled(tour.visits.size, R.identity())
+  for at, winner in winners {
+    invariant shifts.size == tour.visits.size
+    invariant if is_lawful<R>() {
+      every time, shift in shifts { shift == own_shift(winners[..at], time) }
+    }
+
+    shifts[winner.branch] = winner.shift
+  }
+
+  for time, visit in tour.visits {
+    invariant shifts.size == tour.visits.size
+    invariant if is_lawful<R>() {
+      (every done in 0..time { is_shifted(tour, winners, shifts, done) })
+        and every later in time..shifts.size { shifts[later] == own_shift(winners, later) }
+    }
+
+    if visit.parent is some(parent) { shifts[time] = shifts[parent].then(shifts[time]) }
+  }
+
+  shifts
 }

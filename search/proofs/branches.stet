@@ -254,7 +254,7 @@ pub proof fn firm_branch_has_two_edges<R: Relation>(
   }
 }
 
-proof fn root_is_shared<R: Relation>(
+pub proof fn root_is_shared<R: Relation>(
   graph: Graph<R>,
   is_kept: [Bool],
   tour: Tour,

@@ -2,7 +2,7 @@
 
 part of culprits
 
-import ../../algebra { cancels, regroups, undoes }
+import ../../algebra { drifts_differ, regroups, undoes }
 import ../forest { arrival_is_satisfied }
 import ../graph { Move, relation_of }
 import ../routes {
@@ -111,24 +111,6 @@ proof fn drift_crosses<R: Relation>(graph: Graph<R>, survey: Survey<R>, others: 
   (start, end) = (graph.start(move), graph.end(move))
   move_is_satisfied(graph, values, move)
   drifts_differ(values[start], values[end], others[start], others[end], relation_of(graph, move))
-}
-
-proof fn drifts_differ<R: Relation>(start: R, end: R, other_start: R, other_end: R, relation: R) {
-  require is_lawful<R>(), other_start.followed_by(relation) == other_end
-
-  spec near = other_start.followed_by(start.undone())
-  spec far = other_end.followed_by(end.undone())
-
-  claim near.undone().followed_by(far) == start.followed_by(relation).followed_by(end.undone())
-  claim (near == far) == (start.followed_by(relation) == end)
-
-  undoes(other_start, start)
-  undoes(other_end, end)
-  cancels(near, far, end)
-  regroups(near, start, relation)
-  regroups(near, start.followed_by(relation), end.undone())
-  undoes(start.followed_by(relation).followed_by(end.undone()), near)
-  cancels(start.followed_by(relation), end, near)
 }
 
 // Whether other values satisfy every edge but the one after a stop.

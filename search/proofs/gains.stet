@@ -1,0 +1,420 @@
+// Shows that a round of swaps keeps more edges, loses no trusted one, and splits no piece.
+
+part of swaps
+
+import ../../algebra { calls_return, regroups, undoes }
+import ../graph { relation_of }
+import ../guess { are_even, is_even }
+import ../routes { is_satisfied, move_is_satisfied }
+import ../tour { branches_nest, loose_branch_has_one_edge, marks_change_at_borders, root_is_shared }
+import ../votes { edge_stays_in_its_tree }
+
+spec fn Turf.is_loose(self, branch: Int) -> Bool {
+  @nearest.get(branch) is some(nearest) and nearest is some(found) and found == branch
+}
+
+spec fn Turf.is_nearest(self, tour: Tour, time: Size) -> Bool {
+  require time < @nearest.size <= tour.visits.size
+
+  (if @nearest[time] is some(branch) {
+    @is_loose(branch)
+      and tour.holds(branch, time)
+      and tour.visits[branch].parent is some(parent)
+      and parent < branch
+  })
+    and every other in 0..@nearest.size {
+      if @is_loose(other) and tour.holds(other, time) {
+        @nearest[time] is some(branch) and other <= branch
+      }
+    }
+}
+
+spec fn Turf.is_of(self, tour: Tour) -> Bool {
+  @nearest.size == tour.visits.size
+    and @owners.size == tour.visits.size
+    and (every inner in 0..tour.visits.size {
+      every outer in 0..inner {
+        if tour.holds(outer, inner) {
+          tour.end(inner) <= tour.end(outer)
+            and tour.visits[inner].parent is some(parent)
+            and outer <= parent
+        }
+      }
+    })
+    and every time in 0..@nearest.size { @is_nearest(tour, time) }
+}
+
+spec fn Turf.has_given_only_to(self, earlier: Turf, bloc: Size) -> Bool {
+  @nearest == earlier.nearest
+    and @owners.size == earlier.owners.size
+    and every branch, owner in earlier.owners {
+      @owners[branch] == owner or (owner is none and @owners[branch] == bloc)
+    }
+}
+
+spec fn Turf.has_another_owner(self, bloc: Size) -> Bool {
+  any owner in @owners { owner is some(other) and other != bloc }
+}
+
+spec fn Turf.has_loop<R: Relation>(
+  self,
+  graph: Graph<R>,
+  tour: Tour,
+  voter: Move,
+  bloc: Size,
+) -> Bool {
+  every branch, owner in @owners {
+    if @is_loose(branch) and tour.is_crossed(graph, branch, voter.edge) { owner == bloc }
+  }
+}
+
+// Whether one bloc's two voters stay on one side of another's branch.
+spec fn leaves_alone<R: Relation>(
+  graph: Graph<R>,
+  tour: Tour,
+  bloc: Bloc<R>,
+  other: Bloc<R>,
+) -> Bool {
+  not tour.is_crossed(graph, other.branch, bloc.first.edge)
+    and not tour.is_crossed(graph, other.branch, bloc.second.edge)
+}
+
+spec fn are_apart<R: Relation>(graph: Graph<R>, tour: Tour, blocs: [Bloc<R>]) -> Bool {
+  every a in 0..blocs.size {
+    every b in 0..blocs.size { a == b or leaves_alone(graph, tour, blocs[a], blocs[b]) }
+  }
+}
+
+spec fn own_shift<R: Relation>(winners: [Bloc<R>], time: Int) -> R {
+  last = winners.last() else return R.identity()
+  if last.branch == time { last.shift } else { own_shift(winners[..winners.size - 1], time) }
+}
+
+proof fn own_shift_is_a_winners<R: Relation>(winners: [Bloc<R>], time: Int) {
+  decreases winners.size
+  claim (any winner in winners {
+    winner.branch == time and identical(winner.shift, own_shift(winners, time))
+  })
+    or (identical(own_shift(winners, time), R.identity())
+      and every winner in winners { winner.branch != time })
+
+  if winners.size > 0 { own_shift_is_a_winners(winners[..winners.size - 1], time) }
+}
+
+spec fn is_shifted<R: Relation>(tour: Tour, winners: [Bloc<R>], shifts: [R], time: Size) -> Bool {
+  time < shifts.size
+    and shifts.size == tour.visits.size
+    and if tour.visits[time].parent is some(parent) {
+      parent < time and shifts[time] == shifts[parent].followed_by(own_shift(winners, time))
+    }
+}
+
+spec data Round<R: Relation> {
+  graph: Graph<R>,
+  is_trusted: [Bool],
+  guess: Guess<R>,
+  tour: Tour,
+  winners: [Bloc<R>],
+  shifts: [R],
+  next: Guess<R>,
+}
+
+spec fn Round.is_sound(self) -> Bool {
+  is_lawful<R>()
+    and is_round(@graph, @is_trusted, @guess, @tour)
+    and joins_pieces(@graph, @guess.is_kept)
+    and (every winner in @winners { is_bloc(@graph, @is_trusted, @guess, @tour, winner) })
+    and are_apart(@graph, @tour, @winners)
+    and @shifts.size == @tour.visits.size
+    and (every time in 0..@shifts.size { is_shifted(@tour, @winners, @shifts, time) })
+    and @next.is_of(@graph)
+    and every node, value in @next.values {
+      value == @shifts[@tour.times[node]].followed_by(@guess.values[node])
+    }
+}
+
+spec fn Round.borders(self) -> [Size] { @winners.map(winner => winner.branch) }
+
+// Whether marks, given by time, change only where a winner's branch starts.
+spec fn Round.changes_at_borders<R: Relation, Mark: Exact + Equal>(self, marks: [Mark]) -> Bool {
+  marks.size == @tour.visits.size and every time, visit in @tour.visits {
+    if visit.parent is some(parent) and not @borders().has(time) {
+      parent < time and marks[time] == marks[parent]
+    }
+  }
+}
+
+proof fn shifts_change_at_borders<R: Relation>(round: Round<R>) {
+  require round.is_sound()
+  claim round.changes_at_borders(round.shifts)
+
+  prove every time, visit in round.tour.visits {
+    if visit.parent is some(parent) and not round.borders().has(time) {
+      parent < time and round.shifts[time] == round.shifts[parent]
+    }
+  } by {
+    own_shift_is_a_winners(round.winners, time)
+    prove is_shifted(round.tour, round.winners, round.shifts, time)
+    if visit.parent is some(parent) { undoes(round.shifts[parent], R.identity()) }
+  }
+}
+
+spec fn hangs_by(tour: Tour, branch: Size, index: Int) -> Bool {
+  tour.visits.get(branch) is some(visit) and visit.arrival is some(move) and move.edge == index
+}
+
+// A kept edge stays, unless a winner's branch hangs by it.
+proof fn kept_edge_stays<R: Relation>(round: Round<R>, index: Size) {
+  require round.is_sound(), round.guess.is_kept.get(index) == true
+  require every winner in round.winners { not hangs_by(round.tour, winner.branch, index) }
+  claim round.next.is_kept[index]
+
+  Round { graph, is_trusted, guess, tour, shifts, .. } = round
+  edge = graph.edges[index]
+  prove every branch in round.borders() { not tour.is_crossed(graph, branch, index) } by {
+    if tour.is_crossed(graph, branch, index) {
+      loose_branch_has_one_edge(graph, guess.is_kept, is_trusted, tour, branch, index)
+    }
+  }
+
+  shifts_change_at_borders(round)
+  edge_stays_in_its_tree(graph, guess.is_kept, tour, Move { edge: index, is_backward: false })
+  marks_change_at_borders(
+    graph,
+    guess.is_kept,
+    tour,
+    shifts,
+    round.borders(),
+    tour.times[edge.from],
+    tour.times[edge.to],
+  )
+  regroups(shifts[tour.times[edge.from]], guess.values[edge.from], edge.relation)
+}
+
+spec fn Round.is_voter(self, at: Int, voter: Move) -> Bool {
+  @winners.get(at) is some(winner) and (voter == winner.first or voter == winner.second)
+}
+
+// A voter joins the same two parts as the edge that it replaces.
+proof fn voter_runs_alongside<R: Relation, Mark: Exact + Equal>(
+  round: Round<R>,
+  marks: [Mark],
+  at: Int,
+  voter: Move,
+  parent: Size,
+) {
+  require round.is_sound(), round.changes_at_borders(marks), round.is_voter(at, voter)
+  require round.tour.visits[round.winners[at].branch].parent == parent
+  claim marks[round.tour.times[round.graph.end(voter)]] == marks[round.winners[at].branch]
+  claim marks[round.tour.times[round.graph.start(voter)]] == marks[parent]
+
+  Round { graph, guess, tour, winners, .. } = round
+  (own, from, to) =
+    (winners[at].branch, tour.times[graph.start(voter)], tour.times[graph.end(voter)])
+  prove tour.holds(own, to) and not tour.holds(own, from)
+  prove every branch in round.borders() {
+    branch < tour.visits.size and (branch == own or not tour.separates(branch, from, to))
+  }
+
+  prove every branch in round.borders() {
+    not tour.separates(branch, to, own) and not tour.separates(branch, from, parent)
+  } by {
+    branches_nest(graph, guess.is_kept, tour, branch, own)
+    branches_nest(graph, guess.is_kept, tour, own, branch)
+    branch_follows_parents(graph, guess.is_kept, tour, branch, own)
+  }
+
+  edge_stays_in_its_tree(graph, guess.is_kept, tour, voter)
+  root_is_shared(graph, guess.is_kept, tour, own, to)
+  marks_change_at_borders(graph, guess.is_kept, tour, marks, round.borders(), to, own)
+  marks_change_at_borders(graph, guess.is_kept, tour, marks, round.borders(), from, parent)
+}
+
+proof fn voter_is_kept<R: Relation>(round: Round<R>, at: Int, voter: Move) {
+  require round.is_sound(), round.is_voter(at, voter)
+  claim round.next.is_kept[voter.edge]
+
+  Round { graph, guess, tour, winners, shifts, next, .. } = round
+  winner = winners[at]
+  prove is_shifted(tour, winners, shifts, winner.branch)
+  prove every other in 0..winners.size {
+    if winners[other].branch == winner.branch { other == at }
+  } by {
+    prove tour.is_crossed(graph, winner.branch, winner.first.edge)
+  }
+
+  own_shift_is_a_winners(winners, winner.branch)
+  prove tour.visits[winner.branch].parent is not none
+  if tour.visits[winner.branch].parent is some(parent) {
+    shifts_change_at_borders(round)
+    voter_runs_alongside(round, shifts, at, voter, parent)
+    shift_mends(
+      shifts[parent],
+      guess.values[graph.start(voter)],
+      relation_of(graph, voter),
+      guess.values[graph.end(voter)],
+    )
+    move_is_satisfied(graph, next.values, voter)
+  }
+}
+
+proof fn shift_mends<R: Relation>(outer: R, start: R, relation: R, end: R) {
+  require is_lawful<R>()
+
+  spec shift = start.followed_by(relation).followed_by(end.undone())
+
+  claim outer.followed_by(start).followed_by(relation) == outer.followed_by(shift).followed_by(end)
+
+  regroups(outer, start, relation)
+  regroups(outer, shift, end)
+  undoes(start.followed_by(relation), end)
+}
+
+spec fn aside_count(is_kept: [Bool]) -> Int { is_kept.count(kept => not kept) }
+
+// Returns the edges that are sure to be kept, as if the first few swaps were made one at a time.
+spec fn Round.kept_after(self, count: Int) -> [Bool] {
+  require @is_sound(), 0 <= count <= @winners.size
+  decreases count
+  claim result.size == @guess.is_kept.size
+
+  if count == 0 { return @guess.is_kept }
+  winner = @winners[count - 1]
+  lost = @tour.visits[winner.branch].arrival else return @guess.is_kept
+  @kept_after(count - 1)
+    .with_item_at(lost.edge, false)
+    .with_item_at(winner.first.edge, true)
+    .with_item_at(winner.second.edge, true)
+}
+
+spec fn Round.is_sure(self, count: Int, index: Size) -> Bool {
+  0 <= count <= @winners.size
+    and if @guess.is_kept.get(index) == true {
+      every at in 0..count { not hangs_by(@tour, @winners[at].branch, index) }
+    } else {
+      any at in 0..count {
+        @winners[at].first.edge == index or @winners[at].second.edge == index
+      }
+    }
+}
+
+proof fn each_swap_gains<R: Relation>(round: Round<R>, count: Int) {
+  require round.is_sound(), 0 <= count <= round.winners.size
+  decreases count
+  claim aside_count(round.kept_after(count)) <= aside_count(round.guess.is_kept) - count
+  claim every index, is_kept in round.kept_after(count) {
+    if is_kept { round.is_sure(count, index) }
+  }
+
+  if count == 0 { return }
+  each_swap_gains(round, count - 1)
+  (winner, before) = (round.winners[count - 1], round.kept_after(count - 1))
+  prove is_bloc(round.graph, round.is_trusted, round.guess, round.tour, winner)
+  prove round.tour.is_crossed(round.graph, winner.branch, winner.first.edge)
+    and round.tour.is_crossed(round.graph, winner.branch, winner.second.edge)
+  prove winner.first.edge != winner.second.edge
+  prove not before[winner.first.edge] and not before[winner.second.edge]
+  if round.tour.visits[winner.branch].arrival is some(lost) {
+    prove round.guess.is_kept[lost.edge]
+    one_swap_gains(before, lost.edge, winner.first.edge, winner.second.edge)
+  }
+}
+
+proof fn one_swap_gains(is_kept: [Bool], lost: Size, first: Size, second: Size) {
+  require lost < is_kept.size,
+    first != second,
+    is_kept.get(first) == false,
+    is_kept.get(second) == false
+  claim aside_count(
+    is_kept.with_item_at(lost, false).with_item_at(first, true).with_item_at(second, true)
+  ) < aside_count(is_kept)
+}
+
+proof fn fewer_are_aside(more: [Bool], fewer: [Bool]) {
+  require includes(more, fewer)
+  claim aside_count(more) <= aside_count(fewer)
+}
+
+proof fn pieces_stay_joined<R: Relation>(round: Round<R>, marks: [Size], index: Size) {
+  require round.is_sound(),
+    are_even(round.graph, marks, round.next.is_kept),
+    round.guess.is_kept.get(index) == true
+  claim is_even(round.graph, marks, index)
+
+  Round { graph, tour, winners, .. } = round
+  by_time = tour.visits.map(visit => marks[visit.node])
+  prove every time, visit in tour.visits {
+    if visit.parent is some(parent) and not round.borders().has(time) {
+      parent < time and by_time[time] == by_time[parent]
+    }
+  } by {
+    if visit.arrival is some(move) {
+      prove every winner in winners { not hangs_by(tour, winner.branch, move.edge) }
+      kept_edge_stays(round, move.edge)
+      prove is_even(graph, marks, move.edge)
+    }
+  }
+
+  if winners.find_where(winner => hangs_by(tour, winner.branch, index)) is some(at) {
+    prove tour.visits[winners[at].branch].parent is not none
+    if tour.visits[winners[at].branch].parent is some(parent) {
+      voter_is_kept(round, at, winners[at].first)
+      prove is_even(graph, marks, winners[at].first.edge)
+      voter_runs_alongside(round, by_time, at, winners[at].first, parent)
+    }
+  } else {
+    kept_edge_stays(round, index)
+  }
+}
+
+proof fn swaps_gain<R: Relation>(round: Round<R>) {
+  require round.is_sound()
+  claim aside_count(round.next.is_kept)
+      <= aside_count(round.guess.is_kept) - round.winners.size by {
+    sure = round.kept_after(round.winners.size)
+    each_swap_gains(round, round.winners.size)
+    prove every index in 0..sure.size {
+      if sure[index] { round.next.is_kept[index] }
+    } by {
+      sure_edge_is_kept(round, index)
+    }
+
+    fewer_are_aside(round.next.is_kept, sure)
+  }
+
+  claim every index, is_trusted in round.is_trusted {
+    if is_trusted and round.guess.is_kept[index] { round.next.is_kept[index] }
+  } by {
+    kept_edge_stays(round, index)
+  }
+
+  claim joins_pieces(round.graph, round.next.is_kept) by {
+    prove every marks: [Size] {
+      if are_even(round.graph, marks, round.next.is_kept) {
+        are_even(round.graph, marks, round.guess.is_kept)
+      }
+    } by {
+      prove every index, is_kept in round.guess.is_kept {
+        if is_kept { is_even(round.graph, marks, index) }
+      } by {
+        pieces_stay_joined(round, marks, index)
+      }
+    }
+  }
+}
+
+proof fn sure_edge_is_kept<R: Relation>(round: Round<R>, index: Size) {
+  require round.is_sound(),
+    index < round.guess.is_kept.size,
+    round.is_sure(round.winners.size, index)
+  claim round.next.is_kept[index]
+
+  if round.guess.is_kept[index] {
+    kept_edge_stays(round, index)
+  } else if round.winners.find_where(
+    winner => winner.first.edge == index or winner.second.edge == index
+  ) is some(at) {
+    voter_is_kept(round, at, round.winners[at].first)
+    voter_is_kept(round, at, round.winners[at].second)
+  }
+}
