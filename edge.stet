@@ -166,6 +166,55 @@ pub spec fn can_all_be_true<Node: Owned + Key, R: Relation>(edges: [Edge<Node, R
   any values: SpecMap<Node, R> { satisfies_all(values, edges) }
 }
 
+// Whether the nodes could be given values that satisfy the chosen edges.
+pub spec fn can_be_true_together<Node: Owned + Key, R: Relation>(
+  edges: [Edge<Node, R>],
+  is_chosen: [Bool],
+) -> Bool {
+  any values: SpecMap<Node, R> { satisfies_chosen(values, edges, is_chosen) }
+}
+
+pub spec fn satisfies_chosen<Node: Owned + Key, R: Relation>(
+  values: SpecMap<Node, R>,
+  edges: [Edge<Node, R>],
+  is_chosen: [Bool],
+) -> Bool {
+  is_chosen.size == edges.size and every at, edge in edges {
+    if is_chosen[at] {
+      values.get(edge.from) is some(start)
+        and values.get(edge.to) is some(end)
+        and start.followed_by(edge.relation) == end
+    }
+  }
+}
+
+// Whether a contradictory loop is made of the chosen edges.
+pub spec fn is_loop_among<Node: Owned + Equal, R: Relation>(
+  edges: [Edge<Node, R>],
+  is_chosen: [Bool],
+  steps: [Step<Node, R>],
+) -> Bool {
+  is_contradictory_loop(edges, steps) and every step in steps { is_chosen.get(step.edge) == true }
+}
+
+// Whether no contradictory loop of the chosen edges has fewer steps.
+pub spec fn is_shortest_among<Node: Owned + Equal, R: Relation>(
+  edges: [Edge<Node, R>],
+  is_chosen: [Bool],
+  steps: [Step<Node, R>],
+) -> Bool {
+  every other: List<Step<Node, R>> {
+    if is_loop_among(edges, is_chosen, other) { steps.size <= other.size }
+  }
+}
+
+// Whether the positions are in a list of that size, each once and in order.
+pub spec fn are_rising(positions: [Size], size: Int) -> Bool {
+  (every position in positions { position < size }) and every last in 0..positions.size {
+    every first in 0..last { positions[first] < positions[last] }
+  }
+}
+
 // Edges that have a contradictory loop can't all be true, whatever the values are.
 pub proof fn loop_rules_out_values<Node: Owned + Key, R: Relation>(
   edges: [Edge<Node, R>],

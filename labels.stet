@@ -2,7 +2,7 @@
 
 pub module
 
-part sift, proofs/pieces, proofs/renamed_values, proofs/renamed_walks
+part sift, proofs/chosen_edges, proofs/pieces, proofs/renamed_values, proofs/renamed_walks
 
 import ./edge {
   can_all_be_true, compose, composition, has_no_shortcut, is_closed_chain, is_contradictory_loop,

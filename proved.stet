@@ -1,11 +1,14 @@
-// What the claims of `solve` and `set_anchor` come to, for any relation that keeps the laws. Both
-// leave labels that fit the edges. This file is only here for its proofs.
+// What the claims of `solve`, `sift` and `set_anchor` come to, for any relation that keeps the
+// laws. All leave labels that fit the edges. This file is only here for its proofs.
 //
 // Keep them all generic. If one names a relation, then what it calls is proved for just that one,
 // and no longer for any. test/proofs_are_generic.sh checks for that.
 
-import ./edge { Edge, Step, composition, is_step, is_walk }
-import ./labels { Labels, solve }
+import ./edge {
+  Edge, Step, can_all_be_true, can_be_true_together, composition, is_step, is_walk, satisfies_all,
+  satisfies_chosen,
+}
+import ./labels { Labels, sift, solve }
 import ./relation { Relation, is_lawful, laws_hold }
 
 // The values satisfy every edge exactly, wherever the anchors are.
@@ -83,5 +86,43 @@ pub proof fn removing_a_culprit_is_what_works<Node: Key + Owned + Copy, R: Relat
   require is_lawful<R>(), at < edges.size
   claim if solve(edges) returns :contradiction(found) and solve(edges.without(at)) returns outcome {
     found.culprits.has(at) == (outcome is :consistent(..))
+  }
+}
+
+// What a user relies on after sifting: whatever wasn't set aside can be checked against the values.
+pub proof fn values_satisfy_every_kept_edge<Node: Key + Owned + Copy, R: Relation>(
+  edges: [Edge<Node, R>],
+  trusted: [Size],
+  at: Size,
+) {
+  require is_lawful<R>(), at < edges.size
+  claim if sift(edges, trusted) returns :sifted(found)
+      and (trusted.has(at) or not found.set_aside.has(at)) {
+    found.labels.value(edges[at].from) is some(start)
+      and found.labels.value(edges[at].to) is some(end)
+      and start.then(edges[at].relation) == end
+  }
+
+  if sift(edges, trusted) returns :sifted(found) and not found.set_aside.has(at) {
+    values_satisfy_every_edge(found.labels, [edges[at]], 0)
+  }
+}
+
+// The harm that sifting must never do: to lose a reading when none is wrong.
+pub proof fn agreeing_edges_are_all_kept<Node: Key + Owned + Copy, R: Relation>(
+  edges: [Edge<Node, R>],
+  trusted: [Size],
+) {
+  require is_lawful<R>(), can_all_be_true(edges)
+  claim if sift(edges, trusted) returns outcome {
+    outcome is :sifted(found) and found.set_aside.is_empty()
+  }
+
+  prove every is_chosen: [Bool] {
+    if is_chosen.size == edges.size { can_be_true_together(edges, is_chosen) }
+  } by {
+    prove every values: SpecMap<Node, R> {
+      if satisfies_all(values, edges) { satisfies_chosen(values, edges, is_chosen) }
+    }
   }
 }

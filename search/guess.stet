@@ -14,7 +14,20 @@ pub type Guess<R: Relation> { pub readonly values: List<R>, pub readonly is_kept
 pub spec fn Guess.is_of(self, graph: Graph<R>) -> Bool {
   @values.size == graph.node_count()
     and @is_kept.size == graph.edges.size
-    and every index, is_kept in @is_kept { is_kept == is_satisfied(graph, @values, index) }
+    and (every index, is_kept in @is_kept { is_kept == is_satisfied(graph, @values, index) })
+    and are_checked(graph, @values, @is_kept)
+}
+
+// This says of the relation's own `then` what `is_satisfied` says of the proofs' version.
+spec fn are_checked<R: Relation>(graph: Graph<R>, values: [R], is_kept: [Bool]) -> Bool {
+  opaque
+
+  values.size == graph.node_count()
+    and is_kept.size <= graph.edges.size
+    and every index in 0..is_kept.size {
+      edge = graph.edges[index]
+      if is_kept[index] { values[edge.from].then(edge.relation) == values[edge.to] }
+    }
 }
 
 pub spec fn satisfy_chosen<R: Relation>(graph: Graph<R>, values: [R], is_chosen: [Bool]) -> Bool {
@@ -62,6 +75,7 @@ internal fn Guess.new(graph: Graph<R>, take values: List<R>) -> Guess<R> {
   for index, edge in graph.edges {
     invariant is_kept.size == index
       and every done in 0..index { is_kept[done] == is_satisfied(graph, values, done) }
+    invariant are_checked(graph, values, is_kept)
 
     is_kept.push(values[edge.from].then(edge.relation) == values[edge.to])
   }

@@ -119,8 +119,3 @@ proof fn roots_are_joined<R: Relation>(graph: Graph<R>, forest: Forest<R>, is_ke
     tree_stays_inside(graph, forest, marks.map(mark => mark == marks[node]), node)
   }
 }
-
-// Stops a search that has met what the laws rule out.
-pub fn give_up() -> never {
-  panic("the relation breaks one of its laws: try relation.broken_law")
-}

@@ -31,7 +31,8 @@ Drift is Relation {
 
 fn is_refused<R: Relation>(take relation: R?) -> Bool {
   edge = Edge { from: 0, to: 0, relation: relation else panic("that isn't a relation") }
-  labels.solve([edge]) is :contradiction(..)
+  :sifted(found) = labels.sift([edge]) else return false
+  labels.solve([edge]) is :contradiction(..) and found.explain(0) is not none
 }
 
 fn main() -> u8 {

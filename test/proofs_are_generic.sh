@@ -4,9 +4,10 @@
 # changes. So this checks that each public call is still proved "at a sample type".
 
 verdicts=$(stet prove labels.stet solve Labels.relation Labels.value Labels.anchor \
-  Labels.set_anchor Labels.pieces 2>&1) || { echo "$verdicts"; exit 1; }
+  Labels.set_anchor Labels.pieces sift Sifted.explain 2>&1) || { echo "$verdicts"; exit 1; }
 
-for name in solve Labels.relation Labels.value Labels.anchor Labels.set_anchor Labels.pieces; do
+for name in solve Labels.relation Labels.value Labels.anchor Labels.set_anchor Labels.pieces \
+  sift Sifted.explain; do
   if ! echo "$verdicts" | grep -qF "$name at a sample type"; then
     echo "$name is no longer proved for any relation:"
     echo "$verdicts"
