@@ -35,10 +35,5 @@ Rules 1 and 5 to 7 are about `solve`. In `sift`'s labels, the chains of rule 3 a
   edges first mention them.
 - A ratio may be negative. A permutation leaves the positions past the end of its list alone, so
   permutations of different sizes can be mixed.
-- `sift` may give any answer that meets rules 8 to 10, but the same edges and the same trusted edges
-  always give the same one, however the trusted positions are ordered or repeated.
-- A trusted position past the end of the list fails before anything else, with the first one listed.
-- `sift`'s nodes, pieces and first anchors come from the whole list, set-aside edges included.
-- A set-aside edge's loop is a shortest contradictory one of that edge and kept edges. Its rivals are
-  the untrusted kept edges that could have gone in its place. No other position has either, and
-  neither is worked out until I ask.
+- A trusted position may be repeated. `explain` gives none for a position outside the list, even a
+  negative one.

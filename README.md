@@ -1,6 +1,7 @@
 # labels
 Turns edges that state relative facts, such as same or opposite, offsets or ratios, into node values,
-or returns a short loop that contradicts itself.
+or returns a short loop that contradicts itself. It can also set the wrong edges aside, and label the
+rest.
 
 Add it to a program with `stet add DIR acme/labels`, where DIR is this folder and `acme` is any scope
 that you like.
@@ -66,6 +67,68 @@ between two of its nodes that's shorter than the way along it.
 | no culprit | up to 32 edges | It has no shortcut. A shorter contradictory loop may lie elsewhere. |
 | no culprit | more than 32 edges | No single edge is a shortcut, but a route of two or more may be, since ruling those out would take a search from each of its nodes. A shorter contradictory loop may lie elsewhere. |
 
+## Setting wrong edges aside
+If several edges may be wrong, call `sift(edges, trusted)`. `trusted` is a `List<Size>` of the positions
+of edges that have to stay, in any order, and can be left out.
+
+```stet
+import acme/labels { Edge }
+import acme/labels/offset { Offset }
+
+fn main() {
+  readings: List<Edge<Text, Offset>> = [
+    Edge { from: "a", to: "b", relation: Offset(9) },  // This is the blunder.
+    Edge { from: "a", to: "c", relation: Offset(1) },
+    Edge { from: "c", to: "b", relation: Offset(1) },
+    Edge { from: "a", to: "d", relation: Offset(5) },
+    Edge { from: "d", to: "b", relation: Offset(-3) },
+  ]
+
+  match labels.sift(readings, trusted: [1]) {
+    :sifted(found) => {
+      if found.labels.relation("a", "b") is some(rise) { Console.print("b is {rise} from a") }  // +2
+      for position in found.set_aside {
+        why = found.explain(position) else continue
+
+        // edge 0 is on a loop that comes to +7, and its rivals are []
+        Console.print(
+          "edge {position} is on a loop that comes to {why.net}, and its rivals are {why.rivals}",
+        )
+      }
+    }
+    :contradiction(found) => Console.print("stop trusting one of {found.culprits}")
+  }
+}
+```
+
+- A trusted edge is always kept.
+- The kept edges agree, and putting back any one edge would spoil that.
+- No kept edge is *outvoted*, unless you trust it: removing it wouldn't let two set-aside edges be put
+  back together.
+
+Many answers may meet those rules, and the same edges with the same trusted ones always get the same
+answer. **It needn't set aside the fewest edges possible, and the edges can't always show which of
+them is really wrong.** In a lone triangle, any of the three could go. And two wrong edges that back
+each other up can't be outvoted, so they may both stay, at the cost of many good ones. That's common
+with `Side`, where all errors are alike: 3,000 wrong edges in a grid of 300,000 got 15,000 set aside.
+
+In `:sifted(found)`, every position is one in your whole list.
+
+| Part | What it holds |
+|-|-|
+| `labels` | Labels with all the calls above. Values and relations come from the kept edges alone. The nodes, the pieces, their order and the first anchors come from the whole list. |
+| `set_aside` | The positions of the other edges, in rising order. |
+| `explain(position)` | Why that edge was set aside, or none if it wasn't. Moving an anchor doesn't change it. |
+
+| Field of `explain`'s answer | What it holds |
+|-|-|
+| `steps`, `net` | A shortest contradictory loop of that edge and kept ones, in the same form as `solve`'s, and what it composes to. |
+| `rivals` | The untrusted kept edges that could have gone in its place, in rising order. They're the ones to measure again, along with the edge itself. |
+
+If the trusted edges contradict each other, `sift` returns the `:contradiction(found)` that `solve`
+gives for just those, with positions in your whole list. Before anything else, it fails with
+`UnknownEdge { position }` at the first trusted position that's past the end of the list.
+
 ## Relations
 | Module | Relation | For example |
 |-|-|-|
@@ -78,8 +141,8 @@ between two of its nodes that's shorter than the way along it.
 For one of your own, give a type the `identity`, `then` and `inverse` of the trait `Relation`, in
 labels/relation, as the demo does for tiles that turn and flip. It has to keep three laws exactly: the
 identity changes nothing, an inverse undoes, and grouping makes no difference. `broken_law(samples)`
-tests them. Floats round, so they don't qualify. With a relation that breaks a law, `solve` may panic
-or give wrong answers.
+tests them. Floats round, so they don't qualify. With a relation that breaks a law, `solve` and `sift`
+may panic or give wrong answers.
 
 ## Speed
 `solve` takes linear time. A million offsets take about a second if they agree or have a culprit. With
@@ -87,12 +150,28 @@ no culprit, it goes over the edges again for each shortcut that it takes, but on
 Most graphs need a few shortcuts at most, and a million edges that are built to offer thousands take
 about 15 seconds. The calls that look up or anchor a node don't search the graph.
 
+If the edges agree, `sift` takes as long as `solve`. If not, it goes over them in rounds, and each round
+swaps many outvoted edges. These times are for 300,000 offsets, with each wrong one off by a different
+amount.
+
+| Wrong edges | A grid | Random edges among 100,000 nodes | The slowest of 12 shapes |
+|-|-|-|-|
+| 50 | 0.5 s | 1 s | 1 s |
+| 3,000 | 1 s | 1 s | 2 s |
+| 30,000 | 9 s | 2 s | 10 s |
+
+Relations can't be sorted or hashed, so the set-aside edges are compared in pairs, and at worst the time
+grows with the square of their number, in each round. Edges that are all noise take 12 seconds for
+100,000, and 95 for 300,000. `explain` does nothing until you call it, and then takes about as long as
+`solve` each time, which is 0.2 seconds on that grid. For its sake, the answer holds a copy of the edges
+if any were set aside.
+
 Ratios never round, so along a long chain their digits pile up, and time and memory grow with the
 square of its length. A ring of 20,000 six-digit rates takes about 7 seconds and 2 GB.
 
 ## What's proved
 These hold for any type of node, and any relation that keeps the laws. The claims are at the top of
-each function in labels.stet, and proved.stet draws the conclusions from them.
+each function in labels.stet and sift.stet, and proved.stet draws the conclusions from them.
 
 - **An answer.** `solve` always ends, and never panics. It accepts exactly the edges that could all be
   true. The calls in the first table never panic either.
@@ -107,11 +186,25 @@ each function in labels.stet, and proved.stet draws the conclusions from them.
   Every row of the table on its length is proved too.
 - **Culprits.** An edge is named exactly when the rest could all be true, and so exactly when `solve`
   would accept the rest. Each is named once, in order.
+- **Sifting.** `sift` always ends, and never panics. It fails just when a trusted position is past the
+  end, and gives the first. Otherwise it returns labels exactly when the trusted edges could all be
+  true. Every trusted edge is kept, the values satisfy every kept edge, no set-aside edge could be put
+  back, and no untrusted kept edge is outvoted. So if all the edges agree, all are kept. The nodes, their
+  order, the pieces and the first anchors are those of the whole list, and nodes that no chain of kept
+  edges joins are unrelated.
+- **Reasons.** `explain` always ends, never panics, and answers for just the set-aside edges. Its loop is
+  made of that edge and kept ones, has the form above, and no such loop is shorter. Its rivals are
+  exactly the untrusted kept edges that could have gone instead, in order.
+- **Trusted edges that contradict each other.** The loop is made of trusted edges and has the form
+  above. The culprits are exactly those whose removal would let the other trusted edges agree, and if
+  there's one, no loop of trusted edges is shorter.
 
 If a relation breaks a law, `solve` still ends, and its only panic is the one that says so. Every call
 checks the values that it stores against each edge, and checks that a loop closes and composes to
 something other than no change. It's proved that no answer skips those checks. But the culprits may
 then be wrong, and so may what `value` and `relation` work out from the stored values.
+`sift` and `explain` also still end, with no other panic, and `sift` checks on every call that its stored
+values satisfy the kept edges, and that those include the trusted ones.
 `broken_law` is proved to name a law only if the samples break it, and to miss none that they do.
 
 | Relation | What's proved of it |
@@ -130,17 +223,21 @@ then be wrong, and so may what `value` and `relation` work out from the stored v
   type with an `equals` of its own.
 - They rely on the claims of std and big. If a claim of your own relies on one of this package's, your
   release proves that again for your types, which can take minutes. Otherwise it proves none of them.
-- They don't let you call `solve` under `must not panic`, which sees its checks and refuses it.
+- They don't let you call `solve`, `sift` or `explain` under `must not panic`, which sees their checks
+  and refuses them.
 
 ### What's only tested
 - That big's `gcd` is right, against Euclid's, and so that a ratio's calls never panic.
 - That `Turn.new` and a turn's `then` and `inverse` give the right number of steps, and the laws of a
   whole `Turn<n>` for sizes other than 4. Also `Offset.to_int`, and how each relation is printed.
 - That a node which no edge mentions is related to itself by no change.
-- That with floats, `solve` gives an answer or that one panic.
+- That with floats, `solve` and `sift` give an answer or that one panic.
+- That the order of the trusted positions makes no difference to `sift`'s answer, and that when they
+  contradict each other, it picks the very loop that `solve` does.
 - The speed, which is measured. All that's proved of it is that `solve` searches outward over the
-  whole graph at most 40 times, and that's proved for `Side`. test/large.stet checks the answers on a
-  million edges.
+  whole graph at most 40 times, and that's proved for `Side`. Nothing is proved of how many
+  rounds `sift` takes, except that each keeps more edges than the last. test/large.stet checks the
+  answers of both on a million edges.
 
 tests/model.tests also compares `solve` with a slow model that tries every walk, in case a claim says
-the wrong thing.
+the wrong thing. tests/sift_model.tests checks `sift` by putting edges back and taking them out.

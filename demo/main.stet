@@ -41,6 +41,29 @@ fn compare_clocks() {
   }
 }
 
+// With two wrong readings, no single one is a culprit, so `solve` couldn't say what to drop.
+fn sift_clocks() {
+  readings: List<Edge<Text, Offset>> = [
+    runs_ahead("tower", of: "station", seconds: 50),
+    runs_ahead("school", of: "station", seconds: 3),
+    runs_ahead("school", of: "tower", seconds: -2),
+    runs_ahead("harbor", of: "station", seconds: 15),
+    runs_ahead("harbor", of: "tower", seconds: 10),
+    runs_ahead("galley", of: "harbor", seconds: 1),
+    runs_ahead("galley", of: "school", seconds: 31),
+  ]
+
+  match labels.sift(readings, trusted: [1, 3, 5]) {
+    :sifted(found) => for position in found.set_aside {
+      why = found.explain(position) else continue
+      Console.print(
+        "Reading {position} is set aside: a loop of {why.steps.size} comes to {why.net}."
+      )
+    }
+    :contradiction(found) => print_contradiction(found)
+  }
+}
+
 // How a square tile lies: perhaps flipped, and then turned clockwise. A flip reverses the turns
 // that came before it, so the order of composition matters.
 data Pose { is_flipped: Bool, quarters: Int } where 0 <= quarters < 4
@@ -98,6 +121,8 @@ fn print_contradiction<R: Relation + Shown>(found: Contradiction<Text, R>) {
 
 fn main() {
   compare_clocks()
+  Console.print("")
+  sift_clocks()
   Console.print("")
   compare_tiles()
 }
