@@ -117,12 +117,4 @@ pub proof fn agreeing_edges_are_all_kept<Node: Key + Owned + Copy, R: Relation>(
   claim if sift(edges, trusted) returns outcome {
     outcome is :sifted(found) and found.set_aside.is_empty()
   }
-
-  prove every is_chosen: [Bool] {
-    if is_chosen.size == edges.size { can_be_true_together(edges, is_chosen) }
-  } by {
-    prove every values: SpecMap<Node, R> {
-      if satisfies_all(values, edges) { satisfies_chosen(values, edges, is_chosen) }
-    }
-  }
 }

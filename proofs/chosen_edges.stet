@@ -51,39 +51,14 @@ proof fn choice_carries_over<Node: Key + Owned + Copy, R: Relation>(
     agreement_carries_over(edges, numbering, graph, is_kept)
   }
 
-  claim if includes(is_kept, is_trusted) { can_be_true_together(edges, is_trusted) } by {
-    agreement_carries_over(edges, numbering, graph, is_kept)
-    prove every named: SpecMap<Node, R> {
-      if satisfies_chosen(named, edges, is_kept) { satisfies_chosen(named, edges, is_trusted) }
-    }
-  }
+  claim if includes(is_kept, is_trusted) { can_be_true_together(edges, is_trusted) }
 
   claim every at in 0..edges.size {
     is_kept[at] or not can_be_true_together(edges, is_kept.with_item_at(at, true))
-  } by {
-    agreement_carries_over(edges, numbering, graph, is_kept.with_item_at(at, true))
   }
 
   claim every at in 0..edges.size {
     if is_kept[at] and not is_trusted[at] { not is_outvoted(edges, is_kept, at) }
-  } by {
-    prove every last in 0..edges.size {
-      every first in 0..last {
-        is_kept[first]
-          or is_kept[last]
-          or not can_be_true_together(
-            edges,
-            is_kept.with_item_at(at, false).with_item_at(first, true).with_item_at(last, true),
-          )
-      }
-    } by {
-      agreement_carries_over(
-        edges,
-        numbering,
-        graph,
-        is_kept.with_item_at(at, false).with_item_at(first, true).with_item_at(last, true),
-      )
-    }
   }
 
   claim every nodes: Set<Node> {
@@ -120,14 +95,6 @@ proof fn picks_agree_alike<Node: Key + Owned, R: Relation>(
 ) {
   require are_picked(edges, is_chosen, positions, chosen)
   claim can_all_be_true(chosen) == can_be_true_together(edges, is_chosen)
-
-  prove every values: SpecMap<Node, R> {
-    if satisfies_all(values, chosen) { satisfies_chosen(values, edges, is_chosen) }
-  }
-
-  prove every values: SpecMap<Node, R> {
-    if satisfies_chosen(values, edges, is_chosen) { satisfies_all(values, chosen) }
-  }
 }
 
 proof fn culprits_move_to_whole_list<Node: Key + Owned, R: Relation>(
@@ -145,39 +112,15 @@ proof fn culprits_move_to_whole_list<Node: Key + Owned, R: Relation>(
     every at, culprit in given { culprit < chosen.size and moved[at] == positions[culprit] }
   claim are_culprits_among(edges, is_chosen, moved)
 
-  prove are_rising(given, chosen.size)
   prove every at, position in positions {
     moved.has(position) == can_be_true_together(edges, is_chosen.with_item_at(position, false))
   } by {
-    prove moved.has(position) == given.has(at)
-    one_is_dropped(edges, is_chosen, positions, chosen, at)
     picks_agree_alike(
       edges,
       is_chosen.with_item_at(position, false),
       positions.without(at),
       chosen.without(at),
     )
-  }
-}
-
-proof fn one_is_dropped<Node: Key + Owned, R: Relation>(
-  edges: [Edge<Node, R>],
-  is_chosen: [Bool],
-  positions: [Size],
-  chosen: [Edge<Node, R>],
-  at: Int,
-) {
-  require are_picked(edges, is_chosen, positions, chosen), 0 <= at < positions.size
-  claim are_picked(
-    edges,
-    is_chosen.with_item_at(positions[at], false),
-    positions.without(at),
-    chosen.without(at),
-  )
-
-  prove every other in 0..positions.size {
-    other == at
-      or positions.without(at)[if other < at { other } else { other - 1 }] == positions[other]
   }
 }
 
@@ -266,7 +209,6 @@ proof fn agreeing_edges_have_no_loop<Node: Key + Owned, R: Relation>(
   // The other edges are replaced by one of the loop's, which leaves every position as it was.
   only = range_list(0, edges.size)
     .map(at => edges[if is_chosen.get(at) == true { at } else { steps[0].edge }])
-  prove is_contradictory_loop(only, steps)
   prove every values: SpecMap<Node, R> { not satisfies_chosen(values, edges, is_chosen) } by {
     loop_rules_out_values(only, steps, values)
   }

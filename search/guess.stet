@@ -75,7 +75,6 @@ internal fn Guess.new(graph: Graph<R>, take values: List<R>) -> Guess<R> {
   for index, edge in graph.edges {
     invariant is_kept.size == index
       and every done in 0..index { is_kept[done] == is_satisfied(graph, values, done) }
-    invariant are_checked(graph, values, is_kept)
 
     is_kept.push(values[edge.from].then(edge.relation) == values[edge.to])
   }
@@ -150,10 +149,8 @@ fn guess_by_rank<R: Relation>(graph: Graph<R>, is_trusted: [Bool], ranks: [u64])
 
   var values = List.filled(graph.node_count(), R.identity())
   var growth = Growth { is_reached: List.filled(graph.node_count(), false) }
-  proof nothing_is_reached(graph, is_trusted, growth.is_reached, values)
   for root in 0..graph.node_count() {
-    invariant growth.is_of(graph, is_trusted)
-      and is_growing(graph, is_trusted, growth.is_reached, values)
+    // Each tree is finished before the next one starts.
     invariant every move: Move { not leads_out(graph, growth.is_reached, move) }
     invariant every earlier in 0..root { growth.is_reached[earlier] }
 
@@ -163,7 +160,6 @@ fn guess_by_rank<R: Relation>(graph: Graph<R>, is_trusted: [Bool], ranks: [u64])
     while growth.next_move(graph, proof_only(is_trusted)) is some(move) {
       invariant growth.is_of(graph, is_trusted)
         and is_growing(graph, is_trusted, growth.is_reached, values)
-      invariant every earlier in 0..root + 1 { growth.is_reached[earlier] }
       decreases growth.is_reached.count(is_reached => not is_reached)
 
       proof move_is_taken(graph, is_trusted, growth.is_reached, values, move)
@@ -202,8 +198,6 @@ fn Growth.reach<R: Relation>(
 
   @is_reached[node] = true
   for at, move in graph.exits[node] {
-    invariant @is_sound(graph, is_trusted)
-      and @is_reached == (old @is_reached).with_item_at(node, true)
     invariant every other: Move {
       @has_if_needed(graph, is_trusted, other) or graph.exits[node][at..].has(other)
     }

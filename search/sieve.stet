@@ -91,6 +91,7 @@ fn settled<R: Relation>(graph: Graph<R>, is_trusted: [Bool], take first: Guess<R
 
   var guess = first
   loop {
+    // Every round keeps the trusted edges, and leaves each piece in one part.
     invariant guess.is_of(graph) and includes(guess.is_kept, is_trusted)
     invariant if is_lawful<R>() { joins_pieces(graph, guess.is_kept) }
     decreases guess.aside_count()
@@ -115,7 +116,6 @@ proof fn roots_are_joined<R: Relation>(graph: Graph<R>, forest: Forest<R>, is_ke
       if are_even(graph, marks, is_kept) { marks.get(place.root) == marks.get(node) }
     }
   } by {
-    prove every index in 0..graph.edges.size { is_even(graph, marks, index) }
     tree_stays_inside(graph, forest, marks.map(mark => mark == marks[node]), node)
   }
 }

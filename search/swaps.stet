@@ -117,29 +117,9 @@ fn Turf.new<R: Relation>(
     invariant turf.nearest.size == time
       and turf.owners.size == tour.visits.size
       and every owner in turf.owners { owner is none }
-    invariant every done in 0..time {
-      turf.is_nearest(tour, done) and turf.is_loose(done) == tour.is_loose(is_trusted, done)
-    }
-
-    prove every branch in 0..tour.visits.size {
-      tour.holds(branch, time)
-        == (branch == time or (visit.parent is some(parent) and tour.holds(branch, parent)))
-    } by {
-      branch_follows_parents(graph, is_kept, tour, branch, time)
-    }
 
     inherited = if visit.parent is some(parent) { turf.nearest[parent] } else { none }
     turf.nearest.push(if tour.is_loose(is_trusted, time) { time } else { inherited })
-  }
-
-  prove every inner in 0..tour.visits.size {
-    every outer in 0..inner {
-      if tour.holds(outer, inner) {
-        tour.end(inner) <= tour.end(outer)
-          and tour.visits[inner].parent is some(parent)
-          and outer <= parent
-      }
-    }
   }
 
   turf
@@ -182,7 +162,6 @@ fn Turf.take_climb(edit self, tour: Tour, inside: Size, outside: Size, bloc: Siz
 
   var time = inside
   while @nearest[time] is some(branch) and not tour.holds(branch, outside) {
-    invariant @is_of(tour) and @has_given_only_to(old self, bloc) and time <= inside
     invariant every other in 0..tour.visits.size {
       if @is_loose(other) and tour.holds(other, inside) {
         tour.holds(other, time) or @owners[other] == bloc
@@ -215,7 +194,6 @@ fn shifts_by_time<R: Relation>(
 
   var shifts = List.filled(tour.visits.size, R.identity())
   for at, winner in winners {
-    invariant shifts.size == tour.visits.size
     invariant if is_lawful<R>() {
       every time, shift in shifts { shift == own_shift(winners[..at], time) }
     }
@@ -224,7 +202,6 @@ fn shifts_by_time<R: Relation>(
   }
 
   for time, visit in tour.visits {
-    invariant shifts.size == tour.visits.size
     invariant if is_lawful<R>() {
       (every done in 0..time { is_shifted(tour, winners, shifts, done) })
         and every later in time..shifts.size { shifts[later] == own_shift(winners, later) }

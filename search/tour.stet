@@ -123,14 +123,12 @@ fn measure<R: Relation>(
 
   var branches = List.filled(visits.size, Branch { end: 0, earliest: 0 })
   for time, visit in reverse visits {
-    invariant branches.size == visits.size
     invariant every done in time..visits.size {
       is_measured(graph, is_kept, visits, times, done, branches[done])
     }
 
     var branch = Branch { end: time + 1, earliest: time }
     for at, move in graph.exits[visit.node] {
-      invariant branch.end == time + 1 and has_way_out(graph, is_kept, visits, times, time, branch)
       invariant every done in 0..at {
         if leaves(graph, is_kept, visits, times, time, branch.end, graph.exits[visit.node][done]) {
           branch.earliest <= times[graph.end(graph.exits[visit.node][done])]

@@ -109,8 +109,6 @@ internal fn find_blocs<R: Relation>(
   votes = cast_votes(graph, is_trusted, guess, tour)
   var blocs = List<Bloc<R>>(), has_joined = List.filled(votes.size, false)
   for first, leader in votes {
-    invariant every bloc in blocs { is_bloc(graph, is_trusted, guess, tour, bloc) }
-    invariant has_joined.size == votes.size
     invariant if blocs.is_empty() {
       not has_joined.has(true)
         and every done in 0..first { stands_alone(tour, votes, done, votes.size) }
@@ -119,7 +117,6 @@ internal fn find_blocs<R: Relation>(
     if has_joined[first] { continue }
     var branch = leader.reach, size: Size = 1, second = first
     for other in first + 1..votes.size {
-      invariant has_joined.size == votes.size and first <= second < other and size <= other
       invariant (size == 1) == (second == first)
       invariant is_voter(graph, is_trusted, guess, tour, branch, leader.move)
         and is_voter(graph, is_trusted, guess, tour, branch, votes[second].move)

@@ -222,11 +222,9 @@ pub proof fn loose_branch_has_one_edge<R: Relation>(
     tour.is_crossed(graph, branch, index)
   claim tour.visits[branch].arrival?.edge == index
 
+  // In a depth-first walk, a kept edge can only leave a branch for an earlier time.
   move = Move { edge: index, is_backward: tour.holds(branch, tour.times[graph.edges[index].to]) }
-  (inside, outside) = (tour.times[graph.start(move)], tour.times[graph.end(move)])
-  prove is_nested(graph, tour.visits, tour.times, move)
-  prove outside < branch
-  prove not leaves(graph, is_kept, tour.visits, tour.times, branch, tour.end(branch), move)
+  prove is_nested(graph, tour.visits, tour.times, move) and tour.times[graph.end(move)] < branch
 }
 
 // Any other branch has a second kept edge across its border, unless it hangs by a trusted one.
@@ -244,13 +242,6 @@ pub proof fn firm_branch_has_two_edges<R: Relation>(
     not tour.is_loose(is_trusted, branch)
   claim any index in 0..is_kept.size {
     is_kept[index] and index != own.edge and tour.is_crossed(graph, branch, index)
-  }
-
-  prove every move: Move {
-    if leaves(graph, is_kept, tour.visits, tour.times, branch, tour.end(branch), move)
-        and tour.times[graph.end(move)] < branch {
-      move.edge != own.edge and tour.is_crossed(graph, branch, move.edge)
-    }
   }
 }
 
@@ -281,7 +272,6 @@ pub proof fn kept_edge_stays_in_its_tree<R: Relation>(
     == tour.visits[tour.times[graph.edges[index].to]].root
 
   (from, to) = (tour.times[graph.edges[index].from], tour.times[graph.edges[index].to])
-  prove is_nested(graph, tour.visits, tour.times, Move { edge: index, is_backward: from > to })
   root_is_shared(graph, is_kept, tour, min(from, to), max(from, to))
 }
 
@@ -308,11 +298,6 @@ pub proof fn marks_change_at_borders<R: Relation, Mark: Exact + Equal>(
 
   (earlier, later) = (min(a, b), max(a, b))
   if earlier < later and tour.visits[later].parent is some(parent) {
-    prove tour.separates(later, a, b)
-    prove every branch in borders { not tour.separates(branch, earlier, parent) } by {
-      if branch < marks.size { branch_follows_parents(graph, is_kept, tour, branch, later) }
-    }
-
     marks_change_at_borders(graph, is_kept, tour, marks, borders, earlier, parent)
   }
 }

@@ -154,8 +154,6 @@ proof fn shifts_change_at_borders<R: Relation>(round: Round<R>) {
     }
   } by {
     own_shift_is_a_winners(round.winners, time)
-    prove is_shifted(round.tour, round.winners, round.shifts, time)
-    if visit.parent is some(parent) { undoes(round.shifts[parent], R.identity()) }
   }
 }
 
@@ -211,10 +209,6 @@ proof fn voter_runs_alongside<R: Relation, Mark: Exact + Equal>(
   Round { graph, guess, tour, winners, .. } = round
   (own, from, to) =
     (winners[at].branch, tour.times[graph.start(voter)], tour.times[graph.end(voter)])
-  prove tour.holds(own, to) and not tour.holds(own, from)
-  prove every branch in round.borders() {
-    branch < tour.visits.size and (branch == own or not tour.separates(branch, from, to))
-  }
 
   prove every branch in round.borders() {
     not tour.separates(branch, to, own) and not tour.separates(branch, from, parent)
@@ -236,15 +230,11 @@ proof fn voter_is_kept<R: Relation>(round: Round<R>, at: Int, voter: Move) {
 
   Round { graph, guess, tour, winners, shifts, next, .. } = round
   winner = winners[at]
-  prove is_shifted(tour, winners, shifts, winner.branch)
   prove every other in 0..winners.size {
     if winners[other].branch == winner.branch { other == at }
-  } by {
-    prove tour.is_crossed(graph, winner.branch, winner.first.edge)
   }
 
   own_shift_is_a_winners(winners, winner.branch)
-  prove tour.visits[winner.branch].parent is not none
   if tour.visits[winner.branch].parent is some(parent) {
     shifts_change_at_borders(round)
     voter_runs_alongside(round, shifts, at, voter, parent)
@@ -266,7 +256,6 @@ proof fn shift_mends<R: Relation>(outer: R, start: R, relation: R, end: R) {
   claim outer.followed_by(start).followed_by(relation) == outer.followed_by(shift).followed_by(end)
 
   regroups(outer, start, relation)
-  regroups(outer, shift, end)
   undoes(start.followed_by(relation), end)
 }
 
@@ -312,27 +301,7 @@ proof fn each_swap_gains<R: Relation>(round: Round<R>, count: Int) {
   prove is_bloc(round.graph, round.is_trusted, round.guess, round.tour, winner)
   prove round.tour.is_crossed(round.graph, winner.branch, winner.first.edge)
     and round.tour.is_crossed(round.graph, winner.branch, winner.second.edge)
-  prove winner.first.edge != winner.second.edge
   prove not before[winner.first.edge] and not before[winner.second.edge]
-  if round.tour.visits[winner.branch].arrival is some(lost) {
-    prove round.guess.is_kept[lost.edge]
-    one_swap_gains(before, lost.edge, winner.first.edge, winner.second.edge)
-  }
-}
-
-proof fn one_swap_gains(is_kept: [Bool], lost: Size, first: Size, second: Size) {
-  require lost < is_kept.size,
-    first != second,
-    is_kept.get(first) == false,
-    is_kept.get(second) == false
-  claim aside_count(
-    is_kept.with_item_at(lost, false).with_item_at(first, true).with_item_at(second, true)
-  ) < aside_count(is_kept)
-}
-
-proof fn fewer_are_aside(more: [Bool], fewer: [Bool]) {
-  require includes(more, fewer)
-  claim aside_count(more) <= aside_count(fewer)
 }
 
 proof fn pieces_stay_joined<R: Relation>(round: Round<R>, marks: [Size], index: Size) {
@@ -349,14 +318,12 @@ proof fn pieces_stay_joined<R: Relation>(round: Round<R>, marks: [Size], index: 
     }
   } by {
     if visit.arrival is some(move) {
-      prove every winner in winners { not hangs_by(tour, winner.branch, move.edge) }
       kept_edge_stays(round, move.edge)
       prove is_even(graph, marks, move.edge)
     }
   }
 
   if winners.find_where(winner => hangs_by(tour, winner.branch, index)) is some(at) {
-    prove tour.visits[winners[at].branch].parent is not none
     if tour.visits[winners[at].branch].parent is some(parent) {
       voter_is_kept(round, at, winners[at].first)
       prove is_even(graph, marks, winners[at].first.edge)
@@ -378,8 +345,6 @@ proof fn swaps_gain<R: Relation>(round: Round<R>) {
     } by {
       sure_edge_is_kept(round, index)
     }
-
-    fewer_are_aside(round.next.is_kept, sure)
   }
 
   claim every index, is_trusted in round.is_trusted {

@@ -92,7 +92,6 @@ pub proof fn drift_crosses<R: Relation>(graph: Graph<R>, values: [R], others: [R
 
   (start, end) = (graph.start(move), graph.end(move))
   move_is_satisfied(graph, values, move)
-  move_is_satisfied(graph, others, move)
   drifts_differ(values[start], values[end], others[start], others[end], relation_of(graph, move))
 }
 
@@ -165,17 +164,6 @@ spec fn is_growing<R: Relation>(
     }
 }
 
-proof fn nothing_is_reached<R: Relation>(
-  graph: Graph<R>,
-  is_trusted: [Bool],
-  is_reached: [Bool],
-  values: [R],
-) {
-  require is_trusted.size == graph.edges.size, values.size == graph.node_count()
-  require is_reached.size == values.size, not is_reached.has(true)
-  claim is_growing(graph, is_trusted, is_reached, values)
-}
-
 proof fn root_is_reached<R: Relation>(
   graph: Graph<R>,
   is_trusted: [Bool],
@@ -188,25 +176,9 @@ proof fn root_is_reached<R: Relation>(
   claim is_growing(graph, is_trusted, is_reached.with_item_at(root, true), values)
 
   after = is_reached.with_item_at(root, true)
-  prove every move: Move {
-    if leads_out(graph, after, move) { graph.start(move) == root }
-  }
-
-  prove every index, edge in graph.edges {
-    if is_inside(graph, after, index) and not is_inside(graph, is_reached, index) {
-      edge.from == edge.to
-    }
-  } by {
-    prove not leads_out(graph, is_reached, Move { edge: index, is_backward: edge.from == root })
-  }
 
   if is_lawful<R>() {
-    prove every marks: [Size] { is_joined_so_far(graph, after, values, marks) } by {
-      prove is_joined_so_far(graph, is_reached, values, marks)
-    }
-
     prove every others: [R] { is_trusting_so_far(graph, is_trusted, after, values, others) } by {
-      prove is_trusting_so_far(graph, is_trusted, is_reached, values, others)
       prove every index, edge in graph.edges {
         if satisfy_chosen(graph, others, is_trusted)
             and is_trusted[index]
@@ -248,47 +220,12 @@ proof fn move_is_taken<R: Relation>(
   (after, more) = (is_reached.with_item_at(graph.end(move), true), carried(graph, values, move))
   if is_lawful<R>() {
     move_is_satisfied(graph, more, move)
-    prove every marks: [Size] { is_joined_so_far(graph, after, more, marks) } by {
-      move_keeps_joins(graph, is_reached, values, move, marks)
-    }
+    prove every marks: [Size] { is_joined_so_far(graph, after, more, marks) }
 
     prove every others: [R] { is_trusting_so_far(graph, is_trusted, after, more, others) } by {
       if satisfy_chosen(graph, others, is_trusted) {
         move_keeps_trust(graph, is_trusted, is_reached, values, move, others)
       }
-    }
-  }
-}
-
-proof fn move_keeps_joins<R: Relation>(
-  graph: Graph<R>,
-  is_reached: [Bool],
-  values: [R],
-  move: Move,
-  marks: [Size],
-) {
-  require is_lawful<R>(), is_reached.size == graph.node_count(), values.size == is_reached.size
-  require leads_out(graph, is_reached, move), is_joined_so_far(graph, is_reached, values, marks)
-
-  spec after = is_reached.with_item_at(graph.end(move), true)
-  spec more = carried(graph, values, move)
-
-  claim is_joined_so_far(graph, after, more, marks)
-
-  move_is_satisfied(graph, more, move)
-  prove is_inside(graph, after, move.edge) and is_satisfied(graph, more, move.edge)
-  prove every index, edge in graph.edges {
-    if is_inside(graph, is_reached, index) {
-      is_inside(graph, after, index)
-        and is_satisfied(graph, more, index) == is_satisfied(graph, values, index)
-    } else if is_inside(graph, after, index) and edge.from != edge.to {
-      leads_out(graph, is_reached, Move { edge: index, is_backward: edge.from == graph.end(move) })
-    }
-  }
-
-  prove every other: Move {
-    if leads_out(graph, after, other) {
-      leads_out(graph, is_reached, other) or graph.start(other) == graph.end(move)
     }
   }
 }
@@ -329,14 +266,6 @@ proof fn move_keeps_trust<R: Relation>(
       drift_crosses(graph, more, others, across)
     }
   }
-
-  prove every other: Move {
-    if trust_leads_out(graph, is_trusted, after, other) {
-      drift(more, others, graph.start(other)) == drift(more, others, node)
-    }
-  } by {
-    prove graph.start(other) == node or trust_leads_out(graph, is_trusted, is_reached, other)
-  }
 }
 
 proof fn all_are_reached<R: Relation>(
@@ -350,19 +279,4 @@ proof fn all_are_reached<R: Relation>(
     is_growing(graph, is_trusted, is_reached, guess.values)
   require not is_reached.has(false)
   claim is_good_start(graph, is_trusted, guess.is_kept)
-
-  prove every index in 0..graph.edges.size { is_inside(graph, is_reached, index) }
-  prove every marks: [Size] {
-    if are_even(graph, marks, guess.is_kept) {
-      every index in 0..graph.edges.size { is_even(graph, marks, index) }
-    }
-  } by {
-    prove is_joined_so_far(graph, is_reached, guess.values, marks)
-  }
-
-  prove every others: [R] {
-    if satisfy_chosen(graph, others, is_trusted) { includes(guess.is_kept, is_trusted) }
-  } by {
-    prove is_trusting_so_far(graph, is_trusted, is_reached, guess.values, others)
-  }
 }

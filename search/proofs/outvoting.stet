@@ -98,7 +98,6 @@ pub proof fn edge_stays_in_its_tree<R: Relation>(
   }
 
   prove are_even(graph, roots, is_kept)
-  prove is_even(graph, roots, move.edge)
 }
 
 // Whether other values satisfy every kept edge, except perhaps one.
@@ -269,7 +268,6 @@ proof fn lone_voters_differ<R: Relation>(
   if votes.find_where(vote => vote.move == a and vote.reach <= branch) is some(i)
       and votes.find_where(vote => vote.move == b and vote.reach <= branch) is some(j) {
     branches_nest(graph, guess.is_kept, tour, votes[min(i, j)].reach, branch)
-    prove stands_alone(tour, votes, min(i, j), votes.size)
     prove votes[min(i, j)].shift != votes[max(i, j)].shift
   }
 }
