@@ -1,7 +1,11 @@
 # Notes
 
 ## Open questions
-None.
+**What should happen when two known values in one piece disagree with its edges?** With a→b +5, a known
+as 0 and b as +7, the ticket on known values gives each its own value, and names no failure. But those
+values wouldn't satisfy the edge, against rules 1 and 8. So for now `set_known` refuses such a list, and
+names the two positions. Real benchmarks may often differ a little from a survey. If you'd rather they
+won over the edges, rules 1 and 8 need an exception.
 
 ## Rules that must always hold
 1. Values that are accepted satisfy every edge exactly, even when the order of composition matters.
@@ -18,8 +22,12 @@ None.
 9. `sift` sets no edge aside needlessly: each contradicts the kept edges, as its loop shows.
 10. No edge that `sift` keeps is outvoted, unless I trust it: removing it wouldn't let two set-aside
     edges be put back together.
+11. After `set_known` succeeds, each listed node has exactly the value that I gave it, wherever the
+    anchors are moved.
+12. A `set_known` that fails changes nothing.
 
 Rules 1 and 5 to 7 are about `solve`. In `sift`'s labels, the chains of rule 3 are of kept edges.
+Rules 1 and 8 hold with known values too.
 
 ## Other rules
 - If there's no culprit, a shorter contradictory loop may lie elsewhere. If the loop also has more
@@ -37,3 +45,5 @@ Rules 1 and 5 to 7 are about `solve`. In `sift`'s labels, the chains of rule 3 a
   permutations of different sizes can be mixed.
 - A trusted position may be repeated. `explain` gives none for a position outside the list, even a
   negative one.
+- `set_known` looks through the whole list for an unknown or repeated node before it compares any values.
+  So that's the failure that I get, even if a value earlier in the list disagrees with the edges.
