@@ -2,7 +2,7 @@
 
 pub module
 
-part sift, proofs/chosen_edges, proofs/pieces, proofs/renamed_values, proofs/renamed_walks
+part known, sift, proofs/chosen_edges, proofs/pieces, proofs/renamed_values, proofs/renamed_walks
 
 import ./edge {
   can_all_be_true, compose, composition, has_no_shortcut, is_closed_chain, is_contradictory_loop,
@@ -153,6 +153,8 @@ pub type Labels<Node: Key + Owned + Copy, R: Relation> {
   places: List<Place<R>>,
   // The anchor of each piece, at the position of its root.
   anchors: List<Size>,
+  // Where the values start from in each piece that has a known one, by the number of its root.
+  origins: Map<Size, Origin<R>>,
 }
   claim @places.size == @numbering.nodes.size and @anchors.size == @places.size
   claim every number, place in @places {
@@ -178,7 +180,7 @@ fn Labels.new(take numbering: Numbering<Node>, take places: List<Place<R>>) -> L
   claim result.has_first_anchors()
 
   anchors = places.map(place => place.root)
-  Labels { numbering, places, anchors }
+  Labels { numbering, places, anchors, origins: Map() }
 }
 
 // Returns the relation that the edges imply from one node to another, or none if they're unrelated.
@@ -193,12 +195,14 @@ pub fn Labels.relation(self, from: Node, to: Node) -> R? {
   start.value.inverse().then(end.value)
 }
 
-// Returns the relation from the node's anchor to the node, or none if no edge mentions it.
+// Returns the relation from the node's anchor to the node, or none if no edge mentions it. In a
+// piece that has a known value, it returns what follows from that instead.
 pub fn Labels.value(self, node: Node) -> R? {
   claim never panics
   claim (result is not none) == @nodes().has(node)
 
   place = @places[try @numbering.numbers.get(node)]
+  if @origins.get(place.root) is some(origin) { return origin.value.then(place.value) }
   @places[@anchors[place.root]].value.inverse().then(place.value)
 }
 
@@ -211,7 +215,8 @@ pub fn Labels.anchor(self, node: Node) -> Node? {
   @numbering.nodes[@anchors[place.root]]
 }
 
-// Makes a node the anchor of its piece, so that the piece's values are relative to it.
+// Makes a node the anchor of its piece, so that the piece's values are relative to it. Values that
+// rest on a known one stay as they are.
 pub fn Labels.set_anchor(edit self, node: Node) fails UnknownNode {
   claim never panics
   claim fails == ((old self).value(node) is none)

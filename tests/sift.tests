@@ -8,10 +8,10 @@ import ../offset { Offset }
 import ../permutation { Permutation }
 import ../relation { Relation }
 
-type Reading = Edge<Text, Offset>
+pub type Reading = Edge<Text, Offset>
 
 // Reads edges such as "ab+5", which goes from a to b.
-fn readings(text: Str) -> List<Reading> {
+pub fn readings(text: Str) -> List<Reading> {
   text.words().map(word => Reading {
     from: word[..1],
     to: word[1..2],
@@ -19,7 +19,7 @@ fn readings(text: Str) -> List<Reading> {
   })
 }
 
-fn sifted(text: Str, trusted: [Size] = []) -> Sifted<Text, Offset> {
+pub fn sifted(text: Str, trusted: [Size] = []) -> Sifted<Text, Offset> {
   :sifted(found) = sift(readings(text), trusted) else panic("the trusted edges were refused")
   found
 }
