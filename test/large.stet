@@ -164,6 +164,16 @@ fn sifted(name: Str, facts: [Fact]) -> Sifted<Int, Offset> {
   found
 }
 
+// Gives every other node its true value, from the last to the first, and checks all of the values.
+fn check_known(name: Str, facts: [Fact], node_count: Int) {
+  var found = accepted(name, facts)
+  known = List.filled_by(node_count / 2, at => (2 * at + 1, Offset(2 * at + 1))).reversed()
+  started = Clock.monotonic()
+  found.set_known(known)
+  Console.print("{name}: {known.size} known values in {(Clock.monotonic() - started).ms()} ms")
+  for node in 0..node_count { confirm(found.value(node) == Offset(node)) }
+}
+
 fn confirm(is_right: Bool) {
   if not is_right { panic("that answer is wrong") }
 }
@@ -171,6 +181,9 @@ fn confirm(is_right: Bool) {
 fn main() {
   confirm(accepted("ring", ring()).relation(9, 500_009) == Offset(500_000))
   confirm(accepted("pairs", pairs()).pieces().size == edge_count)
+
+  check_known("ring", ring(), edge_count)
+  check_known("pairs", pairs(), 2 * edge_count)
 
   in_ring = refused("spoiled ring", spoiled(ring(), 123))
   confirm(in_ring.steps.size == edge_count and in_ring.culprits.size == edge_count)

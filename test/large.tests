@@ -32,3 +32,12 @@ test "just the 50 wrong edges of a large grid are set aside" {
   why = found.explain(wrong[0]) else panic("that edge was kept")
   expect why.steps.size == 4 and why.rivals.is_empty()
 }
+
+test "a hundred thousand pieces each take a known value" {
+  set_time_limit(120s)
+  facts = List.filled_by(100_000, k => true_fact(2 * k, 2 * k + 1))
+  :consistent(found) = labels.solve(facts) else panic("the edges were refused")
+  var marks = found
+  marks.set_known(List.filled_by(100_000, k => (2 * k + 1, Offset(10 * k))))
+  for k in 0..100_000 { expect marks.value(2 * k) == Offset(10 * k - 1) }
+}

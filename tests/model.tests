@@ -8,7 +8,7 @@ import ../permutation { Permutation }
 pub type Fact = Edge<Int, Permutation>
 
 // Maps each place that a walk from start can end, with what it composes to, to its fewest steps.
-fn walks_from(facts: [Fact], start: Int) -> Map<(Int, Permutation), Int> {
+pub fn walks_from(facts: [Fact], start: Int) -> Map<(Int, Permutation), Int> {
   var lengths = Map.of_pairs([((start, Permutation.identity()), 0)])
   var frontier = lengths.keys(), length = 0
   while not frontier.is_empty() {
