@@ -2,7 +2,13 @@
 
 pub module
 
-part known, sift, proofs/chosen_edges, proofs/pieces, proofs/renamed_values, proofs/renamed_walks
+part known
+part sift
+part proofs/chosen_edges
+part proofs/known_values
+part proofs/pieces
+part proofs/renamed_values
+part proofs/renamed_walks
 
 import ./edge {
   can_all_be_true, compose, composition, has_no_shortcut, is_closed_chain, is_contradictory_loop,
@@ -36,6 +42,8 @@ pub fn solve<Node: Key + Owned + Copy, R: Relation>(edges: [Edge<Node, R>]) -> O
   claim if result is :consistent(labels) {
     labels.nodes() == mentioned_nodes(edges) and labels.has_first_anchors()
   }
+
+  claim if result is :consistent(labels) { labels.has_no_known_values() }
 
   // Nodes in unconnected pieces are unrelated.
   claim if result is :consistent(labels) {
@@ -177,7 +185,7 @@ fn Labels.new(take numbering: Numbering<Node>, take places: List<Place<R>>) -> L
   }
 
   claim identical(result.numbering, numbering) and identical(result.places, places)
-  claim result.has_first_anchors()
+  claim result.has_first_anchors() and result.has_no_known_values()
 
   anchors = places.map(place => place.root)
   Labels { numbering, places, anchors, origins: Map() }
@@ -242,6 +250,12 @@ pub fn Labels.set_anchor(edit self, node: Node) fails UnknownNode {
   // The values still satisfy all the edges that they did.
   claim every edges: List<Edge<Node, R>> {
     if (old self).fits(edges) { @fits(edges) }
+  }
+
+  // The same values rest on a known one, and those stay as they are.
+  claim every other: Node {
+    @rests_on_known(other) == (old self).rests_on_known(other)
+      and if @rests_on_known(other) { @value(other) == (old self).value(other) }
   }
 
   // The other pieces keep their anchors and their values.

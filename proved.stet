@@ -1,5 +1,5 @@
-// What the claims of `solve`, `sift` and `set_anchor` come to, for any relation that keeps the
-// laws. All leave labels that fit the edges. This file is only here for its proofs.
+// What the claims of `solve`, `sift`, `set_anchor` and `set_known` come to, for any relation that
+// keeps the laws. All leave labels that fit the edges. This file is only here for its proofs.
 //
 // Keep them all generic. If one names a relation, then what it calls is proved for just that one,
 // and no longer for any. test/proofs_are_generic.sh checks for that.
@@ -25,15 +25,31 @@ pub proof fn values_satisfy_every_edge<Node: Key + Owned + Copy, R: Relation>(
   laws_hold<R>()
 }
 
-// A node's value is the relation from its anchor, so an anchor's own value is no change.
+// Unless it rests on a known one, a node's value is the relation from its anchor, so an anchor's
+// own value is no change.
 pub proof fn values_start_from_the_anchor<Node: Key + Owned + Copy, R: Relation>(
   labels: Labels<Node, R>,
   node: Node,
 ) {
-  require is_lawful<R>()
+  require is_lawful<R>(), not labels.rests_on_known(node)
   claim if labels.anchor(node) is some(anchor) {
     labels.value(node) == labels.relation(anchor, node) and labels.value(anchor) == R.identity()
   }
+}
+
+// Any node's value, followed by the implied relation, is another's. So a known value gives the rest
+// of its piece theirs.
+pub proof fn values_differ_by_the_implied_relation<Node: Key + Owned + Copy, R: Relation>(
+  labels: Labels<Node, R>,
+  from: Node,
+  to: Node,
+) {
+  require is_lawful<R>()
+  claim if labels.value(from) is some(start) and labels.relation(from, to) is some(implied) {
+    labels.value(to) == start.then(implied)
+  }
+
+  laws_hold<R>()
 }
 
 // The two ends of any walk are related, by just what the walk composes to.

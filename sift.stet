@@ -68,6 +68,8 @@ pub fn sift<Node: Key + Owned + Copy, R: Relation>(
       and every edge in edges { found.labels.share_a_piece(edge.from, edge.to) }
   }
 
+  claim if succeeds and result is :sifted(found) { found.labels.has_no_known_values() }
+
   // Nodes that no chain of kept edges joins are unrelated.
   claim if succeeds and is_lawful<R>() and result is :sifted(found) {
     every nodes: Set<Node> {

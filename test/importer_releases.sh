@@ -32,6 +32,9 @@ Drift is Relation {
 fn is_refused<R: Relation>(take relation: R?) -> Bool {
   edge = Edge { from: 0, to: 0, relation: relation else panic("that isn't a relation") }
   :sifted(found) = labels.sift([edge]) else return false
+  var marks = copy found.labels
+  marks.set_known([(0, edge.relation)])
+  if marks.value(0) != edge.relation or not marks.rests_on_known(0) { return false }
   labels.solve([edge]) is :contradiction(..) and found.explain(0) is not none
 }
 
