@@ -1,7 +1,7 @@
 # labels
 Turns edges that state relative facts, such as same or opposite, offsets or ratios, into node values,
-or returns a short loop that contradicts itself. It can also set the wrong edges aside, and label the
-rest.
+or returns a short loop that contradicts itself. It can also set the wrong edges aside and label the
+rest, and start from values that you already know.
 
 Add it to a program with `stet add DIR acme/labels`, where DIR is this folder and `acme` is any scope
 that you like.
@@ -45,10 +45,12 @@ join, and each piece has one *anchor*, which at first is the node that's mention
 | Call | What it does |
 |-|-|
 | `relation(from, to)` | Returns the relation that the edges imply, or none if the nodes are unrelated. |
-| `value(node)` | Returns the relation from the node's anchor to the node. |
+| `value(node)` | Returns the relation from the node's anchor to the node, unless its piece has a known value. |
 | `anchor(node)` | Returns the anchor of the node's piece. |
 | `set_anchor(node)` | Makes the node the anchor of its piece. |
 | `pieces()` | Lists the nodes of each piece. |
+| `set_known(list)` | Starts the values from [ones that you know](#starting-from-known-values). |
+| `rests_on_known(node)` | Says whether the node's piece has a known value. |
 
 If they don't, it returns `:contradiction(found)`.
 
@@ -129,6 +131,58 @@ If the trusted edges contradict each other, `sift` returns the `:contradiction(f
 gives for just those, with positions in your whole list. Before anything else, it fails with
 `UnknownEdge { position }` at the first trusted position that's past the end of the list.
 
+## Starting from known values
+Give `set_known` a list of nodes, each with its value. It works for any relation, on the labels from
+`solve` or `sift`.
+
+```stet
+import acme/labels { Edge }
+import acme/labels/offset { Offset }
+
+fn main() {
+  rises: List<Edge<Text, Offset>> = [
+    Edge { from: "gate", to: "church", relation: Offset(5) },
+    Edge { from: "church", to: "mill", relation: Offset(-2) },
+    Edge { from: "pier", to: "light", relation: Offset(30) },
+  ]
+
+  var outcome = labels.solve(rises)
+  if edit outcome is :consistent(marks) {
+    marks.set_known([("church", Offset(120))])
+
+    // mill is +118 from the sea
+    // light is +30 from pier
+    for mark in ["mill", "light"] {
+      if marks.value(mark) is some(height) and marks.anchor(mark) is some(anchor) {
+        base = if marks.rests_on_known(mark) { "the sea" } else { anchor }
+        Console.print("{mark} is {height} from {base}")
+      }
+    }
+  }
+}
+```
+
+- Each listed node has the value that you gave it. Any other node in its piece has the value of the
+  piece's first listed node, followed by the implied relation from there.
+- In a piece with no listed node, values stay relative to the anchor. `rests_on_known` tells the two
+  kinds apart, and is false for a node that no edge mentions.
+- Each list replaces the one before, so an empty list makes every value relative again.
+- Known values change no anchor, implied relation or piece, and nothing about the set-aside edges.
+  Moving an anchor doesn't change a value that rests on a known one.
+
+A call that fails changes nothing. It fails with `BadKnownValue { position, problem }`, where `position`
+is in your list, and counts from 0.
+
+| `problem` | What's wrong at that position |
+|-|-|
+| `:unknown_node` | No edge mentions the node. |
+| `:repeated_node` | The node is already in this list, even with the same value. |
+| `:disagrees_with(first)` | The edges imply another value, from the piece's first listed node, which is at position `first`. After `sift`, only the kept edges count. |
+
+It reports the first node that's unknown or repeated, and if there's none, the first value that
+disagrees. **So several known values in one piece have to agree exactly with its edges,** since values
+always satisfy every edge. To see how far off a benchmark is, leave it out, and compare it with `value`.
+
 ## Relations
 | Module | Relation | For example |
 |-|-|-|
@@ -142,13 +196,15 @@ For one of your own, give a type the `identity`, `then` and `inverse` of the tra
 labels/relation, as the demo does for tiles that turn and flip. It has to keep three laws exactly: the
 identity changes nothing, an inverse undoes, and grouping makes no difference. `broken_law(samples)`
 tests them. Floats round, so they don't qualify. With a relation that breaks a law, `solve` and `sift`
-may panic or give wrong answers.
+may panic or give wrong answers, and `set_known` may give wrong ones.
 
 ## Speed
 `solve` takes linear time. A million offsets take about a second if they agree or have a culprit. With
 no culprit, it goes over the edges again for each shortcut that it takes, but only a few dozen times.
 Most graphs need a few shortcuts at most, and a million edges that are built to offer thousands take
-about 15 seconds. The calls that look up or anchor a node don't search the graph.
+about 15 seconds. The calls that look up or anchor a node don't search the graph. Nor does `set_known`,
+which does about one lookup's arithmetic for each listed node. A list of 100,000 offsets takes about
+0.02 seconds, and a million about 0.3.
 
 If the edges agree, `sift` takes as long as `solve`. If not, it goes over them in rounds, and each round
 swaps many outvoted edges. These times are for 300,000 offsets, with each wrong one off by a different
@@ -171,7 +227,7 @@ square of its length. A ring of 20,000 six-digit rates takes about 7 seconds and
 
 ## What's proved
 These hold for any type of node, and any relation that keeps the laws. The claims are at the top of
-each function in labels.stet and sift.stet, and proved.stet draws the conclusions from them.
+each function in labels.stet, sift.stet and known.stet, and proved.stet draws the conclusions from them.
 
 - **An answer.** `solve` always ends, and never panics. It accepts exactly the edges that could all be
   true. The calls in the first table never panic either.
@@ -181,6 +237,12 @@ each function in labels.stet and sift.stet, and proved.stet draws the conclusion
 - **Anchors and pieces.** A piece's first anchor is its node that's mentioned first. Changing an anchor
   alters no implied relation, no piece, and no value in another piece. `pieces` lists each piece once
   and whole, and the pieces and their nodes are in the order of first mention.
+- **Known values.** After `set_known` succeeds, each listed node has exactly its value, and the rest of
+  its piece have what the implied relations give from there, wherever the anchors are moved. Just those
+  pieces rest on a known value, and the others are relative to their anchors, as all are at first. The
+  values still satisfy every edge that they did, and no anchor, implied relation or piece changes. It
+  always ends. It fails just when a node is unknown or repeated, or two values disagree with their
+  implied relation, and then it gives the position and the problem described above, and changes nothing.
 - **The loop.** It's made of your edges, ends where it starts, and composes to `net`, which is never
   no change. At any length it visits no node twice, and starts by crossing its earliest edge forward.
   Every row of the table on its length is proved too.
@@ -202,7 +264,8 @@ each function in labels.stet and sift.stet, and proved.stet draws the conclusion
 If a relation breaks a law, `solve` still ends, and its only panic is the one that says so. Every call
 checks the values that it stores against each edge, and checks that a loop closes and composes to
 something other than no change. It's proved that no answer skips those checks. But the culprits may
-then be wrong, and so may what `value` and `relation` work out from the stored values.
+then be wrong, and so may what `value` and `relation` work out from the stored values, even for a node
+whose value is known. `set_known` may also be wrong about which values disagree.
 `sift` and `explain` also still end, with no other panic, and `sift` checks on every call that its stored
 values satisfy the kept edges, and that those include the trusted ones.
 `broken_law` is proved to name a law only if the samples break it, and to miss none that they do.
@@ -237,7 +300,8 @@ values satisfy the kept edges, and that those include the trusted ones.
 - The speed, which is measured. All that's proved of it is that `solve` searches outward over the
   whole graph at most 40 times, and that's proved for `Side`. Nothing is proved of how many
   rounds `sift` takes, except that each keeps more edges than the last. test/large.stet checks the
-  answers of both on a million edges.
+  answers of both, and of `set_known`, on a million edges.
 
 tests/model.tests also compares `solve` with a slow model that tries every walk, in case a claim says
 the wrong thing. tests/sift_model.tests checks `sift` by putting edges back and taking them out.
+tests/known_model.tests checks `set_known` against the same walks, with several lists and moved anchors.

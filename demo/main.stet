@@ -38,6 +38,16 @@ fn compare_clocks() {
     if clocks.relation("tower", "galley") is none {
       Console.print("tower and galley are unrelated")
     }
+
+    // A time signal shows that the harbor's clock is 20 seconds fast.
+    clocks.set_known([("harbor", Offset(20))])
+    for clock in ["school", "galley"] {
+      if clocks.rests_on_known(clock) and clocks.value(clock) is some(offset) {
+        Console.print("{clock} is {offset} from the true time")
+      } else {
+        Console.print("{clock} can't be compared with the true time")
+      }
+    }
   }
 }
 

@@ -10,6 +10,7 @@ test "the demo drops the wrong reading, and finds that the tiles don't fit" {
     "Removing any one of the edges [4] would settle it.\nstation is -5 from tower"
   )
   expect printed.contains("tower and galley are unrelated")
+  expect printed.contains("school is +8 from the true time\ngalley can't be compared")
   expect printed.contains(
     "Reading 0 is set aside: a loop of 3 comes to +45.\nReading 6 is set aside"
   )
