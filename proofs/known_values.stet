@@ -26,9 +26,13 @@ proof fn one_origin_gives_both<Node: Key + Owned + Copy, R: Relation>(
       and labels.numbering.numbers.get(to.0) is some(last)
       and origins.get(labels.places[first].root) is some(origin) {
     (start, end) = (labels.places[first].value, labels.places[last].value)
+
+    // Undoing `start` takes the first value back to the origin, and `end` leads on from there.
     undoes(origin.value, start)
     undoes(from.1, start)
     regroups(from.1, start.undone(), end)
+
+    // `relation` and `agree` make those same steps, with the real `then` and `inverse`.
     calls_return(start, end)
     calls_return(start.undone(), end)
     calls_return(from.1, start.undone().followed_by(end))
