@@ -237,15 +237,16 @@ each function in labels.stet, sift.stet and known.stet, and proved.stet draws th
 - **Anchors and pieces.** A piece's first anchor is its node that's mentioned first. Changing an anchor
   alters no implied relation, no piece, and no value in another piece. `pieces` lists each piece once
   and whole, and the pieces and their nodes are in the order of first mention.
-- **Known values.** After `set_known` succeeds, each listed node has exactly its value, and the rest of
-  its piece have what the implied relations give from there, wherever the anchors are moved. Just those
-  pieces rest on a known value, and the others are relative to their anchors, as all are at first. The
-  values still satisfy every edge that they did, and no anchor, implied relation or piece changes. It
-  always ends. It fails just when a node is unknown or repeated, or two values disagree with their
-  implied relation, and then it gives the position and the problem described above, and changes nothing.
-- **The loop.** It's made of your edges, ends where it starts, and composes to `net`, which is never
-  no change. At any length it visits no node twice, and starts by crossing its earliest edge forward.
-  Every row of the table on its length is proved too.
+- **Known values.** After `set_known` succeeds, each listed node has exactly the value that you gave it,
+  and the rest of its piece follows from that, wherever the anchors are moved. Only those pieces rest on
+  a known value. Every other value is relative to its anchor, as all are at first. The values still
+  satisfy every edge that they did, and no anchor, implied relation or piece changes.
+- **Refused known values.** `set_known` always ends. It fails just when a node is unknown or repeated, or
+  two values disagree with the edges. Then it gives the position and the problem described above, and
+  changes nothing.
+- **Loops.** Every reported loop is made of your edges, ends where it starts, and composes to `net`,
+  which always changes something. It visits no node twice, and starts by crossing its earliest edge
+  forward. For `solve`'s loop, every row of the table on shortcuts is proved too.
 - **Culprits.** An edge is named exactly when the rest could all be true, and so exactly when `solve`
   would accept the rest. Each is named once, in order.
 - **Sifting.** `sift` always ends, and never panics. It fails just when a trusted position is past the
@@ -255,20 +256,22 @@ each function in labels.stet, sift.stet and known.stet, and proved.stet draws th
   order, the pieces and the first anchors are those of the whole list, and nodes that no chain of kept
   edges joins are unrelated.
 - **Reasons.** `explain` always ends, never panics, and answers for just the set-aside edges. Its loop is
-  made of that edge and kept ones, has the form above, and no such loop is shorter. Its rivals are
-  exactly the untrusted kept edges that could have gone instead, in order.
-- **Trusted edges that contradict each other.** The loop is made of trusted edges and has the form
-  above. The culprits are exactly those whose removal would let the other trusted edges agree, and if
-  there's one, no loop of trusted edges is shorter.
+  made of that edge and kept ones, and no such loop is shorter. Its rivals are exactly the untrusted
+  kept edges that could have gone instead, in order.
+- **Trusted edges that contradict each other.** The loop is made of trusted edges. The culprits are
+  exactly those whose removal would let the other trusted edges agree. If there's a culprit, no
+  contradictory loop of trusted edges is shorter. The table's rows for no culprit aren't proved of this
+  loop. It's only tested that it's the one that `solve` picks.
 
-If a relation breaks a law, `solve` still ends, and its only panic is the one that says so. Every call
-checks the values that it stores against each edge, and checks that a loop closes and composes to
-something other than no change. It's proved that no answer skips those checks. But the culprits may
-then be wrong, and so may what `value` and `relation` work out from the stored values, even for a node
-whose value is known. `set_known` may also be wrong about which values disagree.
-`sift` and `explain` also still end, with no other panic, and `sift` checks on every call that its stored
-values satisfy the kept edges, and that those include the trusted ones.
-`broken_law` is proved to name a law only if the samples break it, and to miss none that they do.
+If a relation breaks a law, much less holds.
+- `solve`, `sift` and `explain` still end, and their only panic is the one that says a law is broken.
+- `solve` and `sift` check on every call that the values they store satisfy the edges they keep, and
+  `sift` that it keeps the trusted ones. Every loop is checked to close, and to change something. It's
+  proved that no answer skips those checks.
+- Any other answer may be wrong. That includes the culprits, what `value` and `relation` return, even
+  for a node whose value you gave, and which known values are said to disagree.
+
+`broken_law` is proved to name a law just when the samples break one, and to name one that they break.
 
 | Relation | What's proved of it |
 |-|-|
@@ -297,10 +300,11 @@ values satisfy the kept edges, and that those include the trusted ones.
 - That with floats, `solve` and `sift` give an answer or that one panic.
 - That the order of the trusted positions makes no difference to `sift`'s answer, and that when they
   contradict each other, it picks the very loop that `solve` does.
-- The speed, which is measured. All that's proved of it is that `solve` searches outward over the
-  whole graph at most 40 times, and that's proved for `Side`. Nothing is proved of how many
-  rounds `sift` takes, except that each keeps more edges than the last. test/large.stet checks the
-  answers of both, and of `set_known`, on a million edges.
+- The speed, which is measured. No limit on time is proved. For `Side`, it's proved that `solve` builds
+  a spanning forest at most 40 times, but its other passes over the edges, such as those that shorten a
+  loop of up to 32, aren't counted. Each of `sift`'s rounds is proved to keep more edges than the last,
+  but not that there are few rounds. test/large.stet checks the answers of both, and of `set_known`, on
+  a million edges.
 
 tests/model.tests also compares `solve` with a slow model that tries every walk, in case a claim says
 the wrong thing. tests/sift_model.tests checks `sift` by putting edges back and taking them out.
