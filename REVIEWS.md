@@ -55,3 +55,69 @@ README.md or NOTES.md names each of these gaps, so I don't count them as bugs. E
   9 seconds at most. Ratios took 10 at most, but for a ladder with 3,000 wrong, which took 28.
 - The ends of an Int in `Offset`, `Ratio` and `Turn`, empty and odd text as nodes, Int nodes that differ
   only in their high bits, and README.md's three examples.
+
+## 2027-01-07, a second review, of commit bfed3ec
+I found no wrong answer and no panic, and two new bugs. The code is as it was for the review above, so
+that review's two are still open. Times are from `stet build` of a separate program, as before.
+
+### Bugs
+**1. A program that uses `Offset` or `Ratio` can't be released once it has a claim of its own,** even one
+that has nothing to do with this package.
+- Input: run `stet new app tool empty`, delete any src/*.tests, and `stet add` this package as
+  acme/labels. Make README.md's first example src/main.stet, add this function, which nothing needs to
+  call, and run `stet release`.
+  ```stet
+  fn cap(n: Int) -> Int {
+    claim result <= 10
+    min(n, 10)
+  }
+  ```
+- Right: it's released, as it is without `cap`. README.md says that a release proves none of the
+  package's claims unless one of mine relies on one, and that even then it just "can take minutes".
+- Seen: no release, with or without `--fresh`. It says "deps/acme.labels/labels.stet:168: not proved: its
+  proof doesn't get past `Offset.then`, and Stet can't say why". It's the same if `cap` is in a module
+  that doesn't import the package. `stet build` still works.
+- I also put that claim on a function that calls `solve`, and returns `min(found.culprits.size, 10)`, or 0
+  if the edges agree. With `Offset` or `Ratio`, the release fails at labels.stet:139. With `Turn<360>`,
+  or with `sift` and `Offset`, it fails at the search's limit on search/proofs/searches_meet.stet:193.
+- With `Side` or `Permutation`, that program is released, but it first proves some 60 of the package's
+  claims again, in about 35 seconds. With `Side`, `cap` alone has it prove them too.
+
+**2. `sift` takes minutes on 15,000 offsets if one source of readings is faulty.** Three stations read
+each item, and the first station's readings are all off, by different amounts.
+- Input: for k from 0 to 4,999, an edge from node −1 to node k of k² + 1, then one from −2 to k of 0, and
+  then one from −3 to k of 0. Call `sift`, with none trusted.
+- Right: under a second. If station −2 or −3 is the faulty one, or the edges from −2 are trusted, it takes
+  0.07 seconds, and sets just as many aside. README.md gives 10 seconds for the slowest shape of 300,000
+  edges with 30,000 wrong by different amounts, and 12 for 100,000 that are all noise.
+- Seen: **86 seconds**, to set 4,999 aside. It takes 1.6 for 1,250 items and 13 for 2,500, so it grows with
+  the cube. I stopped it after 500 for 7,500 items. Five or ten stations took 53 and 27 for 5,000.
+- A survey with a faulty height for every mark is slow too, wherever those are in the list. Take a grid
+  of 100 by 100 nodes, row by row, each with an edge to the right and then one down, all +0. Then add an
+  edge of k² + 1 from node −1 to each node k. These 29,800 edges take **268 seconds**. A grid of 70 by 70
+  takes 28, or 0.06 with the grid's own edges trusted.
+
+### For the owner to decide
+- **An unconnected piece can spoil `sift`'s values in another, without warning.** With `Side`, join each
+  pair a < b of nodes 0 to 99, in order, all as same, but for 0→99 and 1→99. `sift` sets just those two
+  aside. Now add the same pairs of nodes 100 to 199, with every 100th edge opposite, which alone are
+  also sifted exactly. Then node 99 is opposite to the rest: its 2 wrong edges are kept, and its 97 good
+  ones are set aside. README.md warns that two wrong edges may back each other up, but not that the
+  answer for one piece depends on the others.
+- **A node can't be a `Str`,** though a Map's key can, and README.md says that a node can be anything that
+  can. The compiler refuses it with a clear message, and `Text` works.
+
+### What else I tried
+- Importers released with no claim, or with `must only panic explicitly`, which both work. One importer
+  built natively, as JavaScript and as Wasm gave the same answers from `solve`, `sift` and `explain`.
+- 480 lists of about 30,000 offsets, in 20 shapes, with rounding, jitter, drift or tied errors, each as it
+  is, shuffled, doubled and partly trusted. `sift` took about a second at most.
+- How many of `sift`'s values match a known answer, in 7 shapes with 0.1% to 10% of the edges wrong. With
+  offsets that are off by different amounts, it never set aside 3% more edges than were wrong. With
+  `Side`, 20 wrong edges in a grid of 19,800 made 4,843 of the 10,000 values wrong, which is the gap
+  that README.md names.
+- 60,000 values from chains of large ratios that share factors, against Python's fractions, since `gcd`
+  isn't proved. A rounded table of 300 currencies, `relation` for each link of the chain in the first
+  review's bug 1, and 100,000 permutations of 52 in four shapes. None took over 5 seconds.
+- Tuples, bytes, optionals, variants and Bools as nodes. Turns of 1, 360 and 2³² steps, and relations of
+  my own that hold a Decimal or a Duration, or have their own `equals`.
