@@ -1,6 +1,6 @@
 // Gives each node a value, by spreading values along the edges of a spanning forest.
 
-part proofs/climbs
+part proofs/climbs, proofs/spreading
 
 import ../relation { Relation, is_lawful }
 import ./graph { Graph, Move, relation_of }
@@ -231,6 +231,7 @@ inline fn Forest.reach_neighbors(
 
     child = graph.end(move)
     if @is_reached[child] { continue }
+    spec before = self
     @is_reached[child] = true
     @places[child] = Place {
       root: @places[node].root,
@@ -239,6 +240,7 @@ inline fn Forest.reach_neighbors(
       value: graph.carry(@places[node].value, move),
     }
 
+    proof child_is_hung(graph, before, self, roots, [node] + queue.items(), move)
     queue.push_back(child)
   }
 }

@@ -37,10 +37,19 @@ spec fn is_narrowest_violated<R: Relation>(
   survey: Survey<R>,
   crossing: Crossing,
 ) -> Bool {
+  is_narrowest_so_far(graph, survey, graph.edges.size, crossing)
+}
+
+spec fn is_narrowest_so_far<R: Relation>(
+  graph: Graph<R>,
+  survey: Survey<R>,
+  edge_count: Int,
+  crossing: Crossing,
+) -> Bool {
   survey.is_crossing(graph, crossing)
     and joins_stops(graph, survey, crossing.move.edge)
     and (if is_lawful<R>() { not crossing.is_satisfied })
-    and every index in 0..graph.edges.size {
+    and every index in 0..edge_count {
       if joins_stops(graph, survey, index)
           and not is_satisfied(graph, survey.forest.values(), index) {
         last_stop_of(graph, survey, index) - first_stop_of(graph, survey, index)

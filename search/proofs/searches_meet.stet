@@ -170,7 +170,7 @@ proof fn no_path_is_shorter(
   path: [Size],
 ) {
   require is_tight(links, stops), is_ring(links, stops), first < stops.size, last < stops.size
-  require is_path(links, path)
+  require is_path(links, path), path.size <= stops.size <= 32
   claim if path[0] == stops[first] and path[path.size - 1] == stops[last] {
     path.size > min((last - first).abs(), stops.size - (last - first).abs())
   }
@@ -185,10 +185,8 @@ proof fn no_path_is_shorter(
 }
 
 proof fn tight_loop_is_taut<R: Relation>(graph: Graph<R>, moves: [Move]) {
-  require is_loop(graph, moves), is_tight(links_of(graph), stops_of(graph, moves))
+  require is_loop(graph, moves), moves.size <= 32, is_tight(links_of(graph), stops_of(graph, moves))
   claim is_taut(graph, moves)
-
-  (links, stops) = (links_of(graph), stops_of(graph, moves))
 
   prove every route: [Move] {
     every first in 0..moves.size {
@@ -199,9 +197,48 @@ proof fn tight_loop_is_taut<R: Relation>(graph: Graph<R>, moves: [Move]) {
       }
     }
   } by {
-    route_is_path(graph, stops[first], route, stops[last])
-    no_path_is_shorter(links, stops, first, last, stops_of(graph, route) + [stops[last]])
+    no_route_is_shorter(graph, moves, first, last, route)
   }
+}
+
+proof fn no_route_is_shorter<R: Relation>(
+  graph: Graph<R>,
+  moves: [Move],
+  first: Size,
+  last: Size,
+  route: [Move],
+) {
+  require is_loop(graph, moves), moves.size <= 32, is_tight(links_of(graph), stops_of(graph, moves))
+  require first < moves.size, last < moves.size
+  require is_route(graph, graph.start(moves[first]), route, graph.start(moves[last]))
+  claim route.size >= min((last - first).abs(), moves.size - (last - first).abs())
+
+  if route.size >= moves.size { return }
+  (links, stops) = (links_of(graph), stops_of(graph, moves))
+  loop_is_ring(graph, moves)
+  route_is_path(graph, stops[first], route, stops[last])
+  no_path_is_shorter(links, stops, first, last, stops_of(graph, route) + [stops[last]])
+}
+
+proof fn loop_is_ring<R: Relation>(graph: Graph<R>, moves: [Move]) {
+  require is_loop(graph, moves)
+
+  spec links = links_of(graph)
+  spec stops = stops_of(graph, moves)
+
+  claim is_ring(links, stops)
+
+  prove every stop in 0..stops.size {
+    joins(links, stops[stop], stops[ahead(stop, 1, stops.size)])
+  } by {
+    prove stops[ahead(stop, 1, stops.size)] == graph.end(moves[stop])
+    move_is_link(graph, moves[stop])
+  }
+}
+
+proof fn move_is_link<R: Relation>(graph: Graph<R>, move: Move) {
+  require move.edge < graph.edges.size
+  claim joins(links_of(graph), graph.start(move), graph.end(move))
 }
 
 proof fn route_is_path<R: Relation>(graph: Graph<R>, from: Size, route: [Move], to: Size) {
@@ -222,7 +259,7 @@ proof fn shortcut_goes_on(
   distance: Int,
   path: [Size],
 ) {
-  require is_tight(links, stops), is_ring(links, stops), stop < stops.size
+  require is_tight(links, stops), is_ring(links, stops), stop < stops.size <= 32
   require 0 <= distance <= stops.size / 2, is_path(links, path), path[0] == stops[stop]
   require path[path.size - 1] == stops[ahead(stop, distance, stops.size)]
   decreases stops.size / 2 - distance

@@ -72,10 +72,39 @@ proof fn loop_reverses<R: Relation>(graph: Graph<R>, moves: [Move]) {
   route_reverses(graph, graph.start(moves[0]), moves, graph.start(moves[0]))
   if is_lawful<R>() { inverts(effect(graph, moves)) }
   prove every i in 0..moves.size {
-    graph.start(turned[i]) == graph.start(moves[if i == 0 { 0 } else { moves.size - i }])
+    graph.start(turned[i]) == graph.start(moves[mirrored(i, moves.size)])
   }
 
   prove every index in 0..graph.edges.size {
-    if is_chord(graph, turned, index) { is_chord(graph, moves, index) }
+    every first in 0..moves.size {
+      every last in 0..moves.size {
+        if graph.edges[index].from == graph.start(turned[first])
+            and graph.edges[index].to == graph.start(turned[last])
+            and 1 < (last - first).abs() < moves.size - 1 {
+          is_chord(graph, moves, index)
+        }
+      }
+    }
+  } by {
+    chord_joins(graph, moves, index, mirrored(first, moves.size), mirrored(last, moves.size))
   }
+}
+
+// Returns where a stop is when a loop of that size goes the other way around.
+spec fn mirrored(stop: Int, size: Int) -> Int {
+  if stop == 0 { 0 } else { size - stop }
+}
+
+proof fn chord_joins<R: Relation>(
+  graph: Graph<R>,
+  moves: [Move],
+  index: Int,
+  first: Int,
+  last: Int,
+) {
+  require is_loop(graph, moves), 0 <= index < graph.edges.size
+  require 0 <= first < moves.size, 0 <= last < moves.size, 1 < (last - first).abs() < moves.size - 1
+  require graph.edges[index].from == graph.start(moves[first]),
+    graph.edges[index].to == graph.start(moves[last])
+  claim is_chord(graph, moves, index)
 }
