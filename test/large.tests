@@ -10,7 +10,7 @@ test "a loop that has thousands of small shortcuts is reported promptly" {
 // Returns a grid of 300 by 300 nodes that are all level, and the 50 edges on its diagonal that say
 // otherwise.
 fn grid_with_blunders() -> (List<Fact>, List<Size>) {
-  var facts = grid(300).map(fact => Fact { ..fact, relation: Offset(0) }), wrong = List<Size>()
+  var facts = level_grid(300), wrong = List<Size>()
   for k in 0..50 {
     line = 5 * k + 10
     at = 599 * line + 2 * line
@@ -40,4 +40,20 @@ test "a hundred thousand pieces each take a known value" {
   var marks = found
   marks.set_known(List.filled_by(100_000, k => (2 * k + 1, Offset(10 * k))))
   for k in 0..100_000 { expect marks.value(2 * k) == Offset(10 * k - 1) }
+}
+
+fn level_grid(width: Int) -> List<Fact> {
+  grid(width).map(fact => Fact { ..fact, relation: Offset(0) })
+}
+
+test "the same 50 blunders are set aside from a grid that's given twice over" {
+  set_time_limit(120s)
+  var facts = level_grid(300)
+  wrong = List.filled_by(50, k => Size(3_557 * k + 1_000))
+  for k, at in wrong { facts[at].relation = Offset(1 << k) }
+
+  expect sifted("once", facts).set_aside == wrong
+  found = sifted("twice", facts + facts)
+  expect found.set_aside == wrong + wrong.map(at => at + facts.size)
+  for node in 0..300 * 300 { expect found.labels.value(node) == Offset(0) }
 }

@@ -148,6 +148,20 @@ test "two early blunders that agree don't cost a hundred good readings" {
   expect found.set_aside == [0, 1]
 }
 
+const square = "cd+0 bc+0 ac+1 ab+0 da+0"
+
+test "a blunder that's given twice is still outvoted" {
+  expect sifted(square).set_aside == [2]
+
+  found = sifted("{square} {square}")
+  expect found.set_aside == [2, 7] and values(found, "a b c d") == [0, 0, 0, 0]
+}
+
+test "trusting one copy of a reading keeps them all" {
+  aside = sifted("{square} {square}", [2]).set_aside
+  expect aside.size == 4 and not aside.has(2) and not aside.has(7)
+}
+
 // Floats round, so they don't keep the laws.
 data Drift { seconds: F64 }
 
