@@ -25,6 +25,9 @@ won over the edges, rules 1 and 8 need an exception.
 11. After `set_known` succeeds, each listed node has exactly the value that I gave it, wherever the
     anchors are moved.
 12. A `set_known` that fails changes nothing.
+13. The edges that `sift` keeps between two nodes, in either direction, are never outvoted together,
+    unless I trust one of them: removing them all wouldn't let a greater number of set-aside edges be
+    put back together. Each copy counts as one edge.
 
 Rules 1 and 5 to 7 are about `solve`. In `sift`'s labels, the chains of rule 3 are of kept edges.
 Rules 1 and 8 hold with known values too.

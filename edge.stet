@@ -6,6 +6,11 @@ import ./relation { Relation, is_lawful, laws_hold }
 // The fact that the value of `from`, followed by `relation`, is the value of `to`.
 pub data Edge<Node: Owned, R: Owned> { from: Node, to: Node, relation: R }
 
+// Whether an edge joins two nodes, in either direction.
+pub spec fn Edge.is_between<Node: Owned + Equal, R: Owned>(self, a: Node, b: Node) -> Bool {
+  (@from == a and @to == b) or (@from == b and @to == a)
+}
+
 // One edge, as a walk crosses it. `edge` is its position in the list of edges. If the walk goes
 // against it, then its ends are swapped and its relation is inverted.
 pub data Step<Node: Owned, R: Owned> {
@@ -186,6 +191,23 @@ pub spec fn satisfies_chosen<Node: Owned + Key, R: Relation>(
         and start.followed_by(edge.relation) == end
     }
   }
+}
+
+// Whether the only kept edges that aren't chosen are untrusted ones between those two nodes.
+pub spec fn drops_only<Node: Owned + Equal, R: Owned>(
+  edges: [Edge<Node, R>],
+  is_trusted: [Bool],
+  is_kept: [Bool],
+  is_chosen: [Bool],
+  a: Node,
+  b: Node,
+) -> Bool {
+  is_trusted.size == edges.size
+    and is_kept.size == edges.size
+    and is_chosen.size == edges.size
+    and every at, edge in edges {
+      if is_kept[at] and not is_chosen[at] { edge.is_between(a, b) and not is_trusted[at] }
+    }
 }
 
 // Whether a contradictory loop is made of the chosen edges.

@@ -2,7 +2,7 @@
 
 part of labels
 
-import ./edge { are_rising, can_be_true_together, is_loop_among, is_shortest_among }
+import ./edge { are_rising, can_be_true_together, drops_only, is_loop_among, is_shortest_among }
 import ./search/sieve { Choice, choose }
 
 pub type Sifting<Node: Key + Owned + Copy, R: Relation> =
@@ -58,6 +58,13 @@ pub fn sift<Node: Key + Owned + Copy, R: Relation>(
   claim if succeeds and is_lawful<R>() and result is :sifted(found) {
     every at in 0..edges.size {
       if found.kept()[at] and not trust[at] { not is_outvoted(edges, found.kept(), at) }
+    }
+  }
+
+  // Nor would removing all those between two nodes let more be put back, unless one is trusted.
+  claim if succeeds and is_lawful<R>() and result is :sifted(found) {
+    every a: Node {
+      every b: Node { not are_outvoted_together(edges, trust, found.kept(), a, b) }
     }
   }
 
@@ -260,6 +267,22 @@ pub spec fn is_outvoted<Node: Key + Owned, R: Relation>(
           is_kept.with_item_at(removed, false).with_item_at(first, true).with_item_at(last, true),
         )
     }
+  }
+}
+
+// Whether more edges could be true together than are kept, if the only kept ones to go were
+// untrusted ones between these two nodes.
+pub spec fn are_outvoted_together<Node: Key + Owned, R: Relation>(
+  edges: [Edge<Node, R>],
+  is_trusted: [Bool],
+  is_kept: [Bool],
+  a: Node,
+  b: Node,
+) -> Bool {
+  any is_chosen: [Bool] {
+    drops_only(edges, is_trusted, is_kept, is_chosen, a, b)
+      and can_be_true_together(edges, is_chosen)
+      and is_chosen.count(flag => flag) > is_kept.count(flag => flag)
   }
 }
 

@@ -26,11 +26,28 @@ fn agree(facts: [Fact], positions: [Size]) -> Bool {
   true
 }
 
+// Checks that removing the kept facts between two nodes doesn't let a greater number be put back.
+fn check_not_outvoted(facts: [Fact], trusted: [Size], kept: [Size], aside: [Size]) {
+  for ends in Set.of(kept.map(at => ends_of(facts[at]))) {
+    together = kept.filter(at => ends_of(facts[at]) == ends)
+    if together.any(at => trusted.has(at)) { continue }
+
+    // The first to come back joins the piece up again, and so decides which others can.
+    rest = kept.filter(at => not together.has(at))
+    for first in aside.filter(at => agree(facts, rest + [at])) {
+      expect aside.count(at => agree(facts, rest + [first, at])) <= together.size
+    }
+  }
+}
+
+fn ends_of(fact: Fact) -> (Int, Int) { (min(fact.from, fact.to), max(fact.from, fact.to)) }
+
 fn check_sifted(facts: [Fact], trusted: [Size], found: Sifted<Int, Permutation>) {
   all = List.filled_by(facts.size, at => Size(at))
   (aside, kept) = (found.set_aside, all.filter(at => not found.set_aside.has(at)))
   expect aside == all.filter(at => aside.has(at)) and trusted.all(at => kept.has(at))
   expect agree(facts, kept) and kept.all(at => found.explain(at) is none)
+  check_not_outvoted(facts, trusted, kept, aside)
 
   for position in aside {
     expect not agree(facts, kept + [position])
@@ -141,4 +158,28 @@ test "edges that are all at random are sifted by the rules" (seed: u64) {
   }
 
   check_with_any_trust(edit rng, facts)
+}
+
+// Gives each fact up to three times, in any order and direction.
+fn with_repeats(edit rng: random.Rng, facts: [Fact]) -> List<Fact> {
+  var repeats = List<Fact>()
+  for fact in facts {
+    turned = Fact { from: fact.to, to: fact.from, relation: fact.relation.inverse() }
+    for _ in 0..1 + rng.below(3) {
+      repeats.push(if rng.below(2) == 0 { fact } else { turned })
+    }
+  }
+
+  rng.shuffle(edit repeats)
+  repeats
+}
+
+test "graphs with repeated edges are sifted by the rules" (seed: u64) {
+  set_time_limit(120s)
+  var rng = random.new(seed)
+  var facts = web(edit rng, 2 + rng.below(5), 3 + rng.below(8), 1 + rng.below(3))
+  for _ in 0..1 + rng.below(5) { _ = spoil_one(edit rng, edit facts) }
+
+  repeats = with_repeats(edit rng, facts)
+  check_with_any_trust(edit rng, repeats)
 }
