@@ -105,14 +105,17 @@ fn main() {
 
 - A trusted edge is always kept.
 - The kept edges agree, and putting back any one edge would spoil that.
-- No kept edge is *outvoted*, unless you trust it: removing it wouldn't let two set-aside edges be put
-  back together.
+- The kept edges between two nodes, in either direction, aren't *outvoted*, unless you trust one of
+  them: removing them all wouldn't let a greater number of set-aside edges be put back together. Each
+  copy of a reading counts as one edge, so removing a lone edge wouldn't let two be put back.
 
 Many answers may meet those rules, and the same edges with the same trusted ones always get the same
 answer. **It needn't set aside the fewest edges possible, and the edges can't always show which of
-them is really wrong.** In a lone triangle, any of the three could go. And two wrong edges that back
-each other up can't be outvoted, so they may both stay, at the cost of many good ones. That's common
-with `Side`, where all errors are alike: 3,000 wrong edges in a grid of 300,000 got 15,000 set aside.
+them is really wrong.** In a lone triangle, any of the three could go. And wrong edges between
+different pairs of nodes can't be outvoted if they back each other up, so they may all stay, at the cost
+of many good ones. That's common with `Side`, where all errors are alike: 3,000 wrong edges in a grid of
+300,000 got 15,000 set aside. A wrong reading that's repeated more often than the good ones can also
+outvote them.
 
 In `:sifted(found)`, every position is one in your whole list.
 
@@ -252,9 +255,9 @@ each function in labels.stet, sift.stet and known.stet, and proved.stet draws th
 - **Sifting.** `sift` always ends, and never panics. It fails just when a trusted position is past the
   end, and gives the first. Otherwise it returns labels exactly when the trusted edges could all be
   true. Every trusted edge is kept, the values satisfy every kept edge, no set-aside edge could be put
-  back, and no untrusted kept edge is outvoted. So if all the edges agree, all are kept. The nodes, their
-  order, the pieces and the first anchors are those of the whole list, and nodes that no chain of kept
-  edges joins are unrelated.
+  back, and the kept edges between two nodes aren't outvoted, alone or together, unless you trust one. So
+  if all the edges agree, all are kept. The nodes, their order, the pieces and the first anchors are those
+  of the whole list, and nodes that no chain of kept edges joins are unrelated.
 - **Reasons.** `explain` always ends, never panics, and answers for just the set-aside edges. Its loop is
   made of that edge and kept ones, and no such loop is shorter. Its rivals are exactly the untrusted
   kept edges that could have gone instead, in order.

@@ -55,10 +55,54 @@ proof fn choice_carries_over<Node: Key + Owned + Copy, R: Relation>(
 
   claim every at in 0..edges.size {
     is_kept[at] or not can_be_true_together(edges, is_kept.with_item_at(at, true))
+  } by {
+    no_more_agree(
+      edges,
+      numbering,
+      graph,
+      is_trusted,
+      is_kept,
+      is_kept.with_item_at(at, true),
+      edges[at].from,
+      edges[at].to,
+    )
   }
 
   claim every at in 0..edges.size {
     if is_kept[at] and not is_trusted[at] { not is_outvoted(edges, is_kept, at) }
+  } by {
+    prove every last in 0..edges.size {
+      every first in 0..last {
+        is_chosen =
+          is_kept.with_item_at(at, false).with_item_at(first, true).with_item_at(last, true)
+        if not is_kept[first] and not is_kept[last] { not can_be_true_together(edges, is_chosen) }
+      }
+    } by {
+      is_chosen = is_kept.with_item_at(at, false).with_item_at(first, true).with_item_at(last, true)
+      no_more_agree(
+        edges,
+        numbering,
+        graph,
+        is_trusted,
+        is_kept,
+        is_chosen,
+        edges[at].from,
+        edges[at].to,
+      )
+    }
+  }
+
+  claim every a: Node {
+    every b: Node { not are_outvoted_together(edges, is_trusted, is_kept, a, b) }
+  } by {
+    prove every is_chosen: [Bool] {
+      if drops_only(edges, is_trusted, is_kept, is_chosen, a, b)
+          and can_be_true_together(edges, is_chosen) {
+        is_chosen.count(flag => flag) <= is_kept.count(flag => flag)
+      }
+    } by {
+      no_more_agree(edges, numbering, graph, is_trusted, is_kept, is_chosen, a, b)
+    }
   }
 
   claim every nodes: Set<Node> {
@@ -70,6 +114,36 @@ proof fn choice_carries_over<Node: Key + Owned + Copy, R: Relation>(
       graph,
       numbering.nodes.map(node => if nodes.has(node) { Size(1) } else { Size(0) }),
       is_kept,
+    )
+  }
+}
+
+proof fn no_more_agree<Node: Key + Owned + Copy, R: Relation>(
+  edges: [Edge<Node, R>],
+  numbering: Numbering<Node>,
+  graph: Graph<R>,
+  is_trusted: [Bool],
+  is_kept: [Bool],
+  is_chosen: [Bool],
+  a: Node,
+  b: Node,
+) {
+  require is_lawful<R>(), numbering.stands_for(edges, graph), is_settled(graph, is_trusted, is_kept)
+  require is_kept.size == edges.size, is_chosen.size == edges.size
+  claim if drops_only(edges, is_trusted, is_kept, is_chosen, a, b)
+      and can_be_true_together(edges, is_chosen) {
+    is_chosen.count(flag => flag) <= is_kept.count(flag => flag)
+  }
+
+  agreement_carries_over(edges, numbering, graph, is_chosen)
+  if drops_only(edges, is_trusted, is_kept, is_chosen, a, b) {
+    prove drops_only(
+      graph.edges,
+      is_trusted,
+      is_kept,
+      is_chosen,
+      number_of(numbering, a),
+      number_of(numbering, b),
     )
   }
 }

@@ -96,7 +96,7 @@ fn settled<R: Relation>(graph: Graph<R>, is_trusted: [Bool], take first: Guess<R
     invariant if is_lawful<R>() { joins_pieces(graph, guess.is_kept) }
     decreases guess.aside_count()
 
-    tour = Tour.new(graph, guess.is_kept)
+    tour = Tour.new(graph, guess.is_kept, is_trusted)
     blocs = find_blocs(graph, is_trusted, guess, tour)
     if blocs.is_empty() { return guess }
 

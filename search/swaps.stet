@@ -8,7 +8,7 @@ import ./guess { Guess, includes, joins_pieces }
 import ./tour { Tour, branch_follows_parents }
 import ./votes { Bloc, is_bloc, is_round }
 
-// Returns a guess that keeps more edges, since each swap loses one and wins at least two.
+// Returns a guess that keeps more edges, since each swap wins more than it loses.
 internal fn swapped<R: Relation>(
   graph: Graph<R>,
   is_trusted: [Bool],
@@ -55,31 +55,30 @@ fn winning_blocs<R: Relation>(
   claim result.size > 0 and are_apart(graph, tour, result)
   claim every bloc in result { is_bloc(graph, is_trusted, guess, tour, bloc) }
 
-  var turf = Turf.new(graph, proof_only(guess.is_kept), is_trusted, tour), winners = List<Bloc<R>>()
+  var turf = Turf { owners: List.filled(tour.visits.size, none) }, winners = List<Bloc<R>>()
   spec var numbers = List<Size>()
 
   // A wrong edge tends to have more votes against it than the good ones that hang from it do.
   by_size = blocs.sorted_by(bloc => -bloc.size)
   prove every bloc in by_size { is_bloc(graph, is_trusted, guess, tour, bloc) }
   for number, bloc in by_size {
-    invariant turf.is_of(tour) and every branch in 0..tour.visits.size {
-      turf.is_loose(branch) == tour.is_loose(is_trusted, branch)
-    }
-
+    invariant turf.is_of(tour)
     invariant numbers.size == winners.size and (number == 0 or winners.size > 0)
     invariant number > 0 or every owner in turf.owners { owner is none }
     invariant are_apart(graph, tour, winners)
     invariant every at, winner in winners {
       is_bloc(graph, is_trusted, guess, tour, winner)
         and numbers[at] < number
-        and turf.has_loop(graph, tour, winner.first, numbers[at])
-        and turf.has_loop(graph, tour, winner.second, numbers[at])
+        and every voter in winner.voters { turf.has_loop(graph, tour, voter, numbers[at]) }
     }
 
-    if turf.take_loop(graph, tour, bloc.first, number)
-        and turf.take_loop(graph, tour, bloc.second, number) {
+    if turf.take_loops(graph, tour, bloc.voters, number) {
+      prove turf.has_loop(graph, tour, bloc.voters[0], number)
       prove turf.owners[bloc.branch] == number
-      prove every at, winner in winners { turf.owners[winner.branch] == numbers[at] }
+      prove every at, winner in winners { turf.owners[winner.branch] == numbers[at] } by {
+        prove turf.has_loop(graph, tour, winner.voters[0], numbers[at])
+      }
+
       prove every winner in winners {
         leaves_alone(graph, tour, winner, bloc) and leaves_alone(graph, tour, bloc, winner)
       }
@@ -92,58 +91,38 @@ fn winning_blocs<R: Relation>(
   winners
 }
 
-// Each list is by time.
-type Turf {
-  // The smallest loose branch that holds the time.
-  nearest: List<Size?>,
-  // The number of the bloc that has the branch.
-  owners: List<Size?>,
-}
-
-fn Turf.new<R: Relation>(
-  graph: Graph<R>,
-  is_kept: ProofOnly<List<Bool>>,
-  is_trusted: [Bool],
-  tour: Tour,
-) -> Turf {
-  proved require tour.is_of(graph, is_kept), is_trusted.size == graph.edges.size
-  claim result.is_of(tour) and every owner in result.owners { owner is none }
-  claim every branch in 0..tour.visits.size {
-    result.is_loose(branch) == tour.is_loose(is_trusted, branch)
-  }
-
-  var turf = Turf { nearest: [], owners: List.filled(tour.visits.size, none) }
-  for time, visit in tour.visits {
-    invariant turf.nearest.size == time
-      and turf.owners.size == tour.visits.size
-      and every owner in turf.owners { owner is none }
-
-    inherited = if visit.parent is some(parent) { turf.nearest[parent] } else { none }
-    turf.nearest.push(if tour.is_loose(is_trusted, time) { time } else { inherited })
-  }
-
-  turf
-}
+// For each branch, the number of the bloc that has it.
+type Turf { owners: List<Size?> }
 
 // Returns false if it meets a branch that another bloc has.
-fn Turf.take_loop<R: Relation>(
+fn Turf.take_loops<R: Relation>(
   edit self,
   graph: Graph<R>,
   tour: Tour,
-  voter: Move,
+  voters: [Move],
   bloc: Size,
 ) -> Bool {
-  proved require @is_of(tour), voter.edge < graph.edges.size, tour.times.size == graph.node_count()
+  proved require @is_of(tour), tour.times.size == graph.node_count()
+  proved require every voter in voters { voter.edge < graph.edges.size }
   proved require every time in tour.times { time < tour.visits.size }
   claim @is_of(tour) and @has_given_only_to(old self, bloc)
   claim if result {
-    @has_loop(graph, tour, voter, bloc)
+    every voter in voters { @has_loop(graph, tour, voter, bloc) }
   } else {
     (old self).has_another_owner(bloc)
   }
 
-  (from, to) = (tour.times[graph.start(voter)], tour.times[graph.end(voter)])
-  @take_climb(tour, to, from, bloc) and @take_climb(tour, from, to, bloc)
+  for at, voter in voters {
+    invariant @is_of(tour) and @has_given_only_to(old self, bloc)
+    invariant every done in 0..at { @has_loop(graph, tour, voters[done], bloc) }
+
+    (from, to) = (tour.times[graph.start(voter)], tour.times[graph.end(voter)])
+    if not (@take_climb(tour, to, from, bloc) and @take_climb(tour, from, to, bloc)) {
+      return false
+    }
+  }
+
+  true
 }
 
 // Takes the loose branches that hold one time and not the other.
@@ -152,7 +131,7 @@ fn Turf.take_climb(edit self, tour: Tour, inside: Size, outside: Size, bloc: Siz
   claim @is_of(tour) and @has_given_only_to(old self, bloc)
   claim if result {
     every branch in 0..tour.visits.size {
-      if @is_loose(branch) and tour.holds(branch, inside) and not tour.holds(branch, outside) {
+      if tour.is_loose(branch) and tour.holds(branch, inside) and not tour.holds(branch, outside) {
         @owners[branch] == bloc
       }
     }
@@ -161,9 +140,9 @@ fn Turf.take_climb(edit self, tour: Tour, inside: Size, outside: Size, bloc: Siz
   }
 
   var time = inside
-  while @nearest[time] is some(branch) and not tour.holds(branch, outside) {
+  while tour.nearest[time] is some(branch) and not tour.holds(branch, outside) {
     invariant every other in 0..tour.visits.size {
-      if @is_loose(other) and tour.holds(other, inside) {
+      if tour.is_loose(other) and tour.holds(other, inside) {
         tour.holds(other, time) or @owners[other] == bloc
       }
     }

@@ -1,9 +1,10 @@
-// Walks the kept edges depth first, to find those that alone hold part of a piece to the rest.
+// Walks the kept edges depth first, to find the parts of a piece that hang by one pair of nodes.
 //
 // A node's time is the number of nodes that were visited before it. Its branch is the node and all
 // that were reached through it, and these have consecutive times. A branch is known by its first.
+// Its ties are the kept edges between that node and its parent.
 
-part proofs/branches
+part proofs/branches, proofs/ties
 
 import ../relation { Relation }
 import ./graph { Graph, Move }
@@ -11,16 +12,21 @@ import ./graph { Graph, Move }
 // `root` and `parent` are times. A root has no parent, and no move arrives at it.
 pub data Visit { node: Size, root: Size, parent: Size?, arrival: Move? }
 
-// `earliest` is the first time that a kept edge leads to from the branch, apart from its arrival.
+// `earliest` is the first time that a kept edge leads to from the branch, apart from its ties.
 data Branch { end: Size, earliest: Size }
+
+data Ties { count: Size = 0, is_any_trusted: Bool = false }
 
 pub type Tour {
   pub readonly visits: List<Visit>,
   // Each node's time.
   pub readonly times: List<Size>,
   branches: List<Branch>,
+  ties: List<Ties>,
+  // The smallest loose branch that holds each time.
+  pub readonly nearest: List<Size?>,
 }
-  claim @branches.size == @visits.size
+  claim @branches.size == @visits.size and @ties.size == @visits.size
 
 // Whether this is a tour of those edges, as the comments above describe.
 pub spec fn Tour.is_of<R: Relation>(self, graph: Graph<R>, is_kept: [Bool]) -> Bool {
@@ -29,13 +35,29 @@ pub spec fn Tour.is_of<R: Relation>(self, graph: Graph<R>, is_kept: [Bool]) -> B
   }
 }
 
-internal fn Tour.new<R: Relation>(graph: Graph<R>, is_kept: [Bool]) -> Tour {
-  proved require is_kept.size == graph.edges.size
-  claim result.is_of(graph, is_kept)
+// Whether it also knows the ties, and so which branches are loose.
+pub spec fn Tour.is_weighed<R: Relation>(
+  self,
+  graph: Graph<R>,
+  is_kept: [Bool],
+  is_trusted: [Bool],
+) -> Bool {
+  @is_of(graph, is_kept)
+    and are_counted(graph, is_kept, is_trusted, @visits, @times, graph.edges.size, @ties)
+    and @nearest.size == @visits.size
+    and every time, branch in @nearest { @is_nearest(time, branch) }
+}
+
+internal fn Tour.new<R: Relation>(graph: Graph<R>, is_kept: [Bool], is_trusted: [Bool]) -> Tour {
+  proved require is_kept.size == graph.edges.size, is_trusted.size == is_kept.size
+  claim result.is_weighed(graph, is_kept, is_trusted)
 
   (visits, times) = walk(graph, is_kept)
   branches = measure(graph, is_kept, visits, times)
-  Tour { visits, times, branches }
+  ties = count_ties(graph, is_kept, is_trusted, visits, times)
+  bare = Tour { visits, times, branches, ties, nearest: [] }
+  nearest = nearest_loose(graph, proof_only(is_kept), bare)
+  Tour { ..bare, nearest }
 }
 
 // Returns the first time after a branch.
@@ -56,11 +78,24 @@ pub spec fn Tour.is_crossed<R: Relation>(self, graph: Graph<R>, branch: Int, ind
     and @separates(branch, from, to)
 }
 
-// Whether a branch hangs by just one kept edge, and that one isn't trusted.
-internal fn Tour.is_loose(self, is_trusted: [Bool], branch: Size) -> Bool {
-  @visits[branch].arrival is some(move)
-    and not is_trusted[move.edge]
+// Whether a branch hangs by just its ties, and none of them is trusted.
+internal fn Tour.is_loose(self, branch: Size) -> Bool {
+  @visits[branch].parent is not none
+    and not @ties[branch].is_any_trusted
     and @branches[branch].earliest >= branch
+}
+
+internal fn Tour.tie_count(self, branch: Size) -> Size { @ties[branch].count }
+
+// Whether an edge is one of a branch's ties.
+pub spec fn Tour.hangs_by<R: Relation>(
+  self,
+  graph: Graph<R>,
+  is_kept: [Bool],
+  branch: Int,
+  index: Int,
+) -> Bool {
+  is_tie(graph, is_kept, @visits, @times, branch, index)
 }
 
 fn walk<R: Relation>(graph: Graph<R>, is_kept: [Bool]) -> (List<Visit>, List<Size>) {
@@ -135,7 +170,7 @@ fn measure<R: Relation>(
         }
       }
 
-      if is_kept[move.edge] and visit.arrival?.edge != move.edge {
+      if is_kept[move.edge] and visit.parent != times[graph.end(move)] {
         branch.earliest = min(branch.earliest, times[graph.end(move)])
       }
     }
@@ -153,4 +188,50 @@ fn measure<R: Relation>(
   }
 
   branches
+}
+
+fn count_ties<R: Relation>(
+  graph: Graph<R>,
+  is_kept: [Bool],
+  is_trusted: [Bool],
+  visits: [Visit],
+  times: [Size],
+) -> List<Ties> {
+  proved require is_walk(graph, is_kept, visits, times), is_trusted.size == is_kept.size
+  claim are_counted(graph, is_kept, is_trusted, visits, times, graph.edges.size, result)
+
+  var ties = List.filled(visits.size, Ties {})
+  for index, edge in graph.edges {
+    invariant are_counted(graph, is_kept, is_trusted, visits, times, index, ties)
+
+    (from, to) = (times[edge.from], times[edge.to])
+    if is_kept[index] and visits[max(from, to)].parent == min(from, to) {
+      edit tied = ties[max(from, to)]
+      tied.count += 1
+      if is_trusted[index] { tied.is_any_trusted = true }
+    }
+  }
+
+  ties
+}
+
+fn nearest_loose<R: Relation>(
+  graph: Graph<R>,
+  is_kept: ProofOnly<List<Bool>>,
+  tour: Tour,
+) -> List<Size?> {
+  proved require tour.is_of(graph, is_kept)
+  claim result.size == tour.visits.size
+    and every time, branch in result { tour.is_nearest(time, branch) }
+
+  var nearest = List<Size?>()
+  for time, visit in tour.visits {
+    invariant nearest.size == time
+      and every done, branch in nearest { tour.is_nearest(done, branch) }
+
+    inherited = if visit.parent is some(parent) { nearest[parent] } else { none }
+    nearest.push(if tour.is_loose(time) { time } else { inherited })
+  }
+
+  nearest
 }

@@ -1,23 +1,27 @@
 // Finds the kept edges that are outvoted.
 //
-// Removing a kept edge frees something only if a loose branch hangs by it, whose values can then be
-// shifted together by one relation. Each set-aside edge that enters the branch votes for the shift
-// that would satisfy it. The edge is outvoted if two of them vote for the same one.
+// Removing the kept edges between two nodes frees something only if they're the ties of a loose
+// branch, whose values can then be shifted together by one relation. Each set-aside edge that
+// enters the branch votes for the shift that would satisfy it. The ties are outvoted if one shift
+// has more votes than there are ties.
 
-part proofs/outvoting
+part proofs/allies, proofs/outvoting
 
+import ../edge { drops_only }
 import ../relation { Relation, is_lawful }
 import ./graph { Graph, Move, has_no_repeats }
 import ./guess { Guess, can_agree, joins_pieces }
+import ./proofs/exchanges { kept_count }
 import ./routes { mending_shift }
-import ./tour { Tour, branches_nest }
+import ./tour { Tour, arrival_is_a_tie, branch_follows_parents, branches_nest }
 
 // A move across a set-aside edge. `to` is the time that it leads to, and `reach` is the largest
 // loose branch that it enters.
 data Vote<R: Relation> { move: Move, to: Size, reach: Size, shift: R }
 
-// The moves that vote for one shift of a loose branch: how many there are, and two of them.
-pub data Bloc<R: Relation> { branch: Size, shift: R, size: Size, first: Move, second: Move }
+// The moves that vote for one shift of a loose branch: how many there are, and enough of them to
+// outvote its ties.
+pub data Bloc<R: Relation> { branch: Size, shift: R, size: Size, voters: List<Move> }
 
 // Whether the guess and the tour are of this graph, and of the same kept edges.
 pub spec fn is_round<R: Relation>(
@@ -26,7 +30,7 @@ pub spec fn is_round<R: Relation>(
   guess: Guess<R>,
   tour: Tour,
 ) -> Bool {
-  is_trusted.size == graph.edges.size and guess.is_of(graph) and tour.is_of(graph, guess.is_kept)
+  guess.is_of(graph) and tour.is_weighed(graph, guess.is_kept, is_trusted)
 }
 
 // Whether a move crosses a set-aside edge into a loose branch.
@@ -41,10 +45,31 @@ pub spec fn is_voter<R: Relation>(
   require is_round(graph, is_trusted, guess, tour)
 
   branch < tour.visits.size
-    and tour.is_loose(is_trusted, branch)
+    and tour.is_loose(branch)
     and guess.is_kept.get(move.edge) == false
     and tour.holds(branch, tour.times[graph.end(move)])
     and not tour.holds(branch, tour.times[graph.start(move)])
+}
+
+// Whether these moves all vote for that shift of a loose branch, and outnumber its ties.
+pub spec fn is_majority<R: Relation>(
+  graph: Graph<R>,
+  is_trusted: [Bool],
+  guess: Guess<R>,
+  tour: Tour,
+  branch: Size,
+  shift: R,
+  voters: [Move],
+) -> Bool {
+  is_round(graph, is_trusted, guess, tour)
+    and branch < tour.visits.size
+    and tour.is_loose(branch)
+    and voters.size > tour.tie_count(branch)
+    and voters.all_distinct(voter => voter)
+    and every voter in voters {
+      is_voter(graph, is_trusted, guess, tour, branch, voter)
+        and if is_lawful<R>() { mending_shift(graph, guess.values, voter) == shift }
+    }
 }
 
 pub spec fn is_bloc<R: Relation>(
@@ -54,44 +79,24 @@ pub spec fn is_bloc<R: Relation>(
   tour: Tour,
   bloc: Bloc<R>,
 ) -> Bool {
-  is_round(graph, is_trusted, guess, tour)
-    and is_voter(graph, is_trusted, guess, tour, bloc.branch, bloc.first)
-    and is_voter(graph, is_trusted, guess, tour, bloc.branch, bloc.second)
-    and bloc.first != bloc.second
-    and if is_lawful<R>() {
-      mending_shift(graph, guess.values, bloc.first) == bloc.shift
-        and mending_shift(graph, guess.values, bloc.second) == bloc.shift
-    }
+  is_majority(graph, is_trusted, guess, tour, bloc.branch, bloc.shift, bloc.voters)
 }
 
-// Whether no set-aside edge could be put back, and removing an untrusted kept edge wouldn't let
-// two.
+// Whether no more edges could be kept by giving up some untrusted ones between two nodes, or none.
 pub spec fn is_settled<R: Relation>(graph: Graph<R>, is_trusted: [Bool], is_kept: [Bool]) -> Bool {
-  is_trusted.size == is_kept.size
-    and (every index in 0..is_kept.size {
-      is_kept[index] or not can_agree(graph, is_kept.with_item_at(index, true))
-    })
-    and every removed in 0..is_kept.size {
-      every last in 0..is_kept.size {
-        every first in 0..last {
-          if is_kept[removed]
-              and not is_trusted[removed]
-              and not is_kept[first]
-              and not is_kept[last] {
-            not can_agree(
-              graph,
-              is_kept
-                .with_item_at(removed, false)
-                .with_item_at(first, true)
-                .with_item_at(last, true),
-            )
-          }
+  is_trusted.size == is_kept.size and every is_chosen: [Bool] {
+    every a: Size {
+      every b: Size {
+        if drops_only(graph.edges, is_trusted, is_kept, is_chosen, a, b)
+            and can_agree(graph, is_chosen) {
+          kept_count(is_chosen) <= kept_count(is_kept)
         }
       }
     }
+  }
 }
 
-// Returns some blocs, if any edge is outvoted.
+// Returns some blocs, if any ties are outvoted.
 internal fn find_blocs<R: Relation>(
   graph: Graph<R>,
   is_trusted: [Bool],
@@ -104,63 +109,211 @@ internal fn find_blocs<R: Relation>(
     is_settled(graph, is_trusted, guess.is_kept)
   }
 
-  // Relations can't be sorted or hashed, so each vote that isn't in a bloc yet is compared with the
-  // later ones within its reach.
   votes = cast_votes(graph, is_trusted, guess, tour)
-  var blocs = List<Bloc<R>>(), has_joined = List.filled(votes.size, false)
+  skips = skips_of(votes)
+  var blocs = List<Bloc<R>>(), is_spent = List.filled(votes.size, false)
   for first, leader in votes {
-    invariant if blocs.is_empty() {
-      not has_joined.has(true)
-        and every done in 0..first { stands_alone(tour, votes, done, votes.size) }
+    invariant is_spent.size == votes.size
+    invariant every bloc in blocs { is_bloc(graph, is_trusted, guess, tour, bloc) }
+    invariant if is_lawful<R>() and blocs.is_empty() {
+      every at, vote in votes {
+        if at < first or is_spent[at] { is_in_vain(graph, is_trusted, guess, tour, vote) }
+      }
     }
 
-    if has_joined[first] { continue }
-    var branch = leader.reach, size: Size = 1, second = first
-    for other in first + 1..votes.size {
-      invariant (size == 1) == (second == first)
-      invariant is_voter(graph, is_trusted, guess, tour, branch, leader.move)
-        and is_voter(graph, is_trusted, guess, tour, branch, votes[second].move)
-        and if is_lawful<R>() { votes[second].shift == leader.shift }
-      invariant if blocs.is_empty() and size == 1 {
-        not has_joined.has(true)
-          and branch == leader.reach
-          and stands_alone(tour, votes, first, other)
+    if is_spent[first] { continue }
+    allies = allies_of(tour, votes, skips, is_spent, first)
+    if outvoted_branch(graph, is_trusted, guess, tour, votes, allies) is some(branch) {
+      members = entering(tour, votes, allies, branch)
+      for at in members { is_spent[at] = true }
+
+      voters = members[..=tour.tie_count(branch)].map(at => votes[at].move)
+      proof members_outvote(
+        graph, is_trusted, guess, tour, votes, branch, leader.shift, members, voters,
+      )
+      blocs.push(Bloc { branch, shift: leader.shift, size: members.size, voters })
+    } else {
+      proof if is_lawful<R>() and blocs.is_empty() {
+        leader_is_in_vain(graph, is_trusted, guess, tour, votes, is_spent, first, allies)
       }
 
-      vote = votes[other]
-      if vote.to >= tour.end(branch) { break }
-      if vote.reach > leader.to or has_joined[other] or vote.shift != leader.shift { continue }
+      // A repeated reading enters no branch that the leader doesn't, so it would do no better.
+      for at in allies {
+        invariant is_spent.size == votes.size
+          and if is_lawful<R>() and blocs.is_empty() {
+            every done, vote in votes {
+              if done <= first or is_spent[done] {
+                is_in_vain(graph, is_trusted, guess, tour, vote)
+              }
+            }
+          }
 
-      // Both branches hold the ends of all these votes, so they all enter the smaller one.
-      proof branches_nest(
-        graph,
-        guess.is_kept,
-        tour,
-        min(branch, vote.reach),
-        max(branch, vote.reach),
-      )
-      branch = max(branch, vote.reach)
-      size += 1
-      second = other
-      has_joined[other] = true
-    }
-
-    if size > 1 {
-      blocs.push(Bloc {
-        branch,
-        shift: leader.shift,
-        size,
-        first: leader.move,
-        second: votes[second].move,
-      })
+        if votes[at].to == leader.to and votes[at].reach == leader.reach { is_spent[at] = true }
+      }
     }
   }
 
   proof if is_lawful<R>() and joins_pieces(graph, guess.is_kept) and blocs.is_empty() {
-    lone_votes_settle(graph, is_trusted, guess, tour, votes)
+    vain_votes_settle(graph, is_trusted, guess, tour, votes)
   }
 
   blocs
+}
+
+// Whether a vote enters a branch that's loose.
+fn Vote.enters(self, tour: Tour, branch: Size) -> Bool {
+  @reach <= branch and tour.holds(branch, @to)
+}
+
+// Returns, for each vote, the position of the next one that reaches an earlier branch, or the end.
+fn skips_of<R: Relation>(votes: [Vote<R>]) -> List<Size> {
+  claim result.size == votes.size and every at, skip in result { is_skip(votes, at, skip) }
+
+  var skips = List.filled(votes.size, Size(0))
+  for at, vote in reverse votes {
+    invariant skips.size == votes.size
+      and every done in at..votes.size { is_skip(votes, done, skips[done]) }
+
+    var skip: Size = at + 1
+    while skip < votes.size and votes[skip].reach >= vote.reach {
+      invariant is_skip(votes, at, skip)
+      decreases votes.size - skip
+
+      skip = skips[skip]
+    }
+
+    skips[at] = skip
+  }
+
+  skips
+}
+
+// Returns the positions of a vote, and of the later ones that aren't spent and want the same shift
+// of some branch. Relations can't be sorted or hashed, so it's compared with each within its reach.
+fn allies_of<R: Relation>(
+  tour: Tour,
+  votes: [Vote<R>],
+  skips: [Size],
+  is_spent: [Bool],
+  first: Size,
+) -> List<Size> {
+  proved require first < votes.size, is_spent.size == votes.size, are_in_order(tour, votes)
+  proved require skips.size == votes.size and every at, skip in skips { is_skip(votes, at, skip) }
+  claim are_allies(tour, votes, is_spent, first, votes.size, result)
+
+  leader = votes[first]
+  end = tour.end(leader.reach)
+  var allies: List<Size> = [first], other: Size = first + 1
+  while other < votes.size and votes[other].to < end {
+    invariant are_allies(tour, votes, is_spent, first, other, allies)
+    decreases votes.size - other
+
+    vote = votes[other]
+    if vote.reach > leader.to {
+      other = skips[other]
+    } else {
+      if not is_spent[other] and vote.shift == leader.shift { allies.push(other) }
+      other += 1
+    }
+  }
+
+  allies
+}
+
+// Returns a loose branch that the first of some allies enters, and whose ties they outvote.
+fn outvoted_branch<R: Relation>(
+  graph: Graph<R>,
+  is_trusted: [Bool],
+  guess: Guess<R>,
+  tour: Tour,
+  votes: [Vote<R>],
+  allies: [Size],
+) -> Size? {
+  proved require are_votes(graph, is_trusted, guess, tour, votes), allies.size > 0
+  proved require every at in allies {
+    at < votes.size and may_join(tour, votes[allies[0]], votes[at])
+  }
+
+  claim if result is some(branch) {
+    branch < tour.visits.size and tour.is_loose(branch) and outvote(tour, votes, allies, branch)
+  }
+
+  claim if result is none {
+    every branch in 0..tour.visits.size {
+      if tour.is_loose(branch) and votes[allies[0]].enters(tour, branch) {
+        not outvote(tour, votes, allies, branch)
+      }
+    }
+  }
+
+  leader = votes[allies[0]]
+  if allies.size == 1 {
+    prove every branch in 0..tour.visits.size {
+      if tour.is_loose(branch) { tour.tie_count(branch) > 0 }
+    } by {
+      arrival_is_a_tie(graph, guess.is_kept, is_trusted, tour, branch)
+    }
+
+    return none
+  }
+
+  // The likeliest is the largest branch that they all enter.
+  var likeliest = leader.reach
+  for at in allies {
+    invariant likeliest < tour.visits.size and tour.is_loose(likeliest)
+
+    if votes[at].to < tour.end(likeliest) { likeliest = max(likeliest, votes[at].reach) }
+  }
+
+  if can_outvote(tour, votes, allies, likeliest) { return likeliest }
+
+  // Another may have fewer ties, or more of the votes.
+  var time = leader.to
+  while tour.nearest[time] is some(branch) and branch >= leader.reach {
+    invariant time < tour.visits.size and every other in 0..tour.visits.size {
+      if tour.is_loose(other) and leader.enters(tour, other) {
+        tour.holds(other, time) or not outvote(tour, votes, allies, other)
+      }
+    }
+
+    decreases time
+
+    prove every other in 0..branch {
+      if tour.holds(other, time) {
+        tour.visits[branch].parent is some(parent) and tour.holds(other, parent)
+      }
+    } by {
+      branch_follows_parents(graph, guess.is_kept, tour, other, branch)
+    }
+
+    if can_outvote(tour, votes, allies, branch) { return branch }
+    time = tour.visits[branch].parent else panic("a loose branch has a parent")
+  }
+
+  none
+}
+
+fn can_outvote<R: Relation>(tour: Tour, votes: [Vote<R>], allies: [Size], branch: Size) -> Bool {
+  proved require branch < tour.visits.size, every at in allies { at < votes.size }
+  claim result == outvote(tour, votes, allies, branch)
+
+  ties = tour.tie_count(branch)
+  allies.size > ties and entering(tour, votes, allies, branch).size > ties
+}
+
+// Returns the allies that enter a loose branch.
+fn entering<R: Relation>(tour: Tour, votes: [Vote<R>], allies: [Size], branch: Size) -> List<Size> {
+  proved require branch < tour.visits.size, every at in allies { at < votes.size }
+  claim result == support(tour, votes, allies, branch)
+
+  var members = List<Size>()
+  for done, at in allies {
+    invariant members == support(tour, votes, allies[..done], branch)
+
+    if votes[at].enters(tour, branch) { members.push(at) }
+  }
+
+  members
 }
 
 // Returns the votes in order of the times that they lead to.
@@ -185,10 +338,10 @@ fn cast_votes<R: Relation>(
       }
     }
 
-    invariant are_around(is_trusted, tour, to, around)
+    invariant are_around(tour, to, around)
 
     while around.last() is some(branch) and not tour.holds(branch, to) {
-      invariant are_around(is_trusted, tour, to, around)
+      invariant are_around(tour, to, around)
 
       _ = around.pop()
     }
@@ -198,11 +351,10 @@ fn cast_votes<R: Relation>(
       branches_nest(graph, guess.is_kept, tour, branch, to)
     }
 
-    if tour.is_loose(is_trusted, to) { around.push(to) }
-    prove are_around(is_trusted, tour, to + 1, around)
-      and every branch in around { tour.holds(branch, to) }
+    if tour.is_loose(to) { around.push(to) }
+    prove are_around(tour, to + 1, around) and every branch in around { tour.holds(branch, to) }
     prove every branch in 0..tour.visits.size {
-      if tour.is_loose(is_trusted, branch) and tour.holds(branch, to) { around.has(branch) }
+      if tour.is_loose(branch) and tour.holds(branch, to) { around.has(branch) }
     }
 
     prove has_no_repeats(graph.exits[visit.node])

@@ -118,7 +118,7 @@ spec fn is_followed<R: Relation>(
   }
 }
 
-// Whether a kept move starts between two times, and isn't the way back to a parent.
+// Whether a kept move starts between two times, and doesn't lead back to its node's parent.
 spec fn leaves<R: Relation>(
   graph: Graph<R>,
   is_kept: [Bool],
@@ -133,7 +133,7 @@ spec fn leaves<R: Relation>(
     and graph.end(move) < times.size
     and times.get(graph.start(move)) is some(start)
     and first <= start < min(end, visits.size)
-    and visits[start].arrival?.edge != move.edge
+    and visits[start].parent != times[graph.end(move)]
 }
 
 spec fn has_way_out<R: Relation>(
@@ -204,45 +204,6 @@ pub proof fn branches_nest<R: Relation>(
 ) {
   require tour.is_of(graph, is_kept), outer < tour.visits.size, inner < tour.visits.size
   claim if tour.holds(outer, inner) { tour.end(inner) <= tour.end(outer) }
-}
-
-// The edge that a loose branch hangs by is the only kept one that crosses its border.
-pub proof fn loose_branch_has_one_edge<R: Relation>(
-  graph: Graph<R>,
-  is_kept: [Bool],
-  is_trusted: [Bool],
-  tour: Tour,
-  branch: Size,
-  index: Size,
-) {
-  require tour.is_of(graph, is_kept), is_trusted.size == is_kept.size, branch < tour.visits.size
-  require tour.is_loose(is_trusted, branch),
-    index < is_kept.size,
-    is_kept[index],
-    tour.is_crossed(graph, branch, index)
-  claim tour.visits[branch].arrival?.edge == index
-
-  // In a depth-first walk, a kept edge can only leave a branch for an earlier time.
-  move = Move { edge: index, is_backward: tour.holds(branch, tour.times[graph.edges[index].to]) }
-  prove is_nested(graph, tour.visits, tour.times, move) and tour.times[graph.end(move)] < branch
-}
-
-// Any other branch has a second kept edge across its border, unless it hangs by a trusted one.
-pub proof fn firm_branch_has_two_edges<R: Relation>(
-  graph: Graph<R>,
-  is_kept: [Bool],
-  is_trusted: [Bool],
-  tour: Tour,
-  branch: Size,
-  own: Move,
-) {
-  require tour.is_of(graph, is_kept), is_trusted.size == is_kept.size, branch < tour.visits.size
-  require tour.visits[branch].arrival == own,
-    not is_trusted[own.edge],
-    not tour.is_loose(is_trusted, branch)
-  claim any index in 0..is_kept.size {
-    is_kept[index] and index != own.edge and tour.is_crossed(graph, branch, index)
-  }
 }
 
 pub proof fn root_is_shared<R: Relation>(

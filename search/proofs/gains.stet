@@ -6,31 +6,15 @@ import ../../algebra { calls_return, regroups, undoes }
 import ../graph { relation_of }
 import ../guess { are_even, is_even }
 import ../routes { is_satisfied, move_is_satisfied }
-import ../tour { branches_nest, loose_branch_has_one_edge, marks_change_at_borders, root_is_shared }
+import ../tour {
+  branches_nest, loose_branch_has_only_ties, marks_change_at_borders, root_is_shared,
+  ties_are_counted,
+}
 import ../votes { edge_stays_in_its_tree }
-
-spec fn Turf.is_loose(self, branch: Int) -> Bool {
-  @nearest.get(branch) is some(nearest) and nearest is some(found) and found == branch
-}
-
-spec fn Turf.is_nearest(self, tour: Tour, time: Size) -> Bool {
-  require time < @nearest.size <= tour.visits.size
-
-  (if @nearest[time] is some(branch) {
-    @is_loose(branch)
-      and tour.holds(branch, time)
-      and tour.visits[branch].parent is some(parent)
-      and parent < branch
-  })
-    and every other in 0..@nearest.size {
-      if @is_loose(other) and tour.holds(other, time) {
-        @nearest[time] is some(branch) and other <= branch
-      }
-    }
-}
+import ./exchanges { counts_add_up, exchange_gains, keeping_more_counts, kept_count }
 
 spec fn Turf.is_of(self, tour: Tour) -> Bool {
-  @nearest.size == tour.visits.size
+  tour.nearest.size == tour.visits.size
     and @owners.size == tour.visits.size
     and (every inner in 0..tour.visits.size {
       every outer in 0..inner {
@@ -41,15 +25,16 @@ spec fn Turf.is_of(self, tour: Tour) -> Bool {
         }
       }
     })
-    and every time in 0..@nearest.size { @is_nearest(tour, time) }
+    and (every time, visit in tour.visits {
+      if visit.parent is some(parent) { parent < time }
+    })
+    and every time, branch in tour.nearest { tour.is_nearest(time, branch) }
 }
 
 spec fn Turf.has_given_only_to(self, earlier: Turf, bloc: Size) -> Bool {
-  @nearest == earlier.nearest
-    and @owners.size == earlier.owners.size
-    and every branch, owner in earlier.owners {
-      @owners[branch] == owner or (owner is none and @owners[branch] == bloc)
-    }
+  @owners.size == earlier.owners.size and every branch, owner in earlier.owners {
+    @owners[branch] == owner or (owner is none and @owners[branch] == bloc)
+  }
 }
 
 spec fn Turf.has_another_owner(self, bloc: Size) -> Bool {
@@ -63,20 +48,19 @@ spec fn Turf.has_loop<R: Relation>(
   voter: Move,
   bloc: Size,
 ) -> Bool {
-  every branch, owner in @owners {
-    if @is_loose(branch) and tour.is_crossed(graph, branch, voter.edge) { owner == bloc }
+  @owners.size == tour.visits.size and every branch, owner in @owners {
+    if tour.is_loose(branch) and tour.is_crossed(graph, branch, voter.edge) { owner == bloc }
   }
 }
 
-// Whether one bloc's two voters stay on one side of another's branch.
+// Whether one bloc's voters stay on one side of another's branch.
 spec fn leaves_alone<R: Relation>(
   graph: Graph<R>,
   tour: Tour,
   bloc: Bloc<R>,
   other: Bloc<R>,
 ) -> Bool {
-  not tour.is_crossed(graph, other.branch, bloc.first.edge)
-    and not tour.is_crossed(graph, other.branch, bloc.second.edge)
+  every voter in bloc.voters { not tour.is_crossed(graph, other.branch, voter.edge) }
 }
 
 spec fn are_apart<R: Relation>(graph: Graph<R>, tour: Tour, blocs: [Bloc<R>]) -> Bool {
@@ -157,21 +141,21 @@ proof fn shifts_change_at_borders<R: Relation>(round: Round<R>) {
   }
 }
 
-spec fn hangs_by(tour: Tour, branch: Size, index: Int) -> Bool {
-  tour.visits.get(branch) is some(visit) and visit.arrival is some(move) and move.edge == index
+spec fn Round.hangs_by(self, branch: Size, index: Int) -> Bool {
+  @tour.hangs_by(@graph, @guess.is_kept, branch, index)
 }
 
 // A kept edge stays, unless a winner's branch hangs by it.
 proof fn kept_edge_stays<R: Relation>(round: Round<R>, index: Size) {
   require round.is_sound(), round.guess.is_kept.get(index) == true
-  require every winner in round.winners { not hangs_by(round.tour, winner.branch, index) }
+  require every winner in round.winners { not round.hangs_by(winner.branch, index) }
   claim round.next.is_kept[index]
 
   Round { graph, is_trusted, guess, tour, shifts, .. } = round
   edge = graph.edges[index]
   prove every branch in round.borders() { not tour.is_crossed(graph, branch, index) } by {
     if tour.is_crossed(graph, branch, index) {
-      loose_branch_has_one_edge(graph, guess.is_kept, is_trusted, tour, branch, index)
+      loose_branch_has_only_ties(graph, guess.is_kept, is_trusted, tour, branch, index)
     }
   }
 
@@ -190,10 +174,10 @@ proof fn kept_edge_stays<R: Relation>(round: Round<R>, index: Size) {
 }
 
 spec fn Round.is_voter(self, at: Int, voter: Move) -> Bool {
-  @winners.get(at) is some(winner) and (voter == winner.first or voter == winner.second)
+  @winners.get(at) is some(winner) and winner.voters.has(voter)
 }
 
-// A voter joins the same two parts as the edge that it replaces.
+// A voter joins the same two parts as the edges that it replaces.
 proof fn voter_runs_alongside<R: Relation, Mark: Exact + Equal>(
   round: Round<R>,
   marks: [Mark],
@@ -263,26 +247,19 @@ spec fn aside_count(is_kept: [Bool]) -> Int { is_kept.count(kept => not kept) }
 
 // Returns the edges that are sure to be kept, as if the first few swaps were made one at a time.
 spec fn Round.kept_after(self, count: Int) -> [Bool] {
-  require @is_sound(), 0 <= count <= @winners.size
-  decreases count
   claim result.size == @guess.is_kept.size
+  claim every index, is_kept in result { is_kept == @is_sure(count, index) }
 
-  if count == 0 { return @guess.is_kept }
-  winner = @winners[count - 1]
-  lost = @tour.visits[winner.branch].arrival else return @guess.is_kept
-  @kept_after(count - 1)
-    .with_item_at(lost.edge, false)
-    .with_item_at(winner.first.edge, true)
-    .with_item_at(winner.second.edge, true)
+  range_list(0, @guess.is_kept.size).map(index => @is_sure(count, index))
 }
 
-spec fn Round.is_sure(self, count: Int, index: Size) -> Bool {
+spec fn Round.is_sure(self, count: Int, index: Int) -> Bool {
   0 <= count <= @winners.size
     and if @guess.is_kept.get(index) == true {
-      every at in 0..count { not hangs_by(@tour, @winners[at].branch, index) }
+      every at in 0..count { not @hangs_by(@winners[at].branch, index) }
     } else {
       any at in 0..count {
-        @winners[at].first.edge == index or @winners[at].second.edge == index
+        any voter in @winners[at].voters { voter.edge == index }
       }
     }
 }
@@ -290,18 +267,37 @@ spec fn Round.is_sure(self, count: Int, index: Size) -> Bool {
 proof fn each_swap_gains<R: Relation>(round: Round<R>, count: Int) {
   require round.is_sound(), 0 <= count <= round.winners.size
   decreases count
-  claim aside_count(round.kept_after(count)) <= aside_count(round.guess.is_kept) - count
-  claim every index, is_kept in round.kept_after(count) {
-    if is_kept { round.is_sure(count, index) }
+  claim kept_count(round.kept_after(count)) >= kept_count(round.guess.is_kept) + count
+
+  if count == 0 {
+    prove round.kept_after(0) == round.guess.is_kept
+  } else {
+    each_swap_gains(round, count - 1)
+    one_swap_gains(round, count - 1)
+  }
+}
+
+proof fn one_swap_gains<R: Relation>(round: Round<R>, at: Int) {
+  require round.is_sound(), 0 <= at < round.winners.size
+  claim kept_count(round.kept_after(at + 1)) > kept_count(round.kept_after(at))
+
+  Round { graph, is_trusted, guess, tour, winners, .. } = round
+  winner = winners[at]
+  prove is_bloc(graph, is_trusted, guess, tour, winner)
+  prove every voter in winner.voters {
+    guess.is_kept.get(voter.edge) == false and tour.is_crossed(graph, winner.branch, voter.edge)
   }
 
-  if count == 0 { return }
-  each_swap_gains(round, count - 1)
-  (winner, before) = (round.winners[count - 1], round.kept_after(count - 1))
-  prove is_bloc(round.graph, round.is_trusted, round.guess, round.tour, winner)
-  prove round.tour.is_crossed(round.graph, winner.branch, winner.first.edge)
-    and round.tour.is_crossed(round.graph, winner.branch, winner.second.edge)
-  prove not before[winner.first.edge] and not before[winner.second.edge]
+  prove every earlier in 0..at { leaves_alone(graph, tour, winners[earlier], winner) }
+  prove every voter in winner.voters {
+    round.is_sure(at + 1, voter.edge) and not round.is_sure(at, voter.edge)
+  }
+
+  won = winner.voters.map(voter => voter.edge)
+  prove won.all_distinct(index => index)
+  ties_are_counted(graph, guess.is_kept, is_trusted, tour, winner.branch)
+  is_lost = tour.tie_flags(graph, guess.is_kept, winner.branch)
+  exchange_gains(round.kept_after(at), round.kept_after(at + 1), is_lost, won)
 }
 
 proof fn pieces_stay_joined<R: Relation>(round: Round<R>, marks: [Size], index: Size) {
@@ -323,11 +319,11 @@ proof fn pieces_stay_joined<R: Relation>(round: Round<R>, marks: [Size], index: 
     }
   }
 
-  if winners.find_where(winner => hangs_by(tour, winner.branch, index)) is some(at) {
+  if winners.find_where(winner => round.hangs_by(winner.branch, index)) is some(at) {
     if tour.visits[winners[at].branch].parent is some(parent) {
-      voter_is_kept(round, at, winners[at].first)
-      prove is_even(graph, marks, winners[at].first.edge)
-      voter_runs_alongside(round, by_time, at, winners[at].first, parent)
+      voter_is_kept(round, at, winners[at].voters[0])
+      prove is_even(graph, marks, winners[at].voters[0].edge)
+      voter_runs_alongside(round, by_time, at, winners[at].voters[0], parent)
     }
   } else {
     kept_edge_stays(round, index)
@@ -345,11 +341,22 @@ proof fn swaps_gain<R: Relation>(round: Round<R>) {
     } by {
       sure_edge_is_kept(round, index)
     }
+
+    keeping_more_counts(sure, round.next.is_kept)
+    counts_add_up(round.guess.is_kept)
+    counts_add_up(round.next.is_kept)
   }
 
   claim every index, is_trusted in round.is_trusted {
     if is_trusted and round.guess.is_kept[index] { round.next.is_kept[index] }
   } by {
+    prove every winner in round.winners { not round.hangs_by(winner.branch, index) } by {
+      prove is_bloc(round.graph, round.is_trusted, round.guess, round.tour, winner)
+      loose_branch_has_only_ties(
+        round.graph, round.guess.is_kept, round.is_trusted, round.tour, winner.branch, index,
+      )
+    }
+
     kept_edge_stays(round, index)
   }
 
@@ -376,10 +383,11 @@ proof fn sure_edge_is_kept<R: Relation>(round: Round<R>, index: Size) {
 
   if round.guess.is_kept[index] {
     kept_edge_stays(round, index)
-  } else if round.winners.find_where(
-    winner => winner.first.edge == index or winner.second.edge == index
-  ) is some(at) {
-    voter_is_kept(round, at, round.winners[at].first)
-    voter_is_kept(round, at, round.winners[at].second)
+  } else {
+    prove every at, winner in round.winners {
+      every voter in winner.voters { round.next.is_kept[voter.edge] }
+    } by {
+      voter_is_kept(round, at, voter)
+    }
   }
 }

@@ -1,12 +1,15 @@
-// Shows that if no two votes agree, then no edge is outvoted, and none can be put back.
+// Shows that if no votes outvote a branch's ties, then no more edges can be kept by giving up those
+// between two nodes.
 
 part of votes
 
 import ../guess { are_even, drift, drift_crosses, is_even, satisfy_chosen }
 import ../routes { is_satisfied }
 import ../tour {
-  firm_branch_has_two_edges, kept_edge_stays_in_its_tree, marks_change_at_borders, root_is_shared,
+  Visit, firm_branch_is_held, kept_edge_stays_in_its_tree, marks_change_at_borders, root_is_shared,
+  ties_are_counted,
 }
+import ./exchanges { exchange_costs, won_among }
 
 spec fn are_nested(tour: Tour, branches: [Size]) -> Bool {
   (every branch in branches { branch < tour.visits.size }) and every last in 0..branches.size {
@@ -17,15 +20,12 @@ spec fn are_nested(tour: Tour, branches: [Size]) -> Bool {
 }
 
 // Whether these are loose branches that start before a time, and include all such that hold it.
-spec fn are_around(is_trusted: [Bool], tour: Tour, time: Int, branches: [Size]) -> Bool {
+spec fn are_around(tour: Tour, time: Int, branches: [Size]) -> Bool {
   are_nested(tour, branches)
     and time <= tour.visits.size
-    and (every visit in tour.visits {
-      if visit.arrival is some(move) { move.edge < is_trusted.size }
-    })
-    and (every branch in branches { branch < time and tour.is_loose(is_trusted, branch) })
+    and (every branch in branches { branch < time and tour.is_loose(branch) })
     and every branch in 0..time {
-      if tour.is_loose(is_trusted, branch) and time < tour.end(branch) { branches.has(branch) }
+      if tour.is_loose(branch) and time < tour.end(branch) { branches.has(branch) }
     }
 }
 
@@ -65,17 +65,6 @@ spec fn is_cast<R: Relation>(
   }
 }
 
-// Whether none of the later votes before `end` shares a branch and a shift with the first.
-spec fn stands_alone<R: Relation>(tour: Tour, votes: [Vote<R>], first: Int, end: Int) -> Bool {
-  0 <= first < end <= votes.size
-    and votes[first].reach < tour.visits.size
-    and every other in first + 1..end {
-      votes[other].to >= tour.end(votes[first].reach)
-        or votes[other].reach > votes[first].to
-        or votes[other].shift != votes[first].shift
-    }
-}
-
 pub spec fn root_of(tour: Tour, node: Int) -> Size {
   time = tour.times.get(node) else return 0
   tour.visits.get(time)?.root else 0
@@ -100,40 +89,49 @@ pub proof fn edge_stays_in_its_tree<R: Relation>(
   prove are_even(graph, roots, is_kept)
 }
 
-// Whether other values satisfy every kept edge, except perhaps one.
+// Whether other values satisfy every kept edge, except perhaps those between two nodes.
 spec fn are_rival_values<R: Relation>(
   graph: Graph<R>,
   guess: Guess<R>,
   tour: Tour,
   others: [R],
-  removed: Int,
+  ends: (Size, Size),
 ) -> Bool {
   is_lawful<R>()
     and guess.is_of(graph)
     and tour.is_of(graph, guess.is_kept)
     and joins_pieces(graph, guess.is_kept)
     and others.size == graph.node_count()
-    and every index in 0..graph.edges.size {
-      if guess.is_kept[index] and index != removed { is_satisfied(graph, others, index) }
+    and every index, edge in graph.edges {
+      if guess.is_kept[index] and not edge.is_between(ends.0, ends.1) {
+        is_satisfied(graph, others, index)
+      }
     }
 }
 
-// The drift changes only at the border of the branch that hangs by the removed edge.
+// Whether a visit arrives by an edge between two nodes.
+spec fn arrives_between<R: Relation>(graph: Graph<R>, visit: Visit, ends: (Size, Size)) -> Bool {
+  visit.arrival is some(move)
+    and graph.edges.get(move.edge) is some(edge)
+    and edge.is_between(ends.0, ends.1)
+}
+
+// The drift changes only at the border of the branch that hangs by the removed edges.
 proof fn drift_is_even<R: Relation>(
   graph: Graph<R>,
   guess: Guess<R>,
   tour: Tour,
   others: [R],
-  removed: Int,
+  ends: (Size, Size),
   borders: [Size],
   a: Size,
   b: Size,
 ) {
-  require are_rival_values(graph, guess, tour, others, removed),
+  require are_rival_values(graph, guess, tour, others, ends),
     a < graph.node_count(),
     b < graph.node_count()
   require every time, visit in tour.visits {
-    if visit.arrival is some(move) and move.edge == removed { borders.has(time) }
+    if arrives_between(graph, visit, ends) { borders.has(time) }
   }
 
   require root_of(tour, a) == root_of(tour, b)
@@ -150,25 +148,22 @@ proof fn drift_is_even<R: Relation>(
   marks_change_at_borders(graph, guess.is_kept, tour, marks, borders, tour.times[a], tour.times[b])
 }
 
-// If no branch hangs by the removed edge, the other values satisfy no set-aside edge.
+// If no branch hangs by the removed edges, the other values satisfy no set-aside edge.
 proof fn nothing_is_freed<R: Relation>(
   graph: Graph<R>,
   guess: Guess<R>,
   tour: Tour,
   others: [R],
-  removed: Int,
+  ends: (Size, Size),
   index: Size,
 ) {
-  require are_rival_values(graph, guess, tour, others, removed), is_satisfied(graph, others, index)
-  require every visit in tour.visits {
-    if visit.arrival is some(move) { move.edge != removed }
-  }
-
+  require are_rival_values(graph, guess, tour, others, ends), is_satisfied(graph, others, index)
+  require every visit in tour.visits { not arrives_between(graph, visit, ends) }
   claim guess.is_kept[index]
 
   move = Move { edge: index, is_backward: false }
   edge_stays_in_its_tree(graph, guess.is_kept, tour, move)
-  drift_is_even(graph, guess, tour, others, removed, [], graph.start(move), graph.end(move))
+  drift_is_even(graph, guess, tour, others, ends, [], graph.start(move), graph.end(move))
   drift_crosses(graph, guess.values, others, move)
 }
 
@@ -185,12 +180,14 @@ proof fn border_decides<R: Relation>(
   guess: Guess<R>,
   tour: Tour,
   others: [R],
+  ends: (Size, Size),
   branch: Size,
   own: Move,
   index: Size,
 ) {
-  require are_rival_values(graph, guess, tour, others, own.edge), is_satisfied(graph, others, index)
+  require are_rival_values(graph, guess, tour, others, ends), is_satisfied(graph, others, index)
   require branch < tour.visits.size, tour.visits[branch].arrival == own
+  require arrives_between(graph, tour.visits[branch], ends)
 
   spec near = drift(guess.values, others, graph.start(own))
   spec far = drift(guess.values, others, graph.end(own))
@@ -203,163 +200,201 @@ proof fn border_decides<R: Relation>(
 
   move = inward(graph, tour, branch, index)
   prove every time, visit in tour.visits {
-    if visit.arrival is some(other) and other.edge == own.edge { time == branch }
+    if arrives_between(graph, visit, ends) { time == branch }
   }
 
   edge_stays_in_its_tree(graph, guess.is_kept, tour, move)
   drift_crosses(graph, guess.values, others, move)
   if tour.is_crossed(graph, branch, index) {
     root_is_shared(graph, guess.is_kept, tour, branch, tour.times[graph.end(move)])
-    drift_is_even(graph, guess, tour, others, own.edge, [branch], graph.end(move), graph.end(own))
-    drift_is_even(
-      graph,
-      guess,
-      tour,
-      others,
-      own.edge,
-      [branch],
-      graph.start(move),
-      graph.start(own),
-    )
+    drift_is_even(graph, guess, tour, others, ends, [branch], graph.end(move), graph.end(own))
+    drift_is_even(graph, guess, tour, others, ends, [branch], graph.start(move), graph.start(own))
   } else {
-    drift_is_even(
-      graph,
-      guess,
-      tour,
-      others,
-      own.edge,
-      [branch],
-      graph.start(move),
-      graph.end(move),
-    )
+    drift_is_even(graph, guess, tour, others, ends, [branch], graph.start(move), graph.end(move))
   }
 }
 
-spec fn are_lone_votes<R: Relation>(
+// Whether other values satisfy the chosen edges, which leave out no kept ones but some untrusted
+// ones between two nodes.
+pub spec fn is_exchange<R: Relation>(
   graph: Graph<R>,
   is_trusted: [Bool],
   guess: Guess<R>,
   tour: Tour,
-  votes: [Vote<R>],
-) -> Bool {
-  are_votes(graph, is_trusted, guess, tour, votes)
-    and (every move: Move { is_cast(graph, is_trusted, guess, tour, votes, move) })
-    and every first in 0..votes.size { stands_alone(tour, votes, first, votes.size) }
-}
-
-proof fn lone_voters_differ<R: Relation>(
-  graph: Graph<R>,
-  is_trusted: [Bool],
-  guess: Guess<R>,
-  tour: Tour,
-  votes: [Vote<R>],
-  branch: Size,
-  a: Move,
-  b: Move,
-) {
-  require is_lawful<R>(), are_lone_votes(graph, is_trusted, guess, tour, votes), a != b
-  require is_voter(graph, is_trusted, guess, tour, branch, a),
-    is_voter(graph, is_trusted, guess, tour, branch, b)
-  claim mending_shift(graph, guess.values, a) != mending_shift(graph, guess.values, b)
-
-  prove is_cast(graph, is_trusted, guess, tour, votes, a)
-    and is_cast(graph, is_trusted, guess, tour, votes, b)
-
-  if votes.find_where(vote => vote.move == a and vote.reach <= branch) is some(i)
-      and votes.find_where(vote => vote.move == b and vote.reach <= branch) is some(j) {
-    branches_nest(graph, guess.is_kept, tour, votes[min(i, j)].reach, branch)
-    prove votes[min(i, j)].shift != votes[max(i, j)].shift
-  }
-}
-
-proof fn no_two_are_freed<R: Relation>(
-  graph: Graph<R>,
-  is_trusted: [Bool],
-  guess: Guess<R>,
-  tour: Tour,
-  votes: [Vote<R>],
+  is_chosen: [Bool],
   others: [R],
-  removed: Size,
-  first: Size,
-  last: Size,
+  ends: (Size, Size),
+) -> Bool {
+  is_lawful<R>()
+    and is_round(graph, is_trusted, guess, tour)
+    and joins_pieces(graph, guess.is_kept)
+    and drops_only(graph.edges, is_trusted, guess.is_kept, is_chosen, ends.0, ends.1)
+    and satisfy_chosen(graph, others, is_chosen)
+}
+
+// Returns the branch whose ties are between two nodes.
+pub spec fn branch_between<R: Relation>(graph: Graph<R>, tour: Tour, ends: (Size, Size)) -> Size? {
+  tour.visits.find_where(visit => arrives_between(graph, visit, ends))
+}
+
+// A set-aside edge can only come back by entering a loose branch, which then loses all of its ties.
+pub proof fn exchange_frees_a_branch<R: Relation>(
+  graph: Graph<R>,
+  is_trusted: [Bool],
+  guess: Guess<R>,
+  tour: Tour,
+  is_chosen: [Bool],
+  others: [R],
+  ends: (Size, Size),
+  won: Size,
 ) {
-  require are_rival_values(graph, guess, tour, others, removed),
-    are_lone_votes(graph, is_trusted, guess, tour, votes)
-  require is_trusted.get(removed) == false, first != last
-  require is_satisfied(graph, others, first), is_satisfied(graph, others, last)
-  claim guess.is_kept[first] or guess.is_kept[last]
+  require is_exchange(graph, is_trusted, guess, tour, is_chosen, others, ends)
+  require won < graph.edges.size, is_chosen[won], not guess.is_kept[won]
+  claim branch_between(graph, tour, ends) is some(branch)
+    and branch < tour.visits.size
+    and tour.is_loose(branch)
+    and tour.is_crossed(graph, branch, won)
+    and every index in 0..graph.edges.size {
+      if tour.hangs_by(graph, guess.is_kept, branch, index) { not is_chosen[index] }
+    }
 
-  if guess.is_kept[first] or guess.is_kept[last] { return }
-  if tour.visits.find_where(visit => visit.arrival is some(move) and move.edge == removed)
-        is some(branch)
+  prove are_rival_values(graph, guess, tour, others, ends)
+
+  if branch_between(graph, tour, ends) is some(branch)
       and tour.visits[branch].arrival is some(own) {
-    border_decides(graph, guess, tour, others, branch, own, first)
-    border_decides(graph, guess, tour, others, branch, own, last)
+    border_decides(graph, guess, tour, others, ends, branch, own, won)
     prove every index in 0..graph.edges.size {
-      if guess.is_kept[index] and index != removed { not tour.is_crossed(graph, branch, index) }
+      if guess.is_kept[index] and is_chosen[index] { not tour.is_crossed(graph, branch, index) }
     } by {
-      border_decides(graph, guess, tour, others, branch, own, index)
+      border_decides(graph, guess, tour, others, ends, branch, own, index)
     }
 
-    if not tour.is_loose(is_trusted, branch) {
-      firm_branch_has_two_edges(graph, guess.is_kept, is_trusted, tour, branch, own)
+    prove every index, edge in graph.edges {
+      if guess.is_kept[index] and edge.is_between(ends.0, ends.1) {
+        tour.hangs_by(graph, guess.is_kept, branch, index)
+      }
     }
 
-    lone_voters_differ(
-      graph,
-      is_trusted,
-      guess,
-      tour,
-      votes,
-      branch,
-      inward(graph, tour, branch, first),
-      inward(graph, tour, branch, last),
-    )
+    prove every index in 0..graph.edges.size {
+      if tour.hangs_by(graph, guess.is_kept, branch, index) {
+        tour.is_crossed(graph, branch, index)
+      }
+    }
+
+    if not tour.is_loose(branch) {
+      firm_branch_is_held(graph, guess.is_kept, is_trusted, tour, branch)
+    }
   } else {
-    nothing_is_freed(graph, guess, tour, others, removed, first)
+    nothing_is_freed(graph, guess, tour, others, ends, won)
   }
 }
 
-proof fn lone_votes_settle<R: Relation>(
+spec fn has_no_majority<R: Relation>(
+  graph: Graph<R>,
+  is_trusted: [Bool],
+  guess: Guess<R>,
+  tour: Tour,
+) -> Bool {
+  every branch: Size {
+    every shift: R {
+      every voters: [Move] {
+        not is_majority(graph, is_trusted, guess, tour, branch, shift, voters)
+      }
+    }
+  }
+}
+
+proof fn exchange_gains_nothing<R: Relation>(
+  graph: Graph<R>,
+  is_trusted: [Bool],
+  guess: Guess<R>,
+  tour: Tour,
+  is_chosen: [Bool],
+  others: [R],
+  ends: (Size, Size),
+) {
+  require is_exchange(graph, is_trusted, guess, tour, is_chosen, others, ends)
+  require has_no_majority(graph, is_trusted, guess, tour)
+  claim kept_count(is_chosen) <= kept_count(guess.is_kept)
+
+  size = graph.edges.size
+  won = won_among(guess.is_kept, is_chosen, size)
+  if won.size == 0 {
+    exchange_costs(guess.is_kept, is_chosen, is_chosen.map(_ => false), size)
+    return
+  }
+
+  exchange_frees_a_branch(graph, is_trusted, guess, tour, is_chosen, others, ends, won[0])
+  if branch_between(graph, tour, ends) is some(branch)
+      and tour.visits[branch].arrival is some(own) {
+    prove are_rival_values(graph, guess, tour, others, ends)
+    shift = mending_shift(graph, guess.values, inward(graph, tour, branch, won[0]))
+    voters = inward_moves(graph, tour, branch, won)
+    border_decides(graph, guess, tour, others, ends, branch, own, won[0])
+    prove every at, voter in voters {
+      is_voter(graph, is_trusted, guess, tour, branch, voter)
+        and mending_shift(graph, guess.values, voter) == shift
+    } by {
+      border_decides(graph, guess, tour, others, ends, branch, own, won[at])
+    }
+
+    prove voters.all_distinct(voter => voter)
+    prove not is_majority(graph, is_trusted, guess, tour, branch, shift, voters)
+    ties_are_counted(graph, guess.is_kept, is_trusted, tour, branch)
+    exchange_costs(guess.is_kept, is_chosen, tour.tie_flags(graph, guess.is_kept, branch), size)
+  }
+}
+
+spec fn inward_moves<R: Relation>(
+  graph: Graph<R>,
+  tour: Tour,
+  branch: Size,
+  indexes: [Size],
+) -> [Move] {
+  require branch < tour.visits.size, tour.times.size == graph.node_count()
+  require every index in indexes { index < graph.edges.size }
+  claim result.size == indexes.size
+  claim every at, move in result { move == inward(graph, tour, branch, indexes[at]) }
+
+  indexes.map(index => inward(graph, tour, branch, index))
+}
+
+proof fn vain_votes_settle<R: Relation>(
   graph: Graph<R>,
   is_trusted: [Bool],
   guess: Guess<R>,
   tour: Tour,
   votes: [Vote<R>],
 ) {
-  require is_lawful<R>(),
-    joins_pieces(graph, guess.is_kept),
-    are_lone_votes(graph, is_trusted, guess, tour, votes)
+  require is_lawful<R>(), joins_pieces(graph, guess.is_kept)
+  require are_all_votes(graph, is_trusted, guess, tour, votes)
+  require every vote in votes { is_in_vain(graph, is_trusted, guess, tour, vote) }
   claim is_settled(graph, is_trusted, guess.is_kept)
 
-  is_kept = guess.is_kept
-  prove every others: [R] {
-    every index in 0..is_kept.size {
-      if satisfy_chosen(graph, others, is_kept.with_item_at(index, true)) { is_kept[index] }
+  prove every branch: Size {
+    every shift: R {
+      every voters: [Move] {
+        not is_majority(graph, is_trusted, guess, tour, branch, shift, voters)
+      }
     }
   } by {
-    nothing_is_freed(graph, guess, tour, others, -1, index)
+    if is_majority(graph, is_trusted, guess, tour, branch, shift, voters) {
+      voter_has_a_vote(graph, is_trusted, guess, tour, votes, branch, voters[0])
+    }
   }
 
-  prove every others: [R] {
-    every removed in 0..is_kept.size {
-      every last in 0..is_kept.size {
-        every first in 0..last {
-          if not is_trusted[removed]
-              and satisfy_chosen(
-                graph,
-                others,
-                is_kept
-                  .with_item_at(removed, false)
-                  .with_item_at(first, true)
-                  .with_item_at(last, true),
-              ) {
-            is_kept[first] or is_kept[last]
+  prove every is_chosen: [Bool] {
+    every others: [R] {
+      every a: Size {
+        every b: Size {
+          if drops_only(graph.edges, is_trusted, guess.is_kept, is_chosen, a, b)
+              and satisfy_chosen(graph, others, is_chosen) {
+            kept_count(is_chosen) <= kept_count(guess.is_kept)
           }
         }
       }
     }
   } by {
-    no_two_are_freed(graph, is_trusted, guess, tour, votes, others, removed, first, last)
+    exchange_gains_nothing(graph, is_trusted, guess, tour, is_chosen, others, (a, b))
   }
 }

@@ -1,0 +1,171 @@
+// Shows that a branch is loose exactly when the kept edges across its border are all its ties, and
+// none of them is trusted.
+
+part of tour
+
+spec fn is_tie<R: Relation>(
+  graph: Graph<R>,
+  is_kept: [Bool],
+  visits: [Visit],
+  times: [Size],
+  branch: Int,
+  index: Int,
+) -> Bool {
+  is_kept.get(index) == true
+    and graph.edges.get(index) is some(edge)
+    and times.get(edge.from) is some(from)
+    and times.get(edge.to) is some(to)
+    and branch == max(from, to)
+    and visits.get(branch) is some(visit)
+    and visit.parent == min(from, to)
+}
+
+// Returns how many of the first few edges are ties of a branch.
+spec fn ties_among<R: Relation>(
+  graph: Graph<R>,
+  is_kept: [Bool],
+  visits: [Visit],
+  times: [Size],
+  branch: Int,
+  edge_count: Int,
+) -> Int {
+  claim 0 <= result <= max(edge_count, 0)
+
+  if edge_count <= 0 { return 0 }
+  ties_among(graph, is_kept, visits, times, branch, edge_count - 1)
+    + Int(is_tie(graph, is_kept, visits, times, branch, edge_count - 1))
+}
+
+// Whether these are each branch's ties among the first few edges.
+spec fn are_counted<R: Relation>(
+  graph: Graph<R>,
+  is_kept: [Bool],
+  is_trusted: [Bool],
+  visits: [Visit],
+  times: [Size],
+  edge_count: Int,
+  ties: [Ties],
+) -> Bool {
+  is_trusted.size == graph.edges.size
+    and edge_count <= is_trusted.size
+    and ties.size == visits.size
+    and every branch, tied in ties {
+      tied.count == ties_among(graph, is_kept, visits, times, branch, edge_count)
+        and tied.is_any_trusted == any index in 0..edge_count {
+          is_trusted[index] and is_tie(graph, is_kept, visits, times, branch, index)
+        }
+    }
+}
+
+// Whether that's the smallest loose branch that holds a time, or else there's none.
+pub spec fn Tour.is_nearest(self, time: Int, found: Size?) -> Bool {
+  (if found is some(branch) {
+    branch < @visits.size and @is_loose(branch) and branch <= time < @end(branch)
+  })
+    and every other in 0..@visits.size {
+      if @is_loose(other) and other <= time < @end(other) {
+        found is some(branch) and other <= branch
+      }
+    }
+}
+
+// Returns whether each edge is a tie of the branch.
+pub spec fn Tour.tie_flags<R: Relation>(
+  self,
+  graph: Graph<R>,
+  is_kept: [Bool],
+  branch: Int,
+) -> [Bool] {
+  claim result.size == graph.edges.size
+  claim every index, flag in result { flag == @hangs_by(graph, is_kept, branch, index) }
+
+  range_list(0, graph.edges.size).map(index => @hangs_by(graph, is_kept, branch, index))
+}
+
+pub proof fn ties_are_counted<R: Relation>(
+  graph: Graph<R>,
+  is_kept: [Bool],
+  is_trusted: [Bool],
+  tour: Tour,
+  branch: Size,
+) {
+  require tour.is_weighed(graph, is_kept, is_trusted), branch < tour.visits.size
+  claim tour.tie_count(branch) == tour.tie_flags(graph, is_kept, branch).count(flag => flag)
+
+  first_ties_are_counted(graph, is_kept, tour, branch, graph.edges.size)
+}
+
+proof fn first_ties_are_counted<R: Relation>(
+  graph: Graph<R>,
+  is_kept: [Bool],
+  tour: Tour,
+  branch: Size,
+  edge_count: Int,
+) {
+  require 0 <= edge_count <= graph.edges.size
+  decreases edge_count
+  claim ties_among(graph, is_kept, tour.visits, tour.times, branch, edge_count)
+    == tour.tie_flags(graph, is_kept, branch)[..edge_count].count(flag => flag)
+
+  if edge_count > 0 {
+    first_ties_are_counted(graph, is_kept, tour, branch, edge_count - 1)
+  }
+}
+
+// A loose branch's ties are just the kept edges that cross its border, and none is trusted.
+pub proof fn loose_branch_has_only_ties<R: Relation>(
+  graph: Graph<R>,
+  is_kept: [Bool],
+  is_trusted: [Bool],
+  tour: Tour,
+  branch: Size,
+  index: Size,
+) {
+  require tour.is_weighed(graph, is_kept, is_trusted), branch < tour.visits.size
+  require tour.is_loose(branch), index < is_kept.size, is_kept[index]
+  claim tour.is_crossed(graph, branch, index) == tour.hangs_by(graph, is_kept, branch, index)
+  claim if tour.is_crossed(graph, branch, index) { not is_trusted[index] }
+
+  // In a depth-first walk, a kept edge can only leave a branch for an earlier time.
+  if tour.is_crossed(graph, branch, index) {
+    move = Move { edge: index, is_backward: tour.holds(branch, tour.times[graph.edges[index].to]) }
+    prove is_nested(graph, tour.visits, tour.times, move) and tour.times[graph.end(move)] < branch
+    prove not leaves(graph, is_kept, tour.visits, tour.times, branch, tour.end(branch), move)
+    prove tour.times[graph.start(move)] == branch
+  }
+}
+
+// Any other branch but a root's is held by a kept edge that's trusted, or isn't a tie.
+pub proof fn firm_branch_is_held<R: Relation>(
+  graph: Graph<R>,
+  is_kept: [Bool],
+  is_trusted: [Bool],
+  tour: Tour,
+  branch: Size,
+) {
+  require tour.is_weighed(graph, is_kept, is_trusted), branch < tour.visits.size
+  require tour.visits[branch].parent is not none, not tour.is_loose(branch)
+  claim any index in 0..is_kept.size {
+    is_kept[index]
+      and tour.is_crossed(graph, branch, index)
+      and (is_trusted[index] or not tour.hangs_by(graph, is_kept, branch, index))
+  }
+}
+
+pub proof fn arrival_is_a_tie<R: Relation>(
+  graph: Graph<R>,
+  is_kept: [Bool],
+  is_trusted: [Bool],
+  tour: Tour,
+  branch: Size,
+) {
+  require tour.is_weighed(graph, is_kept, is_trusted), branch < tour.visits.size
+  claim if tour.visits[branch].arrival is some(move) {
+    tour.hangs_by(graph, is_kept, branch, move.edge) and tour.tie_count(branch) > 0
+  }
+
+  ties_are_counted(graph, is_kept, is_trusted, tour, branch)
+  if tour.visits[branch].arrival is some(move) {
+    prove tour.tie_flags(graph, is_kept, branch)[move.edge]
+  }
+}
