@@ -7,6 +7,7 @@ import ../labels { Edge, Reason, Sifted, Step, UnknownEdge, sift }
 import ../offset { Offset }
 import ../permutation { Permutation }
 import ../relation { Relation }
+import ../side { Side }
 
 pub type Reading = Edge<Text, Offset>
 
@@ -160,6 +161,32 @@ test "a blunder that's given twice is still outvoted" {
 test "trusting one copy of a reading keeps them all" {
   aside = sifted("{square} {square}", [2]).set_aside
   expect aside.size == 4 and not aside.has(2) and not aside.has(7)
+}
+
+test "a second job in the list doesn't change the first one's answer" {
+  job = "ca+0 ab+0 bc+0 bd+1 dc+0"
+  alone = sifted(job).set_aside
+  expect alone is [3 | 4]
+  expect sifted("{job} zy+0 zx+0 wx+0 wz+1 wy+0").set_aside.filter(at => at < 5) == alone
+}
+
+// Joins each pair of a hundred nodes, in order, as on the same side.
+fn all_alike(first: Int) -> List<Edge<Int, Side>> {
+  var edges = List<Edge<Int, Side>>()
+  for from in first..first + 100 {
+    for to in from + 1..first + 100 { edges.push(Edge { from, to, relation: :same }) }
+  }
+
+  edges
+}
+
+test "two jobs of sides are each sifted exactly, apart or together" {
+  var edges = all_alike(0) + all_alike(100)
+  wrong = [98, 196] + List.filled_by(49, k => Size(4_950 + 100 * k + 99))
+  for at in wrong { edges[at].relation = :opposite }
+
+  expect sift(edges[..4_950]) is :sifted(alone) and alone.set_aside == [98, 196]
+  expect sift(edges) is :sifted(both) and both.set_aside == wrong
 }
 
 // Floats round, so they don't keep the laws.
