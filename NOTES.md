@@ -28,6 +28,7 @@ won over the edges, rules 1 and 8 need an exception.
 13. The edges that `sift` keeps between two nodes, in either direction, are never outvoted together,
     unless I trust one of them: removing them all wouldn't let a greater number of set-aside edges be
     put back together. Each copy counts as one edge.
+14. In `sift`, each piece has the same edges set aside, and the same values, as it would have alone.
 
 Rules 1 and 5 to 7 are about `solve`. In `sift`'s labels, the chains of rule 3 are of kept edges.
 Rules 1 and 8 hold with known values too.

@@ -183,3 +183,43 @@ test "graphs with repeated edges are sifted by the rules" (seed: u64) {
   repeats = with_repeats(edit rng, facts)
   check_with_any_trust(edit rng, repeats)
 }
+
+// Checks that a piece has the same edges set aside, and the same values, as it has alone.
+fn check_piece_alone(
+  facts: [Fact],
+  trusted: [Size],
+  whole: Sifted<Int, Permutation>,
+  piece: [Int],
+) {
+  positions = List.filled_by(facts.size, at => Size(at)).filter(at => piece.has(facts[at].from))
+  :sifted(alone) = sift(
+    positions.map(at => facts[at]),
+    trusted.filter_map(at => positions.find(at)),
+  ) else panic("a piece was refused, though the whole list wasn't")
+
+  expect alone.set_aside.map(at => positions[at]) == whole.set_aside.filter(at => positions.has(at))
+  for node in piece { expect alone.labels.value(node) == whole.labels.value(node) }
+}
+
+test "each piece of a list gets the answer that it gets alone" (seed: u64) {
+  set_time_limit(120s)
+  var rng = random.new(seed), facts = List<Fact>(), trusted = List<Size>()
+  for job in 0..2 + rng.below(3) {
+    var own = web(edit rng, 2 + rng.below(8), 3 + rng.below(20), 1 + rng.below(3))
+    for _ in 0..rng.below(8) { _ = spoil_one(edit rng, edit own) }
+
+    if rng.below(3) == 0 { own = with_repeats(edit rng, own) }
+    for fact in own {
+      facts.push(Fact { ..fact, from: 1_000 * job + fact.from, to: 1_000 * job + fact.to })
+    }
+  }
+
+  rng.shuffle(edit facts)
+  for _ in 0..rng.below(6) { trusted.push(rng.below(facts.size)) }
+
+  if sift(facts, trusted) is :sifted(whole) {
+    for piece in whole.labels.pieces() { check_piece_alone(facts, trusted, whole, piece) }
+  } else {
+    expect not agree(facts, trusted)
+  }
+}
