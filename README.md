@@ -108,6 +108,8 @@ fn main() {
 - The kept edges between two nodes, in either direction, aren't *outvoted*, unless you trust one of
   them: removing them all wouldn't let a greater number of set-aside edges be put back together. Each
   copy of a reading counts as one edge, so removing a lone edge wouldn't let two be put back.
+- Each piece gets the answer that it would get alone. Its set-aside edges and values depend only on its
+  own edges, their order, and which of them you trust.
 
 Many answers may meet those rules, and the same edges with the same trusted ones always get the same
 answer. **It needn't set aside the fewest edges possible, and the edges can't always show which of
@@ -301,6 +303,7 @@ If a relation breaks a law, much less holds.
   whole `Turn<n>` for sizes other than 4. Also `Offset.to_int`, and how each relation is printed.
 - That a node which no edge mentions is related to itself by no change.
 - That with floats, `solve` and `sift` give an answer or that one panic.
+- That `sift` gives each piece the answer that it would give it alone.
 - That the order of the trusted positions makes no difference to `sift`'s answer, and that when they
   contradict each other, it picks the very loop that `solve` does.
 - The speed, which is measured. No limit on time is proved. For `Side`, it's proved that `solve` builds

@@ -108,12 +108,14 @@ internal fn Guess.shift_to_mend(self, graph: Graph<R>, move: Move) -> R {
 // A wrong edge in a tree misleads every node beyond it, so this takes the better of two. A
 // breadth-first forest has short routes, but they all use the edges near its roots. A shuffled one
 // favors no edge.
+//
+// Nothing here may depend on another piece, since each has to get the answer that it would alone.
 internal fn first_guess<R: Relation>(
   graph: Graph<R>,
   is_trusted: [Bool],
   forest: Forest<R>,
 ) -> Guess<R> {
-  proved require is_trusted.size == graph.edges.size, forest.spans(graph)
+  proved require is_trusted.size == graph.edges.size, forest.is_grown(graph), forest.given == []
   claim result.is_of(graph)
     and if is_lawful<R>() { is_good_start(graph, is_trusted, result.is_kept) }
 
@@ -123,13 +125,49 @@ internal fn first_guess<R: Relation>(
   }
 
   shallow = guess_by_rank(graph, is_trusted, ranks)
+  shuffled = guess_by_rank(graph, is_trusted, shuffled_ranks(graph, forest))
 
-  // The seed is fixed, so that the same edges always get the same answer.
-  var rng = random.new(0)
-  for edit rank in ranks { rank = rng.next() }
+  // How many more edges the shuffled tree keeps in each piece, at the position of its root.
+  var leads = List.filled(graph.node_count(), 0)
+  for index, edge in graph.edges {
+    invariant leads.size == graph.node_count() and every lead in leads { -index <= lead <= index }
 
-  shuffled = guess_by_rank(graph, is_trusted, ranks)
-  if shuffled.aside_count() < shallow.aside_count() { shuffled } else { shallow }
+    leads[forest.places[edge.from].root] += Int(shuffled.is_kept[index])
+      - Int(shallow.is_kept[index])
+  }
+
+  is_shuffled = forest.places.map(place => leads[place.root] > 0)
+  guess = Guess.new(graph, List.filled_by(graph.node_count(), node => if is_shuffled[node] {
+    shuffled.values[node]
+  } else {
+    shallow.values[node]
+  }))
+
+  proof if is_lawful<R>() {
+    pieces_mix(graph, is_trusted, is_shuffled, shuffled, shallow, guess)
+  }
+
+  guess
+}
+
+// Every piece's edges get the same series of random numbers, from a fixed seed.
+fn shuffled_ranks<R: Relation>(graph: Graph<R>, forest: Forest<R>) -> List<u64> {
+  proved require forest.spans(graph)
+  claim result.size == graph.edges.size
+
+  var rng = random.new(0), draws = List<u64>(), ranks = List<u64>()
+  var drawn = List.filled(graph.node_count(), Size(0))
+  for index, edge in graph.edges {
+    invariant ranks.size == index and draws.size == index and drawn.size == graph.node_count()
+    invariant every count in drawn { count <= index }
+
+    draws.push(rng.next())
+    root = forest.places[edge.from].root
+    ranks.push(draws[drawn[root]])
+    drawn[root] += 1
+  }
+
+  ranks
 }
 
 pub spec fn is_good_start<R: Relation>(

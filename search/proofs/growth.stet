@@ -280,3 +280,78 @@ proof fn all_are_reached<R: Relation>(
   require not is_reached.has(false)
   claim is_good_start(graph, is_trusted, guess.is_kept)
 }
+
+// Whether a guess has the values of one guess at the picked nodes, and of another at the rest, and
+// no edge joins the two kinds.
+spec fn is_mix<R: Relation>(
+  graph: Graph<R>,
+  is_picked: [Bool],
+  picked: Guess<R>,
+  other: Guess<R>,
+  mix: Guess<R>,
+) -> Bool {
+  picked.is_of(graph)
+    and other.is_of(graph)
+    and mix.is_of(graph)
+    and is_picked.size == graph.node_count()
+    and (every edge in graph.edges { is_picked[edge.from] == is_picked[edge.to] })
+    and every node, value in mix.values {
+      identical(value, if is_picked[node] { picked.values[node] } else { other.values[node] })
+    }
+}
+
+// Each piece can start from a guess of its own.
+proof fn pieces_mix<R: Relation>(
+  graph: Graph<R>,
+  is_trusted: [Bool],
+  is_picked: [Bool],
+  picked: Guess<R>,
+  other: Guess<R>,
+  mix: Guess<R>,
+) {
+  require is_mix(graph, is_picked, picked, other, mix)
+  require is_good_start(graph, is_trusted, picked.is_kept),
+    is_good_start(graph, is_trusted, other.is_kept)
+  claim is_good_start(graph, is_trusted, mix.is_kept)
+
+  prove every index, edge in graph.edges {
+    mix.is_kept[index]
+      == if is_picked[edge.from] { picked.is_kept[index] } else { other.is_kept[index] }
+  }
+
+  prove every marks: [Size] {
+    if are_even(graph, marks, mix.is_kept) {
+      every index in 0..graph.edges.size { is_even(graph, marks, index) }
+    }
+  } by {
+    side_is_joined(graph, is_picked, true, picked.is_kept, mix.is_kept, marks)
+    side_is_joined(graph, is_picked, false, other.is_kept, mix.is_kept, marks)
+  }
+}
+
+proof fn side_is_joined<R: Relation>(
+  graph: Graph<R>,
+  sides: [Bool],
+  side: Bool,
+  is_kept: [Bool],
+  is_mixed: [Bool],
+  marks: [Size],
+) {
+  require sides.size == graph.node_count(),
+    is_kept.size == graph.edges.size,
+    is_mixed.size == is_kept.size
+  require joins_pieces(graph, is_kept), are_even(graph, marks, is_mixed)
+  require every index, edge in graph.edges {
+    sides[edge.from] == sides[edge.to]
+      and if sides[edge.from] == side { is_mixed[index] == is_kept[index] }
+  }
+
+  claim every index, edge in graph.edges {
+    if sides[edge.from] == side { is_even(graph, marks, index) }
+  }
+
+  own = range_list(0, marks.size)
+    .map(node => if sides[node] == side { marks[node] } else { Size(0) })
+  prove are_even(graph, own, is_kept)
+  prove every index in 0..graph.edges.size { is_even(graph, own, index) }
+}
