@@ -57,3 +57,25 @@ test "the same 50 blunders are set aside from a grid that's given twice over" {
   expect found.set_aside == wrong + wrong.map(at => at + facts.size)
   for node in 0..300 * 300 { expect found.labels.value(node) == Offset(0) }
 }
+
+// It's the time limit that fails these two, if a round of swaps mends only a few of the nodes.
+test "a faulty station's readings are set aside promptly, though it's the first" {
+  set_time_limit(60s)
+  var facts = List<Fact>()
+  for item in 0..5_000 {
+    facts.push(Fact { from: -1, to: item, relation: Offset(item * item + 1) })
+    for from in [-2, -3] { facts.push(Fact { from, to: item, relation: Offset(0) }) }
+  }
+
+  aside = sifted("three stations", facts).set_aside
+  expect aside.size == 4_999 and aside.all(at => facts[at].from == -1)
+}
+
+test "a faulty height for each mark of a grid is set aside promptly" {
+  set_time_limit(60s)
+  facts = level_grid(100)
+    + List.filled_by(10_000, mark => Fact { from: -1, to: mark, relation: Offset(mark * mark + 1) })
+
+  aside = sifted("heights", facts).set_aside
+  expect aside.size == 9_999 and aside.all(at => facts[at].from == -1)
+}
