@@ -174,6 +174,39 @@ fn check_known(name: Str, facts: [Fact], node_count: Int) {
   for node in 0..node_count { confirm(found.value(node) == Offset(node)) }
 }
 
+// Returns true facts about some nodes, each of which is read by three stations out of that many.
+fn stations(edit rng: random.Rng, station_count: Int, node_count: Int) -> List<Fact> {
+  var facts = List<Fact>(), names = List.filled_by(station_count, at => -2 - at)
+  for node in 0..node_count {
+    rng.shuffle(edit names)
+    for station in names[..3] { facts.push(true_fact(station, node)) }
+  }
+
+  facts
+}
+
+// Has a faulty source read each of the nodes, and puts its readings first, last, anywhere, and then
+// anywhere twice. One of them has to stay, to join the source to the rest.
+fn check_faulty_source(edit rng: random.Rng, name: Str, good: [Fact], node_count: Int) {
+  faulty = List.filled_by(node_count, node => Fact {
+    from: -1,
+    to: node,
+    relation: Offset(rng.below(1 << 60)),
+  })
+
+  var mixed = faulty + good
+  rng.shuffle(edit mixed)
+  for facts in [faulty + good, good + faulty, mixed, mixed + mixed] {
+    started = Clock.monotonic()
+    aside = sifted("{name} with a faulty source", facts).set_aside
+    confirm(aside.size == (node_count - 1) * facts.size / mixed.size)
+    confirm(aside.all(at => facts[at].from == -1))
+
+    // Each takes about a second at most, where a search that mends few nodes a round takes minutes.
+    if Clock.monotonic() - started > 30s { panic("that took too long") }
+  }
+}
+
 fn confirm(is_right: Bool) {
   if not is_right { panic("that answer is wrong") }
 }
@@ -215,4 +248,14 @@ fn main() {
     sifted("tripled chain", tripled_chain(100_000)).set_aside
       == List.filled_by(100_000, at => Size(3 * at))
   )
+
+  var rng = random.new(3)
+  for width in [100, 50 + rng.below(50)] {
+    check_faulty_source(edit rng, "grid", grid(width), width * width)
+  }
+
+  for count in [3, 4 + rng.below(6), 10 + rng.below(20)] {
+    good = stations(edit rng, count, 8_000)
+    check_faulty_source(edit rng, "{count} stations", good, 8_000)
+  }
 }
