@@ -107,7 +107,7 @@ internal fn Guess.shift_to_mend(self, graph: Graph<R>, move: Move) -> R {
 //
 // A wrong edge in a tree misleads every node beyond it, so this takes the better of two. A
 // breadth-first forest has short routes, but they all use the edges near its roots. A shuffled one
-// favors no edge.
+// favors no node.
 //
 // Nothing here may depend on another piece, since each has to get the answer that it would alone.
 internal fn first_guess<R: Relation>(
@@ -119,9 +119,9 @@ internal fn first_guess<R: Relation>(
   claim result.is_of(graph)
     and if is_lawful<R>() { is_good_start(graph, is_trusted, result.is_kept) }
 
-  var ranks = List.filled(graph.edges.size, u64(1))
+  var ranks = List.filled(graph.edges.size, 1.0)
   for place in forest.places {
-    if place.arrival is some(move) { ranks[move.edge] = 0 }
+    if place.arrival is some(move) { ranks[move.edge] = 0.0 }
   }
 
   shallow = guess_by_rank(graph, is_trusted, ranks)
@@ -150,20 +150,22 @@ internal fn first_guess<R: Relation>(
   guess
 }
 
-// Every piece's edges get the same series of random numbers, from a fixed seed.
-fn shuffled_ranks<R: Relation>(graph: Graph<R>, forest: Forest<R>) -> List<u64> {
+// Every piece's edges get the same series of random numbers, from a fixed seed. The edges of a busy
+// node are ranked later, or else a faulty source that reads every node would get much of the tree.
+fn shuffled_ranks<R: Relation>(graph: Graph<R>, forest: Forest<R>) -> List<F64> {
   proved require forest.spans(graph)
   claim result.size == graph.edges.size
 
-  var rng = random.new(0), draws = List<u64>(), ranks = List<u64>()
+  var rng = random.new(0), draws = List<F64>(), ranks = List<F64>()
   var drawn = List.filled(graph.node_count(), Size(0))
   for index, edge in graph.edges {
     invariant ranks.size == index and draws.size == index and drawn.size == graph.node_count()
     invariant every count in drawn { count <= index }
 
-    draws.push(rng.next())
+    draws.push(rng.float())
     root = forest.places[edge.from].root
-    ranks.push(draws[drawn[root]])
+    busiest = max(graph.exits[edge.from].size, graph.exits[edge.to].size)
+    ranks.push(draws[drawn[root]] * F64(busiest))
     drawn[root] += 1
   }
 
@@ -180,7 +182,7 @@ pub spec fn is_good_start<R: Relation>(
 
 // Grows each piece's tree by a trusted edge if one reaches a new node, or else by the lowest ranked
 // that does.
-fn guess_by_rank<R: Relation>(graph: Graph<R>, is_trusted: [Bool], ranks: [u64]) -> Guess<R> {
+fn guess_by_rank<R: Relation>(graph: Graph<R>, is_trusted: [Bool], ranks: [F64]) -> Guess<R> {
   proved require is_trusted.size == graph.edges.size, ranks.size == graph.edges.size
   claim result.is_of(graph)
     and if is_lawful<R>() { is_good_start(graph, is_trusted, result.is_kept) }
@@ -214,7 +216,7 @@ fn guess_by_rank<R: Relation>(graph: Graph<R>, is_trusted: [Bool], ranks: [u64])
 // The nodes in the trees so far, and the moves that may lead out of them.
 type Growth { is_reached: List<Bool>, trusted: List<Move> = [], others: Heap<Lead> = Heap() }
 
-data Lead { rank: u64, move: Move }
+data Lead { rank: F64, move: Move }
 
 fn is_sooner(a: Lead, b: Lead) -> Bool { a.rank < b.rank }
 
@@ -222,7 +224,7 @@ fn Growth.reach<R: Relation>(
   edit self,
   graph: Graph<R>,
   is_trusted: [Bool],
-  ranks: [u64],
+  ranks: [F64],
   node: Size,
 ) {
   proved require @is_sound(graph, is_trusted),
