@@ -40,9 +40,8 @@ internal fn swapped<R: Relation>(
   next
 }
 
-// A vote holds only while no other branch that it enters or leaves is shifted. So each loose branch
-// belongs to the first bloc that crosses its border, and any other that does waits for a later
-// round.
+// A vote holds only while no other branch that it enters or leaves is shifted. So a bloc waits for
+// a later round if its voters cross a winner's branch, or if another's voters have crossed its own.
 fn winning_blocs<R: Relation>(
   graph: Graph<R>,
   is_trusted: [Bool],
@@ -55,69 +54,58 @@ fn winning_blocs<R: Relation>(
   claim result.size > 0 and are_apart(graph, tour, result)
   claim every bloc in result { is_bloc(graph, is_trusted, guess, tour, bloc) }
 
-  var turf = Turf { owners: List.filled(tour.visits.size, none) }, winners = List<Bloc<R>>()
-  spec var numbers = List<Size>()
+  var turf = Turf { nearest: tour.nearest, fates: List.filled(tour.visits.size, :open) }
+  var winners = List<Bloc<R>>()
 
   // A wrong edge tends to have more votes against it than the good ones that hang from it do.
   by_size = blocs.sorted_by(bloc => -bloc.size)
   prove every bloc in by_size { is_bloc(graph, is_trusted, guess, tour, bloc) }
   for number, bloc in by_size {
-    invariant turf.is_of(tour)
-    invariant numbers.size == winners.size and (number == 0 or winners.size > 0)
-    invariant number > 0 or every owner in turf.owners { owner is none }
+    invariant turf.is_of(tour) and (number == 0 or winners.size > 0)
+    invariant number > 0 or every fate in turf.fates { fate == :open }
     invariant are_apart(graph, tour, winners)
-    invariant every at, winner in winners {
-      is_bloc(graph, is_trusted, guess, tour, winner)
-        and numbers[at] < number
-        and every voter in winner.voters { turf.has_loop(graph, tour, voter, numbers[at]) }
+    invariant every winner in winners {
+      is_bloc(graph, is_trusted, guess, tour, winner) and turf.is_held_by(graph, tour, winner)
     }
 
-    if turf.take_loops(graph, tour, bloc.voters, number) {
-      prove turf.has_loop(graph, tour, bloc.voters[0], number)
-      prove turf.owners[bloc.branch] == number
-      prove every at, winner in winners { turf.owners[winner.branch] == numbers[at] } by {
-        prove turf.has_loop(graph, tour, winner.voters[0], numbers[at])
-      }
-
-      prove every winner in winners {
-        leaves_alone(graph, tour, winner, bloc) and leaves_alone(graph, tour, bloc, winner)
-      }
-
+    if turf.fates[bloc.branch] == :open and turf.pin_loops(graph, tour, bloc) {
+      proof winner_is_added(graph, is_trusted, guess, tour, turf, winners, bloc)
+      turf.fates[bloc.branch] = :shifted
       winners.push(bloc)
-      spec numbers = numbers + [number]
     }
   }
 
   winners
 }
 
-// For each branch, the number of the bloc that has it.
-type Turf { owners: List<Size?> }
+// What becomes of a loose branch in this round. One that's pinned has to stay as it is.
+type Fate = open | pinned | shifted
 
-// Returns false if it meets a branch that another bloc has.
-fn Turf.take_loops<R: Relation>(
-  edit self,
-  graph: Graph<R>,
-  tour: Tour,
-  voters: [Move],
-  bloc: Size,
-) -> Bool {
+// Each list is by time.
+type Turf {
+  // A loose branch that holds the time. Any smaller ones that do are pinned.
+  nearest: List<Size?>,
+  fates: List<Fate>,
+}
+
+// Pins the other branches that a bloc's voters cross. Returns false if one is to be shifted.
+fn Turf.pin_loops<R: Relation>(edit self, graph: Graph<R>, tour: Tour, bloc: Bloc<R>) -> Bool {
   proved require @is_of(tour), tour.times.size == graph.node_count()
-  proved require every voter in voters { voter.edge < graph.edges.size }
+  proved require every voter in bloc.voters { voter.edge < graph.edges.size }
   proved require every time in tour.times { time < tour.visits.size }
-  claim @is_of(tour) and @has_given_only_to(old self, bloc)
+  claim @is_of(tour) and @has_only_pinned(old self, bloc.branch)
   claim if result {
-    every voter in voters { @has_loop(graph, tour, voter, bloc) }
+    every voter in bloc.voters { @has_pinned(graph, tour, voter, bloc.branch) }
   } else {
-    (old self).has_another_owner(bloc)
+    (old @fates).has(:shifted)
   }
 
-  for at, voter in voters {
-    invariant @is_of(tour) and @has_given_only_to(old self, bloc)
-    invariant every done in 0..at { @has_loop(graph, tour, voters[done], bloc) }
+  for at, voter in bloc.voters {
+    invariant @is_of(tour) and @has_only_pinned(old self, bloc.branch)
+    invariant every done in 0..at { @has_pinned(graph, tour, bloc.voters[done], bloc.branch) }
 
     (from, to) = (tour.times[graph.start(voter)], tour.times[graph.end(voter)])
-    if not (@take_climb(tour, to, from, bloc) and @take_climb(tour, from, to, bloc)) {
+    if not (@pin_climb(tour, to, from, bloc.branch) and @pin_climb(tour, from, to, bloc.branch)) {
       return false
     }
   }
@@ -125,33 +113,41 @@ fn Turf.take_loops<R: Relation>(
   true
 }
 
-// Takes the loose branches that hold one time and not the other.
-fn Turf.take_climb(edit self, tour: Tour, inside: Size, outside: Size, bloc: Size) -> Bool {
+// Pins the loose branches that hold one time and not the other, apart from the bloc's own.
+fn Turf.pin_climb(edit self, tour: Tour, inside: Size, outside: Size, own: Size) -> Bool {
   proved require @is_of(tour), inside < tour.visits.size
-  claim @is_of(tour) and @has_given_only_to(old self, bloc)
+  claim @is_of(tour) and @has_only_pinned(old self, own)
   claim if result {
     every branch in 0..tour.visits.size {
       if tour.is_loose(branch) and tour.holds(branch, inside) and not tour.holds(branch, outside) {
-        @owners[branch] == bloc
+        branch == own or @fates[branch] == :pinned
       }
     }
   } else {
-    (old self).has_another_owner(bloc)
+    (old @fates).has(:shifted)
   }
 
   var time = inside
-  while tour.nearest[time] is some(branch) and not tour.holds(branch, outside) {
+  while @nearest[time] is some(branch) and not tour.holds(branch, outside) {
+    invariant time < tour.visits.size and @is_of(tour) and @has_only_pinned(old self, own)
     invariant every other in 0..tour.visits.size {
       if tour.is_loose(other) and tour.holds(other, inside) {
-        tour.holds(other, time) or @owners[other] == bloc
+        tour.holds(other, time) or other == own or @fates[other] == :pinned
       }
     }
 
     decreases time
 
-    if @owners[branch] is some(owner) and owner != bloc { return false }
-    @owners[branch] = bloc
-    time = tour.visits[branch].parent else panic("a loose branch has a parent")
+    if @fates[branch] == :shifted { return false }
+    parent = tour.visits[branch].parent else panic("a loose branch has a parent")
+    if branch != own {
+      @fates[branch] = :pinned
+
+      // Later climbs can skip it, so that many voters can share a long chain of branches.
+      @nearest[time] = @nearest[parent]
+    }
+
+    time = parent
   }
 
   true

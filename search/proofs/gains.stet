@@ -13,43 +13,87 @@ import ../tour {
 import ../votes { edge_stays_in_its_tree }
 import ./exchanges { counts_add_up, exchange_gains, keeping_more_counts, kept_count }
 
-spec fn Turf.is_of(self, tour: Tour) -> Bool {
-  tour.nearest.size == tour.visits.size
-    and @owners.size == tour.visits.size
-    and (every inner in 0..tour.visits.size {
-      every outer in 0..inner {
-        if tour.holds(outer, inner) {
-          tour.end(inner) <= tour.end(outer)
-            and tour.visits[inner].parent is some(parent)
-            and outer <= parent
-        }
+spec fn Turf.is_nearest(self, tour: Tour, time: Int, found: Size?) -> Bool {
+  @fates.size == tour.visits.size
+    and (if found is some(branch) {
+      branch < tour.visits.size and tour.is_loose(branch) and branch <= time < tour.end(branch)
+    })
+    and every other in 0..tour.visits.size {
+      if tour.is_loose(other) and other <= time < tour.end(other) {
+        @fates[other] == :pinned or (found is some(branch) and other <= branch)
       }
-    })
-    and (every time, visit in tour.visits {
-      if visit.parent is some(parent) { parent < time }
-    })
-    and every time, branch in tour.nearest { tour.is_nearest(time, branch) }
+    }
 }
 
-spec fn Turf.has_given_only_to(self, earlier: Turf, bloc: Size) -> Bool {
-  @owners.size == earlier.owners.size and every branch, owner in earlier.owners {
-    @owners[branch] == owner or (owner is none and @owners[branch] == bloc)
+spec fn are_nested(tour: Tour) -> Bool {
+  (every inner in 0..tour.visits.size {
+    every outer in 0..inner {
+      if tour.holds(outer, inner) {
+        tour.end(inner) <= tour.end(outer)
+          and tour.visits[inner].parent is some(parent)
+          and outer <= parent
+      }
+    }
+  })
+    and every time, visit in tour.visits {
+      if visit.parent is some(parent) { parent < time and tour.end(time) <= tour.end(parent) }
+    }
+}
+
+spec fn Turf.is_of(self, tour: Tour) -> Bool {
+  @nearest.size == tour.visits.size
+    and @fates.size == tour.visits.size
+    and are_nested(tour)
+    and every time, branch in @nearest { @is_nearest(tour, time, branch) }
+}
+
+// Whether all that has changed is that open branches, other than that one, have been pinned.
+spec fn Turf.has_only_pinned(self, earlier: Turf, own: Size) -> Bool {
+  @fates.size == earlier.fates.size and every branch, fate in earlier.fates {
+    @fates[branch] == fate or (fate == :open and @fates[branch] == :pinned and branch != own)
   }
 }
 
-spec fn Turf.has_another_owner(self, bloc: Size) -> Bool {
-  any owner in @owners { owner is some(other) and other != bloc }
-}
-
-spec fn Turf.has_loop<R: Relation>(
+// Whether each loose branch that a voter crosses is pinned, apart from its own.
+spec fn Turf.has_pinned<R: Relation>(
   self,
   graph: Graph<R>,
   tour: Tour,
   voter: Move,
-  bloc: Size,
+  own: Size,
 ) -> Bool {
-  @owners.size == tour.visits.size and every branch, owner in @owners {
-    if tour.is_loose(branch) and tour.is_crossed(graph, branch, voter.edge) { owner == bloc }
+  @fates.size == tour.visits.size and every branch, fate in @fates {
+    if tour.is_loose(branch) and tour.is_crossed(graph, branch, voter.edge) {
+      branch == own or fate == :pinned
+    }
+  }
+}
+
+spec fn Turf.is_held_by<R: Relation>(self, graph: Graph<R>, tour: Tour, winner: Bloc<R>) -> Bool {
+  @fates.get(winner.branch) == :shifted
+    and every voter in winner.voters { @has_pinned(graph, tour, voter, winner.branch) }
+}
+
+proof fn winner_is_added<R: Relation>(
+  graph: Graph<R>,
+  is_trusted: [Bool],
+  guess: Guess<R>,
+  tour: Tour,
+  turf: Turf,
+  winners: [Bloc<R>],
+  bloc: Bloc<R>,
+) {
+  require are_apart(graph, tour, winners), is_bloc(graph, is_trusted, guess, tour, bloc)
+  require every winner in winners {
+    is_bloc(graph, is_trusted, guess, tour, winner) and turf.is_held_by(graph, tour, winner)
+  }
+
+  require turf.fates.get(bloc.branch) == :open
+  require every voter in bloc.voters { turf.has_pinned(graph, tour, voter, bloc.branch) }
+  claim are_apart(graph, tour, winners + [bloc])
+
+  prove every winner in winners {
+    leaves_alone(graph, tour, winner, bloc) and leaves_alone(graph, tour, bloc, winner)
   }
 }
 
