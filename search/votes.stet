@@ -230,10 +230,7 @@ fn outvoted_branch<R: Relation>(
   allies: [Size],
 ) -> Size? {
   proved require are_votes(graph, is_trusted, guess, tour, votes), allies.size > 0
-  proved require every at in allies {
-    at < votes.size and may_join(tour, votes[allies[0]], votes[at])
-  }
-
+  proved require every at in allies { at < votes.size }
   claim if result is some(branch) {
     branch < tour.visits.size and tour.is_loose(branch) and outvote(tour, votes, allies, branch)
   }
@@ -257,21 +254,54 @@ fn outvoted_branch<R: Relation>(
     return none
   }
 
-  // The likeliest is the largest branch that they all enter.
-  var likeliest = leader.reach
+  // The best branch tends to be one that they all enter, or as many as still share one.
+  var shared = leader.reach, last = leader.to
   for at in allies {
-    invariant likeliest < tour.visits.size and tour.is_loose(likeliest)
+    invariant shared < tour.visits.size
 
-    if votes[at].to < tour.end(likeliest) { likeliest = max(likeliest, votes[at].reach) }
+    if votes[at].to < tour.end(shared) {
+      shared = max(shared, votes[at].reach)
+      last = votes[at].to
+    }
   }
 
-  if can_outvote(tour, votes, allies, likeliest) { return likeliest }
+  best = smallest_outvoted(graph, is_trusted, guess, tour, votes, allies, last)
+  if best is not none or last == leader.to { return best }
+  smallest_outvoted(graph, is_trusted, guess, tour, votes, allies, leader.to)
+}
 
-  // Another may have fewer ties, or more of the votes.
+// Returns such a branch that also holds a time. It takes the smallest, since only one bloc in a
+// round can shift a branch, and a large one may be open to thousands.
+fn smallest_outvoted<R: Relation>(
+  graph: Graph<R>,
+  is_trusted: [Bool],
+  guess: Guess<R>,
+  tour: Tour,
+  votes: [Vote<R>],
+  allies: [Size],
+  held: Size,
+) -> Size? {
+  proved require are_votes(graph, is_trusted, guess, tour, votes), allies.size > 0
+  proved require every at in allies { at < votes.size }
+  claim if result is some(branch) {
+    branch < tour.visits.size and tour.is_loose(branch) and outvote(tour, votes, allies, branch)
+  }
+
+  claim if result is none {
+    every branch in 0..tour.visits.size {
+      if tour.is_loose(branch)
+          and votes[allies[0]].enters(tour, branch)
+          and tour.holds(branch, held) {
+        not outvote(tour, votes, allies, branch)
+      }
+    }
+  }
+
+  leader = votes[allies[0]]
   var time = leader.to
   while tour.nearest[time] is some(branch) and branch >= leader.reach {
     invariant time < tour.visits.size and every other in 0..tour.visits.size {
-      if tour.is_loose(other) and leader.enters(tour, other) {
+      if tour.is_loose(other) and leader.enters(tour, other) and tour.holds(other, held) {
         tour.holds(other, time) or not outvote(tour, votes, allies, other)
       }
     }
@@ -286,7 +316,7 @@ fn outvoted_branch<R: Relation>(
       branch_follows_parents(graph, guess.is_kept, tour, other, branch)
     }
 
-    if can_outvote(tour, votes, allies, branch) { return branch }
+    if tour.holds(branch, held) and can_outvote(tour, votes, allies, branch) { return branch }
     time = tour.visits[branch].parent else panic("a loose branch has a parent")
   }
 
