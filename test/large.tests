@@ -79,3 +79,32 @@ test "a faulty height for each mark of a grid is set aside promptly" {
   aside = sifted("heights", facts).set_aside
   expect aside.size == 9_999 and aside.all(at => facts[at].from == -1)
 }
+
+// It's the time limit that fails these two, if each reason costs a pass over all of the edges.
+test "each of a grid's 3,000 blunders is explained promptly" {
+  set_time_limit(60s)
+  var facts = level_grid(300)
+  for k in 0..3_000 { facts[59 * k + 1_000].relation = Offset(k * k + 1) }
+
+  found = sifted("grid", facts)
+  expect found.set_aside.size == 3_000
+  for at in found.set_aside { expect found.explain(at)?.steps.size == 4 }
+}
+
+test "each wrong edge of 100,000 triangles is explained promptly" {
+  set_time_limit(60s)
+  var facts = List<Fact>()
+  for k in 0..100_000 {
+    (x, y, z) = (3 * k, 3 * k + 1, 3 * k + 2)
+    facts.extend([true_fact(x, y), true_fact(y, z)])
+    facts.push(Fact { from: x, to: z, relation: Offset(if k % 33 == 0 { 3 } else { 2 }) })
+  }
+
+  found = sifted("triangles", facts)
+  expect found.set_aside.size == 3_031
+  for at in found.set_aside {
+    why = found.explain(at) else panic("that edge was kept")
+    triangle = List.filled_by(3, k => Size(at / 3 * 3 + k))
+    expect why.steps.size == 3 and why.rivals == triangle.filter(other => other != at)
+  }
+}
