@@ -207,6 +207,21 @@ fn check_faulty_source(edit rng: random.Rng, name: Str, good: [Fact], node_count
   }
 }
 
+// Explains every edge that's set aside, when about that many are wrong. The loops have to be short.
+fn check_reasons(name: Str, facts: [Fact], wrong_count: Int, longest: Int) {
+  found = sifted(name, scattered(facts, wrong_count))
+  started = Clock.monotonic()
+  for at in found.set_aside {
+    why = found.explain(at) else panic("a set-aside edge has no reason")
+    confirm(why.steps.size <= longest and why.steps.any(step => step.edge == at))
+
+    // They take under a second in all, where searching much of the graph for each takes minutes.
+    if Clock.monotonic() - started > 20s { panic("that took too long") }
+  }
+
+  Console.print("{name}: all explained in {(Clock.monotonic() - started).ms()} ms")
+}
+
 fn confirm(is_right: Bool) {
   if not is_right { panic("that answer is wrong") }
 }
@@ -257,5 +272,12 @@ fn main() {
   for count in [3, 4 + rng.below(6), 10 + rng.below(20)] {
     good = stations(edit rng, count, 8_000)
     check_faulty_source(edit rng, "{count} stations", good, 8_000)
+  }
+
+  check_reasons("grid", grid(708), 10_000, 8)
+  check_reasons("tangle", tangle(), 10_000, 8)
+  check_reasons("one link", List.filled(edge_count, true_fact(0, 1)), 10_000, 2)
+  for count in [3, 4 + rng.below(6)] {
+    check_reasons("{count} stations", stations(edit rng, count, 300_000), 10_000, 4)
   }
 }
