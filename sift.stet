@@ -3,6 +3,7 @@
 part of labels
 
 import ./edge { are_rising, can_be_true_together, drops_only, is_loop_among, is_shortest_among }
+import ./search/evidence { Evidence }
 import ./search/sieve { Choice, choose }
 
 pub type Sifting<Node: Key + Owned + Copy, R: Relation> =
@@ -99,21 +100,24 @@ pub fn sift<Node: Key + Owned + Copy, R: Relation>(
   prove is_trusted == trust
   (numbering, graph) = numbered(edges)
   proof agreement_carries_over(edges, numbering, graph, is_trusted)
+  spec searched = graph
   choice = choose(graph, is_trusted)
     else return :contradiction(contradiction_among(edges, is_trusted) else law_is_broken<R>())
 
   proof if is_lawful<R>() {
-    choice_carries_over(edges, numbering, graph, is_trusted, choice)
+    choice_carries_over(edges, numbering, searched, is_trusted, choice)
   }
 
-  Choice { places, is_kept } = take choice
+  Choice { places, is_kept, evidence } = take choice
   set_aside = positions_of(false, is_kept)
   :sifted(Sifted {
+    numbering: proof_only(numbering),
     labels: Labels.new(numbering, places),
     edges: if set_aside.is_empty() { [] } else { copy edges },
+    evidence,
     set_aside,
     is_kept,
-    is_trusted,
+    is_trusted: proof_only(is_trusted),
   })
 }
 
@@ -124,11 +128,18 @@ pub type Sifted<Node: Key + Owned + Copy, R: Relation> {
   pub readonly set_aside: List<Size>,
   // What `explain` works from. If no edge was set aside, it needs none, so they aren't copied.
   edges: List<Edge<Node, R>>,
+  evidence: Evidence<R>?,
   is_kept: List<Bool>,
-  is_trusted: List<Bool>,
+  is_trusted: ProofOnly<List<Bool>>,
+  numbering: ProofOnly<Numbering<Node>>,
 }
   claim @is_trusted.size == @is_kept.size and are_positions_of(false, @is_kept, @set_aside)
   claim @set_aside.is_empty() or @edges.size == @is_kept.size
+  claim if not @set_aside.is_empty() {
+    @evidence is some(evidence)
+      and @numbering.stands_for(@edges, evidence.graph)
+      and evidence.is_about(evidence.graph, @is_trusted, @is_kept)
+  }
   claim if is_lawful<R>() {
     every position in @set_aside {
       can_be_true_together(@edges, @is_kept)
@@ -146,7 +157,8 @@ pub type Reason<Node: Owned + Copy + Equal, R: Relation> {
   pub readonly rivals: List<Size>,
 }
 
-// Returns none unless the edge at that position was set aside. It takes about as long as `solve`.
+// Returns none unless the edge at that position was set aside. It searches only as far from the
+// edge as its loop goes.
 pub fn Sifted.explain(self, position: Int) -> Reason<Node, R>? {
   claim never panics except [law_is_broken]
   claim terminates
@@ -177,18 +189,27 @@ pub fn Sifted.explain(self, position: Int) -> Reason<Node, R>? {
   }
 
   if try @is_kept.get(position) { return none }
-
-  // The kept edges agree, so with this one back it's a culprit, and its rivals are the others.
-  var is_chosen = copy @is_kept
-  is_chosen[position] = true
-  prove @set_aside.has(position) and is_chosen.with_item_at(position, false) == @is_kept
-  found = contradiction_among(@edges, is_chosen) else law_is_broken<R>()
-  proof if is_lawful<R>() {
-    prove found.culprits.has(position)
-    agreeing_edges_have_no_loop(@edges, @is_kept, found.steps)
+  prove @set_aside.has(position)
+  evidence = @evidence else panic("there's evidence against each edge that's set aside")
+  moves = evidence.shortest_loop(position)
+  found = Contradiction.new(@edges, moves, [], @numbering, proof_only(evidence.graph))
+  rivals = evidence.rivals(position)
+  proof {
+    loop_carries_over(@edges, @numbering, evidence.graph, moves, found.steps)
+    if is_lawful<R>() {
+      shortest_among_carries_over(
+        @edges, @numbering, evidence.graph, @is_kept, position, found.steps,
+      )
+      prove every at in 0..@edges.size {
+        is_chosen = @is_kept.with_item_at(position, true).with_item_at(at, false)
+        can_agree(evidence.graph, is_chosen) == can_be_true_together(@edges, is_chosen)
+      } by {
+        is_chosen = @is_kept.with_item_at(position, true).with_item_at(at, false)
+        agreement_carries_over(@edges, @numbering, evidence.graph, is_chosen)
+      }
+    }
   }
 
-  rivals = found.culprits.filter(culprit => culprit != position and not @is_trusted[culprit])
   Reason { steps: found.steps, net: found.net, rivals }
 }
 

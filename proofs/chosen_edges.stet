@@ -3,7 +3,8 @@
 
 part of labels
 
-import ../edge { loop_rules_out_values, satisfies_chosen }
+import ../edge { satisfies_chosen }
+import ../search/evidence { stay_among }
 import ../search/guess { are_even, can_agree, includes, satisfy_chosen }
 import ../search/votes { is_settled }
 
@@ -270,20 +271,26 @@ proof fn loop_moves_to_picks<Node: Key + Owned, R: Relation>(
   alike_walks_compose_alike(steps, among_picks(positions, steps))
 }
 
-proof fn agreeing_edges_have_no_loop<Node: Key + Owned, R: Relation>(
+proof fn shortest_among_carries_over<Node: Key + Owned + Copy, R: Relation>(
   edges: [Edge<Node, R>],
-  is_chosen: [Bool],
+  numbering: Numbering<Node>,
+  graph: Graph<R>,
+  is_kept: [Bool],
+  aside: Size,
   steps: [Step<Node, R>],
 ) {
-  require is_lawful<R>(), can_be_true_together(edges, is_chosen), edges.size <= Size.max_items()
-  claim not is_loop_among(edges, is_chosen, steps)
+  require is_lawful<R>(), numbering.stands_for(edges, graph), aside < is_kept.size
+  require every other: [Move] {
+    if is_twisted(graph, other) and stay_among(is_kept, aside, other) { steps.size <= other.size }
+  }
 
-  if not is_loop_among(edges, is_chosen, steps) { return }
+  claim is_shortest_among(edges, is_kept.with_item_at(aside, true), steps)
 
-  // The other edges are replaced by one of the loop's, which leaves every position as it was.
-  only = range_list(0, edges.size)
-    .map(at => edges[if is_chosen.get(at) == true { at } else { steps[0].edge }])
-  prove every values: SpecMap<Node, R> { not satisfies_chosen(values, edges, is_chosen) } by {
-    loop_rules_out_values(only, steps, values)
+  prove every other: List<Step<Node, R>> {
+    if is_loop_among(edges, is_kept.with_item_at(aside, true), other) { steps.size <= other.size }
+  } by {
+    walk_is_route(edges, numbering, graph, other)
+    effect_is_composition(edges, numbering, graph, moves_of(other), other)
+    prove is_twisted(graph, moves_of(other)) and stay_among(is_kept, aside, moves_of(other))
   }
 }

@@ -4,6 +4,7 @@
 // `proved require`.
 
 import ../relation { Relation, is_lawful, law_is_broken }
+import ./evidence { Evidence }
 import ./forest { Forest, Place, agrees, tree_stays_inside }
 import ./graph { Graph }
 import ./guess {
@@ -11,10 +12,11 @@ import ./guess {
 }
 import ./swaps { swapped }
 import ./tour { Tour }
-import ./votes { find_blocs, is_settled }
+import ./votes { find_blocs, is_round, is_settled }
 
-// Only the roots and the values of the places mean anything.
-pub data Choice<R: Relation> { places: List<Place<R>>, is_kept: List<Bool> }
+// Only the roots and the values of the places mean anything. If the edges all agree, there's
+// nothing to explain, and no evidence.
+pub data Choice<R: Relation> { places: List<Place<R>>, is_kept: List<Bool>, evidence: Evidence<R>? }
 
 // Whether each node has the first node of its piece as its root, and the values satisfy the kept
 // edges.
@@ -40,9 +42,17 @@ pub spec fn Choice.is_joined(self, graph: Graph<R>) -> Bool {
 }
 
 // Returns none if the trusted edges contradict each other.
-pub fn choose<R: Relation>(graph: Graph<R>, is_trusted: [Bool]) -> Choice<R>? {
+pub fn choose<R: Relation>(take graph: Graph<R>, is_trusted: [Bool]) -> Choice<R>? {
   require is_trusted.size == graph.edges.size
   claim if result is some(choice) { choice.fits(graph) and includes(choice.is_kept, is_trusted) }
+  claim if result is some(choice) {
+    if choice.evidence is some(evidence) {
+      evidence.is_about(graph, is_trusted, choice.is_kept)
+    } else {
+      every is_kept in choice.is_kept { is_kept }
+    }
+  }
+
   claim if is_lawful<R>() and result is some(choice) {
     can_agree(graph, choice.is_kept)
       and is_settled(graph, is_trusted, choice.is_kept)
@@ -59,12 +69,12 @@ pub fn choose<R: Relation>(graph: Graph<R>, is_trusted: [Bool]) -> Choice<R>? {
       roots_are_joined(graph, forest, is_kept)
     }
 
-    return Choice { places: forest.places, is_kept }
+    return Choice { places: forest.places, is_kept, evidence: none }
   }
 
   first = first_guess(graph, is_trusted, forest)
   if not first.keeps_all(is_trusted) { return none }
-  guess = settled(graph, is_trusted, first)
+  (guess, tour) = settled(graph, is_trusted, first)
 
   // The kept edges join all that the whole graph does, so each node stays in the same piece.
   places = List.filled_by(graph.node_count(), node => Place {
@@ -77,16 +87,21 @@ pub fn choose<R: Relation>(graph: Graph<R>, is_trusted: [Bool]) -> Choice<R>? {
     roots_are_joined(graph, forest, guess.is_kept)
   }
 
-  Choice { places, is_kept: guess.is_kept }
+  evidence = Evidence.new(graph, is_trusted, guess, tour)
+  Choice { places, is_kept: guess.is_kept, evidence }
 }
 
 // Swaps outvoted edges for their voters, until there are none.
-fn settled<R: Relation>(graph: Graph<R>, is_trusted: [Bool], take first: Guess<R>) -> Guess<R> {
+fn settled<R: Relation>(
+  graph: Graph<R>,
+  is_trusted: [Bool],
+  take first: Guess<R>,
+) -> (Guess<R>, Tour) {
   proved require first.is_of(graph), includes(first.is_kept, is_trusted)
   proved require if is_lawful<R>() { joins_pieces(graph, first.is_kept) }
-  claim result.is_of(graph) and includes(result.is_kept, is_trusted)
+  claim is_round(graph, is_trusted, result.0, result.1) and includes(result.0.is_kept, is_trusted)
   claim if is_lawful<R>() {
-    joins_pieces(graph, result.is_kept) and is_settled(graph, is_trusted, result.is_kept)
+    joins_pieces(graph, result.0.is_kept) and is_settled(graph, is_trusted, result.0.is_kept)
   }
 
   var guess = first
@@ -98,7 +113,7 @@ fn settled<R: Relation>(graph: Graph<R>, is_trusted: [Bool], take first: Guess<R
 
     tour = Tour.new(graph, guess.is_kept, is_trusted)
     blocs = find_blocs(graph, is_trusted, guess, tour)
-    if blocs.is_empty() { return guess }
+    if blocs.is_empty() { return (guess, tour) }
 
     next = swapped(graph, is_trusted, guess, tour, blocs)
     if next.aside_count() >= guess.aside_count() or not next.keeps_all(is_trusted) {

@@ -168,7 +168,7 @@ proof fn nothing_is_freed<R: Relation>(
 }
 
 // Returns the move across an edge that doesn't leave a branch.
-spec fn inward<R: Relation>(graph: Graph<R>, tour: Tour, branch: Size, index: Size) -> Move {
+pub spec fn inward<R: Relation>(graph: Graph<R>, tour: Tour, branch: Size, index: Size) -> Move {
   require index < graph.edges.size, branch < tour.visits.size, tour.times.size == graph.node_count()
 
   Move { edge: index, is_backward: tour.holds(branch, tour.times[graph.edges[index].from]) }
