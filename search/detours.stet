@@ -9,7 +9,7 @@ import ../relation { Relation }
 import ./graph { Graph, Move }
 import ./guess { joins_pieces }
 import ./routes { is_route, reversed_walk }
-import ./ways { Way, are_ways }
+import ./ways { Way, are_ways, has_way, move_between }
 
 pub spec fn is_kept_route<R: Relation>(
   graph: Graph<R>,
@@ -66,18 +66,23 @@ internal fn shortest_way_back<R: Relation>(
 
     proof searches_are_apart(graph, is_kept, from, out, to, back)
 
+    if probe(graph, is_kept, ways, out, back) is some(bridge) {
+      proof if bridge.size > 1 {
+        frontiers_are_apart(graph, is_kept, ways, from, out, to, back)
+      }
+
+      return route_over(graph, is_kept, proof_only(from), out, bridge, back, proof_only(to))
+    }
+
     // Growing the cheaper side goes around a busy node, where it can.
-    bridge = if out.cost <= back.cost {
+    meeting = if out.cost <= back.cost {
       out.grow(graph, is_kept, ways, proof_only(from), back)
     } else {
       back.grow(graph, is_kept, ways, proof_only(to), out)?.reversed()
     }
 
-    if bridge is some(move) {
-      way_in = out.way_home(graph, is_kept, proof_only(from), graph.start(move))
-      way_out = back.way_home(graph, is_kept, proof_only(to), graph.end(move))
-      proof halves_join(graph, is_kept, from, way_in, move, way_out, to)
-      return reversed_walk(way_in) + [move] + way_out
+    if meeting is some(move) {
+      return route_over(graph, is_kept, proof_only(from), out, [move], back, proof_only(to))
     }
   }
 
@@ -88,6 +93,78 @@ internal fn shortest_way_back<R: Relation>(
   }
 
   none
+}
+
+// Where both frontiers are a few busy nodes, such as stations that each read every item, growing
+// either would reach much of the graph. So this looks up whether one move joins them, and then
+// tries some of their neighbors for two. It does about as many lookups as growing would, at most.
+fn probe<R: Relation>(
+  graph: Graph<R>,
+  is_kept: ProofOnly<List<Bool>>,
+  ways: [List<Way>],
+  out: Search,
+  back: Search,
+) -> List<Move>? {
+  proved require are_ways(graph, is_kept, ways), out.frontier.size > 0, back.frontier.size > 0
+  proved require every node in out.frontier { node < ways.size }
+  claim if result is some(bridge) {
+    is_bridge(graph, is_kept, bridge)
+      and out.frontier.has(graph.start(bridge[0]))
+      and back.frontier.has(graph.end(bridge[bridge.size - 1]))
+      and (bridge.size == 1
+        or (bridge.size == 2 and are_unjoined(ways, out.frontier, back.frontier)))
+  }
+
+  tries = min(out.cost, back.cost) / (i128(out.frontier.size) * back.frontier.size)
+  if tries < 2 { return none }
+  for done, from in out.frontier {
+    invariant are_unjoined(ways, out.frontier[..done], back.frontier)
+
+    for at, to in back.frontier {
+      invariant every earlier in 0..at { not has_way(ways[from], back.frontier[earlier]) }
+
+      if move_between(graph, is_kept, ways, from, to) is some(move) { return [move] }
+    }
+  }
+
+  for from in out.frontier {
+    for to in back.frontier {
+      for at, way in ways[from] {
+        if at >= tries { break }
+        onward = move_between(graph, is_kept, ways, way.to, to) else continue
+        return [way.move, onward]
+      }
+    }
+  }
+
+  none
+}
+
+// Returns the route from one search's home to the other's, by some moves that join their nodes.
+fn route_over<R: Relation>(
+  graph: Graph<R>,
+  is_kept: ProofOnly<List<Bool>>,
+  from: ProofOnly<Size>,
+  out: Search,
+  bridge: [Move],
+  back: Search,
+  to: ProofOnly<Size>,
+) -> List<Move> {
+  proved require are_marks(graph, is_kept, from, out.marks),
+    are_marks(graph, is_kept, to, back.marks)
+  proved require is_bridge(graph, is_kept, bridge)
+  proved require out.marks.has(graph.start(bridge[0])),
+    back.marks.has(graph.end(bridge[bridge.size - 1]))
+  claim is_kept_route(graph, is_kept, from, result, to)
+  claim result.size
+    == out.marks[graph.start(bridge[0])].depth
+      + bridge.size
+      + back.marks[graph.end(bridge[bridge.size - 1])].depth
+
+  way_in = out.way_home(graph, is_kept, from, graph.start(bridge[0]))
+  way_out = back.way_home(graph, is_kept, to, graph.end(bridge[bridge.size - 1]))
+  proof halves_join(graph, is_kept, from, way_in, bridge, way_out, to)
+  reversed_walk(way_in) + bridge + way_out
 }
 
 // A breadth-first search from one node, which is its home.

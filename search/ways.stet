@@ -69,3 +69,22 @@ internal fn kept_ways<R: Relation>(graph: Graph<R>, is_kept: [Bool]) -> List<Lis
 
   ways
 }
+
+// Returns a kept move from one node to another, if there is one.
+internal fn move_between<R: Relation>(
+  graph: Graph<R>,
+  is_kept: ProofOnly<List<Bool>>,
+  ways: [List<Way>],
+  from: Size,
+  to: Size,
+) -> Move? {
+  proved require are_ways(graph, is_kept, ways), from < ways.size
+  claim if result is some(move) {
+    is_kept.get(move.edge) == true and graph.start(move) == from and graph.end(move) == to
+  } else {
+    not has_way(ways[from], to)
+  }
+
+  way = try ways[from].get(ways[from].partition_point(each => each.to < to))
+  if way.to == to { way.move } else { none }
+}

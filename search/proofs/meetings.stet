@@ -161,23 +161,118 @@ proof fn searches_are_apart<R: Relation>(
   pigeonhole_in_range(back.marks.keys(), node => node, 0, graph.node_count())
 }
 
+spec fn are_unjoined(ways: [List<Way>], these: [Size], those: [Size]) -> Bool {
+  every from in these {
+    from < ways.size and every to in those { not has_way(ways[from], to) }
+  }
+}
+
+// A route that's just long enough would have to step from one frontier to the other.
+proof fn route_is_longer_still<R: Relation>(
+  graph: Graph<R>,
+  is_kept: [Bool],
+  ways: [List<Way>],
+  from: Size,
+  out: Search,
+  to: Size,
+  back: Search,
+  route: [Move],
+) {
+  require out.is_of(graph, is_kept, from), back.is_of(graph, is_kept, to), out.avoids(back)
+  require are_ways(graph, is_kept, ways), are_unjoined(ways, out.frontier, back.frontier)
+  require is_kept_route(graph, is_kept, from, route, to)
+  claim route.size > out.radius + back.radius + 1
+
+  route_is_longer(graph, is_kept, from, out, to, back, route)
+  if route.size > out.radius + back.radius + 1 { return }
+  (at, move) = (out.radius, route[out.radius])
+  route_splits(graph, from, route, to, at)
+  route_splits(graph, from, route, to, at + 1)
+  search_follows_route(graph, is_kept, from, out, route[..at], graph.start(move))
+  kept_route_reverses(graph, is_kept, graph.end(move), route[at + 1..], to)
+  search_follows_route(graph, is_kept, to, back, backward(route[at + 1..]), graph.end(move))
+  prove not out.marks.has(graph.end(move)) and not back.marks.has(graph.start(move))
+  prove not is_followed(
+    graph,
+    is_kept,
+    out.marks,
+    graph.start(move),
+    out.marks[graph.start(move)].depth,
+  )
+  prove out.frontier.has(graph.start(move))
+  prove not is_followed(
+    graph,
+    is_kept,
+    back.marks,
+    graph.start(move.reversed()),
+    back.marks[graph.end(move)].depth,
+  )
+  prove back.frontier.has(graph.end(move))
+}
+
+proof fn frontiers_are_apart<R: Relation>(
+  graph: Graph<R>,
+  is_kept: [Bool],
+  ways: [List<Way>],
+  from: Size,
+  out: Search,
+  to: Size,
+  back: Search,
+) {
+  require out.is_of(graph, is_kept, from), back.is_of(graph, is_kept, to), out.avoids(back)
+  require are_ways(graph, is_kept, ways), are_unjoined(ways, out.frontier, back.frontier)
+  claim are_far_apart(graph, is_kept, from, to, out.radius + back.radius + 2)
+
+  prove every route: [Move] {
+    if is_kept_route(graph, is_kept, from, route, to) { route.size > out.radius + back.radius + 1 }
+  } by {
+    route_is_longer_still(graph, is_kept, ways, from, out, to, back, route)
+  }
+
+  prove every route: [Move] {
+    if is_kept_route(graph, is_kept, to, route, from) { route.size > out.radius + back.radius + 1 }
+  } by {
+    kept_route_reverses(graph, is_kept, to, route, from)
+    route_is_longer_still(graph, is_kept, ways, from, out, to, back, backward(route))
+  }
+}
+
+// Whether some kept moves, and at least one, follow on from each other.
+spec fn is_bridge<R: Relation>(graph: Graph<R>, is_kept: [Bool], moves: [Move]) -> Bool {
+  moves.size > 0
+    and moves[0].edge < graph.edges.size
+    and moves[moves.size - 1].edge < graph.edges.size
+    and is_kept_route(
+      graph,
+      is_kept,
+      graph.start(moves[0]),
+      moves,
+      graph.end(moves[moves.size - 1]),
+    )
+}
+
 proof fn halves_join<R: Relation>(
   graph: Graph<R>,
   is_kept: [Bool],
   from: Size,
   way_in: [Move],
-  move: Move,
+  bridge: [Move],
   way_out: [Move],
   to: Size,
 ) {
-  require move.edge < graph.edges.size, is_kept.get(move.edge) == true
-  require is_kept_route(graph, is_kept, graph.start(move), way_in, from),
-    is_kept_route(graph, is_kept, graph.end(move), way_out, to)
-  claim is_kept_route(graph, is_kept, from, backward(way_in) + [move] + way_out, to)
+  require is_bridge(graph, is_kept, bridge)
 
-  kept_route_reverses(graph, is_kept, graph.start(move), way_in, from)
-  routes_join(graph, from, backward(way_in), graph.start(move), [move], graph.end(move))
-  routes_join(graph, from, backward(way_in) + [move], graph.end(move), way_out, to)
+  spec start = graph.start(bridge[0])
+  spec end = graph.end(bridge[bridge.size - 1])
+
+  require is_kept_route(graph, is_kept, start, way_in, from),
+    is_kept_route(graph, is_kept, end, way_out, to)
+
+  claim is_kept_route(graph, is_kept, from, backward(way_in) + bridge + way_out, to)
+
+  kept_route_reverses(graph, is_kept, start, way_in, from)
+  routes_join(graph, from, backward(way_in), start, bridge, end)
+  routes_join(graph, from, backward(way_in) + bridge, end, way_out, to)
 }
 
 // No kept edge leaves a search that has nowhere left to go.
