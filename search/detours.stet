@@ -224,9 +224,24 @@ fn Search.grow<R: Relation>(
 
       if other.marks.has(way.to) { return way.move }
       if @marks.has(way.to) { continue }
+      spec before = @marks
       @marks[way.to] = Mark { depth: @radius + 1, homeward: way.move.reversed() }
+
+      // The prover can do without this, but only by a long search.
+      proof node_is_marked(graph, is_kept, home, old self, before, @marks, done, next, way.move)
       next.push(way.to)
     }
+
+    // The prover can do without these, but only by a long search.
+    prove every way in ways[node] {
+      @marks.get(way.to) is some(mark) and mark.depth <= @radius + 1
+    }
+
+    prove is_followed(graph, is_kept, @marks, node, @radius)
+  }
+
+  prove every node, mark in (old self).marks {
+    is_followed(graph, is_kept, @marks, node, mark.depth)
   }
 
   @cost = next.sum(node => i128(ways[node].size))

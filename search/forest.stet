@@ -240,6 +240,7 @@ inline fn Forest.reach_neighbors(
       value: graph.carry(@places[node].value, move),
     }
 
+    // The prover can do without this, but only by a long search.
     proof child_is_hung(graph, before, self, roots, [node] + queue.items(), move)
     queue.push_back(child)
   }

@@ -72,6 +72,18 @@ proof fn climbs_join<R: Relation>(
   } by {
     climbs_merge(graph, forest, graph.start(move), up, i, graph.end(move), down, j, first)
   }
+
+  // The prover can do without this, but only by a long search.
+  prove every at in 0..route.size {
+    place = forest.places[graph.start(route[at])]
+    if at <= up.size {
+      place.root == forest.places[first].root and place.depth == forest.places[first].depth + at
+    } else {
+      graph.start(route[at]) == graph.start(down[at - up.size - 1])
+        and place.root == forest.places[last].root
+        and place.depth == forest.places[last].depth + route.size - at
+    }
+  }
 }
 
 // Two climbs that meet go on together.

@@ -147,6 +147,12 @@ proof fn leaps_close_a_twist<R: Relation>(
 
   (home, values) = (graph.start(closing.move), survey.forest.values())
   one_move_decides(graph, values, home, route, closing.move.reversed(), [], home)
+
+  // The prover can do without these, but only by a long search.
+  prove route + [closing.move.reversed()] + [] == moves
+  prove is_route(graph, home, moves, home) and graph.start(moves[0]) == home
+  prove is_simple(graph, route)
+  prove every move in route { graph.start(move) != graph.end(closing.move) }
   if is_lawful<R>() { changes_nothing(values[home], effect(graph, moves)) }
 }
 

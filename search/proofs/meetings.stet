@@ -76,6 +76,37 @@ spec fn is_growing<R: Relation>(
     }
 }
 
+proof fn node_is_marked<R: Relation>(
+  graph: Graph<R>,
+  is_kept: [Bool],
+  home: Size,
+  search: Search,
+  before: Map<Size, Mark>,
+  after: Map<Size, Mark>,
+  done: Int,
+  next: [Size],
+  move: Move,
+) {
+  require is_growing(graph, is_kept, home, search, before, done, next),
+    is_kept.get(move.edge) == true
+
+  spec end = graph.end(move)
+
+  require before.get(graph.start(move))?.depth == search.radius, not before.has(end)
+  require after.get(end) is some(mark)
+    and mark.depth == search.radius + 1
+    and mark.homeward == move.reversed()
+  require after.size == before.size + 1,
+    every node: Size { node == end or after.get(node) == before.get(node) }
+
+  claim is_growing(graph, is_kept, home, search, after, done, next + [end])
+
+  prove are_marks(graph, is_kept, home, after)
+  prove every at in 0..done {
+    is_followed(graph, is_kept, after, search.frontier[at], search.radius)
+  }
+}
+
 proof fn search_follows_route<R: Relation>(
   graph: Graph<R>,
   is_kept: [Bool],

@@ -213,6 +213,7 @@ proof fn no_route_is_shorter<R: Relation>(
   require is_route(graph, graph.start(moves[first]), route, graph.start(moves[last]))
   claim route.size >= min((last - first).abs(), moves.size - (last - first).abs())
 
+  // Without these limits on the sizes, the prover gives up for some relations.
   if route.size >= moves.size { return }
   (links, stops) = (links_of(graph), stops_of(graph, moves))
   loop_is_ring(graph, moves)
