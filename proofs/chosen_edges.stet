@@ -56,17 +56,6 @@ proof fn choice_carries_over<Node: Key + Owned + Copy, R: Relation>(
 
   claim every at in 0..edges.size {
     is_kept[at] or not can_be_true_together(edges, is_kept.with_item_at(at, true))
-  } by {
-    no_more_agree(
-      edges,
-      numbering,
-      graph,
-      is_trusted,
-      is_kept,
-      is_kept.with_item_at(at, true),
-      edges[at].from,
-      edges[at].to,
-    )
   }
 
   claim every at in 0..edges.size {
@@ -291,6 +280,5 @@ proof fn shortest_among_carries_over<Node: Key + Owned + Copy, R: Relation>(
   } by {
     walk_is_route(edges, numbering, graph, other)
     effect_is_composition(edges, numbering, graph, moves_of(other), other)
-    prove is_twisted(graph, moves_of(other)) and stay_among(is_kept, aside, moves_of(other))
   }
 }

@@ -75,10 +75,7 @@ pub fn Evidence.shortest_loop(self, aside: Size) -> List<Move> {
 
   around = [across] + way_back
   moves = from_earliest_edge(around)
-  proof {
-    loop_turns(@graph, around, moves)
-    turning_stays_among(@guess.is_kept, aside, around, moves)
-  }
+  proof loop_turns(@graph, around, moves)
 
   moves
 }
@@ -150,10 +147,6 @@ fn Evidence.lone_ties(self, inside: Size, outside: Size) -> List<Size> {
     proof climb_goes_on(@graph, @guess.is_kept, @tour, time, branch, parent)
     if @tour.tie_count(branch) == 1 and visit.arrival is some(move) { ties.push(move.edge) }
     time = parent
-  }
-
-  proof if @tour.nearest[time] is some(branch) {
-    outer_branches_hold(@graph, @guess.is_kept, @tour, branch, time, outside)
   }
 
   ties

@@ -130,8 +130,6 @@ internal fn first_guess<R: Relation>(
   // How many more edges the shuffled tree keeps in each piece, at the position of its root.
   var leads = List.filled(graph.node_count(), 0)
   for index, edge in graph.edges {
-    invariant leads.size == graph.node_count() and every lead in leads { -index <= lead <= index }
-
     leads[forest.places[edge.from].root] += Int(shuffled.is_kept[index])
       - Int(shallow.is_kept[index])
   }
@@ -158,10 +156,7 @@ fn shuffled_ranks<R: Relation>(graph: Graph<R>, forest: Forest<R>) -> List<F64> 
 
   var rng = random.new(0), draws = List<F64>(), ranks = List<F64>()
   var drawn = List.filled(graph.node_count(), Size(0))
-  for index, edge in graph.edges {
-    invariant ranks.size == index and draws.size == index and drawn.size == graph.node_count()
-    invariant every count in drawn { count <= index }
-
+  for edge in graph.edges {
     draws.push(rng.float())
     root = forest.places[edge.from].root
     busiest = max(graph.exits[edge.from].size, graph.exits[edge.to].size)

@@ -100,10 +100,7 @@ fn Turf.pin_loops<R: Relation>(edit self, graph: Graph<R>, tour: Tour, bloc: Blo
     (old @fates).has(:shifted)
   }
 
-  for at, voter in bloc.voters {
-    invariant @is_of(tour) and @has_only_pinned(old self, bloc.branch)
-    invariant every done in 0..at { @has_pinned(graph, tour, bloc.voters[done], bloc.branch) }
-
+  for voter in bloc.voters {
     (from, to) = (tour.times[graph.start(voter)], tour.times[graph.end(voter)])
     if not (@pin_climb(tour, to, from, bloc.branch) and @pin_climb(tour, from, to, bloc.branch)) {
       return false

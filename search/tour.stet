@@ -226,9 +226,6 @@ fn nearest_loose<R: Relation>(
 
   var nearest = List<Size?>()
   for time, visit in tour.visits {
-    invariant nearest.size == time
-      and every done, branch in nearest { tour.is_nearest(done, branch) }
-
     inherited = if visit.parent is some(parent) { nearest[parent] } else { none }
     nearest.push(if tour.is_loose(time) { time } else { inherited })
   }

@@ -113,8 +113,6 @@ internal fn find_blocs<R: Relation>(
   skips = skips_of(votes)
   var blocs = List<Bloc<R>>(), is_spent = List.filled(votes.size, false)
   for first, leader in votes {
-    invariant is_spent.size == votes.size
-    invariant every bloc in blocs { is_bloc(graph, is_trusted, guess, tour, bloc) }
     invariant if is_lawful<R>() and blocs.is_empty() {
       every at, vote in votes {
         if at < first or is_spent[at] { is_in_vain(graph, is_trusted, guess, tour, vote) }
@@ -171,12 +169,8 @@ fn skips_of<R: Relation>(votes: [Vote<R>]) -> List<Size> {
 
   var skips = List.filled(votes.size, Size(0))
   for at, vote in reverse votes {
-    invariant skips.size == votes.size
-      and every done in at..votes.size { is_skip(votes, done, skips[done]) }
-
     var skip: Size = at + 1
     while skip < votes.size and votes[skip].reach >= vote.reach {
-      invariant is_skip(votes, at, skip)
       decreases votes.size - skip
 
       skip = skips[skip]
@@ -205,6 +199,8 @@ fn allies_of<R: Relation>(
   end = tour.end(leader.reach)
   var allies: List<Size> = [first], other: Size = first + 1
   while other < votes.size and votes[other].to < end {
+    // Every ally before `other` has been found, since a skip passes only votes that reach too
+    // little.
     invariant are_allies(tour, votes, is_spent, first, other, allies)
     decreases votes.size - other
 
@@ -257,8 +253,6 @@ fn outvoted_branch<R: Relation>(
   // The best branch tends to be one that they all enter, or as many as still share one.
   var shared = leader.reach, last = leader.to
   for at in allies {
-    invariant shared < tour.visits.size
-
     if votes[at].to < tour.end(shared) {
       shared = max(shared, votes[at].reach)
       last = votes[at].to
@@ -308,14 +302,6 @@ fn smallest_outvoted<R: Relation>(
 
     decreases time
 
-    prove every other in 0..branch {
-      if tour.holds(other, time) {
-        tour.visits[branch].parent is some(parent) and tour.holds(other, parent)
-      }
-    } by {
-      branch_follows_parents(graph, guess.is_kept, tour, other, branch)
-    }
-
     if tour.holds(branch, held) and can_outvote(tour, votes, allies, branch) { return branch }
     time = tour.visits[branch].parent else panic("a loose branch has a parent")
   }
@@ -337,9 +323,7 @@ fn entering<R: Relation>(tour: Tour, votes: [Vote<R>], allies: [Size], branch: S
   claim result == support(tour, votes, allies, branch)
 
   var members = List<Size>()
-  for done, at in allies {
-    invariant members == support(tour, votes, allies[..done], branch)
-
+  for at in allies {
     if votes[at].enters(tour, branch) { members.push(at) }
   }
 

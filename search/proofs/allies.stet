@@ -100,8 +100,6 @@ proof fn voter_has_a_vote<R: Relation>(
       and vote.enters(tour, branch)
       and vote.shift == mending_shift(graph, guess.values, voter)
   }
-
-  prove is_cast(graph, is_trusted, guess, tour, votes, voter)
 }
 
 proof fn leader_is_in_vain<R: Relation>(
@@ -165,21 +163,16 @@ proof fn majority_is_allied<R: Relation>(
   require votes[first].enters(tour, branch), voters.size <= Size.max_items()
   claim tour.is_loose(branch) and outvote(tour, votes, allies, branch)
 
-  prove is_voter(graph, is_trusted, guess, tour, branch, voters[0])
-
   branches_nest(graph, guess.is_kept, tour, votes[first].reach, branch)
   members = support(tour, votes, allies, branch)
   moves = members.map(at => votes[at].move)
   prove every at, vote in votes {
     if vote.enters(tour, branch) and vote.shift == votes[first].shift { moves.has(vote.move) }
   } by {
-    prove not is_in_vain(graph, is_trusted, guess, tour, vote)
-    prove at >= first and not is_spent[at]
-    prove may_join(tour, votes[first], vote)
-    prove allies.has(at)
     prove members.has(at)
   }
 
+  // Each voter has a vote, which is one of those.
   prove every voter in voters { moves.has(voter) } by {
     voter_has_a_vote(graph, is_trusted, guess, tour, votes, branch, voter)
   }
@@ -207,8 +200,4 @@ proof fn members_outvote<R: Relation>(
   require tour.tie_count(branch) < voters.size <= members.size
   require every at, voter in voters { voter == votes[members[at]].move }
   claim is_majority(graph, is_trusted, guess, tour, branch, shift, voters)
-
-  prove every at, voter in voters { is_voter(graph, is_trusted, guess, tour, branch, voter) } by {
-    branches_nest(graph, guess.is_kept, tour, votes[members[at]].reach, branch)
-  }
 }

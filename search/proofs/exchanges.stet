@@ -2,16 +2,6 @@
 
 pub spec fn kept_count(is_kept: [Bool]) -> Int { is_kept.count(flag => flag) }
 
-pub proof fn counts_add_up(is_kept: [Bool]) {
-  claim kept_count(is_kept) + is_kept.count(kept => not kept) == is_kept.size
-}
-
-pub proof fn keeping_more_counts(before: [Bool], after: [Bool]) {
-  require after.size == before.size,
-    every index in 0..before.size { after[index] or not before[index] }
-  claim kept_count(after) >= kept_count(before)
-}
-
 // If no more than these are lost, and all of those are won, the count goes up by the difference.
 pub proof fn exchange_gains(before: [Bool], after: [Bool], is_lost: [Bool], won: [Size]) {
   require after.size == before.size, is_lost.size == before.size, won.all_distinct(index => index)

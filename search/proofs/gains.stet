@@ -11,7 +11,7 @@ import ../tour {
   ties_are_counted,
 }
 import ../votes { edge_stays_in_its_tree }
-import ./exchanges { counts_add_up, exchange_gains, keeping_more_counts, kept_count }
+import ./exchanges { exchange_gains, kept_count }
 
 spec fn Turf.is_nearest(self, tour: Tour, time: Int, found: Size?) -> Bool {
   @fates.size == tour.visits.size
@@ -91,10 +91,6 @@ proof fn winner_is_added<R: Relation>(
   require turf.fates.get(bloc.branch) == :open
   require every voter in bloc.voters { turf.has_pinned(graph, tour, voter, bloc.branch) }
   claim are_apart(graph, tour, winners + [bloc])
-
-  prove every winner in winners {
-    leaves_alone(graph, tour, winner, bloc) and leaves_alone(graph, tour, bloc, winner)
-  }
 }
 
 // Whether one bloc's voters stay on one side of another's branch.
@@ -313,9 +309,7 @@ proof fn each_swap_gains<R: Relation>(round: Round<R>, count: Int) {
   decreases count
   claim kept_count(round.kept_after(count)) >= kept_count(round.guess.is_kept) + count
 
-  if count == 0 {
-    prove round.kept_after(0) == round.guess.is_kept
-  } else {
+  if count > 0 {
     each_swap_gains(round, count - 1)
     one_swap_gains(round, count - 1)
   }
@@ -328,17 +322,10 @@ proof fn one_swap_gains<R: Relation>(round: Round<R>, at: Int) {
   Round { graph, is_trusted, guess, tour, winners, .. } = round
   winner = winners[at]
   prove is_bloc(graph, is_trusted, guess, tour, winner)
-  prove every voter in winner.voters {
-    guess.is_kept.get(voter.edge) == false and tour.is_crossed(graph, winner.branch, voter.edge)
-  }
 
   prove every earlier in 0..at { leaves_alone(graph, tour, winners[earlier], winner) }
-  prove every voter in winner.voters {
-    round.is_sure(at + 1, voter.edge) and not round.is_sure(at, voter.edge)
-  }
 
   won = winner.voters.map(voter => voter.edge)
-  prove won.all_distinct(index => index)
   ties_are_counted(graph, guess.is_kept, is_trusted, tour, winner.branch)
   is_lost = tour.tie_flags(graph, guess.is_kept, winner.branch)
   exchange_gains(round.kept_after(at), round.kept_after(at + 1), is_lost, won)
@@ -366,7 +353,6 @@ proof fn pieces_stay_joined<R: Relation>(round: Round<R>, marks: [Size], index: 
   if winners.find_where(winner => round.hangs_by(winner.branch, index)) is some(at) {
     if tour.visits[winners[at].branch].parent is some(parent) {
       voter_is_kept(round, at, winners[at].voters[0])
-      prove is_even(graph, marks, winners[at].voters[0].edge)
       voter_runs_alongside(round, by_time, at, winners[at].voters[0], parent)
     }
   } else {
@@ -385,23 +371,10 @@ proof fn swaps_gain<R: Relation>(round: Round<R>) {
     } by {
       sure_edge_is_kept(round, index)
     }
-
-    keeping_more_counts(sure, round.next.is_kept)
-    counts_add_up(round.guess.is_kept)
-    counts_add_up(round.next.is_kept)
   }
 
   claim every index, is_trusted in round.is_trusted {
     if is_trusted and round.guess.is_kept[index] { round.next.is_kept[index] }
-  } by {
-    prove every winner in round.winners { not round.hangs_by(winner.branch, index) } by {
-      prove is_bloc(round.graph, round.is_trusted, round.guess, round.tour, winner)
-      loose_branch_has_only_ties(
-        round.graph, round.guess.is_kept, round.is_trusted, round.tour, winner.branch, index,
-      )
-    }
-
-    kept_edge_stays(round, index)
   }
 
   claim joins_pieces(round.graph, round.next.is_kept) by {

@@ -324,6 +324,7 @@ proof fn pieces_mix<R: Relation>(
       every index in 0..graph.edges.size { is_even(graph, marks, index) }
     }
   } by {
+    // Each kind of piece is joined by the edges that its own guess keeps.
     side_is_joined(graph, is_picked, true, picked.is_kept, mix.is_kept, marks)
     side_is_joined(graph, is_picked, false, other.is_kept, mix.is_kept, marks)
   }

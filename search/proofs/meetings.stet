@@ -102,9 +102,6 @@ proof fn node_is_marked<R: Relation>(
   claim is_growing(graph, is_kept, home, search, after, done, next + [end])
 
   prove are_marks(graph, is_kept, home, after)
-  prove every at in 0..done {
-    is_followed(graph, is_kept, after, search.frontier[at], search.radius)
-  }
 }
 
 proof fn search_follows_route<R: Relation>(
@@ -134,8 +131,6 @@ proof fn kept_route_reverses<R: Relation>(
 ) {
   require is_kept_route(graph, is_kept, from, route, to)
   claim is_kept_route(graph, is_kept, to, backward(route), from)
-
-  route_reverses(graph, from, route, to)
 }
 
 // Both would have reached some node of a shorter route.
@@ -155,9 +150,7 @@ proof fn route_is_longer<R: Relation>(
   if route.size > out.radius + back.radius { return }
   at = min(route.size, out.radius)
   middle = if at < route.size { graph.start(route[at]) } else { to }
-  route_splits(graph, from, route, to, at)
   search_follows_route(graph, is_kept, from, out, route[..at], middle)
-  kept_route_reverses(graph, is_kept, middle, route[at..], to)
   search_follows_route(graph, is_kept, to, back, backward(route[at..]), middle)
 }
 
@@ -217,20 +210,9 @@ proof fn route_is_longer_still<R: Relation>(
   route_is_longer(graph, is_kept, from, out, to, back, route)
   if route.size > out.radius + back.radius + 1 { return }
   (at, move) = (out.radius, route[out.radius])
-  route_splits(graph, from, route, to, at)
-  route_splits(graph, from, route, to, at + 1)
   search_follows_route(graph, is_kept, from, out, route[..at], graph.start(move))
-  kept_route_reverses(graph, is_kept, graph.end(move), route[at + 1..], to)
   search_follows_route(graph, is_kept, to, back, backward(route[at + 1..]), graph.end(move))
   prove not out.marks.has(graph.end(move)) and not back.marks.has(graph.start(move))
-  prove not is_followed(
-    graph,
-    is_kept,
-    out.marks,
-    graph.start(move),
-    out.marks[graph.start(move)].depth,
-  )
-  prove out.frontier.has(graph.start(move))
   prove not is_followed(
     graph,
     is_kept,
@@ -263,6 +245,7 @@ proof fn frontiers_are_apart<R: Relation>(
   prove every route: [Move] {
     if is_kept_route(graph, is_kept, to, route, from) { route.size > out.radius + back.radius + 1 }
   } by {
+    // A route the other way is just as long when it's reversed.
     kept_route_reverses(graph, is_kept, to, route, from)
     route_is_longer_still(graph, is_kept, ways, from, out, to, back, backward(route))
   }
@@ -300,10 +283,6 @@ proof fn halves_join<R: Relation>(
     is_kept_route(graph, is_kept, end, way_out, to)
 
   claim is_kept_route(graph, is_kept, from, backward(way_in) + bridge + way_out, to)
-
-  kept_route_reverses(graph, is_kept, start, way_in, from)
-  routes_join(graph, from, backward(way_in), start, bridge, end)
-  routes_join(graph, from, backward(way_in) + bridge, end, way_out, to)
 }
 
 // No kept edge leaves a search that has nowhere left to go.
@@ -323,10 +302,5 @@ proof fn finished_search_splits<R: Relation>(
     .map(node => if search.marks.has(node) { Size(1) } else { Size(0) })
   prove every index in 0..is_kept.size {
     if is_kept[index] { is_even(graph, sides, index) }
-  } by {
-    move = Move { edge: index, is_backward: search.marks.has(graph.edges[index].to) }
-    prove if search.marks.has(graph.start(move)) { search.marks.has(graph.end(move)) }
   }
-
-  prove are_even(graph, sides, is_kept) and not is_even(graph, sides, across.edge)
 }

@@ -85,8 +85,6 @@ pub proof fn edge_stays_in_its_tree<R: Relation>(
   } by {
     kept_edge_stays_in_its_tree(graph, is_kept, tour, index)
   }
-
-  prove are_even(graph, roots, is_kept)
 }
 
 // Whether other values satisfy every kept edge, except perhaps those between two nodes.
@@ -258,8 +256,6 @@ pub proof fn exchange_frees_a_branch<R: Relation>(
       if tour.hangs_by(graph, guess.is_kept, branch, index) { not is_chosen[index] }
     }
 
-  prove are_rival_values(graph, guess, tour, others, ends)
-
   if branch_between(graph, tour, ends) is some(branch)
       and tour.visits[branch].arrival is some(own) {
     border_decides(graph, guess, tour, others, ends, branch, own, won)
@@ -272,12 +268,6 @@ pub proof fn exchange_frees_a_branch<R: Relation>(
     prove every index, edge in graph.edges {
       if guess.is_kept[index] and edge.is_between(ends.0, ends.1) {
         tour.hangs_by(graph, guess.is_kept, branch, index)
-      }
-    }
-
-    prove every index in 0..graph.edges.size {
-      if tour.hangs_by(graph, guess.is_kept, branch, index) {
-        tour.is_crossed(graph, branch, index)
       }
     }
 
@@ -327,7 +317,6 @@ proof fn exchange_gains_nothing<R: Relation>(
   exchange_frees_a_branch(graph, is_trusted, guess, tour, is_chosen, others, ends, won[0])
   if branch_between(graph, tour, ends) is some(branch)
       and tour.visits[branch].arrival is some(own) {
-    prove are_rival_values(graph, guess, tour, others, ends)
     shift = mending_shift(graph, guess.values, inward(graph, tour, branch, won[0]))
     voters = inward_moves(graph, tour, branch, won)
     border_decides(graph, guess, tour, others, ends, branch, own, won[0])

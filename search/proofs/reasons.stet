@@ -30,7 +30,6 @@ proof fn way_back_closes_a_loop<R: Relation>(
   claim if not guess.is_kept[across.edge] { is_twisted(graph, moves) }
 
   one_move_decides(graph, guess.values, to, [], across, way_back, to)
-  prove [] + [across] + way_back == moves
   if is_lawful<R>() { changes_nothing(guess.values[to], effect(graph, moves)) }
 
   // A route that visited a node twice, or passed its own end, could be cut short.
@@ -62,17 +61,8 @@ proof fn route_is_cut<R: Relation>(
   claim node != if last < route.size { graph.start(route[last]) } else { to }
 
   if node == if last < route.size { graph.start(route[last]) } else { to } {
-    route_splits(graph, from, route, to, first)
-    route_splits(graph, from, route, to, last)
     routes_join(graph, from, route[..first], node, route[last..], to)
-    prove is_kept_route(graph, is_kept, from, route[..first] + route[last..], to)
   }
-}
-
-proof fn turning_stays_among(is_kept: [Bool], index: Int, moves: [Move], turned: [Move]) {
-  require stay_among(is_kept, index, moves),
-    any at in 0..moves.size { turned == from_edge(moves, at) }
-  claim stay_among(is_kept, index, turned)
 }
 
 // Returns where a walk's last leg starts, which is just after it last crosses an edge.
@@ -127,15 +117,10 @@ proof fn short_walk_carries_values<R: Relation>(
 
   short_walk_carries_values(graph, guess, across, rest, graph.start(last))
   if last.edge == across.edge {
-    before = rest[leg_start(rest, across.edge) - 1]
-    prove graph.end(before) == graph.start(last)
-    prove before == last.reversed()
     undoes(values[near], graph.edges[across.edge].relation)
   } else {
     move_is_satisfied(graph, values, last)
     regroups(shift, values[graph.start(last)], relation_of(graph, last))
-    prove walk[at..] == rest[at..] + [last]
-    routes_join(graph, graph.end(walk[at - 1]), rest[at..], graph.start(last), [last], to)
   }
 }
 
@@ -152,7 +137,6 @@ proof fn short_loop_changes_nothing<R: Relation>(graph: Graph<R>, guess: Guess<R
 
   prove not is_kept_route(graph, guess.is_kept, near, [], far)
   short_walk_carries_values(graph, guess, moves[0], moves, near)
-  prove moves[leg_start(moves, moves[0].edge) - 1] != moves[0]
   changes_nothing(guess.values[near], effect(graph, moves))
 }
 
@@ -176,7 +160,6 @@ proof fn no_twist_is_shorter<R: Relation>(
     if other.size <= least and other.find_where(move => move.edge == across.edge) is some(at) {
       turned = other[at..] + other[..at]
       loop_rotates(graph, other, at)
-      prove turned[0] == other[at] and stay_among(guess.is_kept, across.edge, turned)
       short_loop_changes_nothing(graph, guess, turned)
     }
   }

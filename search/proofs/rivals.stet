@@ -37,39 +37,7 @@ proof fn climb_goes_on<R: Relation>(
   claim parent < branch and tour.end(time) <= tour.end(branch) <= tour.end(parent)
   claim every other in 0..branch {
     if tour.holds(other, time) { tour.holds(other, parent) }
-  } by {
-    branch_follows_parents(graph, is_kept, tour, other, branch)
   }
-
-  branch_follows_parents(graph, is_kept, tour, parent, branch)
-  branches_nest(graph, is_kept, tour, parent, branch)
-  branches_nest(graph, is_kept, tour, branch, time)
-}
-
-proof fn outer_branches_hold<R: Relation>(
-  graph: Graph<R>,
-  is_kept: [Bool],
-  tour: Tour,
-  branch: Size,
-  time: Size,
-  held: Size,
-) {
-  require tour.is_of(graph, is_kept), branch < tour.visits.size
-  require tour.holds(branch, time), tour.holds(branch, held)
-  claim every other in 0..branch {
-    if tour.holds(other, time) { tour.holds(other, held) }
-  } by {
-    branches_nest(graph, is_kept, tour, other, branch)
-  }
-}
-
-proof fn only_flag_counts(flags: [Bool], at: Int) {
-  require 0 <= at < flags.size, flags[at]
-  claim (flags.count(flag => flag) == 1)
-    == every other in 0..flags.size { other == at or not flags[other] }
-
-  count_with(flags, at, false, flag => flag)
-  count_range(flags.with_item_at(at, false), flag => flag)
 }
 
 proof fn tie_is_alone<R: Relation>(
@@ -87,9 +55,7 @@ proof fn tie_is_alone<R: Relation>(
     index == own.edge or not tour.hangs_by(graph, is_kept, branch, index)
   }
 
-  arrival_is_a_tie(graph, is_kept, is_trusted, tour, branch)
   ties_are_counted(graph, is_kept, is_trusted, tour, branch)
-  only_flag_counts(tour.tie_flags(graph, is_kept, branch), own.edge)
 }
 
 // Shifting the branch satisfies the set-aside edge, and breaks just the tie.
@@ -108,7 +74,6 @@ proof fn lone_tie_is_a_rival<R: Relation>(
   claim is_rival(graph, is_trusted, guess.is_kept, aside, own.edge)
 
   tie_is_alone(graph, is_trusted, guess.is_kept, tour, branch, own)
-  loose_branch_has_only_ties(graph, guess.is_kept, is_trusted, tour, branch, own.edge)
   (values, move) = (guess.values, inward(graph, tour, branch, aside))
   shift = mending_shift(graph, values, move)
   others = range_list(0, values.size).map(node => if tour.holds(branch, tour.times[node]) {
@@ -128,12 +93,6 @@ proof fn lone_tie_is_a_rival<R: Relation>(
     loose_branch_has_only_ties(graph, guess.is_kept, is_trusted, tour, branch, index)
     regroups(shift, values[edge.from], edge.relation)
   }
-
-  prove satisfy_chosen(
-    graph,
-    others,
-    guess.is_kept.with_item_at(aside, true).with_item_at(own.edge, false),
-  )
 }
 
 proof fn rival_is_a_lone_tie<R: Relation>(
@@ -163,7 +122,6 @@ proof fn rival_is_a_lone_tie<R: Relation>(
   if branch_between(graph, tour, ends) is some(branch)
       and tour.visits[branch].arrival is some(own) {
     tie_is_alone(graph, is_trusted, guess.is_kept, tour, branch, own)
-    prove lone_tie_of(tour, branch) == index
   }
 }
 

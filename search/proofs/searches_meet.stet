@@ -216,6 +216,8 @@ proof fn no_route_is_shorter<R: Relation>(
   // Without these limits on the sizes, the prover gives up for some relations.
   if route.size >= moves.size { return }
   (links, stops) = (links_of(graph), stops_of(graph, moves))
+
+  // The prover can do without this, but only by a long search.
   loop_is_ring(graph, moves)
   route_is_path(graph, stops[first], route, stops[last])
   no_path_is_shorter(links, stops, first, last, stops_of(graph, route) + [stops[last]])

@@ -28,15 +28,4 @@ proof fn child_is_hung<R: Relation>(
     identical(after.places[child].value, parent.value.followed_by(relation_of(graph, move)))
 
   claim after.is_growing(graph, waiting + [child]) and after.is_frontier(roots, waiting + [child])
-
-  prove every node in 0..after.places.size {
-    is_attached(graph, after.places, after.is_reached, node)
-  } by {
-    prove is_attached(graph, before.places, before.is_reached, node)
-    cases node == child
-  }
-
-  prove every node in waiting {
-    are_level(after.places[node], after.places[child], after.given)
-  }
 }

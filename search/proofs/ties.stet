@@ -91,25 +91,6 @@ pub proof fn ties_are_counted<R: Relation>(
 ) {
   require tour.is_weighed(graph, is_kept, is_trusted), branch < tour.visits.size
   claim tour.tie_count(branch) == tour.tie_flags(graph, is_kept, branch).count(flag => flag)
-
-  first_ties_are_counted(graph, is_kept, tour, branch, graph.edges.size)
-}
-
-proof fn first_ties_are_counted<R: Relation>(
-  graph: Graph<R>,
-  is_kept: [Bool],
-  tour: Tour,
-  branch: Size,
-  edge_count: Int,
-) {
-  require 0 <= edge_count <= graph.edges.size
-  decreases edge_count
-  claim ties_among(graph, is_kept, tour.visits, tour.times, branch, edge_count)
-    == tour.tie_flags(graph, is_kept, branch)[..edge_count].count(flag => flag)
-
-  if edge_count > 0 {
-    first_ties_are_counted(graph, is_kept, tour, branch, edge_count - 1)
-  }
 }
 
 // A loose branch's ties are just the kept edges that cross its border, and none is trusted.
@@ -164,7 +145,6 @@ pub proof fn arrival_is_a_tie<R: Relation>(
     tour.hangs_by(graph, is_kept, branch, move.edge) and tour.tie_count(branch) > 0
   }
 
-  ties_are_counted(graph, is_kept, is_trusted, tour, branch)
   if tour.visits[branch].arrival is some(move) {
     prove tour.tie_flags(graph, is_kept, branch)[move.edge]
   }
