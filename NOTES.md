@@ -1,11 +1,7 @@
 # Notes
 
 ## Open questions
-**What should happen when two known values in one piece disagree with its edges?** With a→b +5, a known
-as 0 and b as +7, the ticket on known values gives each its own value, and names no failure. But those
-values wouldn't satisfy the edge, against rules 1 and 8. So for now `set_known` refuses such a list, and
-names the two positions. Real benchmarks may often differ a little from a survey. If you'd rather they
-won over the edges, rules 1 and 8 need an exception.
+None.
 
 ## Rules that must always hold
 1. Values that are accepted satisfy every edge exactly, even when the order of composition matters.
@@ -29,9 +25,11 @@ won over the edges, rules 1 and 8 need an exception.
     unless I trust one of them: removing them all wouldn't let a greater number of set-aside edges be
     put back together. Each copy counts as one edge.
 14. In `sift`, each piece has the same edges set aside, and the same values, as it would have alone.
+15. Known values that disagree with the edges are refused. With a→b +5, a known as 0 and b as +7,
+    `set_known` fails, and names the two positions.
 
 Rules 1 and 5 to 7 are about `solve`. In `sift`'s labels, the chains of rule 3 are of kept edges.
-Rules 1 and 8 hold with known values too.
+Rules 1 and 8 hold with known values too, with no exception.
 
 ## Other rules
 - If there's no culprit, a shorter contradictory loop may lie elsewhere. If the loop also has more
