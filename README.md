@@ -230,6 +230,21 @@ if any were set aside.
 Ratios never round, so along a long chain their digits pile up, and time and memory grow with the
 square of its length. A ring of 20,000 six-digit rates takes about 7 seconds and 2 GB.
 
+## Releasing your program
+If your program has no claims, or only `tested claim`s, its release proves none of this package's.
+
+Once it has any claim to prove, even an unrelated one, its release proves this package's requirements
+and the claims of its types again, for the calls that you make and your types of node and relation. It
+also proves any claim that those or yours rely on. That takes up to about a minute for each pair of
+types, the first time. It works with every relation in the table above.
+
+**It fails if your own relation or node holds a float, or has an `equals` of its own.** The proofs need
+`==` to be true of just the values that are the same, so nothing in the package can mend that. There are
+two ways round.
+- Store each value in one exact form, so that the built-in `==` compares it: a whole number of
+  microseconds in an `Offset`, say, or an angle that's already reduced to its circle.
+- Write each of your program's claims as a `tested claim`.
+
 ## What's proved
 These hold for any type of node, and any relation that keeps the laws. The claims are at the top of
 each function in labels.stet, sift.stet and known.stet, and proved.stet draws the conclusions from them.
@@ -292,8 +307,7 @@ If a relation breaks a law, much less holds.
   memory, so their laws are proved for the calls that do return.
 - They take it that `==` is true of just the values that are the same. That leaves out floats, and a
   type with an `equals` of its own.
-- They rely on the claims of std and big. If a claim of your own relies on one of this package's, your
-  release proves that again for your types, which can take minutes. Otherwise it proves none of them.
+- They rely on the claims of std and big.
 - They don't let you call `solve`, `sift` or `explain` under `must not panic`, which sees their checks
   and refuses them.
 
@@ -303,6 +317,8 @@ If a relation breaks a law, much less holds.
   whole `Turn<n>` for sizes other than 4. Also `Offset.to_int`, and how each relation is printed.
 - That a node which no edge mentions is related to itself by no change.
 - That with floats, `solve` and `sift` give an answer or that one panic.
+- That a program with claims can be released. test/importer_with_claims_releases.sh tries it with
+  offsets, and slow/every_relation_releases.sh with each relation, and several types of node.
 - That `sift` gives each piece the answer that it would give it alone.
 - That the order of the trusted positions makes no difference to `sift`'s answer, and that when they
   contradict each other, it picks the very loop that `solve` does.

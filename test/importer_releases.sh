@@ -1,5 +1,5 @@
 #!/bin/sh
-# A program that imports the package can be released without proving the search again. Its relation
+# A program whose claims are only tested is released without proving the search again. Its relation
 # here holds a float, for which those proofs would fail, and it names every bundled relation too.
 set -e
 
@@ -36,6 +36,12 @@ fn is_refused<R: Relation>(take relation: R?) -> Bool {
   marks.set_known([(0, edge.relation)])
   if marks.value(0) != edge.relation or not marks.rests_on_known(0) { return false }
   labels.solve([edge]) is :contradiction(..) and found.explain(0) is not none
+}
+
+fn cap(n: Int) -> Int {
+  tested claim result <= 10
+
+  min(n, 10)
 }
 
 fn main() -> u8 {
