@@ -35,8 +35,8 @@ fn report(edges: [Edge<Text, Offset>]) {
 ```
 
 An edge says that the value of `from`, followed by `relation`, is the value of `to`. A node can be
-anything that can be a Map's key. An edge is known by its position in your list. demo/main.stet is a
-longer example.
+anything that can be a Map's key, except a `Str`, for which use `Text`. An edge is known by its position
+in your list. demo/main.stet is a longer example.
 
 ## What `solve` returns
 If the edges agree, it returns `:consistent(labels)`. A *piece* is a set of nodes that chains of edges
@@ -215,17 +215,22 @@ If the edges agree, `sift` takes as long as `solve`. If not, it goes over them i
 swaps many outvoted edges. These times are for 300,000 offsets, with each wrong one off by a different
 amount.
 
-| Wrong edges | A grid | Random edges among 100,000 nodes | The slowest of 12 shapes |
+| Wrong edges | A grid | Random edges among 100,000 nodes | The slowest of 15 shapes |
 |-|-|-|-|
-| 50 | 0.5 s | 1 s | 1 s |
-| 3,000 | 1 s | 1 s | 2 s |
-| 30,000 | 9 s | 2 s | 10 s |
+| 50 | 0.5 s | 0.6 s | 1 s |
+| 3,000 | 0.7 s | 1 s | 1.5 s |
+| 30,000 | 1.5 s | 1 s | 5 s |
 
 Relations can't be sorted or hashed, so the set-aside edges are compared in pairs, and at worst the time
-grows with the square of their number, in each round. Edges that are all noise take 12 seconds for
-100,000, and 95 for 300,000. `explain` does nothing until you call it, and then takes about as long as
-`solve` each time, which is 0.2 seconds on that grid. For its sake, the answer holds a copy of the edges
-if any were set aside.
+grows with the square of their number, in each round. Edges that are all noise take up to 15 seconds for
+100,000, and 60 for 300,000. One faulty source of readings, such as a station, takes under half a second
+if it has 10,000 of them, wherever they are in the list, and up to 10 seconds if it has 40,000.
+
+`explain` does nothing until you call it. Then it searches outward from both ends of the edge until the
+searches meet, so short loops are quick. Explaining all of 3,000 edges takes 0.02 seconds on that grid,
+and 0.2 among the random edges. A loop of a million edges takes about 0.3 seconds. An edge between two
+busy nodes can take a pass over the neighbors of one. For `explain`'s sake, the answer holds a copy of
+the edges and of their graph, if any were set aside.
 
 Ratios never round, so along a long chain their digits pile up, and time and memory grow with the
 square of its length. A ring of 20,000 six-digit rates takes about 7 seconds and 2 GB.
@@ -326,7 +331,7 @@ If a relation breaks a law, much less holds.
   a spanning forest at most 40 times, but its other passes over the edges, such as those that shorten a
   loop of up to 32, aren't counted. Each of `sift`'s rounds is proved to keep more edges than the last,
   but not that there are few rounds. test/large.stet checks the answers of both, and of `set_known`, on
-  a million edges.
+  a million edges. It also times `sift` with faulty sources, and `explain` on every set-aside edge.
 
 tests/model.tests also compares `solve` with a slow model that tries every walk, in case a claim says
 the wrong thing. tests/sift_model.tests checks `sift` by putting edges back and taking them out.
