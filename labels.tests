@@ -3,24 +3,14 @@ import sim
 import tasks
 import ./ratio { Ratio }
 import ./side { Side }
+import ./test/grids { neighbors }
+import ./tests/helpers { Drift, accepted, broken_law_message, fraction, refused }
 import ./turn { Turn }
 
 fn sides(from: Str, to: Str, relation: Side) -> Edge<Text, Side> { Edge { from, to, relation } }
 
 fn quarters(from: Int, to: Int, steps: Int) -> Edge<Int, Turn<4>> {
   Edge { from, to, relation: Turn.new(steps) }
-}
-
-fn accepted<Node: Key + Owned + Copy, R: Relation>(edges: [Edge<Node, R>]) -> Labels<Node, R> {
-  :consistent(labels) = solve(edges) else panic("the edges were refused")
-  labels
-}
-
-fn refused<Node: Key + Owned + Copy, R: Relation>(
-  edges: [Edge<Node, R>],
-) -> Contradiction<Node, R> {
-  :contradiction(found) = solve(edges) else panic("the edges were accepted")
-  found
 }
 
 test "the enemy of an enemy is on the same side" {
@@ -90,20 +80,10 @@ test "a loop may have just one edge, or two" {
   expect refused([quarters(0, 1, 1), quarters(1, 0, 1)]).steps.map(step => step.edge) == [0, 1]
 }
 
-// Returns the edges of a square of cells that all face the same way.
-fn grid(width: Int) -> List<Edge<Int, Turn<4>>> {
-  var edges = List<Edge<Int, Turn<4>>>()
-  for cell in 0..width * width {
-    if cell % width < width - 1 { edges.push(quarters(cell, cell + 1, 0)) }
-    if cell / width < width - 1 { edges.push(quarters(cell, cell + width, 0)) }
-  }
-
-  edges
-}
-
 test "wherever a grid has a wrong edge, the loop is one square, and the edge is a culprit" {
-  for wrong in 0..grid(9).size {
-    var edges = grid(9)
+  facing_alike = neighbors(9).map(((from, to)) => quarters(from, to, 0))
+  for wrong in 0..facing_alike.size {
+    var edges = copy facing_alike
     edges[wrong].relation = Turn.new(1)
     found = refused(edges)
     expect found.steps.size == 4 and found.steps.any(step => step.edge == wrong)
@@ -123,7 +103,7 @@ test "no single edge is a culprit if two have to go" {
 }
 
 fn rate(from: Str, to: Str, top: Int, bottom: Int) -> Edge<Text, Ratio> {
-  Edge { from, to, relation: Ratio.of(top, bottom) else panic("a rate isn't zero") }
+  Edge { from, to, relation: fraction(top, bottom) }
 }
 
 test "rates that differ by one part in 2^124 contradict each other" {
@@ -133,15 +113,6 @@ test "rates that differ by one part in 2^124 contradict each other" {
 
   undone = [rate("c", "d", -large, large + 1), rate("d", "a", large, 1 - large)].list()
   expect accepted(rates + undone).relation("a", "d") == Ratio.of(1 - large, large)
-}
-
-// Floats round, so they don't keep the laws.
-data Drift { seconds: F64 }
-
-Drift is Relation {
-  fn identity() -> Drift { Drift { seconds: 0.0 } }
-  fn then(self, next: Drift) -> Drift { Drift { seconds: @seconds + next.seconds } }
-  fn inverse(self) -> Drift { Drift { seconds: -@seconds } }
 }
 
 test "a relation that breaks the laws causes a panic, and not a false loop" {
@@ -154,8 +125,6 @@ test "a relation that breaks the laws causes a panic, and not a false loop" {
   expect tasks.isolated(() => solve(edges) is :contradiction(..)) fails tasks.StopReport { .. }
   expect runtime.last_stop()?.message == broken_law_message
 }
-
-const broken_law_message = "the relation breaks one of its laws: try relation.broken_law"
 
 // The proofs leave floats out, since a NaN isn't equal to itself.
 test "with floats, there's an answer or that one panic" (drawn: List<(u8, u8, F64)>) {

@@ -1,7 +1,6 @@
 import random
 import ./relation { broken_law }
-
-fn sending(images: [Int]) -> Permutation { Permutation.of(images) else panic("not a permutation") }
+import ./tests/helpers { sending }
 
 test "a list that repeats or skips a position is refused" {
   expect Permutation.of(each([0, 0], [1, 2], [-1, 0])) is none

@@ -1,11 +1,4 @@
-// Floats round, so their sums depend on how they're grouped.
-data Drift { seconds: F64 }
-
-Drift is Relation {
-  fn identity() -> Drift { Drift { seconds: 0.0 } }
-  fn then(self, next: Drift) -> Drift { Drift { seconds: @seconds + next.seconds } }
-  fn inverse(self) -> Drift { Drift { seconds: -@seconds } }
-}
+import ./tests/helpers { Drift }
 
 test "sums of floats break the law of grouping, unless they happen to be exact" {
   expect broken_law([0.1, 0.2, 0.3].map(seconds => Drift { seconds })) == :grouping_is_irrelevant

@@ -1,15 +1,10 @@
 import random
 import ../edge { Edge }
 import ../permutation { Permutation }
+import ../tests/helpers { any_permutation }
 import ./forest { Forest }
 import ./graph { numbered }
 import ./loops { first_survey }
-
-fn any_permutation(edit rng: random.Rng) -> Permutation {
-  var images = [0, 1, 2]
-  rng.shuffle(edit images)
-  Permutation.of(images) else panic("not a permutation")
-}
 
 // Returns a ring, and then edges across it between nodes that are about as far from its first, so
 // that the ring is still the first loop found. About one edge in eight is wrong.

@@ -4,6 +4,7 @@
 import labels { Contradiction, Edge, Labels, Outcome, Sifted }
 import random
 import labels/offset { Offset }
+import ./grids { neighbors }
 
 type Fact = Edge<Int, Offset>
 
@@ -25,15 +26,7 @@ fn pairs() -> List<Fact> {
   List.filled_by(edge_count, at => true_fact(2 * at, 2 * at + 1))
 }
 
-fn grid(width: Int) -> List<Fact> {
-  var facts = List<Fact>()
-  for cell in 0..width * width {
-    if cell % width < width - 1 { facts.push(true_fact(cell, cell + 1)) }
-    if cell / width < width - 1 { facts.push(true_fact(cell, cell + width)) }
-  }
-
-  facts
-}
+fn grid(width: Int) -> List<Fact> { neighbors(width).map(((from, to)) => true_fact(from, to)) }
 
 // Joins a grid's left side to its right, so that every row is a contradiction and none is short.
 fn twisted_tube(width: Int) -> List<Fact> {
@@ -136,18 +129,18 @@ fn timed_solve(name: Str, facts: [Fact]) -> Outcome<Int, Offset> {
   outcome
 }
 
-fn accepted(name: Str, facts: [Fact]) -> Labels<Int, Offset> {
+fn timed_labels(name: Str, facts: [Fact]) -> Labels<Int, Offset> {
   :consistent(found) = timed_solve(name, facts) else panic("the edges were refused")
   found
 }
 
-fn refused(name: Str, facts: [Fact]) -> Contradiction<Int, Offset> {
+fn timed_contradiction(name: Str, facts: [Fact]) -> Contradiction<Int, Offset> {
   :contradiction(found) = timed_solve(name, facts) else panic("the edges were accepted")
   found
 }
 
 // Checks too that the values satisfy just the kept edges.
-fn sifted(name: Str, facts: [Fact]) -> Sifted<Int, Offset> {
+fn timed_sift(name: Str, facts: [Fact]) -> Sifted<Int, Offset> {
   started = Clock.monotonic()
   :sifted(found) = labels.sift(facts) else panic("the edges were refused")
   took = (Clock.monotonic() - started).ms()
@@ -166,7 +159,7 @@ fn sifted(name: Str, facts: [Fact]) -> Sifted<Int, Offset> {
 
 // Gives every other node its true value, from the last to the first, and checks all of the values.
 fn check_known(name: Str, facts: [Fact], node_count: Int) {
-  var found = accepted(name, facts)
+  var found = timed_labels(name, facts)
   known = List.filled_by(node_count / 2, at => (2 * at + 1, Offset(2 * at + 1))).reversed()
   started = Clock.monotonic()
   found.set_known(known)
@@ -198,7 +191,7 @@ fn check_faulty_source(edit rng: random.Rng, name: Str, good: [Fact], node_count
   rng.shuffle(edit mixed)
   for facts in [faulty + good, good + faulty, mixed, mixed + mixed] {
     started = Clock.monotonic()
-    aside = sifted("{name} with a faulty source", facts).set_aside
+    aside = timed_sift("{name} with a faulty source", facts).set_aside
     confirm(aside.size == (node_count - 1) * facts.size / mixed.size)
     confirm(aside.all(at => facts[at].from == -1))
 
@@ -209,7 +202,7 @@ fn check_faulty_source(edit rng: random.Rng, name: Str, good: [Fact], node_count
 
 // Explains every edge that's set aside, when about that many are wrong. The loops have to be short.
 fn check_reasons(name: Str, facts: [Fact], wrong_count: Int, longest: Int) {
-  found = sifted(name, scattered(facts, wrong_count))
+  found = timed_sift(name, scattered(facts, wrong_count))
   started = Clock.monotonic()
   for at in found.set_aside {
     why = found.explain(at) else panic("a set-aside edge has no reason")
@@ -227,40 +220,40 @@ fn confirm(is_right: Bool) {
 }
 
 fn main() {
-  confirm(accepted("ring", ring()).relation(9, 500_009) == Offset(500_000))
-  confirm(accepted("pairs", pairs()).pieces().size == edge_count)
+  confirm(timed_labels("ring", ring()).relation(9, 500_009) == Offset(500_000))
+  confirm(timed_labels("pairs", pairs()).pieces().size == edge_count)
 
   check_known("ring", ring(), edge_count)
   check_known("pairs", pairs(), 2 * edge_count)
 
-  in_ring = refused("spoiled ring", spoiled(ring(), 123))
+  in_ring = timed_contradiction("spoiled ring", spoiled(ring(), 123))
   confirm(in_ring.steps.size == edge_count and in_ring.culprits.size == edge_count)
 
-  in_grid = refused("spoiled grid", spoiled(grid(708), 600_001))
+  in_grid = timed_contradiction("spoiled grid", spoiled(grid(708), 600_001))
   confirm(in_grid.steps.size == 4 and in_grid.culprits == [600_001])
 
-  in_tube = refused("twisted tube", twisted_tube(708))
+  in_tube = timed_contradiction("twisted tube", twisted_tube(708))
   confirm(in_tube.steps.size == 708 and in_tube.culprits.is_empty())
 
-  in_tangle = refused("spoiled tangle", spoiled(tangle(), 0))
+  in_tangle = timed_contradiction("spoiled tangle", spoiled(tangle(), 0))
   confirm(in_tangle.steps.size <= 6 and in_tangle.culprits == [0])
 
-  in_funnel = refused("funnel on a tangle", funnel() + [true_fact(-1, 0)] + tangle())
+  in_funnel = timed_contradiction("funnel on a tangle", funnel() + [true_fact(-1, 0)] + tangle())
   confirm(in_funnel.steps.size == 8 and in_funnel.culprits.is_empty())
 
-  in_bevels = refused("beveled ring", beveled_ring(1 << 15))
+  in_bevels = timed_contradiction("beveled ring", beveled_ring(1 << 15))
   confirm(in_bevels.steps.size < 1 << 17 and in_bevels.culprits.is_empty())
 
-  confirm(sifted("ring", ring()).set_aside.is_empty())
-  confirm(sifted("spoiled ring", scattered(ring(), 50)).set_aside.size == 1)
-  confirm(sifted("grid with 50 wrong", scattered(grid(708), 50)).set_aside.size == 50)
-  confirm(sifted("tangle with 50 wrong", scattered(tangle(), 50)).set_aside.size == 50)
+  confirm(timed_sift("ring", ring()).set_aside.is_empty())
+  confirm(timed_sift("spoiled ring", scattered(ring(), 50)).set_aside.size == 1)
+  confirm(timed_sift("grid with 50 wrong", scattered(grid(708), 50)).set_aside.size == 50)
+  confirm(timed_sift("tangle with 50 wrong", scattered(tangle(), 50)).set_aside.size == 50)
   confirm(
-    sifted("tangle with a tenth wrong", scattered(tangle()[..300_000], 30_000)).set_aside.size
+    timed_sift("tangle with a tenth wrong", scattered(tangle()[..300_000], 30_000)).set_aside.size
       <= 30_000
   )
   confirm(
-    sifted("tripled chain", tripled_chain(100_000)).set_aside
+    timed_sift("tripled chain", tripled_chain(100_000)).set_aside
       == List.filled_by(100_000, at => Size(3 * at))
   )
 

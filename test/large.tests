@@ -1,6 +1,8 @@
+import ../tests/helpers { accepted, refused, sifted }
+
 // It's the time limit that fails this test, if each shortcut costs a pass over all of the edges.
 test "a loop that has thousands of small shortcuts is reported promptly" {
-  :contradiction(found) = labels.solve(beveled_ring(4096)) else panic("the edges were accepted")
+  found = refused(beveled_ring(4096))
   expect found.culprits.is_empty() and found.net.to_int()?.abs() == 1
 
   // The ring has one more edge than this, and some of its shortcuts are still taken.
@@ -25,7 +27,7 @@ fn grid_with_blunders() -> (List<Fact>, List<Size>) {
 test "just the 50 wrong edges of a large grid are set aside" {
   set_time_limit(120s)
   (facts, wrong) = grid_with_blunders()
-  :sifted(found) = labels.sift(facts) else panic("the edges were refused")
+  found = sifted(facts)
   expect facts.size == 179_400 and found.set_aside == wrong
   for node in 0..300 * 300 { expect found.labels.value(node) == Offset(0) }
 
@@ -36,8 +38,7 @@ test "just the 50 wrong edges of a large grid are set aside" {
 test "a hundred thousand pieces each take a known value" {
   set_time_limit(120s)
   facts = List.filled_by(100_000, k => true_fact(2 * k, 2 * k + 1))
-  :consistent(found) = labels.solve(facts) else panic("the edges were refused")
-  var marks = found
+  var marks = accepted(facts)
   marks.set_known(List.filled_by(100_000, k => (2 * k + 1, Offset(10 * k))))
   for k in 0..100_000 { expect marks.value(2 * k) == Offset(10 * k - 1) }
 }
@@ -52,8 +53,8 @@ test "the same 50 blunders are set aside from a grid that's given twice over" {
   wrong = List.filled_by(50, k => Size(3_557 * k + 1_000))
   for k, at in wrong { facts[at].relation = Offset(1 << k) }
 
-  expect sifted("once", facts).set_aside == wrong
-  found = sifted("twice", facts + facts)
+  expect timed_sift("once", facts).set_aside == wrong
+  found = timed_sift("twice", facts + facts)
   expect found.set_aside == wrong + wrong.map(at => at + facts.size)
   for node in 0..300 * 300 { expect found.labels.value(node) == Offset(0) }
 }
@@ -67,7 +68,7 @@ test "a faulty station's readings are set aside promptly, though it's the first"
     for from in [-2, -3] { facts.push(Fact { from, to: item, relation: Offset(0) }) }
   }
 
-  aside = sifted("three stations", facts).set_aside
+  aside = timed_sift("three stations", facts).set_aside
   expect aside.size == 4_999 and aside.all(at => facts[at].from == -1)
 }
 
@@ -76,7 +77,7 @@ test "a faulty height for each mark of a grid is set aside promptly" {
   facts = level_grid(100)
     + List.filled_by(10_000, mark => Fact { from: -1, to: mark, relation: Offset(mark * mark + 1) })
 
-  aside = sifted("heights", facts).set_aside
+  aside = timed_sift("heights", facts).set_aside
   expect aside.size == 9_999 and aside.all(at => facts[at].from == -1)
 }
 
@@ -86,7 +87,7 @@ test "each of a grid's 3,000 blunders is explained promptly" {
   var facts = level_grid(300)
   for k in 0..3_000 { facts[59 * k + 1_000].relation = Offset(k * k + 1) }
 
-  found = sifted("grid", facts)
+  found = timed_sift("grid", facts)
   expect found.set_aside.size == 3_000
   for at in found.set_aside { expect found.explain(at)?.steps.size == 4 }
 }
@@ -100,7 +101,7 @@ test "each wrong edge of 100,000 triangles is explained promptly" {
     facts.push(Fact { from: x, to: z, relation: Offset(if k % 33 == 0 { 3 } else { 2 }) })
   }
 
-  found = sifted("triangles", facts)
+  found = timed_sift("triangles", facts)
   expect found.set_aside.size == 3_031
   for at in found.set_aside {
     why = found.explain(at) else panic("that edge was kept")

@@ -1,18 +1,10 @@
 // Cases of `set_known` whose answers were worked out by hand.
 
-import ../labels { BadKnownValue, Edge, Labels, solve }
+import ../labels { BadKnownValue, Labels }
 import ../offset { Offset }
-import ../ratio { Ratio }
-import ../relation { Relation }
-import ./model { sending }
-import ./sift { readings, sifted }
+import ./helpers { accepted, fraction, lettered, readings, sending, sifted, values }
 
 type Survey = Labels<Text, Offset>
-
-fn accepted<R: Relation>(edges: [Edge<Text, R>]) -> Labels<Text, R> {
-  :consistent(labels) = solve(edges) else panic("the edges were refused")
-  labels
-}
 
 // Reads known values such as "b+120".
 fn heights(text: Str) -> List<(Text, Offset)> {
@@ -23,10 +15,6 @@ fn survey(edges: Str, known: Str) -> Survey {
   var labels = accepted(readings(edges))
   labels.set_known(heights(known))
   labels
-}
-
-fn values(labels: Survey, nodes: Str) -> List<Int> {
-  nodes.words().map(node => labels.value(node)?.to_int() else panic("a node has no value"))
 }
 
 fn resting(labels: Survey, nodes: Str) -> Text {
@@ -116,31 +104,21 @@ test "a refusal says what's wrong, and where" {
 }
 
 test "the known value comes first, and then the implied relation" {
-  var labels = accepted([
-    Edge { from: "a", to: "b", relation: sending([1, 0, 2]) },
-    Edge { from: "b", to: "c", relation: sending([0, 2, 1]) },
-  ])
-
+  var labels = accepted(lettered("ab bc", [sending([1, 0, 2]), sending([0, 2, 1])]))
   labels.set_known([("b", sending([1, 2, 0]))])
   expect labels.value("a") == sending([0, 2, 1]) and labels.value("c") == sending([2, 1, 0])
   expect labels.value("b") == sending([1, 2, 0])
 }
 
-fn ratio(top: Int, bottom: Int = 1) -> Ratio { Ratio.of(top, bottom) else panic("that's zero") }
-
 test "a piece may have several known values that agree" {
-  var labels = accepted([
-    Edge { from: "a", to: "b", relation: ratio(9, 10) },
-    Edge { from: "b", to: "c", relation: ratio(5, 6) },
-  ])
-
-  labels.set_known([("c", ratio(150)), ("a", ratio(200))])
-  expect labels.value("a") == ratio(200) and labels.value("b") == ratio(180)
-  expect labels.value("c") == ratio(150)
+  var labels = accepted(lettered("ab bc", [fraction(9, 10), fraction(5, 6)]))
+  labels.set_known([("c", fraction(150)), ("a", fraction(200))])
+  expect labels.value("a") == fraction(200) and labels.value("b") == fraction(180)
+  expect labels.value("c") == fraction(150)
 }
 
 test "sifted labels take known values, and the same edges stay aside" {
-  var found = sifted("ab+9 ac+1 cb+1 ad+5 db-3")
+  var found = sifted(readings("ab+9 ac+1 cb+1 ad+5 db-3"))
   found.labels.set_known(heights("b+100"))
   expect values(found.labels, "a b c d") == [98, 100, 99, 103]
   expect found.set_aside == [0] and found.explain(0)?.net == Offset(7)

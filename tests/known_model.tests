@@ -2,9 +2,10 @@
 // by walking.
 
 import random
-import ../labels { BadKnownValue, Labels, sift, solve }
+import ../labels { BadKnownValue, Labels }
 import ../permutation { Permutation }
-import ./model { Fact, any_permutation, nodes_of, planted_facts, walks_from }
+import ./helpers { accepted, any_permutation, sifted }
+import ./model { Fact, nodes_of, planted_facts, walks_from }
 
 type Known = (Int, Permutation)
 
@@ -109,7 +110,7 @@ test "known values and moves of the anchors agree with the model" (seed: u64) {
   facts = planted_facts(edit rng)
     + planted_facts(edit rng).map(fact => Fact { ..fact, from: fact.from + 20, to: fact.to + 20 })
 
-  :sifted(found) = sift(facts) else panic("no edge is trusted")
+  found = sifted(facts)
   var kept = copy facts
   for position in reverse found.set_aside {
     // This says nothing, but still mentions a node that has only set-aside edges to itself.
@@ -121,6 +122,5 @@ test "known values and moves of the anchors agree with the model" (seed: u64) {
   }
 
   check(edit rng, kept, found.labels)
-  :consistent(labels) = solve(kept) else panic("the kept edges were refused")
-  check(edit rng, kept, labels)
+  check(edit rng, kept, accepted(kept))
 }

@@ -4,6 +4,7 @@
 import random
 import ../labels { Contradiction, Edge, Labels, Step, solve }
 import ../permutation { Permutation }
+import ./helpers { any_permutation, sending }
 
 pub type Fact = Edge<Int, Permutation>
 
@@ -142,10 +143,6 @@ fn check(facts: [Fact]) {
   }
 }
 
-pub fn sending(images: [Int]) -> Permutation {
-  Permutation.of(images) else panic("not a permutation")
-}
-
 test "every list of three edges among three nodes agrees with the model" {
   set_time_limit(120s)
   var choices = List<Fact>()
@@ -160,12 +157,6 @@ test "every list of three edges among three nodes agrees with the model" {
       for third in choices { check([first, second, third]) }
     }
   }
-}
-
-pub fn any_permutation(edit rng: random.Rng) -> Permutation {
-  var images = [0, 1, 2]
-  rng.shuffle(edit images)
-  sending(images)
 }
 
 // Returns a true fact about hidden values for each pair of nodes, in any order and direction.

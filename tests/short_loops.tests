@@ -1,47 +1,23 @@
 // Small graphs in which the first loop that a search meets isn't short enough.
 
-import ../labels { Contradiction, Edge, solve }
+import ../labels { Edge }
 import ../offset { Offset }
-import ../permutation { Permutation }
-import ../relation { Relation }
-
-// Each edge is written as the letters of its two nodes, such as "ab" for one from a to b.
-fn refused<R: Relation>(names: Str, relations: [R]) -> Contradiction<u8, R> {
-  pairs = names.words().list()
-  edges = List.filled_by(pairs.size, at => Edge {
-    from: pairs[at][0],
-    to: pairs[at][1],
-    relation: relations[at],
-  })
-
-  :contradiction(found) = solve(edges) else panic("the edges were accepted")
-  found
-}
-
-fn offsets(amounts: [Int]) -> List<Offset> { amounts.map(amount => Offset(amount)) }
-
-fn sending(images: [Int]) -> Permutation { Permutation.of(images) else panic("not a permutation") }
-
-fn crossed<R: Relation>(found: Contradiction<u8, R>) -> Text {
-  found.steps
-    .map(step => if step.is_backward { "{step.edge} back" } else { "{step.edge}" })
-    .join(", ")
-}
+import ./helpers { crossings, lettered, readings, refused, sending }
 
 test "with one culprit, a loop of three edges is shown and not one of four" {
-  found = refused("ce bc ac ad de bd be", offsets([0, 0, 0, 0, 1, 0, 0]))
-  expect crossed(found) == "4, 6 back, 5"
+  found = refused(readings("ce+0 bc+0 ac+0 ad+0 de+1 bd+0 be+0"))
+  expect crossings(found.steps) == "4> 6< 5>"
   expect found.net == Offset(1) and found.culprits == [4]
 }
 
 test "with two culprits, a loop of four edges is shown and not one of five" {
-  found = refused("cf cd ae ab bc de bd af", offsets([0, 0, 0, 0, 0, 1, 0, 0]))
-  expect crossed(found) == "2, 5 back, 6 back, 3 back"
+  found = refused(readings("cf+0 cd+0 ae+0 ab+0 bc+0 de+1 bd+0 af+0"))
+  expect crossings(found.steps) == "2> 5< 6< 3<"
   expect found.net == Offset(-1) and found.culprits == [2, 5]
 }
 
 test "the shortest loop is shown when the order of composition matters" {
-  found = refused("ce bc ac ad de bd be", [
+  found = refused(lettered("ce bc ac ad de bd be", [
     sending([1, 0]),
     sending([0, 2, 1]),
     sending([]),
@@ -49,21 +25,21 @@ test "the shortest loop is shown when the order of composition matters" {
     sending([0, 2, 1]),
     sending([0, 2, 1]),
     sending([1, 2, 0]),
-  ])
+  ]))
 
-  expect crossed(found) == "4, 6 back, 5"
+  expect crossings(found.steps) == "4> 6< 5>"
   expect found.net == sending([1, 2, 0]) and found.culprits == [4]
 }
 
 test "with no culprit, the loop doesn't go the long way from b to e" {
-  found = refused("ab cb de ef ga af cd fb eg", offsets([0, 0, 0, 0, 0, 0, 1, 0, 1]))
-  expect crossed(found) is "3, 5 back, 4 back, 8 back" | "1, 7 back, 3 back, 2 back, 6 back"
+  found = refused(readings("ab+0 cb+0 de+0 ef+0 ga+0 af+0 cd+1 fb+0 eg+1"))
+  expect crossings(found.steps) is "3> 5< 4< 8<" | "1> 7< 3< 2< 6<"
   expect found.net == Offset(-1) and found.culprits.is_empty()
 }
 
 test "with no culprit, the loop doesn't go the long way from g to f" {
-  found = refused("ab ca de af cg gb eg cf cb df", offsets([0, 0, 0, 0, 0, 1, 1, 0, 0, 0]))
-  expect crossed(found) is "4, 5, 8 back" | "2, 6, 4 back, 7, 9 back"
+  found = refused(readings("ab+0 ca+0 de+0 af+0 cg+0 gb+1 eg+1 cf+0 cb+0 df+0"))
+  expect crossings(found.steps) is "4> 5> 8<" | "2> 6> 4< 7> 9<"
   expect found.net == Offset(1) and found.culprits.is_empty()
 }
 
@@ -86,7 +62,7 @@ fn ring_with_bypass(size: Int, start: Int) -> List<Edge<Int, Offset>> {
 test "a bypass that saves one edge is taken, wherever it is on a ring of up to 32" {
   for size in 8..=32 {
     for start in 0..size {
-      :contradiction(found) = solve(ring_with_bypass(size, start)) else panic("it was accepted")
+      found = refused(ring_with_bypass(size, start))
       expect found.steps.size == size - 1 and found.culprits.is_empty()
     }
   }

@@ -3,30 +3,13 @@
 import runtime
 import sim
 import tasks
-import ../labels { Edge, Reason, Sifted, Step, UnknownEdge, sift }
+import ../labels { Edge, Reason, Sifted, UnknownEdge, sift }
 import ../offset { Offset }
 import ../permutation { Permutation }
 import ../relation { Relation }
 import ../side { Side }
-
-pub type Reading = Edge<Text, Offset>
-
-// Reads edges such as "ab+5", which goes from a to b.
-pub fn readings(text: Str) -> List<Reading> {
-  text.words().map(word => Reading {
-    from: word[..1],
-    to: word[1..2],
-    relation: Offset(word[2..].to_int() else panic("not an offset")),
-  })
-}
-
-pub fn sifted(text: Str, trusted: [Size] = []) -> Sifted<Text, Offset> {
-  :sifted(found) = sift(readings(text), trusted) else panic("the trusted edges were refused")
-  found
-}
-
-fn values(found: Sifted<Text, Offset>, nodes: Str) -> List<Int> {
-  nodes.words().map(node => found.labels.value(node)?.to_int() else panic("a node has no value"))
+import ./helpers {
+  Drift, broken_law_message, crossings, lettered, readings, sending, sifted, values,
 }
 
 fn pieces(found: Sifted<Text, Offset>) -> List<Text> {
@@ -37,23 +20,18 @@ fn reason<R: Relation>(found: Sifted<Text, R>, position: Int) -> Reason<Text, R>
   found.explain(position) else panic("that edge wasn't set aside")
 }
 
-// Writes a loop as "1> 2> 3<", where the last edge is crossed backward.
-fn crossings<R: Owned>(steps: [Step<Text, R>]) -> Text {
-  steps.map(step => "{step.edge}{if step.is_backward { "<" } else { ">" }}").join(" ")
-}
-
 test "edges that agree are all kept" {
-  found = sifted("ab+5 bc-2 ac+3")
+  found = sifted(readings("ab+5 bc-2 ac+3"))
   expect found.set_aside.is_empty() and pieces(found) == ["a b c"]
-  expect values(found, "a b c") == [0, 5, 3]
+  expect values(found.labels, "a b c") == [0, 5, 3]
   expect found.explain(1) is none and found.explain(9) is none
-  expect sifted("").set_aside.is_empty() and pieces(sifted("")).is_empty()
+  expect sifted(readings("")).set_aside.is_empty() and pieces(sifted(readings(""))).is_empty()
 }
 
 const one_blunder = "ab+9 ac+1 cb+1 ad+5 db-3"
 
 test "an early blunder is outvoted" {
-  found = sifted(one_blunder)
+  found = sifted(readings(one_blunder))
   expect found.set_aside == [0] and found.labels.relation("a", "b") == Offset(2)
   expect pieces(found) == ["a b c d"] and found.labels.anchor("d") == "a"
 
@@ -63,7 +41,7 @@ test "an early blunder is outvoted" {
 }
 
 test "a trusted edge is kept, however many are against it" {
-  found = sifted(one_blunder, [0])
+  found = sifted(readings(one_blunder), [0])
   expect found.set_aside is [1 | 2, 3 | 4]
   expect found.labels.relation("a", "b") == Offset(9)
 
@@ -73,12 +51,12 @@ test "a trusted edge is kept, however many are against it" {
 }
 
 test "each of two blunders has a loop without the other, wherever the anchor is" {
-  var found = sifted("ab+17 ac+20 ad+30 ae+40 bc+10 bd+20 be+30 cd+13 ce+20 de+10")
-  expect found.set_aside == [0, 7] and values(found, "a b c d e") == [0, 10, 20, 30, 40]
+  var found = sifted(readings("ab+17 ac+20 ad+30 ae+40 bc+10 bd+20 be+30 cd+13 ce+20 de+10"))
+  expect found.set_aside == [0, 7] and values(found.labels, "a b c d e") == [0, 10, 20, 30, 40]
 
   before = found.set_aside.map(position => reason(found, position))
   found.labels.set_anchor("c")
-  expect values(found, "a") == [-20]
+  expect values(found.labels, "a") == [-20]
   for at, position in found.set_aside {
     why = reason(found, position)
     expect why.steps == before[at].steps and why.net == before[at].net and why.rivals.is_empty()
@@ -88,9 +66,9 @@ test "each of two blunders has a loop without the other, wherever the anchor is"
 }
 
 test "a node that only a set-aside edge mentions is still there" {
-  found = sifted("zz+1 ab+1 bc+1 ac+3", [3])
+  found = sifted(readings("zz+1 ab+1 bc+1 ac+3"), [3])
   expect found.set_aside is [0, 1 | 2] and pieces(found) == ["z", "a b c"]
-  expect values(found, "z c") == [0, 3] and found.labels.relation("z", "a") is none
+  expect values(found.labels, "z c") == [0, 3] and found.labels.relation("z", "a") is none
 
   alone = reason(found, 0)
   expect crossings(alone.steps) == "0>" and alone.net == Offset(1) and alone.rivals.is_empty()
@@ -116,19 +94,15 @@ test "the first trusted position that's past the end fails, before anything else
   expect "{UnknownEdge { position: 6 }}" == "there's no edge at position 6"
 }
 
-fn shuffles(from: Str, to: Str, images: [Int]) -> Edge<Text, Permutation> {
-  Edge { from, to, relation: Permutation.of(images) else panic("not a permutation") }
-}
-
 test "the order of composition decides which edge is outvoted" {
-  edges = [
-    shuffles("a", "c", [1, 2, 0]),
-    shuffles("a", "b", [1, 0, 2]),
-    shuffles("b", "c", [0, 2, 1]),
-    shuffles("c", "a", [1, 2, 0]),
-  ]
+  edges = lettered("ac ab bc ca", [
+    sending([1, 2, 0]),
+    sending([1, 0, 2]),
+    sending([0, 2, 1]),
+    sending([1, 2, 0]),
+  ])
 
-  :sifted(found) = sift(edges) else panic("the edges were refused")
+  found = sifted(edges)
   expect found.set_aside == [0] and found.labels.relation("a", "c") == Permutation.of([2, 0, 1])
 
   why = reason(found, 0)
@@ -136,7 +110,6 @@ test "the order of composition decides which edge is outvoted" {
   expect why.rivals.is_empty()
 }
 
-// Together these can't be outvoted, so a tree that starts with both would keep them.
 test "two early blunders that agree don't cost a hundred good readings" {
   var edges = List.filled(2, Edge { from: 0, to: 1, relation: Offset(9) })
   for mark in 2..102 {
@@ -145,29 +118,28 @@ test "two early blunders that agree don't cost a hundred good readings" {
     edges.push(Edge { from: mark, to: 1, relation: Offset(0) })
   }
 
-  :sifted(found) = sift(edges) else panic("the edges were refused")
-  expect found.set_aside == [0, 1]
+  expect sifted(edges).set_aside == [0, 1]
 }
 
 const square = "cd+0 bc+0 ac+1 ab+0 da+0"
 
 test "a blunder that's given twice is still outvoted" {
-  expect sifted(square).set_aside == [2]
+  expect sifted(readings(square)).set_aside == [2]
 
-  found = sifted("{square} {square}")
-  expect found.set_aside == [2, 7] and values(found, "a b c d") == [0, 0, 0, 0]
+  found = sifted(readings("{square} {square}"))
+  expect found.set_aside == [2, 7] and values(found.labels, "a b c d") == [0, 0, 0, 0]
 }
 
 test "trusting one copy of a reading keeps them all" {
-  aside = sifted("{square} {square}", [2]).set_aside
+  aside = sifted(readings("{square} {square}"), [2]).set_aside
   expect aside.size == 4 and not aside.has(2) and not aside.has(7)
 }
 
 test "a second job in the list doesn't change the first one's answer" {
   job = "ca+0 ab+0 bc+0 bd+1 dc+0"
-  alone = sifted(job).set_aside
+  alone = sifted(readings(job)).set_aside
   expect alone is [3 | 4]
-  expect sifted("{job} zy+0 zx+0 wx+0 wz+1 wy+0").set_aside.filter(at => at < 5) == alone
+  expect sifted(readings("{job} zy+0 zx+0 wx+0 wz+1 wy+0")).set_aside.filter(at => at < 5) == alone
 }
 
 // Joins each pair of a hundred nodes, in order, as on the same side.
@@ -189,15 +161,6 @@ test "two jobs of sides are each sifted exactly, apart or together" {
   expect sift(edges) is :sifted(both) and both.set_aside == wrong
 }
 
-// Floats round, so they don't keep the laws.
-data Drift { seconds: F64 }
-
-Drift is Relation {
-  fn identity() -> Drift { Drift { seconds: 0.0 } }
-  fn then(self, next: Drift) -> Drift { Drift { seconds: @seconds + next.seconds } }
-  fn inverse(self) -> Drift { Drift { seconds: -@seconds } }
-}
-
 // An inverse here undoes nothing, and grouping matters.
 data Muddle { code: u8 }
 
@@ -213,8 +176,7 @@ fn ends_somehow<R: Relation>(edges: [Edge<u8, R>], trusted: [Size]) {
     () => sift(edges, trusted) is :sifted(found)
       and found.set_aside.all(at => found.explain(at) is not none)
   ) catch _ {
-    expect runtime.last_stop()?.message
-      == "the relation breaks one of its laws: try relation.broken_law"
+    expect runtime.last_stop()?.message == broken_law_message
   }
 }
 

@@ -3,9 +3,10 @@
 import random
 import ../labels { Contradiction, Sifted, Step, sift, solve }
 import ../permutation { Permutation }
+import ./helpers { any_permutation, sending }
 import ./model {
-  Fact, any_permutation, check_labels, check_loop, nodes_of, pieces_of, planted_facts, sending,
-  shortest_contradiction_at, spoil_one, web,
+  Fact, check_labels, check_loop, nodes_of, pieces_of, planted_facts, shortest_contradiction_at,
+  spoil_one, web,
 }
 
 // Whether the facts at these positions could all be true. It spreads values until nothing changes.
