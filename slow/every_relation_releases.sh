@@ -3,21 +3,11 @@
 # only just passes for one type can fail for another. So this releases a program that makes every
 # call, for each relation and several types of node. Run it from the package's folder after changing
 # a proof. It takes about five minutes.
-set -e
-
-package=$PWD
-folder=$(mktemp -d)
-trap 'rm -rf "$folder"' EXIT
+. test/importer_setup.sh
 
 # Takes a module, its relation's type, one such relation, a type of node, and one such node.
 release_with() {
-  cd "$folder"
-  rm -rf app
-  stet new app tool empty
-  cd app
-  rm -f src/*.tests
-  stet add "$package" acme/labels
-
+  new_importer
   cat > src/main.stet <<END
 import acme/labels { Edge }
 import acme/labels/$1 { ${2%%<*} }

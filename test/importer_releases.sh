@@ -1,17 +1,9 @@
 #!/bin/sh
 # A program whose claims are only tested is released without proving the search again. Its relation
 # here holds a float, for which those proofs would fail, and it names every bundled relation too.
-set -e
+. test/importer_setup.sh
 
-package=$PWD
-folder=$(mktemp -d)
-trap 'rm -rf "$folder"' EXIT
-cd "$folder"
-stet new app tool empty
-cd app
-rm -f src/*.tests
-stet add "$package" acme/labels
-
+new_importer
 cat > src/main.stet <<'END'
 import acme/labels { Edge }
 import acme/labels/offset { Offset }

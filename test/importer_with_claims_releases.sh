@@ -1,17 +1,9 @@
 #!/bin/sh
 # Once a program has any claim, its release proves the package's requirements again, for its own
 # types. This releases README.md's first example, with claims of its own.
-set -e
+. test/importer_setup.sh
 
-package=$PWD
-folder=$(mktemp -d)
-trap 'rm -rf "$folder"' EXIT
-cd "$folder"
-stet new app tool empty
-cd app
-rm -f src/*.tests
-stet add "$package" acme/labels
-
+new_importer
 awk '/^```/ { fences += 1; next } fences == 1' "$package/README.md" > src/main.stet
 cat >> src/main.stet <<'END'
 
