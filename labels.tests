@@ -1,10 +1,11 @@
 import runtime
 import sim
 import tasks
+import ./offset { Offset }
 import ./ratio { Ratio }
 import ./side { Side }
 import ./test/grids { neighbors }
-import ./tests/helpers { Drift, accepted, broken_law_message, fraction, refused }
+import ./tests/helpers { Drift, accepted, broken_law_message, fraction, lettered, refused }
 import ./turn { Turn }
 
 fn sides(from: Str, to: Str, relation: Side) -> Edge<Text, Side> { Edge { from, to, relation } }
@@ -100,6 +101,15 @@ test "any edge of a lone loop is a culprit, until another edge backs it up" {
 test "no single edge is a culprit if two have to go" {
   expect refused([quarters(0, 1, 0), quarters(0, 1, 1), quarters(0, 1, 2)]).culprits.is_empty()
   expect refused([quarters(0, 0, 1), quarters(5, 5, 1)]).culprits.is_empty()
+}
+
+test "a value may pass the end of an Int, and come back" {
+  most = Int.max_value()
+  labels = accepted(lettered("ab bc cd", [Offset(most), Offset(most), Offset(-most)]))
+  expect labels.value("c") is some(far)
+    and "{far}" == "+18446744073709551614"
+    and far.to_int() is none
+  expect labels.value("d")?.to_int() == most
 }
 
 fn rate(from: Str, to: Str, top: Int, bottom: Int) -> Edge<Text, Ratio> {

@@ -9,6 +9,16 @@ test "a ratio is in lowest terms, with its sign on top" {
 
 test "zero is refused on either side" { expect Ratio.of(0, 3) is none and Ratio.of(3, 0) is none }
 
+test "a ratio may be made of numbers that are too large for an Int" {
+  half = Integer.from_int(1 << 50)
+  n = half.mul(half)
+  expect Ratio.of_integers(n.mul(Integer.from_int(6)), n.mul(Integer.from_int(-4)))?.text()
+    == "-3/2"
+  expect Ratio.of_integers(n, Integer.from_int(6))?.text() == "633825300114114700748351602688/3"
+  expect Ratio.of_integers(Integer.from_int(0), n) is none
+    and Ratio.of_integers(n, Integer.from_int(0)) is none
+}
+
 test "ratios multiply exactly" (a: i32, b: i32, c: i32, d: i32) {
   if Ratio.of(a, b) is some(first) and Ratio.of(c, d) is some(second) {
     expect first.then(second) == Ratio.of(Int(a) * c, Int(b) * d)

@@ -8,8 +8,9 @@ import ../offset { Offset }
 import ../permutation { Permutation }
 import ../relation { Relation }
 import ../side { Side }
+import ../turn { Turn }
 import ./helpers {
-  Drift, broken_law_message, crossings, lettered, readings, sending, sifted, values,
+  Drift, broken_law_message, crossings, fraction, lettered, readings, sending, sifted, values,
 }
 
 fn pieces(found: Sifted<Text, Offset>) -> List<Text> {
@@ -108,6 +109,48 @@ test "the order of composition decides which edge is outvoted" {
   why = reason(found, 0)
   expect crossings(why.steps) == "0> 3>" and why.net == Permutation.of([2, 0, 1])
   expect why.rivals.is_empty()
+}
+
+test "a ratio with the wrong sign is outvoted" {
+  rates = [fraction(3, 2), fraction(-1, 2), fraction(3), fraction(3, 4), fraction(-2)]
+  found = sifted(lettered("ab ac cb ad db", rates))
+  expect found.set_aside == [0] and found.labels.value("b") == fraction(-3, 2)
+
+  why = reason(found, 0)
+  expect why.steps.size == 3 and why.net == fraction(-1) and why.rivals.is_empty()
+}
+
+test "turns are sifted around their circle, and then take a known value" {
+  var found = sifted(lettered("ab bc ca ac cc", [4, 5, 3, 2, 1].map(steps => Turn<6>.new(steps))))
+  expect found.set_aside == [3, 4]
+
+  (pair, alone) = (reason(found, 3), reason(found, 4))
+  expect crossings(pair.steps) == "2> 3>" and pair.net.steps == 5 and pair.rivals.is_empty()
+  expect crossings(alone.steps) == "4>" and alone.net.steps == 1 and alone.rivals.is_empty()
+
+  found.labels.set_known([("c", Turn.new(1))])
+  expect found.labels.value("a")?.steps == 4 and found.labels.value("b")?.steps == 2
+}
+
+test "three readings between two nodes outvote two, in either direction, unless one is trusted" {
+  edges = readings("ab+2 ab+9 ba-9 ab+2 ab+9")
+  (free, trusting) = (sifted(edges), sifted(edges, [3]))
+  expect free.set_aside == [0, 3] and values(free.labels, "b") == [9]
+  expect trusting.set_aside == [1, 2, 4] and values(trusting.labels, "b") == [2]
+  for found in [free, trusting] {
+    for position in found.set_aside {
+      why = reason(found, position)
+      expect why.steps.size == 2 and why.rivals.is_empty()
+    }
+  }
+}
+
+test "neither a trusted edge nor one that's backed up is a rival" {
+  found = sifted(readings("ab+1 ba-1 bc+1 cd+1 ad+4"), [2, 3])
+  expect found.set_aside == [4] and values(found.labels, "d") == [3]
+
+  why = reason(found, 4)
+  expect why.steps.size == 4 and why.net == Offset(-1) and why.rivals.is_empty()
 }
 
 test "two early blunders that agree don't cost a hundred good readings" {
