@@ -17,7 +17,7 @@ import ./edge {
 }
 import ./relation { Relation, is_lawful, law_is_broken }
 import ./search/findings { Conflict, examine }
-import ./search/forest { Forest, Place, agrees, tree_stays_inside }
+import ./search/forest { Place, agrees }
 import ./search/graph { Graph, Move, Numbering, numbered }
 import ./search/routes { is_shortest, is_taut, is_twisted }
 

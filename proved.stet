@@ -4,10 +4,7 @@
 // Keep them all generic. If one names a relation, then what it calls is proved for just that one,
 // and no longer for any. test/proofs_are_generic.sh checks for that.
 
-import ./edge {
-  Edge, Step, can_all_be_true, can_be_true_together, composition, is_step, is_walk, satisfies_all,
-  satisfies_chosen,
-}
+import ./edge { Edge, Step, can_all_be_true, composition, is_step, is_walk }
 import ./labels { Labels, sift, solve }
 import ./relation { Relation, is_lawful, laws_hold }
 

@@ -2,6 +2,8 @@
 
 part of labels
 
+import ../search/forest { Forest, tree_stays_inside }
+
 spec fn roots_agree<Node: Key + Owned + Copy, R: Relation>(
   names: [Node],
   places: [Place<R>],

@@ -6,7 +6,7 @@
 
 part proofs/leaps
 
-import ../relation { Relation, is_lawful }
+import ../relation { Relation }
 import ./graph { Graph, Move }
 import ./loops { Crossing, Survey }
 import ./routes { has_no_chord, is_simple, is_twisted }

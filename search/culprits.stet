@@ -10,7 +10,7 @@ part proofs/counting, proofs/shifting
 import ../relation { Relation, is_lawful }
 import ./graph { Graph }
 import ./loops { Crossing, Survey }
-import ./routes { is_culprit, is_satisfied, mending_shift }
+import ./routes { is_culprit, mending_shift }
 
 // Returns their positions, in order.
 internal fn find_culprits<R: Relation>(graph: Graph<R>, survey: Survey<R>) -> List<Size> {

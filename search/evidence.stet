@@ -12,7 +12,7 @@ import ./graph { Graph, Move }
 import ./guess { Guess, can_agree, joins_pieces }
 import ./loops { from_earliest_edge, loop_turns, starts_at_earliest_edge }
 import ./routes { is_simple, is_twisted }
-import ./tour { Tour, branch_follows_parents }
+import ./tour { Tour }
 import ./votes { is_round }
 import ./ways { Way, are_ways, kept_ways }
 

@@ -8,7 +8,7 @@ import ./chords { without_chords }
 import ./culprits { find_culprits }
 import ./forest { Forest, agrees }
 import ./graph { Graph, Move }
-import ./loops { starts_at_earliest_edge }
+import ./loops { first_survey, shortened, shortest_loop, starts_at_earliest_edge }
 import ./routes {
   has_no_chord, is_culprit, is_shortest, is_simple, is_taut, is_twisted, shortest_loop_is_taut,
   taut_loop_is_simple,
@@ -49,12 +49,12 @@ pub fn examine<R: Relation>(graph: Graph<R>) -> Finding<R> {
 
   forest = Forest.new(graph)
   violated = forest.first_violated(graph) else return :agreement(forest)
-  survey = loops.first_survey(graph, forest, violated)
+  survey = first_survey(graph, forest, violated)
   culprits = find_culprits(graph, survey)
   short = if culprits.first() is some(culprit) {
-    loops.shortest_loop(graph, culprit)
+    shortest_loop(graph, culprit)
   } else {
-    without_chords(graph, loops.shortened(graph, survey))
+    without_chords(graph, shortened(graph, survey))
   }
 
   moves = without_shortcuts(graph, short)

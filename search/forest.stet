@@ -2,6 +2,7 @@
 
 part proofs/climbs, proofs/spreading
 
+import ../algebra { changes_nothing }
 import ../relation { Relation, is_lawful }
 import ./graph { Graph, Move, relation_of }
 import ./routes {

@@ -7,9 +7,8 @@ import ../relation { Relation, is_lawful, law_is_broken }
 import ./forest { Forest }
 import ./graph { Graph, Move, relation_of }
 import ./routes {
-  are_satisfied, backward, effect, has_no_chord, is_chord, is_culprit, is_inconsistent, is_loop,
-  is_route, is_satisfied, is_shortest, is_simple, is_twisted, mending_shift, move_is_satisfied,
-  reversed_walk, routes_join,
+  are_satisfied, is_culprit, is_inconsistent, is_satisfied, is_shortest, is_simple, is_twisted,
+  mending_shift, move_is_satisfied, reversed_walk,
 }
 
 // A contradictory loop, and the rest of the graph as it's seen from there. The loop's nodes are its

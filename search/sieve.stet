@@ -7,9 +7,7 @@ import ../relation { Relation, is_lawful, law_is_broken }
 import ./evidence { Evidence }
 import ./forest { Forest, Place, agrees, tree_stays_inside }
 import ./graph { Graph }
-import ./guess {
-  Guess, are_even, can_agree, first_guess, includes, is_even, joins_pieces, satisfy_chosen,
-}
+import ./guess { Guess, are_even, can_agree, first_guess, includes, joins_pieces, satisfy_chosen }
 import ./swaps { swapped }
 import ./tour { Tour }
 import ./votes { find_blocs, is_round, is_settled }

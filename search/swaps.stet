@@ -3,9 +3,9 @@
 part proofs/gains
 
 import ../relation { Relation, is_lawful }
-import ./graph { Graph, Move }
+import ./graph { Graph }
 import ./guess { Guess, includes, joins_pieces }
-import ./tour { Tour, branch_follows_parents }
+import ./tour { Tour }
 import ./votes { Bloc, is_bloc, is_round }
 
 // Returns a guess that keeps more edges, since each swap wins more than it loses.

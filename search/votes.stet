@@ -13,7 +13,7 @@ import ./graph { Graph, Move, has_no_repeats }
 import ./guess { Guess, can_agree, joins_pieces }
 import ./proofs/exchanges { kept_count }
 import ./routes { mending_shift }
-import ./tour { Tour, arrival_is_a_tie, branch_follows_parents, branches_nest }
+import ./tour { Tour, arrival_is_a_tie, branches_nest }
 
 // A move across a set-aside edge. `to` is the time that it leads to, and `reach` is the largest
 // loose branch that it enters.

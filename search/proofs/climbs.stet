@@ -2,7 +2,6 @@
 
 part of forest
 
-import ../../algebra { changes_nothing }
 import ../routes { move_is_satisfied, one_move_decides }
 
 // Whether the moves lead from a node to one that's above it, from each child to its parent.

@@ -2,6 +2,8 @@
 
 part of culprits
 
+import ../routes { culprit_is_on_loop, is_satisfied }
+
 // Returns how many of the first few edges are satisfied, and span the gap after a stop.
 spec fn spanning_count<R: Relation>(
   graph: Graph<R>,

@@ -2,13 +2,13 @@
 
 part of swaps
 
-import ../../algebra { calls_return, regroups, undoes }
-import ../graph { relation_of }
+import ../../algebra { regroups, undoes }
+import ../graph { Move, relation_of }
 import ../guess { are_even, is_even }
-import ../routes { is_satisfied, move_is_satisfied }
+import ../routes { move_is_satisfied }
 import ../tour {
-  branches_nest, loose_branch_has_only_ties, marks_change_at_borders, root_is_shared,
-  ties_are_counted,
+  branch_follows_parents, branches_nest, loose_branch_has_only_ties, marks_change_at_borders,
+  root_is_shared, ties_are_counted,
 }
 import ../votes { edge_stays_in_its_tree }
 import ./exchanges { exchange_gains, kept_count }

@@ -8,7 +8,9 @@
 part of loops
 
 import ../../algebra { changes_nothing, regroups, undoes }
-import ../routes { one_move_decides, satisfy_the_rest, twisted_loop_is_violated }
+import ../routes {
+  effect, is_loop, is_route, one_move_decides, satisfy_the_rest, twisted_loop_is_violated,
+}
 
 // Whether an edge other than the culprit joins two trees.
 spec fn is_bridge<R: Relation>(

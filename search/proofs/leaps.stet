@@ -3,10 +3,8 @@
 part of chords
 
 import ../../algebra { changes_nothing }
-import ../routes {
-  are_satisfied, effect, is_chord, is_route, is_satisfied, one_move_decides,
-  twisted_loop_is_violated,
-}
+import ../../relation { is_lawful }
+import ../routes { effect, is_route, is_satisfied, one_move_decides, twisted_loop_is_violated }
 
 spec fn joins_stops<R: Relation>(graph: Graph<R>, survey: Survey<R>, index: Int) -> Bool {
   graph.edges.get(index) is some(edge)

@@ -2,8 +2,8 @@
 
 part of detours
 
-import ../guess { are_even, is_even }
-import ../routes { backward, route_reverses, route_splits, routes_join }
+import ../guess { is_even }
+import ../routes { backward }
 
 // Whether a kept move leads from each marked node to one that's nearer home.
 spec fn are_marks<R: Relation>(

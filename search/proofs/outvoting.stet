@@ -3,7 +3,7 @@
 
 part of votes
 
-import ../guess { are_even, drift, drift_crosses, is_even, satisfy_chosen }
+import ../guess { drift, drift_crosses, is_even, satisfy_chosen }
 import ../routes { is_satisfied }
 import ../tour {
   Visit, firm_branch_is_held, kept_edge_stays_in_its_tree, marks_change_at_borders, root_is_shared,

@@ -5,10 +5,10 @@ part of evidence
 import ../../algebra { changes_nothing, regroups, undoes }
 import ../detours { are_far_apart, is_kept_route }
 import ../graph { relation_of }
-import ../loops { from_edge, loop_rotates }
+import ../loops { loop_rotates }
 import ../routes {
-  effect, is_loop, is_route, is_satisfied, mending_shift, move_is_satisfied, one_move_decides,
-  route_splits, routes_join, twisted_loop_is_violated,
+  effect, is_loop, is_route, mending_shift, move_is_satisfied, one_move_decides, routes_join,
+  twisted_loop_is_violated,
 }
 
 proof fn way_back_closes_a_loop<R: Relation>(

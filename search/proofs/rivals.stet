@@ -3,7 +3,8 @@
 part of evidence
 
 import ../guess { satisfy_chosen }
-import ../tour { arrival_is_a_tie, branches_nest, loose_branch_has_only_ties, ties_are_counted }
+import ../routes { is_satisfied }
+import ../tour { loose_branch_has_only_ties, ties_are_counted }
 import ../votes { branch_between, exchange_frees_a_branch, inward }
 
 spec fn lone_tie_of(tour: Tour, branch: Int) -> Size? {

@@ -2,6 +2,8 @@
 
 part of shortcuts
 
+import ../routes { is_loop }
+
 spec fn links_of<R: Relation>(graph: Graph<R>) -> [(Size, Size)] {
   graph.edges.map(edge => (edge.from, edge.to))
 }

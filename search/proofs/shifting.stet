@@ -5,9 +5,7 @@ part of culprits
 import ../../algebra { drifts_differ, regroups, undoes }
 import ../forest { arrival_is_satisfied }
 import ../graph { Move, relation_of }
-import ../routes {
-  culprit_is_on_loop, move_is_satisfied, satisfy_the_rest, twisted_loop_is_violated,
-}
+import ../routes { move_is_satisfied, satisfy_the_rest, twisted_loop_is_violated }
 
 // Whether an edge joins the trees up to a stop to those after it.
 spec fn spans_gap<R: Relation>(graph: Graph<R>, survey: Survey<R>, index: Int, stop: Int) -> Bool {

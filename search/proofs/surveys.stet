@@ -3,7 +3,9 @@
 part of loops
 
 import ../../algebra { cancels }
-import ../routes { leads_to, out_and_back, part_is_replaced, part_is_route, route_carries_values }
+import ../routes {
+  backward, leads_to, out_and_back, part_is_replaced, part_is_route, route_carries_values,
+}
 
 // Whether a route leads from one stop to a later one, and passes no stop or other node twice.
 spec fn Survey.is_bypass(self, graph: Graph<R>, first: Int, last: Int, route: [Move]) -> Bool {

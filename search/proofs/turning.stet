@@ -3,7 +3,7 @@
 part of loops
 
 import ../../algebra { come_to_nothing, inverts }
-import ../routes { route_reverses, route_splits }
+import ../routes { has_no_chord, is_chord, route_reverses, route_splits, routes_join }
 
 pub spec fn from_edge(moves: [Move], at: Int) -> [Move] {
   require 0 <= at < moves.size
