@@ -2,9 +2,9 @@
 
 part of labels
 
-import ../search/loops { starts_at_earliest_edge }
 import ../edge { is_step, is_walk }
 import ../search/routes { effect, has_no_chord, is_chord, is_route, is_simple }
+import ../search/turning { starts_at_earliest_edge }
 
 spec fn follows_moves<Node: Owned, R: Owned>(steps: [Step<Node, R>], moves: [Move]) -> Bool {
   steps.size == moves.size and every at, step in steps {

@@ -10,9 +10,9 @@ import ../relation { Relation, is_lawful, law_is_broken }
 import ./detours { shortest_way_back }
 import ./graph { Graph, Move }
 import ./guess { Guess, can_agree, joins_pieces }
-import ./loops { from_earliest_edge, loop_turns, starts_at_earliest_edge }
 import ./routes { is_simple, is_twisted }
 import ./tour { Tour }
+import ./turning { from_earliest_edge, loop_turns, starts_at_earliest_edge }
 import ./votes { is_round }
 import ./ways { Way, are_ways, kept_ways }
 

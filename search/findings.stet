@@ -8,12 +8,13 @@ import ./chords { without_chords }
 import ./culprits { find_culprits }
 import ./forest { Forest, agrees }
 import ./graph { Graph, Move }
-import ./loops { first_survey, shortened, shortest_loop, starts_at_earliest_edge }
+import ./loops { first_survey, shortened, shortest_loop }
 import ./routes {
   has_no_chord, is_culprit, is_shortest, is_simple, is_taut, is_twisted, shortest_loop_is_taut,
   taut_loop_is_simple,
 }
 import ./shortcuts { without_shortcuts }
+import ./turning { starts_at_earliest_edge }
 
 pub type Finding<R: Relation> = agreement(Forest<R>) | conflict(Conflict)
 

@@ -1,7 +1,7 @@
 // Finds a loop that contradicts itself. A loop is a list of moves that ends where it starts, and
 // visits no node twice.
 
-part proofs/heights, proofs/surveys, proofs/turning
+part proofs/heights, proofs/surveys
 
 import ../relation { Relation, is_lawful, law_is_broken }
 import ./forest { Forest }
@@ -265,26 +265,4 @@ fn Survey.size_through(self, graph: Graph<R>, crossing: Crossing) -> Int {
   route = @forest.route_size(graph, crossing.move)
   between = crossing.span()
   if crossing.is_satisfied { @moves.size - between + route } else { between + route }
-}
-
-// Returns the same loop, starting with its earliest edge and crossing that one forward.
-internal fn from_earliest_edge(moves: [Move]) -> List<Move> {
-  proved require moves.size > 0
-  claim any at in 0..moves.size { result == from_edge(moves, at) }
-  claim starts_at_earliest_edge(result)
-
-  at = moves.find_min_by(move => move.edge) else panic("a loop has at least one move")
-  turned = if moves[at].is_backward {
-    reversed_walk(moves[at + 1..] + moves[..=at])
-  } else {
-    moves[at..] + moves[..at]
-  }
-
-  turned
-}
-
-pub spec fn starts_at_earliest_edge(moves: [Move]) -> Bool {
-  moves.first() is some(first)
-    and not first.is_backward
-    and every move in moves { first.edge <= move.edge }
 }

@@ -9,9 +9,11 @@ part proofs/searches_meet, proofs/search_is_exact
 
 import ../relation { Relation, is_lawful }
 import ./graph { Graph, Move }
-import ./loops { from_earliest_edge, is_as_good, loop_rotates, loop_turns, starts_at_earliest_edge }
 import ./routes {
   effect, is_route, is_taut, is_twisted, out_and_back, part_is_replaced, reversed_walk,
+}
+import ./turning {
+  from_earliest_edge, is_as_good, loop_rotates, loop_turns, starts_at_earliest_edge,
 }
 
 // A set of stops, with a bit for each.

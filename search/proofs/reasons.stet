@@ -5,11 +5,11 @@ part of evidence
 import ../../algebra { changes_nothing, regroups, undoes }
 import ../detours { are_far_apart, is_kept_route }
 import ../graph { relation_of }
-import ../loops { loop_rotates }
 import ../routes {
   effect, is_loop, is_route, mending_shift, move_is_satisfied, one_move_decides, routes_join,
   twisted_loop_is_violated,
 }
+import ../turning { loop_rotates }
 
 proof fn way_back_closes_a_loop<R: Relation>(
   graph: Graph<R>,

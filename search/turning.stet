@@ -1,9 +1,35 @@
-// Shows that it makes no difference where a loop starts, or which way around it goes.
+// Turns a loop so that it starts with its earliest edge, and shows that it makes no difference
+// where a loop starts, or which way around it goes.
 
-part of loops
+import ../algebra { come_to_nothing, inverts }
+import ../relation { Relation, is_lawful }
+import ./graph { Graph, Move }
+import ./routes {
+  backward, effect, has_no_chord, is_chord, is_loop, is_simple, is_twisted, reversed_walk,
+  route_reverses, route_splits, routes_join,
+}
 
-import ../../algebra { come_to_nothing, inverts }
-import ../routes { has_no_chord, is_chord, route_reverses, route_splits, routes_join }
+// Returns the same loop, starting with its earliest edge and crossing that one forward.
+internal fn from_earliest_edge(moves: [Move]) -> List<Move> {
+  proved require moves.size > 0
+  claim any at in 0..moves.size { result == from_edge(moves, at) }
+  claim starts_at_earliest_edge(result)
+
+  at = moves.find_min_by(move => move.edge) else panic("a loop has at least one move")
+  turned = if moves[at].is_backward {
+    reversed_walk(moves[at + 1..] + moves[..=at])
+  } else {
+    moves[at..] + moves[..at]
+  }
+
+  turned
+}
+
+pub spec fn starts_at_earliest_edge(moves: [Move]) -> Bool {
+  moves.first() is some(first)
+    and not first.is_backward
+    and every move in moves { first.edge <= move.edge }
+}
 
 pub spec fn from_edge(moves: [Move], at: Int) -> [Move] {
   require 0 <= at < moves.size
