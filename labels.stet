@@ -16,10 +16,10 @@ import ./edge {
   step_across, visits_no_node_twice,
 }
 import ./relation { Relation, is_lawful, law_is_broken }
-import ./search/findings { Conflict, examine }
 import ./search/forest { Place, agrees }
 import ./search/graph { Graph, Move, Numbering, numbered }
 import ./search/routes { is_shortest, is_taut, is_twisted }
+import ./search/solving/findings { Conflict, examine }
 
 pub type Edge<Node: Owned, R: Owned> = edge.Edge<Node, R>
 pub type Step<Node: Owned, R: Owned> = edge.Step<Node, R>

@@ -3,8 +3,8 @@
 part of labels
 
 import ./edge { are_rising, can_be_true_together, drops_only, is_loop_among, is_shortest_among }
-import ./search/evidence { Evidence }
-import ./search/sieve { Choice, choose }
+import ./search/sifting/evidence { Evidence }
+import ./search/sifting/sieve { Choice, choose }
 
 pub type Sifting<Node: Key + Owned + Copy, R: Relation> =
   | sifted(Sifted<Node, R>)

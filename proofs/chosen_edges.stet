@@ -4,9 +4,9 @@
 part of labels
 
 import ../edge { satisfies_chosen }
-import ../search/evidence { stay_among }
-import ../search/guess { are_even, can_agree, includes, satisfy_chosen }
-import ../search/votes { is_settled }
+import ../search/sifting/evidence { stay_among }
+import ../search/sifting/guess { are_even, can_agree, includes, satisfy_chosen }
+import ../search/sifting/votes { is_settled }
 
 proof fn agreement_carries_over<Node: Key + Owned + Copy, R: Relation>(
   edges: [Edge<Node, R>],

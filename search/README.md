@@ -1,0 +1,39 @@
+# A map of the search
+labels.stet and sift.stet number the nodes, hand the graph to the search, and check its answer against
+the caller's own edges. solving/ is `solve`'s search, sifting/ is `sift`'s, and neither imports the
+other. Each folder's proofs/ has the lemmas of the files beside it, and can be skipped on a first read.
+
+## What both use
+| File | What it's for |
+|-|-|
+| graph.stet | The numbered edges, and a `Move` across one. |
+| routes.stet | The words and lemmas about lists of moves. |
+| forest.stet | Spreads values along a spanning forest. If they satisfy every edge, the search is over. |
+| turning.stet | Starts a loop at its earliest edge. |
+
+## solving/
+findings.stet is the way in, and calls the others in this order.
+
+| File | What it's for |
+|-|-|
+| loops.stet | Finds a contradictory loop, and surveys the graph from it. |
+| culprits.stet | Finds the culprits. If there's one, loops.stet then finds a shortest loop through it. |
+| chords.stet | If there's none, rules out the shortcuts of one edge, once loops.stet has taken the best ones. |
+| shortcuts.stet | Rules out every shortcut in a short loop. |
+
+## sifting/
+sieve.stet is `sift`'s way in. It makes a first guess, and then improves it in rounds.
+
+| File | What it's for |
+|-|-|
+| guess.stet | A value for each node, and the edges that those satisfy. It also makes the first guess. |
+| tour.stet | Starts a round, by finding the *loose branches*, which hang by one pair of nodes. |
+| votes.stet | Finds the branches whose ties are outvoted. |
+| swaps.stet | Ends a round, by shifting as many of those branches as it can. |
+
+evidence.stet is `explain`'s way in. It finds the rivals from the last round's tour.
+
+| File | What it's for |
+|-|-|
+| ways.stet | Each node's neighbors along the kept edges. |
+| detours.stet | Finds a shortest way around a set-aside edge. |

@@ -1,186 +1,0 @@
-// Swaps outvoted edges for their voters, as many at once as don't disturb each other.
-
-part proofs/gains
-
-import ../relation { Relation, is_lawful }
-import ./graph { Graph }
-import ./guess { Guess, includes, joins_pieces }
-import ./tour { Tour }
-import ./votes { Bloc, is_bloc, is_round }
-
-// Returns a guess that keeps more edges, since each swap wins more than it loses.
-internal fn swapped<R: Relation>(
-  graph: Graph<R>,
-  is_trusted: [Bool],
-  guess: Guess<R>,
-  tour: Tour,
-  blocs: [Bloc<R>],
-) -> Guess<R> {
-  proved require blocs.size > 0, is_round(graph, is_trusted, guess, tour)
-  proved require every bloc in blocs { is_bloc(graph, is_trusted, guess, tour, bloc) }
-  claim result.is_of(graph)
-  claim if is_lawful<R>()
-      and joins_pieces(graph, guess.is_kept)
-      and includes(guess.is_kept, is_trusted) {
-    joins_pieces(graph, result.is_kept)
-      and includes(result.is_kept, is_trusted)
-      and result.aside_count() < guess.aside_count()
-  }
-
-  winners = winning_blocs(graph, is_trusted, proof_only(guess), tour, blocs)
-  shifts = shifts_by_time(graph, proof_only(guess.is_kept), tour, winners)
-  next = Guess.new(
-    graph,
-    List.filled_by(graph.node_count(), node => shifts[tour.times[node]].then(guess.values[node])),
-  )
-  proof if is_lawful<R>() and joins_pieces(graph, guess.is_kept) {
-    swaps_gain(Round { graph, is_trusted, guess, tour, winners, shifts, next })
-  }
-
-  next
-}
-
-// A vote holds only while no other branch that it enters or leaves is shifted. So a bloc waits for
-// a later round if its voters cross a winner's branch, or if another's voters have crossed its own.
-fn winning_blocs<R: Relation>(
-  graph: Graph<R>,
-  is_trusted: [Bool],
-  guess: ProofOnly<Guess<R>>,
-  tour: Tour,
-  blocs: [Bloc<R>],
-) -> List<Bloc<R>> {
-  proved require blocs.size > 0, is_round(graph, is_trusted, guess, tour)
-  proved require every bloc in blocs { is_bloc(graph, is_trusted, guess, tour, bloc) }
-  claim result.size > 0 and are_apart(graph, tour, result)
-  claim every bloc in result { is_bloc(graph, is_trusted, guess, tour, bloc) }
-
-  var turf = Turf { nearest: tour.nearest, fates: List.filled(tour.visits.size, :open) }
-  var winners = List<Bloc<R>>()
-
-  // A wrong edge tends to have more votes against it than the good ones that hang from it do.
-  by_size = blocs.sorted_by(bloc => -bloc.size)
-  prove every bloc in by_size { is_bloc(graph, is_trusted, guess, tour, bloc) }
-  for number, bloc in by_size {
-    invariant turf.is_of(tour) and (number == 0 or winners.size > 0)
-    invariant number > 0 or every fate in turf.fates { fate == :open }
-    invariant are_apart(graph, tour, winners)
-    invariant every winner in winners {
-      is_bloc(graph, is_trusted, guess, tour, winner) and turf.is_held_by(graph, tour, winner)
-    }
-
-    if turf.fates[bloc.branch] == :open and turf.pin_loops(graph, tour, bloc) {
-      proof winner_is_added(graph, is_trusted, guess, tour, turf, winners, bloc)
-      turf.fates[bloc.branch] = :shifted
-      winners.push(bloc)
-    }
-  }
-
-  winners
-}
-
-// What becomes of a loose branch in this round. One that's pinned has to stay as it is.
-type Fate = open | pinned | shifted
-
-// Each list is by time.
-type Turf {
-  // A loose branch that holds the time. Any smaller ones that do are pinned.
-  nearest: List<Size?>,
-  fates: List<Fate>,
-}
-
-// Pins the other branches that a bloc's voters cross. Returns false if one is to be shifted.
-fn Turf.pin_loops<R: Relation>(edit self, graph: Graph<R>, tour: Tour, bloc: Bloc<R>) -> Bool {
-  proved require @is_of(tour), tour.times.size == graph.node_count()
-  proved require every voter in bloc.voters { voter.edge < graph.edges.size }
-  proved require every time in tour.times { time < tour.visits.size }
-  claim @is_of(tour) and @has_only_pinned(old self, bloc.branch)
-  claim if result {
-    every voter in bloc.voters { @has_pinned(graph, tour, voter, bloc.branch) }
-  } else {
-    (old @fates).has(:shifted)
-  }
-
-  for voter in bloc.voters {
-    (from, to) = (tour.times[graph.start(voter)], tour.times[graph.end(voter)])
-    if not (@pin_climb(tour, to, from, bloc.branch) and @pin_climb(tour, from, to, bloc.branch)) {
-      return false
-    }
-  }
-
-  true
-}
-
-// Pins the loose branches that hold one time and not the other, apart from the bloc's own.
-fn Turf.pin_climb(edit self, tour: Tour, inside: Size, outside: Size, own: Size) -> Bool {
-  proved require @is_of(tour), inside < tour.visits.size
-  claim @is_of(tour) and @has_only_pinned(old self, own)
-  claim if result {
-    every branch in 0..tour.visits.size {
-      if tour.is_loose(branch) and tour.holds(branch, inside) and not tour.holds(branch, outside) {
-        branch == own or @fates[branch] == :pinned
-      }
-    }
-  } else {
-    (old @fates).has(:shifted)
-  }
-
-  var time = inside
-  while @nearest[time] is some(branch) and not tour.holds(branch, outside) {
-    invariant time < tour.visits.size and @is_of(tour) and @has_only_pinned(old self, own)
-    invariant every other in 0..tour.visits.size {
-      if tour.is_loose(other) and tour.holds(other, inside) {
-        tour.holds(other, time) or other == own or @fates[other] == :pinned
-      }
-    }
-
-    decreases time
-
-    if @fates[branch] == :shifted { return false }
-    parent = tour.visits[branch].parent else panic("a loose branch has a parent")
-    if branch != own {
-      @fates[branch] = :pinned
-
-      // Later climbs can skip it, so that many voters can share a long chain of branches.
-      @nearest[time] = @nearest[parent]
-    }
-
-    time = parent
-  }
-
-  true
-}
-
-// Returns the shift of the node at each time. A branch also moves with each one that it's inside.
-fn shifts_by_time<R: Relation>(
-  graph: Graph<R>,
-  is_kept: ProofOnly<List<Bool>>,
-  tour: Tour,
-  winners: [Bloc<R>],
-) -> List<R> {
-  proved require tour.is_of(graph, is_kept),
-    every winner in winners { winner.branch < tour.visits.size }
-  claim result.size == tour.visits.size
-  claim if is_lawful<R>() {
-    every time in 0..result.size { is_shifted(tour, winners, result, time) }
-  }
-
-  var shifts = List.filled(tour.visits.size, R.identity())
-  for at, winner in winners {
-    invariant if is_lawful<R>() {
-      every time, shift in shifts { shift == own_shift(winners[..at], time) }
-    }
-
-    shifts[winner.branch] = winner.shift
-  }
-
-  for time, visit in tour.visits {
-    invariant if is_lawful<R>() {
-      (every done in 0..time { is_shifted(tour, winners, shifts, done) })
-        and every later in time..shifts.size { shifts[later] == own_shift(winners, later) }
-    }
-
-    if visit.parent is some(parent) { shifts[time] = shifts[parent].then(shifts[time]) }
-  }
-
-  shifts
-}
