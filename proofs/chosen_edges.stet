@@ -5,8 +5,7 @@ part of labels
 
 import ../edge { satisfies_chosen }
 import ../search/sifting/evidence { stay_among }
-import ../search/sifting/guess { are_even, can_agree, includes, satisfy_chosen }
-import ../search/sifting/votes { is_settled }
+import ../search/sifting/kept { are_even, can_agree, includes, is_settled, satisfy_chosen }
 
 proof fn agreement_carries_over<Node: Key + Owned + Copy, R: Relation>(
   edges: [Edge<Node, R>],

@@ -26,7 +26,9 @@ sieve.stet is `sift`'s way in. It makes a first guess, and then improves it in r
 
 | File | What it's for |
 |-|-|
-| guess.stet | A value for each node, and the edges that those satisfy. It also makes the first guess. |
+| kept.stet | The words that claims use for the kept edges. |
+| guess.stet | A value for each node, and the edges that those satisfy. |
+| trees.stet | Makes the first guess. |
 | tour.stet | Starts a round, by finding the *loose branches*, which hang by one pair of nodes. |
 | votes.stet | Finds the branches whose ties are outvoted. |
 | swaps.stet | Ends a round, by shifting as many of those branches as it can. |

@@ -8,7 +8,7 @@ part proofs/meetings
 import ../../relation { Relation }
 import ../graph { Graph, Move }
 import ../routes { is_route, reversed_walk }
-import ./guess { joins_pieces }
+import ./kept { joins_pieces }
 import ./ways { Way, are_ways, has_way, move_between }
 
 pub spec fn is_kept_route<R: Relation>(

@@ -11,7 +11,8 @@ import ../graph { Graph, Move }
 import ../routes { is_simple, is_twisted }
 import ../turning { from_earliest_edge, loop_turns, starts_at_earliest_edge }
 import ./detours { shortest_way_back }
-import ./guess { Guess, can_agree, joins_pieces }
+import ./guess { Guess }
+import ./kept { can_agree, joins_pieces }
 import ./tour { Tour }
 import ./votes { is_round }
 import ./ways { Way, are_ways, kept_ways }

@@ -7,10 +7,12 @@ import ../../relation { Relation, is_lawful, law_is_broken }
 import ../forest { Forest, Place, agrees, tree_stays_inside }
 import ../graph { Graph }
 import ./evidence { Evidence }
-import ./guess { Guess, are_even, can_agree, first_guess, includes, joins_pieces, satisfy_chosen }
+import ./guess { Guess }
+import ./kept { are_even, can_agree, includes, is_settled, joins_pieces, satisfy_chosen }
 import ./swaps { swapped }
 import ./tour { Tour }
-import ./votes { find_blocs, is_round, is_settled }
+import ./trees { first_guess }
+import ./votes { find_blocs, is_round }
 
 // Only the roots and the values of the places mean anything. If the edges all agree, there's
 // nothing to explain, and no evidence.

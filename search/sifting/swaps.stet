@@ -4,7 +4,8 @@ part proofs/gains
 
 import ../../relation { Relation, is_lawful }
 import ../graph { Graph }
-import ./guess { Guess, includes, joins_pieces }
+import ./guess { Guess }
+import ./kept { includes, joins_pieces }
 import ./tour { Tour }
 import ./votes { Bloc, is_bloc, is_round }
 

@@ -7,12 +7,11 @@
 
 part proofs/allies, proofs/outvoting
 
-import ../../edge { drops_only }
 import ../../relation { Relation, is_lawful }
 import ../graph { Graph, Move, has_no_repeats }
 import ../routes { mending_shift }
-import ./guess { Guess, can_agree, joins_pieces }
-import ./proofs/exchanges { kept_count }
+import ./guess { Guess }
+import ./kept { is_settled, joins_pieces }
 import ./tour { Tour, arrival_is_a_tie, branches_nest }
 
 // A move across a set-aside edge. `to` is the time that it leads to, and `reach` is the largest
@@ -80,20 +79,6 @@ pub spec fn is_bloc<R: Relation>(
   bloc: Bloc<R>,
 ) -> Bool {
   is_majority(graph, is_trusted, guess, tour, bloc.branch, bloc.shift, bloc.voters)
-}
-
-// Whether no more edges could be kept by giving up some untrusted ones between two nodes, or none.
-pub spec fn is_settled<R: Relation>(graph: Graph<R>, is_trusted: [Bool], is_kept: [Bool]) -> Bool {
-  is_trusted.size == is_kept.size and every is_chosen: [Bool] {
-    every a: Size {
-      every b: Size {
-        if drops_only(graph.edges, is_trusted, is_kept, is_chosen, a, b)
-            and can_agree(graph, is_chosen) {
-          kept_count(is_chosen) <= kept_count(is_kept)
-        }
-      }
-    }
-  }
 }
 
 // Returns some blocs, if any ties are outvoted.

@@ -1,6 +1,6 @@
 // Counts the edges that are kept, when some are exchanged for others.
 
-pub spec fn kept_count(is_kept: [Bool]) -> Int { is_kept.count(flag => flag) }
+import ../kept { kept_count }
 
 // If no more than these are lost, and all of those are won, the count goes up by the difference.
 pub proof fn exchange_gains(before: [Bool], after: [Bool], is_lost: [Bool], won: [Size]) {

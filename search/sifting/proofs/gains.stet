@@ -5,13 +5,13 @@ part of swaps
 import ../../../algebra { regroups, undoes }
 import ../../graph { Move, relation_of }
 import ../../routes { move_is_satisfied }
-import ../guess { are_even, is_even }
+import ../kept { are_even, is_even, kept_count }
 import ../tour {
   branch_follows_parents, branches_nest, loose_branch_has_only_ties, marks_change_at_borders,
   root_is_shared, ties_are_counted,
 }
 import ../votes { edge_stays_in_its_tree }
-import ./exchanges { exchange_gains, kept_count }
+import ./exchanges { exchange_gains }
 
 spec fn Turf.is_nearest(self, tour: Tour, time: Int, found: Size?) -> Bool {
   @fates.size == tour.visits.size

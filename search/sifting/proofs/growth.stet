@@ -1,10 +1,11 @@
 // Shows that the first guess joins each piece, and keeps the trusted edges if they agree.
 
-part of guess
+part of trees
 
 import ../../../algebra { drifts_differ }
 import ../../graph { relation_of }
-import ../../routes { move_is_satisfied }
+import ../../routes { is_satisfied, mending_shift, move_is_satisfied }
+import ../kept { are_even, is_even, satisfy_chosen }
 
 spec fn starts_inside<R: Relation>(graph: Graph<R>, is_reached: [Bool], move: Move) -> Bool {
   move.edge < graph.edges.size and is_reached.get(graph.start(move)) == true

@@ -3,7 +3,7 @@
 part of detours
 
 import ../../routes { backward }
-import ../guess { is_even }
+import ../kept { is_even }
 
 // Whether a kept move leads from each marked node to one that's nearer home.
 spec fn are_marks<R: Relation>(

@@ -3,12 +3,14 @@
 
 part of votes
 
+import ../../../edge { drops_only }
 import ../../routes { is_satisfied }
-import ../guess { drift, drift_crosses, is_even, satisfy_chosen }
+import ../kept { is_even, kept_count, satisfy_chosen }
 import ../tour {
   Visit, firm_branch_is_held, kept_edge_stays_in_its_tree, marks_change_at_borders, root_is_shared,
   ties_are_counted,
 }
+import ../trees { drift, drift_crosses }
 import ./exchanges { exchange_costs, won_among }
 
 spec fn are_nested(tour: Tour, branches: [Size]) -> Bool {

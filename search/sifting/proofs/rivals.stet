@@ -3,7 +3,7 @@
 part of evidence
 
 import ../../routes { is_satisfied }
-import ../guess { satisfy_chosen }
+import ../kept { satisfy_chosen }
 import ../tour { loose_branch_has_only_ties, ties_are_counted }
 import ../votes { branch_between, exchange_frees_a_branch, inward }
 
