@@ -72,7 +72,8 @@ pub fn solve<Node: Key + Owned + Copy, R: Relation>(edges: [Edge<Node, R>]) -> O
     is_shortest_contradiction(edges, found.steps) and has_no_shortcut(edges, found.steps)
   }
 
-  // A loop of up to 32 edges never has a shortcut.
+  // A loop of up to 32 edges never has a shortcut. The number is spelled out here, so that a change
+  // to the search's `most_stops` can't weaken the promise.
   claim if result is :contradiction(found) and found.steps.size <= 32 {
     has_no_shortcut(edges, found.steps)
   }

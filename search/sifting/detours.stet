@@ -216,10 +216,10 @@ fn Search.grow<R: Relation>(
 
   var next = List<Size>()
   for done, node in @frontier {
-    invariant is_growing(graph, is_kept, home, old self, @marks, done, next) and @avoids(other)
+    invariant is_widening(graph, is_kept, home, old self, @marks, done, next) and @avoids(other)
 
     for at, way in ways[node] {
-      invariant is_growing(graph, is_kept, home, old self, @marks, done, next) and @avoids(other)
+      invariant is_widening(graph, is_kept, home, old self, @marks, done, next) and @avoids(other)
       invariant every earlier in 0..at { @marks.has(ways[node][earlier].to) }
 
       if other.marks.has(way.to) { return way.move }
@@ -237,11 +237,11 @@ fn Search.grow<R: Relation>(
       @marks.get(way.to) is some(mark) and mark.depth <= @radius + 1
     }
 
-    prove is_followed(graph, is_kept, @marks, node, @radius)
+    prove has_marked_neighbors(graph, is_kept, @marks, node, @radius)
   }
 
   prove every node, mark in (old self).marks {
-    is_followed(graph, is_kept, @marks, node, mark.depth)
+    has_marked_neighbors(graph, is_kept, @marks, node, mark.depth)
   }
 
   @cost = next.sum(node => i128(ways[node].size))

@@ -30,7 +30,7 @@ pub type Tour {
 
 // Whether this is a tour of those edges, as the comments above describe.
 pub spec fn Tour.is_of<R: Relation>(self, graph: Graph<R>, is_kept: [Bool]) -> Bool {
-  is_walk(graph, is_kept, @visits, @times) and every time, branch in @branches {
+  is_depth_first(graph, is_kept, @visits, @times) and every time, branch in @branches {
     is_measured(graph, is_kept, @visits, @times, time, branch)
   }
 }
@@ -100,12 +100,12 @@ pub spec fn Tour.hangs_by<R: Relation>(
 
 fn walk<R: Relation>(graph: Graph<R>, is_kept: [Bool]) -> (List<Visit>, List<Size>) {
   proved require is_kept.size == graph.edges.size
-  claim is_walk(graph, is_kept, result.0, result.1)
+  claim is_depth_first(graph, is_kept, result.0, result.1)
 
   var visits = List<Visit>(), times = List.filled(graph.node_count(), Size(0))
   var is_seen = List.filled(graph.node_count(), false), pending = List<Visit>()
   for first in 0..graph.node_count() {
-    invariant is_walk_so_far(graph, is_kept, visits, times, is_seen) and pending.is_empty()
+    invariant is_depth_first_so_far(graph, is_kept, visits, times, is_seen) and pending.is_empty()
     invariant every earlier in 0..first { is_seen[earlier] }
     invariant every move: Move {
       is_followed(graph, is_kept, visits, times, is_seen, pending, move)
@@ -113,7 +113,7 @@ fn walk<R: Relation>(graph: Graph<R>, is_kept: [Bool]) -> (List<Visit>, List<Siz
 
     pending.push(Visit { node: first, root: visits.size, parent: none, arrival: none })
     while pending.pop() is some(visit) {
-      invariant is_walk_so_far(graph, is_kept, visits, times, is_seen)
+      invariant is_depth_first_so_far(graph, is_kept, visits, times, is_seen)
       invariant are_pending(graph, is_kept, visits, pending)
       invariant every earlier in 0..first { is_seen[earlier] }
       invariant is_seen[first] or (pending.size == 1 and pending[0].node == first)
@@ -152,7 +152,7 @@ fn measure<R: Relation>(
   visits: [Visit],
   times: [Size],
 ) -> List<Branch> {
-  proved require is_walk(graph, is_kept, visits, times)
+  proved require is_depth_first(graph, is_kept, visits, times)
   claim result.size == visits.size
   claim every time, branch in result { is_measured(graph, is_kept, visits, times, time, branch) }
 
@@ -197,7 +197,7 @@ fn count_ties<R: Relation>(
   visits: [Visit],
   times: [Size],
 ) -> List<Ties> {
-  proved require is_walk(graph, is_kept, visits, times), is_trusted.size == is_kept.size
+  proved require is_depth_first(graph, is_kept, visits, times), is_trusted.size == is_kept.size
   claim are_counted(graph, is_kept, is_trusted, visits, times, graph.edges.size, result)
 
   var ties = List.filled(visits.size, Ties {})

@@ -100,7 +100,7 @@ fn guess_by_rank<R: Relation>(graph: Graph<R>, is_trusted: [Bool], ranks: [F64])
     growth.reach(graph, is_trusted, ranks, root)
     while growth.next_move(graph, proof_only(is_trusted)) is some(move) {
       invariant growth.is_of(graph, is_trusted)
-        and is_growing(graph, is_trusted, growth.is_reached, values)
+        and are_trees_so_far(graph, is_trusted, growth.is_reached, values)
       decreases growth.is_reached.count(is_reached => not is_reached)
 
       proof move_is_taken(graph, is_trusted, growth.is_reached, values, move)
@@ -162,7 +162,7 @@ fn Growth.next_move<R: Relation>(
   claim @is_reached == old @is_reached and @is_sound(graph, is_trusted)
   claim every other: Move { @has_if_needed(graph, is_trusted, other) or result == other }
   claim if result is some(move) {
-    is_next(graph, is_trusted, @is_reached, move)
+    is_next_move(graph, is_trusted, @is_reached, move)
   } else {
     every move: Move { not leads_out(graph, @is_reached, move) }
   }

@@ -22,7 +22,7 @@ spec fn are_sound<R: Relation>(
   end: Int,
 ) -> Bool {
   is_kept.size == graph.edges.size and ways.size == graph.node_count() and every node, own in ways {
-    are_in_order(own) and every way in own {
+    are_by_neighbor(own) and every way in own {
       is_kept.get(way.move.edge) == true
         and graph.start(way.move) == node
         and graph.end(way.move) == way.to
@@ -31,7 +31,7 @@ spec fn are_sound<R: Relation>(
   }
 }
 
-spec fn are_in_order(ways: [Way]) -> Bool {
+spec fn are_by_neighbor(ways: [Way]) -> Bool {
   every last in 0..ways.size {
     every first in 0..last { ways[first].to <= ways[last].to }
   }

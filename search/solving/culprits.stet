@@ -75,10 +75,14 @@ fn tally<R: Relation>(graph: Graph<R>, survey: Survey<R>) -> (List<Int>, List<Cr
   (opened, violated)
 }
 
-data Stops { start: Size, end: Size }
+data Stretch { start: Size, end: Size }
 
 // Returns the stops after which one shift would mend all of these crossings.
-fn mendable_stops<R: Relation>(graph: Graph<R>, survey: Survey<R>, violated: [Crossing]) -> Stops {
+fn mendable_stops<R: Relation>(
+  graph: Graph<R>,
+  survey: Survey<R>,
+  violated: [Crossing],
+) -> Stretch {
   proved require survey.is_of(graph),
     every crossing in violated { survey.is_crossing(graph, crossing) }
   claim if is_lawful<R>() {
@@ -87,7 +91,7 @@ fn mendable_stops<R: Relation>(graph: Graph<R>, survey: Survey<R>, violated: [Cr
     }
   }
 
-  var stops = Stops { start: 0, end: survey.moves.size }, common_shift: R? = none
+  var stops = Stretch { start: 0, end: survey.moves.size }, common_shift: R? = none
   for at, crossing in violated {
     invariant (common_shift is none) == (at == 0)
     invariant if is_lawful<R>() {
@@ -102,7 +106,7 @@ fn mendable_stops<R: Relation>(graph: Graph<R>, survey: Survey<R>, violated: [Cr
     }
 
     shift = survey.shift_to_mend(graph, crossing)
-    if common_shift is some(earlier) and earlier != shift { return Stops { start: 0, end: 0 } }
+    if common_shift is some(earlier) and earlier != shift { return Stretch { start: 0, end: 0 } }
     common_shift = shift
     stops.start = max(stops.start, crossing.first_stop)
     stops.end = min(stops.end, crossing.last_stop)

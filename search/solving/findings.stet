@@ -14,7 +14,7 @@ import ../turning { starts_at_earliest_edge }
 import ./chords { without_chords }
 import ./culprits { find_culprits }
 import ./loops { first_survey, shortened, shortest_loop }
-import ./shortcuts { without_shortcuts }
+import ./shortcuts { most_stops, without_shortcuts }
 
 pub type Finding<R: Relation> = agreement(Forest<R>) | conflict(Conflict)
 
@@ -31,7 +31,7 @@ pub fn examine<R: Relation>(graph: Graph<R>) -> Finding<R> {
     is_twisted(graph, moves)
       and is_simple(graph, moves)
       and starts_at_earliest_edge(moves)
-      and if moves.size <= 32 { is_taut(graph, moves) }
+      and if moves.size <= most_stops { is_taut(graph, moves) }
   }
 
   claim if is_lawful<R>() and result is :conflict(Conflict { culprits, .. }) {
@@ -44,7 +44,7 @@ pub fn examine<R: Relation>(graph: Graph<R>) -> Finding<R> {
     if culprits.size > 0 {
       is_shortest(graph, moves) and is_taut(graph, moves)
     } else {
-      moves.size <= 32 or has_no_chord(graph, moves)
+      moves.size <= most_stops or has_no_chord(graph, moves)
     }
   }
 
@@ -60,7 +60,7 @@ pub fn examine<R: Relation>(graph: Graph<R>) -> Finding<R> {
 
   moves = without_shortcuts(graph, short)
   proof {
-    if moves.size <= 32 { taut_loop_is_simple(graph, moves) }
+    if moves.size <= most_stops { taut_loop_is_simple(graph, moves) }
     if is_lawful<R>() and culprits.size > 0 { shortest_loop_is_taut(graph, moves) }
   }
 

@@ -106,7 +106,7 @@ internal fn shortest_loop<R: Relation>(graph: Graph<R>, culprit: Size) -> List<M
     }
 
     invariant every done in 0..index {
-      if is_bridge(graph, forest, culprit, done) {
+      if joins_trees(graph, forest, culprit, done) {
         any move in bridges { move.edge == done }
       }
     }
@@ -130,7 +130,7 @@ internal fn shortest_loop<R: Relation>(graph: Graph<R>, culprit: Size) -> List<M
 
 // Each shortcut costs a survey of the whole graph, and a large one can offer thousands that each
 // save one edge. Ordinary meshes of a million edges have been seen to need up to half of this.
-const most_shortcuts = 32
+const most_surveys = 32
 
 // Takes the best shortcut that a survey shows, until it shows none or enough have been taken. A
 // survey can miss one that passes through the tree of a third stop.
@@ -139,7 +139,7 @@ internal fn shortened<R: Relation>(graph: Graph<R>, take first: Survey<R>) -> Su
   claim result.is_of(graph)
 
   var survey = first
-  for _ in 0..most_shortcuts {
+  for _ in 0..most_surveys {
     // Each loop is again contradictory, and visits no node twice.
     invariant survey.is_of(graph)
 

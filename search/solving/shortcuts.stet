@@ -1,5 +1,5 @@
-// Rules out every shortcut in a loop of up to 32 edges. A shortcut is a route between two of the
-// loop's stops that's shorter than both ways along the loop.
+// Rules out every shortcut in a loop of up to `most_stops` edges. A shortcut is a route between two
+// of the loop's stops that's shorter than both ways along the loop.
 //
 // Any shortcut also shortens the way from some stop to the one that's halfway around from it. So
 // this searches a quarter of the loop's length from each stop, and sees whether the searches from
@@ -19,14 +19,15 @@ import ../turning {
 // A set of stops, with a bit for each.
 type Stops = u32
 
-const most_stops = 32
+// The longest loop that's searched, which is as many stops as a `Stops` has bits.
+internal const most_stops = 32
 
 fn only(stop: Size) -> Stops { Stops(1) << stop }
 
 // A route from a stop to the one that's `size / 2` moves further on, in fewer moves than that.
 data Shortcut { stop: Size, route: List<Move> }
 
-spec fn is_shortcut<R: Relation>(graph: Graph<R>, stops: [Size], shortcut: Shortcut) -> Bool {
+spec fn cuts_to_opposite<R: Relation>(graph: Graph<R>, stops: [Size], shortcut: Shortcut) -> Bool {
   shortcut.stop < stops.size
     and shortcut.route.size < stops.size / 2
     and is_route(
@@ -42,7 +43,11 @@ spec fn is_shortcut<R: Relation>(graph: Graph<R>, stops: [Size], shortcut: Short
 internal fn without_shortcuts<R: Relation>(graph: Graph<R>, given: [Move]) -> List<Move> {
   proved require is_twisted(graph, given)
   claim is_twisted(graph, result) and result.size <= given.size and starts_at_earliest_edge(result)
-  claim if result.size <= 32 { is_taut(graph, result) } else { is_as_good(graph, result, given) }
+  claim if result.size <= most_stops {
+    is_taut(graph, result)
+  } else {
+    is_as_good(graph, result, given)
+  }
 
   var moves = from_earliest_edge(given)
   proof loop_turns(graph, given, moves)
@@ -70,7 +75,7 @@ fn find_shortcut<R: Relation>(graph: Graph<R>, links: [(Size, Size)], stops: [Si
   require stops.size <= most_stops
   proved require links == links_of(graph), every node in stops { node < graph.node_count() }
   claim if result is some(shortcut) {
-    is_shortcut(graph, stops, shortcut)
+    cuts_to_opposite(graph, stops, shortcut)
   } else {
     is_tight(links, stops)
   }
@@ -211,7 +216,7 @@ fn contradictory_half<R: Relation>(
   moves: [Move],
   shortcut: Shortcut,
 ) -> List<Move> {
-  proved require is_twisted(graph, moves), is_shortcut(graph, stops_of(graph, moves), shortcut)
+  proved require is_twisted(graph, moves), cuts_to_opposite(graph, stops_of(graph, moves), shortcut)
   claim is_twisted(graph, result) and result.size < moves.size
 
   around = moves[shortcut.stop..] + moves[..shortcut.stop]

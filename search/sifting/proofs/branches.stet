@@ -11,7 +11,7 @@ spec fn are_under(visits: [Visit], top: Int, end: Int) -> Bool {
 }
 
 // Whether a visit could be made at that time, by a depth-first walk.
-spec fn is_next<R: Relation>(
+spec fn is_next_visit<R: Relation>(
   graph: Graph<R>,
   is_kept: [Bool],
   visits: [Visit],
@@ -33,7 +33,7 @@ spec fn is_next<R: Relation>(
     and graph.end(move) == visit.node
 }
 
-spec fn is_walk<R: Relation>(
+spec fn is_depth_first<R: Relation>(
   graph: Graph<R>,
   is_kept: [Bool],
   visits: [Visit],
@@ -46,11 +46,11 @@ spec fn is_walk<R: Relation>(
       if is_kept.get(move.edge) == true { is_nested(graph, visits, times, move) }
     })
     and every time, visit in visits {
-      is_next(graph, is_kept, visits, visit, time) and times[visit.node] == time
+      is_next_visit(graph, is_kept, visits, visit, time) and times[visit.node] == time
     }
 }
 
-spec fn is_walk_so_far<R: Relation>(
+spec fn is_depth_first_so_far<R: Relation>(
   graph: Graph<R>,
   is_kept: [Bool],
   visits: [Visit],
@@ -63,7 +63,7 @@ spec fn is_walk_so_far<R: Relation>(
       if is_seen[node] { time < visits.size and visits[time].node == node }
     })
     and every time, visit in visits {
-      is_next(graph, is_kept, visits, visit, time)
+      is_next_visit(graph, is_kept, visits, visit, time)
         and is_seen[visit.node]
         and times[visit.node] == time
     }
@@ -76,7 +76,7 @@ spec fn are_pending<R: Relation>(
   visits: [Visit],
   pending: [Visit],
 ) -> Bool {
-  (every visit in pending { is_next(graph, is_kept, visits, visit, visits.size) })
+  (every visit in pending { is_next_visit(graph, is_kept, visits, visit, visits.size) })
     and every last in 0..pending.size {
       every first in 0..last {
         pending[first].parent is some(parent) and is_under(pending[last], parent)

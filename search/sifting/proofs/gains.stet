@@ -25,7 +25,7 @@ spec fn Turf.is_nearest(self, tour: Tour, time: Int, found: Size?) -> Bool {
     }
 }
 
-spec fn are_nested(tour: Tour) -> Bool {
+spec fn is_well_nested(tour: Tour) -> Bool {
   (every inner in 0..tour.visits.size {
     every outer in 0..inner {
       if tour.holds(outer, inner) {
@@ -43,7 +43,7 @@ spec fn are_nested(tour: Tour) -> Bool {
 spec fn Turf.is_of(self, tour: Tour) -> Bool {
   @nearest.size == tour.visits.size
     and @fates.size == tour.visits.size
-    and are_nested(tour)
+    and is_well_nested(tour)
     and every time, branch in @nearest { @is_nearest(tour, time, branch) }
 }
 

@@ -31,7 +31,7 @@ spec fn trust_leads_out<R: Relation>(
 }
 
 // Whether a move leads out of the trees, and is trusted if any that does is.
-spec fn is_next<R: Relation>(
+spec fn is_next_move<R: Relation>(
   graph: Graph<R>,
   is_trusted: [Bool],
   is_reached: [Bool],
@@ -148,7 +148,7 @@ spec fn is_trusting_so_far<R: Relation>(
   }
 }
 
-spec fn is_growing<R: Relation>(
+spec fn are_trees_so_far<R: Relation>(
   graph: Graph<R>,
   is_trusted: [Bool],
   is_reached: [Bool],
@@ -172,9 +172,9 @@ proof fn root_is_reached<R: Relation>(
   values: [R],
   root: Size,
 ) {
-  require is_growing(graph, is_trusted, is_reached, values), is_reached.get(root) == false
+  require are_trees_so_far(graph, is_trusted, is_reached, values), is_reached.get(root) == false
   require every move: Move { not leads_out(graph, is_reached, move) }
-  claim is_growing(graph, is_trusted, is_reached.with_item_at(root, true), values)
+  claim are_trees_so_far(graph, is_trusted, is_reached.with_item_at(root, true), values)
 
   after = is_reached.with_item_at(root, true)
 
@@ -209,9 +209,9 @@ proof fn move_is_taken<R: Relation>(
   values: [R],
   move: Move,
 ) {
-  require is_growing(graph, is_trusted, is_reached, values),
-    is_next(graph, is_trusted, is_reached, move)
-  claim is_growing(
+  require are_trees_so_far(graph, is_trusted, is_reached, values),
+    is_next_move(graph, is_trusted, is_reached, move)
+  claim are_trees_so_far(
     graph,
     is_trusted,
     is_reached.with_item_at(graph.end(move), true),
@@ -241,7 +241,7 @@ proof fn move_keeps_trust<R: Relation>(
 ) {
   require is_lawful<R>(), is_reached.size == graph.node_count(), values.size == is_reached.size
   require is_trusted.size == graph.edges.size, satisfy_chosen(graph, others, is_trusted)
-  require is_next(graph, is_trusted, is_reached, move),
+  require is_next_move(graph, is_trusted, is_reached, move),
     is_trusting_so_far(graph, is_trusted, is_reached, values, others)
 
   spec node = graph.end(move)
@@ -277,7 +277,7 @@ proof fn all_are_reached<R: Relation>(
 ) {
   require is_lawful<R>(),
     guess.is_of(graph),
-    is_growing(graph, is_trusted, is_reached, guess.values)
+    are_trees_so_far(graph, is_trusted, is_reached, guess.values)
   require not is_reached.has(false)
   claim is_good_start(graph, is_trusted, guess.is_kept)
 }

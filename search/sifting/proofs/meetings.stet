@@ -27,7 +27,7 @@ spec fn are_marks<R: Relation>(
 }
 
 // Whether every kept move from a node leads to one that's marked, and at most a step further out.
-spec fn is_followed<R: Relation>(
+spec fn has_marked_neighbors<R: Relation>(
   graph: Graph<R>,
   is_kept: [Bool],
   marks: Map<Size, Mark>,
@@ -46,7 +46,7 @@ spec fn Search.is_of<R: Relation>(self, graph: Graph<R>, is_kept: [Bool], home: 
     and (every node in @frontier { @marks.get(node)?.depth == @radius })
     and every node, mark in @marks {
       mark.depth <= @radius
-        and (@frontier.has(node) or is_followed(graph, is_kept, @marks, node, mark.depth))
+        and (@frontier.has(node) or has_marked_neighbors(graph, is_kept, @marks, node, mark.depth))
     }
 }
 
@@ -55,7 +55,7 @@ spec fn Search.avoids(self, other: Search) -> Bool {
 }
 
 // Whether the marks are a search's and the next nodes', once its first few have been followed.
-spec fn is_growing<R: Relation>(
+spec fn is_widening<R: Relation>(
   graph: Graph<R>,
   is_kept: [Bool],
   home: Size,
@@ -72,7 +72,7 @@ spec fn is_growing<R: Relation>(
       marks.get(node) is some(mark) and mark.depth == search.radius + 1
     })
     and every at in 0..done {
-      is_followed(graph, is_kept, marks, search.frontier[at], search.radius)
+      has_marked_neighbors(graph, is_kept, marks, search.frontier[at], search.radius)
     }
 }
 
@@ -87,7 +87,7 @@ proof fn node_is_marked<R: Relation>(
   next: [Size],
   move: Move,
 ) {
-  require is_growing(graph, is_kept, home, search, before, done, next),
+  require is_widening(graph, is_kept, home, search, before, done, next),
     is_kept.get(move.edge) == true
 
   spec end = graph.end(move)
@@ -99,7 +99,7 @@ proof fn node_is_marked<R: Relation>(
   require after.size == before.size + 1,
     every node: Size { node == end or after.get(node) == before.get(node) }
 
-  claim is_growing(graph, is_kept, home, search, after, done, next + [end])
+  claim is_widening(graph, is_kept, home, search, after, done, next + [end])
 
   prove are_marks(graph, is_kept, home, after)
 }
@@ -213,7 +213,7 @@ proof fn route_is_longer_still<R: Relation>(
   search_follows_route(graph, is_kept, from, out, route[..at], graph.start(move))
   search_follows_route(graph, is_kept, to, back, backward(route[at + 1..]), graph.end(move))
   prove not out.marks.has(graph.end(move)) and not back.marks.has(graph.start(move))
-  prove not is_followed(
+  prove not has_marked_neighbors(
     graph,
     is_kept,
     back.marks,

@@ -13,7 +13,7 @@ import ../../routes {
 }
 
 // Whether an edge other than the culprit joins two trees.
-spec fn is_bridge<R: Relation>(
+spec fn joins_trees<R: Relation>(
   graph: Graph<R>,
   forest: Forest<R>,
   culprit: Size,
@@ -40,7 +40,7 @@ spec fn is_far_around<R: Relation>(
     and forest.is_root(edge.from)
     and forest.is_root(edge.to)
     and every index, other in graph.edges {
-      if is_bridge(graph, forest, culprit, index) {
+      if joins_trees(graph, forest, culprit, index) {
         forest.places[other.from].depth + 1 + forest.places[other.to].depth >= bound
       }
     }
@@ -233,9 +233,9 @@ proof fn culprit_has_a_bridge<R: Relation>(graph: Graph<R>, forest: Forest<R>, c
     is_inconsistent(graph),
     is_culprit(graph, culprit),
     is_far_around(graph, forest, culprit, 1)
-  claim any index in 0..graph.edges.size { is_bridge(graph, forest, culprit, index) }
+  claim any index in 0..graph.edges.size { joins_trees(graph, forest, culprit, index) }
 
-  if every index in 0..graph.edges.size { not is_bridge(graph, forest, culprit, index) } {
+  if every index in 0..graph.edges.size { not joins_trees(graph, forest, culprit, index) } {
     no_twist_is_shorter(graph, forest, culprit, Size.max_items())
   }
 }

@@ -4,7 +4,7 @@ part of shortcuts
 
 spec fn are_the_only_marks(stops: [Size], marks: [Stops]) -> Bool {
   every node, set in marks {
-    every stop in 0..32 {
+    every stop in 0..most_stops {
       if holds(set, stop) { stops.get(stop) == node }
     }
   }
@@ -13,7 +13,7 @@ spec fn are_the_only_marks(stops: [Size], marks: [Stops]) -> Bool {
 // Whether each new mark has come across a link.
 spec fn has_only_spread(links: [(Size, Size)], near: [Stops], further: [Stops]) -> Bool {
   further.size == near.size and every node, set in further {
-    every stop in 0..32 {
+    every stop in 0..most_stops {
       if holds(set, stop) and not holds(near[node], stop) {
         any link in links {
           (link.0 == node and is_marked(near, link.1, stop))
@@ -94,7 +94,9 @@ proof fn meeting_has_two_stops<R: Relation>(
 ) {
   require is_search(graph.node_count(), links_of(graph), stops, within),
     is_exact(links_of(graph), stops, within)
-  require 2 <= stops.size <= 32, 0 <= way_in <= way_out < within.size, node < graph.node_count()
+  require 2 <= stops.size <= most_stops,
+    0 <= way_in <= way_out < within.size,
+    node < graph.node_count()
   require holds(within[way_out][node] & opposites(within[way_in][node], stops.size), stop)
 
   spec opposite = ahead(stop, stops.size / 2, stops.size)

@@ -43,9 +43,9 @@ spec fn is_tight(links: [(Size, Size)], stops: [Size]) -> Bool {
   }
 }
 
-spec fn holds(set: Stops, stop: Int) -> Bool { 0 <= stop < 32 and ((set >> stop) & 1) == 1 }
+spec fn holds(set: Stops, stop: Int) -> Bool { 0 <= stop < most_stops and ((set >> stop) & 1) == 1 }
 
-spec fn includes(set: Stops, part: Stops) -> Bool { (set | part) == set }
+spec fn has_all(set: Stops, part: Stops) -> Bool { (set | part) == set }
 
 spec fn are_marked(stops: [Size], marks: [Stops]) -> Bool {
   every stop, node in stops { node < marks.size and holds(marks[node], stop) }
@@ -53,19 +53,19 @@ spec fn are_marked(stops: [Size], marks: [Stops]) -> Bool {
 
 spec fn has_spread(links: [(Size, Size)], near: [Stops], further: [Stops]) -> Bool {
   further.size == near.size
-    and (every node in 0..near.size { includes(further[node], near[node]) })
+    and (every node in 0..near.size { has_all(further[node], near[node]) })
     and every link in links {
       link.0 < near.size
         and link.1 < near.size
-        and includes(further[link.0], near[link.1])
-        and includes(further[link.1], near[link.0])
+        and has_all(further[link.0], near[link.1])
+        and has_all(further[link.1], near[link.0])
     }
 }
 
 // More marks undo nothing that a pass has done.
 proof fn marks_are_added(links: [(Size, Size)], near: [Stops], before: [Stops], after: [Stops]) {
   require has_spread(links, near, before), after.size == before.size
-  require every node in 0..before.size { includes(after[node], before[node]) }
+  require every node in 0..before.size { has_all(after[node], before[node]) }
   claim has_spread(links, near, after)
 }
 
@@ -104,7 +104,7 @@ proof fn search_follows_path(
     nearer = if to > from { to - 1 } else if to < from { to + 1 } else { to }
     search_follows_path(node_count, links, stops, within, stop, path, from, nearer, length - 1)
     prove path[to] < node_count
-      and includes(within[length][path[to]], within[length - 1][path[nearer]])
+      and has_all(within[length][path[to]], within[length - 1][path[nearer]])
   }
 }
 
@@ -117,7 +117,9 @@ proof fn searches_meet(
   stop: Size,
   path: [Size],
 ) {
-  require is_search(node_count, links, stops, within), 2 <= stops.size <= 32, stop < stops.size
+  require is_search(node_count, links, stops, within),
+    2 <= stops.size <= most_stops,
+    stop < stops.size
   require within.size == stops.size / 2 / 2 + 1
   require every node in 0..node_count {
     (within[stops.size / 2 / 2][node]
@@ -154,7 +156,10 @@ proof fn searches_meet(
 }
 
 proof fn opposites_meet(out: Stops, back: Stops, stop: Size, size: Size) {
-  require 2 <= size <= 32, stop < size, holds(out, stop), holds(back, ahead(stop, size / 2, size))
+  require 2 <= size <= most_stops,
+    stop < size,
+    holds(out, stop),
+    holds(back, ahead(stop, size / 2, size))
   claim (out & opposites(back, size)) != 0
 }
 
@@ -172,7 +177,7 @@ proof fn no_path_is_shorter(
   path: [Size],
 ) {
   require is_tight(links, stops), is_ring(links, stops), first < stops.size, last < stops.size
-  require is_path(links, path), path.size <= stops.size <= 32
+  require is_path(links, path), path.size <= stops.size <= most_stops
   claim if path[0] == stops[first] and path[path.size - 1] == stops[last] {
     path.size > min((last - first).abs(), stops.size - (last - first).abs())
   }
@@ -187,7 +192,9 @@ proof fn no_path_is_shorter(
 }
 
 proof fn tight_loop_is_taut<R: Relation>(graph: Graph<R>, moves: [Move]) {
-  require is_loop(graph, moves), moves.size <= 32, is_tight(links_of(graph), stops_of(graph, moves))
+  require is_loop(graph, moves),
+    moves.size <= most_stops,
+    is_tight(links_of(graph), stops_of(graph, moves))
   claim is_taut(graph, moves)
 
   prove every route: [Move] {
@@ -210,7 +217,9 @@ proof fn no_route_is_shorter<R: Relation>(
   last: Size,
   route: [Move],
 ) {
-  require is_loop(graph, moves), moves.size <= 32, is_tight(links_of(graph), stops_of(graph, moves))
+  require is_loop(graph, moves),
+    moves.size <= most_stops,
+    is_tight(links_of(graph), stops_of(graph, moves))
   require first < moves.size, last < moves.size
   require is_route(graph, graph.start(moves[first]), route, graph.start(moves[last]))
   claim route.size >= min((last - first).abs(), moves.size - (last - first).abs())
@@ -264,7 +273,7 @@ proof fn shortcut_goes_on(
   distance: Int,
   path: [Size],
 ) {
-  require is_tight(links, stops), is_ring(links, stops), stop < stops.size <= 32
+  require is_tight(links, stops), is_ring(links, stops), stop < stops.size <= most_stops
   require 0 <= distance <= stops.size / 2, is_path(links, path), path[0] == stops[stop]
   require path[path.size - 1] == stops[ahead(stop, distance, stops.size)]
   decreases stops.size / 2 - distance
