@@ -19,30 +19,24 @@ import ./ways { Way, are_ways, kept_ways }
 
 pub type Evidence<R: Relation> {
   pub readonly graph: Graph<R>,
-  pub readonly is_trusted: ProofOnly<List<Bool>>,
   pub readonly guess: ProofOnly<Guess<R>>,
   tour: Tour,
   ways: List<List<Way>>,
 }
-  claim is_round(@graph, @is_trusted, @guess, @tour) and are_ways(@graph, @guess.is_kept, @ways)
+  claim is_round(@graph, @guess, @tour) and are_ways(@graph, @guess.is_kept, @ways)
   claim if is_lawful<R>() { joins_pieces(@graph, @guess.is_kept) }
 
-internal fn Evidence.new(
-  take graph: Graph<R>,
-  is_trusted: [Bool],
-  guess: Guess<R>,
-  take tour: Tour,
-) -> Evidence<R> {
-  proved require is_round(graph, is_trusted, guess, tour)
+internal fn Evidence.new(take graph: Graph<R>, guess: Guess<R>, take tour: Tour) -> Evidence<R> {
+  proved require is_round(graph, guess, tour)
   proved require if is_lawful<R>() { joins_pieces(graph, guess.is_kept) }
-  claim result.is_about(graph, is_trusted, guess.is_kept)
+  claim result.is_about(graph, tour.is_trusted, guess.is_kept)
 
   ways = kept_ways(graph, guess.is_kept)
-  Evidence { graph, is_trusted: proof_only(is_trusted), guess: proof_only(guess), tour, ways }
+  Evidence { graph, guess: proof_only(guess), tour, ways }
 }
 
 pub spec fn Evidence.is_about(self, graph: Graph<R>, is_trusted: [Bool], is_kept: [Bool]) -> Bool {
-  identical(@graph, graph) and @is_trusted == is_trusted and @guess.is_kept == is_kept
+  identical(@graph, graph) and @tour.is_trusted == is_trusted and @guess.is_kept == is_kept
 }
 
 // Whether the moves cross only kept edges and that one.
@@ -88,7 +82,7 @@ pub fn Evidence.rivals(self, aside: Size) -> List<Size> {
   claim are_rising(result, @graph.edges.size)
   claim if is_lawful<R>() and not @guess.is_kept[aside] {
     every index in 0..@graph.edges.size {
-      result.has(index) == is_rival(@graph, @is_trusted, @guess.is_kept, aside, index)
+      result.has(index) == is_rival(@graph, @tour.is_trusted, @guess.is_kept, aside, index)
     }
   }
 
@@ -98,9 +92,9 @@ pub fn Evidence.rivals(self, aside: Size) -> List<Size> {
   rivals.dedup()
   proof if is_lawful<R>() and not @guess.is_kept[aside] {
     prove every index in 0..@graph.edges.size {
-      rivals.has(index) == is_rival(@graph, @is_trusted, @guess.is_kept, aside, index)
+      rivals.has(index) == is_rival(@graph, @tour.is_trusted, @guess.is_kept, aside, index)
     } by {
-      rivals_are_lone_ties(@graph, @is_trusted, @guess, @tour, aside, index)
+      rivals_are_lone_ties(@graph, @guess, @tour, aside, index)
     }
   }
 

@@ -87,7 +87,7 @@ pub fn choose<R: Relation>(take graph: Graph<R>, is_trusted: [Bool]) -> Choice<R
     roots_are_joined(graph, forest, guess.is_kept)
   }
 
-  evidence = Evidence.new(graph, is_trusted, guess, tour)
+  evidence = Evidence.new(graph, guess, tour)
   Choice { places, is_kept: guess.is_kept, evidence }
 }
 
@@ -99,7 +99,8 @@ fn settled<R: Relation>(
 ) -> (Guess<R>, Tour) {
   proved require first.is_of(graph), includes(first.is_kept, is_trusted)
   proved require if is_lawful<R>() { joins_pieces(graph, first.is_kept) }
-  claim is_round(graph, is_trusted, result.0, result.1) and includes(result.0.is_kept, is_trusted)
+  claim is_round(graph, result.0, result.1) and result.1.is_trusted == is_trusted
+  claim includes(result.0.is_kept, is_trusted)
   claim if is_lawful<R>() {
     joins_pieces(graph, result.0.is_kept) and is_settled(graph, is_trusted, result.0.is_kept)
   }
@@ -112,10 +113,10 @@ fn settled<R: Relation>(
     decreases guess.aside_count()
 
     tour = Tour.new(graph, guess.is_kept, is_trusted)
-    blocs = find_blocs(graph, is_trusted, guess, tour)
+    blocs = find_blocs(graph, guess, tour)
     if blocs.is_empty() { return (guess, tour) }
 
-    next = swapped(graph, is_trusted, guess, tour, blocs)
+    next = swapped(graph, guess, tour, blocs)
     if next.aside_count() >= guess.aside_count() or not next.keeps_all(is_trusted) {
       law_is_broken<R>()
     }

@@ -12,30 +12,29 @@ import ./votes { Bloc, is_bloc, is_round }
 // Returns a guess that keeps more edges, since each swap wins more than it loses.
 internal fn swapped<R: Relation>(
   graph: Graph<R>,
-  is_trusted: [Bool],
   guess: Guess<R>,
   tour: Tour,
   blocs: [Bloc<R>],
 ) -> Guess<R> {
-  proved require blocs.size > 0, is_round(graph, is_trusted, guess, tour)
-  proved require every bloc in blocs { is_bloc(graph, is_trusted, guess, tour, bloc) }
+  proved require blocs.size > 0, is_round(graph, guess, tour)
+  proved require every bloc in blocs { is_bloc(graph, guess, tour, bloc) }
   claim result.is_of(graph)
   claim if is_lawful<R>()
       and joins_pieces(graph, guess.is_kept)
-      and includes(guess.is_kept, is_trusted) {
+      and includes(guess.is_kept, tour.is_trusted) {
     joins_pieces(graph, result.is_kept)
-      and includes(result.is_kept, is_trusted)
+      and includes(result.is_kept, tour.is_trusted)
       and result.aside_count() < guess.aside_count()
   }
 
-  winners = winning_blocs(graph, is_trusted, proof_only(guess), tour, blocs)
+  winners = winning_blocs(graph, proof_only(guess), tour, blocs)
   shifts = shifts_by_time(graph, proof_only(guess.is_kept), tour, winners)
   next = Guess.new(
     graph,
     List.filled_by(graph.node_count(), node => shifts[tour.times[node]].then(guess.values[node])),
   )
   proof if is_lawful<R>() and joins_pieces(graph, guess.is_kept) {
-    swaps_gain(Round { graph, is_trusted, guess, tour, winners, shifts, next })
+    swaps_gain(Round { graph, guess, tour, winners, shifts, next })
   }
 
   next
@@ -45,32 +44,31 @@ internal fn swapped<R: Relation>(
 // a later round if its voters cross a winner's branch, or if another's voters have crossed its own.
 fn winning_blocs<R: Relation>(
   graph: Graph<R>,
-  is_trusted: [Bool],
   guess: ProofOnly<Guess<R>>,
   tour: Tour,
   blocs: [Bloc<R>],
 ) -> List<Bloc<R>> {
-  proved require blocs.size > 0, is_round(graph, is_trusted, guess, tour)
-  proved require every bloc in blocs { is_bloc(graph, is_trusted, guess, tour, bloc) }
+  proved require blocs.size > 0, is_round(graph, guess, tour)
+  proved require every bloc in blocs { is_bloc(graph, guess, tour, bloc) }
   claim result.size > 0 and are_apart(graph, tour, result)
-  claim every bloc in result { is_bloc(graph, is_trusted, guess, tour, bloc) }
+  claim every bloc in result { is_bloc(graph, guess, tour, bloc) }
 
   var turf = Turf { nearest: tour.nearest, fates: List.filled(tour.visits.size, :open) }
   var winners = List<Bloc<R>>()
 
   // A wrong edge tends to have more votes against it than the good ones that hang from it do.
   by_size = blocs.sorted_by(bloc => -bloc.size)
-  prove every bloc in by_size { is_bloc(graph, is_trusted, guess, tour, bloc) }
+  prove every bloc in by_size { is_bloc(graph, guess, tour, bloc) }
   for number, bloc in by_size {
     invariant turf.is_of(tour) and (number == 0 or winners.size > 0)
     invariant number > 0 or every fate in turf.fates { fate == :open }
     invariant are_apart(graph, tour, winners)
     invariant every winner in winners {
-      is_bloc(graph, is_trusted, guess, tour, winner) and turf.is_held_by(graph, tour, winner)
+      is_bloc(graph, guess, tour, winner) and turf.is_held_by(graph, tour, winner)
     }
 
     if turf.fates[bloc.branch] == :open and turf.pin_loops(graph, tour, bloc) {
-      proof winner_is_added(graph, is_trusted, guess, tour, turf, winners, bloc)
+      proof winner_is_added(graph, guess, tour, turf, winners, bloc)
       turf.fates[bloc.branch] = :shifted
       winners.push(bloc)
     }

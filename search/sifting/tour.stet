@@ -25,39 +25,30 @@ pub type Tour {
   ties: List<Ties>,
   // The smallest loose branch that holds each time.
   pub readonly nearest: List<Size?>,
+  pub readonly is_trusted: ProofOnly<List<Bool>>,
 }
   claim @branches.size == @visits.size and @ties.size == @visits.size
 
 // Whether this is a tour of those edges, as the comments above describe.
 pub spec fn Tour.is_of<R: Relation>(self, graph: Graph<R>, is_kept: [Bool]) -> Bool {
-  is_depth_first(graph, is_kept, @visits, @times) and every time, branch in @branches {
-    is_measured(graph, is_kept, @visits, @times, time, branch)
-  }
-}
-
-// Whether it also knows the ties, and so which branches are loose.
-pub spec fn Tour.is_weighed<R: Relation>(
-  self,
-  graph: Graph<R>,
-  is_kept: [Bool],
-  is_trusted: [Bool],
-) -> Bool {
-  @is_of(graph, is_kept)
-    and are_counted(graph, is_kept, is_trusted, @visits, @times, graph.edges.size, @ties)
+  is_depth_first(graph, is_kept, @visits, @times)
+    and (every time, branch in @branches {
+      is_measured(graph, is_kept, @visits, @times, time, branch)
+    })
+    and are_counted(graph, is_kept, @is_trusted, @visits, @times, graph.edges.size, @ties)
     and @nearest.size == @visits.size
-    and every time, branch in @nearest { @is_nearest(time, branch) }
+    and every time, found in @nearest { is_nearest(@visits, @branches, @ties, time, found) }
 }
 
 internal fn Tour.new<R: Relation>(graph: Graph<R>, is_kept: [Bool], is_trusted: [Bool]) -> Tour {
   proved require is_kept.size == graph.edges.size, is_trusted.size == is_kept.size
-  claim result.is_weighed(graph, is_kept, is_trusted)
+  claim result.is_of(graph, is_kept) and result.is_trusted == is_trusted
 
   (visits, times) = walk(graph, is_kept)
   branches = measure(graph, is_kept, visits, times)
   ties = count_ties(graph, is_kept, is_trusted, visits, times)
-  bare = Tour { visits, times, branches, ties, nearest: [] }
-  nearest = nearest_loose(graph, proof_only(is_kept), bare)
-  Tour { ..bare, nearest }
+  nearest = nearest_loose(graph, proof_only(is_kept), visits, proof_only(times), branches, ties)
+  Tour { visits, times, branches, ties, nearest, is_trusted: proof_only(is_trusted) }
 }
 
 // Returns the first time after a branch.
@@ -78,11 +69,15 @@ pub spec fn Tour.is_crossed<R: Relation>(self, graph: Graph<R>, branch: Int, ind
     and @separates(branch, from, to)
 }
 
-// Whether a branch hangs by just its ties, and none of them is trusted.
 internal fn Tour.is_loose(self, branch: Size) -> Bool {
-  @visits[branch].parent is not none
-    and not @ties[branch].is_any_trusted
-    and @branches[branch].earliest >= branch
+  hangs_loose(@visits, @branches, @ties, branch)
+}
+
+// Whether a branch hangs by just its ties, and none of them is trusted.
+fn hangs_loose(visits: [Visit], branches: [Branch], ties: [Ties], branch: Size) -> Bool {
+  visits[branch].parent is not none
+    and not ties[branch].is_any_trusted
+    and branches[branch].earliest >= branch
 }
 
 internal fn Tour.tie_count(self, branch: Size) -> Size { @ties[branch].count }
@@ -218,16 +213,24 @@ fn count_ties<R: Relation>(
 fn nearest_loose<R: Relation>(
   graph: Graph<R>,
   is_kept: ProofOnly<List<Bool>>,
-  tour: Tour,
+  visits: [Visit],
+  times: ProofOnly<List<Size>>,
+  branches: [Branch],
+  ties: [Ties],
 ) -> List<Size?> {
-  proved require tour.is_of(graph, is_kept)
-  claim result.size == tour.visits.size
-    and every time, branch in result { tour.is_nearest(time, branch) }
+  proved require is_depth_first(graph, is_kept, visits, times)
+  proved require branches.size == visits.size, ties.size == visits.size
+  proved require every time, branch in branches {
+    is_measured(graph, is_kept, visits, times, time, branch)
+  }
+
+  claim result.size == visits.size
+    and every time, found in result { is_nearest(visits, branches, ties, time, found) }
 
   var nearest = List<Size?>()
-  for time, visit in tour.visits {
+  for time, visit in visits {
     inherited = if visit.parent is some(parent) { nearest[parent] } else { none }
-    nearest.push(if tour.is_loose(time) { time } else { inherited })
+    nearest.push(if hangs_loose(visits, branches, ties, time) { time } else { inherited })
   }
 
   nearest

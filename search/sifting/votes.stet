@@ -23,25 +23,19 @@ data Vote<R: Relation> { move: Move, to: Size, reach: Size, shift: R }
 pub data Bloc<R: Relation> { branch: Size, shift: R, size: Size, voters: List<Move> }
 
 // Whether the guess and the tour are of this graph, and of the same kept edges.
-pub spec fn is_round<R: Relation>(
-  graph: Graph<R>,
-  is_trusted: [Bool],
-  guess: Guess<R>,
-  tour: Tour,
-) -> Bool {
-  guess.is_of(graph) and tour.is_weighed(graph, guess.is_kept, is_trusted)
+pub spec fn is_round<R: Relation>(graph: Graph<R>, guess: Guess<R>, tour: Tour) -> Bool {
+  guess.is_of(graph) and tour.is_of(graph, guess.is_kept)
 }
 
 // Whether a move crosses a set-aside edge into a loose branch.
 pub spec fn is_voter<R: Relation>(
   graph: Graph<R>,
-  is_trusted: [Bool],
   guess: Guess<R>,
   tour: Tour,
   branch: Size,
   move: Move,
 ) -> Bool {
-  require is_round(graph, is_trusted, guess, tour)
+  require is_round(graph, guess, tour)
 
   branch < tour.visits.size
     and tour.is_loose(branch)
@@ -53,71 +47,62 @@ pub spec fn is_voter<R: Relation>(
 // Whether these moves all vote for that shift of a loose branch, and outnumber its ties.
 pub spec fn is_majority<R: Relation>(
   graph: Graph<R>,
-  is_trusted: [Bool],
   guess: Guess<R>,
   tour: Tour,
   branch: Size,
   shift: R,
   voters: [Move],
 ) -> Bool {
-  is_round(graph, is_trusted, guess, tour)
+  is_round(graph, guess, tour)
     and branch < tour.visits.size
     and tour.is_loose(branch)
     and voters.size > tour.tie_count(branch)
     and voters.all_distinct(voter => voter)
     and every voter in voters {
-      is_voter(graph, is_trusted, guess, tour, branch, voter)
+      is_voter(graph, guess, tour, branch, voter)
         and if is_lawful<R>() { mending_shift(graph, guess.values, voter) == shift }
     }
 }
 
 pub spec fn is_bloc<R: Relation>(
   graph: Graph<R>,
-  is_trusted: [Bool],
   guess: Guess<R>,
   tour: Tour,
   bloc: Bloc<R>,
 ) -> Bool {
-  is_majority(graph, is_trusted, guess, tour, bloc.branch, bloc.shift, bloc.voters)
+  is_majority(graph, guess, tour, bloc.branch, bloc.shift, bloc.voters)
 }
 
 // Returns some blocs, if any ties are outvoted.
-internal fn find_blocs<R: Relation>(
-  graph: Graph<R>,
-  is_trusted: [Bool],
-  guess: Guess<R>,
-  tour: Tour,
-) -> List<Bloc<R>> {
-  proved require is_round(graph, is_trusted, guess, tour)
-  claim every bloc in result { is_bloc(graph, is_trusted, guess, tour, bloc) }
+internal fn find_blocs<R: Relation>(graph: Graph<R>, guess: Guess<R>, tour: Tour) -> List<Bloc<R>> {
+  proved require is_round(graph, guess, tour)
+  claim every bloc in result { is_bloc(graph, guess, tour, bloc) }
   claim if is_lawful<R>() and joins_pieces(graph, guess.is_kept) and result.is_empty() {
-    is_settled(graph, is_trusted, guess.is_kept)
+    is_settled(graph, tour.is_trusted, guess.is_kept)
   }
 
-  votes = cast_votes(graph, is_trusted, guess, tour)
+  votes = cast_votes(graph, guess, tour)
   skips = skips_of(votes)
   var blocs = List<Bloc<R>>(), is_spent = List.filled(votes.size, false)
   for first, leader in votes {
     invariant if is_lawful<R>() and blocs.is_empty() {
       every at, vote in votes {
-        if at < first or is_spent[at] { is_in_vain(graph, is_trusted, guess, tour, vote) }
+        if at < first or is_spent[at] { is_in_vain(graph, guess, tour, vote) }
       }
     }
 
     if is_spent[first] { continue }
     allies = allies_of(tour, votes, skips, is_spent, first)
-    if outvoted_branch(graph, is_trusted, guess, tour, votes, allies) is some(branch) {
+    if outvoted_branch(graph, guess, tour, votes, allies) is some(branch) {
       members = entering(tour, votes, allies, branch)
       for at in members { is_spent[at] = true }
 
       voters = members[..=tour.tie_count(branch)].map(at => votes[at].move)
-      proof members_outvote(
-        graph, is_trusted, guess, tour, votes, branch, leader.shift, members, voters,
-      )
+      proof members_outvote(graph, guess, tour, votes, branch, leader.shift, members, voters)
       blocs.push(Bloc { branch, shift: leader.shift, size: members.size, voters })
     } else {
       proof if is_lawful<R>() and blocs.is_empty() {
-        leader_is_in_vain(graph, is_trusted, guess, tour, votes, is_spent, first, allies)
+        leader_is_in_vain(graph, guess, tour, votes, is_spent, first, allies)
       }
 
       // A repeated reading enters no branch that the leader doesn't, so it would do no better.
@@ -125,9 +110,7 @@ internal fn find_blocs<R: Relation>(
         invariant is_spent.size == votes.size
           and if is_lawful<R>() and blocs.is_empty() {
             every done, vote in votes {
-              if done <= first or is_spent[done] {
-                is_in_vain(graph, is_trusted, guess, tour, vote)
-              }
+              if done <= first or is_spent[done] { is_in_vain(graph, guess, tour, vote) }
             }
           }
 
@@ -137,7 +120,7 @@ internal fn find_blocs<R: Relation>(
   }
 
   proof if is_lawful<R>() and joins_pieces(graph, guess.is_kept) and blocs.is_empty() {
-    vain_votes_settle(graph, is_trusted, guess, tour, votes)
+    vain_votes_settle(graph, guess, tour, votes)
   }
 
   blocs
@@ -204,13 +187,12 @@ fn allies_of<R: Relation>(
 // Returns a loose branch that the first of some allies enters, and whose ties they outvote.
 fn outvoted_branch<R: Relation>(
   graph: Graph<R>,
-  is_trusted: [Bool],
   guess: Guess<R>,
   tour: Tour,
   votes: [Vote<R>],
   allies: [Size],
 ) -> Size? {
-  proved require are_votes(graph, is_trusted, guess, tour, votes), allies.size > 0
+  proved require are_votes(graph, guess, tour, votes), allies.size > 0
   proved require every at in allies { at < votes.size }
   claim if result is some(branch) {
     branch < tour.visits.size and tour.is_loose(branch) and outvote(tour, votes, allies, branch)
@@ -229,7 +211,7 @@ fn outvoted_branch<R: Relation>(
     prove every branch in 0..tour.visits.size {
       if tour.is_loose(branch) { tour.tie_count(branch) > 0 }
     } by {
-      arrival_is_a_tie(graph, guess.is_kept, is_trusted, tour, branch)
+      arrival_is_a_tie(graph, guess.is_kept, tour, branch)
     }
 
     return none
@@ -244,23 +226,22 @@ fn outvoted_branch<R: Relation>(
     }
   }
 
-  best = smallest_outvoted(graph, is_trusted, guess, tour, votes, allies, last)
+  best = smallest_outvoted(graph, guess, tour, votes, allies, last)
   if best is not none or last == leader.to { return best }
-  smallest_outvoted(graph, is_trusted, guess, tour, votes, allies, leader.to)
+  smallest_outvoted(graph, guess, tour, votes, allies, leader.to)
 }
 
 // Returns such a branch that also holds a time. It takes the smallest, since only one bloc in a
 // round can shift a branch, and a large one may be open to thousands.
 fn smallest_outvoted<R: Relation>(
   graph: Graph<R>,
-  is_trusted: [Bool],
   guess: Guess<R>,
   tour: Tour,
   votes: [Vote<R>],
   allies: [Size],
   held: Size,
 ) -> Size? {
-  proved require are_votes(graph, is_trusted, guess, tour, votes), allies.size > 0
+  proved require are_votes(graph, guess, tour, votes), allies.size > 0
   proved require every at in allies { at < votes.size }
   claim if result is some(branch) {
     branch < tour.visits.size and tour.is_loose(branch) and outvote(tour, votes, allies, branch)
@@ -316,24 +297,18 @@ fn entering<R: Relation>(tour: Tour, votes: [Vote<R>], allies: [Size], branch: S
 }
 
 // Returns the votes in order of the times that they lead to.
-fn cast_votes<R: Relation>(
-  graph: Graph<R>,
-  is_trusted: [Bool],
-  guess: Guess<R>,
-  tour: Tour,
-) -> List<Vote<R>> {
-  proved require is_round(graph, is_trusted, guess, tour)
-  claim are_votes(graph, is_trusted, guess, tour, result)
-  claim every move: Move { is_cast(graph, is_trusted, guess, tour, result, move) }
+fn cast_votes<R: Relation>(graph: Graph<R>, guess: Guess<R>, tour: Tour) -> List<Vote<R>> {
+  proved require is_round(graph, guess, tour)
+  claim are_votes(graph, guess, tour, result)
+  claim every move: Move { is_cast(graph, guess, tour, result, move) }
 
   // `around` has the loose branches that hold the current time, from the largest to the smallest.
   var votes = List<Vote<R>>(), around = List<Size>()
   for to, visit in tour.visits {
-    invariant are_votes(graph, is_trusted, guess, tour, votes)
-      and every vote in votes { vote.to < to }
+    invariant are_votes(graph, guess, tour, votes) and every vote in votes { vote.to < to }
     invariant every move: Move {
       if move.edge < graph.edges.size and tour.times[graph.end(move)] < to {
-        is_cast(graph, is_trusted, guess, tour, votes, move)
+        is_cast(graph, guess, tour, votes, move)
       }
     }
 
@@ -358,14 +333,14 @@ fn cast_votes<R: Relation>(
 
     prove has_no_repeats(graph.exits[visit.node])
     for at, exit in graph.exits[visit.node] {
-      invariant are_votes(graph, is_trusted, guess, tour, votes)
+      invariant are_votes(graph, guess, tour, votes)
       invariant every vote in votes {
         vote.to < to or (vote.to == to and graph.exits[visit.node][..at].has(vote.move.reversed()))
       }
 
       invariant every move: Move {
         if move.edge < graph.edges.size and tour.times[graph.end(move)] <= to {
-          is_cast(graph, is_trusted, guess, tour, votes, move)
+          is_cast(graph, guess, tour, votes, move)
             or graph.exits[visit.node][at..].has(move.reversed())
         }
       }

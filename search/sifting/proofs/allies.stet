@@ -58,19 +58,17 @@ spec fn outvote<R: Relation>(tour: Tour, votes: [Vote<R>], allies: [Size], branc
 
 spec fn are_all_votes<R: Relation>(
   graph: Graph<R>,
-  is_trusted: [Bool],
   guess: Guess<R>,
   tour: Tour,
   votes: [Vote<R>],
 ) -> Bool {
-  are_votes(graph, is_trusted, guess, tour, votes)
-    and every move: Move { is_cast(graph, is_trusted, guess, tour, votes, move) }
+  are_votes(graph, guess, tour, votes)
+    and every move: Move { is_cast(graph, guess, tour, votes, move) }
 }
 
 // Whether no branch that a vote enters has a majority for its shift.
 spec fn is_in_vain<R: Relation>(
   graph: Graph<R>,
-  is_trusted: [Bool],
   guess: Guess<R>,
   tour: Tour,
   vote: Vote<R>,
@@ -78,7 +76,7 @@ spec fn is_in_vain<R: Relation>(
   every branch in 0..tour.visits.size {
     every voters: [Move] {
       if vote.enters(tour, branch) {
-        not is_majority(graph, is_trusted, guess, tour, branch, vote.shift, voters)
+        not is_majority(graph, guess, tour, branch, vote.shift, voters)
       }
     }
   }
@@ -86,15 +84,14 @@ spec fn is_in_vain<R: Relation>(
 
 proof fn voter_has_a_vote<R: Relation>(
   graph: Graph<R>,
-  is_trusted: [Bool],
   guess: Guess<R>,
   tour: Tour,
   votes: [Vote<R>],
   branch: Size,
   voter: Move,
 ) {
-  require is_lawful<R>(), are_all_votes(graph, is_trusted, guess, tour, votes)
-  require is_voter(graph, is_trusted, guess, tour, branch, voter)
+  require is_lawful<R>(), are_all_votes(graph, guess, tour, votes)
+  require is_voter(graph, guess, tour, branch, voter)
   claim any vote in votes {
     vote.move == voter
       and vote.enters(tour, branch)
@@ -104,7 +101,6 @@ proof fn voter_has_a_vote<R: Relation>(
 
 proof fn leader_is_in_vain<R: Relation>(
   graph: Graph<R>,
-  is_trusted: [Bool],
   guess: Guess<R>,
   tour: Tour,
   votes: [Vote<R>],
@@ -112,10 +108,10 @@ proof fn leader_is_in_vain<R: Relation>(
   first: Size,
   allies: [Size],
 ) {
-  require is_lawful<R>(), are_all_votes(graph, is_trusted, guess, tour, votes)
+  require is_lawful<R>(), are_all_votes(graph, guess, tour, votes)
   require are_allies(tour, votes, is_spent, first, votes.size, allies)
   require every at, vote in votes {
-    if at < first or is_spent[at] { is_in_vain(graph, is_trusted, guess, tour, vote) }
+    if at < first or is_spent[at] { is_in_vain(graph, guess, tour, vote) }
   }
 
   require every branch in 0..tour.visits.size {
@@ -124,26 +120,23 @@ proof fn leader_is_in_vain<R: Relation>(
     }
   }
 
-  claim is_in_vain(graph, is_trusted, guess, tour, votes[first])
+  claim is_in_vain(graph, guess, tour, votes[first])
 
   prove every branch in 0..tour.visits.size {
     every voters: [Move] {
       if votes[first].enters(tour, branch) {
-        not is_majority(graph, is_trusted, guess, tour, branch, votes[first].shift, voters)
+        not is_majority(graph, guess, tour, branch, votes[first].shift, voters)
       }
     }
   } by {
-    if is_majority(graph, is_trusted, guess, tour, branch, votes[first].shift, voters) {
-      majority_is_allied(
-        graph, is_trusted, guess, tour, votes, is_spent, first, allies, branch, voters,
-      )
+    if is_majority(graph, guess, tour, branch, votes[first].shift, voters) {
+      majority_is_allied(graph, guess, tour, votes, is_spent, first, allies, branch, voters)
     }
   }
 }
 
 proof fn majority_is_allied<R: Relation>(
   graph: Graph<R>,
-  is_trusted: [Bool],
   guess: Guess<R>,
   tour: Tour,
   votes: [Vote<R>],
@@ -153,13 +146,13 @@ proof fn majority_is_allied<R: Relation>(
   branch: Size,
   voters: [Move],
 ) {
-  require is_lawful<R>(), are_all_votes(graph, is_trusted, guess, tour, votes)
+  require is_lawful<R>(), are_all_votes(graph, guess, tour, votes)
   require are_allies(tour, votes, is_spent, first, votes.size, allies)
   require every at, vote in votes {
-    if at < first or is_spent[at] { is_in_vain(graph, is_trusted, guess, tour, vote) }
+    if at < first or is_spent[at] { is_in_vain(graph, guess, tour, vote) }
   }
 
-  require is_majority(graph, is_trusted, guess, tour, branch, votes[first].shift, voters)
+  require is_majority(graph, guess, tour, branch, votes[first].shift, voters)
   require votes[first].enters(tour, branch), voters.size <= Size.max_items()
   claim tour.is_loose(branch) and outvote(tour, votes, allies, branch)
 
@@ -174,7 +167,7 @@ proof fn majority_is_allied<R: Relation>(
 
   // Each voter has a vote, which is one of those.
   prove every voter in voters { moves.has(voter) } by {
-    voter_has_a_vote(graph, is_trusted, guess, tour, votes, branch, voter)
+    voter_has_a_vote(graph, guess, tour, votes, branch, voter)
   }
 
   pigeonhole(voters, voter => voter, moves)
@@ -182,7 +175,6 @@ proof fn majority_is_allied<R: Relation>(
 
 proof fn members_outvote<R: Relation>(
   graph: Graph<R>,
-  is_trusted: [Bool],
   guess: Guess<R>,
   tour: Tour,
   votes: [Vote<R>],
@@ -191,7 +183,7 @@ proof fn members_outvote<R: Relation>(
   members: [Size],
   voters: [Move],
 ) {
-  require are_votes(graph, is_trusted, guess, tour, votes), are_rising(members, votes.size)
+  require are_votes(graph, guess, tour, votes), are_rising(members, votes.size)
   require branch < tour.visits.size, tour.is_loose(branch)
   require every at in members {
     votes[at].enters(tour, branch) and if is_lawful<R>() { votes[at].shift == shift }
@@ -199,5 +191,5 @@ proof fn members_outvote<R: Relation>(
 
   require tour.tie_count(branch) < voters.size <= members.size
   require every at, voter in voters { voter == votes[members[at]].move }
-  claim is_majority(graph, is_trusted, guess, tour, branch, shift, voters)
+  claim is_majority(graph, guess, tour, branch, shift, voters)
 }

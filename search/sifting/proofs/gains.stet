@@ -76,16 +76,15 @@ spec fn Turf.is_held_by<R: Relation>(self, graph: Graph<R>, tour: Tour, winner: 
 
 proof fn winner_is_added<R: Relation>(
   graph: Graph<R>,
-  is_trusted: [Bool],
   guess: Guess<R>,
   tour: Tour,
   turf: Turf,
   winners: [Bloc<R>],
   bloc: Bloc<R>,
 ) {
-  require are_apart(graph, tour, winners), is_bloc(graph, is_trusted, guess, tour, bloc)
+  require are_apart(graph, tour, winners), is_bloc(graph, guess, tour, bloc)
   require every winner in winners {
-    is_bloc(graph, is_trusted, guess, tour, winner) and turf.is_held_by(graph, tour, winner)
+    is_bloc(graph, guess, tour, winner) and turf.is_held_by(graph, tour, winner)
   }
 
   require turf.fates.get(bloc.branch) == :open
@@ -135,7 +134,6 @@ spec fn is_shifted<R: Relation>(tour: Tour, winners: [Bloc<R>], shifts: [R], tim
 
 spec data Round<R: Relation> {
   graph: Graph<R>,
-  is_trusted: [Bool],
   guess: Guess<R>,
   tour: Tour,
   winners: [Bloc<R>],
@@ -145,9 +143,9 @@ spec data Round<R: Relation> {
 
 spec fn Round.is_sound(self) -> Bool {
   is_lawful<R>()
-    and is_round(@graph, @is_trusted, @guess, @tour)
+    and is_round(@graph, @guess, @tour)
     and joins_pieces(@graph, @guess.is_kept)
-    and (every winner in @winners { is_bloc(@graph, @is_trusted, @guess, @tour, winner) })
+    and (every winner in @winners { is_bloc(@graph, @guess, @tour, winner) })
     and are_apart(@graph, @tour, @winners)
     and @shifts.size == @tour.visits.size
     and (every time in 0..@shifts.size { is_shifted(@tour, @winners, @shifts, time) })
@@ -191,11 +189,11 @@ proof fn kept_edge_stays<R: Relation>(round: Round<R>, index: Size) {
   require every winner in round.winners { not round.hangs_by(winner.branch, index) }
   claim round.next.is_kept[index]
 
-  Round { graph, is_trusted, guess, tour, shifts, .. } = round
+  Round { graph, guess, tour, shifts, .. } = round
   edge = graph.edges[index]
   prove every branch in round.borders() { not tour.is_crossed(graph, branch, index) } by {
     if tour.is_crossed(graph, branch, index) {
-      loose_branch_has_only_ties(graph, guess.is_kept, is_trusted, tour, branch, index)
+      loose_branch_has_only_ties(graph, guess.is_kept, tour, branch, index)
     }
   }
 
@@ -319,14 +317,14 @@ proof fn one_swap_gains<R: Relation>(round: Round<R>, at: Int) {
   require round.is_sound(), 0 <= at < round.winners.size
   claim kept_count(round.kept_after(at + 1)) > kept_count(round.kept_after(at))
 
-  Round { graph, is_trusted, guess, tour, winners, .. } = round
+  Round { graph, guess, tour, winners, .. } = round
   winner = winners[at]
-  prove is_bloc(graph, is_trusted, guess, tour, winner)
+  prove is_bloc(graph, guess, tour, winner)
 
   prove every earlier in 0..at { leaves_alone(graph, tour, winners[earlier], winner) }
 
   won = winner.voters.map(voter => voter.edge)
-  ties_are_counted(graph, guess.is_kept, is_trusted, tour, winner.branch)
+  ties_are_counted(graph, guess.is_kept, tour, winner.branch)
   is_lost = tour.tie_flags(graph, guess.is_kept, winner.branch)
   exchange_gains(round.kept_after(at), round.kept_after(at + 1), is_lost, won)
 }
@@ -373,7 +371,7 @@ proof fn swaps_gain<R: Relation>(round: Round<R>) {
     }
   }
 
-  claim every index, is_trusted in round.is_trusted {
+  claim every index, is_trusted in round.tour.is_trusted {
     if is_trusted and round.guess.is_kept[index] { round.next.is_kept[index] }
   }
 

@@ -33,14 +33,13 @@ spec fn are_around(tour: Tour, time: Int, branches: [Size]) -> Bool {
 
 spec fn are_votes<R: Relation>(
   graph: Graph<R>,
-  is_trusted: [Bool],
   guess: Guess<R>,
   tour: Tour,
   votes: [Vote<R>],
 ) -> Bool {
-  is_round(graph, is_trusted, guess, tour)
+  is_round(graph, guess, tour)
     and (every vote in votes {
-      is_voter(graph, is_trusted, guess, tour, vote.reach, vote.move)
+      is_voter(graph, guess, tour, vote.reach, vote.move)
         and vote.to == tour.times[graph.end(vote.move)]
         and if is_lawful<R>() { vote.shift == mending_shift(graph, guess.values, vote.move) }
     })
@@ -54,14 +53,13 @@ spec fn are_votes<R: Relation>(
 // Whether a move has a vote, which reaches each loose branch that it enters.
 spec fn is_cast<R: Relation>(
   graph: Graph<R>,
-  is_trusted: [Bool],
   guess: Guess<R>,
   tour: Tour,
   votes: [Vote<R>],
   move: Move,
 ) -> Bool {
-  is_round(graph, is_trusted, guess, tour) and every branch in 0..tour.visits.size {
-    if is_voter(graph, is_trusted, guess, tour, branch, move) {
+  is_round(graph, guess, tour) and every branch in 0..tour.visits.size {
+    if is_voter(graph, guess, tour, branch, move) {
       any vote in votes { vote.move == move and vote.reach <= branch }
     }
   }
@@ -218,7 +216,6 @@ proof fn border_decides<R: Relation>(
 // ones between two nodes.
 pub spec fn is_exchange<R: Relation>(
   graph: Graph<R>,
-  is_trusted: [Bool],
   guess: Guess<R>,
   tour: Tour,
   is_chosen: [Bool],
@@ -226,9 +223,9 @@ pub spec fn is_exchange<R: Relation>(
   ends: (Size, Size),
 ) -> Bool {
   is_lawful<R>()
-    and is_round(graph, is_trusted, guess, tour)
+    and is_round(graph, guess, tour)
     and joins_pieces(graph, guess.is_kept)
-    and drops_only(graph.edges, is_trusted, guess.is_kept, is_chosen, ends.0, ends.1)
+    and drops_only(graph.edges, tour.is_trusted, guess.is_kept, is_chosen, ends.0, ends.1)
     and satisfy_chosen(graph, others, is_chosen)
 }
 
@@ -240,7 +237,6 @@ pub spec fn branch_between<R: Relation>(graph: Graph<R>, tour: Tour, ends: (Size
 // A set-aside edge can only come back by entering a loose branch, which then loses all of its ties.
 pub proof fn exchange_frees_a_branch<R: Relation>(
   graph: Graph<R>,
-  is_trusted: [Bool],
   guess: Guess<R>,
   tour: Tour,
   is_chosen: [Bool],
@@ -248,7 +244,7 @@ pub proof fn exchange_frees_a_branch<R: Relation>(
   ends: (Size, Size),
   won: Size,
 ) {
-  require is_exchange(graph, is_trusted, guess, tour, is_chosen, others, ends)
+  require is_exchange(graph, guess, tour, is_chosen, others, ends)
   require won < graph.edges.size, is_chosen[won], not guess.is_kept[won]
   claim branch_between(graph, tour, ends) is some(branch)
     and branch < tour.visits.size
@@ -273,40 +269,30 @@ pub proof fn exchange_frees_a_branch<R: Relation>(
       }
     }
 
-    if not tour.is_loose(branch) {
-      firm_branch_is_held(graph, guess.is_kept, is_trusted, tour, branch)
-    }
+    if not tour.is_loose(branch) { firm_branch_is_held(graph, guess.is_kept, tour, branch) }
   } else {
     nothing_is_freed(graph, guess, tour, others, ends, won)
   }
 }
 
-spec fn has_no_majority<R: Relation>(
-  graph: Graph<R>,
-  is_trusted: [Bool],
-  guess: Guess<R>,
-  tour: Tour,
-) -> Bool {
+spec fn has_no_majority<R: Relation>(graph: Graph<R>, guess: Guess<R>, tour: Tour) -> Bool {
   every branch: Size {
     every shift: R {
-      every voters: [Move] {
-        not is_majority(graph, is_trusted, guess, tour, branch, shift, voters)
-      }
+      every voters: [Move] { not is_majority(graph, guess, tour, branch, shift, voters) }
     }
   }
 }
 
 proof fn exchange_gains_nothing<R: Relation>(
   graph: Graph<R>,
-  is_trusted: [Bool],
   guess: Guess<R>,
   tour: Tour,
   is_chosen: [Bool],
   others: [R],
   ends: (Size, Size),
 ) {
-  require is_exchange(graph, is_trusted, guess, tour, is_chosen, others, ends)
-  require has_no_majority(graph, is_trusted, guess, tour)
+  require is_exchange(graph, guess, tour, is_chosen, others, ends)
+  require has_no_majority(graph, guess, tour)
   claim kept_count(is_chosen) <= kept_count(guess.is_kept)
 
   size = graph.edges.size
@@ -316,22 +302,22 @@ proof fn exchange_gains_nothing<R: Relation>(
     return
   }
 
-  exchange_frees_a_branch(graph, is_trusted, guess, tour, is_chosen, others, ends, won[0])
+  exchange_frees_a_branch(graph, guess, tour, is_chosen, others, ends, won[0])
   if branch_between(graph, tour, ends) is some(branch)
       and tour.visits[branch].arrival is some(own) {
     shift = mending_shift(graph, guess.values, inward(graph, tour, branch, won[0]))
     voters = inward_moves(graph, tour, branch, won)
     border_decides(graph, guess, tour, others, ends, branch, own, won[0])
     prove every at, voter in voters {
-      is_voter(graph, is_trusted, guess, tour, branch, voter)
+      is_voter(graph, guess, tour, branch, voter)
         and mending_shift(graph, guess.values, voter) == shift
     } by {
       border_decides(graph, guess, tour, others, ends, branch, own, won[at])
     }
 
     prove voters.all_distinct(voter => voter)
-    prove not is_majority(graph, is_trusted, guess, tour, branch, shift, voters)
-    ties_are_counted(graph, guess.is_kept, is_trusted, tour, branch)
+    prove not is_majority(graph, guess, tour, branch, shift, voters)
+    ties_are_counted(graph, guess.is_kept, tour, branch)
     exchange_costs(guess.is_kept, is_chosen, tour.tie_flags(graph, guess.is_kept, branch), size)
   }
 }
@@ -352,25 +338,22 @@ spec fn inward_moves<R: Relation>(
 
 proof fn vain_votes_settle<R: Relation>(
   graph: Graph<R>,
-  is_trusted: [Bool],
   guess: Guess<R>,
   tour: Tour,
   votes: [Vote<R>],
 ) {
   require is_lawful<R>(), joins_pieces(graph, guess.is_kept)
-  require are_all_votes(graph, is_trusted, guess, tour, votes)
-  require every vote in votes { is_in_vain(graph, is_trusted, guess, tour, vote) }
-  claim is_settled(graph, is_trusted, guess.is_kept)
+  require are_all_votes(graph, guess, tour, votes)
+  require every vote in votes { is_in_vain(graph, guess, tour, vote) }
+  claim is_settled(graph, tour.is_trusted, guess.is_kept)
 
   prove every branch: Size {
     every shift: R {
-      every voters: [Move] {
-        not is_majority(graph, is_trusted, guess, tour, branch, shift, voters)
-      }
+      every voters: [Move] { not is_majority(graph, guess, tour, branch, shift, voters) }
     }
   } by {
-    if is_majority(graph, is_trusted, guess, tour, branch, shift, voters) {
-      voter_has_a_vote(graph, is_trusted, guess, tour, votes, branch, voters[0])
+    if is_majority(graph, guess, tour, branch, shift, voters) {
+      voter_has_a_vote(graph, guess, tour, votes, branch, voters[0])
     }
   }
 
@@ -378,7 +361,7 @@ proof fn vain_votes_settle<R: Relation>(
     every others: [R] {
       every a: Size {
         every b: Size {
-          if drops_only(graph.edges, is_trusted, guess.is_kept, is_chosen, a, b)
+          if drops_only(graph.edges, tour.is_trusted, guess.is_kept, is_chosen, a, b)
               and satisfy_chosen(graph, others, is_chosen) {
             kept_count(is_chosen) <= kept_count(guess.is_kept)
           }
@@ -386,6 +369,6 @@ proof fn vain_votes_settle<R: Relation>(
       }
     }
   } by {
-    exchange_gains_nothing(graph, is_trusted, guess, tour, is_chosen, others, (a, b))
+    exchange_gains_nothing(graph, guess, tour, is_chosen, others, (a, b))
   }
 }

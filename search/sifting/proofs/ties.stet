@@ -58,12 +58,22 @@ spec fn are_counted<R: Relation>(
 }
 
 // Whether that's the smallest loose branch that holds a time, or else there's none.
-pub spec fn Tour.is_nearest(self, time: Int, found: Size?) -> Bool {
-  (if found is some(branch) {
-    branch < @visits.size and @is_loose(branch) and branch <= time < @end(branch)
-  })
-    and every other in 0..@visits.size {
-      if @is_loose(other) and other <= time < @end(other) {
+spec fn is_nearest(
+  visits: [Visit],
+  branches: [Branch],
+  ties: [Ties],
+  time: Int,
+  found: Size?,
+) -> Bool {
+  branches.size == visits.size
+    and ties.size == visits.size
+    and (if found is some(branch) {
+      branch < visits.size
+        and hangs_loose(visits, branches, ties, branch)
+        and branch <= time < branches[branch].end
+    })
+    and every other in 0..visits.size {
+      if hangs_loose(visits, branches, ties, other) and other <= time < branches[other].end {
         found is some(branch) and other <= branch
       }
     }
@@ -85,11 +95,10 @@ pub spec fn Tour.tie_flags<R: Relation>(
 pub proof fn ties_are_counted<R: Relation>(
   graph: Graph<R>,
   is_kept: [Bool],
-  is_trusted: [Bool],
   tour: Tour,
   branch: Size,
 ) {
-  require tour.is_weighed(graph, is_kept, is_trusted), branch < tour.visits.size
+  require tour.is_of(graph, is_kept), branch < tour.visits.size
   claim tour.tie_count(branch) == tour.tie_flags(graph, is_kept, branch).count(flag => flag)
 }
 
@@ -97,15 +106,14 @@ pub proof fn ties_are_counted<R: Relation>(
 pub proof fn loose_branch_has_only_ties<R: Relation>(
   graph: Graph<R>,
   is_kept: [Bool],
-  is_trusted: [Bool],
   tour: Tour,
   branch: Size,
   index: Size,
 ) {
-  require tour.is_weighed(graph, is_kept, is_trusted), branch < tour.visits.size
+  require tour.is_of(graph, is_kept), branch < tour.visits.size
   require tour.is_loose(branch), index < is_kept.size, is_kept[index]
   claim tour.is_crossed(graph, branch, index) == tour.hangs_by(graph, is_kept, branch, index)
-  claim if tour.is_crossed(graph, branch, index) { not is_trusted[index] }
+  claim if tour.is_crossed(graph, branch, index) { not tour.is_trusted[index] }
 
   // In a depth-first walk, a kept edge can only leave a branch for an earlier time.
   if tour.is_crossed(graph, branch, index) {
@@ -120,27 +128,25 @@ pub proof fn loose_branch_has_only_ties<R: Relation>(
 pub proof fn firm_branch_is_held<R: Relation>(
   graph: Graph<R>,
   is_kept: [Bool],
-  is_trusted: [Bool],
   tour: Tour,
   branch: Size,
 ) {
-  require tour.is_weighed(graph, is_kept, is_trusted), branch < tour.visits.size
+  require tour.is_of(graph, is_kept), branch < tour.visits.size
   require tour.visits[branch].parent is not none, not tour.is_loose(branch)
   claim any index in 0..is_kept.size {
     is_kept[index]
       and tour.is_crossed(graph, branch, index)
-      and (is_trusted[index] or not tour.hangs_by(graph, is_kept, branch, index))
+      and (tour.is_trusted[index] or not tour.hangs_by(graph, is_kept, branch, index))
   }
 }
 
 pub proof fn arrival_is_a_tie<R: Relation>(
   graph: Graph<R>,
   is_kept: [Bool],
-  is_trusted: [Bool],
   tour: Tour,
   branch: Size,
 ) {
-  require tour.is_weighed(graph, is_kept, is_trusted), branch < tour.visits.size
+  require tour.is_of(graph, is_kept), branch < tour.visits.size
   claim if tour.visits[branch].arrival is some(move) {
     tour.hangs_by(graph, is_kept, branch, move.edge) and tour.tie_count(branch) > 0
   }
