@@ -122,26 +122,25 @@ fn Evidence.lone_ties(self, inside: Size, outside: Size) -> List<Size> {
     result.has(index) == is_lone_tie(@tour, inside, outside, index)
   }
 
-  var ties = List<Size>(), time = inside
-  while @tour.nearest[time] is some(branch) and not @tour.holds(branch, outside) {
-    invariant time < @tour.visits.size and time <= inside < @tour.end(time)
-    invariant every index in ties {
+  var ties = List<Size>(), next = @tour.nearest(inside)
+  while next is some(branch) and not @tour.holds(branch, outside) {
+    invariant @tour.is_climbing(inside, next) and every index in ties {
       index < @graph.edges.size and is_lone_tie(@tour, inside, outside, index)
     }
 
     invariant every other in 0..@tour.visits.size {
-      if @tour.holds(other, inside) and lone_tie_of(@tour, other) is some(index) {
-        @tour.holds(other, time) or ties.has(index)
+      if @tour.has_climbed(inside, next, other) and lone_tie_of(@tour, other) is some(index) {
+        ties.has(index)
       }
     }
 
-    decreases time
+    decreases next else -1
 
-    visit = @tour.visits[branch]
-    parent = visit.parent else panic("a loose branch has a parent")
-    proof climb_goes_on(@graph, @guess.is_kept, @tour, time, branch, parent)
-    if @tour.tie_count(branch) == 1 and visit.arrival is some(move) { ties.push(move.edge) }
-    time = parent
+    if @tour.tie_count(branch) == 1 and @tour.visits[branch].arrival is some(move) {
+      ties.push(move.edge)
+    }
+
+    next = @tour.above[branch]
   }
 
   ties

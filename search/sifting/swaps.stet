@@ -53,7 +53,7 @@ fn winning_blocs<R: Relation>(
   claim result.size > 0 and are_apart(graph, tour, result)
   claim every bloc in result { is_bloc(graph, guess, tour, bloc) }
 
-  var turf = Turf { nearest: tour.nearest, fates: List.filled(tour.visits.size, :open) }
+  var turf = Turf { above: tour.above, fates: List.filled(tour.visits.size, :open) }
   var winners = List<Bloc<R>>()
 
   // A wrong edge tends to have more votes against it than the good ones that hang from it do.
@@ -80,16 +80,16 @@ fn winning_blocs<R: Relation>(
 // What becomes of a loose branch in this round. One that's pinned has to stay as it is.
 type Fate = open | pinned | shifted
 
-// Each list is by time.
+// Each list is by branch.
 type Turf {
-  // A loose branch that holds the time. Any smaller ones that do are pinned.
-  nearest: List<Size?>,
+  // Like a tour's, but it may skip branches that are pinned.
+  above: List<Size?>,
   fates: List<Fate>,
 }
 
 // Pins the other branches that a bloc's voters cross. Returns false if one is to be shifted.
 fn Turf.pin_loops<R: Relation>(edit self, graph: Graph<R>, tour: Tour, bloc: Bloc<R>) -> Bool {
-  proved require @is_of(tour), tour.times.size == graph.node_count()
+  proved require @is_of(tour), tour.can_be_climbed(), tour.times.size == graph.node_count()
   proved require every voter in bloc.voters { voter.edge < graph.edges.size }
   proved require every time in tour.times { time < tour.visits.size }
   claim @is_of(tour) and @has_only_pinned(old self, bloc.branch)
@@ -111,7 +111,7 @@ fn Turf.pin_loops<R: Relation>(edit self, graph: Graph<R>, tour: Tour, bloc: Blo
 
 // Pins the loose branches that hold one time and not the other, apart from the bloc's own.
 fn Turf.pin_climb(edit self, tour: Tour, inside: Size, outside: Size, own: Size) -> Bool {
-  proved require @is_of(tour), inside < tour.visits.size
+  proved require @is_of(tour), tour.can_be_climbed(), inside < tour.visits.size
   claim @is_of(tour) and @has_only_pinned(old self, own)
   claim if result {
     every branch in 0..tour.visits.size {
@@ -123,27 +123,21 @@ fn Turf.pin_climb(edit self, tour: Tour, inside: Size, outside: Size, own: Size)
     (old @fates).has(:shifted)
   }
 
-  var time = inside
-  while @nearest[time] is some(branch) and not tour.holds(branch, outside) {
-    invariant time < tour.visits.size and @is_of(tour) and @has_only_pinned(old self, own)
+  var next = tour.nearest(inside)
+  while next is some(branch) and not tour.holds(branch, outside) {
+    invariant tour.is_climbing(inside, next) and @is_of(tour) and @has_only_pinned(old self, own)
     invariant every other in 0..tour.visits.size {
-      if tour.is_loose(other) and tour.holds(other, inside) {
-        tour.holds(other, time) or other == own or @fates[other] == :pinned
-      }
+      if tour.has_climbed(inside, next, other) { other == own or @fates[other] == :pinned }
     }
 
-    decreases time
+    decreases next else -1
 
     if @fates[branch] == :shifted { return false }
-    parent = tour.visits[branch].parent else panic("a loose branch has a parent")
-    if branch != own {
-      @fates[branch] = :pinned
+    if branch != own { @fates[branch] = :pinned }
+    next = @above[branch]
 
-      // Later climbs can skip it, so that many voters can share a long chain of branches.
-      @nearest[time] = @nearest[parent]
-    }
-
-    time = parent
+    // Later climbs can skip a pinned one, so that many voters can share a long chain of branches.
+    if next is some(larger) and @fates[larger] == :pinned { @above[branch] = @above[larger] }
   }
 
   true

@@ -23,8 +23,9 @@ pub type Tour {
   pub readonly times: List<Size>,
   branches: List<Branch>,
   ties: List<Ties>,
-  // The smallest loose branch that holds each time.
-  pub readonly nearest: List<Size?>,
+  // For each branch, the next larger loose one that holds it. To climb through the loose branches
+  // that hold a time, start at `nearest`, and follow these.
+  pub readonly above: List<Size?>,
   pub readonly is_trusted: ProofOnly<List<Bool>>,
 }
   claim @branches.size == @visits.size and @ties.size == @visits.size
@@ -36,8 +37,8 @@ pub spec fn Tour.is_of<R: Relation>(self, graph: Graph<R>, is_kept: [Bool]) -> B
       is_measured(graph, is_kept, @visits, @times, time, branch)
     })
     and are_counted(graph, is_kept, @is_trusted, @visits, @times, graph.edges.size, @ties)
-    and @nearest.size == @visits.size
-    and every time, found in @nearest { is_nearest(@visits, @branches, @ties, time, found) }
+    and @above.size == @visits.size
+    and every time, found in @above { is_above(@visits, @branches, @ties, time, found) }
 }
 
 internal fn Tour.new<R: Relation>(graph: Graph<R>, is_kept: [Bool], is_trusted: [Bool]) -> Tour {
@@ -47,8 +48,8 @@ internal fn Tour.new<R: Relation>(graph: Graph<R>, is_kept: [Bool], is_trusted: 
   (visits, times) = walk(graph, is_kept)
   branches = measure(graph, is_kept, visits, times)
   ties = count_ties(graph, is_kept, is_trusted, visits, times)
-  nearest = nearest_loose(graph, proof_only(is_kept), visits, proof_only(times), branches, ties)
-  Tour { visits, times, branches, ties, nearest, is_trusted: proof_only(is_trusted) }
+  above = loose_above(graph, proof_only(is_kept), visits, proof_only(times), branches, ties)
+  Tour { visits, times, branches, ties, above, is_trusted: proof_only(is_trusted) }
 }
 
 // Returns the first time after a branch.
@@ -78,6 +79,11 @@ fn hangs_loose(visits: [Visit], branches: [Branch], ties: [Ties], branch: Size) 
   visits[branch].parent is not none
     and not ties[branch].is_any_trusted
     and branches[branch].earliest >= branch
+}
+
+// Returns the smallest loose branch that holds a time.
+internal fn Tour.nearest(self, time: Size) -> Size? {
+  if @is_loose(time) { time } else { @above[time] }
 }
 
 internal fn Tour.tie_count(self, branch: Size) -> Size { @ties[branch].count }
@@ -210,7 +216,7 @@ fn count_ties<R: Relation>(
   ties
 }
 
-fn nearest_loose<R: Relation>(
+fn loose_above<R: Relation>(
   graph: Graph<R>,
   is_kept: ProofOnly<List<Bool>>,
   visits: [Visit],
@@ -225,13 +231,19 @@ fn nearest_loose<R: Relation>(
   }
 
   claim result.size == visits.size
-    and every time, found in result { is_nearest(visits, branches, ties, time, found) }
+    and every time, found in result { is_above(visits, branches, ties, time, found) }
 
-  var nearest = List<Size?>()
-  for time, visit in visits {
-    inherited = if visit.parent is some(parent) { nearest[parent] } else { none }
-    nearest.push(if hangs_loose(visits, branches, ties, time) { time } else { inherited })
+  var above = List<Size?>()
+  for visit in visits {
+    above.push(match visit.parent {
+      some(parent) => if hangs_loose(visits, branches, ties, parent) {
+        parent
+      } else {
+        above[parent]
+      }
+      none => none
+    })
   }
 
-  nearest
+  above
 }

@@ -258,18 +258,18 @@ fn smallest_outvoted<R: Relation>(
   }
 
   leader = votes[allies[0]]
-  var time = leader.to
-  while tour.nearest[time] is some(branch) and branch >= leader.reach {
-    invariant time < tour.visits.size and every other in 0..tour.visits.size {
-      if tour.is_loose(other) and leader.enters(tour, other) and tour.holds(other, held) {
-        tour.holds(other, time) or not outvote(tour, votes, allies, other)
+  var next = tour.nearest(leader.to)
+  while next is some(branch) and branch >= leader.reach {
+    invariant tour.is_climbing(leader.to, next) and every other in 0..tour.visits.size {
+      if tour.has_climbed(leader.to, next, other) and tour.holds(other, held) {
+        not outvote(tour, votes, allies, other)
       }
     }
 
-    decreases time
+    decreases next else -1
 
     if tour.holds(branch, held) and can_outvote(tour, votes, allies, branch) { return branch }
-    time = tour.visits[branch].parent else panic("a loose branch has a parent")
+    next = tour.above[branch]
   }
 
   none

@@ -13,38 +13,24 @@ import ../tour {
 import ../votes { edge_stays_in_its_tree }
 import ./exchanges { exchange_gains }
 
-spec fn Turf.is_nearest(self, tour: Tour, time: Int, found: Size?) -> Bool {
+// Whether that's a larger loose branch that holds one, and any between them are pinned.
+spec fn Turf.is_above(self, tour: Tour, inner: Int, found: Size?) -> Bool {
   @fates.size == tour.visits.size
-    and (if found is some(branch) {
-      branch < tour.visits.size and tour.is_loose(branch) and branch <= time < tour.end(branch)
+    and 0 <= inner < tour.visits.size
+    and (if found is some(outer) {
+      outer < inner and tour.is_loose(outer) and tour.end(inner) <= tour.end(outer)
     })
-    and every other in 0..tour.visits.size {
-      if tour.is_loose(other) and other <= time < tour.end(other) {
-        @fates[other] == :pinned or (found is some(branch) and other <= branch)
+    and every other in 0..inner {
+      if tour.is_loose(other) and inner < tour.end(other) {
+        @fates[other] == :pinned or (found is some(outer) and other <= outer)
       }
-    }
-}
-
-spec fn is_well_nested(tour: Tour) -> Bool {
-  (every inner in 0..tour.visits.size {
-    every outer in 0..inner {
-      if tour.holds(outer, inner) {
-        tour.end(inner) <= tour.end(outer)
-          and tour.visits[inner].parent is some(parent)
-          and outer <= parent
-      }
-    }
-  })
-    and every time, visit in tour.visits {
-      if visit.parent is some(parent) { parent < time and tour.end(time) <= tour.end(parent) }
     }
 }
 
 spec fn Turf.is_of(self, tour: Tour) -> Bool {
-  @nearest.size == tour.visits.size
+  @above.size == tour.visits.size
     and @fates.size == tour.visits.size
-    and is_well_nested(tour)
-    and every time, branch in @nearest { @is_nearest(tour, time, branch) }
+    and every branch, found in @above { @is_above(tour, branch, found) }
 }
 
 // Whether all that has changed is that open branches, other than that one, have been pinned.

@@ -24,23 +24,6 @@ spec fn is_lone_tie(tour: Tour, inside: Size, outside: Size, index: Size) -> Boo
   }
 }
 
-// The larger branches that hold a time also hold the parent of this one.
-proof fn climb_goes_on<R: Relation>(
-  graph: Graph<R>,
-  is_kept: [Bool],
-  tour: Tour,
-  time: Size,
-  branch: Size,
-  parent: Size,
-) {
-  require tour.is_of(graph, is_kept), time < tour.visits.size, branch < tour.visits.size
-  require tour.holds(branch, time), tour.visits[branch].parent == parent
-  claim parent < branch and tour.end(time) <= tour.end(branch) <= tour.end(parent)
-  claim every other in 0..branch {
-    if tour.holds(other, time) { tour.holds(other, parent) }
-  }
-}
-
 proof fn tie_is_alone<R: Relation>(
   graph: Graph<R>,
   is_kept: [Bool],

@@ -57,26 +57,55 @@ spec fn are_counted<R: Relation>(
     }
 }
 
-// Whether that's the smallest loose branch that holds a time, or else there's none.
-spec fn is_nearest(
+// Whether that's the next larger loose branch that holds one, or else there's none.
+spec fn is_above(
   visits: [Visit],
   branches: [Branch],
   ties: [Ties],
-  time: Int,
+  inner: Int,
   found: Size?,
 ) -> Bool {
   branches.size == visits.size
     and ties.size == visits.size
-    and (if found is some(branch) {
-      branch < visits.size
-        and hangs_loose(visits, branches, ties, branch)
-        and branch <= time < branches[branch].end
+    and 0 <= inner < visits.size
+    and (if found is some(outer) {
+      outer < inner
+        and hangs_loose(visits, branches, ties, outer)
+        and branches[inner].end <= branches[outer].end
     })
-    and every other in 0..visits.size {
-      if hangs_loose(visits, branches, ties, other) and other <= time < branches[other].end {
-        found is some(branch) and other <= branch
+    and every other in 0..inner {
+      if hangs_loose(visits, branches, ties, other) and inner < branches[other].end {
+        found is some(outer) and other <= outer
       }
     }
+}
+
+// Whether the branches nest, and `above` leads through the loose ones. It follows from `is_of`.
+pub spec fn Tour.can_be_climbed(self) -> Bool {
+  @above.size == @visits.size
+    and (every inner, found in @above {
+      inner < @end(inner) and is_above(@visits, @branches, @ties, inner, found)
+    })
+    and every inner in 0..@visits.size {
+      every outer in 0..inner {
+        if @holds(outer, inner) { @end(inner) <= @end(outer) }
+      }
+    }
+}
+
+// Whether a climb through the loose branches that hold a time has come to one, or to its end.
+pub spec fn Tour.is_climbing(self, time: Int, next: Size?) -> Bool {
+  if next is some(branch) {
+    branch < @visits.size and @is_loose(branch) and branch <= time < @end(branch)
+  }
+}
+
+// Whether a branch is one that such a climb has gone through.
+pub spec fn Tour.has_climbed(self, time: Int, next: Size?, branch: Int) -> Bool {
+  0 <= branch < @visits.size
+    and @is_loose(branch)
+    and branch <= time < @end(branch)
+    and if next is some(larger) { larger < branch }
 }
 
 // Returns whether each edge is a tie of the branch.
