@@ -30,7 +30,10 @@ sieve.stet is `sift`'s way in. It makes a first guess, and then improves it in r
 | guess.stet | A value for each node, and the edges that those satisfy. |
 | trees.stet | Makes the first guess. |
 | tour.stet | Starts a round, by finding the *loose branches*, which hang by one pair of nodes. |
-| votes.stet | Finds the branches whose ties are outvoted. |
+| rounds.stet | Says when the kept edges that a branch hangs by, its *ties*, are outvoted. |
+| votes.stet | Has each set-aside edge vote for the shift that would satisfy it. |
+| allies.stet | Finds the votes that want the same shift. |
+| blocs.stet | Picks a branch whose ties those outvote. |
 | swaps.stet | Ends a round, by shifting as many of those branches as it can. |
 
 evidence.stet is `explain`'s way in. It finds the rivals from the last round's tour.

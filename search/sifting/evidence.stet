@@ -13,8 +13,8 @@ import ../turning { from_earliest_edge, loop_turns, starts_at_earliest_edge }
 import ./detours { shortest_way_back }
 import ./guess { Guess }
 import ./kept { can_agree, joins_pieces }
+import ./rounds { is_round }
 import ./tour { Tour }
-import ./votes { is_round }
 import ./ways { Way, are_ways, kept_ways }
 
 pub type Evidence<R: Relation> {

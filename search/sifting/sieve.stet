@@ -6,13 +6,14 @@
 import ../../relation { Relation, is_lawful, law_is_broken }
 import ../forest { Forest, Place, agrees, tree_stays_inside }
 import ../graph { Graph }
+import ./blocs { find_blocs }
 import ./evidence { Evidence }
 import ./guess { Guess }
 import ./kept { are_even, can_agree, includes, is_settled, joins_pieces, satisfy_chosen }
+import ./rounds { is_round }
 import ./swaps { swapped }
 import ./tour { Tour }
 import ./trees { first_guess }
-import ./votes { find_blocs, is_round }
 
 // Only the roots and the values of the places mean anything. If the edges all agree, there's
 // nothing to explain, and no evidence.

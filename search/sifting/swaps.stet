@@ -4,10 +4,11 @@ part proofs/gains
 
 import ../../relation { Relation, is_lawful }
 import ../graph { Graph }
+import ./blocs { Bloc, is_bloc }
 import ./guess { Guess }
 import ./kept { includes, joins_pieces }
+import ./rounds { is_round }
 import ./tour { Tour }
-import ./votes { Bloc, is_bloc, is_round }
 
 // Returns a guess that keeps more edges, since each swap wins more than it loses.
 internal fn swapped<R: Relation>(

@@ -6,11 +6,11 @@ import ../../../algebra { regroups, undoes }
 import ../../graph { Move, relation_of }
 import ../../routes { move_is_satisfied }
 import ../kept { are_even, is_even, kept_count }
+import ../rounds { edge_stays_in_its_tree }
 import ../tour {
   branch_follows_parents, branches_nest, loose_branch_has_only_ties, marks_change_at_borders,
   root_is_shared, ties_are_counted,
 }
-import ../votes { edge_stays_in_its_tree }
 import ./exchanges { exchange_gains }
 
 // Whether that's a larger loose branch that holds one, and any between them are pinned.

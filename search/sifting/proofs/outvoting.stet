@@ -1,69 +1,17 @@
 // Shows that if no votes outvote a branch's ties, then no more edges can be kept by giving up those
 // between two nodes.
 
-part of votes
+part of rounds
 
 import ../../../edge { drops_only }
 import ../../routes { is_satisfied }
-import ../kept { is_even, kept_count, satisfy_chosen }
+import ../kept { is_even, is_settled, joins_pieces, kept_count, satisfy_chosen }
 import ../tour {
   Visit, firm_branch_is_held, kept_edge_stays_in_its_tree, marks_change_at_borders, root_is_shared,
   ties_are_counted,
 }
 import ../trees { drift, drift_crosses }
 import ./exchanges { exchange_costs, won_among }
-
-spec fn are_nested(tour: Tour, branches: [Size]) -> Bool {
-  (every branch in branches { branch < tour.visits.size }) and every last in 0..branches.size {
-    every first in 0..last {
-      branches[first] < branches[last] and tour.end(branches[last]) <= tour.end(branches[first])
-    }
-  }
-}
-
-// Whether these are loose branches that start before a time, and include all such that hold it.
-spec fn are_around(tour: Tour, time: Int, branches: [Size]) -> Bool {
-  are_nested(tour, branches)
-    and time <= tour.visits.size
-    and (every branch in branches { branch < time and tour.is_loose(branch) })
-    and every branch in 0..time {
-      if tour.is_loose(branch) and time < tour.end(branch) { branches.has(branch) }
-    }
-}
-
-spec fn are_votes<R: Relation>(
-  graph: Graph<R>,
-  guess: Guess<R>,
-  tour: Tour,
-  votes: [Vote<R>],
-) -> Bool {
-  is_round(graph, guess, tour)
-    and (every vote in votes {
-      is_voter(graph, guess, tour, vote.reach, vote.move)
-        and vote.to == tour.times[graph.end(vote.move)]
-        and if is_lawful<R>() { vote.shift == mending_shift(graph, guess.values, vote.move) }
-    })
-    and every last in 0..votes.size {
-      every first in 0..last {
-        votes[first].to <= votes[last].to and votes[first].move != votes[last].move
-      }
-    }
-}
-
-// Whether a move has a vote, which reaches each loose branch that it enters.
-spec fn is_cast<R: Relation>(
-  graph: Graph<R>,
-  guess: Guess<R>,
-  tour: Tour,
-  votes: [Vote<R>],
-  move: Move,
-) -> Bool {
-  is_round(graph, guess, tour) and every branch in 0..tour.visits.size {
-    if is_voter(graph, guess, tour, branch, move) {
-      any vote in votes { vote.move == move and vote.reach <= branch }
-    }
-  }
-}
 
 pub spec fn root_of(tour: Tour, node: Int) -> Size {
   time = tour.times.get(node) else return 0
@@ -275,7 +223,7 @@ pub proof fn exchange_frees_a_branch<R: Relation>(
   }
 }
 
-spec fn has_no_majority<R: Relation>(graph: Graph<R>, guess: Guess<R>, tour: Tour) -> Bool {
+pub spec fn has_no_majority<R: Relation>(graph: Graph<R>, guess: Guess<R>, tour: Tour) -> Bool {
   every branch: Size {
     every shift: R {
       every voters: [Move] { not is_majority(graph, guess, tour, branch, shift, voters) }
@@ -336,26 +284,10 @@ spec fn inward_moves<R: Relation>(
   indexes.map(index => inward(graph, tour, branch, index))
 }
 
-proof fn vain_votes_settle<R: Relation>(
-  graph: Graph<R>,
-  guess: Guess<R>,
-  tour: Tour,
-  votes: [Vote<R>],
-) {
-  require is_lawful<R>(), joins_pieces(graph, guess.is_kept)
-  require are_all_votes(graph, guess, tour, votes)
-  require every vote in votes { is_in_vain(graph, guess, tour, vote) }
+pub proof fn no_majority_settles<R: Relation>(graph: Graph<R>, guess: Guess<R>, tour: Tour) {
+  require is_lawful<R>(), is_round(graph, guess, tour), joins_pieces(graph, guess.is_kept)
+  require has_no_majority(graph, guess, tour)
   claim is_settled(graph, tour.is_trusted, guess.is_kept)
-
-  prove every branch: Size {
-    every shift: R {
-      every voters: [Move] { not is_majority(graph, guess, tour, branch, shift, voters) }
-    }
-  } by {
-    if is_majority(graph, guess, tour, branch, shift, voters) {
-      voter_has_a_vote(graph, guess, tour, votes, branch, voters[0])
-    }
-  }
 
   prove every is_chosen: [Bool] {
     every others: [R] {

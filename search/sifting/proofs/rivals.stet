@@ -4,8 +4,8 @@ part of evidence
 
 import ../../routes { is_satisfied }
 import ../kept { satisfy_chosen }
+import ../rounds { branch_between, exchange_frees_a_branch, inward }
 import ../tour { loose_branch_has_only_ties, ties_are_counted }
-import ../votes { branch_between, exchange_frees_a_branch, inward }
 
 spec fn lone_tie_of(tour: Tour, branch: Int) -> Size? {
   if not (0 <= branch < tour.visits.size) { return none }

@@ -1,50 +1,12 @@
 // Shows that the allies of a vote include any majority that it's the first of.
 
-part of votes
+part of blocs
 
 import ../../../edge { are_rising }
-
-spec fn are_in_order<R: Relation>(tour: Tour, votes: [Vote<R>]) -> Bool {
-  (every vote in votes {
-    vote.reach < tour.visits.size and tour.holds(vote.reach, vote.to)
-  })
-    and every last in 0..votes.size {
-      every first in 0..last { votes[first].to <= votes[last].to }
-    }
-}
-
-spec fn is_skip<R: Relation>(votes: [Vote<R>], at: Int, skip: Int) -> Bool {
-  0 <= at < skip <= votes.size and every other in at..skip { votes[other].reach >= votes[at].reach }
-}
-
-// Whether a vote wants the same shift as an earlier one, of some branch that they both enter.
-spec fn may_join<R: Relation>(tour: Tour, leader: Vote<R>, vote: Vote<R>) -> Bool {
-  leader.reach < tour.visits.size
-    and vote.reach <= leader.to <= vote.to < tour.end(leader.reach)
-    and (identical(vote.shift, leader.shift) or vote.shift == leader.shift)
-}
-
-// Whether these are the first vote and its allies before `end`.
-spec fn are_allies<R: Relation>(
-  tour: Tour,
-  votes: [Vote<R>],
-  is_spent: [Bool],
-  first: Int,
-  end: Int,
-  allies: [Size],
-) -> Bool {
-  0 <= first < end <= votes.size
-    and is_spent.size == votes.size
-    and allies.size > 0
-    and allies[0] == first
-    and are_rising(allies, end)
-    and (every at in allies { may_join(tour, votes[first], votes[at]) })
-    and every at in first + 1..end {
-      if not is_spent[at] and may_join(tour, votes[first], votes[at]) {
-        any ally in allies { ally == at }
-      }
-    }
-}
+import ../allies { are_allies }
+import ../rounds { no_majority_settles }
+import ../tour { branches_nest }
+import ../votes { are_all_votes, voter_has_a_vote }
 
 spec fn support<R: Relation>(tour: Tour, votes: [Vote<R>], allies: [Size], branch: Size) -> [Size] {
   allies.filter(
@@ -54,16 +16,6 @@ spec fn support<R: Relation>(tour: Tour, votes: [Vote<R>], allies: [Size], branc
 
 spec fn outvote<R: Relation>(tour: Tour, votes: [Vote<R>], allies: [Size], branch: Size) -> Bool {
   branch < tour.visits.size and support(tour, votes, allies, branch).size > tour.tie_count(branch)
-}
-
-spec fn are_all_votes<R: Relation>(
-  graph: Graph<R>,
-  guess: Guess<R>,
-  tour: Tour,
-  votes: [Vote<R>],
-) -> Bool {
-  are_votes(graph, guess, tour, votes)
-    and every move: Move { is_cast(graph, guess, tour, votes, move) }
 }
 
 // Whether no branch that a vote enters has a majority for its shift.
@@ -79,23 +31,6 @@ spec fn is_in_vain<R: Relation>(
         not is_majority(graph, guess, tour, branch, vote.shift, voters)
       }
     }
-  }
-}
-
-proof fn voter_has_a_vote<R: Relation>(
-  graph: Graph<R>,
-  guess: Guess<R>,
-  tour: Tour,
-  votes: [Vote<R>],
-  branch: Size,
-  voter: Move,
-) {
-  require is_lawful<R>(), are_all_votes(graph, guess, tour, votes)
-  require is_voter(graph, guess, tour, branch, voter)
-  claim any vote in votes {
-    vote.move == voter
-      and vote.enters(tour, branch)
-      and vote.shift == mending_shift(graph, guess.values, voter)
   }
 }
 
@@ -192,4 +127,28 @@ proof fn members_outvote<R: Relation>(
   require tour.tie_count(branch) < voters.size <= members.size
   require every at, voter in voters { voter == votes[members[at]].move }
   claim is_majority(graph, guess, tour, branch, shift, voters)
+}
+
+proof fn vain_votes_settle<R: Relation>(
+  graph: Graph<R>,
+  guess: Guess<R>,
+  tour: Tour,
+  votes: [Vote<R>],
+) {
+  require is_lawful<R>(), joins_pieces(graph, guess.is_kept)
+  require are_all_votes(graph, guess, tour, votes)
+  require every vote in votes { is_in_vain(graph, guess, tour, vote) }
+  claim is_settled(graph, tour.is_trusted, guess.is_kept)
+
+  prove every branch: Size {
+    every shift: R {
+      every voters: [Move] { not is_majority(graph, guess, tour, branch, shift, voters) }
+    }
+  } by {
+    if is_majority(graph, guess, tour, branch, shift, voters) {
+      voter_has_a_vote(graph, guess, tour, votes, branch, voters[0])
+    }
+  }
+
+  no_majority_settles(graph, guess, tour)
 }
