@@ -6,6 +6,10 @@ import ./tour { Tour }
 import ./votes { Vote }
 
 // Returns, for each vote, the position of the next one that reaches an earlier branch, or the end.
+//
+// A large branch may hold thousands of votes that only enter small branches deep inside it. None of
+// them can be an ally of a vote that leads to an earlier time, so `allies_of` passes each run of
+// them in one skip. Otherwise a long chain of branches would cost the square of its length.
 internal fn skips_of<R: Relation>(votes: [Vote<R>]) -> List<Size> {
   claim result.size == votes.size and every at, skip in result { is_skip(votes, at, skip) }
 

@@ -4,16 +4,21 @@ part proofs/majorities
 
 import ../../relation { Relation, is_lawful }
 import ../graph { Graph, Move }
-import ./allies { allies_of, skips_of }
+import ./allies { allies_of, are_in_order, skips_of }
 import ./guess { Guess }
 import ./kept { is_settled, joins_pieces }
 import ./rounds { is_majority, is_round }
-import ./tour { Tour, arrival_is_a_tie }
+import ./tour { Tour }
 import ./votes { Vote, are_votes, cast_votes }
 
-// The moves that vote for one shift of a loose branch: how many there are, and enough of them to
-// outvote its ties.
-pub data Bloc<R: Relation> { branch: Size, shift: R, size: Size, voters: List<Move> }
+// The moves that vote for one shift of a loose branch.
+pub data Bloc<R: Relation> {
+  branch: Size,
+  shift: R,
+  vote_count: Size,
+  // Just enough of the moves to outvote the ties, since each one holds up other blocs in its round.
+  majority: List<Move>,
+}
 
 pub spec fn is_bloc<R: Relation>(
   graph: Graph<R>,
@@ -21,7 +26,7 @@ pub spec fn is_bloc<R: Relation>(
   tour: Tour,
   bloc: Bloc<R>,
 ) -> Bool {
-  is_majority(graph, guess, tour, bloc.branch, bloc.shift, bloc.voters)
+  is_majority(graph, guess, tour, bloc.branch, bloc.shift, bloc.majority)
 }
 
 // Returns some blocs, if any ties are outvoted.
@@ -44,13 +49,15 @@ internal fn find_blocs<R: Relation>(graph: Graph<R>, guess: Guess<R>, tour: Tour
 
     if is_spent[first] { continue }
     allies = allies_of(tour, votes, skips, is_spent, first)
-    if outvoted_branch(graph, guess, tour, votes, allies) is some(branch) {
-      members = entering(tour, votes, allies, branch)
+
+    // Every branch has a tie, so a vote with no ally outvotes none, and needn't climb through them.
+    if allies.size > 1 and outvoted_branch(graph, guess, tour, votes, allies) is some(branch) {
+      members = allies.filter(at => votes[at].enters(tour, branch))
       for at in members { is_spent[at] = true }
 
-      voters = members[..=tour.tie_count(branch)].map(at => votes[at].move)
-      proof members_outvote(graph, guess, tour, votes, branch, leader.shift, members, voters)
-      blocs.push(Bloc { branch, shift: leader.shift, size: members.size, voters })
+      majority = members[..=tour.tie_count(branch)].map(at => votes[at].move)
+      proof members_outvote(graph, guess, tour, votes, branch, leader.shift, members, majority)
+      blocs.push(Bloc { branch, shift: leader.shift, vote_count: members.size, majority })
     } else {
       proof if is_lawful<R>() and blocs.is_empty() {
         leader_is_in_vain(graph, guess, tour, votes, is_spent, first, allies)
@@ -78,6 +85,10 @@ internal fn find_blocs<R: Relation>(graph: Graph<R>, guess: Guess<R>, tour: Tour
 }
 
 // Returns a loose branch that the first of some allies enters, and whose ties they outvote.
+//
+// Allies tend to be against the same wrong edge, so it prefers a branch that as many as possible
+// enter. Of those it takes the smallest, since only one bloc in a round can shift a branch, and a
+// large one may be open to thousands.
 fn outvoted_branch<R: Relation>(
   graph: Graph<R>,
   guess: Guess<R>,
@@ -100,72 +111,46 @@ fn outvoted_branch<R: Relation>(
   }
 
   leader = votes[allies[0]]
-  if allies.size == 1 {
-    prove every branch in 0..tour.visits.size {
-      if tour.is_loose(branch) { tour.tie_count(branch) > 0 }
-    } by {
-      arrival_is_a_tie(graph, guess.is_kept, tour, branch)
-    }
-
-    return none
-  }
-
-  // The best branch tends to be one that they all enter, or as many as still share one.
-  var shared = leader.reach, last = leader.to
-  for at in allies {
-    if votes[at].to < tour.end(shared) {
-      shared = max(shared, votes[at].reach)
-      last = votes[at].to
-    }
-  }
-
-  best = smallest_outvoted(graph, guess, tour, votes, allies, last)
-  if best is not none or last == leader.to { return best }
-  smallest_outvoted(graph, guess, tour, votes, allies, leader.to)
-}
-
-// Returns such a branch that also holds a time. It takes the smallest, since only one bloc in a
-// round can shift a branch, and a large one may be open to thousands.
-fn smallest_outvoted<R: Relation>(
-  graph: Graph<R>,
-  guess: Guess<R>,
-  tour: Tour,
-  votes: [Vote<R>],
-  allies: [Size],
-  held: Size,
-) -> Size? {
-  proved require are_votes(graph, guess, tour, votes), allies.size > 0
-  proved require every at in allies { at < votes.size }
-  claim if result is some(branch) {
-    branch < tour.visits.size and tour.is_loose(branch) and outvote(tour, votes, allies, branch)
-  }
-
-  claim if result is none {
-    every branch in 0..tour.visits.size {
-      if tour.is_loose(branch)
-          and votes[allies[0]].enters(tour, branch)
-          and tour.holds(branch, held) {
-        not outvote(tour, votes, allies, branch)
-      }
-    }
-  }
-
-  leader = votes[allies[0]]
-  var next = tour.nearest(leader.to)
+  last = last_to_share_a_branch(tour, votes, allies)
+  var too_small = List<Size>(), next = tour.nearest(leader.to)
   while next is some(branch) and branch >= leader.reach {
-    invariant tour.is_climbing(leader.to, next) and every other in 0..tour.visits.size {
-      if tour.has_climbed(leader.to, next, other) and tour.holds(other, held) {
-        not outvote(tour, votes, allies, other)
+    invariant tour.is_climbing(leader.to, next)
+      and every other in too_small { other < tour.visits.size and tour.is_loose(other) }
+    invariant every other in 0..tour.visits.size {
+      if tour.has_climbed(leader.to, next, other) {
+        too_small.has(other) or not outvote(tour, votes, allies, other)
       }
     }
 
     decreases next else -1
 
-    if tour.holds(branch, held) and can_outvote(tour, votes, allies, branch) { return branch }
+    if not tour.holds(branch, last) {
+      too_small.push(branch)
+    } else if can_outvote(tour, votes, allies, branch) {
+      return branch
+    }
+
     next = tour.above[branch]
   }
 
-  none
+  too_small.first_where(branch => can_outvote(tour, votes, allies, branch))
+}
+
+// Takes the allies in order, for as long as there's a branch that they all enter, and returns the
+// time that the last of those leads to.
+fn last_to_share_a_branch<R: Relation>(tour: Tour, votes: [Vote<R>], allies: [Size]) -> Size {
+  proved require are_in_order(tour, votes), allies.size > 0
+  proved require every at in allies { at < votes.size }
+
+  var largest_shared = votes[allies[0]].reach, last = votes[allies[0]].to
+  for at in allies {
+    if votes[at].to < tour.end(largest_shared) {
+      largest_shared = max(largest_shared, votes[at].reach)
+      last = votes[at].to
+    }
+  }
+
+  last
 }
 
 fn can_outvote<R: Relation>(tour: Tour, votes: [Vote<R>], allies: [Size], branch: Size) -> Bool {
@@ -173,18 +158,5 @@ fn can_outvote<R: Relation>(tour: Tour, votes: [Vote<R>], allies: [Size], branch
   claim result == outvote(tour, votes, allies, branch)
 
   ties = tour.tie_count(branch)
-  allies.size > ties and entering(tour, votes, allies, branch).size > ties
-}
-
-// Returns the allies that enter a loose branch.
-fn entering<R: Relation>(tour: Tour, votes: [Vote<R>], allies: [Size], branch: Size) -> List<Size> {
-  proved require branch < tour.visits.size, every at in allies { at < votes.size }
-  claim result == support(tour, votes, allies, branch)
-
-  var members = List<Size>()
-  for at in allies {
-    if votes[at].enters(tour, branch) { members.push(at) }
-  }
-
-  members
+  allies.size > ties and allies.count(at => votes[at].enters(tour, branch)) > ties
 }

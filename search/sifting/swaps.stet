@@ -58,9 +58,9 @@ fn winning_blocs<R: Relation>(
   var winners = List<Bloc<R>>()
 
   // A wrong edge tends to have more votes against it than the good ones that hang from it do.
-  by_size = blocs.sorted_by(bloc => -bloc.size)
-  prove every bloc in by_size { is_bloc(graph, guess, tour, bloc) }
-  for number, bloc in by_size {
+  by_votes = blocs.sorted_by(bloc => -bloc.vote_count)
+  prove every bloc in by_votes { is_bloc(graph, guess, tour, bloc) }
+  for number, bloc in by_votes {
     invariant turf.is_of(tour) and (number == 0 or winners.size > 0)
     invariant number > 0 or every fate in turf.fates { fate == :open }
     invariant are_apart(graph, tour, winners)
@@ -91,16 +91,16 @@ type Turf {
 // Pins the other branches that a bloc's voters cross. Returns false if one is to be shifted.
 fn Turf.pin_loops<R: Relation>(edit self, graph: Graph<R>, tour: Tour, bloc: Bloc<R>) -> Bool {
   proved require @is_of(tour), tour.can_be_climbed(), tour.times.size == graph.node_count()
-  proved require every voter in bloc.voters { voter.edge < graph.edges.size }
+  proved require every voter in bloc.majority { voter.edge < graph.edges.size }
   proved require every time in tour.times { time < tour.visits.size }
   claim @is_of(tour) and @has_only_pinned(old self, bloc.branch)
   claim if result {
-    every voter in bloc.voters { @has_pinned(graph, tour, voter, bloc.branch) }
+    every voter in bloc.majority { @has_pinned(graph, tour, voter, bloc.branch) }
   } else {
     (old @fates).has(:shifted)
   }
 
-  for voter in bloc.voters {
+  for voter in bloc.majority {
     (from, to) = (tour.times[graph.start(voter)], tour.times[graph.end(voter)])
     if not (@pin_climb(tour, to, from, bloc.branch) and @pin_climb(tour, from, to, bloc.branch)) {
       return false

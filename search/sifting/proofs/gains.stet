@@ -57,7 +57,7 @@ spec fn Turf.has_pinned<R: Relation>(
 
 spec fn Turf.is_held_by<R: Relation>(self, graph: Graph<R>, tour: Tour, winner: Bloc<R>) -> Bool {
   @fates.get(winner.branch) == :shifted
-    and every voter in winner.voters { @has_pinned(graph, tour, voter, winner.branch) }
+    and every voter in winner.majority { @has_pinned(graph, tour, voter, winner.branch) }
 }
 
 proof fn winner_is_added<R: Relation>(
@@ -74,7 +74,7 @@ proof fn winner_is_added<R: Relation>(
   }
 
   require turf.fates.get(bloc.branch) == :open
-  require every voter in bloc.voters { turf.has_pinned(graph, tour, voter, bloc.branch) }
+  require every voter in bloc.majority { turf.has_pinned(graph, tour, voter, bloc.branch) }
   claim are_apart(graph, tour, winners + [bloc])
 }
 
@@ -85,7 +85,7 @@ spec fn leaves_alone<R: Relation>(
   bloc: Bloc<R>,
   other: Bloc<R>,
 ) -> Bool {
-  every voter in bloc.voters { not tour.is_crossed(graph, other.branch, voter.edge) }
+  every voter in bloc.majority { not tour.is_crossed(graph, other.branch, voter.edge) }
 }
 
 spec fn are_apart<R: Relation>(graph: Graph<R>, tour: Tour, blocs: [Bloc<R>]) -> Bool {
@@ -198,7 +198,7 @@ proof fn kept_edge_stays<R: Relation>(round: Round<R>, index: Size) {
 }
 
 spec fn Round.is_voter(self, at: Int, voter: Move) -> Bool {
-  @winners.get(at) is some(winner) and winner.voters.has(voter)
+  @winners.get(at) is some(winner) and winner.majority.has(voter)
 }
 
 // A voter joins the same two parts as the edges that it replaces.
@@ -283,7 +283,7 @@ spec fn Round.is_sure(self, count: Int, index: Int) -> Bool {
       every at in 0..count { not @hangs_by(@winners[at].branch, index) }
     } else {
       any at in 0..count {
-        any voter in @winners[at].voters { voter.edge == index }
+        any voter in @winners[at].majority { voter.edge == index }
       }
     }
 }
@@ -309,7 +309,7 @@ proof fn one_swap_gains<R: Relation>(round: Round<R>, at: Int) {
 
   prove every earlier in 0..at { leaves_alone(graph, tour, winners[earlier], winner) }
 
-  won = winner.voters.map(voter => voter.edge)
+  won = winner.majority.map(voter => voter.edge)
   ties_are_counted(graph, guess.is_kept, tour, winner.branch)
   is_lost = tour.tie_flags(graph, guess.is_kept, winner.branch)
   exchange_gains(round.kept_after(at), round.kept_after(at + 1), is_lost, won)
@@ -336,8 +336,8 @@ proof fn pieces_stay_joined<R: Relation>(round: Round<R>, marks: [Size], index: 
 
   if winners.find_where(winner => round.hangs_by(winner.branch, index)) is some(at) {
     if tour.visits[winners[at].branch].parent is some(parent) {
-      voter_is_kept(round, at, winners[at].voters[0])
-      voter_runs_alongside(round, by_time, at, winners[at].voters[0], parent)
+      voter_is_kept(round, at, winners[at].majority[0])
+      voter_runs_alongside(round, by_time, at, winners[at].majority[0], parent)
     }
   } else {
     kept_edge_stays(round, index)
@@ -386,7 +386,7 @@ proof fn sure_edge_is_kept<R: Relation>(round: Round<R>, index: Size) {
     kept_edge_stays(round, index)
   } else {
     prove every at, winner in round.winners {
-      every voter in winner.voters { round.next.is_kept[voter.edge] }
+      every voter in winner.majority { round.next.is_kept[voter.edge] }
     } by {
       voter_is_kept(round, at, voter)
     }

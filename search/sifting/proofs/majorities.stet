@@ -5,7 +5,7 @@ part of blocs
 import ../../../edge { are_rising }
 import ../allies { are_allies }
 import ../rounds { no_majority_settles }
-import ../tour { branches_nest }
+import ../tour { arrival_is_a_tie, branches_nest }
 import ../votes { are_all_votes, voter_has_a_vote }
 
 spec fn support<R: Relation>(tour: Tour, votes: [Vote<R>], allies: [Size], branch: Size) -> [Size] {
@@ -49,7 +49,7 @@ proof fn leader_is_in_vain<R: Relation>(
     if at < first or is_spent[at] { is_in_vain(graph, guess, tour, vote) }
   }
 
-  require every branch in 0..tour.visits.size {
+  require allies.size == 1 or every branch in 0..tour.visits.size {
     if tour.is_loose(branch) and votes[first].enters(tour, branch) {
       not outvote(tour, votes, allies, branch)
     }
@@ -65,6 +65,7 @@ proof fn leader_is_in_vain<R: Relation>(
     }
   } by {
     if is_majority(graph, guess, tour, branch, votes[first].shift, voters) {
+      arrival_is_a_tie(graph, guess.is_kept, tour, branch)
       majority_is_allied(graph, guess, tour, votes, is_spent, first, allies, branch, voters)
     }
   }
