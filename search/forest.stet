@@ -9,34 +9,41 @@ import ./routes {
   backward, effect, is_route, is_satisfied, is_simple, is_twisted, leads_to, reversed_walk,
 }
 
-// Where a node is in the forest. `arrival` is the move from its parent, which a root doesn't have.
-pub data Place<R: Relation> { root: Size, depth: Size, arrival: Move?, value: R }
+// The root of a node's tree, and the node's value. This is all that an answer keeps of a forest.
+pub data Place<R: Relation> { root: Size, value: R }
+
+// How a node hangs in its tree. `arrival` is the move from its parent, which a root doesn't have.
+pub data Link { depth: Size, arrival: Move? }
 
 pub type Forest<R: Relation> {
   pub readonly places: List<Place<R>>,
+  pub readonly links: List<Link>,
   is_reached: List<Bool>,
   // The roots that the forest was given. Only their trees can be joined by an edge.
   pub readonly given: ProofOnly<List<Size>>,
 }
+  claim @links.size == @places.size
 
 // Whether each node is a root, or hangs by an edge from a node that's just above it in its tree.
 pub spec fn Forest.spans(self, graph: Graph<R>) -> Bool {
   @places.size == graph.node_count()
     and @is_reached.size == @places.size
-    and every node in 0..@places.size { is_attached(graph, @places, @is_reached, node) }
+    and every node in 0..@places.size { is_attached(graph, @places, @links, @is_reached, node) }
 }
 
 spec fn is_attached<R: Relation>(
   graph: Graph<R>,
   places: [Place<R>],
+  links: [Link],
   is_reached: [Bool],
   node: Size,
 ) -> Bool {
   require node < places.size, places.size == graph.node_count(), is_reached.size == places.size
+  require links.size == places.size
 
-  place = places[node]
+  (place, link) = (places[node], links[node])
   if place.root >= places.size or places[place.root].root != place.root { return false }
-  move = place.arrival else return place.root == node and place.depth == 0
+  move = link.arrival else return place.root == node and link.depth == 0
   if move.edge >= graph.edges.size { return false }
   parent = graph.start(move)
   graph.end(move) == node
@@ -45,26 +52,29 @@ spec fn is_attached<R: Relation>(
     and is_reached[parent]
     and is_reached[place.root]
     and places[parent].root == place.root
-    and places[parent].depth + 1 == place.depth
+    and links[parent].depth + 1 == link.depth
     and identical(places[parent].value.followed_by(relation_of(graph, move)), place.value)
 }
 
 // Whether the forest spans the graph, and is as a breadth-first search would leave it.
 pub spec fn Forest.is_grown(self, graph: Graph<R>) -> Bool {
-  @spans(graph)
-    and every edge in graph.edges { are_level(@places[edge.from], @places[edge.to], @given) }
+  @spans(graph) and every edge in graph.edges { @are_level(edge.from, edge.to) }
 }
 
-// Whether two places are fit to be the ends of an edge.
-pub spec fn are_level<R: Relation>(a: Place<R>, b: Place<R>, given: [Size]) -> Bool {
-  (a.depth - b.depth).abs() <= 1 and (a.root == b.root or (given.has(a.root) and given.has(b.root)))
+// Whether two nodes are fit to be the ends of an edge.
+pub spec fn Forest.are_level(self, a: Size, b: Size) -> Bool {
+  require a < @places.size, b < @places.size
+
+  (@links[a].depth - @links[b].depth).abs() <= 1
+    and (@places[a].root == @places[b].root
+      or (@given.has(@places[a].root) and @given.has(@places[b].root)))
 }
 
 // Whether the reached nodes are level, and only those that are waiting have other neighbors.
 spec fn Forest.is_growing(self, graph: Graph<R>, waiting: [Size]) -> Bool {
   @spans(graph) and every edge in graph.edges {
     if @is_reached[edge.from] and @is_reached[edge.to] {
-      are_level(@places[edge.from], @places[edge.to], @given)
+      @are_level(edge.from, edge.to)
     } else if @is_reached[edge.from] {
       waiting.has(edge.from)
     } else {
@@ -80,11 +90,11 @@ spec fn Forest.is_frontier(self, roots: [Size], waiting: [Size]) -> Bool {
       node < @places.size
         and @is_reached[node]
         and roots.has(@places[node].root)
-        and @places[node].depth + @unreached() <= @places.size
+        and @links[node].depth + @unreached() <= @places.size
     })
     and every last in 0..waiting.size {
       every first in 0..last {
-        0 <= @places[waiting[last]].depth - @places[waiting[first]].depth <= 1
+        0 <= @links[waiting[last]].depth - @links[waiting[first]].depth <= 1
       }
     }
 }
@@ -100,7 +110,9 @@ spec fn Forest.has_spread_from(self, earlier: Forest<R>, roots: [Size]) -> Bool 
     and earlier.is_reached.size == @places.size
     and every node in 0..@places.size {
       if earlier.is_reached[node] or roots.has(node) {
-        @is_reached[node] and identical(@places[node], earlier.places[node])
+        @is_reached[node]
+          and identical(@places[node], earlier.places[node])
+          and @links[node] == earlier.links[node]
       } else {
         @places[node].root == node or roots.has(@places[node].root)
       }
@@ -116,11 +128,11 @@ pub proof fn tree_stays_inside<R: Relation>(
 ) {
   require forest.spans(graph), is_inside.size == graph.node_count(), node < is_inside.size
   require every edge in graph.edges { is_inside[edge.from] == is_inside[edge.to] }
-  decreases forest.places[node].depth
+  decreases forest.links[node].depth
   claim forest.places[node].root < is_inside.size
     and is_inside[forest.places[node].root] == is_inside[node]
 
-  if forest.places[node].arrival is some(move) {
+  if forest.links[node].arrival is some(move) {
     tree_stays_inside(graph, forest, is_inside, graph.start(move))
   }
 }
@@ -143,7 +155,7 @@ internal fn Forest.new(graph: Graph<R>, roots: [(Size, R)] = []) -> Forest<R> {
   for root in 0..graph.node_count() {
     invariant places.size == root and are_all_roots(places)
 
-    places.push(Place { root, depth: 0, arrival: none, value: R.identity() })
+    places.push(Place { root, value: R.identity() })
   }
 
   for at, (root, value) in roots {
@@ -155,6 +167,7 @@ internal fn Forest.new(graph: Graph<R>, roots: [(Size, R)] = []) -> Forest<R> {
   given = roots.map(((root, _)) => root)
   var forest = Forest {
     places,
+    links: List.filled(graph.node_count(), Link { depth: 0, arrival: none }),
     is_reached: List.filled(graph.node_count(), false),
     given: proof_only(given),
   }
@@ -175,9 +188,7 @@ internal fn Forest.new(graph: Graph<R>, roots: [(Size, R)] = []) -> Forest<R> {
 }
 
 spec fn are_all_roots<R: Relation>(places: [Place<R>]) -> Bool {
-  every node, place in places {
-    place.root == node and place.depth == 0 and place.arrival is none
-  }
+  every node, place in places { place.root == node }
 }
 
 // The search is breadth first, so each node joins the nearest root by a shortest path.
@@ -190,6 +201,7 @@ fn Forest.spread(edit self, graph: Graph<R>, roots: [Size]) {
   for at, root in roots {
     invariant queue.items() == roots[..at]
       and identical(@places, old @places)
+      and @links == old @links
       and @given == old @given
     invariant every node in 0..@places.size {
       @is_reached[node] == ((old @is_reached)[node] or roots[..at].has(node))
@@ -234,10 +246,9 @@ inline fn Forest.reach_neighbors(
     if @is_reached[child] { continue }
     spec before = self
     @is_reached[child] = true
+    @links[child] = Link { depth: @links[node].depth + 1, arrival: move }
     @places[child] = Place {
       root: @places[node].root,
-      depth: @places[node].depth + 1,
-      arrival: move,
       value: graph.carry(@places[node].value, move),
     }
 
@@ -348,7 +359,7 @@ pub spec fn Forest.is_root(self, node: Int) -> Bool {
 }
 
 pub fn Forest.route_size(self, graph: Graph<R>, move: Move) -> Int {
-  @places[graph.start(move)].depth + 1 + @places[graph.end(move)].depth
+  @links[graph.start(move)].depth + 1 + @links[graph.end(move)].depth
 }
 
 // Returns the moves that lead from a node up to its root.
@@ -357,10 +368,10 @@ fn Forest.climb(self, graph: Graph<R>, start: Size) -> List<Move> {
   claim @is_climb(graph, start, result, @places[start].root)
 
   var moves = List<Move>(), node = start
-  for done in 0..@places[start].depth {
+  for done in 0..@links[start].depth {
     invariant @is_climb(graph, start, moves, node) and moves.size == done
 
-    arrival = @places[node].arrival else panic("only a root has no parent")
+    arrival = @links[node].arrival else panic("only a root has no parent")
     moves.push(arrival.reversed())
     node = graph.start(arrival)
   }

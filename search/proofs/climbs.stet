@@ -11,12 +11,12 @@ spec fn Forest.is_climb(self, graph: Graph<R>, from: Size, moves: [Move], to: Si
     and to < @places.size
     and is_route(graph, from, moves, to)
     and @places[to].root == @places[from].root
-    and @places[to].depth == @places[from].depth - moves.size
+    and @links[to].depth == @links[from].depth - moves.size
     and every at, move in moves {
-      place = @places[graph.start(move)]
-      place.arrival == move.reversed()
-        and place.root == @places[from].root
-        and place.depth == @places[from].depth - at
+      link = @links[graph.start(move)]
+      link.arrival == move.reversed()
+        and @places[graph.start(move)].root == @places[from].root
+        and link.depth == @links[from].depth - at
     }
 }
 
@@ -74,13 +74,13 @@ proof fn climbs_join<R: Relation>(
 
   // The prover can do without this, but only by a long search.
   prove every at in 0..route.size {
-    place = forest.places[graph.start(route[at])]
+    (place, link) = (forest.places[graph.start(route[at])], forest.links[graph.start(route[at])])
     if at <= up.size {
-      place.root == forest.places[first].root and place.depth == forest.places[first].depth + at
+      place.root == forest.places[first].root and link.depth == forest.links[first].depth + at
     } else {
       graph.start(route[at]) == graph.start(down[at - up.size - 1])
         and place.root == forest.places[last].root
-        and place.depth == forest.places[last].depth + route.size - at
+        and link.depth == forest.links[last].depth + route.size - at
     }
   }
 }
@@ -109,9 +109,9 @@ proof fn climbs_merge<R: Relation>(
 
 pub proof fn arrival_is_satisfied<R: Relation>(graph: Graph<R>, forest: Forest<R>, node: Size) {
   require is_lawful<R>(), forest.spans(graph), node < graph.node_count()
-  claim if forest.places[node].arrival is some(move) {
+  claim if forest.links[node].arrival is some(move) {
     is_satisfied(graph, forest.values(), move.edge)
   }
 
-  if forest.places[node].arrival is some(move) { move_is_satisfied(graph, forest.values(), move) }
+  if forest.links[node].arrival is some(move) { move_is_satisfied(graph, forest.values(), move) }
 }

@@ -23,9 +23,11 @@ proof fn child_is_hung<R: Relation>(
   require after.places.size == before.places.size,
     identical(after.places, before.places.with_item_at(child, after.places[child]))
   require after.places[child].root == parent.root,
-    after.places[child].depth == parent.depth + 1,
-    after.places[child].arrival == move,
     identical(after.places[child].value, parent.value.followed_by(relation_of(graph, move)))
+  require after.links.size == before.links.size,
+    after.links == before.links.with_item_at(child, after.links[child])
+  require after.links[child].depth == before.links[graph.start(move)].depth + 1,
+    after.links[child].arrival == move
 
   claim after.is_growing(graph, waiting + [child]) and after.is_frontier(roots, waiting + [child])
 }

@@ -15,8 +15,7 @@ import ./swaps { swapped }
 import ./tour { Tour }
 import ./trees { first_guess }
 
-// Only the roots and the values of the places mean anything. If the edges all agree, there's
-// nothing to explain, and no evidence.
+// If the edges all agree, there's nothing to explain, and no evidence.
 pub data Choice<R: Relation> { places: List<Place<R>>, is_kept: List<Bool>, evidence: Evidence<R>? }
 
 // Whether each node has the first node of its piece as its root, and the values satisfy the kept
@@ -79,7 +78,7 @@ pub fn choose<R: Relation>(take graph: Graph<R>, is_trusted: [Bool]) -> Choice<R
 
   // The kept edges join all that the whole graph does, so each node stays in the same piece.
   places = List.filled_by(graph.node_count(), node => Place {
-    ..forest.places[node],
+    root: forest.places[node].root,
     value: guess.values[node],
   })
 

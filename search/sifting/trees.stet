@@ -26,8 +26,8 @@ internal fn first_guess<R: Relation>(
     and if is_lawful<R>() { is_good_start(graph, is_trusted, result.is_kept) }
 
   var ranks = List.filled(graph.edges.size, 1.0)
-  for place in forest.places {
-    if place.arrival is some(move) { ranks[move.edge] = 0.0 }
+  for link in forest.links {
+    if link.arrival is some(move) { ranks[move.edge] = 0.0 }
   }
 
   shallow = guess_by_rank(graph, is_trusted, ranks)

@@ -41,7 +41,7 @@ spec fn is_far_around<R: Relation>(
     and forest.is_root(edge.to)
     and every index, other in graph.edges {
       if joins_trees(graph, forest, culprit, index) {
-        forest.places[other.from].depth + 1 + forest.places[other.to].depth >= bound
+        forest.links[other.from].depth + 1 + forest.links[other.to].depth >= bound
       }
     }
 }
@@ -49,9 +49,9 @@ spec fn is_far_around<R: Relation>(
 spec fn height<R: Relation>(forest: Forest<R>, bound: Int, node: Int) -> Int {
   place = forest.places.get(node) else return 0
   if forest.given.first() == place.root {
-    min(place.depth, bound / 2)
+    min(forest.links[node].depth, bound / 2)
   } else {
-    max(bound - place.depth, bound / 2)
+    max(bound - forest.links[node].depth, bound / 2)
   }
 }
 

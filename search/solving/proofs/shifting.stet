@@ -132,10 +132,10 @@ proof fn tree_drifts_together<R: Relation>(
   node: Size,
 ) {
   require is_mended_at(graph, survey, others, stop), node < graph.node_count()
-  decreases survey.forest.places[node].depth
+  decreases survey.forest.links[node].depth
   claim drift(survey, others, node) == drift(survey, others, survey.forest.places[node].root)
 
-  if survey.forest.places[node].arrival is some(move) {
+  if survey.forest.links[node].arrival is some(move) {
     next = if stop + 1 < survey.moves.size { stop + 1 } else { 0 }
     prove graph.end(survey.moves[stop]) == graph.start(survey.moves[next])
 
