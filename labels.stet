@@ -96,22 +96,20 @@ pub fn solve<Node: Key + Owned + Copy, R: Relation>(edges: [Edge<Node, R>]) -> O
       :consistent(Labels.new(numbering, forest.places))
     }
     :conflict(Conflict { moves, culprits }) => {
-      found = Contradiction.new(edges, moves, culprits, proof_only(numbering), proof_only(graph))
+      (steps, net) = checked_loop(edges, moves, proof_only(numbering), proof_only(graph))
       proof {
-        loop_carries_over(edges, numbering, graph, moves, found.steps)
-        if is_taut(graph, moves) {
-          tautness_carries_over(edges, numbering, graph, moves, found.steps)
-        }
+        loop_carries_over(edges, numbering, graph, moves, steps)
+        if is_taut(graph, moves) { tautness_carries_over(edges, numbering, graph, moves, steps) }
 
         if is_lawful<R>() {
           culprits_carry_over(edges, numbering, graph, moves)
           if is_shortest(graph, moves) {
-            shortest_carries_over(edges, numbering, graph, moves, found.steps)
+            shortest_carries_over(edges, numbering, graph, moves, steps)
           }
         }
       }
 
-      :contradiction(found)
+      :contradiction(Contradiction { steps, net, culprits })
     }
   }
 }
@@ -128,19 +126,17 @@ pub type Contradiction<Node: Owned + Copy + Equal, R: Relation> {
   pub readonly culprits: List<Size>,
 }
 
-// A relation that breaks a law could mislead the search, so its loop is checked here against the
-// caller's own edges.
-fn Contradiction.new<Node: Key + Owned + Copy, R: Relation>(
+// Returns the steps of the search's loop, and what they compose to. A relation that breaks a law
+// could mislead the search, so the loop is checked here against the caller's own edges.
+fn checked_loop<Node: Key + Owned + Copy, R: Relation>(
   edges: [Edge<Node, R>],
   moves: [Move],
-  take culprits: List<Size>,
   numbering: ProofOnly<Numbering<Node>>,
   graph: ProofOnly<Graph<R>>,
-) -> Contradiction<Node, R> {
+) -> (List<Step<Node, R>>, R) {
   proved require is_twisted(graph, moves), numbering.stands_for(edges, graph)
-  claim is_contradictory_loop(edges, result.steps)
-    and identical(result.net, composition(result.steps))
-  claim follows_moves(result.steps, moves) and result.culprits == culprits
+  claim is_contradictory_loop(edges, result.0) and identical(result.1, composition(result.0))
+  claim follows_moves(result.0, moves)
 
   steps = moves.map(move => step_across(edges, move.edge, move.is_backward))
   proof {
@@ -151,7 +147,7 @@ fn Contradiction.new<Node: Key + Owned + Copy, R: Relation>(
   if not is_closed_chain(steps) { panic("the search returned moves that aren't a loop") }
   net = compose(steps)
   if net == R.identity() { law_is_broken<R>() }
-  Contradiction { steps, net, culprits }
+  (steps, net)
 }
 
 // A value for each node that the edges mention. A piece is a set of nodes that chains of edges

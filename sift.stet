@@ -197,14 +197,12 @@ pub fn Sifted.explain(self, position: Int) -> Reason<Node, R>? {
   prove @set_aside.has(position)
   evidence = @evidence else panic("there's evidence against each edge that's set aside")
   moves = evidence.shortest_loop(position)
-  found = Contradiction.new(@edges, moves, [], @numbering, proof_only(evidence.graph))
+  (steps, net) = checked_loop(@edges, moves, @numbering, proof_only(evidence.graph))
   rivals = evidence.rivals(position)
   proof {
-    loop_carries_over(@edges, @numbering, evidence.graph, moves, found.steps)
+    loop_carries_over(@edges, @numbering, evidence.graph, moves, steps)
     if is_lawful<R>() {
-      shortest_among_carries_over(
-        @edges, @numbering, evidence.graph, @is_kept, position, found.steps,
-      )
+      shortest_among_carries_over(@edges, @numbering, evidence.graph, @is_kept, position, steps)
       prove every at in 0..@edges.size {
         is_chosen = @is_kept.with_item_at(position, true).with_item_at(at, false)
         can_agree(evidence.graph, is_chosen) == can_be_true_together(@edges, is_chosen)
@@ -215,7 +213,7 @@ pub fn Sifted.explain(self, position: Int) -> Reason<Node, R>? {
     }
   }
 
-  Reason { steps: found.steps, net: found.net, rivals }
+  Reason { steps, net, rivals }
 }
 
 // Returns what `solve` has against just the chosen edges, with positions in the whole list.
