@@ -118,14 +118,6 @@ pub spec fn is_culprit<R: Relation>(graph: Graph<R>, index: Int) -> Bool {
   0 <= index < graph.edges.size and any values: [R] { satisfy_the_rest(graph, values, index) }
 }
 
-// Returns the relation that would satisfy a move, if it came before the value at the move's end.
-pub spec fn mending_shift<R: Relation>(graph: Graph<R>, values: [R], move: Move) -> R {
-  if move.edge >= graph.edges.size or values.size != graph.node_count() { return R.identity() }
-  values[graph.start(move)]
-    .followed_by(relation_of(graph, move))
-    .followed_by(values[graph.end(move)].undone())
-}
-
 pub proof fn routes_join<R: Relation>(
   graph: Graph<R>,
   from: Int,

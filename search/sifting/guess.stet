@@ -1,8 +1,8 @@
 // A guess at the values, for edges that don't all agree.
 
-import ../../relation { Relation, is_lawful }
-import ../graph { Graph, Move }
-import ../routes { is_satisfied, mending_shift }
+import ../../relation { Relation }
+import ../graph { Graph }
+import ../routes { is_satisfied }
 import ./kept { includes }
 
 // A value for each node. The edges that these satisfy are kept, and the others are set aside.
@@ -54,11 +54,3 @@ internal fn Guess.keeps_all(self, is_trusted: [Bool]) -> Bool {
 }
 
 internal fn Guess.aside_count(self) -> Size { @is_kept.count(is_kept => not is_kept) }
-
-// Returns the relation that would satisfy a move, if it came before the value at its end.
-internal fn Guess.shift_to_mend(self, graph: Graph<R>, move: Move) -> R {
-  proved require @is_of(graph), move.edge < graph.edges.size
-  claim if is_lawful<R>() { result == mending_shift(graph, @values, move) }
-
-  graph.carry(@values[graph.start(move)], move).then(@values[graph.end(move)].inverse())
-}

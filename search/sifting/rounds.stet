@@ -9,7 +9,7 @@ part proofs/outvoting
 
 import ../../relation { Relation, is_lawful }
 import ../graph { Graph, Move }
-import ../routes { mending_shift }
+import ../shifts { mending_shift }
 import ./guess { Guess }
 import ./tour { Tour }
 

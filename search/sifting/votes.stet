@@ -4,6 +4,7 @@ part proofs/casting
 
 import ../../relation { Relation }
 import ../graph { Graph, Move, has_no_repeats }
+import ../shifts { shift_to_mend }
 import ./guess { Guess }
 import ./rounds { is_round }
 import ./tour { Tour, branches_nest }
@@ -68,7 +69,8 @@ internal fn cast_votes<R: Relation>(graph: Graph<R>, guess: Guess<R>, tour: Tour
       if guess.is_kept[exit.edge] { continue }
       reach = largest_without(tour, around, tour.times[graph.end(exit)]) else continue
       move = exit.reversed()
-      votes.push(Vote { move, to, reach, shift: guess.shift_to_mend(graph, move) })
+      shift = shift_to_mend(graph, move, guess.values[graph.start(move)], guess.values[visit.node])
+      votes.push(Vote { move, to, reach, shift })
     }
   }
 

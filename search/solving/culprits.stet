@@ -9,7 +9,8 @@ part proofs/counting, proofs/shifting
 
 import ../../relation { Relation, is_lawful }
 import ../graph { Graph }
-import ../routes { is_culprit, mending_shift }
+import ../routes { is_culprit }
+import ../shifts { mending_shift, shift_to_mend }
 import ./loops { Crossing, Survey }
 
 // Returns their positions, in order.
@@ -105,7 +106,9 @@ fn mendable_stops<R: Relation>(
         == every done in 0..at { violated[done].first_stop <= stop < violated[done].last_stop }
     }
 
-    shift = survey.shift_to_mend(graph, crossing)
+    start = survey.forest.places[graph.start(crossing.move)].value
+    end = survey.forest.places[graph.end(crossing.move)].value
+    shift = shift_to_mend(graph, crossing.move, start, end)
     if common_shift is some(earlier) and earlier != shift { return Stretch { start: 0, end: 0 } }
     common_shift = shift
     stops.start = max(stops.start, crossing.first_stop)

@@ -8,7 +8,7 @@ import ../forest { Forest }
 import ../graph { Graph, Move, relation_of }
 import ../routes {
   are_satisfied, is_culprit, is_inconsistent, is_satisfied, is_shortest, is_simple, is_twisted,
-  mending_shift, move_is_satisfied, reversed_walk,
+  move_is_satisfied, reversed_walk,
 }
 
 // A contradictory loop, and the rest of the graph as it's seen from there. The loop's nodes are its
@@ -204,17 +204,6 @@ internal fn Survey.crossing(self, graph: Graph<R>, edge: Size) -> Crossing {
     last_stop: max(from_stop, to_stop),
     is_satisfied: @forest.satisfies(graph, edge),
   }
-}
-
-// Returns the relation that would satisfy a crossing, if it came before the value at its end.
-internal fn Survey.shift_to_mend(self, graph: Graph<R>, crossing: Crossing) -> R {
-  proved require @is_of(graph), @is_crossing(graph, crossing)
-  claim if is_lawful<R>() {
-    result == mending_shift(graph, @forest.values(), crossing.move)
-  }
-
-  implied = graph.carry(@forest.places[graph.start(crossing.move)].value, crossing.move)
-  implied.then(@forest.places[graph.end(crossing.move)].value.inverse())
 }
 
 // Returns the crossing that shortens the loop most, if any does.

@@ -3,7 +3,7 @@
 part of votes
 
 import ../../../relation { is_lawful }
-import ../../routes { mending_shift }
+import ../../shifts { mending_shift }
 import ../rounds { is_voter }
 
 spec fn are_nested(tour: Tour, branches: [Size]) -> Bool {

@@ -2,9 +2,9 @@
 
 part of trees
 
-import ../../../algebra { drifts_differ }
 import ../../graph { relation_of }
-import ../../routes { is_satisfied, mending_shift, move_is_satisfied }
+import ../../routes { is_satisfied, move_is_satisfied }
+import ../../shifts { drift, drift_crosses }
 import ../kept { are_even, is_even, satisfy_chosen }
 
 spec fn starts_inside<R: Relation>(graph: Graph<R>, is_reached: [Bool], move: Move) -> Bool {
@@ -70,30 +70,6 @@ spec fn Growth.has_if_needed<R: Relation>(
 
 spec fn Growth.is_of<R: Relation>(self, graph: Graph<R>, is_trusted: [Bool]) -> Bool {
   @is_sound(graph, is_trusted) and every move: Move { @has_if_needed(graph, is_trusted, move) }
-}
-
-// Returns the shift that takes one value of a node to another.
-pub spec fn drift<R: Relation>(values: [R], others: [R], node: Int) -> R {
-  if others.get(node) is some(other) and values.get(node) is some(value) {
-    other.followed_by(value.undone())
-  } else {
-    R.identity()
-  }
-}
-
-pub proof fn drift_crosses<R: Relation>(graph: Graph<R>, values: [R], others: [R], move: Move) {
-  require is_lawful<R>(), values.size == graph.node_count(), others.size == values.size
-  require is_satisfied(graph, others, move.edge)
-
-  spec near = drift(values, others, graph.start(move))
-  spec far = drift(values, others, graph.end(move))
-
-  claim near.undone().followed_by(far) == mending_shift(graph, values, move)
-  claim (near == far) == is_satisfied(graph, values, move.edge)
-
-  (start, end) = (graph.start(move), graph.end(move))
-  move_is_satisfied(graph, values, move)
-  drifts_differ(values[start], values[end], others[start], others[end], relation_of(graph, move))
 }
 
 // Marks that are even along the satisfied edges so far are even along all of them, and are the same

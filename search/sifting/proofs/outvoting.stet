@@ -5,12 +5,12 @@ part of rounds
 
 import ../../../edge { drops_only }
 import ../../routes { is_satisfied }
+import ../../shifts { drift, drift_crosses }
 import ../kept { is_even, is_settled, joins_pieces, kept_count, satisfy_chosen }
 import ../tour {
   Visit, firm_branch_is_held, kept_edge_stays_in_its_tree, marks_change_at_borders, root_is_shared,
   ties_are_counted,
 }
-import ../trees { drift, drift_crosses }
 import ./exchanges { exchange_costs, won_among }
 
 pub spec fn root_of(tour: Tour, node: Int) -> Size {

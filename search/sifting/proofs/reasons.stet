@@ -5,9 +5,10 @@ part of evidence
 import ../../../algebra { changes_nothing, regroups, undoes }
 import ../../graph { relation_of }
 import ../../routes {
-  effect, is_loop, is_route, mending_shift, move_is_satisfied, one_move_decides, routes_join,
+  effect, is_loop, is_route, move_is_satisfied, one_move_decides, routes_join,
   twisted_loop_is_violated,
 }
+import ../../shifts { mending_shift }
 import ../../turning { loop_rotates }
 import ../detours { are_far_apart, is_kept_route }
 

@@ -11,6 +11,7 @@ import ../../../algebra { changes_nothing, regroups, undoes }
 import ../../routes {
   effect, is_loop, is_route, one_move_decides, satisfy_the_rest, twisted_loop_is_violated,
 }
+import ../../shifts { mending_shift }
 
 // Whether an edge other than the culprit joins two trees.
 spec fn joins_trees<R: Relation>(

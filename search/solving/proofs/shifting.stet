@@ -2,10 +2,11 @@
 
 part of culprits
 
-import ../../../algebra { drifts_differ, regroups, undoes }
+import ../../../algebra { regroups, undoes }
 import ../../forest { arrival_is_satisfied }
-import ../../graph { Move, relation_of }
+import ../../graph { relation_of }
 import ../../routes { move_is_satisfied, satisfy_the_rest, twisted_loop_is_violated }
+import ../../shifts { drift, drift_crosses }
 
 // Whether an edge joins the trees up to a stop to those after it.
 spec fn spans_gap<R: Relation>(graph: Graph<R>, survey: Survey<R>, index: Int, stop: Int) -> Bool {
@@ -81,36 +82,6 @@ proof fn shift_satisfies_the_rest<R: Relation>(graph: Graph<R>, survey: Survey<R
   prove satisfy_the_rest(graph, shifted, survey.moves[stop].edge)
 }
 
-// Returns the shift that takes the survey's value of a node to another one.
-spec fn drift<R: Relation>(survey: Survey<R>, others: [R], node: Int) -> R {
-  opaque
-
-  if others.get(node) is some(other) and survey.forest.values().get(node) is some(value) {
-    other.followed_by(value.undone())
-  } else {
-    R.identity()
-  }
-}
-
-// Across an edge that the other values satisfy, the drift changes by the shift that would mend it.
-proof fn drift_crosses<R: Relation>(graph: Graph<R>, survey: Survey<R>, others: [R], move: Move) {
-  require is_lawful<R>(),
-    survey.is_of(graph),
-    others.size == graph.node_count(),
-    is_satisfied(graph, others, move.edge)
-
-  spec near = drift(survey, others, graph.start(move))
-  spec far = drift(survey, others, graph.end(move))
-
-  claim near.undone().followed_by(far) == mending_shift(graph, survey.forest.values(), move)
-  claim (near == far) == is_satisfied(graph, survey.forest.values(), move.edge)
-
-  values = survey.forest.values()
-  (start, end) = (graph.start(move), graph.end(move))
-  move_is_satisfied(graph, values, move)
-  drifts_differ(values[start], values[end], others[start], others[end], relation_of(graph, move))
-}
-
 // Whether other values satisfy every edge but the one after a stop.
 spec fn is_mended_at<R: Relation>(
   graph: Graph<R>,
@@ -133,7 +104,8 @@ proof fn tree_drifts_together<R: Relation>(
 ) {
   require is_mended_at(graph, survey, others, stop), node < graph.node_count()
   decreases survey.forest.links[node].depth
-  claim drift(survey, others, node) == drift(survey, others, survey.forest.places[node].root)
+  claim drift(survey.forest.values(), others, node)
+    == drift(survey.forest.values(), others, survey.forest.places[node].root)
 
   if survey.forest.links[node].arrival is some(move) {
     next = if stop + 1 < survey.moves.size { stop + 1 } else { 0 }
@@ -142,7 +114,7 @@ proof fn tree_drifts_together<R: Relation>(
     // The edge that's left out joins two roots, so it isn't part of any tree.
     prove move.edge != survey.moves[stop].edge
     arrival_is_satisfied(graph, survey.forest, node)
-    drift_crosses(graph, survey, others, move)
+    drift_crosses(graph, survey.forest.values(), others, move)
     tree_drifts_together(graph, survey, others, stop, graph.start(move))
   }
 }
@@ -150,7 +122,7 @@ proof fn tree_drifts_together<R: Relation>(
 // Returns the drift of a stop's node.
 spec fn drift_at<R: Relation>(graph: Graph<R>, survey: Survey<R>, others: [R], stop: Int) -> R {
   if survey.moves.get(stop) is some(move) and move.edge < graph.edges.size {
-    drift(survey, others, graph.start(move))
+    drift(survey.forest.values(), others, graph.start(move))
   } else {
     R.identity()
   }
@@ -172,7 +144,7 @@ proof fn stops_drift_together<R: Relation>(
   if at != 0 and at != stop + 1 {
     loop_edges_differ(graph, survey)
     prove graph.end(survey.moves[at - 1]) == graph.start(survey.moves[at])
-    drift_crosses(graph, survey, others, survey.moves[at - 1])
+    drift_crosses(graph, survey.forest.values(), others, survey.moves[at - 1])
     stops_drift_together(graph, survey, others, stop, at - 1)
   }
 }
@@ -201,7 +173,7 @@ proof fn gap_decides<R: Relation>(
 
   move = survey.onward(graph, index)
   (start, end) = (graph.start(move), graph.end(move))
-  drift_crosses(graph, survey, others, move)
+  drift_crosses(graph, survey.forest.values(), others, move)
   tree_drifts_together(graph, survey, others, stop, start)
   tree_drifts_together(graph, survey, others, stop, end)
   if survey.forest.places[start].root != survey.forest.places[end].root {
