@@ -196,7 +196,7 @@ pub fn Sifted.explain(self, position: Int) -> Reason<Node, R>? {
   if try @is_kept.get(position) { return none }
   prove @set_aside.has(position)
   evidence = @evidence else panic("there's evidence against each edge that's set aside")
-  moves = evidence.shortest_loop(position)
+  moves = evidence.shortest_loop_among_kept(position)
   (steps, net) = checked_loop(@edges, moves, @numbering, proof_only(evidence.graph))
   rivals = evidence.rivals(position)
   proof {

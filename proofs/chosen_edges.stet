@@ -4,8 +4,9 @@
 part of labels
 
 import ../edge { satisfies_chosen }
-import ../search/sifting/evidence { stay_among }
-import ../search/sifting/kept { are_even, can_agree, includes, is_settled, satisfy_chosen }
+import ../search/routes { satisfy_chosen }
+import ../search/sifting/kept { are_even, can_agree, includes, is_settled }
+import ../search/ways_back { stay_among }
 
 proof fn agreement_carries_over<Node: Key + Owned + Copy, R: Relation>(
   edges: [Edge<Node, R>],

@@ -10,6 +10,7 @@ other. Each folder's proofs/ has the lemmas of the files beside it, and can be s
 | routes.stet | The words and lemmas about lists of moves. |
 | shifts.stet | The *shift* of a value that would satisfy an edge, and how two lists of values drift apart. |
 | forest.stet | Spreads values along a spanning forest. If they satisfy every edge, the search is over. |
+| ways_back.stet | Why a shortest way back makes a shortest loop, and why each search finds its own. |
 | turning.stet | Starts a loop at its earliest edge. |
 
 ## solving/

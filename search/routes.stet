@@ -107,6 +107,12 @@ pub spec fn are_satisfied<R: Relation>(graph: Graph<R>, values: [R], moves: [Mov
   every move in moves { is_satisfied(graph, values, move.edge) }
 }
 
+pub spec fn satisfy_chosen<R: Relation>(graph: Graph<R>, values: [R], is_chosen: [Bool]) -> Bool {
+  values.size == graph.node_count() and every index in 0..is_chosen.size {
+    if is_chosen[index] { is_satisfied(graph, values, index) }
+  }
+}
+
 // Whether the values satisfy every edge, except perhaps that one.
 pub spec fn satisfy_the_rest<R: Relation>(graph: Graph<R>, values: [R], spared: Int) -> Bool {
   values.size == graph.node_count()

@@ -7,34 +7,10 @@ part proofs/meetings
 
 import ../../relation { Relation }
 import ../graph { Graph, Move }
-import ../routes { is_route, reversed_walk }
+import ../routes { reversed_walk }
+import ../ways_back { are_far_apart, is_kept_route }
 import ./kept { joins_pieces }
 import ./ways { Way, are_ways, has_way, move_between }
-
-pub spec fn is_kept_route<R: Relation>(
-  graph: Graph<R>,
-  is_kept: [Bool],
-  from: Int,
-  moves: [Move],
-  to: Int,
-) -> Bool {
-  is_route(graph, from, moves, to) and every move in moves { is_kept.get(move.edge) == true }
-}
-
-// Whether no route of kept edges between two nodes, in either direction, has fewer moves than that.
-pub spec fn are_far_apart<R: Relation>(
-  graph: Graph<R>,
-  is_kept: [Bool],
-  a: Size,
-  b: Size,
-  least: Int,
-) -> Bool {
-  every route: [Move] {
-    if is_kept_route(graph, is_kept, a, route, b) or is_kept_route(graph, is_kept, b, route, a) {
-      route.size >= least
-    }
-  }
-}
 
 // Returns a shortest route of kept edges from a move's end back to its start, if there is one.
 internal fn shortest_way_back<R: Relation>(

@@ -10,6 +10,7 @@ import ../../relation { Relation, is_lawful, law_is_broken }
 import ../graph { Graph, Move }
 import ../routes { is_simple, is_twisted }
 import ../turning { from_earliest_edge, loop_turns, starts_at_earliest_edge }
+import ../ways_back { no_twist_is_shorter, stay_among }
 import ./detours { shortest_way_back }
 import ./guess { Guess }
 import ./kept { can_agree, joins_pieces }
@@ -39,13 +40,9 @@ pub spec fn Evidence.is_about(self, graph: Graph<R>, is_trusted: [Bool], is_kept
   identical(@graph, graph) and @tour.is_trusted == is_trusted and @guess.is_kept == is_kept
 }
 
-// Whether the moves cross only kept edges and that one.
-pub spec fn stay_among(is_kept: [Bool], index: Int, moves: [Move]) -> Bool {
-  every move in moves { move.edge == index or is_kept.get(move.edge) == true }
-}
-
-// Returns a shortest contradictory loop of a set-aside edge and kept ones.
-pub fn Evidence.shortest_loop(self, aside: Size) -> List<Move> {
+// Returns a shortest contradictory loop of a set-aside edge and kept ones. ways_back.stet says
+// why this isn't the search that `solve` uses.
+pub fn Evidence.shortest_loop_among_kept(self, aside: Size) -> List<Move> {
   require aside < @graph.edges.size
   claim is_simple(@graph, result)
     and starts_at_earliest_edge(result)
@@ -65,7 +62,9 @@ pub fn Evidence.shortest_loop(self, aside: Size) -> List<Move> {
 
   proof {
     way_back_closes_a_loop(@graph, @guess, across, way_back)
-    if is_lawful<R>() { no_twist_is_shorter(@graph, @guess, across, way_back.size) }
+    if is_lawful<R>() {
+      no_twist_is_shorter(@graph, @guess.values, @guess.is_kept, across, way_back.size)
+    }
   }
 
   around = [across] + way_back

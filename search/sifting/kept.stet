@@ -4,13 +4,7 @@
 import ../../edge { drops_only }
 import ../../relation { Relation }
 import ../graph { Graph }
-import ../routes { is_satisfied }
-
-pub spec fn satisfy_chosen<R: Relation>(graph: Graph<R>, values: [R], is_chosen: [Bool]) -> Bool {
-  values.size == graph.node_count() and every index in 0..is_chosen.size {
-    if is_chosen[index] { is_satisfied(graph, values, index) }
-  }
-}
+import ../routes { satisfy_chosen }
 
 // Whether the chosen edges could all be true.
 pub spec fn can_agree<R: Relation>(graph: Graph<R>, is_chosen: [Bool]) -> Bool {

@@ -6,10 +6,11 @@
 import ../../relation { Relation, is_lawful, law_is_broken }
 import ../forest { Forest, Place, agrees, tree_stays_inside }
 import ../graph { Graph }
+import ../routes { satisfy_chosen }
 import ./blocs { find_blocs }
 import ./evidence { Evidence }
 import ./guess { Guess }
-import ./kept { are_even, can_agree, includes, is_settled, joins_pieces, satisfy_chosen }
+import ./kept { are_even, can_agree, includes, is_settled, joins_pieces }
 import ./rounds { is_round }
 import ./swaps { swapped }
 import ./tour { Tour }

@@ -13,7 +13,7 @@ import ../routes {
 import ../turning { starts_at_earliest_edge }
 import ./chords { without_chords }
 import ./culprits { find_culprits }
-import ./loops { first_survey, shortened, shortest_loop }
+import ./loops { first_survey, shortened, shortest_loop_through_culprit }
 import ./shortcuts { most_stops, without_shortcuts }
 
 pub type Finding<R: Relation> = agreement(Forest<R>) | conflict(Conflict)
@@ -53,7 +53,7 @@ pub fn examine<R: Relation>(graph: Graph<R>) -> Finding<R> {
   survey = first_survey(graph, forest, violated)
   culprits = find_culprits(graph, survey)
   short = if culprits.first() is some(culprit) {
-    shortest_loop(graph, culprit)
+    shortest_loop_through_culprit(graph, culprit)
   } else {
     without_chords(graph, shortened(graph, survey))
   }

@@ -80,7 +80,11 @@ internal fn first_survey<R: Relation>(
 
 // Returns a shortest contradictory loop of the whole graph. The other edges agree, so a loop is
 // contradictory exactly when it crosses the culprit, and the rest of it can be any way back.
-internal fn shortest_loop<R: Relation>(graph: Graph<R>, culprit: Size) -> List<Move> {
+// ways_back.stet says why this isn't the search that `explain` uses.
+internal fn shortest_loop_through_culprit<R: Relation>(
+  graph: Graph<R>,
+  culprit: Size,
+) -> List<Move> {
   proved require culprit < graph.edges.size
   proved require is_inconsistent(graph), if is_lawful<R>() { is_culprit(graph, culprit) }
   claim is_twisted(graph, result) and is_simple(graph, result)
@@ -122,7 +126,7 @@ internal fn shortest_loop<R: Relation>(graph: Graph<R>, culprit: Size) -> List<M
   way_back = forest.route_across(graph, best)
   proof {
     way_back_closes_a_twist(graph, across, way_back)
-    if is_lawful<R>() { no_twist_is_shorter(graph, forest, culprit, way_back.size) }
+    if is_lawful<R>() { twists_go_far_around(graph, forest, culprit, way_back.size) }
   }
 
   [across] + way_back

@@ -3,9 +3,9 @@
 part of trees
 
 import ../../graph { relation_of }
-import ../../routes { is_satisfied, move_is_satisfied }
+import ../../routes { is_satisfied, move_is_satisfied, satisfy_chosen }
 import ../../shifts { drift, drift_crosses }
-import ../kept { are_even, is_even, satisfy_chosen }
+import ../kept { are_even, is_even }
 
 spec fn starts_inside<R: Relation>(graph: Graph<R>, is_reached: [Bool], move: Move) -> Bool {
   move.edge < graph.edges.size and is_reached.get(graph.start(move)) == true

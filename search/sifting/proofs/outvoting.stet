@@ -4,9 +4,9 @@
 part of rounds
 
 import ../../../edge { drops_only }
-import ../../routes { is_satisfied }
+import ../../routes { is_satisfied, satisfy_chosen }
 import ../../shifts { drift, drift_crosses }
-import ../kept { is_even, is_settled, joins_pieces, kept_count, satisfy_chosen }
+import ../kept { is_even, is_settled, joins_pieces, kept_count }
 import ../tour {
   Visit, firm_branch_is_held, kept_edge_stays_in_its_tree, marks_change_at_borders, root_is_shared,
   ties_are_counted,

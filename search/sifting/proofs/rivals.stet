@@ -2,8 +2,10 @@
 
 part of evidence
 
-import ../../routes { is_satisfied }
-import ../kept { satisfy_chosen }
+import ../../../algebra { regroups, undoes }
+import ../../graph { relation_of }
+import ../../routes { is_satisfied, move_is_satisfied, satisfy_chosen }
+import ../../shifts { mending_shift }
 import ../rounds { branch_between, exchange_frees_a_branch, inward }
 import ../tour { loose_branch_has_only_ties, ties_are_counted }
 

@@ -4,7 +4,7 @@ part of loops
 
 import ../../../algebra { cancels }
 import ../../routes {
-  backward, leads_to, out_and_back, part_is_replaced, part_is_route, route_carries_values,
+  backward, is_loop, leads_to, out_and_back, part_is_replaced, part_is_route, route_carries_values,
 }
 
 // Whether a route leads from one stop to a later one, and passes no stop or other node twice.
