@@ -1,7 +1,6 @@
 // Edges, and walks along them.
 
-import ./algebra { calls_return }
-import ./relation { Relation, is_lawful, laws_hold }
+import ./relation { Relation }
 
 // The fact that the value of `from`, followed by `relation`, is the value of `to`.
 pub data Edge<Node: Owned, R: Owned> { from: Node, to: Node, relation: R }
@@ -235,41 +234,6 @@ pub spec fn are_rising(positions: [Size], size: Int) -> Bool {
   (every position in positions { position < size }) and every last in 0..positions.size {
     every first in 0..last { positions[first] < positions[last] }
   }
-}
-
-// Edges that have a contradictory loop can't all be true, whatever the values are.
-pub proof fn loop_rules_out_values<Node: Owned + Key, R: Relation>(
-  edges: [Edge<Node, R>],
-  steps: [Step<Node, R>],
-  values: SpecMap<Node, R>,
-) {
-  require is_lawful<R>(), is_contradictory_loop(edges, steps)
-  claim not satisfies_all(values, edges)
-
-  laws_hold<R>()
-  if satisfies_all(values, edges) { walk_carries_values(edges, steps, values) }
-}
-
-proof fn walk_carries_values<Node: Owned + Key, R: Relation>(
-  edges: [Edge<Node, R>],
-  steps: [Step<Node, R>],
-  values: SpecMap<Node, R>,
-) {
-  require is_lawful<R>(), is_walk(edges, steps), satisfies_all(values, edges)
-  claim values.get(steps[0].from) is some(start)
-    and values.get(steps[steps.size - 1].to) is some(end)
-    and start.then(composition(steps)) == end
-
-  laws_hold<R>()
-  last = steps[steps.size - 1]
-  if values.get(edges[last.edge].from) is some(start) {
-    calls_return(start, edges[last.edge].relation)
-  }
-
-  prove values.get(last.from) is some(start)
-    and values.get(last.to) is some(end)
-    and start.then(last.relation) == end
-  if steps.size > 1 { walk_carries_values(edges, steps[..steps.size - 1], values) }
 }
 
 // Whether no edge joins any of these nodes to a node that isn't one of them.

@@ -4,8 +4,12 @@
 // Keep them all generic. If one names a relation, then what it calls is proved for just that one,
 // and no longer for any. test/proofs_are_generic.sh checks for that.
 
-import ./edge { Edge, Step, can_all_be_true, composition, is_step, is_walk }
-import ./labels { Labels, sift, solve }
+import ./algebra { calls_return }
+import ./edge {
+  Edge, Step, can_all_be_true, can_be_true_together, composition, drops_only, is_contradictory_loop,
+  is_step, is_walk, satisfies_all,
+}
+import ./labels { Labels, are_outvoted_together, is_outvoted, sift, solve }
 import ./relation { Relation, is_lawful, laws_hold }
 
 // The values satisfy every edge exactly, wherever the anchors are.
@@ -91,6 +95,41 @@ proof fn implied_relations_compose<Node: Key + Owned + Copy, R: Relation>(
   laws_hold<R>()
 }
 
+// Edges that have a contradictory loop can't all be true, whatever the values are.
+pub proof fn loop_rules_out_values<Node: Owned + Key, R: Relation>(
+  edges: [Edge<Node, R>],
+  steps: [Step<Node, R>],
+  values: SpecMap<Node, R>,
+) {
+  require is_lawful<R>(), is_contradictory_loop(edges, steps)
+  claim not satisfies_all(values, edges)
+
+  laws_hold<R>()
+  if satisfies_all(values, edges) { walk_carries_values(edges, steps, values) }
+}
+
+proof fn walk_carries_values<Node: Owned + Key, R: Relation>(
+  edges: [Edge<Node, R>],
+  steps: [Step<Node, R>],
+  values: SpecMap<Node, R>,
+) {
+  require is_lawful<R>(), is_walk(edges, steps), satisfies_all(values, edges)
+  claim values.get(steps[0].from) is some(start)
+    and values.get(steps[steps.size - 1].to) is some(end)
+    and start.then(composition(steps)) == end
+
+  laws_hold<R>()
+  last = steps[steps.size - 1]
+  if values.get(edges[last.edge].from) is some(start) {
+    calls_return(start, edges[last.edge].relation)
+  }
+
+  prove values.get(last.from) is some(start)
+    and values.get(last.to) is some(end)
+    and start.then(last.relation) == end
+  if steps.size > 1 { walk_carries_values(edges, steps[..steps.size - 1], values) }
+}
+
 // What a user relies on before deleting an edge: the rest are accepted exactly if it's a culprit.
 pub proof fn removing_a_culprit_is_what_works<Node: Key + Owned + Copy, R: Relation>(
   edges: [Edge<Node, R>],
@@ -118,6 +157,50 @@ pub proof fn values_satisfy_every_kept_edge<Node: Key + Owned + Copy, R: Relatio
 
   if sift(edges, trusted) returns :sifted(found) and not found.set_aside.has(at) {
     values_satisfy_every_edge(found.labels, [edges[at]], 0)
+  }
+}
+
+// The rule on the edges between two nodes covers a lone one: removing it wouldn't let two back.
+pub proof fn no_lone_edge_is_outvoted<Node: Key + Owned + Copy, R: Relation>(
+  edges: [Edge<Node, R>],
+  trusted: [Size],
+  at: Size,
+) {
+  require is_lawful<R>(), at < edges.size, not trusted.has(at)
+  claim if sift(edges, trusted) returns :sifted(found) and found.kept()[at] {
+    not is_outvoted(edges, found.kept(), at)
+  }
+
+  if sift(edges, trusted) returns :sifted(found) and found.kept()[at] {
+    is_trusted =
+      range_list(0, edges.size).map(index => any position in trusted { position == index })
+    lone_edge_is_a_case(edges, is_trusted, found.kept(), at)
+  }
+}
+
+proof fn lone_edge_is_a_case<Node: Key + Owned, R: Relation>(
+  edges: [Edge<Node, R>],
+  is_trusted: [Bool],
+  is_kept: [Bool],
+  at: Size,
+) {
+  require is_kept.size == edges.size, is_trusted.size == edges.size
+  require at < edges.size, is_kept[at], not is_trusted[at]
+  require not are_outvoted_together(edges, is_trusted, is_kept, edges[at].from, edges[at].to)
+  claim not is_outvoted(edges, is_kept, at)
+
+  prove every last in 0..edges.size {
+    every first in 0..last {
+      is_chosen = is_kept.with_item_at(at, false).with_item_at(first, true).with_item_at(last, true)
+      if not is_kept[first] and not is_kept[last] { not can_be_true_together(edges, is_chosen) }
+    }
+  } by {
+    is_chosen = is_kept.with_item_at(at, false).with_item_at(first, true).with_item_at(last, true)
+    if not is_kept[first] and not is_kept[last] {
+      // One edge goes, and two come back.
+      prove is_chosen.count(flag => flag) == is_kept.count(flag => flag) + 1
+      prove drops_only(edges, is_trusted, is_kept, is_chosen, edges[at].from, edges[at].to)
+    }
   }
 }
 

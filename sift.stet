@@ -49,20 +49,14 @@ pub fn sift<Node: Key + Owned + Copy, R: Relation>(
       and every position in trusted { not found.set_aside.has(position) }
   }
 
-  // No edge could be put back, and removing an untrusted one wouldn't let two.
+  // No edge could be put back.
   claim if succeeds and is_lawful<R>() and result is :sifted(found) {
     every position in found.set_aside {
       not can_be_true_together(edges, found.kept().with_item_at(position, true))
     }
   }
 
-  claim if succeeds and is_lawful<R>() and result is :sifted(found) {
-    every at in 0..edges.size {
-      if found.kept()[at] and not trust[at] { not is_outvoted(edges, found.kept(), at) }
-    }
-  }
-
-  // Nor would removing all those between two nodes let more be put back, unless one is trusted.
+  // Nor would removing the kept ones between two nodes let more be put back, unless one is trusted.
   claim if succeeds and is_lawful<R>() and result is :sifted(found) {
     every a: Node {
       every b: Node { not are_outvoted_together(edges, trust, found.kept(), a, b) }
@@ -276,7 +270,8 @@ pub spec fn Sifted.is_of(self, edges: [Edge<Node, R>], is_trusted: [Bool]) -> Bo
     and (@set_aside.is_empty() or identical(@edges, edges))
 }
 
-// Whether removing a kept edge would let two set-aside edges be put back together.
+// Whether removing a kept edge would let two set-aside edges be put back together. proved.stet
+// shows that `sift` keeps no such edge, unless it's trusted.
 pub spec fn is_outvoted<Node: Key + Owned, R: Relation>(
   edges: [Edge<Node, R>],
   is_kept: [Bool],

@@ -58,30 +58,6 @@ proof fn choice_carries_over<Node: Key + Owned + Copy, R: Relation>(
     is_kept[at] or not can_be_true_together(edges, is_kept.with_item_at(at, true))
   }
 
-  claim every at in 0..edges.size {
-    if is_kept[at] and not is_trusted[at] { not is_outvoted(edges, is_kept, at) }
-  } by {
-    prove every last in 0..edges.size {
-      every first in 0..last {
-        is_chosen =
-          is_kept.with_item_at(at, false).with_item_at(first, true).with_item_at(last, true)
-        if not is_kept[first] and not is_kept[last] { not can_be_true_together(edges, is_chosen) }
-      }
-    } by {
-      is_chosen = is_kept.with_item_at(at, false).with_item_at(first, true).with_item_at(last, true)
-      no_more_agree(
-        edges,
-        numbering,
-        graph,
-        is_trusted,
-        is_kept,
-        is_chosen,
-        edges[at].from,
-        edges[at].to,
-      )
-    }
-  }
-
   claim every a: Node {
     every b: Node { not are_outvoted_together(edges, is_trusted, is_kept, a, b) }
   } by {
