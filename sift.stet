@@ -105,7 +105,7 @@ pub fn sift<Node: Key + Owned + Copy, R: Relation>(
   Choice { places, is_kept, evidence } = take choice
   set_aside = positions_of(false, is_kept)
 
-  // The prover can do without these, but only by a long search.
+  // Needed for an importer's release: see search/README.md.
   prove every position in trusted { is_kept[position] }
   prove every position in trusted { not set_aside.has(position) }
   prove set_aside.is_empty() or evidence is not none

@@ -252,7 +252,7 @@ inline fn Forest.reach_neighbors(
       value: graph.carry(@places[node].value, move),
     }
 
-    // The prover can do without this, but only by a long search.
+    // Needed for an importer's release: see search/README.md.
     proof child_is_hung(graph, before, self, roots, [node] + queue.items(), move)
     queue.push_back(child)
   }

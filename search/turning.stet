@@ -101,7 +101,7 @@ proof fn loop_reverses<R: Relation>(graph: Graph<R>, moves: [Move]) {
     graph.start(turned[i]) == graph.start(moves[mirrored(i, moves.size)])
   }
 
-  // Left to find these stops by itself, the prover gives up for some relations.
+  // Needed for an importer's release: see search/README.md.
   prove every index in 0..graph.edges.size {
     every first in 0..moves.size {
       every last in 0..moves.size {

@@ -1,8 +1,6 @@
 #!/bin/sh
-# A program with claims proves the package's requirements again for its own types, and a proof that
-# only just passes for one type can fail for another. So this releases a program that makes every
-# call, for each relation and several types of node. Run it from the package's folder after changing
-# a proof. It takes about five minutes.
+# Releases a program with claims that makes every call, for each relation and several types of node.
+# It takes about five minutes. search/README.md says when to run it, and why.
 . test/importer_setup.sh
 
 # Takes a module, its relation's type, one such relation, a type of node, and one such node.

@@ -72,7 +72,7 @@ proof fn climbs_join<R: Relation>(
     climbs_merge(graph, forest, graph.start(move), up, i, graph.end(move), down, j, first)
   }
 
-  // The prover can do without this, but only by a long search.
+  // Needed for an importer's release: see search/README.md.
   prove every at in 0..route.size {
     (place, link) = (forest.places[graph.start(route[at])], forest.links[graph.start(route[at])])
     if at <= up.size {

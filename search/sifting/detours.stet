@@ -203,12 +203,12 @@ fn Search.grow<R: Relation>(
       spec before = @marks
       @marks[way.to] = Mark { depth: @radius + 1, homeward: way.move.reversed() }
 
-      // The prover can do without this, but only by a long search.
+      // Needed for an importer's release: see search/README.md.
       proof node_is_marked(graph, is_kept, home, old self, before, @marks, done, next, way.move)
       next.push(way.to)
     }
 
-    // The prover can do without these, but only by a long search.
+    // Needed for an importer's release: see search/README.md.
     prove every way in ways[node] {
       @marks.get(way.to) is some(mark) and mark.depth <= @radius + 1
     }

@@ -55,7 +55,7 @@ fn narrowest_violated<R: Relation>(graph: Graph<R>, survey: Survey<R>) -> Crossi
   proof last_edge_is_violated(graph, survey)
   var narrowest = survey.crossing(graph, survey.moves[survey.moves.size - 1].edge)
   for index in 0..graph.edges.size {
-    // The prover can do without this, but only by a long search.
+    // Needed for an importer's release: see search/README.md.
     invariant is_narrowest_so_far(graph, survey, index, narrowest)
 
     crossing = between_stops(graph, survey, index) else continue

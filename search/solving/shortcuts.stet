@@ -159,7 +159,7 @@ fn one_edge_further(links: [(Size, Size)], near: [Stops]) -> List<Stops> {
     further[from] |= near[to]
     further[to] |= near[from]
 
-    // The prover can do without this, but only by a search that sometimes gives up.
+    // Needed for an importer's release: see search/README.md.
     proof marks_are_added(links[..at], near, before, further)
   }
 

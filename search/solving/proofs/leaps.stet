@@ -146,7 +146,7 @@ proof fn leaps_close_a_twist<R: Relation>(
   (home, values) = (graph.start(closing.move), survey.forest.values())
   one_move_decides(graph, values, home, route, closing.move.reversed(), [], home)
 
-  // The prover can do without these, but only by a long search.
+  // Needed for an importer's release: see search/README.md.
   prove route + [closing.move.reversed()] + [] == moves
   prove is_route(graph, home, moves, home) and graph.start(moves[0]) == home
   prove is_simple(graph, route)

@@ -224,11 +224,11 @@ proof fn no_route_is_shorter<R: Relation>(
   require is_route(graph, graph.start(moves[first]), route, graph.start(moves[last]))
   claim route.size >= min((last - first).abs(), moves.size - (last - first).abs())
 
-  // Without these limits on the sizes, the prover gives up for some relations.
+  // Needed for an importer's release: see search/README.md.
   if route.size >= moves.size { return }
   (links, stops) = (links_of(graph), stops_of(graph, moves))
 
-  // The prover can do without this, but only by a long search.
+  // Needed for an importer's release: see search/README.md.
   loop_is_ring(graph, moves)
   route_is_path(graph, stops[first], route, stops[last])
   no_path_is_shorter(links, stops, first, last, stops_of(graph, route) + [stops[last]])
