@@ -1,10 +1,14 @@
 # labels
-Turns edges that state relative facts, such as same or opposite, offsets or ratios, into node values,
-or returns a short loop that contradicts itself. It can also set the wrong edges aside and label the
-rest, and start from values that you already know.
+Many facts come only in relative form: this clock runs five seconds ahead of that one, these two people
+are on opposite sides, a dollar buys so many euros. This Stet package takes a list of such facts, and
+works out a value for each thing that they mention. If the facts can't all be true, it shows you a short
+loop of them that contradicts itself. It can also set the wrong facts aside and use the rest, and start
+from values that you already know.
 
-Add it to a program with `stet add DIR acme/labels`, where DIR is this folder and `acme` is any scope
-that you like.
+## A first program
+Make a program with `stet new clocks tool empty`. In its folder, run `stet add DIR acme/labels`, where
+DIR is this package's folder and `acme` is any scope that you like. Then put this in src/main.stet, and
+run it with `stet run`. It prints the two lines in the comments.
 
 ```stet
 import acme/labels { Edge }
@@ -34,9 +38,27 @@ fn report(edges: [Edge<Text, Offset>]) {
 }
 ```
 
-An edge says that the value of `from`, followed by `relation`, is the value of `to`. A node can be
-anything that can be a Map's key, except a `Str`, for which use `Text`. An edge is known by its position
-in your list. demo/main.stet is a longer example.
+Each fact is an *edge* between two *nodes*. It says that the value of `from`, followed by `relation`, is
+the value of `to`. The answers refer to an edge by its position in your list, counting from 0. A node can
+be anything that can be a Map's key, except a `Str`, for which use `Text`. demo/main.stet is a longer
+example.
+
+## Relations
+All the edges of a list have the same type of relation. These five come with the package.
+
+| Module | Relation | For example |
+|-|-|-|
+| labels/side | Same or opposite | `Side.opposite` |
+| labels/offset | A whole number of any size that's added | `Offset(-5)` |
+| labels/ratio | An exact fraction that multiplies | `Ratio.of(3, 2)`, which is none if either is 0 |
+| labels/turn | Steps around a circle of n | `Turn<4>.new(1)` |
+| labels/permutation | A rearrangement, where order matters | `Permutation.of([1, 2, 0])` |
+
+For one of your own, give a type the `identity`, `then` and `inverse` of the trait `Relation`, in
+labels/relation, as the demo does for tiles that turn and flip. It has to keep three laws exactly: the
+identity changes nothing, an inverse undoes, and grouping makes no difference. `broken_law(samples)`
+tests them. Floats round, so they don't qualify. A relation that breaks a law may cause a panic or a
+wrong answer.
 
 ## What `solve` returns
 If the edges agree, it returns `:consistent(labels)`. A *piece* is a set of nodes that chains of edges
@@ -48,7 +70,7 @@ join, and each piece has one *anchor*, which at first is the node that's mention
 | `value(node)` | Returns the relation from the node's anchor to the node, unless its piece has a known value. |
 | `anchor(node)` | Returns the anchor of the node's piece. |
 | `set_anchor(node)` | Makes the node the anchor of its piece. |
-| `pieces()` | Lists the nodes of each piece. |
+| `pieces()` | Lists the nodes of each piece, all in the order of first mention. |
 | `set_known(list)` | Starts the values from [ones that you know](#starting-from-known-values). |
 | `rests_on_known(node)` | Says whether the node's piece has a known value. |
 
@@ -58,10 +80,11 @@ If they don't, it returns `:contradiction(found)`.
 |-|-|
 | `steps` | A loop. Each step has its `edge`, whether it `is_backward`, and the `from`, `to` and `relation` of that edge as the loop crosses it. |
 | `net` | What the loop composes to. |
-| `culprits` | Every edge whose removal alone would restore consistency. If it's empty, at least two have to go. |
+| `culprits` | Every edge whose removal alone would restore consistency, in order. If it's empty, at least two have to go. |
 
-The loop visits no node twice, and the same list always gives the same loop. A *shortcut* is a route
-between two of its nodes that's shorter than the way along it.
+The loop visits no node twice, and starts by crossing its earliest edge forward. The same list always
+gives the same loop. How short it is depends on the culprits, as this table shows. A *shortcut* is a
+route between two of the loop's nodes that's shorter than the way along it.
 
 | If there is | And the loop has | Then |
 |-|-|-|
@@ -102,6 +125,8 @@ fn main() {
   }
 }
 ```
+
+`sift` keeps to these four rules.
 
 - A trusted edge is always kept.
 - The kept edges agree, and putting back any one edge would spoil that.
@@ -188,22 +213,81 @@ It reports the first node that's unknown or repeated, and if there's none, the f
 disagrees. **So several known values in one piece have to agree exactly with its edges,** since values
 always satisfy every edge. To see how far off a benchmark is, leave it out, and compare it with `value`.
 
-## Relations
-| Module | Relation | For example |
-|-|-|-|
-| labels/side | Same or opposite | `Side.opposite` |
-| labels/offset | A whole number of any size that's added | `Offset(-5)` |
-| labels/ratio | An exact fraction that multiplies | `Ratio.of(3, 2)`, which is none if either is 0 |
-| labels/turn | Steps around a circle of n | `Turn<4>.new(1)` |
-| labels/permutation | A rearrangement, where order matters | `Permutation.of([1, 2, 0])` |
+## What's proved
+These hold for any type of node, and any relation that keeps the laws. The claims are at the top of
+each function in labels.stet, sift.stet and known.stet, and proved.stet draws the conclusions from them.
 
-For one of your own, give a type the `identity`, `then` and `inverse` of the trait `Relation`, in
-labels/relation, as the demo does for tiles that turn and flip. It has to keep three laws exactly: the
-identity changes nothing, an inverse undoes, and grouping makes no difference. `broken_law(samples)`
-tests them. Floats round, so they don't qualify. With a relation that breaks a law, `solve` and `sift`
-may panic or give wrong answers, and `set_known` may give wrong ones.
+- **There's always an answer.** `solve`, `sift`, `explain` and `set_known` always end. Neither they nor
+  the other calls on labels ever panic.
+- **`solve` accepts exactly the edges that could all be true.** `sift` returns labels exactly when the
+  trusted edges could all be true, unless it fails with `UnknownEdge`, which it does just as described.
+- **The values are right.** They satisfy every edge that was accepted or kept, wherever the anchors are
+  moved. Two nodes that a chain of those edges joins are related by just what that chain composes to,
+  and nodes that no such chain joins are unrelated.
+- **Anchors and pieces are as described.** Changing an anchor alters no implied relation, no piece, and
+  no value in another piece.
+- **Every loop is a real contradiction.** It's made of your edges, ends where it starts, and composes to
+  `net`, which always changes something. That it visits no node twice, and where it starts, are proved
+  too. For `solve`'s loop, so is every row of the table on shortcuts.
+- **The culprits are exact.** An edge is named exactly when `solve` would accept the rest.
+- **`sift` keeps the first three of its four rules.** So if all the edges agree, all are kept.
+- **`explain` answers for just the set-aside edges.** Its loop is made of that edge and kept ones, and
+  no such contradictory loop is shorter. Its rivals are exactly the untrusted kept edges that could have
+  gone instead.
+- **Trusted edges that contradict each other get a loop of trusted edges.** The culprits are exactly
+  those whose removal would let the other trusted edges agree. If there's a culprit, no contradictory
+  loop of trusted edges is shorter.
+- **`set_known` does all that its section says.** That includes just when it fails, which position and
+  problem it gives, and that a call that fails changes nothing.
 
-## Speed
+`broken_law` is proved to name a law just when the samples break one, and to name one that they break.
+
+| Relation | What's proved of it |
+|-|-|
+| `Side` | It keeps the laws, and `then` gives `opposite` when just one of the two is. |
+| `Permutation` | It keeps the laws. `then` applies one and then the other, and `of` accepts just the lists that have each position once. |
+| `Offset` | It keeps the laws, holds the number that you give it, and adds exactly. |
+| `Ratio` | If big's `gcd` is right, it keeps the laws, holds the fraction that you give it, multiplies exactly and stays in lowest terms. |
+| `Turn<n>` | `Turn<4>` keeps the laws, and so does the arithmetic that every `Turn<n>` calls, on a circle of any size. |
+
+If a relation breaks a law, much less holds.
+- `solve`, `sift` and `explain` still end, and their only panic is the one that says a law is broken.
+- `solve` and `sift` check on every call that the values they store satisfy the edges they keep, and
+  `sift` that it keeps the trusted ones. Every loop is checked to close, and to change something. It's
+  proved that no answer skips those checks.
+- Any other answer may be wrong. That includes the culprits, what `value` and `relation` return, even
+  for a node whose value you gave, and which known values are said to disagree.
+
+### Where the proofs stop
+- They take it that memory doesn't run out, and that a relation's own calls return. That they return is
+  proved for `Side`, `Permutation` and `Turn<4>`. An `Offset` or a `Ratio` can grow too large for any
+  memory, so their laws are proved for the calls that do return.
+- They take it that `==` is true of just the values that are the same. That leaves out floats, and a
+  type with an `equals` of its own.
+- They rely on the claims of std and big.
+- They don't let you call `solve`, `sift` or `explain` under `must not panic`, which sees their checks
+  and refuses them.
+
+## What's only tested
+- `sift` gives each piece the answer that it would give it alone, and the order of the trusted positions
+  makes no difference.
+- When the trusted edges contradict each other, `sift` picks the very loop that `solve` does. So the
+  table's rows for no culprit are only tested of that loop.
+- A node that no edge mentions is related to itself by no change.
+- big's `gcd` agrees with Euclid's, and so a ratio's calls never panic.
+- `Turn.new` and a turn's `then` and `inverse` give the right number of steps, and a whole `Turn<n>`
+  keeps the laws for sizes other than 4. `Offset.to_int` and the printing of each relation are only
+  tested too.
+- With floats, `solve` and `sift` give an answer, or the panic that says a law is broken.
+- A program with claims can be released, with each relation and several types of node.
+- The speed is measured, and no limit on time is proved. For `Side`, it's proved that `solve` builds a
+  spanning forest at most 40 times, but its other passes over the edges aren't counted. Each of `sift`'s
+  rounds is proved to keep more edges than the last, but not that there are few rounds.
+
+In case a claim says the wrong thing, the tests also compare `solve`, `sift` and `set_known` with slow
+models, and check the answers on a million edges.
+
+## Speed and limits
 `solve` takes linear time. A million offsets take about a second if they agree or have a culprit. With
 no culprit, it goes over the edges again for each shortcut that it takes, but only a few dozen times.
 Most graphs need a few shortcuts at most, and a million edges that are built to offer thousands take
@@ -219,12 +303,13 @@ amount.
 |-|-|-|-|
 | 50 | 0.5 s | 0.6 s | 1 s |
 | 3,000 | 0.7 s | 1 s | 1.5 s |
-| 30,000 | 1.5 s | 1 s | 5 s |
+| 30,000 | 1.5 s | 2.5 s | 5 s |
 
 Relations can't be sorted or hashed, so the set-aside edges are compared in pairs, and at worst the time
 grows with the square of their number, in each round. Edges that are all noise take up to 15 seconds for
-100,000, and 60 for 300,000. One faulty source of readings, such as a station, takes under half a second
-if it has 10,000 of them, wherever they are in the list, and up to 10 seconds if it has 40,000.
+100,000 and 60 for 300,000, if they're spread over many nodes. **100,000 noisy offsets between the same
+two nodes take up to 35 seconds.** One faulty source of readings, such as a station, takes under half a
+second if it has 10,000 of them, wherever they are in the list, and up to 10 seconds if it has 40,000.
 
 `explain` does nothing until you call it. Then it searches outward from both ends of the edge until the
 searches meet, so short loops are quick. Explaining all of 3,000 edges takes 0.02 seconds on that grid,
@@ -232,8 +317,16 @@ and 0.2 among the random edges. A loop of a million edges takes about 0.3 second
 busy nodes can take a pass over the neighbors of one. For `explain`'s sake, the answer holds a copy of
 the edges and of their graph, if any were set aside.
 
-Ratios never round, so along a long chain their digits pile up, and time and memory grow with the
-square of its length. A ring of 20,000 six-digit rates takes about 7 seconds and 2 GB.
+Ratios never round, so along a long chain their digits pile up, and time and memory grow at least with
+the square of its length. These times are for six-digit rates.
+
+- `solve` takes about 7 seconds and 2 GB on a ring of 20,000.
+- **On a chain of 20,000, reading every value takes 79 seconds if the far end is the known node,** and
+  it's just as slow if the far end is the anchor. It takes 1 second if that node is mentioned first. To
+  arrange that, start your list with an edge of 1/1 from the node to itself.
+- **`sift` takes 97 seconds on 20,000 daily rates with rounded two-day cross-checks,** or 12 if you trust
+  the daily rates. With none trusted, it depends a lot on the rates: another list of that size hadn't
+  finished after eight minutes.
 
 ## Releasing your program
 If your program has no claims, or only `tested claim`s, its release proves none of this package's.
@@ -250,89 +343,13 @@ two ways round.
   microseconds in an `Offset`, say, or an angle that's already reduced to its circle.
 - Write each of your program's claims as a `tested claim`.
 
-## What's proved
-These hold for any type of node, and any relation that keeps the laws. The claims are at the top of
-each function in labels.stet, sift.stet and known.stet, and proved.stet draws the conclusions from them.
+## Working on the package
+search/README.md is a map of the search, and says what to run after you change a proof. NOTES.md has
+the rules that must always hold.
 
-- **An answer.** `solve` always ends, and never panics. It accepts exactly the edges that could all be
-  true. The calls in the first table never panic either.
-- **Values.** Accepted values satisfy every edge, wherever the anchors are moved. Two nodes that a chain
-  of edges joins are related by just what that chain composes to. Nodes in unconnected pieces are
-  unrelated.
-- **Anchors and pieces.** A piece's first anchor is its node that's mentioned first. Changing an anchor
-  alters no implied relation, no piece, and no value in another piece. `pieces` lists each piece once
-  and whole, and the pieces and their nodes are in the order of first mention.
-- **Known values.** After `set_known` succeeds, each listed node has exactly the value that you gave it,
-  and the rest of its piece follows from that, wherever the anchors are moved. Only those pieces rest on
-  a known value. Every other value is relative to its anchor, as all are at first. The values still
-  satisfy every edge that they did, and no anchor, implied relation or piece changes.
-- **Refused known values.** `set_known` always ends. It fails just when a node is unknown or repeated, or
-  two values disagree with the edges. Then it gives the position and the problem described above, and
-  changes nothing.
-- **Loops.** Every reported loop is made of your edges, ends where it starts, and composes to `net`,
-  which always changes something. It visits no node twice, and starts by crossing its earliest edge
-  forward. For `solve`'s loop, every row of the table on shortcuts is proved too.
-- **Culprits.** An edge is named exactly when the rest could all be true, and so exactly when `solve`
-  would accept the rest. Each is named once, in order.
-- **Sifting.** `sift` always ends, and never panics. It fails just when a trusted position is past the
-  end, and gives the first. Otherwise it returns labels exactly when the trusted edges could all be
-  true. Every trusted edge is kept, the values satisfy every kept edge, no set-aside edge could be put
-  back, and the kept edges between two nodes aren't outvoted, alone or together, unless you trust one. So
-  if all the edges agree, all are kept. The nodes, their order, the pieces and the first anchors are those
-  of the whole list, and nodes that no chain of kept edges joins are unrelated.
-- **Reasons.** `explain` always ends, never panics, and answers for just the set-aside edges. Its loop is
-  made of that edge and kept ones, and no such loop is shorter. Its rivals are exactly the untrusted
-  kept edges that could have gone instead, in order.
-- **Trusted edges that contradict each other.** The loop is made of trusted edges. The culprits are
-  exactly those whose removal would let the other trusted edges agree. If there's a culprit, no
-  contradictory loop of trusted edges is shorter. The table's rows for no culprit aren't proved of this
-  loop. It's only tested that it's the one that `solve` picks.
-
-If a relation breaks a law, much less holds.
-- `solve`, `sift` and `explain` still end, and their only panic is the one that says a law is broken.
-- `solve` and `sift` check on every call that the values they store satisfy the edges they keep, and
-  `sift` that it keeps the trusted ones. Every loop is checked to close, and to change something. It's
-  proved that no answer skips those checks.
-- Any other answer may be wrong. That includes the culprits, what `value` and `relation` return, even
-  for a node whose value you gave, and which known values are said to disagree.
-
-`broken_law` is proved to name a law just when the samples break one, and to name one that they break.
-
-| Relation | What's proved of it |
-|-|-|
-| `Side` | It keeps the laws, and `then` gives `opposite` when just one of the two is. |
-| `Permutation` | It keeps the laws. `then` applies one and then the other, and `of` accepts just the lists that have each position once. |
-| `Offset` | It keeps the laws, holds the number that you give it, and adds exactly. |
-| `Ratio` | If big's `gcd` is right, it keeps the laws, holds the fraction that you give it, multiplies exactly and stays in lowest terms. |
-| `Turn<n>` | `Turn<4>` keeps the laws, and so does the arithmetic that every `Turn<n>` calls, on a circle of any size. |
-
-### Where the proofs stop
-- They take it that memory doesn't run out, and that a relation's own calls return. That they return is
-  proved for `Side`, `Permutation` and `Turn<4>`. An `Offset` or a `Ratio` can grow too large for any
-  memory, so their laws are proved for the calls that do return.
-- They take it that `==` is true of just the values that are the same. That leaves out floats, and a
-  type with an `equals` of its own.
-- They rely on the claims of std and big.
-- They don't let you call `solve`, `sift` or `explain` under `must not panic`, which sees their checks
-  and refuses them.
-
-### What's only tested
-- That big's `gcd` is right, against Euclid's, and so that a ratio's calls never panic.
-- That `Turn.new` and a turn's `then` and `inverse` give the right number of steps, and the laws of a
-  whole `Turn<n>` for sizes other than 4. Also `Offset.to_int`, and how each relation is printed.
-- That a node which no edge mentions is related to itself by no change.
-- That with floats, `solve` and `sift` give an answer or that one panic.
-- That a program with claims can be released. test/importer_with_claims_releases.sh tries it with
-  offsets, and slow/every_relation_releases.sh with each relation, and several types of node.
-- That `sift` gives each piece the answer that it would give it alone.
-- That the order of the trusted positions makes no difference to `sift`'s answer, and that when they
-  contradict each other, it picks the very loop that `solve` does.
-- The speed, which is measured. No limit on time is proved. For `Side`, it's proved that `solve` builds
-  a spanning forest at most 40 times, but its other passes over the edges, such as those that shorten a
-  loop of up to 32, aren't counted. Each of `sift`'s rounds is proved to keep more edges than the last,
-  but not that there are few rounds. test/large.stet checks the answers of both, and of `set_known`, on
-  a million edges. It also times `sift` with faulty sources, and `explain` on every set-aside edge.
-
-tests/model.tests also compares `solve` with a slow model that tries every walk, in case a claim says
-the wrong thing. tests/sift_model.tests checks `sift` by putting edges back and taking them out.
-tests/known_model.tests checks `set_known` against the same walks, with several lists and moved anchors.
+| Where | What's there | What runs it |
+|-|-|-|
+| beside each module | The module's own tests. | `stet test` |
+| tests/ | Tests of the package as a whole, the slow models, and the helpers that all tests share. | `stet test` |
+| test/ | Scripts, which release programs that import the package, and run the largest inputs. | `stet test --scripts` |
+| slow/ | Scripts that take minutes. | You do, by hand. |

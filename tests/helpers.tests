@@ -1,9 +1,4 @@
-// What the tests share.
-//
-// This folder has the tests of the package as a whole, which `stet test` runs along with the ones
-// beside each module. test/ has the scripts, which only `stet test --scripts` runs, since they
-// build programs or take a while. slow/ has those that take too long even for that, so run them by
-// hand.
+// What the tests share. README.md says which kind of test goes in which folder.
 
 import random
 import ../labels { Contradiction, Edge, Labels, Sifted, Step, sift, solve }
