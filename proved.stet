@@ -6,8 +6,8 @@
 
 import ./algebra { calls_return }
 import ./edge {
-  Edge, Step, can_all_be_true, can_be_true_together, composition, drops_only, is_contradictory_loop,
-  is_step, is_walk, satisfies_all,
+  Edge, Step, can_all_be_true, can_be_true_together, composition, is_contradictory_loop, is_step,
+  is_walk, satisfies_all,
 }
 import ./labels { Labels, are_outvoted_together, is_outvoted, sift, solve }
 import ./relation { Relation, is_lawful, laws_hold }
@@ -199,7 +199,6 @@ proof fn lone_edge_is_a_case<Node: Key + Owned, R: Relation>(
     if not is_kept[first] and not is_kept[last] {
       // One edge goes, and two come back.
       prove is_chosen.count(flag => flag) == is_kept.count(flag => flag) + 1
-      prove drops_only(edges, is_trusted, is_kept, is_chosen, edges[at].from, edges[at].to)
     }
   }
 }

@@ -106,9 +106,12 @@ pub fn sift<Node: Key + Owned + Copy, R: Relation>(
   set_aside = positions_of(false, is_kept)
 
   // Needed for an importer's release: see search/README.md.
-  prove every position in trusted { is_kept[position] }
-  prove every position in trusted { not set_aside.has(position) }
-  prove set_aside.is_empty() or evidence is not none
+  proof {
+    prove every position in trusted { is_kept[position] }
+    prove every position in trusted { not set_aside.has(position) }
+    prove set_aside.is_empty() or evidence is not none
+  }
+
   :sifted(Sifted {
     numbering: proof_only(numbering),
     labels: Labels.new(numbering, places),
@@ -188,7 +191,6 @@ pub fn Sifted.explain(self, position: Int) -> Reason<Node, R>? {
   }
 
   if try @is_kept.get(position) { return none }
-  prove @set_aside.has(position)
   evidence = @evidence else panic("there's evidence against each edge that's set aside")
   moves = evidence.shortest_loop_among_kept(position)
   (steps, net) = checked_loop(@edges, moves, @numbering, proof_only(evidence.graph))
@@ -240,8 +242,6 @@ fn positions_of(wanted: Bool, flags: [Bool]) -> List<Size> {
 
   var positions = List<Size>()
   for at, flag in flags {
-    invariant are_positions_of(wanted, flags[..at], positions)
-
     if flag == wanted { positions.push(at) }
   }
 

@@ -35,7 +35,11 @@ proof fn one_origin_gives_both<Node: Key + Owned + Copy, R: Relation>(
     // `relation` and `agree` make those same steps, with the real `then` and `inverse`.
     calls_return(start, end)
     calls_return(start.undone(), end)
+
+    // `agree` follows the first value by the implied relation.
     calls_return(from.1, start.undone().followed_by(end))
+
+    // From a node to itself, that's no change.
     calls_return(from.1, R.identity())
   }
 }

@@ -49,7 +49,7 @@ evidence.stet is `explain`'s way in. It finds the rivals from the last round's t
 A program that has claims proves this package's requirements again when it's released, for its own
 types of node and relation. A proof that passes here by a long search can give up there, and stop that
 release. The steps that are marked "Needed for an importer's release" keep those searches short. Leave
-them in, even though `stet prove` passes without them. The comment is what keeps `stet prove --prune`
+them in, even though `stet prove` passes without them. The comment on each is what keeps `stet prove --prune`
 from removing them.
 
 After you change any proof, run slow/every_relation_releases.sh from the package's folder. If it fails,

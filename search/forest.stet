@@ -239,7 +239,6 @@ inline fn Forest.reach_neighbors(
     invariant @is_growing(graph, [node] + queue.items())
       and @is_frontier(roots, [node] + queue.items())
     invariant @has_spread_from(old self, roots)
-    invariant @unreached() + queue.size == (old self).unreached() + old queue.size
     invariant every done in 0..at { @is_reached[graph.end(graph.exits[node][done])] }
 
     child = graph.end(move)

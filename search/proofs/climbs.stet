@@ -62,7 +62,6 @@ proof fn climbs_join<R: Relation>(
   }
 
   one_move_decides(graph, forest.values(), first, backward(up), move, down, last)
-  prove graph.start(route[0]) == first
   prove every at in 1..up.size + 1 { graph.start(route[at]) == graph.start(up[up.size - at]) }
   prove every i in 0..up.size {
     every j in 0..down.size {

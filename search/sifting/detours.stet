@@ -209,11 +209,13 @@ fn Search.grow<R: Relation>(
     }
 
     // Needed for an importer's release: see search/README.md.
-    prove every way in ways[node] {
-      @marks.get(way.to) is some(mark) and mark.depth <= @radius + 1
-    }
+    proof {
+      prove every way in ways[node] {
+        @marks.get(way.to) is some(mark) and mark.depth <= @radius + 1
+      }
 
-    prove has_marked_neighbors(graph, is_kept, @marks, node, @radius)
+      prove has_marked_neighbors(graph, is_kept, @marks, node, @radius)
+    }
   }
 
   prove every node, mark in (old self).marks {

@@ -61,7 +61,6 @@ fn winning_blocs<R: Relation>(
   by_votes = blocs.sorted_by(bloc => -bloc.vote_count)
   prove every bloc in by_votes { is_bloc(graph, guess, tour, bloc) }
   for number, bloc in by_votes {
-    invariant turf.is_of(tour) and (number == 0 or winners.size > 0)
     invariant number > 0 or every fate in turf.fates { fate == :open }
     invariant are_apart(graph, tour, winners)
     invariant every winner in winners {

@@ -110,6 +110,8 @@ fn guess_by_rank<R: Relation>(graph: Graph<R>, is_trusted: [Bool], ranks: [F64])
   }
 
   guess = Guess.new(graph, values)
+
+  // Every node has been reached, so what held of the trees holds of the whole graph.
   proof if is_lawful<R>() { all_are_reached(graph, is_trusted, growth.is_reached, guess) }
   guess
 }

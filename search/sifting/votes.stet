@@ -41,16 +41,12 @@ internal fn cast_votes<R: Relation>(graph: Graph<R>, guess: Guess<R>, tour: Tour
       _ = around.pop()
     }
 
-    prove every branch in around { tour.holds(branch, to) }
     prove every branch in around { tour.end(to) <= tour.end(branch) } by {
       branches_nest(graph, guess.is_kept, tour, branch, to)
     }
 
     if tour.is_loose(to) { around.push(to) }
     prove are_around(tour, to + 1, around) and every branch in around { tour.holds(branch, to) }
-    prove every branch in 0..tour.visits.size {
-      if tour.is_loose(branch) and tour.holds(branch, to) { around.has(branch) }
-    }
 
     prove has_no_repeats(graph.exits[visit.node])
     for at, exit in graph.exits[visit.node] {

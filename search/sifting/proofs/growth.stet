@@ -291,6 +291,7 @@ proof fn pieces_mix<R: Relation>(
     is_good_start(graph, is_trusted, other.is_kept)
   claim is_good_start(graph, is_trusted, mix.is_kept)
 
+  // An edge is kept just if its own piece's guess keeps it.
   prove every index, edge in graph.edges {
     mix.is_kept[index]
       == if is_picked[edge.from] { picked.is_kept[index] } else { other.is_kept[index] }
@@ -301,8 +302,10 @@ proof fn pieces_mix<R: Relation>(
       every index in 0..graph.edges.size { is_even(graph, marks, index) }
     }
   } by {
-    // Each kind of piece is joined by the edges that its own guess keeps.
+    // The picked pieces are joined by the edges that their guess keeps.
     side_is_joined(graph, is_picked, true, picked.is_kept, mix.is_kept, marks)
+
+    // And the rest are joined by those that the other keeps.
     side_is_joined(graph, is_picked, false, other.is_kept, mix.is_kept, marks)
   }
 }

@@ -102,9 +102,7 @@ proof fn majority_is_allied<R: Relation>(
   }
 
   // Each voter has a vote, which is one of those.
-  prove every voter in voters { moves.has(voter) } by {
-    voter_has_a_vote(graph, guess, tour, votes, branch, voter)
-  }
+  prove every voter in voters { moves.has(voter) }
 
   pigeonhole(voters, voter => voter, moves)
 }

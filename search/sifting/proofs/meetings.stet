@@ -247,6 +247,8 @@ proof fn frontiers_are_apart<R: Relation>(
   } by {
     // A route the other way is just as long when it's reversed.
     kept_route_reverses(graph, is_kept, to, route, from)
+
+    // So the same lemma covers it.
     route_is_longer_still(graph, is_kept, ways, from, out, to, back, backward(route))
   }
 }

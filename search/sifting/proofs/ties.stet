@@ -179,8 +179,4 @@ pub proof fn arrival_is_a_tie<R: Relation>(
   claim if tour.visits[branch].arrival is some(move) {
     tour.hangs_by(graph, is_kept, branch, move.edge) and tour.tie_count(branch) > 0
   }
-
-  if tour.visits[branch].arrival is some(move) {
-    prove tour.tie_flags(graph, is_kept, branch)[move.edge]
-  }
 }

@@ -9,7 +9,7 @@ part of loops
 import ../../routes {
   effect, is_route, one_move_decides, satisfy_the_rest, twisted_loop_is_violated,
 }
-import ../../ways_back { is_kept_route, no_twist_is_shorter, stay_among }
+import ../../ways_back { is_kept_route, no_twist_is_shorter }
 
 // Whether an edge other than the culprit joins two trees.
 spec fn joins_trees<R: Relation>(
@@ -116,7 +116,6 @@ proof fn twists_go_far_around<R: Relation>(
     }
   } by {
     no_twist_is_shorter(graph, values, is_other, across, bound)
-    prove stay_among(is_other, culprit, moves)
   }
 }
 

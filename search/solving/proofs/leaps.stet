@@ -147,10 +147,13 @@ proof fn leaps_close_a_twist<R: Relation>(
   one_move_decides(graph, values, home, route, closing.move.reversed(), [], home)
 
   // Needed for an importer's release: see search/README.md.
-  prove route + [closing.move.reversed()] + [] == moves
-  prove is_route(graph, home, moves, home) and graph.start(moves[0]) == home
-  prove is_simple(graph, route)
-  prove every move in route { graph.start(move) != graph.end(closing.move) }
+  proof {
+    prove route + [closing.move.reversed()] + [] == moves
+    prove is_route(graph, home, moves, home) and graph.start(moves[0]) == home
+    prove is_simple(graph, route)
+    prove every move in route { graph.start(move) != graph.end(closing.move) }
+  }
+
   if is_lawful<R>() { changes_nothing(values[home], effect(graph, moves)) }
 }
 

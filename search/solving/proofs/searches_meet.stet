@@ -242,6 +242,7 @@ proof fn loop_is_ring<R: Relation>(graph: Graph<R>, moves: [Move]) {
 
   claim is_ring(links, stops)
 
+  // The loop's own moves join each stop to the next.
   prove every stop in 0..stops.size {
     joins(links, stops[stop], stops[ahead(stop, 1, stops.size)])
   } by {
